@@ -1,13 +1,13 @@
 import test_tabs { css }
 import server/scenarios
-import ./account { signed_in }
+import ./account { town_clerk }
 import ./main { play }
 
 with scenarios
 
 test "affiliations are listed in order, and none can be added twice" with test_tabs {
   play(() => {
-    tab = signed_in("admin").open_tab("/affiliations")
+    tab = town_clerk().open_tab("/affiliations")
     for name in ["Republican", "Democratic", " republican"] {
       tab.type("New affiliation", name)
       tab.click("Add")

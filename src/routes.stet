@@ -4,7 +4,7 @@ import server/http
 import ./account
 import ./account_mail
 import ./parties
-import ./people
+import ./clerks
 import ./reset
 import ./state { database }
 
@@ -19,10 +19,9 @@ pub fn config() -> http.Config {
 pub fn add(edit router: backend.Router) {
   account.add_routes(edit router)
   parties.add_routes(edit router)
-  people.add_routes(edit router)
+  clerks.add_routes(edit router)
   reset.add_routes(edit router)
   backend.add_sign_out(edit router, database)
-  router.background(() => account_mail.send_codes(database))
   router.background(() => account_mail.send_links(database))
 }
 

@@ -6,14 +6,14 @@ import server/store
 import ./roles { Role }
 
 // A form shows the message that follows each `where`.
-pub type UserName = Text
+pub type Name = Text
   where not it.is_blank() and it.char_count() <= 100, "Enter a name of up to 100 characters."
 
 pub type PartyName = Text
   where not it.is_blank() and it.char_count() <= 40, "Enter an affiliation of up to 40 characters."
 
 pub type State {
-  pub names: store.Table<Text, UserName> = store.Table(),  // by account id
+  pub clerks: store.Table<Text, Name> = store.Table(),  // by account id
 
   // The affiliations that a clerk can choose from, by id. People are compared by these ids, so no
   // difference in spelling can make a table look mixed.
@@ -29,27 +29,27 @@ pub const store_options: saved_state.Options = saved_state.Options {
   members: members.Options {
     token_transport: :cookie,
     names: :confirmed_emails,
-    // So that an admin who leaves can be removed by another. Any admin can then demote or disable
-    // the rest, so say that in your README.
-    top_role: Role.admin.rank(),
+    // So that a clerk who leaves can be disabled by another.
+    top_role: Role.clerk.rank(),
   },
 }
 
 pub State is saved_state.Stored {
   keeps_members = true
   keeps_jobs = true
-  staff_role = Role.staff.rank()  // The lowest rank for an export that takes `Staff`.
+  staff_role = Role.clerk.rank()  // The lowest rank for an export that takes `Staff`.
 
   // This runs after every change, whichever mutation, job or sign-up made it. If a rule is broken,
-  // nothing is saved. To add a rule, copy one of these, and test it in state.tests.
+  // nothing is saved.
   fn rules(before: State, after: State, edit tx: saved_state.Tx) {
-    State { names, parties } = after
-    is_staff = tx.role >= Role.staff.rank()
+    State { clerks, parties } = after
+    is_clerk = tx.role >= Role.clerk.rank()
 
-    only_own_name = names.all_changes(before.names, (member_id, _, _) => member_id == tx.user_id)
-    tx.guard_rule("only staff can set someone else's name", only_own_name or is_staff)
+    // The first clerk is added at the server's start, in a change of their own.
+    only_self = clerks.all_changes(before.clerks, (id, _, _) => id == tx.user_id)
+    tx.guard_rule("only a clerk names another clerk", only_self or is_clerk)
 
     same_parties = parties.all_changes(before.parties, (_, _, _) => false)
-    tx.guard_rule("only staff change the list of affiliations", same_parties or is_staff)
+    tx.guard_rule("only a clerk changes the list of affiliations", same_parties or is_clerk)
   }
 }

@@ -1,5 +1,5 @@
 // These tests break each rule in `State.rules` on purpose. The mutations never do, so nothing else
-// would notice if a rule were weakened or removed. The same works for a rule that you add.
+// would notice if a rule were weakened or removed.
 
 // Returns whether the rules let `user_id` make this edit, starting from an empty State.
 fn is_allowed(user_id: Str, role: Int = 0, make_edit: fn(edit State)) -> Bool {
@@ -10,13 +10,13 @@ fn is_allowed(user_id: Str, role: Int = 0, make_edit: fn(edit State)) -> Bool {
   tx.broken_rule is none  // It's an Error, whose text() is the rule's message, or else its name.
 }
 
-test "only staff can set someone else's name" {
-  expect is_allowed("ann", current => current.names.put("ann", "Ann"))
-  expect not is_allowed("bo", current => current.names.put("ann", "Ann"))
-  expect is_allowed("bo", Role.staff.rank(), current => current.names.put("ann", "Ann"))
+test "only a clerk names another clerk" {
+  expect is_allowed("ann", current => current.clerks.put("ann", "Ann"))
+  expect not is_allowed("bo", current => current.clerks.put("ann", "Ann"))
+  expect is_allowed("bo", Role.clerk.rank(), current => current.clerks.put("ann", "Ann"))
 }
 
-test "only staff change the list of affiliations" {
+test "only a clerk changes the list of affiliations" {
   expect not is_allowed("bo", current => current.parties.put("green", "Green"))
-  expect is_allowed("bo", Role.staff.rank(), current => current.parties.put("green", "Green"))
+  expect is_allowed("bo", Role.clerk.rank(), current => current.parties.put("green", "Green"))
 }

@@ -1,10 +1,4 @@
 // The first screen.
-import ../../src/account
-import ./layout { Layout }
+import ./layout { Shell }
 
-view HomeScreen() at "/" in Layout {
-  live name = await Server.account.my_name()
-
-  <h1>"Hello, {@name}"</h1>
-  <button on.click={Server.sign_out("/")}>"Sign out"</button>
-}
+view HomeScreen() at "/" in Shell { <h1>"Counts"</h1> }

@@ -1,8 +1,8 @@
 // The clerk's list of affiliations.
 import ../../src/parties
-import ./layout { Layout }
+import ./layout { Shell }
 
-view PartiesScreen() at "/affiliations" in Layout {
+view PartiesScreen() at "/affiliations" in Shell {
   live parties = await Server.parties.list()
 
   <title>"Affiliations"</title>

@@ -1,0 +1,61 @@
+import test_tabs { css }
+import server/scenarios { TestClient, checkpoint }
+import ./account { accept_invitation, town_clerk }
+import ./main { play }
+
+// Returns another clerk, and their account's id.
+pub fn deputy(name: Str) -> (TestClient, Text) {
+  (clerk, since) = (town_clerk(), checkpoint())
+  clerk.send(Server.clerks.invite(name, "{name}@example.com"))
+  (accept_invitation(name, since), id_of(clerk, name))
+}
+
+fn id_of(clerk: TestClient, name: Str) -> Text {
+  everyone = clerk.send(Server.clerks.list())
+  copy (everyone.first_where(it => it.email == "{name}@example.com") else panic("not listed")).id
+}
+
+test "a clerk invites a deputy, and later disables them" with scenarios, test_tabs {
+  play(() => {
+    (office, since) = (town_clerk().open_tab("/clerks"), checkpoint())
+    office.type("Their name", "Dee")
+    office.type("Their email", "dee@example.com")
+    office.click("Invite")
+    dee = accept_invitation("dee", since)
+    expect dee.send(Server.clerks.list()).map(clerk => clerk.name) == ["Town Clerk", "Dee"]
+
+    office.click("Disable Dee")
+    expect dee.send(Server.clerks.list()) fails e and e.kind is :signed_out
+  })
+}
+
+test "an invitation can be withdrawn until it's accepted" with scenarios, test_tabs {
+  play(() => {
+    clerk = town_clerk()
+    (_, dee_id) = deputy("dee")
+    expect clerk.send(Server.clerks.withdraw(dee_id)) fails _
+
+    clerk.send(Server.clerks.invite("Typo", "typo@example.com"))
+    office = clerk.open_tab("/clerks")
+    office.click("Withdraw Typo's invitation")
+    expect office.texts(css(".list strong")) == ["Town Clerk", "dee"]
+  })
+}
+
+test "a clerk can disable another, even the first, but not themselves" with scenarios {
+  play(() => {
+    ((dee, dee_id), first) = (deputy("dee"), town_clerk())
+    dee.send(Server.clerks.set_disabled(id_of(dee, "clerk"), true))
+    expect first.send(Server.clerks.list()) fails e and e.kind is :signed_out
+    expect dee.send(Server.clerks.set_disabled(dee_id, true)) fails e and e.kind is :forbidden
+  })
+}
+
+test "a clerk changes their own name" with scenarios, test_tabs {
+  play(() => {
+    tab = town_clerk().open_tab("/account")
+    tab.type("Your name", "Ruth Amsel")
+    tab.click("Save name")
+    expect tab.texts(css(".account-name")) == ["Ruth Amsel"]
+  })
+}
