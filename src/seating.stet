@@ -1,0 +1,70 @@
+// A seating plan, and what makes one acceptable. A plan is a list of seats, each of which holds a
+// volunteer's id or is empty. Seats 0 and 1 are Table 1, seats 2 and 3 are Table 2, and so on.
+
+// Each volunteer's affiliation, by their id.
+pub type Affiliations = Map<Text, Text>
+
+pub fn table_of(seat: Size) -> Int { seat / 2 + 1 }
+
+pub fn across_from(seat: Size) -> Int {
+  claim result != seat and result / 2 == seat / 2 and result >= 0
+
+  if seat % 2 == 0 { seat + 1 } else { seat - 1 }
+}
+
+pub fn partner_at(seats: [Text?], seat: Size) -> Text? { seats.get(across_from(seat)) else none }
+
+pub fn seat_of(seats: [Text?], volunteer_id: Str) -> Size? {
+  claim match result {
+    some(seat) => seat < seats.size and seats[seat] == volunteer_id
+    none => every occupant in seats { occupant != volunteer_id }
+  }
+
+  seats.find_where(occupant => occupant == volunteer_id)
+}
+
+// Anyone may sit across from an empty seat.
+pub fn may_share(affiliations: Affiliations, one: Text?, other: Text?) -> Bool {
+  (some(one_id), some(other_id)) = (one, other) else return true
+  affiliations.get(one_id) != affiliations.get(other_id)
+}
+
+// The claims are written in terms of these two, which share no code with the checks below.
+pub spec fn has_only_mixed_tables(seats: [Text?], affiliations: Affiliations) -> Bool {
+  every i in 0..seats.size {
+    every j in 0..seats.size {
+      if i != j and i / 2 == j / 2 and seats[i] is some(one) and seats[j] is some(other) {
+        affiliations.get(one) != affiliations.get(other)
+      }
+    }
+  }
+}
+
+pub spec fn has_nobody_twice(seats: [Text?]) -> Bool {
+  every i in 0..seats.size {
+    every j in 0..seats.size {
+      if i != j and seats[i] is not none { seats[i] != seats[j] }
+    }
+  }
+}
+
+// Returns a seat whose occupant has the same affiliation as their partner.
+pub fn unmixed_seat(seats: [Text?], affiliations: Affiliations) -> Size? {
+  claim (result is none) == has_only_mixed_tables(seats, affiliations)
+
+  for seat, occupant in seats {
+    if not may_share(affiliations, occupant, partner_at(seats, seat)) { return seat }
+  }
+
+  none
+}
+
+pub fn seats_nobody_twice(seats: [Text?]) -> Bool {
+  claim result == has_nobody_twice(seats)
+
+  for seat, occupant in seats {
+    if occupant is some(id) and seat_of(seats[..seat], id) is not none { return false }
+  }
+
+  true
+}
