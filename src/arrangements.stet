@@ -1,0 +1,107 @@
+// The ways to fill a posted place. A reserve either takes it directly, or takes the seat of one
+// other counter, who moves over to it.
+import ./seating {
+  Affiliations, has_nobody_twice, has_only_mixed_tables, may_share, partner_at, seat_of,
+}
+
+// `mover_seat` is where the counter who changes tables sits now. A direct substitution has none.
+pub data Arrangement { reserve_id: Text, mover_seat: Size? = none }
+
+// A posted place, in the plan as it stands. `posted` has everyone who has posted their place, since
+// it's no use moving someone who can't come either.
+pub data Vacancy { seats: List<Text?>, seat: Size, posted: List<Text>, affiliations: Affiliations }
+  where seat < seats.size
+
+// A mover comes from another table, and is someone who will be there.
+fn Vacancy.can_move_from(self, seat: Size) -> Bool {
+  seat < @seats.size
+    and seat / 2 != @seat / 2
+    and @seats[seat] is some(mover)
+    and not @posted.has(mover)
+}
+
+spec fn Vacancy.is_acceptable(self, seats: [Text?]) -> Bool {
+  has_only_mixed_tables(seats, @affiliations) and has_nobody_twice(seats)
+}
+
+// Returns the plan once the arrangement has been made.
+pub fn Vacancy.filled_by(self, arrangement: Arrangement) -> List<Text?> {
+  require (arrangement.mover_seat else @seat) < @seats.size
+  spec reserve_seat = arrangement.mover_seat else @seat
+  claim result.size == @seats.size and result[reserve_seat] == arrangement.reserve_id
+  claim if reserve_seat != @seat { result[@seat] == @seats[reserve_seat] }
+  claim every other in 0..@seats.size {
+    if other != @seat and other != reserve_seat { result[other] == @seats[other] }
+  }
+
+  var seats = copy @seats
+  if arrangement.mover_seat is some(from) { seats[@seat] = @seats[from] }
+  seats[arrangement.mover_seat else @seat] = arrangement.reserve_id
+  seats
+}
+
+// This looks only at the one or two tables that change. The claim says that's enough.
+pub fn Vacancy.works(self, arrangement: Arrangement) -> Bool {
+  claim if @is_acceptable(@seats) {
+    result
+      == (seat_of(@seats, arrangement.reserve_id) is none
+        and (arrangement.mover_seat is none or @can_move_from(arrangement.mover_seat else 0))
+        and @is_acceptable(@filled_by(arrangement)))
+  }
+
+  if seat_of(@seats, arrangement.reserve_id) is not none { return false }
+  from = arrangement.mover_seat else return @suits(@seat, arrangement.reserve_id)
+  @can_move_from(from) and @suits(@seat, @seats[from]) and @suits(from, arrangement.reserve_id)
+}
+
+fn Vacancy.suits(self, seat: Size, newcomer: Text?) -> Bool {
+  may_share(@affiliations, newcomer, partner_at(@seats, seat))
+}
+
+// Lists the arrangements that these reserves' offers allow, best first. Nobody is moved for a
+// reserve who fits directly. Ties go to the earlier reserve, and then to the shorter walk.
+pub fn Vacancy.arrangements(self, reserve_ids: [Text]) -> List<Arrangement> {
+  // Whatever is listed works, and is for someone who offered.
+  claim every listed in result { @works(listed) and reserve_ids.has(listed.reserve_id) }
+
+  // No move comes before a direct substitution.
+  claim every i in 0..result.size {
+    every j in i..result.size {
+      if result[j].mover_seat is none { result[i].mover_seat is none }
+    }
+  }
+
+  // No way to use an offer is missed.
+  claim every reserve_id in reserve_ids {
+    if @works(Arrangement { reserve_id }) {
+      result.has(Arrangement { reserve_id })
+    } else {
+      every from in 0..@seats.size {
+        move = Arrangement { reserve_id, mover_seat: from }
+        if @works(move) { result.has(move) }
+      }
+    }
+  }
+
+  direct = reserve_ids.map(reserve_id => Arrangement { reserve_id }).filter(it => @works(it))
+  direct + reserve_ids.flat_map(reserve_id => @moves_for(reserve_id))
+}
+
+fn Vacancy.moves_for(self, reserve_id: Text) -> List<Arrangement> {
+  claim every move in result {
+    @works(move) and move.reserve_id == reserve_id and move.mover_seat is not none
+  }
+
+  claim every from in 0..@seats.size {
+    move = Arrangement { reserve_id, mover_seat: from }
+    if @works(move) and not @works(Arrangement { reserve_id }) { result.has(move) }
+  }
+
+  if @works(Arrangement { reserve_id }) { return [] }
+  candidates = List.filled_by(@seats.size, from => Arrangement { reserve_id, mover_seat: from })
+  candidates.filter(move => @works(move)).sorted_by(move => @tables_walked(move))
+}
+
+fn Vacancy.tables_walked(self, arrangement: Arrangement) -> Int {
+  ((arrangement.mover_seat else @seat) / 2 - @seat / 2).abs()
+}
