@@ -6,6 +6,7 @@
 :root { --font-heading: "Iowan Old Style", "Palatino Linotype", Charter, Georgia, serif }
 
 .account-link { display: flex; align-items: center; gap: .5rem; color: inherit; text-decoration: none }
+.back-link { display: inline-flex; align-items: center; gap: .25rem; font-size: .9rem; text-decoration: none }
 
 .with-sidebar { display: grid; gap: 2rem; align-items: start; grid-template-columns: minmax(0, 1fr) 22rem }
 @media (max-width: 56rem) { .with-sidebar { grid-template-columns: minmax(0, 1fr) } }

@@ -3,6 +3,7 @@ import server/scenarios
 import ./account { town_clerk }
 import ./clerks { deputy }
 import ./main { play }
+import ./roster { enroll }
 
 // This finds each export by itself, and fails if someone can use one that isn't for them.
 test "each route keeps users apart" with scenarios {
@@ -13,5 +14,9 @@ test "each route keeps users apart" with scenarios {
 fn set_up_users(name: Str) -> Customer {
   ((clerk, _), (leaver, leaver_id)) = (deputy(name), deputy("left-{name}"))
   town_clerk().send(Server.clerks.set_disabled(leaver_id, true))
-  Customer { people: [clerk], refused: [(leaver, "/_calls/clerks/* /_calls/parties/*")] }
+  _ = enroll(clerk, name, "Party of {name}")
+  Customer {
+    people: [clerk],
+    refused: [(leaver, "/_calls/clerks/* /_calls/parties/* /_calls/roster/*")],
+  }
 }

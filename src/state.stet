@@ -1,6 +1,10 @@
-// What the server saves, and the rules that it follows. Rows are held in memory, and each change is
-// synced to a log on disk before the reply is sent.
+// What the server saves. Rows are held in memory, and each change is synced to a log on disk before
+// the reply is sent. rules.stet has the rules that they follow.
+part rules
+
+import calls
 import server/members
+import server/private_rows { Private }
 import server/saved_state
 import server/store
 import ./roles { Role }
@@ -12,12 +16,20 @@ pub type Name = Text
 pub type PartyName = Text
   where not it.is_blank() and it.char_count() <= 40, "Enter an affiliation of up to 40 characters."
 
+pub type Phone = Text where it.char_count() <= 40, "Enter a phone number of up to 40 characters."
+
+pub data Volunteer { name: Name, phone: Phone }
+pub data Affiliation { party_id: Text }
+
 pub type State {
   pub clerks: store.Table<Text, Name> = store.Table(),  // by account id
 
   // The affiliations that a clerk can choose from, by id. People are compared by these ids, so no
   // difference in spelling can make a table look mixed.
   pub parties: store.Table<Text, PartyName> = store.Table(),
+
+  pub volunteers: store.Table<Text, Volunteer> = store.Table(),
+  pub affiliations: store.Table<Text, Private<Affiliation>> = store.Table(),  // by volunteer
 }
 
 pub State is store.Tables
@@ -34,22 +46,10 @@ pub const store_options: saved_state.Options = saved_state.Options {
   },
 }
 
-pub State is saved_state.Stored {
-  keeps_members = true
-  keeps_jobs = true
-  staff_role = Role.clerk.rank()  // The lowest rank for an export that takes `Staff`.
+pub fn State.volunteer(self, id: Str) -> Volunteer {
+  @volunteers.get(id) else fail calls.not_found("That volunteer isn't on the roster.")
+}
 
-  // This runs after every change, whichever mutation, job or sign-up made it. If a rule is broken,
-  // nothing is saved.
-  fn rules(before: State, after: State, edit tx: saved_state.Tx) {
-    State { clerks, parties } = after
-    is_clerk = tx.role >= Role.clerk.rank()
-
-    // The first clerk is added at the server's start, in a change of their own.
-    only_self = clerks.all_changes(before.clerks, (id, _, _) => id == tx.user_id)
-    tx.guard_rule("only a clerk names another clerk", only_self or is_clerk)
-
-    same_parties = parties.all_changes(before.parties, (_, _, _) => false)
-    tx.guard_rule("only a clerk changes the list of affiliations", same_parties or is_clerk)
-  }
+pub fn State.party_name(self, id: Str) -> Text {
+  @parties.get(id) else panic("an affiliation that's in use can't be removed")
 }

@@ -8,6 +8,8 @@ import ./clerks_screen
 import ./home_screen
 import ./parties_screen
 import ./reset_screens
+import ./roster_screen
+import ./volunteer_screen
 import ./sign_in { Welcome }
 
 // The page's settings, which an ordinary app leaves as they are.

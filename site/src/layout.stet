@@ -38,6 +38,9 @@ pub view Shell(children: view()) in Layout {
           <a href="/" aria-current={if @section == "counts" { "page" }}>
             <Icon name={icons.calendar_days}/>"Counts"
           </a>
+          <a href="/roster" aria-current={if @section == "roster" { "page" }}>
+            <Icon name={icons.users}/>"Roster"
+          </a>
           <a href="/affiliations" aria-current={if @section == "affiliations" { "page" }}>
             <Icon name={icons.tags}/>"Affiliations"
           </a>
@@ -62,3 +65,7 @@ pub view Shell(children: view()) in Layout {
 // An input and its label. If what's typed is refused, Stet puts the reason after the label, inside
 // the div.
 pub view Field(label: Str, ...input) {<div><label>{label} <input .../></label></div>}
+
+pub view BackLink(children: view(), ...a) {
+  <a class="back-link" ...><Icon name={icons.arrow_left}/>children()</a>
+}

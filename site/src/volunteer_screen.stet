@@ -1,0 +1,48 @@
+// One volunteer's entry on the roster.
+import editing { Draft }
+import widgets/toasts
+import ../../src/parties { Party }
+import ../../src/roster { Details }
+import ./layout { BackLink, Field, Shell }
+
+view VolunteerScreen(id: Text) at "/roster/{id}" in Shell {
+  live entry = await Server.roster.one(id)
+  live parties = await Server.parties.list()
+  var draft = Draft.of(@entry.details)
+
+  <title>{@entry.details.name}</title>
+  <header>
+    <hgroup>
+      <BackLink href="/roster">"Roster"</BackLink>
+      <h1>{@entry.details.name}</h1>
+    </hgroup>
+  </header>
+  <div class="with-sidebar">
+    <form
+      class="card"
+      edits={edit @draft}
+      key={id}
+      on.submit={
+        await Server.roster.update(id, form)
+        toasts.show("Saved.", kind: :success)
+      }
+    >
+      <VolunteerFields details={edit @draft} parties={@parties}/>
+      <footer><button class="primary">"Save"</button></footer>
+    </form>
+  </div>
+}
+
+pub view VolunteerFields(edit details: Draft<Details>, parties: List<Party>) {
+  <Field label="Name" value={edit @details.name} required autocomplete="off"/>
+  <div>
+    <label>
+      "Affiliation"
+      <select value={edit @details.party_id} required data-never-store="">
+        <option value="">"Choose one"</option>
+        for party in parties { <option value={party.id}>{party.name}</option> }
+      </select>
+    </label>
+  </div>
+  <Field label="Phone (optional)" type="tel" value={edit @details.phone} autocomplete="off"/>
+}

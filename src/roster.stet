@@ -1,0 +1,66 @@
+// The clerk's roster of volunteers, with their affiliations.
+import calls { Edit }
+import fields
+import unicode
+import server/backend { Staff, Tx }
+import server/private_rows { Private }
+import ./access
+import ./state { Affiliation, Name, Phone, State, Volunteer }
+
+// What a clerk types about a volunteer.
+pub data Details { name: Name, party_id: Text, phone: Phone }
+
+pub data Entry { key id: Text, details: Details, affiliation: Text }
+
+pub Details is fields.Fields
+pub Entry is fields.Fields
+
+export query list(staff: Staff, db: State) -> List<Entry> {
+  db.volunteers.all().keys().map(id => entry(db, staff, id))
+}
+
+export query one(staff: Staff, db: State, id: Text) -> Entry { entry(db, staff, id) }
+
+export mutation add(staff: Staff, edit db: State, edit tx: Tx, details: Details) -> Text {
+  id = tx.new_id()
+  check_details(db, id, details)
+  db.volunteers.insert(id, Volunteer { name: details.name, phone: details.phone })
+  db.affiliations.insert(id, Private(id, Affiliation { party_id: details.party_id }))
+  id
+}
+
+export mutation update(staff: Staff, edit db: State, id: Text, change: Edit<Details>) -> Details {
+  details = change.over(entry(db, staff, id).details)
+  check_details(db, id, details)
+  db.volunteers.put(id, Volunteer { ..db.volunteer(id), name: details.name, phone: details.phone })
+  db.affiliations.put(id, Private(id, Affiliation { party_id: details.party_id }))
+  details
+}
+
+fn entry(db: State, staff: Staff, id: Str) -> Entry {
+  volunteer = db.volunteer(id)
+  stored = db.affiliations.get(id) else panic("every volunteer has an affiliation")
+  party_id = access.open_as_clerk(staff, stored).party_id
+  Entry {
+    id,
+    details: Details { name: volunteer.name, party_id, phone: volunteer.phone },
+    affiliation: db.party_name(party_id),
+  }
+}
+
+fn check_details(db: State, id: Str, details: Details) {
+  if not db.parties.has(details.party_id) {
+    fail calls.invalid("Choose an affiliation from the list.", field: "party_id")
+  }
+
+  // Someone who was on the roster twice could be seated twice.
+  name_key = unicode.name_key(details.name)
+  for row in db.volunteers.all() {
+    if row.key() != id and unicode.name_key(row.value().name) == name_key {
+      fail calls.invalid(
+        "{row.value().name} is already on the roster. If this is someone else, add a middle initial.",
+        field: "name",
+      )
+    }
+  }
+}

@@ -1,0 +1,35 @@
+// The rules that every change has to follow, whichever mutation or job made it. If one is broken,
+// nothing is saved. Those with `proved require` are also proved never to be broken.
+part of state
+
+pub State is saved_state.Stored {
+  keeps_members = true
+  keeps_jobs = true
+  staff_role = Role.clerk.rank()  // The lowest rank for an export that takes `Staff`.
+
+  fn rules(before: State, after: State, edit tx: saved_state.Tx) {
+    // A new table won't compile until it's listed here.
+    State { clerks, parties, volunteers, affiliations } = after
+    is_clerk = tx.role >= Role.clerk.rank()
+
+    // The first clerk is added at the server's start, in a change of their own.
+    only_self = clerks.all_changes(before.clerks, (id, _, _) => id == tx.user_id)
+    tx.guard_rule("only a clerk names another clerk", only_self or is_clerk)
+
+    same_roster = parties.all_changes(before.parties, (_, _, _) => false)
+      and volunteers.all_changes(before.volunteers, (_, _, _) => false)
+      and affiliations.all_changes(before.affiliations, (_, _, _) => false)
+    kept_roster = tx.keeps_rule("only a clerk changes the roster", is_clerk or same_roster)
+    proved require kept_roster
+  }
+
+  fn invariants(before: State, after: State, edit checks: saved_state.Checks) {
+    State { volunteers, affiliations, .. } = after
+
+    // A table is judged by its affiliations, so one that was missing could hide an unmixed table.
+    all_affiliated = volunteers.all_changes(before.volunteers, (id, _, _) => affiliations.has(id))
+      and affiliations.all_changes(before.affiliations, (id, _, stored) => stored?.owner == id)
+    kept_affiliated = checks.keeps_rule("every volunteer has an affiliation", all_affiliated)
+    proved require kept_affiliated
+  }
+}
