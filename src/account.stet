@@ -1,11 +1,16 @@
 // Signing in, and a user's own account. Nobody joins by themselves: a clerk invites them.
 import calls
 import server/backend { Password, Session, User }
+import ./access
 import ./state { database, State }
 
 pub data Me { name: state.Name, is_clerk: Bool }
 
 export query me(user: User, db: State) -> Me {
+  if not access.is_clerk(user) {
+    return Me { name: access.viewer(db, user).name, is_clerk: false }
+  }
+
   Me { name: db.clerks.get(user.id) else fail calls.not_found(), is_clerk: true }
 }
 

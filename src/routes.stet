@@ -7,6 +7,7 @@ import ./parties
 import ./clerks
 import ./reset
 import ./roster
+import ./sign_ins
 import ./state { database }
 
 // To keep one user from filling the server, add `calls_per_tenant` (`stet doc OVERLOAD`).
@@ -23,6 +24,7 @@ pub fn add(edit router: backend.Router) {
   clerks.add_routes(edit router)
   reset.add_routes(edit router)
   roster.add_routes(edit router)
+  sign_ins.add_routes(edit router)
   backend.add_sign_out(edit router, database)
   router.background(() => account_mail.send_links(database))
 }

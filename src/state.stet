@@ -18,7 +18,15 @@ pub type PartyName = Text
 
 pub type Phone = Text where it.char_count() <= 40, "Enter a phone number of up to 40 characters."
 
-pub data Volunteer { name: Name, phone: Phone }
+pub data Volunteer { name: Name, phone: Phone, account_id: Text? = none }
+pub data VolunteerIndexes { account: store.Index<Text> }
+
+pub VolunteerIndexes is store.Indexes<Text, Volunteer> {
+  fn add_keys(edit self, _id: Text, volunteer: Volunteer) {
+    if volunteer.account_id is some(account_id) { @account.add_unique(account_id) }
+  }
+}
+
 pub data Affiliation { party_id: Text }
 
 pub type State {
@@ -28,7 +36,7 @@ pub type State {
   // difference in spelling can make a table look mixed.
   pub parties: store.Table<Text, PartyName> = store.Table(),
 
-  pub volunteers: store.Table<Text, Volunteer> = store.Table(),
+  pub volunteers: store.Table<Text, Volunteer, store.InMemory, VolunteerIndexes> = store.Table(),
   pub affiliations: store.Table<Text, Private<Affiliation>> = store.Table(),  // by volunteer
 }
 

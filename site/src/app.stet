@@ -23,7 +23,9 @@ view ErrorPage(error: CallError) at else in Layout {
     <Welcome/>
   } else {
     <main class="flow narrow">
-      <h1>{error.message}</h1>
+      <h1>
+        if error.kind is :forbidden { "Only a clerk can see this page." } else { {error.message} }
+      </h1>
       <div class="row">
         <a class="button" href="/">"Go to the first page"</a>
         <button class="ghost" on.click={Server.sign_out("/")}>"Sign out"</button>

@@ -4,10 +4,13 @@ import widgets/toasts
 import ../../src/parties { Party }
 import ../../src/roster { Details }
 import ./layout { BackLink, Field, Shell }
+import ./sign_in_card { SignInCard }
+import ../../src/sign_ins
 
 view VolunteerScreen(id: Text) at "/roster/{id}" in Shell {
   live entry = await Server.roster.one(id)
   live parties = await Server.parties.list()
+  live sign_in = await Server.sign_ins.of_volunteer(id)
   var draft = Draft.of(@entry.details)
 
   <title>{@entry.details.name}</title>
@@ -30,6 +33,7 @@ view VolunteerScreen(id: Text) at "/roster/{id}" in Shell {
       <VolunteerFields details={edit @draft} parties={@parties}/>
       <footer><button class="primary">"Save"</button></footer>
     </form>
+    <SignInCard id={id} name={@entry.details.name} sign_in={@sign_in}/>
   </div>
 }
 
