@@ -5,6 +5,7 @@ import ./account
 import ./account_mail
 import ./parties
 import ./clerks
+import ./counts
 import ./reset
 import ./roster
 import ./sign_ins
@@ -20,6 +21,7 @@ pub fn config() -> http.Config {
 // A file's add_routes serves its queries and mutations.
 pub fn add(edit router: backend.Router) {
   account.add_routes(edit router)
+  counts.add_routes(edit router)
   parties.add_routes(edit router)
   clerks.add_routes(edit router)
   reset.add_routes(edit router)

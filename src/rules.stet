@@ -9,7 +9,7 @@ pub State is saved_state.Stored {
 
   fn rules(before: State, after: State, edit tx: saved_state.Tx) {
     // A new table won't compile until it's listed here.
-    State { clerks, parties, volunteers, affiliations } = after
+    State { clerks, parties, volunteers, affiliations, counts } = after
     is_clerk = tx.role >= Role.clerk.rank()
 
     // The first clerk is added at the server's start, in a change of their own.
@@ -21,6 +21,14 @@ pub State is saved_state.Stored {
       and affiliations.all_changes(before.affiliations, (_, _, _) => false)
     kept_roster = tx.keeps_rule("only a clerk changes the roster", is_clerk or same_roster)
     proved require kept_roster
+
+    same_counts = counts.all_changes(before.counts, (_, _, _) => false)
+    kept_seats = tx.keeps_rule("only a clerk changes who sits where", is_clerk or same_counts)
+    proved require kept_seats
+
+    only_open = counts.all_old_rows(before.counts, earlier => not earlier.is_over(tx.now))
+    kept_past = tx.keeps_rule("a count that's over stays as it was", only_open)
+    proved require kept_past
   }
 
   fn invariants(before: State, after: State, edit checks: saved_state.Checks) {

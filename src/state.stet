@@ -7,6 +7,7 @@ import server/members
 import server/private_rows { Private }
 import server/saved_state
 import server/store
+import ./count { Count }
 import ./roles { Role }
 
 // A form shows the message that follows each `where`.
@@ -38,6 +39,8 @@ pub type State {
 
   pub volunteers: store.Table<Text, Volunteer, store.InMemory, VolunteerIndexes> = store.Table(),
   pub affiliations: store.Table<Text, Private<Affiliation>> = store.Table(),  // by volunteer
+
+  pub counts: store.Table<Text, Count> = store.Table(),
 }
 
 pub State is store.Tables
@@ -60,4 +63,19 @@ pub fn State.volunteer(self, id: Str) -> Volunteer {
 
 pub fn State.party_name(self, id: Str) -> Text {
   @parties.get(id) else panic("an affiliation that's in use can't be removed")
+}
+
+pub fn State.count(self, id: Str) -> Count {
+  @counts.get(id) else fail calls.not_found("There's no such count.")
+}
+
+// Returns a count that can still be changed.
+pub fn State.open_count(self, id: Str, now: Moment) -> Count {
+  found = @count(id)
+  if found.status is :canceled { fail calls.invalid("This count has been canceled.") }
+  if found.is_over(now) {
+    fail calls.invalid("This count is over, so it can't be changed.")
+  }
+
+  found
 }

@@ -1,11 +1,33 @@
 // These tests break each rule on purpose. The mutations never do, so nothing else would notice if a
 // rule were weakened or removed.
 
+import ./count { Hours }
+import ./counts { details }
+import ./seating { plan }
+
 // The first letter of a volunteer's id is their affiliation.
 fn sample_state() -> State {
   var sample = State {}
   for id in ["d1", "d2", "r1", "r2"] { enroll(edit sample, id) }
+  sample.counts.put("tonight", count_of("d1 r1 - -", 0h))
+  sample.counts.put("yesterday", count_of("d2 r2", -24h))
   sample
+}
+
+// A published count that lasts three hours. The time in these tests is the epoch.
+fn count_of(seats: Str, starts_in: Duration) -> Count {
+  from = Moment.epoch() + starts_in
+  Count {
+    details: details("A count"),
+    zone_name: "UTC",
+    hours: Hours { from, until: from + 3h },
+    seats: plan(seats),
+    status: :published,
+  }
+}
+
+fn reseat(edit db: State, id: Str, seats: Str) {
+  _ = db.counts.update(id, it => it.seats = plan(seats))
 }
 
 fn enroll(edit db: State, id: Str) {
@@ -45,4 +67,16 @@ test "every volunteer has an affiliation" {
   expect broken_by("clerk", db => db.affiliations.remove("r2")) == rule
   expect broken_by("clerk", db => db.volunteers.put("g1", Volunteer { name: "G", phone: "" }))
     == rule
+}
+
+test "only a clerk changes who sits where" {
+  rule = "only a clerk changes who sits where"
+  expect broken_by("clerk", db => reseat(edit db, "tonight", "d2 r1 - -")) == ""
+  expect broken_by(each("d1", "d2"), db => reseat(edit db, "tonight", "d2 r1 - -")) == rule
+}
+
+test "a count that's over stays as it was" {
+  rule = "a count that's over stays as it was"
+  expect broken_by("clerk", db => reseat(edit db, "yesterday", "d1 r2")) == rule
+  expect broken_by("clerk", db => db.counts.remove("yesterday")) == rule
 }

@@ -5,6 +5,8 @@ import site
 import ./layout { Layout }
 import ./account_screen
 import ./clerks_screen
+import ./count_screen
+import ./counts_screen
 import ./home_screen
 import ./parties_screen
 import ./reset_screens

@@ -26,7 +26,7 @@ pub view Layout(children: view()) {
 // Goes around the screens that need an account.
 pub view Shell(children: view()) in Layout {
   live me = await Server.account.me()
-  live section = router.segments().first() else "counts"
+  live section = router.segments().first() else ""
 
   task live { await Server.follow_changes() }
 
@@ -35,7 +35,7 @@ pub view Shell(children: view()) in Layout {
       <a class="brand" href="/"><Icon name={icons.vote}/>"Counting Table"</a>
       if @me.is_clerk {
         <nav>
-          <a href="/" aria-current={if @section == "counts" { "page" }}>
+          <a href="/counts" aria-current={if @section == "counts" { "page" }}>
             <Icon name={icons.calendar_days}/>"Counts"
           </a>
           <a href="/roster" aria-current={if @section == "roster" { "page" }}>

@@ -1,0 +1,84 @@
+// The clerk's desk for one count.
+import calls
+import icons { Icon }
+import router
+import widgets/dialog
+import widgets/menus
+import ../../src/counts { Heading }
+import ./count_forms { EditCountDialog }
+import ./count_parts { Stage, WhenAndWhere }
+import ./layout { BackLink, Shell }
+
+view CountScreen(id: Text) at "/counts/{id}" in Shell {
+  live summary = await Server.counts.one(id)
+  live heading = @summary.heading
+
+  <title>{@heading.details.title}</title>
+  <header>
+    <hgroup>
+      <BackLink href="/counts">"Counts"</BackLink>
+      <div class="row">
+        <h1>{@heading.details.title}</h1>
+        <Stage status={@heading.status} is_over={@summary.is_over}/>
+      </div>
+      <WhenAndWhere details={@heading.details}/>
+    </hgroup>
+    if not @summary.is_over { <CountButtons heading={@heading}/> }
+  </header>
+}
+
+view CountButtons(heading: Heading) {
+  live decision = calls.deciding_on(heading)
+  var is_editing = false
+
+  action publish() {
+    skip if running
+
+    detail = "Volunteers will see the count, and each counter their own table and partner."
+    if await dialog.confirm("Publish this count?", detail, accept: "Publish it") {
+      await Server.counts.publish(@decision.seen)
+    }
+  }
+
+  action delete_draft() {
+    skip if running
+
+    if await dialog.confirm("Delete this draft?", accept: "Delete", is_destructive: true) {
+      await Server.counts.cancel(@decision.seen)
+      router.replace("/counts")
+    }
+  }
+
+  action cancel() {
+    skip if running
+
+    detail = "Its counters will be told not to come. This can't be undone."
+    if await dialog.confirm(
+      "Cancel this count?",
+      detail,
+      accept: "Cancel the count",
+      decline: "Keep it",
+      is_destructive: true,
+    ) {
+      await Server.counts.cancel(@decision.seen)
+    }
+  }
+
+  <div class="row">
+    if heading.status is :draft {
+      <button class="primary" on.click={publish()}>"Publish"</button>
+    }
+    <menus.Menu class="icon" aria-label="More">
+      view label() { <Icon name={icons.ellipsis}/> }
+      <menus.MenuItem on.click={@is_editing = true}>"Edit the details"</menus.MenuItem>
+      if heading.status is :draft {
+        <menus.MenuItem on.click={delete_draft()}>"Delete this draft"</menus.MenuItem>
+      } else {
+        <menus.MenuItem on.click={cancel()}>"Cancel this count"</menus.MenuItem>
+      }
+    </menus.Menu>
+    if @is_editing {
+      <EditCountDialog heading={heading} on.close={@is_editing = false}/>
+    }
+  </div>
+}

@@ -1,0 +1,63 @@
+// A count is one sitting, at which ballots are counted at numbered tables of two.
+import time
+import tzdata
+import zone
+
+pub type Title = Text
+  where not it.is_blank() and it.char_count() <= 80, "Enter a title of up to 80 characters."
+
+pub type Venue = Text
+  where not it.is_blank() and it.char_count() <= 120, "Say where it is, in up to 120 characters."
+
+pub type Note = Text where it.char_count() <= 500, "Keep it to 500 characters."
+
+pub type TableCount = Int where 1 <= it <= 100, "Choose from 1 to 100 tables."
+
+// The day and the times are as the town's calendars and clocks show them.
+pub data Details {
+  title: Title,
+  venue: Venue,
+  day: time.Date,
+  start: time.TimeOfDay,
+  end: time.TimeOfDay,
+  note: Note,
+}
+
+pub data Hours { from: Moment, until: Moment }
+
+// Volunteers can't see a draft.
+pub type Status = draft | published | canceled
+
+pub data Count {
+  details: Details,
+  zone_name: Text,
+  hours: Hours,
+  seats: List<Text?>,
+  status: Status = :draft,
+}
+
+// A draft whose day has gone by isn't over, since it can still be given another.
+pub fn Count.is_over(self, now: Moment) -> Bool {
+  claim result == (@status is :canceled or (@status is :published and now >= @hours.until))
+
+  match @status {
+    :draft => false
+    :published => now >= @hours.until
+    :canceled => true
+  }
+}
+
+// A count that ends no later than it starts runs past midnight. Returns none if the zone is
+// unknown.
+pub fn Details.hours_in(self, zone_name: Str) -> Hours? {
+  town = try tzdata.load(zone_name)
+  last_day = if @end > @start { @day } else { try @day.plus_days(1) }
+  Hours { from: moment_at(town, @day, @start), until: moment_at(town, last_day, @end) }
+}
+
+// When the clocks change, this takes the later reading, so that a count never closes early.
+fn moment_at(town: zone.Zone, date: time.Date, clock: time.TimeOfDay) -> Moment {
+  match town.to_moment(zone.LocalTime { date, time: clock }) {
+    :unique(moment) | :ambiguous(_, moment) | :skipped(_, moment) => moment
+  }
+}

@@ -1,0 +1,97 @@
+// Planning a count: its day, its venue, and whether volunteers can see it yet.
+import calls { Edit, Seen }
+import server/backend { Now, Staff, Tx }
+import ./count { Count, Details, Hours, Status, TableCount }
+import ./plans
+import ./state { State }
+
+// What a clerk is deciding on when they publish or cancel a count.
+pub data Heading { key id: Text, details: Details, status: Status }
+
+pub data Summary { heading: Heading, is_over: Bool, table_count: Int, empty_seats: Int }
+
+// The soonest count comes first.
+export query list(_: Staff, now: Now, db: State) -> List<Summary> {
+  by_start = db.counts.all().to_list().sorted_by(((_, saved)) => saved.hours.from)
+  by_start.map(((id, saved)) => summary(id, saved, now))
+}
+
+export query one(_: Staff, now: Now, db: State, id: Text) -> Summary {
+  summary(id, db.count(id), now)
+}
+
+// `zone_name` is the time zone of the clerk's device, which is taken to be the town's.
+export mutation add(
+  _: Staff,
+  edit db: State,
+  edit tx: Tx,
+  zone_name: Text,
+  tables: TableCount,
+  details: Details,
+) -> Text {
+  id = tx.new_id()
+  hours = future_hours(details, zone_name, tx.now)
+  plans.save(edit db, id, Count { details, zone_name, hours, seats: List.filled(tables * 2, none) })
+  id
+}
+
+export mutation update(
+  _: Staff,
+  edit db: State,
+  edit tx: Tx,
+  id: Text,
+  change: Edit<Details>,
+) -> Details {
+  saved = db.open_count(id, tx.now)
+  details = change.over(saved.details)
+  hours = future_hours(details, saved.zone_name, tx.now)
+  plans.save(edit db, id, Count { ..saved, details, hours })
+  details
+}
+
+export mutation publish(_: Staff, edit db: State, edit tx: Tx, seen: Seen<Heading>) {
+  id = seen.value.id
+  saved = db.open_count(id, tx.now)
+  seen.check_unchanged(heading(id, saved))
+  if saved.hours.until <= tx.now {
+    fail calls.invalid("This count's day has gone by. Give it a new one before you publish it.")
+  }
+
+  plans.save(edit db, id, Count { ..saved, status: :published })
+}
+
+// A draft is deleted, since nobody has heard of it. A published count stays, marked as canceled.
+export mutation cancel(_: Staff, edit db: State, edit tx: Tx, seen: Seen<Heading>) {
+  id = seen.value.id
+  saved = db.open_count(id, tx.now)
+  seen.check_unchanged(heading(id, saved))
+  if saved.status is :draft {
+    db.counts.remove(id)
+  } else {
+    plans.save(edit db, id, Count { ..saved, status: :canceled })
+  }
+}
+
+fn heading(id: Str, saved: Count) -> Heading {
+  Heading { id, details: saved.details, status: saved.status }
+}
+
+fn summary(id: Str, saved: Count, now: Moment) -> Summary {
+  Summary {
+    heading: heading(id, saved),
+    is_over: saved.is_over(now),
+    table_count: saved.seats.size / 2,
+    empty_seats: saved.seats.count(occupant => occupant is none),
+  }
+}
+
+fn future_hours(details: Details, zone_name: Str, now: Moment) -> Hours {
+  hours = details.hours_in(zone_name) else fail calls.invalid(
+    "That day can't be placed in your time zone. Check your device's clock."
+  )
+  if hours.until <= now {
+    fail calls.invalid("That time has already passed.", field: "day")
+  }
+
+  hours
+}

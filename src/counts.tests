@@ -1,0 +1,130 @@
+import test_tabs { css }
+import time
+import server/scenarios { TestClient, wait }
+import ./account { town_clerk }
+import ./main { play }
+
+with scenarios
+
+// A scene starts on 2027-03-01 at 09:00 UTC.
+pub fn details(
+  title: Str,
+  day: Str = "2027-03-02",
+  start: Str = "20:00",
+  end: Str = "23:00",
+) -> Details {
+  Details {
+    title,
+    venue: "Town Hall",
+    day: time.Date.parse(day) else panic("not a day"),
+    start: time.TimeOfDay.parse(start) else panic("not a time"),
+    end: time.TimeOfDay.parse(end) else panic("not a time"),
+    note: "",
+  }
+}
+
+pub fn seen_heading(clerk: TestClient, id: Str) -> Seen<Heading> {
+  Seen.of(clerk.send(Server.counts.one(id)).heading)
+}
+
+pub fn publish_count(clerk: TestClient, id: Str) {
+  clerk.send(Server.counts.publish(seen_heading(clerk, id)))
+}
+
+pub fn reschedule(clerk: TestClient, id: Str, changed: Details) {
+  was = seen_heading(clerk, id).value.details
+  _ = clerk.send(Server.counts.update(id, Edit.of(was, changed)))
+}
+
+test "a clerk plans a count, publishes it, edits it and cancels it" with test_tabs {
+  play(() => {
+    tab = town_clerk().open_tab("/")
+    tab.click("Plan a count")
+    tab.type("Title", "Town election")
+    tab.type("Venue", "Town Hall")
+    tab.type("Day", "2027-03-02")
+    tab.type("Starts", "20:00")
+    tab.type("Over by", "01:00")
+    tab.type("Tables", "3")
+    tab.click("Create")
+    expect tab.texts(css(".stage")) == ["Draft"]
+    expect tab.texts(css(".when")) == ["Tuesday, March 2, 2027, 8:00 PM to 1:00 AM"]
+
+    tab.click("Publish")
+    tab.click("Publish it")
+    expect tab.texts(css(".stage")) == ["Published"]
+
+    tab.click("More")
+    tab.click("Edit the details")
+    tab.type("Venue", "School gym")
+    tab.click("Save")
+    expect tab.is_visible("School gym")
+
+    tab.click("More")
+    tab.click("Cancel this count")
+    tab.click("Cancel the count")
+    expect tab.texts(css(".stage")) == ["Canceled"]
+  })
+}
+
+test "counts are listed soonest first, with those that are over set apart" with test_tabs {
+  play(() => {
+    clerk = town_clerk()
+    _ = clerk.send(Server.counts.add("UTC", 4, details("Recount", "2027-03-09")))
+    _ = clerk.send(Server.counts.add("UTC", 1, details("Primary", "2027-03-05")))
+    publish_count(clerk, clerk.send(Server.counts.add("UTC", 2, details("Special"))))
+    wait(48h)
+    tab = clerk.open_tab("/counts")
+    expect tab.texts(css(".upcoming strong")) == ["Primary", "Recount"]
+    expect tab.texts(css(".upcoming .badge"))
+      == ["2 empty seats", "Draft", "8 empty seats", "Draft"]
+    expect tab.texts(css(".past strong")) == ["Special"]
+  })
+}
+
+test "a count ends by the town's clock, even after midnight, and then can't be changed" {
+  play(() => {
+    clerk = town_clerk()
+    overnight = details("Late", "2027-03-01", "20:00", "01:00")  // That ends at 06:00 UTC.
+    id = clerk.send(Server.counts.add("America/New_York", 1, overnight))
+    publish_count(clerk, id)
+    wait(20h + 50m)
+    expect not clerk.send(Server.counts.one(id)).is_over
+    wait(20m)
+    expect clerk.send(Server.counts.one(id)).is_over
+    expect reschedule(clerk, id, details("Late", "2027-03-09")) fails e
+      and e.message == "This count is over, so it can't be changed."
+  })
+}
+
+test "a count can't be planned or published for a time that has passed" {
+  play(() => {
+    clerk = town_clerk()
+    expect clerk.send(Server.counts.add("UTC", 1, details("Old", "2027-02-28"))) fails e
+      and e.message == "That time has already passed."
+    expect clerk.send(Server.counts.add("Nowhere", 1, details("Lost"))) fails e
+      and e.kind is :invalid
+
+    id = clerk.send(Server.counts.add("UTC", 1, details("Forgotten")))
+    wait(48h)
+    expect publish_count(clerk, id) fails e and e.message.contains("has gone by")
+    reschedule(clerk, id, details("Forgotten", "2027-03-09"))
+    publish_count(clerk, id)
+  })
+}
+
+test "a draft can be deleted, but not from a screen that hasn't seen it published" {
+  play(() => {
+    clerk = town_clerk()
+    (first, second) = (details("First"), details("Second"))
+    (kept, gone) = (
+      clerk.send(Server.counts.add("UTC", 1, first)),
+      clerk.send(Server.counts.add("UTC", 1, second)),
+    )
+    as_draft = seen_heading(clerk, kept)
+    publish_count(clerk, kept)
+    expect clerk.send(Server.counts.cancel(as_draft)) fails e and e.code == "changed_elsewhere"
+    clerk.send(Server.counts.cancel(seen_heading(clerk, gone)))
+    expect clerk.send(Server.counts.list()).map(listed => listed.heading.id) == [kept]
+  })
+}
