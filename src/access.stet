@@ -18,11 +18,8 @@ pub fn open_as_clerk<T>(_: Staff, stored: Private<T>) -> read T {
   stored.read(private_rows.read_as(stored.owner)) else never
 }
 
-pub fn affiliations(db: State, staff: Staff) -> Affiliations {
-  Map.of(
-    db.affiliations.all().to_list(),
-    ((id, stored)) => (id, open_as_clerk(staff, stored).party_id),
-  )
+pub fn affiliations(db: State, _: Staff) -> Affiliations {
+  state.read_affiliations(db.affiliations)
 }
 
 // ## Volunteers

@@ -25,6 +25,11 @@ pub data Details {
 
 pub data Hours { from: Moment, until: Moment }
 
+// One count may start at the moment when another ends.
+pub fn Hours.overlaps(self, other: Hours) -> Bool {
+  max(@from, other.from) < min(@until, other.until)
+}
+
 // Volunteers can't see a draft.
 pub type Status = draft | published | canceled
 
@@ -45,6 +50,32 @@ pub fn Count.is_over(self, now: Moment) -> Bool {
     :published => now >= @hours.until
     :canceled => true
   }
+}
+
+// Returns someone who has seats at two counts that overlap, and the titles of those.
+pub fn double_booking(counts: [Count]) -> (Text, Text, Text)? {
+  claim (result is none) == every i in 0..counts.size {
+    every j in i + 1..counts.size {
+      if counts[i].hours.overlaps(counts[j].hours) {
+        every occupant in counts[i].seats { occupant is none or not counts[j].seats.has(occupant) }
+      }
+    }
+  }
+
+  for i, one in counts {
+    for j in i + 1..counts.size {
+      other = counts[j]
+      if one.hours.overlaps(other.hours) and seated_at_both(one, other) is some(id) {
+        return (id, one.details.title, other.details.title)
+      }
+    }
+  }
+
+  none
+}
+
+fn seated_at_both(one: Count, other: Count) -> Text? {
+  one.seats.first_where(occupant => occupant is not none and other.seats.has(occupant)) else none
 }
 
 // A count that ends no later than it starts runs past midnight. Returns none if the zone is

@@ -22,7 +22,7 @@ export query one(_: Staff, now: Now, db: State, id: Text) -> Summary {
 
 // `zone_name` is the time zone of the clerk's device, which is taken to be the town's.
 export mutation add(
-  _: Staff,
+  staff: Staff,
   edit db: State,
   edit tx: Tx,
   zone_name: Text,
@@ -31,12 +31,13 @@ export mutation add(
 ) -> Text {
   id = tx.new_id()
   hours = future_hours(details, zone_name, tx.now)
-  plans.save(edit db, id, Count { details, zone_name, hours, seats: List.filled(tables * 2, none) })
+  db.counts.insert(id, Count { details, zone_name, hours, seats: List.filled(tables * 2, none) })
+  plans.check_all(db, staff, tx.now)
   id
 }
 
 export mutation update(
-  _: Staff,
+  staff: Staff,
   edit db: State,
   edit tx: Tx,
   id: Text,
@@ -45,11 +46,11 @@ export mutation update(
   saved = db.open_count(id, tx.now)
   details = change.over(saved.details)
   hours = future_hours(details, saved.zone_name, tx.now)
-  plans.save(edit db, id, Count { ..saved, details, hours })
+  plans.save(edit db, edit tx, staff, id, Count { ..saved, details, hours })
   details
 }
 
-export mutation publish(_: Staff, edit db: State, edit tx: Tx, seen: Seen<Heading>) {
+export mutation publish(staff: Staff, edit db: State, edit tx: Tx, seen: Seen<Heading>) {
   id = seen.value.id
   saved = db.open_count(id, tx.now)
   seen.check_unchanged(heading(id, saved))
@@ -57,18 +58,18 @@ export mutation publish(_: Staff, edit db: State, edit tx: Tx, seen: Seen<Headin
     fail calls.invalid("This count's day has gone by. Give it a new one before you publish it.")
   }
 
-  plans.save(edit db, id, Count { ..saved, status: :published })
+  plans.save(edit db, edit tx, staff, id, Count { ..saved, status: :published })
 }
 
 // A draft is deleted, since nobody has heard of it. A published count stays, marked as canceled.
-export mutation cancel(_: Staff, edit db: State, edit tx: Tx, seen: Seen<Heading>) {
+export mutation cancel(staff: Staff, edit db: State, edit tx: Tx, seen: Seen<Heading>) {
   id = seen.value.id
   saved = db.open_count(id, tx.now)
   seen.check_unchanged(heading(id, saved))
   if saved.status is :draft {
     db.counts.remove(id)
   } else {
-    plans.save(edit db, id, Count { ..saved, status: :canceled })
+    plans.save(edit db, edit tx, staff, id, Count { ..saved, status: :canceled })
   }
 }
 

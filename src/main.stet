@@ -18,7 +18,11 @@ import ./routes
 import ./state { database }
 
 // These are the only ways to look inside a private row. This doesn't cover a copy of what's in one.
-claim never uses private_rows.read_as except [access.open_as_clerk]
+claim never uses private_rows.read_as except [
+  access.open_as_clerk,
+  access.affiliations,
+  state.State.rules,
+]
 
 fn main() {
   system.private_file_modes()  // so that this machine's other users can't read what it saves

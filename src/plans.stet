@@ -1,5 +1,49 @@
-// Every change to a count is saved here.
-import ./count { Count }
+// Every change to a count is saved here. `State.rules` would stop a bad one anyway, but this tells
+// the clerk whom it's about.
+import calls
+import server/backend { Staff, Tx }
+import ./access
+import ./count { Count, double_booking }
+import ./seating { partner_at, seats_nobody_twice, table_of, unmixed_seat }
 import ./state { State }
 
-pub fn save(edit db: State, id: Str, changed: Count) { db.counts.put(id, changed) }
+pub fn save(edit db: State, edit tx: Tx, staff: Staff, id: Str, changed: Count) {
+  db.counts.put(id, changed)
+  check_all(db, staff, tx.now)
+}
+
+// Call this after a change. If it fails, the change isn't saved.
+pub fn check_all(db: State, staff: Staff, now: Moment) {
+  spec counts = state.open_counts(db.counts, now)
+  claim if succeeds {
+    state.are_all_mixed(counts, state.read_affiliations(db.affiliations))
+  }
+
+  claim if succeeds { state.have_one_seat_each(counts) }
+
+  (open, affiliations) = (state.open_counts(db.counts, now), access.affiliations(db, staff))
+  for planned in open {
+    if not seats_nobody_twice(planned.seats) {
+      fail calls.invalid("That would seat someone twice.")
+    }
+
+    if unmixed_seat(planned.seats, affiliations) is some(seat) { fail unmixed(db, planned, seat) }
+  }
+
+  if double_booking(open) is some((volunteer_id, one, other)) {
+    name = db.volunteer(volunteer_id).name
+    fail calls.invalid("{name} would be seated at both “{one}” and “{other}”, which overlap.")
+  }
+}
+
+fn unmixed(db: State, planned: Count, seat: Size) -> calls.CallError {
+  names = [planned.seats[seat], partner_at(planned.seats, seat)].filter_map(id => db.name_of(id))
+  table = "Table {table_of(seat)} at “{planned.details.title}”"
+  calls.invalid("{names.join(" and ")} would share {table} with the same affiliation.")
+}
+
+// Everyone who has a seat at this count, or at one that overlaps it.
+pub fn busy_during(db: State, planned: Count, now: Moment) -> Set<Text> {
+  overlapping = state.open_counts(db.counts, now).filter(it => it.hours.overlaps(planned.hours))
+  Set.of((overlapping.flat_map(it => it.seats) + planned.seats).filter_map(id => id))
+}

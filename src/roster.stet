@@ -5,6 +5,7 @@ import unicode
 import server/backend { Staff, Tx }
 import server/private_rows { Private }
 import ./access
+import ./plans
 import ./state { Affiliation, Name, Phone, State, Volunteer }
 
 // What a clerk types about a volunteer.
@@ -14,6 +15,19 @@ pub data Entry { key id: Text, details: Details, affiliation: Text }
 
 pub Details is fields.Fields
 pub Entry is fields.Fields
+
+// A volunteer as a clerk sees them on other screens. `party_number` picks the affiliation's color.
+pub data Person { key id: Text, name: Text, phone: Text, affiliation: Text, party_number: Int }
+
+// Returns everyone on the roster, by id.
+pub fn people(db: State, staff: Staff) -> Map<Text, Person> {
+  party_ids = db.parties.all().keys()
+  Map.of(db.volunteers.all().keys(), id => {
+    Entry { details, affiliation, .. } = entry(db, staff, id)
+    party_number = party_ids.find(details.party_id) else panic("it has just been named")
+    (id, Person { id, name: details.name, phone: details.phone, affiliation, party_number })
+  })
+}
 
 export query list(staff: Staff, db: State) -> List<Entry> {
   db.volunteers.all().keys().map(id => entry(db, staff, id))
@@ -29,11 +43,18 @@ export mutation add(staff: Staff, edit db: State, edit tx: Tx, details: Details)
   id
 }
 
-export mutation update(staff: Staff, edit db: State, id: Text, change: Edit<Details>) -> Details {
+export mutation update(
+  staff: Staff,
+  edit db: State,
+  edit tx: Tx,
+  id: Text,
+  change: Edit<Details>,
+) -> Details {
   details = change.over(entry(db, staff, id).details)
   check_details(db, id, details)
   db.volunteers.put(id, Volunteer { ..db.volunteer(id), name: details.name, phone: details.phone })
   db.affiliations.put(id, Private(id, Affiliation { party_id: details.party_id }))
+  plans.check_all(db, staff, tx.now)
   details
 }
 

@@ -8,6 +8,7 @@ import ./clerks
 import ./counts
 import ./reset
 import ./roster
+import ./seats
 import ./sign_ins
 import ./state { database }
 
@@ -26,6 +27,7 @@ pub fn add(edit router: backend.Router) {
   clerks.add_routes(edit router)
   reset.add_routes(edit router)
   roster.add_routes(edit router)
+  seats.add_routes(edit router)
   sign_ins.add_routes(edit router)
   backend.add_sign_out(edit router, database)
   router.background(() => account_mail.send_links(database))

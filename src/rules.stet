@@ -29,15 +29,38 @@ pub State is saved_state.Stored {
     only_open = counts.all_old_rows(before.counts, earlier => not earlier.is_over(tx.now))
     kept_past = tx.keeps_rule("a count that's over stays as it was", only_open)
     proved require kept_past
+
+    // A change that only deletes counts, or leaves them and their people alone, can't spoil one.
+    same_plans = counts.all_changes(before.counts, (_, _, changed) => changed is none)
+      and affiliations.all_old_rows(before.affiliations, _ => false)
+
+    all_mixed =
+      same_plans or are_all_mixed(open_counts(counts, tx.now), read_affiliations(affiliations))
+    kept_mixed = tx.keeps_rule("no table has two people of one affiliation", all_mixed)
+    proved require kept_mixed
+
+    one_seat_each = same_plans or have_one_seat_each(open_counts(counts, tx.now))
+    kept_one_seat = tx.keeps_rule("nobody is seated twice", one_seat_each)
+    proved require kept_one_seat
   }
 
   fn invariants(before: State, after: State, edit checks: saved_state.Checks) {
     State { volunteers, affiliations, .. } = after
 
     // A table is judged by its affiliations, so one that was missing could hide an unmixed table.
-    all_affiliated = volunteers.all_changes(before.volunteers, (id, _, _) => affiliations.has(id))
-      and affiliations.all_changes(before.affiliations, (id, _, stored) => stored?.owner == id)
+    all_affiliated = volunteers.all_changes(
+      before.volunteers,
+      (id, earlier, _) => earlier is not none or affiliations.has(id),
+    ) and affiliations.all_changes(before.affiliations, (id, _, stored) => stored?.owner == id)
     kept_affiliated = checks.keeps_rule("every volunteer has an affiliation", all_affiliated)
     proved require kept_affiliated
   }
+}
+
+pub fn are_all_mixed(counts: [Count], affiliations: Affiliations) -> Bool {
+  counts.all(it => unmixed_seat(it.seats, affiliations) is none)
+}
+
+pub fn have_one_seat_each(counts: [Count]) -> Bool {
+  counts.all(it => seats_nobody_twice(it.seats)) and double_booking(counts) is none
 }

@@ -68,3 +68,18 @@ pub fn seats_nobody_twice(seats: [Text?]) -> Bool {
 
   true
 }
+
+// Puts a volunteer in a seat. If they had another, its occupant gets that one in return.
+pub fn with_seated(seats: [Text?], seat: Size, volunteer_id: Str) -> List<Text?> {
+  require seat < seats.size
+  claim result.size == seats.size and result[seat] == volunteer_id
+  claim if has_nobody_twice(seats) { has_nobody_twice(result) }
+
+  var changed: List<Text?> = seats
+  match seat_of(seats, volunteer_id) {
+    some(from) => changed.swap(from, seat)
+    none => changed[seat] = volunteer_id
+  }
+
+  changed
+}

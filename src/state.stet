@@ -7,8 +7,9 @@ import server/members
 import server/private_rows { Private }
 import server/saved_state
 import server/store
-import ./count { Count }
+import ./count { Count, double_booking }
 import ./roles { Role }
+import ./seating { Affiliations, seats_nobody_twice, unmixed_seat }
 
 // A form shows the message that follows each `where`.
 pub type Name = Text
@@ -61,6 +62,8 @@ pub fn State.volunteer(self, id: Str) -> Volunteer {
   @volunteers.get(id) else fail calls.not_found("That volunteer isn't on the roster.")
 }
 
+pub fn State.name_of(self, volunteer_id: Text?) -> Text? { @volunteers.get(try volunteer_id)?.name }
+
 pub fn State.party_name(self, id: Str) -> Text {
   @parties.get(id) else panic("an affiliation that's in use can't be removed")
 }
@@ -78,4 +81,15 @@ pub fn State.open_count(self, id: Str, now: Moment) -> Count {
   }
 
   found
+}
+
+pub fn open_counts(counts: store.Table<Text, Count>, now: Moment) -> List<Count> {
+  counts.all().values().filter(it => not it.is_over(now))
+}
+
+// A claim in main.stet keeps this to the rules and to `access.affiliations`.
+pub fn read_affiliations(table: store.Table<Text, Private<Affiliation>>) -> Affiliations {
+  Map.of(table.all().to_list(), ((id, stored)) => {
+    (id, (stored.read(private_rows.read_as(stored.owner)) else never).party_id)
+  })
 }

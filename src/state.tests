@@ -80,3 +80,19 @@ test "a count that's over stays as it was" {
   expect broken_by("clerk", db => reseat(edit db, "yesterday", "d1 r2")) == rule
   expect broken_by("clerk", db => db.counts.remove("yesterday")) == rule
 }
+
+test "no table has two people of one affiliation" {
+  rule = "no table has two people of one affiliation"
+  expect broken_by("clerk", db => reseat(edit db, "tonight", "d1 r1 r2 d2")) == ""
+  expect broken_by("clerk", db => reseat(edit db, "tonight", "d1 - r1 r2")) == rule
+  expect broken_by("clerk", db => db.counts.put("new", count_of("d1 d2", 9h))) == rule
+  expect broken_by("clerk", db => set_party(edit db, "r1", "d")) == rule
+  expect broken_by("clerk", db => set_party(edit db, "r2", "d")) == ""  // Their count is over.
+}
+
+test "nobody is seated twice" {
+  rule = "nobody is seated twice"
+  expect broken_by("clerk", db => reseat(edit db, "tonight", "d1 r1 - d1")) == rule
+  expect broken_by("clerk", db => db.counts.put("new", count_of("- r1", 2h))) == rule
+  expect broken_by("clerk", db => db.counts.put("new", count_of("- r1", 3h))) == ""
+}

@@ -1,0 +1,94 @@
+// Seating a count by hand.
+import calls { Seen }
+import extra/text_order
+import server/backend { Now, Staff, Tx }
+import ./access
+import ./count { TableCount }
+import ./plans
+import ./roster { Person, people }
+import ./seating { seat_of, table_of, unmixed_seat, with_seated }
+import ./state { State }
+
+// Why someone can't be given a seat.
+pub type Obstacle = unmixed_table(Int) | seated_elsewhere
+
+// Someone who has a `table` already would trade places with the seat's occupant.
+pub data Candidate { person: Person, table: Int?, obstacle: Obstacle? }
+
+export query plan(staff: Staff, db: State, id: Text) -> List<Person?> {
+  everyone = people(db, staff)
+  db.count(id).seats.map(occupant => everyone.get(try occupant))
+}
+
+// Lists reserves, then counters, then those who can't have the seat.
+export query candidates(
+  staff: Staff,
+  now: Now,
+  db: State,
+  id: Text,
+  seat: Size,
+) -> List<Candidate> {
+  planned = db.open_count(id, now)
+  check_has_seat(planned.seats, seat)
+  (affiliations, busy) = (access.affiliations(db, staff), plans.busy_during(db, planned, now))
+  var found = List<Candidate>()
+  for _, person in people(db, staff) {
+    table = seat_of(planned.seats, person.id).map(from => table_of(from))
+    if table == table_of(seat) { continue }
+    unmixed = unmixed_seat(with_seated(planned.seats, seat, person.id), affiliations)
+    obstacle: Obstacle? = if table is none and busy.has(person.id) {
+      :seated_elsewhere
+    } else {
+      unmixed.map(at => Obstacle.unmixed_table(table_of(at)))
+    }
+
+    found.push(Candidate { person, table, obstacle })
+  }
+
+  text_order.sort_by(edit found, it => it.person.name)
+  found.sorted_by(it => (it.obstacle is not none, it.table is not none))
+}
+
+// Gives a seat to a volunteer, or empties it. `seen` has the ids in the plan that the clerk saw.
+export mutation assign(
+  staff: Staff,
+  edit db: State,
+  edit tx: Tx,
+  id: Text,
+  seen: Seen<List<Text?>>,
+  seat: Size,
+  volunteer_id: Text?,
+) {
+  var planned = db.open_count(id, tx.now)
+  seen.check_unchanged(planned.seats)
+  check_has_seat(planned.seats, seat)
+  if volunteer_id is some(newcomer) {
+    _ = db.volunteer(newcomer)
+    planned.seats = with_seated(planned.seats, seat, newcomer)
+  } else {
+    planned.seats[seat] = none
+  }
+
+  plans.save(edit db, edit tx, staff, id, planned)
+}
+
+// Tables are added and removed at the end, so that nobody's table gets a new number.
+export mutation set_tables(
+  staff: Staff,
+  edit db: State,
+  edit tx: Tx,
+  id: Text,
+  tables: TableCount,
+) {
+  var planned = db.open_count(id, tx.now)
+  if planned.seats.find_last_where(it => it is not none) is some(last) and table_of(last) > tables {
+    fail calls.invalid("Someone is seated at Table {table_of(last)}, so it can't be removed.")
+  }
+
+  planned.seats = List.filled_by(tables * 2, seat => planned.seats.get(seat) else none)
+  plans.save(edit db, edit tx, staff, id, planned)
+}
+
+fn check_has_seat(seats: [Text?], seat: Size) {
+  if seat >= seats.size { fail calls.not_found("That table has been removed.") }
+}

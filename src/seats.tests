@@ -1,0 +1,80 @@
+import server/scenarios { wait }
+import ./counts { details, reschedule }
+import ./main { play }
+import ./roster { change_party }
+import ./town { Town }
+
+with scenarios
+
+test "two people of the same affiliation can't be seated together, even if unaffiliated" {
+  play(() => {
+    town = Town()
+    id = town.draft("Dan Ray Uma -")
+    expect town.assign(id, 3, "Uri") fails e
+      and e.message
+        == "Uma and Uri would share Table 2 at “Town election” with the same affiliation."
+    expect town.seating(id) == "Dan Ray Uma -"
+  })
+}
+
+test "a counter who is given another seat trades places, if both tables stay mixed" {
+  play(() => {
+    town = Town()
+    id = town.draft("Dan Ray Uma Dee")
+    expect town.assign(id, 0, "Uma") fails e
+      and e.message.starts_with("Dan and Dee would share Table 2")
+    town.assign(id, 1, "Uma")
+    expect town.seating(id) == "Dan Uma Ray Dee"
+  })
+}
+
+test "nobody is seated at two counts that overlap, but one may follow another" {
+  play(() => {
+    town = Town()
+    _ = town.draft("Dan Ray")
+    overlapping = town.draft("- -", details("Absentee", start: "18:00", end: "20:01"))
+    expect town.assign(overlapping, 0, "Ray") fails e
+      and e.message == "Ray would be seated at both “Town election” and “Absentee”, which overlap."
+
+    earlier = town.draft("Dan Ray", details("Early", start: "17:00", end: "20:00"))
+    expect reschedule(town.clerk, earlier, details("Early", start: "17:00", end: "21:00")) fails e
+      and e.message.contains("which overlap")
+  })
+}
+
+test "an affiliation can't be changed to a partner's until their count is over" {
+  play(() => {
+    town = Town()
+    _ = town.published("Dan Ray")
+    expect change_party(town.clerk, town.id("Dan"), "Republican") fails e
+      and e.message.starts_with("Dan and Ray would share Table 1")
+    change_party(town.clerk, town.id("Dan"), "Unaffiliated")
+    wait(48h)
+    change_party(town.clerk, town.id("Dan"), "Republican")
+  })
+}
+
+test "a seat isn't assigned from a plan that's out of date, or to someone unknown" {
+  play(() => {
+    town = Town()
+    id = town.draft("Dan -")
+    stale = town.seen_plan(id)
+    town.assign(id, 1, "Ray")
+    expect town.clerk.send(Server.seats.assign(id, stale, 1, town.id("Uma"))) fails e
+      and e.code == "changed_elsewhere"
+    expect town.clerk.send(Server.seats.assign(id, town.seen_plan(id), 1, "nobody")) fails e
+      and e.kind is :not_found
+    expect town.assign(id, 2, "Uma") fails e and e.message == "That table has been removed."
+  })
+}
+
+test "only empty tables at the end can be removed" {
+  play(() => {
+    town = Town()
+    id = town.draft("- - Dan - - -")
+    expect town.clerk.send(Server.seats.set_tables(id, 1)) fails e
+      and e.message == "Someone is seated at Table 2, so it can't be removed."
+    town.clerk.send(Server.seats.set_tables(id, 2))
+    expect town.seating(id) == "- - Dan -"
+  })
+}

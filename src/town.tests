@@ -1,0 +1,65 @@
+// A town for scenes to play in.
+import calls { Seen }
+import server/scenarios { TestClient }
+import ./account { town_clerk }
+import ./count { Details }
+import ./counts { details, publish_count }
+import ./roster { enroll }
+import ./seats
+import ./sign_ins { sign_in_for }
+
+// `ids` has each volunteer's id, by name.
+pub data Town { clerk: TestClient, ids: Map<Text, Text> }
+
+// Each name begins with the same letter as that person's affiliation.
+pub fn Town.new(names: Str = "Dan Dee Dot Ray Rex Rita Uma Uri") -> Town {
+  clerk = town_clerk()
+  var ids = Map<Text, Text>()
+  for name in names.words() {
+    ids[name] = enroll(clerk, name, party_of(name), "555-01{ids.size.zero_pad(2)}")
+  }
+
+  Town { clerk, ids }
+}
+
+table party_of_initial(initial: Str) -> Str {
+  "D"  => "Democratic"
+  "R"  => "Republican"
+  else => "Unaffiliated"
+}
+
+fn party_of(name: Str) -> Str { party_of_initial(name.first_bytes(1)) }
+
+pub fn Town.id(self, name: Str) -> Text { @ids.get(name) else panic("{name} isn't in town") }
+
+pub fn Town.sign_in(self, name: Str) -> TestClient { sign_in_for(@clerk, @id(name)) }
+
+// Plans a count with these people in its seats, where "-" is an empty one. Returns its id.
+pub fn Town.draft(self, names: Str, planned: Details = details("Town election")) -> Text {
+  seats = names.words().list()
+  id = @clerk.send(Server.counts.add("UTC", seats.size / 2, planned))
+  for seat, name in seats {
+    if name != "-" { @assign(id, seat, name) }
+  }
+
+  id
+}
+
+pub fn Town.published(self, names: Str, planned: Details = details("Town election")) -> Text {
+  id = @draft(names, planned)
+  publish_count(@clerk, id)
+  id
+}
+
+pub fn Town.seen_plan(self, id: Str) -> Seen<List<Text?>> {
+  Seen.of(@clerk.send(Server.seats.plan(id)).map(person => person?.id))
+}
+
+pub fn Town.assign(self, id: Str, seat: Size, name: Str) {
+  @clerk.send(Server.seats.assign(id, @seen_plan(id), seat, @ids.get(name)))
+}
+
+// The names in a count's seats, written as `draft` takes them.
+pub fn Town.seating(self, id: Str) -> Text {
+  @clerk.send(Server.seats.plan(id)).map(person => Text(person?.name else "-")).join(" ")
+}
