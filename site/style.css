@@ -25,6 +25,30 @@
 .times { display: grid; grid-template-columns: repeat(auto-fit, minmax(8rem, 1fr)); gap: .4rem .75rem }
 .times > small { grid-column: 1 / -1 }
 
+/* Affiliations. None is tinted red or blue, which would suggest a party that it may not be. */
+.party-tag { display: inline-flex; align-items: center; gap: .35rem; color: var(--muted-foreground); font-size: .8rem; font-weight: 500 }
+.party-tag::before { content: ""; flex: none; width: .65rem; height: .65rem; border-radius: 50%; background: var(--tint) }
+.tint-0 { --tint: #0d9488 }
+.tint-1 { --tint: #d97706 }
+.tint-2 { --tint: #a855f7 }
+.tint-3 { --tint: #65a30d }
+.tint-4 { --tint: #db62a5 }
+.tint-5 { --tint: #78716c }
+
+/* The room, seen from above */
+.room { display: grid; grid-template-columns: repeat(auto-fill, minmax(9.5rem, 1fr)); gap: 1.75rem 1.25rem; padding: 0; list-style: none }
+.counting-table { display: grid; grid-template-rows: 1fr auto 1fr; margin: 0 }
+.tabletop { grid-row: 2; padding: .7rem; border-radius: .5rem; background: light-dark(#ead9bd, #574631); box-shadow: inset 0 -3px light-dark(#d6bf98, #40331f); color: light-dark(#4d3817, #f3e6cf); font: 600 1.05rem var(--font-heading); text-align: center }
+.seat { display: grid; align-content: center; justify-items: center; gap: .1rem; min-height: 4rem; margin-inline: .5rem; padding: .5rem; border: 1px solid var(--border); border-radius: 1rem 1rem 0 0; background: var(--card); text-align: center; overflow-wrap: anywhere }
+.seat + .seat { border-radius: 0 0 1rem 1rem }
+.seat:enabled:hover { border-color: var(--primary) }
+.seat:disabled { opacity: 1 }
+.seat.vacant { border: 1px dashed var(--input); background: none; color: var(--muted-foreground) }
+.seat:not(.vacant) .seat-name { font-weight: 600; line-height: 1.25 }
+.seat-dialog { width: 34rem }
+.seat-dialog [role=listbox] { height: min(20rem, 45dvh); overflow: auto }
+.candidate-note { margin-inline-start: auto; color: var(--muted-foreground); text-align: end }
+
 /* Signing in */
 .welcome { display: grid; gap: 3rem; align-items: center; grid-template-columns: repeat(auto-fit, minmax(18rem, 1fr)); max-width: 56rem; min-height: 90dvh; margin-inline: auto; padding: 1.5rem }
 .welcome h1 { font-size: 2.6rem; line-height: 1.1 }

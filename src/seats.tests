@@ -1,3 +1,4 @@
+import test_tabs { css }
 import server/scenarios { wait }
 import ./counts { details, reschedule }
 import ./main { play }
@@ -76,5 +77,52 @@ test "only empty tables at the end can be removed" {
       and e.message == "Someone is seated at Table 2, so it can't be removed."
     town.clerk.send(Server.seats.set_tables(id, 2))
     expect town.seating(id) == "- - Dan -"
+  })
+}
+
+// ## Through the page
+
+test "a clerk sees who can have a seat and why not, and fills it" with test_tabs {
+  play(() => {
+    town = Town()
+    _ = town.draft("Uri -", details("Absentee"))
+    tab = town.clerk.open_tab("/counts/{town.draft("Dan Ray Uma Rex Dee -")}")
+    expect tab.texts(css(".seats-filled")) == ["5 of 6 seats filled"]
+    expect tab.texts(css(".seat .party-tag"))
+      == ["Democratic", "Republican", "Unaffiliated", "Republican", "Democratic"]
+
+    tab.click("Ray at Table 1")
+    expect tab.texts(css(".candidate-name")) == ["Rita", "Rex", "Dot", "Uri", "Dee", "Uma"]
+    expect tab.texts(css(".candidate-note")) == [
+      "Reserve",
+      "Trades from Table 2",
+      "Same as the partner",
+      "At another count",
+      "Same as the partner",
+      "A trade would unmix Table 2",
+    ]
+
+    tab.click("Empty this seat")
+    tab.click("Empty seat at Table 3")
+    tab.type("Find a volunteer", "rit")
+    tab.press("enter")
+    expect tab.texts(css(".seat-name")) == ["Dan", "Empty seat", "Uma", "Rex", "Dee", "Rita"]
+  })
+}
+
+test "a clerk adds a table and removes it, until the count is over" with test_tabs {
+  play(() => {
+    town = Town("Dan Ray")
+    tab = town.clerk.open_tab("/counts/{town.published("Dan Ray")}")
+    tab.click("Add a table")
+    expect tab.texts(css(".tabletop")) == ["Table 1", "Table 2"]
+    tab.click("Remove Table 2")
+    expect tab.texts(css(".tabletop")) == ["Table 1"]
+
+    tab.close()
+    wait(48h)
+    later = town.clerk.open_tab("/counts")
+    later.click(css(".count-link"))
+    expect later.is_disabled("Dan at Table 1") and not later.is_visible("Add a table")
   })
 }

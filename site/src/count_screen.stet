@@ -8,9 +8,12 @@ import ../../src/counts { Heading }
 import ./count_forms { EditCountDialog }
 import ./count_parts { Stage, WhenAndWhere }
 import ./layout { BackLink, Shell }
+import ./seating_plan { SeatingPlan }
+import ../../src/seats
 
 view CountScreen(id: Text) at "/counts/{id}" in Shell {
   live summary = await Server.counts.one(id)
+  live plan = await Server.seats.plan(id)
   live heading = @summary.heading
 
   <title>{@heading.details.title}</title>
@@ -25,6 +28,7 @@ view CountScreen(id: Text) at "/counts/{id}" in Shell {
     </hgroup>
     if not @summary.is_over { <CountButtons heading={@heading}/> }
   </header>
+  <SeatingPlan id={id} plan={@plan} is_over={@summary.is_over}/>
 }
 
 view CountButtons(heading: Heading) {

@@ -1,0 +1,72 @@
+// Where a clerk chooses who sits in one seat.
+import calls
+import text_search
+import widgets/combobox
+import widgets/dialog
+import ../../src/roster { Person }
+import ../../src/seats { Candidate }
+import ./person_parts { PartyTag }
+
+pub view SeatDialog(id: Text, plan: List<Person?>, seat: Size, on.close) {
+  live candidates = Server.seats.candidates(id, seat)
+  live decision = calls.deciding_on(plan.map(person => person?.id))
+  live occupant = plan.get(seat) else none
+  live partner = plan.get(seat ^ 1) else none
+  live table = seat / 2 + 1
+  var search = ""
+  live matches = (@candidates else []).filter(it => text_search.contains(it.person.name, @search))
+
+  action assign(volunteer_id: Text?) {
+    skip if running
+
+    await Server.seats.assign(id, @decision.seen, seat, volunteer_id)
+    on.close()
+  }
+
+  <dialog.Dialog aria-label="Choose a counter" class="seat-dialog" on.close={on.close()}>
+    <div class="stack">
+      <hgroup>
+        <h2>
+          if @occupant is some(counter) { "{counter.name}'s seat" } else { "An empty seat" }
+          " at Table {@table}"
+        </h2>
+        if @partner is some(other) {
+          <p>"Across from {other.name} " <PartyTag person={other}/></p>
+        }
+      </hgroup>
+      <combobox.Combobox
+        aria-label="Find a volunteer"
+        placeholder="Find a volunteer"
+        mode={:always_open}
+        text={@search}
+        options={@matches}
+        disabled={@matches.filter(it => it.obstacle is not none)}
+        on.input={@search = value}
+        on.pick={assign(value.person.id)}
+      >
+        view row(candidate) { <CandidateRow candidate={candidate} table={@table}/> }
+      </combobox.Combobox>
+      if @candidates?.is_empty() == true {
+        <p class="muted">"There's nobody else on the roster."</p>
+      }
+      <div class="row">
+        if @occupant is not none { <button on.click={assign(none)}>"Empty this seat"</button> }
+        <button class="end" on.click={on.close()}>"Close"</button>
+      </div>
+    </div>
+  </dialog.Dialog>
+}
+
+view CandidateRow(candidate: Candidate, table: Int) {
+  <span class="candidate-name">{candidate.person.name}</span>
+  <PartyTag person={candidate.person}/>
+  <small class="candidate-note">
+    match (candidate.obstacle, candidate.table) {
+      (some(:seated_elsewhere), _) => "At another count"
+      (some(:unmixed_table(at)), _) if at == table => "Same as the partner"
+      (some(:unmixed_table(at)), _) => "A trade would unmix Table {at}"
+      (none, some(from)) => "Trades from Table {from}"
+      (none, none) => "Reserve"
+    }
+  </small>
+}

@@ -1,0 +1,73 @@
+// The room as the clerk sees it, with a seat on each side of each table.
+import icons { Icon }
+import ../../src/roster { Person }
+import ../../src/seats
+import ./person_parts { PartyTag }
+import ./seat_dialog { SeatDialog }
+
+pub view SeatingPlan(id: Text, plan: List<Person?>, is_over: Bool) {
+  live tables = plan.size / 2
+  live filled = plan.count(person => person is not none)
+  var chosen_seat: Size? = none
+
+  <section>
+    <header>
+      <hgroup>
+        <h2>"Tables"</h2>
+        <p class="seats-filled">"{@filled} of {plan.size} seats filled"</p>
+      </hgroup>
+      if not is_over { <TableButtons id={id} tables={@tables}/> }
+    </header>
+    <ol class="room">
+      for table in 0..@tables {
+        <li class="counting-table">
+          for seat in table * 2..table * 2 + 2 {
+            <Seat
+              table={table + 1}
+              person={plan.get(seat) else none}
+              disabled={is_over}
+              on.click={@chosen_seat = seat}
+            />
+          }
+          <span class="tabletop">"Table {table + 1}"</span>
+        </li>
+      }
+    </ol>
+    if @chosen_seat is some(seat) and seat < plan.size and not is_over {
+      <SeatDialog id={id} plan={plan} seat={seat} on.close={@chosen_seat = none}/>
+    }
+  </section>
+}
+
+view Seat(table: Int, person: Person?, ...button) {
+  <button
+    class="plain seat"
+    class.vacant={person is none}
+    aria-label="{person?.name else "Empty seat"} at Table {table}"
+    ...
+  >
+    if person is some(counter) {
+      <span class="seat-name">{counter.name}</span>
+      <PartyTag person={counter}/>
+    } else {
+      <span class="seat-name">"Empty seat"</span>
+    }
+  </button>
+}
+
+view TableButtons(id: Text, tables: Int) {
+  <div class="row">
+    <button
+      class="ghost small"
+      on.click={await Server.seats.set_tables(id, tables + 1)}
+      disabled={tables >= 100}
+    >
+      <Icon name={icons.plus}/>"Add a table"
+    </button>
+    if tables > 1 {
+      <button class="ghost small" on.click={await Server.seats.set_tables(id, tables - 1)}>
+        <Icon name={icons.minus}/>"Remove Table {tables}"
+      </button>
+    }
+  </div>
+}
