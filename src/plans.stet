@@ -47,3 +47,9 @@ pub fn busy_during(db: State, planned: Count, now: Moment) -> Set<Text> {
   overlapping = state.open_counts(db.counts, now).filter(it => it.hours.overlaps(planned.hours))
   Set.of((overlapping.flat_map(it => it.seats) + planned.seats).filter_map(id => id))
 }
+
+// Everyone who could be asked to take a seat at this count.
+pub fn reserve_ids(db: State, planned: Count, now: Moment) -> List<Text> {
+  busy = busy_during(db, planned, now)
+  db.volunteers.all().keys().filter(id => not busy.has(id))
+}

@@ -1,9 +1,10 @@
-// Seating a count by hand.
+// Seating a count.
 import calls { Seen }
 import extra/text_order
 import server/backend { Now, Staff, Tx }
 import ./access
 import ./count { TableCount }
+import ./filling
 import ./plans
 import ./roster { Person, people }
 import ./seating { seat_of, table_of, unmixed_seat, with_seated }
@@ -70,6 +71,16 @@ export mutation assign(
   }
 
   plans.save(edit db, edit tx, staff, id, planned)
+}
+
+// Seats reserves wherever they fit, and returns how many.
+export mutation fill(staff: Staff, edit db: State, edit tx: Tx, id: Text) -> Int {
+  var planned = db.open_count(id, tx.now)
+  was_empty = planned.seats.count(it => it is none)
+  reserve_ids = plans.reserve_ids(db, planned, tx.now)
+  planned.seats = filling.filled(planned.seats, reserve_ids, access.affiliations(db, staff))
+  plans.save(edit db, edit tx, staff, id, planned)
+  was_empty - planned.seats.count(it => it is none)
 }
 
 // Tables are added and removed at the end, so that nobody's table gets a new number.

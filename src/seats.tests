@@ -126,3 +126,16 @@ test "a clerk adds a table and removes it, until the count is over" with test_ta
     expect later.is_disabled("Dan at Table 1") and not later.is_visible("Add a table")
   })
 }
+
+test "a clerk fills the empty seats from those who are free" with test_tabs {
+  play(() => {
+    town = Town("Dan Dee Dot Ray Rex Uma")
+    _ = town.draft("Rex -", details("Absentee"))
+    id = town.draft("Dan - - - - -")
+    tab = town.clerk.open_tab("/counts/{id}")
+    tab.click("Fill empty seats")
+    expect tab.is_visible("Seated 3 reserves.") and town.seating(id) == "Dan Ray Dee Uma - -"
+    tab.click("Fill empty seats")
+    expect tab.is_visible("No reserves could be seated without leaving a table unmixed.")
+  })
+}

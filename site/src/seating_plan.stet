@@ -1,5 +1,6 @@
 // The room as the clerk sees it, with a seat on each side of each table.
 import icons { Icon }
+import widgets/toasts
 import ../../src/roster { Person }
 import ../../src/seats
 import ./person_parts { PartyTag }
@@ -16,7 +17,9 @@ pub view SeatingPlan(id: Text, plan: List<Person?>, is_over: Bool) {
         <h2>"Tables"</h2>
         <p class="seats-filled">"{@filled} of {plan.size} seats filled"</p>
       </hgroup>
-      if not is_over { <TableButtons id={id} tables={@tables}/> }
+      if not is_over {
+        <TableButtons id={id} tables={@tables} is_full={@filled == plan.size}/>
+      }
     </header>
     <ol class="room">
       for table in 0..@tables {
@@ -55,8 +58,24 @@ view Seat(table: Int, person: Person?, ...button) {
   </button>
 }
 
-view TableButtons(id: Text, tables: Int) {
+view TableButtons(id: Text, tables: Int, is_full: Bool) {
+  action fill() {
+    skip if running
+
+    seated = await Server.seats.fill(id)
+    if seated == 0 {
+      toasts.show("No reserves could be seated without leaving a table unmixed.", kind: :warning)
+    } else {
+      toasts.show("Seated {seated.with_noun("reserve", "reserves")}.", kind: :success)
+    }
+  }
+
   <div class="row">
+    if not is_full {
+      <button class="small" on.click={fill()}>
+        <Icon name={icons.wand_sparkles}/>"Fill empty seats"
+      </button>
+    }
     <button
       class="ghost small"
       on.click={await Server.seats.set_tables(id, tables + 1)}

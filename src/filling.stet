@@ -1,0 +1,35 @@
+// Proposes people for a plan's empty seats. What it proposes is checked like any other change.
+import ./seating { Affiliations, may_share, partner_at }
+
+// Gives lone counters a partner first, and then seats pairs at empty tables. Nobody who is seated
+// is moved, and no newcomer is left alone at a table.
+pub fn filled(seats: [Text?], reserve_ids: [Text], affiliations: Affiliations) -> List<Text?> {
+  var plan: List<Text?> = seats, waiting: List<Text> = reserve_ids
+  for seat in 0..plan.size {
+    if plan[seat] is none and partner_at(plan, seat) is some(partner) {
+      newcomer = best_partner(waiting, partner, affiliations) else continue
+      waiting.retain(id => id != newcomer)
+      plan[seat] = newcomer
+    }
+  }
+
+  for seat in 0..plan.size - 1 by 2 {
+    if plan[seat] is none and plan[seat + 1] is none {
+      one = best_partner(waiting, none, affiliations) else break
+      other = best_partner(waiting, one, affiliations) else break
+      waiting.retain(id => id != one and id != other)
+      plan[seat] = one
+      plan[seat + 1] = other
+    }
+  }
+
+  plan
+}
+
+// Drawing on the largest affiliation keeps the scarce ones for tables that can't do without them.
+fn best_partner(waiting: [Text], partner: Text?, affiliations: Affiliations) -> Text? {
+  var sizes = Map<Text?, Int>()
+  for id in waiting { sizes.get_or_insert(affiliations.get(id), 0) += 1 }
+  suitable = waiting.filter(id => may_share(affiliations, id, partner))
+  suitable.min_by(id => -(sizes.get(affiliations.get(id)) else never))
+}
