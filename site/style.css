@@ -3,7 +3,14 @@
 /* Purple, so that the app wears neither party's color. */
 @palette { color: #5b3f8c; gray: warm }
 
-:root { --font-heading: "Iowan Old Style", "Palatino Linotype", Charter, Georgia, serif }
+/* The text is a size up from the usual, since many counters are retired. */
+:root {
+  --font-size: 1rem;
+  --font-heading: "Iowan Old Style", "Palatino Linotype", Charter, Georgia, serif;
+  --wood: light-dark(#ead9bd, #574631);
+  --wood-edge: light-dark(#d6bf98, #40331f);
+  --wood-text: light-dark(#4d3817, #f3e6cf);
+}
 
 .account-link { display: flex; align-items: center; gap: .5rem; color: inherit; text-decoration: none }
 .back-link { display: inline-flex; align-items: center; gap: .25rem; font-size: .9rem; text-decoration: none }
@@ -22,8 +29,8 @@
 .count-link > div:first-of-type { flex: 1 1 12rem }
 .count-link strong { font: 600 1.2rem var(--font-heading) }
 .past .day-leaf > span { background: var(--muted); color: var(--muted-foreground) }
-.times { display: grid; grid-template-columns: repeat(auto-fit, minmax(8rem, 1fr)); gap: .4rem .75rem }
-.times > small { grid-column: 1 / -1 }
+.times { display: grid; grid-template-columns: 1fr 1fr; gap: .75rem }
+.times > :first-child, .times > small { grid-column: 1 / -1 }
 
 /* Affiliations. None is tinted red or blue, which would suggest a party that it may not be. */
 .party-tag { display: inline-flex; align-items: center; gap: .35rem; color: var(--muted-foreground); font-size: .8rem; font-weight: 500 }
@@ -38,7 +45,7 @@
 /* The room, seen from above */
 .room { display: grid; grid-template-columns: repeat(auto-fill, minmax(9.5rem, 1fr)); gap: 1.75rem 1.25rem; padding: 0; list-style: none }
 .counting-table { display: grid; grid-template-rows: 1fr auto 1fr; margin: 0 }
-.tabletop { grid-row: 2; padding: .7rem; border-radius: .5rem; background: light-dark(#ead9bd, #574631); box-shadow: inset 0 -3px light-dark(#d6bf98, #40331f); color: light-dark(#4d3817, #f3e6cf); font: 600 1.05rem var(--font-heading); text-align: center }
+.tabletop { grid-row: 2; padding: .7rem; border-radius: .5rem; background: var(--wood); box-shadow: inset 0 -3px var(--wood-edge); color: var(--wood-text); font: 600 1.05rem var(--font-heading); text-align: center }
 .seat { display: grid; align-content: center; justify-items: center; gap: .1rem; min-height: 4rem; margin-inline: .5rem; padding: .5rem; border: 1px solid var(--border); border-radius: 1rem 1rem 0 0; background: var(--card); text-align: center; overflow-wrap: anywhere }
 .seat + .seat { border-radius: 0 0 1rem 1rem }
 .seat:enabled:hover { border-color: var(--primary) }
@@ -48,6 +55,18 @@
 .seat-dialog { width: 34rem }
 .seat-dialog [role=listbox] { height: min(20rem, 45dvh); overflow: auto }
 .candidate-note { margin-inline-start: auto; color: var(--muted-foreground); text-align: end }
+
+/* A volunteer's screen */
+.agenda { --gap: 1.5rem; width: 100%; max-width: 44rem; margin-inline: auto }
+.sitting { --gap: 1.1rem }
+.sitting-heading { display: flex; align-items: flex-start; gap: 1rem }
+.sitting-heading h2 { font: 600 1.4rem/1.3 var(--font-heading) }
+.place-card { display: grid; grid-template-columns: auto 1fr; gap: 2rem; margin: 0; padding: 1rem 1.5rem 1.2rem; border-radius: .6rem; background: var(--wood); box-shadow: inset 0 -5px var(--wood-edge); color: var(--wood-text) }
+.place-card > div { display: grid; grid-template-rows: auto 1fr; align-items: center }
+.place-card dt { color: inherit; font-size: .9rem }
+.place-card dd { margin: 0; font: 600 1.7rem/1.15 var(--font-heading); overflow-wrap: anywhere }
+.place-card .table-number { font-size: 3.4rem; line-height: 1; text-align: center }
+.clerks-note { color: var(--muted-foreground); white-space: pre-line; overflow-wrap: anywhere }
 
 /* Signing in */
 .welcome { display: grid; gap: 3rem; align-items: center; grid-template-columns: repeat(auto-fit, minmax(18rem, 1fr)); max-width: 56rem; min-height: 90dvh; margin-inline: auto; padding: 1.5rem }

@@ -3,8 +3,9 @@
 import calls
 import server/backend { Staff, User }
 import server/private_rows { Private }
+import ./count { Count }
 import ./roles { Role }
-import ./seating { Affiliations }
+import ./seating { Affiliations, partner_at, seat_of, table_of }
 import ./state { State }
 
 // ## Clerks
@@ -31,4 +32,34 @@ pub fn viewer(db: State, user: User) -> Viewer {
   (id, volunteer) = db.volunteers.find(it => it.account, user.id)
     else fail calls.forbidden("That's for volunteers, and you aren't on the roster.")
   Viewer { id, name: volunteer.name }
+}
+
+// Returns none if the row is someone else's.
+pub fn open_own<T>(volunteer: Viewer, stored: Private<T>) -> read T? {
+  from stored
+
+  claim if result is not none { stored.owner == volunteer.id }
+
+  stored.read(private_rows.read_as(volunteer.id))
+}
+
+pub fn own_affiliation(db: State, volunteer: Viewer) -> Text {
+  stored = db.affiliations.get(volunteer.id) else panic("every volunteer has an affiliation")
+  db.party_name((open_own(volunteer, stored) else panic("it's saved as theirs")).party_id)
+}
+
+// The counts that have been published and haven't ended, with their ids. The soonest comes first.
+pub fn coming_counts(db: State, _: Viewer, now: Moment) -> List<(Text, Count)> {
+  coming =
+    db.counts.all().to_list().filter(((_, it)) => it.status is not :draft and now < it.hours.until)
+  coming.sorted_by(((_, it)) => it.hours.from)
+}
+
+// This is all that a volunteer learns of a seating plan, apart from the places that are posted.
+// With the whole plan, they could work out most affiliations from who sits with whom.
+pub data Place { table: Int, partner: Text? }
+
+pub fn own_place(db: State, volunteer: Viewer, planned: Count) -> Place? {
+  seat = try seat_of(planned.seats, volunteer.id)
+  Place { table: table_of(seat), partner: db.name_of(partner_at(planned.seats, seat)) }
 }

@@ -19,6 +19,7 @@ import ./state { database }
 
 // These are the only ways to look inside a private row. This doesn't cover a copy of what's in one.
 claim never uses private_rows.read_as except [
+  access.open_own,
   access.open_as_clerk,
   access.affiliations,
   state.State.rules,

@@ -4,6 +4,7 @@ import server/http
 import ./account
 import ./account_mail
 import ./parties
+import ./agenda
 import ./clerks
 import ./counts
 import ./reset
@@ -24,6 +25,7 @@ pub fn add(edit router: backend.Router) {
   account.add_routes(edit router)
   counts.add_routes(edit router)
   parties.add_routes(edit router)
+  agenda.add_routes(edit router)
   clerks.add_routes(edit router)
   reset.add_routes(edit router)
   roster.add_routes(edit router)

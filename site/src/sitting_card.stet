@@ -1,0 +1,31 @@
+// One count, as a volunteer sees it.
+import ../../src/access { Place }
+import ../../src/agenda { Sitting }
+import ./count_parts { DayLeaf, WhenAndWhere }
+
+pub view SittingCard(sitting: Sitting) {
+  details = sitting.details
+
+  <article class="card stack sitting">
+    <div class="sitting-heading">
+      <DayLeaf day={details.day}/>
+      <div><h2>{details.title}</h2><WhenAndWhere details={details}/></div>
+    </div>
+    match sitting.part {
+      :counter(place) => <OwnTable place={place}/>
+      :reserve => <p class="standing">"You're a reserve for this count."</p>
+      :elsewhere => <p class="standing">"You're needed at another count during this one."</p>
+      :canceled => <p class="standing alert danger">"This count has been canceled."</p>
+    }
+    if not details.note.is_blank() {
+      <p class="clerks-note"><strong>"From the clerk: "</strong>{details.note}</p>
+    }
+  </article>
+}
+
+view OwnTable(place: Place) {
+  <dl class="place-card">
+    <div><dt>"Your table"</dt><dd class="table-number">"{place.table}"</dd></div>
+    <div><dt>"Your partner"</dt><dd class="partner">{place.partner else "Not chosen yet"}</dd></div>
+  </dl>
+}

@@ -1,0 +1,31 @@
+// What a volunteer sees: each count that's coming up, and their own part in it.
+import server/backend { Now, User }
+import ./access { Place, Viewer }
+import ./count { Count, Details }
+import ./plans
+import ./state { State }
+
+// `elsewhere` is for someone who is seated at another count during this one.
+pub type Part = counter(Place) | reserve | elsewhere | canceled
+
+pub data Sitting { key id: Text, details: Details, part: Part }
+pub data Agenda { name: Text, affiliation: Text, sittings: List<Sitting> }
+
+// A clerk has no agenda.
+export query mine(user: User, now: Now, db: State) -> Agenda? {
+  if access.is_clerk(user) { return none }
+  viewer = access.viewer(db, user)
+  sittings = access.coming_counts(db, viewer, now).map(((id, planned)) => Sitting {
+    id,
+    details: planned.details,
+    part: part_in(db, viewer, planned, now),
+  })
+
+  Agenda { name: viewer.name, affiliation: access.own_affiliation(db, viewer), sittings }
+}
+
+fn part_in(db: State, viewer: Viewer, planned: Count, now: Moment) -> Part {
+  if planned.status is :canceled { return :canceled }
+  if access.own_place(db, viewer, planned) is some(place) { return :counter(place) }
+  if plans.busy_during(db, planned, now).has(viewer.id) { :elsewhere } else { :reserve }
+}
