@@ -7,6 +7,7 @@
 :root {
   --font-size: 1rem;
   --font-heading: "Iowan Old Style", "Palatino Linotype", Charter, Georgia, serif;
+  --attention: light-dark(#b86e00, #f0b24a);
   --wood: light-dark(#ead9bd, #574631);
   --wood-edge: light-dark(#d6bf98, #40331f);
   --wood-text: light-dark(#4d3817, #f3e6cf);
@@ -66,6 +67,11 @@
 .place-card dt { color: inherit; font-size: .9rem }
 .place-card dd { margin: 0; font: 600 1.7rem/1.15 var(--font-heading); overflow-wrap: anywhere }
 .place-card .table-number { font-size: 3.4rem; line-height: 1; text-align: center }
+.callout { display: flex; flex-wrap: wrap; align-items: center; gap: .6rem .9rem; padding: .8rem 1rem; border-radius: var(--radius); background: color-mix(in oklab, var(--tone) 13%, var(--card)) }
+.callout > svg { flex: none; width: 1.4rem; height: 1.4rem; color: var(--tone) }
+.callout > div { flex: 1 1 14rem }
+.callout > button { background: var(--card) }
+.callout.waiting { --tone: var(--attention) }
 .clerks-note { color: var(--muted-foreground); white-space: pre-line; overflow-wrap: anywhere }
 
 /* Signing in */

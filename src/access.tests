@@ -15,7 +15,8 @@ test "each route keeps volunteers apart" with scenarios {
 
 // What a volunteer may use comes after `except`, so that a route that's added later is refused too.
 const only_for_clerks = """
-  /_calls/* except /_calls/account/* /_calls/agenda/* /_calls/reset/* /_calls/session /_calls/sign_out
+  /_calls/* except /_calls/account/* /_calls/agenda/* /_calls/cover/*
+  /_calls/reset/* /_calls/session /_calls/sign_out
   """
 
 // This is called for each of two volunteers, on one server.

@@ -6,7 +6,7 @@ import ./plans
 import ./state { State }
 
 // `elsewhere` is for someone who is seated at another count during this one.
-pub type Part = counter(Place) | reserve | elsewhere | canceled
+pub type Part = counter(place: Place, is_posted: Bool) | reserve | excused | elsewhere | canceled
 
 pub data Sitting { key id: Text, details: Details, part: Part }
 pub data Agenda { name: Text, affiliation: Text, sittings: List<Sitting> }
@@ -18,14 +18,18 @@ export query mine(user: User, now: Now, db: State) -> Agenda? {
   sittings = access.coming_counts(db, viewer, now).map(((id, planned)) => Sitting {
     id,
     details: planned.details,
-    part: part_in(db, viewer, planned, now),
+    part: part_in(db, viewer, id, planned, now),
   })
 
   Agenda { name: viewer.name, affiliation: access.own_affiliation(db, viewer), sittings }
 }
 
-fn part_in(db: State, viewer: Viewer, planned: Count, now: Moment) -> Part {
+fn part_in(db: State, viewer: Viewer, id: Str, planned: Count, now: Moment) -> Part {
   if planned.status is :canceled { return :canceled }
-  if access.own_place(db, viewer, planned) is some(place) { return :counter(place) }
-  if plans.busy_during(db, planned, now).has(viewer.id) { :elsewhere } else { :reserve }
+  if access.own_place(db, viewer, planned) is some(place) {
+    return :counter(place, db.postings.has((id, viewer.id)))
+  }
+
+  if plans.busy_during(db, planned, now).has(viewer.id) { return :elsewhere }
+  if planned.excused.has(viewer.id) { :excused } else { :reserve }
 }

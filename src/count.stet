@@ -39,6 +39,7 @@ pub data Count {
   hours: Hours,
   seats: List<Text?>,
   status: Status = :draft,
+  excused: List<Text> = [],  // those who posted their place, and have been released from it
 }
 
 // A draft whose day has gone by isn't over, since it can still be given another.

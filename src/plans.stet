@@ -4,10 +4,13 @@ import calls
 import server/backend { Staff, Tx }
 import ./access
 import ./count { Count, double_booking }
+import ./postings
 import ./seating { partner_at, seats_nobody_twice, table_of, unmixed_seat }
 import ./state { State }
 
-pub fn save(edit db: State, edit tx: Tx, staff: Staff, id: Str, changed: Count) {
+pub fn save(edit db: State, edit tx: Tx, staff: Staff, id: Str, take proposed: Count) {
+  var changed = proposed
+  postings.settle(edit db, id, edit changed)
   db.counts.put(id, changed)
   check_all(db, staff, tx.now)
 }
@@ -51,5 +54,5 @@ pub fn busy_during(db: State, planned: Count, now: Moment) -> Set<Text> {
 // Everyone who could be asked to take a seat at this count.
 pub fn reserve_ids(db: State, planned: Count, now: Moment) -> List<Text> {
   busy = busy_during(db, planned, now)
-  db.volunteers.all().keys().filter(id => not busy.has(id))
+  db.volunteers.all().keys().filter(id => not busy.has(id) and not planned.excused.has(id))
 }

@@ -3,6 +3,7 @@ import server/backend
 import server/http
 import ./account
 import ./account_mail
+import ./cover
 import ./parties
 import ./agenda
 import ./clerks
@@ -24,6 +25,7 @@ pub fn config() -> http.Config {
 pub fn add(edit router: backend.Router) {
   account.add_routes(edit router)
   counts.add_routes(edit router)
+  cover.add_routes(edit router)
   parties.add_routes(edit router)
   agenda.add_routes(edit router)
   clerks.add_routes(edit router)

@@ -9,7 +9,7 @@ pub State is saved_state.Stored {
 
   fn rules(before: State, after: State, edit tx: saved_state.Tx) {
     // A new table won't compile until it's listed here.
-    State { clerks, parties, volunteers, affiliations, counts } = after
+    State { clerks, parties, volunteers, affiliations, counts, postings } = after
     is_clerk = tx.role >= Role.clerk.rank()
 
     // The first clerk is added at the server's start, in a change of their own.
@@ -42,10 +42,18 @@ pub State is saved_state.Stored {
     one_seat_each = same_plans or have_one_seat_each(open_counts(counts, tx.now))
     kept_one_seat = tx.keeps_rule("nobody is seated twice", one_seat_each)
     proved require kept_one_seat
+
+    own_postings = postings.all_changes(before.postings, ((_, counter_id), _, _) => {
+      before.signs_in_as(counter_id, tx.user_id)
+    })
+
+    kept_postings =
+      tx.keeps_rule("only its counter or a clerk posts a place", is_clerk or own_postings)
+    proved require kept_postings
   }
 
   fn invariants(before: State, after: State, edit checks: saved_state.Checks) {
-    State { volunteers, affiliations, .. } = after
+    State { volunteers, affiliations, counts, postings, .. } = after
 
     // A table is judged by its affiliations, so one that was missing could hide an unmixed table.
     all_affiliated = volunteers.all_changes(
@@ -54,6 +62,16 @@ pub State is saved_state.Stored {
     ) and affiliations.all_changes(before.affiliations, (id, _, stored) => stored?.owner == id)
     kept_affiliated = checks.keeps_rule("every volunteer has an affiliation", all_affiliated)
     proved require kept_affiliated
+
+    still_seated = postings.all_changes(
+      before.postings,
+      (key, _, posting) => posting is none or after.is_seated(key),
+    )
+      and counts.all_changes(
+        before.counts,
+        (id, _, _) => postings.all().under(id).keys().all(key => after.is_seated(key)),
+      )
+    checks.guard_rule("a posted place is still its counter's", still_seated)
   }
 }
 
@@ -63,4 +81,13 @@ pub fn are_all_mixed(counts: [Count], affiliations: Affiliations) -> Bool {
 
 pub fn have_one_seat_each(counts: [Count]) -> Bool {
   counts.all(it => seats_nobody_twice(it.seats)) and double_booking(counts) is none
+}
+
+fn State.signs_in_as(self, volunteer_id: Str, account_id: Str) -> Bool {
+  @volunteers.get(volunteer_id)?.account_id == account_id
+}
+
+fn State.is_seated(self, posting_key: (Text, Text)) -> Bool {
+  (count_id, counter_id) = posting_key
+  @counts.get(count_id) is some(planned) and planned.seats.has(counter_id)
 }

@@ -7,7 +7,7 @@ import server/members
 import server/private_rows { Private }
 import server/saved_state
 import server/store
-import ./count { Count, double_booking }
+import ./count { Count, Note, double_booking }
 import ./roles { Role }
 import ./seating { Affiliations, seats_nobody_twice, unmixed_seat }
 
@@ -31,6 +31,9 @@ pub VolunteerIndexes is store.Indexes<Text, Volunteer> {
 
 pub data Affiliation { party_id: Text }
 
+// A place that its counter has posted for cover. Only a clerk reads the reason.
+pub data Posting { reason: Note, at: Moment }
+
 pub type State {
   pub clerks: store.Table<Text, Name> = store.Table(),  // by account id
 
@@ -42,6 +45,8 @@ pub type State {
   pub affiliations: store.Table<Text, Private<Affiliation>> = store.Table(),  // by volunteer
 
   pub counts: store.Table<Text, Count> = store.Table(),
+  // by count and counter
+  pub postings: store.Table<(Text, Text), Private<Posting>> = store.Table(),
 }
 
 pub State is store.Tables
@@ -68,9 +73,9 @@ pub fn State.party_name(self, id: Str) -> Text {
   @parties.get(id) else panic("an affiliation that's in use can't be removed")
 }
 
-pub fn State.count(self, id: Str) -> Count {
-  @counts.get(id) else fail calls.not_found("There's no such count.")
-}
+pub fn State.count(self, id: Str) -> Count { @counts.get(id) else fail no_such_count() }
+
+pub fn no_such_count() -> calls.CallError { calls.not_found("There's no such count.") }
 
 // Returns a count that can still be changed.
 pub fn State.open_count(self, id: Str, now: Moment) -> Count {

@@ -5,12 +5,13 @@ import ./count { Hours }
 import ./counts { details }
 import ./seating { plan }
 
-// The first letter of a volunteer's id is their affiliation.
+// The first letter of a volunteer's id is their affiliation, and their account has the same id.
 fn sample_state() -> State {
   var sample = State {}
   for id in ["d1", "d2", "r1", "r2"] { enroll(edit sample, id) }
   sample.counts.put("tonight", count_of("d1 r1 - -", 0h))
   sample.counts.put("yesterday", count_of("d2 r2", -24h))
+  post(edit sample, "r1")
   sample
 }
 
@@ -26,12 +27,16 @@ fn count_of(seats: Str, starts_in: Duration) -> Count {
   }
 }
 
+fn post(edit db: State, id: Str) {
+  db.postings.put(("tonight", id), Private(id, Posting { reason: "", at: Moment.epoch() }))
+}
+
 fn reseat(edit db: State, id: Str, seats: Str) {
   _ = db.counts.update(id, it => it.seats = plan(seats))
 }
 
 fn enroll(edit db: State, id: Str) {
-  db.volunteers.put(id, Volunteer { name: "Someone", phone: "" })
+  db.volunteers.put(id, Volunteer { name: "Someone", phone: "", account_id: id })
   set_party(edit db, id, id.first_bytes(1))
 }
 
@@ -95,4 +100,17 @@ test "nobody is seated twice" {
   expect broken_by("clerk", db => reseat(edit db, "tonight", "d1 r1 - d1")) == rule
   expect broken_by("clerk", db => db.counts.put("new", count_of("- r1", 2h))) == rule
   expect broken_by("clerk", db => db.counts.put("new", count_of("- r1", 3h))) == ""
+}
+
+test "only its counter or a clerk posts a place" {
+  rule = "only its counter or a clerk posts a place"
+  expect broken_by(each("d1", "clerk"), db => post(edit db, "d1")) == ""
+  expect broken_by("r1", db => post(edit db, "d1")) == rule
+  expect broken_by("d1", db => db.postings.remove(("tonight", "r1"))) == rule
+}
+
+test "a posted place is still its counter's" {
+  rule = "a posted place is still its counter's"
+  expect broken_by("d2", db => post(edit db, "d2")) == rule
+  expect broken_by("clerk", db => reseat(edit db, "tonight", "d1 r2 - -")) == rule
 }

@@ -1,7 +1,7 @@
 // One count, as a volunteer sees it.
-import ../../src/access { Place }
 import ../../src/agenda { Sitting }
 import ./count_parts { DayLeaf, WhenAndWhere }
+import ./own_place { OwnPlace }
 
 pub view SittingCard(sitting: Sitting) {
   details = sitting.details
@@ -12,7 +12,12 @@ pub view SittingCard(sitting: Sitting) {
       <div><h2>{details.title}</h2><WhenAndWhere details={details}/></div>
     </div>
     match sitting.part {
-      :counter(place) => <OwnTable place={place}/>
+      :counter(place, is_posted) => <OwnPlace
+        count_id={sitting.id}
+        place={place}
+        is_posted={is_posted}
+      />
+      :excused => <p class="standing">"You're excused from this count."</p>
       :reserve => <p class="standing">"You're a reserve for this count."</p>
       :elsewhere => <p class="standing">"You're needed at another count during this one."</p>
       :canceled => <p class="standing alert danger">"This count has been canceled."</p>
@@ -21,11 +26,4 @@ pub view SittingCard(sitting: Sitting) {
       <p class="clerks-note"><strong>"From the clerk: "</strong>{details.note}</p>
     }
   </article>
-}
-
-view OwnTable(place: Place) {
-  <dl class="place-card">
-    <div><dt>"Your table"</dt><dd class="table-number">"{place.table}"</dd></div>
-    <div><dt>"Your partner"</dt><dd class="partner">{place.partner else "Not chosen yet"}</dd></div>
-  </dl>
 }

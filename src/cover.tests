@@ -1,0 +1,80 @@
+import test_tabs { css }
+import server/scenarios { becomes_true, wait }
+import ./counts { details, seen_heading }
+import ./main { play }
+import ./town { Town }
+import ./seats
+
+with scenarios
+
+test "a counter who posts their place keeps it, and can take the posting back" with test_tabs {
+  play(() => {
+    town = Town()
+    id = town.published("Dan Ray")
+    tab = town.sign_in("Dan").open_tab("/")
+    tab.click("I can't come")
+    tab.click("Post my place")
+    expect tab.is_visible("Your place is posted, and it's still yours.")
+    expect tab.texts(css(".place-card dd")) == ["1", "Ray"] and town.seating(id) == "Dan Ray"
+
+    tab.click("I can come after all")
+    expect tab.is_visible("I can't come") and not tab.is_visible("Post my place")
+  })
+}
+
+test "a posting follows its counter to another table, and ends when they lose their seat"
+    with test_tabs {
+  play(() => {
+    town = Town()
+    (id, dan) = (town.published("Dan Ray - -"), town.sign_in("Dan"))
+    dan.send(Server.cover.post(id, ""))
+    town.assign(id, 2, "Dan")
+    tab = dan.open_tab("/")
+    expect tab.is_visible("Your place is posted, and it's still yours.")
+
+    town.assign(id, 2, "Dee")
+    expect becomes_true(
+      5s,
+      () => tab.texts(css(".standing")) == ["You're excused from this count."],
+    )
+    expect dan.send(Server.cover.take_back(id)) fails e and e.message.starts_with("It's too late")
+
+    town.assign(id, 0, "Dan")
+    expect becomes_true(5s, () => tab.is_visible("I can't come"))
+  })
+}
+
+test "someone who has been excused isn't used to fill an empty seat" {
+  play(() => {
+    town = Town("Dan Ray")
+    id = town.published("Dan Ray")
+    town.sign_in("Dan").send(Server.cover.post(id, ""))
+    town.assign(id, 0, "-")
+    expect town.clerk.send(Server.seats.fill(id)) == 0
+  })
+}
+
+test "only a counter can post, once, and only at a published count that isn't over" {
+  play(() => {
+    town = Town()
+    (id, dan) = (town.published("Dan Ray"), town.sign_in("Dan"))
+    expect town.sign_in("Uma").send(Server.cover.post(id, "")) fails e
+      and e.message.starts_with("There's no place to post")
+    expect town.clerk.send(Server.cover.post(id, "")) fails e and e.kind is :forbidden
+    dan.send(Server.cover.post(id, ""))
+    expect dan.send(Server.cover.post(id, "")) fails e
+      and e.message == "That place is already posted."
+
+    draft = town.draft("Dan Ray", details("Draft", "2027-03-03"))
+    expect dan.send(Server.cover.post(draft, "")) fails e and e.message == "There's no such count."
+
+    canceled = town.published("Dan Ray", details("Canceled", "2027-03-04"))
+    town.clerk.send(Server.counts.cancel(seen_heading(town.clerk, canceled)))
+    expect dan.send(Server.cover.post(canceled, "")) fails e
+      and e.message == "This count has been canceled."
+
+    wait(48h)
+    expect dan.send(Server.cover.take_back(id)) fails e
+      and e.message.starts_with("This count is over")
+  })
+}

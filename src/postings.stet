@@ -1,0 +1,54 @@
+// Posting a place, and taking it back. Callers have checked who is asking. None of this changes a
+// seat, or looks at an affiliation.
+import calls
+import server/backend { Tx }
+import server/private_rows { Private }
+import ./count { Count, Note }
+import ./seating { seat_of }
+import ./state { Posting, State }
+
+pub fn post(edit db: State, edit tx: Tx, count_id: Str, counter_id: Str, reason: Note) {
+  planned = published_count(db, count_id, tx.now)
+  if seat_of(planned.seats, counter_id) is none {
+    fail calls.invalid("There's no place to post, since the seating has changed.")
+  }
+
+  if db.postings.has((count_id, counter_id)) { fail calls.invalid("That place is already posted.") }
+  db.postings.insert((count_id, counter_id), Private(counter_id, Posting { reason, at: tx.now }))
+}
+
+pub fn take_back(edit db: State, edit tx: Tx, count_id: Str, counter_id: Str) {
+  planned = published_count(db, count_id, tx.now)
+  if seat_of(planned.seats, counter_id) is none {
+    fail calls.invalid("It's too late to take that back, since the place has been given up.")
+  }
+
+  remove(edit db, count_id, counter_id)
+}
+
+// The ids of the counters whose places are posted.
+pub fn posted_ids(db: State, count_id: Str) -> List<Text> {
+  db.postings.all().under(count_id).keys().map(((_, counter_id)) => counter_id)
+}
+
+// Closes the postings of those who no longer have a seat in `changed`, and notes them as excused.
+pub fn settle(edit db: State, count_id: Str, edit changed: Count) {
+  for counter_id in posted_ids(db, count_id) {
+    if seat_of(changed.seats, counter_id) is none {
+      remove(edit db, count_id, counter_id)
+      changed.excused.push(counter_id)
+    }
+  }
+
+  changed.excused = changed.excused.filter(id => seat_of(changed.seats, id) is none)
+}
+
+fn remove(edit db: State, count_id: Str, counter_id: Str) {
+  db.postings.remove((count_id, counter_id))
+}
+
+// A draft gets the same answer as a count that doesn't exist, since volunteers can't see it.
+fn published_count(db: State, id: Str, now: Moment) -> Count {
+  if db.count(id).status is :draft { fail state.no_such_count() }
+  db.open_count(id, now)
+}
