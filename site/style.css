@@ -72,6 +72,7 @@
 .callout > div { flex: 1 1 14rem }
 .callout > button { background: var(--card) }
 .callout.waiting { --tone: var(--attention) }
+.standing { font-size: 1.1rem; font-weight: 600 }
 .clerks-note { color: var(--muted-foreground); white-space: pre-line; overflow-wrap: anywhere }
 
 /* Signing in */

@@ -1,33 +1,46 @@
 import server/access_test { Customer }
 import server/scenarios
-import ./account { town_clerk }
 import ./clerks { deputy }
+import ./counts { details }
+import ./cover
 import ./main { play }
+import ./offers { offer }
 import ./roster { enroll }
-import ./sign_ins { sign_in_for }
+import ./town { Town }
 
-// This finds each export by itself. It fails if a volunteer can see or change what's another's, or
-// use what's only for clerks.
-test "each route keeps volunteers apart" with scenarios {
+// This finds each export by itself. It fails if a volunteer can use what's only for clerks. The
+// volunteers share one board, so `State.rules` is what keeps each to their own postings and offers.
+test "only clerks can use the clerks' routes" with scenarios {
   set_time_limit(5m)
-  access_test.run(play, set_up_volunteer, [:shared("/_calls/reset/*")])
+  access_test.run(play, set_up_volunteers, [
+    :shared("/_calls/reset/* /_calls/agenda/* /_calls/cover/*"),
+  ])
 }
 
 // What a volunteer may use comes after `except`, so that a route that's added later is refused too.
 const only_for_clerks = """
-  /_calls/* except /_calls/account/* /_calls/agenda/* /_calls/cover/*
-  /_calls/reset/* /_calls/session /_calls/sign_out
+  /_calls/* except /_calls/account/* /_calls/agenda/* /_calls/cover/* /_calls/reset/*
+  /_calls/session /_calls/sign_out
   """
 
-// This is called for each of two volunteers, on one server.
-fn set_up_volunteer(name: Str) -> Customer {
-  clerk = town_clerk()
-  volunteer = sign_in_for(clerk, enroll(clerk, name, "Party of {name}"))
+// This is called for each of two groups of volunteers, on one server.
+fn set_up_volunteers(name: Str) -> Customer {
+  (counter, reserve) = ("counter-{name}", "reserve-{name}")
+  var town = Town("")
+  for each_name in [counter, reserve] {
+    town.ids[each_name] = enroll(town.clerk, each_name, "Party of {each_name}")
+  }
+
+  id = town.published("{counter} -", details("Count of {name}"))
+  (poster, offerer) = (town.sign_in(counter), town.sign_in(reserve))
+  poster.send(Server.cover.post(id, "Reason of {name}"))
+  offer(town, offerer, id, counter)
+
   (leaver, leaver_id) = deputy("left-{name}")
   Customer {
-    people: [volunteer],
-    staff: [copy clerk],
+    people: [poster, offerer],
+    staff: [copy town.clerk],
     staff_only: [only_for_clerks],
-    leavers: [(leaver, clerk.new_call(Server.clerks.set_disabled(leaver_id, true)))],
+    leavers: [(leaver, town.clerk.new_call(Server.clerks.set_disabled(leaver_id, true)))],
   }
 }

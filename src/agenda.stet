@@ -3,10 +3,19 @@ import server/backend { Now, User }
 import ./access { Place, Viewer }
 import ./count { Count, Details }
 import ./plans
+import ./postings
 import ./state { State }
 
+// A posted place. It doesn't say where that is, or whether this reserve would fit there.
+pub data Opening { key counter_id: Text, name: Text, is_offered: Bool }
+
 // `elsewhere` is for someone who is seated at another count during this one.
-pub type Part = counter(place: Place, is_posted: Bool) | reserve | excused | elsewhere | canceled
+pub type Part =
+  | counter(place: Place, is_posted: Bool)
+  | reserve(List<Opening>)
+  | excused(List<Opening>)
+  | elsewhere
+  | canceled
 
 pub data Sitting { key id: Text, details: Details, part: Part }
 pub data Agenda { name: Text, affiliation: Text, sittings: List<Sitting> }
@@ -31,5 +40,11 @@ fn part_in(db: State, viewer: Viewer, id: Str, planned: Count, now: Moment) -> P
   }
 
   if plans.busy_during(db, planned, now).has(viewer.id) { return :elsewhere }
-  if planned.excused.has(viewer.id) { :excused } else { :reserve }
+  openings = postings.posted_ids(db, id).map(counter_id => Opening {
+    counter_id,
+    name: db.volunteer(counter_id).name,
+    is_offered: db.offers.has((id, counter_id, viewer.id)),
+  })
+
+  if planned.excused.has(viewer.id) { :excused(openings) } else { :reserve(openings) }
 }

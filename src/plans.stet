@@ -4,6 +4,7 @@ import calls
 import server/backend { Staff, Tx }
 import ./access
 import ./count { Count, double_booking }
+import ./offers
 import ./postings
 import ./seating { partner_at, seats_nobody_twice, table_of, unmixed_seat }
 import ./state { State }
@@ -11,6 +12,7 @@ import ./state { State }
 pub fn save(edit db: State, edit tx: Tx, staff: Staff, id: Str, take proposed: Count) {
   var changed = proposed
   postings.settle(edit db, id, edit changed)
+  offers.settle(edit db, id, db.count(id), changed)
   db.counts.put(id, changed)
   check_all(db, staff, tx.now)
 }

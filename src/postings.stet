@@ -8,7 +8,7 @@ import ./seating { seat_of }
 import ./state { Posting, State }
 
 pub fn post(edit db: State, edit tx: Tx, count_id: Str, counter_id: Str, reason: Note) {
-  planned = published_count(db, count_id, tx.now)
+  planned = db.published_count(count_id, tx.now)
   if seat_of(planned.seats, counter_id) is none {
     fail calls.invalid("There's no place to post, since the seating has changed.")
   }
@@ -18,7 +18,7 @@ pub fn post(edit db: State, edit tx: Tx, count_id: Str, counter_id: Str, reason:
 }
 
 pub fn take_back(edit db: State, edit tx: Tx, count_id: Str, counter_id: Str) {
-  planned = published_count(db, count_id, tx.now)
+  planned = db.published_count(count_id, tx.now)
   if seat_of(planned.seats, counter_id) is none {
     fail calls.invalid("It's too late to take that back, since the place has been given up.")
   }
@@ -44,11 +44,6 @@ pub fn settle(edit db: State, count_id: Str, edit changed: Count) {
 }
 
 fn remove(edit db: State, count_id: Str, counter_id: Str) {
+  for key in db.offers.all().under((count_id, counter_id)).keys() { db.offers.remove(key) }
   db.postings.remove((count_id, counter_id))
-}
-
-// A draft gets the same answer as a count that doesn't exist, since volunteers can't see it.
-fn published_count(db: State, id: Str, now: Moment) -> Count {
-  if db.count(id).status is :draft { fail state.no_such_count() }
-  db.open_count(id, now)
 }

@@ -9,7 +9,7 @@ pub State is saved_state.Stored {
 
   fn rules(before: State, after: State, edit tx: saved_state.Tx) {
     // A new table won't compile until it's listed here.
-    State { clerks, parties, volunteers, affiliations, counts, postings } = after
+    State { clerks, parties, volunteers, affiliations, counts, postings, offers } = after
     is_clerk = tx.role >= Role.clerk.rank()
 
     // The first clerk is added at the server's start, in a change of their own.
@@ -50,10 +50,20 @@ pub State is saved_state.Stored {
     kept_postings =
       tx.keeps_rule("only its counter or a clerk posts a place", is_clerk or own_postings)
     proved require kept_postings
+
+    // A counter who takes their posting back takes its offers with it.
+    own_offers = offers.all_changes(before.offers, ((_, counter_id, reserve_id), _, offer) => {
+      before.signs_in_as(reserve_id, tx.user_id)
+        or (offer is none and before.signs_in_as(counter_id, tx.user_id))
+    })
+
+    kept_offers =
+      tx.keeps_rule("only its reserve or a clerk makes an offer", is_clerk or own_offers)
+    proved require kept_offers
   }
 
   fn invariants(before: State, after: State, edit checks: saved_state.Checks) {
-    State { volunteers, affiliations, counts, postings, .. } = after
+    State { volunteers, affiliations, counts, postings, offers, .. } = after
 
     // A table is judged by its affiliations, so one that was missing could hide an unmixed table.
     all_affiliated = volunteers.all_changes(
@@ -72,6 +82,16 @@ pub State is saved_state.Stored {
         (id, _, _) => postings.all().under(id).keys().all(key => after.is_seated(key)),
       )
     checks.guard_rule("a posted place is still its counter's", still_seated)
+
+    for_postings = offers.all_changes(
+      before.offers,
+      (key, _, offer) => offer is none or postings.has((key.0, key.1)),
+    )
+      and postings.all_changes(
+        before.postings,
+        (key, _, posting) => posting is not none or offers.count_under(key) == 0,
+      )
+    checks.guard_rule("an offer is for a place that's posted", for_postings)
   }
 }
 

@@ -46,6 +46,9 @@ pub type State {
 
   pub counts: store.Table<Text, Count> = store.Table(),
   // by count and counter
+
+  // When each offer was made, by count, counter and reserve.
+  pub offers: store.Table<(Text, Text, Text), Moment> = store.Table(),
   pub postings: store.Table<(Text, Text), Private<Posting>> = store.Table(),
 }
 
@@ -86,6 +89,12 @@ pub fn State.open_count(self, id: Str, now: Moment) -> Count {
   }
 
   found
+}
+
+// A draft gets the same answer as a count that doesn't exist, since volunteers can't see it.
+pub fn State.published_count(self, id: Str, now: Moment) -> Count {
+  if @count(id).status is :draft { fail no_such_count() }
+  @open_count(id, now)
 }
 
 pub fn open_counts(counts: store.Table<Text, Count>, now: Moment) -> List<Count> {

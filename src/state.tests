@@ -12,6 +12,7 @@ fn sample_state() -> State {
   sample.counts.put("tonight", count_of("d1 r1 - -", 0h))
   sample.counts.put("yesterday", count_of("d2 r2", -24h))
   post(edit sample, "r1")
+  offer(edit sample, "r1", "r2")
   sample
 }
 
@@ -29,6 +30,10 @@ fn count_of(seats: Str, starts_in: Duration) -> Count {
 
 fn post(edit db: State, id: Str) {
   db.postings.put(("tonight", id), Private(id, Posting { reason: "", at: Moment.epoch() }))
+}
+
+fn offer(edit db: State, counter_id: Str, reserve_id: Str) {
+  db.offers.put(("tonight", counter_id, reserve_id), Moment.epoch())
 }
 
 fn reseat(edit db: State, id: Str, seats: Str) {
@@ -113,4 +118,17 @@ test "a posted place is still its counter's" {
   rule = "a posted place is still its counter's"
   expect broken_by("d2", db => post(edit db, "d2")) == rule
   expect broken_by("clerk", db => reseat(edit db, "tonight", "d1 r2 - -")) == rule
+}
+
+test "only its reserve or a clerk makes an offer" {
+  rule = "only its reserve or a clerk makes an offer"
+  expect broken_by(each("d2", "clerk"), db => offer(edit db, "r1", "d2")) == ""
+  expect broken_by(each("d1", "r1"), db => offer(edit db, "r1", "d2")) == rule
+  expect broken_by("d2", db => db.offers.remove(("tonight", "r1", "r2"))) == rule
+}
+
+test "an offer is for a place that's posted" {
+  rule = "an offer is for a place that's posted"
+  expect broken_by("d2", db => offer(edit db, "d1", "d2")) == rule
+  expect broken_by("r1", db => db.postings.remove(("tonight", "r1"))) == rule
 }

@@ -1,6 +1,7 @@
 // One count, as a volunteer sees it.
 import ../../src/agenda { Sitting }
 import ./count_parts { DayLeaf, WhenAndWhere }
+import ./openings { Openings }
 import ./own_place { OwnPlace }
 
 pub view SittingCard(sitting: Sitting) {
@@ -17,8 +18,14 @@ pub view SittingCard(sitting: Sitting) {
         place={place}
         is_posted={is_posted}
       />
-      :excused => <p class="standing">"You're excused from this count."</p>
-      :reserve => <p class="standing">"You're a reserve for this count."</p>
+      :excused(openings) => {
+        <p class="standing">"You're excused from this count."</p>
+        if not openings.is_empty() { <Openings sitting={sitting} openings={openings}/> }
+      }
+      :reserve(openings) => {
+        <p class="standing">"You're a reserve for this count."</p>
+        <Openings sitting={sitting} openings={openings}/>
+      }
       :elsewhere => <p class="standing">"You're needed at another count during this one."</p>
       :canceled => <p class="standing alert danger">"This count has been canceled."</p>
     }

@@ -1,0 +1,46 @@
+// Offering to cover a posted place. Callers have checked who is asking. Nothing here looks at an
+// affiliation, so no refusal can tell a reserve whether they'd fit.
+import calls
+import server/backend { Tx }
+import ./count { Count }
+import ./plans
+import ./seating { seat_of }
+import ./state { State }
+
+pub fn make(edit db: State, edit tx: Tx, count_id: Str, counter_id: Str, reserve_id: Str) {
+  planned = db.published_count(count_id, tx.now)
+  if not db.postings.has((count_id, counter_id)) {
+    fail calls.invalid("That place no longer needs cover.")
+  }
+
+  if plans.busy_during(db, planned, tx.now).has(reserve_id) {
+    fail calls.invalid("{db.volunteer(reserve_id).name} already has a seat at that time.")
+  }
+
+  // Offering again doesn't cost anyone their place in line.
+  key = (Text(count_id), Text(counter_id), Text(reserve_id))
+  if not db.offers.has(key) { db.offers.insert(key, tx.now) }
+}
+
+pub fn withdraw(edit db: State, edit tx: Tx, count_id: Str, counter_id: Str, reserve_id: Str) {
+  if seat_of(db.published_count(count_id, tx.now).seats, reserve_id) is not none {
+    name = db.volunteer(reserve_id).name
+    fail calls.invalid("{name} has already been given a seat. To give it up, post that place.")
+  }
+
+  db.offers.remove((count_id, counter_id, reserve_id))
+}
+
+// The reserves who have offered to cover a place, and are still free to. The earliest comes first.
+pub fn standing(db: State, count_id: Str, counter_id: Str, busy: Set<Text>) -> List<Text> {
+  in_order = db.offers.all().under((count_id, counter_id)).to_list().sorted_by(((_, at)) => at)
+  in_order.map(((key, _)) => key.2).filter(reserve_id => not busy.has(reserve_id))
+}
+
+// An offer ends when its reserve is seated, and all of them do if the count moves to another day.
+pub fn settle(edit db: State, count_id: Str, earlier: Count, changed: Count) {
+  is_new_day = changed.details.day != earlier.details.day
+  for key in db.offers.all().under(count_id).keys() {
+    if is_new_day or seat_of(changed.seats, key.2) is not none { db.offers.remove(key) }
+  }
+}
