@@ -6,6 +6,7 @@ import ./account_mail
 import ./cover
 import ./parties
 import ./agenda
+import ./board
 import ./clerks
 import ./counts
 import ./reset
@@ -28,6 +29,7 @@ pub fn add(edit router: backend.Router) {
   cover.add_routes(edit router)
   parties.add_routes(edit router)
   agenda.add_routes(edit router)
+  board.add_routes(edit router)
   clerks.add_routes(edit router)
   reset.add_routes(edit router)
   roster.add_routes(edit router)

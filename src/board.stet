@@ -1,0 +1,120 @@
+// The substitute board as a clerk sees it: each posted place, and how each offer could fill it.
+import calls { Seen }
+import server/backend { Now, Staff, Tx }
+import ./access
+import ./arrangements { Arrangement, Vacancy }
+import ./count { Count }
+import ./offers
+import ./plans
+import ./postings
+import ./roster { Person, people }
+import ./seating { partner_at, seat_of, table_of }
+import ./state { State }
+
+// Where someone would sit, and with whom.
+pub data Pairing { person: Person, table: Int, partner: Person? }
+
+// An arrangement, with all that the clerk's decision depends on.
+pub data Proposal { counter_id: Text, reserve: Pairing, mover: Pairing? }
+
+// An offer that can't be used has no proposals.
+pub data Offer { reserve: Person, proposals: List<Proposal> }
+
+// `offers` has the best first.
+pub data PostedPlace { counter: Pairing, reason: Text, posted_at: Moment, offers: List<Offer> }
+
+// A posted place, with what's needed to put names to its arrangements.
+type Case { counter_id: Text, vacancy: Vacancy, offered: List<Text>, everyone: Map<Text, Person> }
+
+export query posted(staff: Staff, now: Now, db: State, count_id: Text) -> List<PostedPlace> {
+  planned = db.count(count_id)
+  if planned.is_over(now) { return [] }
+  places = db.postings.all().under(count_id).to_list().map(((key, stored)) => {
+    (case, posting) =
+      (Case(db, staff, count_id, planned, key.1, now), access.open_as_clerk(staff, stored))
+    PostedPlace {
+      counter: case.pairing(planned.seats, case.vacancy.seat),
+      reason: posting.reason,
+      posted_at: posting.at,
+      offers: case.ranked_offers(),
+    }
+  })
+
+  places.sorted_by(place => place.posted_at)
+}
+
+// The arrangements are worked out again, so the browser can only choose among those that work now.
+export mutation accept(
+  staff: Staff,
+  edit db: State,
+  edit tx: Tx,
+  count_id: Text,
+  seen: Seen<Proposal>,
+) {
+  planned = db.published_count(count_id, tx.now)
+  Proposal { counter_id, reserve, .. } = seen.value
+  if not db.postings.has((count_id, counter_id)) {
+    fail calls.invalid("That place no longer needs cover.")
+  }
+
+  case = Case(db, staff, count_id, planned, counter_id, tx.now)
+  if not case.offered.has(reserve.person.id) {
+    fail calls.invalid("That offer has been withdrawn, or its reserve has been seated elsewhere.")
+  }
+
+  arrangement = case.vacancy.arrangements(case.offered)
+      .first_where(it => case.proposal(it) == seen.value)
+    else fail calls.invalid("The tables have changed since you saw that arrangement. Look again.")
+  seats = case.vacancy.filled_by(arrangement)
+  plans.save(edit db, edit tx, staff, count_id, Count { ..planned, seats })
+}
+
+fn Case.new(
+  db: State,
+  staff: Staff,
+  count_id: Str,
+  planned: Count,
+  counter_id: Str,
+  now: Moment,
+) -> Case {
+  vacancy = Vacancy {
+    seats: planned.seats,
+    seat: seat_of(planned.seats, counter_id) else panic("a posted place is still its counter's"),
+    posted: postings.posted_ids(db, count_id),
+    affiliations: access.affiliations(db, staff),
+  }
+
+  offered = offers.standing(db, count_id, counter_id, plans.busy_during(db, planned, now))
+  Case { counter_id, vacancy, offered, everyone: people(db, staff) }
+}
+
+// Groups the arrangements by reserve, in their order. The offers that can't be used come last.
+fn Case.ranked_offers(self) -> List<Offer> {
+  var by_reserve = Map<Text, List<Proposal>>()
+  for arrangement in @vacancy.arrangements(@offered) {
+    by_reserve.get_or_insert(arrangement.reserve_id, []).push(@proposal(arrangement))
+  }
+
+  for reserve_id in @offered { _ = by_reserve.get_or_insert(reserve_id, []) }
+  by_reserve.map((reserve_id, proposals) => Offer { reserve: @person(reserve_id), proposals })
+}
+
+// This reads the plan that accepting would save, so the two can't disagree.
+fn Case.proposal(self, arrangement: Arrangement) -> Proposal {
+  seats = @vacancy.filled_by(arrangement)
+  Proposal {
+    counter_id: @counter_id,
+    reserve: @pairing(seats, arrangement.mover_seat else @vacancy.seat),
+    mover: arrangement.mover_seat.map(_ => @pairing(seats, @vacancy.seat)),
+  }
+}
+
+fn Case.pairing(self, seats: [Text?], seat: Size) -> Pairing {
+  Pairing {
+    person: @person(seats[seat] else panic("only a filled seat is described")),
+    table: table_of(seat),
+    partner: partner_at(seats, seat).map(id => @person(id)),
+  }
+}
+
+fn Case.person(self, id: Str) -> Person { @everyone.get(id) else panic("they're on the roster") }

@@ -1,0 +1,131 @@
+import tasks
+import server/scenarios { TestClient, kill, start, wait }
+import ./clerks { deputy }
+import ./counts { details }
+import ./cover
+import ./main { play }
+import ./offers { offer }
+import ./roster { change_party }
+import ./town { Town }
+
+with scenarios
+
+// Publishes a count, at which Dan posts his place and these reserves offer in turn.
+pub fn dan_posts(town: Town, seats: Str, reserves: Str) -> Text {
+  id = town.published(seats)
+  town.sign_in("Dan").send(Server.cover.post(id, "Knee surgery"))
+  for name in reserves.words() { offer(town, town.sign_in(name), id, "Dan") }
+  id
+}
+
+// Returns the call that accepts the best proposal of one offer.
+pub fn accepting(town: Town, id: Str, place: Int = 0, rank: Int = 0) -> calls.ExportCall<()> {
+  places = town.clerk.send(Server.board.posted(id))
+  Server.board.accept(id, Seen.of(places[place].offers[rank].proposals[0]))
+}
+
+test "offers that fit directly come first, then those that need a move, then the rest" {
+  play(() => {
+    town = Town()
+    id = dan_posts(town, "Dan Ray Dee Uma", "Rex Uri Dot")
+    listed = copy town.clerk.send(Server.board.posted(id))[0].offers
+    expect listed.map(it => it.reserve.name) == ["Uri", "Dot", "Rex"]
+    expect listed[2].proposals.map(it => it.mover?.person.name) == ["Dee", "Uma"]
+
+    town.assign(id, 3, "Rita")
+    expect town.clerk.send(Server.board.posted(id))[0].offers.map(it => it.proposals.size)
+      == [1, 1, 0]
+  })
+}
+
+test "accepting a move seats the reserve, moves one counter, and closes the posting" {
+  play(() => {
+    town = Town()
+    id = dan_posts(town, "Dan Ray Dee Uma Rita Dot", "Rex")
+    town.clerk.send(accepting(town, id))
+    expect town.seating(id) == "Dee Ray Rex Uma Rita Dot"
+    expect town.clerk.send(Server.board.posted(id)).is_empty()
+  })
+}
+
+test "an arrangement isn't accepted once the tables or an affiliation have changed under it" {
+  play(() => {
+    town = Town()
+    id = dan_posts(town, "Dan Ray Dee Uma", "Rex")
+    stale = accepting(town, id)
+    match each("mover reseated", "partner changed", "affiliation changed", "mover posted") {
+      "mover reseated" => town.assign(id, 2, "Dot")
+      "partner changed" => town.assign(id, 3, "Uri")
+      "affiliation changed" => change_party(town.clerk, town.id("Uma"), "Republican")
+      else => town.sign_in("Dee").send(Server.cover.post(id, ""))
+    }
+
+    expect town.clerk.send(stale) fails e and e.message.starts_with("The tables have changed")
+    expect town.seating(id).starts_with("Dan Ray")
+  })
+}
+
+test "an arrangement isn't accepted once its offer, its posting or its count has ended" {
+  play(() => {
+    town = Town()
+    (id, dan, dee) = (town.published("Dan Ray"), town.sign_in("Dan"), town.sign_in("Dee"))
+    dan.send(Server.cover.post(id, ""))
+    offer(town, dee, id, "Dan")
+    stale = accepting(town, id)
+
+    dee.send(Server.cover.withdraw_offer(id, town.id("Dan")))
+    expect town.clerk.send(stale) fails e and e.message.starts_with("That offer has been withdrawn")
+    offer(town, dee, id, "Dan")
+    _ = town.draft("Dee -", details("Absentee"))
+    expect town.clerk.send(stale) fails e and e.message.ends_with("seated elsewhere.")
+    dan.send(Server.cover.take_back(id))
+    expect town.clerk.send(stale) fails e and e.message == "That place no longer needs cover."
+    wait(48h)
+    expect town.clerk.send(stale) fails e and e.message.starts_with("This count is over")
+    expect town.seating(id) == "Dan Ray"
+  })
+}
+
+test "two clerks race to give one reserve two places, and just one succeeds" {
+  play(() => {
+    town = Town()
+    (id, dot) = (dan_posts(town, "Dan Ray Dee Rex", ""), town.sign_in("Dot"))
+    town.sign_in("Dee").send(Server.cover.post(id, ""))
+    for name in ["Dan", "Dee"] { offer(town, dot, id, name) }
+    clerks = [copy town.clerk, deputy("deputy").0]
+    accepts = [accepting(town, id, place: 0), accepting(town, id, place: 1)]
+
+    replies = simulate(only: [], () => tasks.map_index(2, i => clerks[i].post_call(accepts[i])))
+    expect replies.count(reply => reply.status() == 200) == 1
+    expect town.seating(id)
+      == if replies[0].status() == 200 { "Dot Ray Dee Rex" } else { "Dan Ray Dot Rex" }
+  })
+}
+
+test "a counter takes their place back just as the clerk accepts cover, and one of them is told" {
+  play(() => {
+    town = Town()
+    (id, dan) = (town.published("Dan Ray"), town.sign_in("Dan"))
+    dan.send(Server.cover.post(id, ""))
+    offer(town, town.sign_in("Dee"), id, "Dan")
+    (callers, requests) =
+      ([copy town.clerk, dan], [accepting(town, id), Server.cover.take_back(id)])
+
+    replies = simulate(only: [], () => tasks.map_index(2, i => callers[i].post_call(requests[i])))
+    expect replies.count(reply => reply.status() == 200) == 1
+    expect town.seating(id) == if replies[0].status() == 200 { "Dee Ray" } else { "Dan Ray" }
+  })
+}
+
+test "a move is saved whole and once, even if the server crashes or its disk fails" {
+  play(() => {
+    town = Town("Dan Dee Ray Rex Uma")
+    id = dan_posts(town, "Dan Ray Dee Uma", "Rex")
+    (same_call, accept) = (town.clerk.with_header("idempotency-key", "k1"), accepting(town, id))
+    _ = simulate(() => same_call.post_call(accept))
+    same_call.send(accept)
+    kill()
+    start([])
+    expect town.seating(id) == "Dee Ray Rex Uma"
+  })
+}
