@@ -44,18 +44,41 @@
 .tint-5 { --tint: #78716c }
 
 /* The room, seen from above */
-.room { display: grid; grid-template-columns: repeat(auto-fill, minmax(9.5rem, 1fr)); gap: 1.75rem 1.25rem; padding: 0; list-style: none }
-.counting-table { display: grid; grid-template-rows: 1fr auto 1fr; margin: 0 }
+.room { display: grid; grid-template-columns: repeat(auto-fill, minmax(9.5rem, 1fr)); gap: 0 1.25rem; padding: 0; list-style: none }
+.counting-table { display: grid; grid-row: span 3; grid-template-rows: subgrid; gap: 0; margin: 0 0 1.5rem }
 .tabletop { grid-row: 2; padding: .7rem; border-radius: .5rem; background: var(--wood); box-shadow: inset 0 -3px var(--wood-edge); color: var(--wood-text); font: 600 1.05rem var(--font-heading); text-align: center }
 .seat { display: grid; align-content: center; justify-items: center; gap: .1rem; min-height: 4rem; margin-inline: .5rem; padding: .5rem; border: 1px solid var(--border); border-radius: 1rem 1rem 0 0; background: var(--card); text-align: center; overflow-wrap: anywhere }
 .seat + .seat { border-radius: 0 0 1rem 1rem }
 .seat:enabled:hover { border-color: var(--primary) }
 .seat:disabled { opacity: 1 }
 .seat.vacant { border: 1px dashed var(--input); background: none; color: var(--muted-foreground) }
+.seat.posted { border-color: var(--attention) }
 .seat:not(.vacant) .seat-name { font-weight: 600; line-height: 1.25 }
 .seat-dialog { width: 34rem }
 .seat-dialog [role=listbox] { height: min(20rem, 45dvh); overflow: auto }
 .candidate-note { margin-inline-start: auto; color: var(--muted-foreground); text-align: end }
+
+/* The clerk's board */
+.posted-place h3 { font: 600 1.3rem/1.4 var(--font-heading) }
+.facts > .posted-seat { flex-wrap: wrap }
+.reason { margin-top: .4rem; font-style: italic; white-space: pre-line; overflow-wrap: anywhere }
+.offers { margin: 0; padding: 0; list-style: none }
+.offer { display: grid; grid-template-columns: 11rem minmax(0, 1fr) auto; align-items: start; gap: .75rem 1.25rem; margin: 0; padding-block: 1rem; border-top: 1px solid var(--border) }
+.offer:last-child { padding-bottom: 0 }
+.offer-heading { display: grid; justify-items: start; gap: .2rem }
+.outcome { display: grid; gap: .6rem }
+.pairing { display: grid; grid-template-columns: 5.5rem 1.3fr 1fr; align-items: center; gap: .25rem 1rem }
+.pairing > .tabletop { grid-row: auto; padding: .55rem .25rem; font-size: .95rem }
+.pairing > div { display: grid; line-height: 1.3 }
+.mover-choice { display: flex; flex-wrap: wrap; align-items: center; gap: .25rem 1rem; color: var(--muted-foreground); font-size: .9rem; font-weight: 400 }
+.mover-choice > span { width: 5.5rem }
+.mover-choice > select { flex: 0 1 22rem; width: auto; min-width: 0 }
+@media (max-width: 52rem) {
+  .offer { grid-template-columns: minmax(0, 1fr) }
+  .offer-heading { display: flex; flex-wrap: wrap; align-items: center; gap: .5rem }
+  .pairing { grid-template-columns: 4.5rem 1fr }
+  .pairing > .tabletop { grid-row: span 2 }
+}
 
 /* A volunteer's screen */
 .agenda { --gap: 1.5rem; width: 100%; max-width: 44rem; margin-inline: auto }
@@ -67,11 +90,13 @@
 .place-card dt { color: inherit; font-size: .9rem }
 .place-card dd { margin: 0; font: 600 1.7rem/1.15 var(--font-heading); overflow-wrap: anywhere }
 .place-card .table-number { font-size: 3.4rem; line-height: 1; text-align: center }
-.callout { display: flex; flex-wrap: wrap; align-items: center; gap: .6rem .9rem; padding: .8rem 1rem; border-radius: var(--radius); background: color-mix(in oklab, var(--tone) 13%, var(--card)) }
+.callout { --tone: var(--primary-text); display: flex; flex-wrap: wrap; align-items: center; gap: .6rem .9rem; padding: .8rem 1rem; border-radius: var(--radius); background: color-mix(in oklab, var(--tone) 13%, var(--card)) }
 .callout > svg { flex: none; width: 1.4rem; height: 1.4rem; color: var(--tone) }
 .callout > div { flex: 1 1 14rem }
-.callout > button { background: var(--card) }
+.callout > button:not(.primary) { background: var(--card) }
+.callout.good { --tone: light-dark(#15803d, #4ade80) }
 .callout.waiting { --tone: var(--attention) }
+.openings { display: grid; gap: .6rem; margin: 0; padding: 0; list-style: none }
 .standing { font-size: 1.1rem; font-weight: 600 }
 .clerks-note { color: var(--muted-foreground); white-space: pre-line; overflow-wrap: anywhere }
 

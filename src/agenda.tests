@@ -34,7 +34,7 @@ test "a volunteer sees their part in each published count, soonest first, until 
 
     dan = town.sign_in("Dan")
     tab = dan.open_tab("/")
-    expect tab.texts(css("article h2")) == ["Absentee", "Town election", "Special", "Recount"]
+    expect tab.texts(css(".sitting h2")) == ["Absentee", "Town election", "Special", "Recount"]
     expect tab.texts(css(".standing")) == [
       "You're needed at another count during this one.",
       "You're a reserve for this count.",

@@ -1,5 +1,6 @@
 import tasks
-import server/scenarios { TestClient, kill, start, wait }
+import test_tabs { css }
+import server/scenarios { becomes_true, kill, start, wait }
 import ./clerks { deputy }
 import ./counts { details }
 import ./cover
@@ -127,5 +128,72 @@ test "a move is saved whole and once, even if the server crashes or its disk fai
     kill()
     start([])
     expect town.seating(id) == "Dee Ray Rex Uma"
+  })
+}
+
+// ## Through the page
+
+test "the board shows how each offer fits, and a direct substitution reaches everyone"
+    with test_tabs {
+  play(() => {
+    town = Town()
+    _ = dan_posts(town, "Uma Dee Ray Dan", "Rex Uri")
+    (desk, ray) = (town.clerk.open_tab("/"), town.sign_in("Ray").open_tab("/"))
+    expect desk.is_visible("1 can't come")
+    desk.click(css(".count-link"))
+    expect desk.texts(css(".posted-seat")) == ["Table 2, with Ray Republican"]
+    expect desk.texts(css(".reason")) == ["“Knee surgery”"]
+    expect desk.texts(css(".seat.posted .seat-name")) == ["Dan"]
+    expect desk.texts(css(".offer-heading > *"))
+      == ["Uri", "Fits directly", "Rex", "Needs one move"]
+    expect desk.texts(css(".pairing span")) == [
+      "Table 2", "Uri joins", "Unaffiliated", "with Ray", "Republican",
+      "Table 2", "Uma moves from Table 1", "Unaffiliated", "with Ray", "Republican",
+      "Table 1", "Rex joins", "Republican", "with Dee", "Democratic",
+    ]
+
+    desk.click("Accept Uri for Dan")
+    expect desk.is_visible("Uri is covering for Dan.")
+      and desk.is_visible("Nobody has posted their place.")
+    expect desk.texts(css(".seat-name")) == ["Uma", "Dee", "Ray", "Uri"]
+    expect becomes_true(5s, () => ray.texts(css(".place-card dd")) == ["2", "Uri"])
+  })
+}
+
+test "the clerk chooses who moves, and it's saved once whatever the network does" with test_tabs {
+  play(() => {
+    town = Town()
+    id = dan_posts(town, "Dan Ray Dee Uma", "Rex")
+    desk = town.clerk.open_tab("/counts/{id}")
+    desk.type("Who moves for Rex", town.id("Uma"))
+    expect desk.texts(css(".newcomer")) == ["Uma moves from Table 2", "Rex joins"]
+    desk.set_network(each(:ok, :lost_request(1), :lost_reply(1)))
+    desk.click("Accept Rex for Dan")
+    expect becomes_true(45s, () => desk.is_visible("Rex is covering for Dan."))
+    expect town.seating(id) == "Uma Ray Dee Rex"
+  })
+}
+
+test "an offer that no move can use is explained, and can't be accepted" with test_tabs {
+  play(() => {
+    town = Town()
+    desk = town.clerk.open_tab("/counts/{dan_posts(town, "Dan Ray Dee Rita", "Rex")}")
+    expect desk.texts(css(".offer-heading > *")) == ["Rex", "Doesn't fit"]
+    expect desk.is_visible("Republican, like Ray, and no single move keeps every table mixed.")
+    expect not desk.is_visible("Accept Rex for Dan")
+  })
+}
+
+test "Accept is stopped once if the arrangement changes under the clerk's eyes" with test_tabs {
+  play(() => {
+    town = Town()
+    id = dan_posts(town, "Dan Ray Dee Uma", "Rex")
+    desk = town.clerk.open_tab("/counts/{id}")
+    town.assign(id, 2, "Dot")
+    expect becomes_true(5s, () => desk.is_visible("Dot moves from Table 2"))
+    desk.click("Accept Rex for Dan")
+    expect desk.has_text(css("body"), "has changed since") and town.seating(id) == "Dan Ray Dot Uma"
+    desk.click("Accept Rex for Dan")
+    expect town.seating(id) == "Dot Ray Rex Uma"
   })
 }

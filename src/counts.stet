@@ -8,16 +8,22 @@ import ./state { State }
 // What a clerk is deciding on when they publish or cancel a count.
 pub data Heading { key id: Text, details: Details, status: Status }
 
-pub data Summary { heading: Heading, is_over: Bool, table_count: Int, empty_seats: Int }
+pub data Summary {
+  heading: Heading,
+  is_over: Bool,
+  table_count: Int,
+  empty_seats: Int,
+  posted_places: Int,
+}
 
 // The soonest count comes first.
 export query list(_: Staff, now: Now, db: State) -> List<Summary> {
   by_start = db.counts.all().to_list().sorted_by(((_, saved)) => saved.hours.from)
-  by_start.map(((id, saved)) => summary(id, saved, now))
+  by_start.map(((id, saved)) => summary(db, id, saved, now))
 }
 
 export query one(_: Staff, now: Now, db: State, id: Text) -> Summary {
-  summary(id, db.count(id), now)
+  summary(db, id, db.count(id), now)
 }
 
 // `zone_name` is the time zone of the clerk's device, which is taken to be the town's.
@@ -77,12 +83,13 @@ fn heading(id: Str, saved: Count) -> Heading {
   Heading { id, details: saved.details, status: saved.status }
 }
 
-fn summary(id: Str, saved: Count, now: Moment) -> Summary {
+fn summary(db: State, id: Str, saved: Count, now: Moment) -> Summary {
   Summary {
     heading: heading(id, saved),
     is_over: saved.is_over(now),
     table_count: saved.seats.size / 2,
     empty_seats: saved.seats.count(occupant => occupant is none),
+    posted_places: db.postings.count_under(id),
   }
 }
 

@@ -48,7 +48,7 @@ test "a clerk plans a count, publishes it, edits it and cancels it" with test_ta
     tab.type("Tables", "3")
     tab.click("Create")
     expect tab.texts(css(".stage")) == ["Draft"]
-    expect tab.texts(css(".when")) == ["Tuesday, March 2, 2027, 8:00 PM to 1:00 AM"]
+    expect tab.texts(css(".when")) == ["Tuesday, March 2, 2027", "8:00 PM to 1:00 AM"]
 
     tab.click("Publish")
     tab.click("Publish it")

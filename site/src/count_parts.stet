@@ -12,13 +12,16 @@ pub view DayLeaf(day: time.Date) {
   </span>
 }
 
-pub fn when(details: Details) -> Text {
-  "{locale.date(details.day, :full)}, {locale.time(details.start)} to {locale.time(details.end)}"
-}
+pub fn when(details: Details) -> Text { "{locale.date(details.day, :full)}, {hours(details)}" }
+
+fn hours(details: Details) -> Text { "{locale.time(details.start)} to {locale.time(details.end)}" }
 
 pub view WhenAndWhere(details: Details) {
   <p class="facts">
-    <span><Icon name={icons.clock}/><span class="when">{when(details)}</span></span>
+    <span>
+      <Icon name={icons.calendar}/><span class="when">{locale.date(details.day, :full)}</span>
+    </span>
+    <span><Icon name={icons.clock}/><span class="when">{hours(details)}</span></span>
     <span><Icon name={icons.map_pin}/><span>{details.venue}</span></span>
   </p>
 }

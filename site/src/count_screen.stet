@@ -4,9 +4,11 @@ import icons { Icon }
 import router
 import widgets/dialog
 import widgets/menus
+import ../../src/board
 import ../../src/counts { Heading }
 import ./count_forms { EditCountDialog }
 import ./count_parts { Stage, WhenAndWhere }
+import ./cover_board { CoverBoard }
 import ./layout { BackLink, Shell }
 import ./seating_plan { SeatingPlan }
 import ../../src/seats
@@ -14,6 +16,7 @@ import ../../src/seats
 view CountScreen(id: Text) at "/counts/{id}" in Shell {
   live summary = await Server.counts.one(id)
   live plan = await Server.seats.plan(id)
+  live places = await Server.board.posted(id)
   live heading = @summary.heading
 
   <title>{@heading.details.title}</title>
@@ -28,7 +31,15 @@ view CountScreen(id: Text) at "/counts/{id}" in Shell {
     </hgroup>
     if not @summary.is_over { <CountButtons heading={@heading}/> }
   </header>
-  <SeatingPlan id={id} plan={@plan} is_over={@summary.is_over}/>
+  if @heading.status is :published and not @summary.is_over {
+    <CoverBoard count_id={id} places={@places}/>
+  }
+  <SeatingPlan
+    id={id}
+    plan={@plan}
+    posted_ids={@places.map(place => place.counter.person.id)}
+    is_over={@summary.is_over}
+  />
 }
 
 view CountButtons(heading: Heading) {

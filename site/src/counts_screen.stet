@@ -50,6 +50,9 @@ view CountLink(summary: Summary) {
       <p class="muted">"{when(details)} · {summary.table_count.with_noun("table", "tables")}"</p>
     </div>
     <div class="row">
+      if not summary.is_over and summary.posted_places > 0 {
+        <span class="badge danger">"{summary.posted_places} can't come"</span>
+      }
       if not summary.is_over and summary.empty_seats > 0 {
         <span class="badge warning">
           {summary.empty_seats.with_noun("empty seat", "empty seats")}

@@ -8,7 +8,7 @@ pub view Openings(sitting: Sitting, openings: List<Opening>) {
   if openings.is_empty() {
     <p class="muted">"Nobody needs cover right now."</p>
   } else {
-    <ul class="list openings">
+    <ul class="openings">
       for opening in openings { <OpeningRow sitting={sitting} opening={opening}/> }
     </ul>
   }
@@ -17,13 +17,14 @@ pub view Openings(sitting: Sitting, openings: List<Opening>) {
 view OpeningRow(sitting: Sitting, opening: Opening) {
   live decision = calls.deciding_on(sitting.details)
 
-  <li tabindex="-1">
+  <li class="callout" class.good={opening.is_offered} tabindex="-1">
+    <Icon name={if opening.is_offered { icons.check } else { icons.armchair }}/>
     <div>
       <strong>"{opening.name} can't come"</strong>
       if opening.is_offered {
-        <small class="success">"You've offered. You aren't seated unless the clerk accepts."</small>
+        <p>"You've offered. You aren't seated unless the clerk accepts."</p>
       } else {
-        <small>"You may be seated at their table, or at another."</small>
+        <p>"You may be seated at their table, or at another."</p>
       }
     </div>
     if opening.is_offered {

@@ -6,7 +6,7 @@ import ../../src/seats
 import ./person_parts { PartyTag }
 import ./seat_dialog { SeatDialog }
 
-pub view SeatingPlan(id: Text, plan: List<Person?>, is_over: Bool) {
+pub view SeatingPlan(id: Text, plan: List<Person?>, posted_ids: List<Text>, is_over: Bool) {
   live tables = plan.size / 2
   live filled = plan.count(person => person is not none)
   var chosen_seat: Size? = none
@@ -25,9 +25,11 @@ pub view SeatingPlan(id: Text, plan: List<Person?>, is_over: Bool) {
       for table in 0..@tables {
         <li class="counting-table">
           for seat in table * 2..table * 2 + 2 {
+            person = plan.get(seat) else none
             <Seat
               table={table + 1}
-              person={plan.get(seat) else none}
+              person={person}
+              is_posted={person is some(counter) and posted_ids.has(counter.id)}
               disabled={is_over}
               on.click={@chosen_seat = seat}
             />
@@ -42,9 +44,10 @@ pub view SeatingPlan(id: Text, plan: List<Person?>, is_over: Bool) {
   </section>
 }
 
-view Seat(table: Int, person: Person?, ...button) {
+view Seat(table: Int, person: Person?, is_posted: Bool, ...button) {
   <button
     class="plain seat"
+    class.posted={is_posted}
     class.vacant={person is none}
     aria-label="{person?.name else "Empty seat"} at Table {table}"
     ...
@@ -52,6 +55,7 @@ view Seat(table: Int, person: Person?, ...button) {
     if person is some(counter) {
       <span class="seat-name">{counter.name}</span>
       <PartyTag person={counter}/>
+      if is_posted { <span class="badge warning">"Can't come"</span> }
     } else {
       <span class="seat-name">"Empty seat"</span>
     }

@@ -7,7 +7,7 @@ import ./own_place { OwnPlace }
 pub view SittingCard(sitting: Sitting) {
   details = sitting.details
 
-  <article class="card stack sitting">
+  <div class="card stack sitting">
     <div class="sitting-heading">
       <DayLeaf day={details.day}/>
       <div><h2>{details.title}</h2><WhenAndWhere details={details}/></div>
@@ -32,5 +32,5 @@ pub view SittingCard(sitting: Sitting) {
     if not details.note.is_blank() {
       <p class="clerks-note"><strong>"From the clerk: "</strong>{details.note}</p>
     }
-  </article>
+  </div>
 }

@@ -1,0 +1,52 @@
+// The posted places of one count, where the clerk weighs the offers.
+import widgets/relative_time { RelativeTime }
+import ../../src/board { PostedPlace }
+import ./offer_row { OfferRow }
+import ./person_parts { PartyTag }
+
+pub view CoverBoard(count_id: Text, places: List<PostedPlace>) {
+  <section tabindex="-1">
+    <hgroup>
+      <h2>"Cover wanted"</h2>
+      if places.is_empty() {
+        <p>"Nobody has posted their place."</p>
+      } else {
+        <p>"Each counter stays responsible for their place until you accept an arrangement."</p>
+      }
+    </hgroup>
+    for place in places key place.counter.person.id {
+      <PlaceCard count_id={count_id} place={place}/>
+    }
+  </section>
+}
+
+view PlaceCard(count_id: Text, place: PostedPlace) {
+  counter = place.counter
+
+  <div class="card stack posted-place">
+    <div>
+      <h3>"{counter.person.name} can't come"</h3>
+      <p class="facts">
+        <span class="posted-seat">
+          if counter.partner is some(partner) {
+            "Table {counter.table}, with {partner.name} "
+            <PartyTag person={partner}/>
+          } else {
+            "Table {counter.table}, with no partner yet"
+          }
+        </span>
+        <span>"Posted " <RelativeTime at={place.posted_at} is_past={true}/></span>
+      </p>
+      if not place.reason.is_blank() { <p class="reason">"“{place.reason}”"</p> }
+    </div>
+    if place.offers.is_empty() {
+      <p class="muted">"No offers yet."</p>
+    } else {
+      <ol class="offers">
+        for rank, offer in place.offers key offer.reserve.id {
+          <OfferRow count_id={count_id} counter={counter} offer={offer} is_best={rank == 0}/>
+        }
+      </ol>
+    }
+  </div>
+}

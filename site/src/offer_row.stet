@@ -1,0 +1,100 @@
+// One reserve's offer, with the tables as they'd be if the clerk accepted it.
+import calls
+import widgets/toasts
+import ../../src/board { Offer, Pairing, Proposal }
+import ./person_parts { PartyTag }
+
+pub view OfferRow(count_id: Text, counter: Pairing, offer: Offer, is_best: Bool) {
+  var mover_id = ""
+  live chosen =
+    offer.proposals.first_where(it => it.mover?.person.id == @mover_id) else offer.proposals.first()
+
+  <li class="offer">
+    <div class="offer-heading">
+      <strong>{offer.reserve.name}</strong>
+      match @chosen {
+        some(proposal) if proposal.mover is none => <span class="badge success">
+          "Fits directly"
+        </span>
+        some(_) => <span class="badge warning">"Needs one move"</span>
+        none => <span class="badge">"Doesn't fit"</span>
+      }
+    </div>
+    if @chosen is some(proposal) {
+      <div class="outcome">
+        if proposal.mover is some(mover) {
+          <Outcome pairing={mover} verb="moves from Table {proposal.reserve.table}"/>
+        }
+        <Outcome pairing={proposal.reserve} verb="joins"/>
+        if offer.proposals.size > 1 {
+          <MoverChoice offer={offer} chosen={proposal} on.change={@mover_id = value}/>
+        }
+      </div>
+      <AcceptButton
+        key={@mover_id}
+        count_id={count_id}
+        counter={counter}
+        proposal={proposal}
+        is_best={is_best}
+      />
+    } else {
+      <p class="muted">
+        "{offer.reserve.affiliation}, like {counter.partner?.name else "the partner"}, and no single move keeps every table mixed."
+      </p>
+    }
+  </li>
+}
+
+view Outcome(pairing: Pairing, verb: Str) {
+  <div class="pairing">
+    <span class="tabletop">"Table {pairing.table}"</span>
+    <div>
+      <span class="newcomer"><b>{pairing.person.name}</b>" {verb}"</span>
+      <PartyTag person={pairing.person}/>
+    </div>
+    <div>
+      if pairing.partner is some(partner) {
+        <span class="stays">"with {partner.name}"</span>
+        <PartyTag person={partner}/>
+      } else {
+        <span class="stays muted">"with no partner yet"</span>
+      }
+    </div>
+  </div>
+}
+
+view MoverChoice(offer: Offer, chosen: Proposal, on.change: Text) {
+  <label class="mover-choice">
+    <span>"Who moves"</span>
+    <select
+      aria-label="Who moves for {offer.reserve.name}"
+      value={chosen.mover?.person.id else ""}
+      on.change={on.change(value)}
+    >
+      for proposal in offer.proposals key proposal.mover?.person.id else "" {
+        mover = proposal.mover else continue
+        <option value={mover.person.id}>
+          "{mover.person.name}, Table {proposal.reserve.table}"
+        </option>
+      }
+    </select>
+  </label>
+}
+
+// If someone else's change alters the proposal, the next press is stopped so that the clerk can
+// look again. Their own choice of a mover gives this a new key, and so stops nothing.
+view AcceptButton(count_id: Text, counter: Pairing, proposal: Proposal, is_best: Bool) {
+  live decision = calls.deciding_on(proposal)
+
+  <button
+    class.primary={is_best}
+    aria-label="Accept {proposal.reserve.person.name} for {counter.person.name}"
+    on.click={
+      done = "{proposal.reserve.person.name} is covering for {counter.person.name}."
+      await Server.board.accept(count_id, @decision.seen)
+      toasts.show(done, kind: :success)
+    }
+  >
+    "Accept"
+  </button>
+}
