@@ -73,7 +73,15 @@
 .mover-choice { display: flex; flex-wrap: wrap; align-items: center; gap: .25rem 1rem; color: var(--muted-foreground); font-size: .9rem; font-weight: 400 }
 .mover-choice > span { width: 5.5rem }
 .mover-choice > select { flex: 0 1 22rem; width: auto; min-width: 0 }
+.offer-buttons { display: flex; justify-content: flex-end; gap: .25rem }
+.calls { margin: 0; padding: 0; list-style: none }
+.calls > li { display: flex; flex-wrap: wrap; align-items: center; gap: .25rem 1rem; padding-block: .5rem }
+.calls > li + li { border-top: 1px solid var(--border) }
+.calls > li > div { display: flex; flex: 1 1 14rem; flex-wrap: wrap; align-items: baseline; gap: 0 .6rem }
+.phone { color: var(--muted-foreground); font-variant-numeric: tabular-nums }
+.phone-list .badge { justify-content: center; min-width: 8rem }
 @media (max-width: 52rem) {
+  .offer-buttons { justify-content: flex-start }
   .offer { grid-template-columns: minmax(0, 1fr) }
   .offer-heading { display: flex; flex-wrap: wrap; align-items: center; gap: .5rem }
   .pairing { grid-template-columns: 4.5rem 1fr }

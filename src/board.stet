@@ -17,11 +17,22 @@ pub data Pairing { person: Person, table: Int, partner: Person? }
 // An arrangement, with all that the clerk's decision depends on.
 pub data Proposal { counter_id: Text, reserve: Pairing, mover: Pairing? }
 
-// An offer that can't be used has no proposals.
-pub data Offer { reserve: Person, proposals: List<Proposal> }
+pub type Fit = direct | with_move | unusable
 
-// `offers` has the best first.
-pub data PostedPlace { counter: Pairing, reason: Text, posted_at: Moment, offers: List<Offer> }
+// An offer that's unusable has no proposals.
+pub data Offer { reserve: Person, fit: Fit, proposals: List<Proposal> }
+
+// A reserve who hasn't offered, and how they'd fit if they did.
+pub data Lead { reserve: Person, fit: Fit }
+
+// `offers` and `leads` have the best first.
+pub data PostedPlace {
+  counter: Pairing,
+  reason: Text,
+  posted_at: Moment,
+  offers: List<Offer>,
+  leads: List<Lead>,
+}
 
 // A posted place, with what's needed to put names to its arrangements.
 type Case { counter_id: Text, vacancy: Vacancy, offered: List<Text>, everyone: Map<Text, Person> }
@@ -29,6 +40,7 @@ type Case { counter_id: Text, vacancy: Vacancy, offered: List<Text>, everyone: M
 export query posted(staff: Staff, now: Now, db: State, count_id: Text) -> List<PostedPlace> {
   planned = db.count(count_id)
   if planned.is_over(now) { return [] }
+  reserve_ids = plans.reserve_ids(db, planned, now)
   places = db.postings.all().under(count_id).to_list().map(((key, stored)) => {
     (case, posting) =
       (Case(db, staff, count_id, planned, key.1, now), access.open_as_clerk(staff, stored))
@@ -36,7 +48,8 @@ export query posted(staff: Staff, now: Now, db: State, count_id: Text) -> List<P
       counter: case.pairing(planned.seats, case.vacancy.seat),
       reason: posting.reason,
       posted_at: posting.at,
-      offers: case.ranked_offers(),
+      offers: case.ranked(case.offered),
+      leads: case.leads(reserve_ids),
     }
   })
 
@@ -89,14 +102,28 @@ fn Case.new(
 }
 
 // Groups the arrangements by reserve, in their order. The offers that can't be used come last.
-fn Case.ranked_offers(self) -> List<Offer> {
+fn Case.ranked(self, reserve_ids: [Text]) -> List<Offer> {
   var by_reserve = Map<Text, List<Proposal>>()
-  for arrangement in @vacancy.arrangements(@offered) {
+  for arrangement in @vacancy.arrangements(reserve_ids) {
     by_reserve.get_or_insert(arrangement.reserve_id, []).push(@proposal(arrangement))
   }
 
-  for reserve_id in @offered { _ = by_reserve.get_or_insert(reserve_id, []) }
-  by_reserve.map((reserve_id, proposals) => Offer { reserve: @person(reserve_id), proposals })
+  for reserve_id in reserve_ids { _ = by_reserve.get_or_insert(reserve_id, []) }
+  by_reserve.map((id, proposals) => Offer {
+    reserve: @person(id),
+    fit: fit_of(proposals),
+    proposals,
+  })
+}
+
+fn Case.leads(self, reserve_ids: [Text]) -> List<Lead> {
+  offers_if_asked = @ranked(reserve_ids.filter(id => not @offered.has(id)))
+  offers_if_asked.map(offer => Lead { reserve: offer.reserve, fit: offer.fit })
+}
+
+fn fit_of(proposals: [Proposal]) -> Fit {
+  best = proposals.first() else return :unusable
+  if best.mover is none { :direct } else { :with_move }
 }
 
 // This reads the plan that accepting would save, so the two can't disagree.

@@ -7,6 +7,7 @@ import ./cover
 import ./parties
 import ./agenda
 import ./board
+import ./by_phone
 import ./clerks
 import ./counts
 import ./reset
@@ -30,6 +31,7 @@ pub fn add(edit router: backend.Router) {
   parties.add_routes(edit router)
   agenda.add_routes(edit router)
   board.add_routes(edit router)
+  by_phone.add_routes(edit router)
   clerks.add_routes(edit router)
   reset.add_routes(edit router)
   roster.add_routes(edit router)

@@ -37,6 +37,7 @@ view CountScreen(id: Text) at "/counts/{id}" in Shell {
   <SeatingPlan
     id={id}
     plan={@plan}
+    is_published={@heading.status is :published}
     posted_ids={@places.map(place => place.counter.person.id)}
     is_over={@summary.is_over}
   />

@@ -1,8 +1,12 @@
 // The posted places of one count, where the clerk weighs the offers.
+import widgets/dialog
 import widgets/relative_time { RelativeTime }
 import ../../src/board { PostedPlace }
+import ../../src/by_phone
+import ../../src/roster { Person }
 import ./offer_row { OfferRow }
 import ./person_parts { PartyTag }
+import ./phone_list { PhoneList }
 
 pub view CoverBoard(count_id: Text, places: List<PostedPlace>) {
   <section tabindex="-1">
@@ -25,7 +29,10 @@ view PlaceCard(count_id: Text, place: PostedPlace) {
 
   <div class="card stack posted-place">
     <div>
-      <h3>"{counter.person.name} can't come"</h3>
+      <div class="row">
+        <h3>"{counter.person.name} can't come"</h3>
+        <TakeBackButton count_id={count_id} counter={counter.person}/>
+      </div>
       <p class="facts">
         <span class="posted-seat">
           if counter.partner is some(partner) {
@@ -48,5 +55,23 @@ view PlaceCard(count_id: Text, place: PostedPlace) {
         }
       </ol>
     }
+    if not place.leads.is_empty() {
+      <PhoneList count_id={count_id} counter_id={counter.person.id} leads={place.leads}/>
+    }
   </div>
+}
+
+view TakeBackButton(count_id: Text, counter: Person) {
+  <button
+    class="ghost small end"
+    aria-label="{counter.name} can come after all"
+    on.click={
+      question = "Take back {counter.name}'s posting?"
+      if await dialog.confirm(question, "Any offers for it are dropped.", accept: "Take it back") {
+        await Server.by_phone.take_back(count_id, counter.id)
+      }
+    }
+  >
+    "Can come after all"
+  </button>
 }

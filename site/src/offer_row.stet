@@ -2,7 +2,8 @@
 import calls
 import widgets/toasts
 import ../../src/board { Offer, Pairing, Proposal }
-import ./person_parts { PartyTag }
+import ../../src/by_phone
+import ./person_parts { FitBadge, PartyTag }
 
 pub view OfferRow(count_id: Text, counter: Pairing, offer: Offer, is_best: Bool) {
   var mover_id = ""
@@ -12,13 +13,7 @@ pub view OfferRow(count_id: Text, counter: Pairing, offer: Offer, is_best: Bool)
   <li class="offer">
     <div class="offer-heading">
       <strong>{offer.reserve.name}</strong>
-      match @chosen {
-        some(proposal) if proposal.mover is none => <span class="badge success">
-          "Fits directly"
-        </span>
-        some(_) => <span class="badge warning">"Needs one move"</span>
-        none => <span class="badge">"Doesn't fit"</span>
-      }
+      <FitBadge fit={offer.fit}/>
     </div>
     if @chosen is some(proposal) {
       <div class="outcome">
@@ -30,18 +25,31 @@ pub view OfferRow(count_id: Text, counter: Pairing, offer: Offer, is_best: Bool)
           <MoverChoice offer={offer} chosen={proposal} on.change={@mover_id = value}/>
         }
       </div>
-      <AcceptButton
-        key={@mover_id}
-        count_id={count_id}
-        counter={counter}
-        proposal={proposal}
-        is_best={is_best}
-      />
     } else {
       <p class="muted">
         "{offer.reserve.affiliation}, like {counter.partner?.name else "the partner"}, and no single move keeps every table mixed."
       </p>
     }
+    <div class="offer-buttons">
+      if @chosen is some(proposal) {
+        <AcceptButton
+          key={@mover_id}
+          count_id={count_id}
+          counter={counter}
+          proposal={proposal}
+          is_best={is_best}
+        />
+      }
+      <button
+        class="ghost"
+        aria-label="Withdraw {offer.reserve.name}'s offer for {counter.person.name}"
+        on.click={
+          await Server.by_phone.withdraw_offer(count_id, counter.person.id, offer.reserve.id)
+        }
+      >
+        "Withdraw"
+      </button>
+    </div>
   </li>
 }
 

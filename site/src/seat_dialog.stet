@@ -3,11 +3,12 @@ import calls
 import text_search
 import widgets/combobox
 import widgets/dialog
+import ../../src/by_phone
 import ../../src/roster { Person }
 import ../../src/seats { Candidate }
 import ./person_parts { PartyTag }
 
-pub view SeatDialog(id: Text, plan: List<Person?>, seat: Size, on.close) {
+pub view SeatDialog(id: Text, plan: List<Person?>, seat: Size, may_post: Bool, on.close) {
   live candidates = Server.seats.candidates(id, seat)
   live decision = calls.deciding_on(plan.map(person => person?.id))
   live occupant = plan.get(seat) else none
@@ -50,6 +51,16 @@ pub view SeatDialog(id: Text, plan: List<Person?>, seat: Size, on.close) {
         <p class="muted">"There's nobody else on the roster."</p>
       }
       <div class="row">
+        if may_post and @occupant is some(counter) {
+          <button
+            on.click={
+              await Server.by_phone.post(id, counter.id, "")
+              await on.close()
+            }
+          >
+            "Post it for cover"
+          </button>
+        }
         if @occupant is not none { <button on.click={assign(none)}>"Empty this seat"</button> }
         <button class="end" on.click={on.close()}>"Close"</button>
       </div>

@@ -6,7 +6,13 @@ import ../../src/seats
 import ./person_parts { PartyTag }
 import ./seat_dialog { SeatDialog }
 
-pub view SeatingPlan(id: Text, plan: List<Person?>, posted_ids: List<Text>, is_over: Bool) {
+pub view SeatingPlan(
+  id: Text,
+  plan: List<Person?>,
+  posted_ids: List<Text>,
+  is_published: Bool,
+  is_over: Bool,
+) {
   live tables = plan.size / 2
   live filled = plan.count(person => person is not none)
   var chosen_seat: Size? = none
@@ -39,7 +45,14 @@ pub view SeatingPlan(id: Text, plan: List<Person?>, posted_ids: List<Text>, is_o
       }
     </ol>
     if @chosen_seat is some(seat) and seat < plan.size and not is_over {
-      <SeatDialog id={id} plan={plan} seat={seat} on.close={@chosen_seat = none}/>
+      may_post = is_published and plan[seat] is some(counter) and not posted_ids.has(counter.id)
+      <SeatDialog
+        id={id}
+        plan={plan}
+        seat={seat}
+        may_post={may_post}
+        on.close={@chosen_seat = none}
+      />
     }
   </section>
 }

@@ -1,0 +1,27 @@
+// The reserves who haven't offered for a place, with those who'd fit it first.
+import ../../src/board { Lead }
+import ../../src/by_phone
+import ./person_parts { FitBadge, PartyTag }
+
+pub view PhoneList(count_id: Text, counter_id: Text, leads: List<Lead>) {
+  <details class="phone-list">
+    <summary>"Reserves to phone ({leads.size})"</summary>
+    <ul class="calls">
+      for lead in leads key lead.reserve.id {
+        reserve = lead.reserve
+        <li>
+          <div><strong>{reserve.name}</strong><PartyTag person={reserve}/></div>
+          <span class="phone">{reserve.phone}</span>
+          <FitBadge fit={lead.fit}/>
+          <button
+            class="small"
+            aria-label="{reserve.name} said yes"
+            on.click={await Server.by_phone.offer(count_id, counter_id, reserve.id)}
+          >
+            "Said yes"
+          </button>
+        </li>
+      }
+    </ul>
+  </details>
+}

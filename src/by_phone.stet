@@ -1,0 +1,44 @@
+// What a clerk records for a volunteer who phones, or who has no sign-in.
+import server/backend { Staff, Tx }
+import ./count { Note }
+import ./offers
+import ./postings
+import ./state { State }
+
+export mutation post(
+  _: Staff,
+  edit db: State,
+  edit tx: Tx,
+  count_id: Text,
+  counter_id: Text,
+  reason: Note,
+) {
+  postings.post(edit db, edit tx, count_id, counter_id, reason)
+}
+
+export mutation take_back(_: Staff, edit db: State, edit tx: Tx, count_id: Text, counter_id: Text) {
+  postings.take_back(edit db, edit tx, count_id, counter_id)
+}
+
+export mutation offer(
+  _: Staff,
+  edit db: State,
+  edit tx: Tx,
+  count_id: Text,
+  counter_id: Text,
+  reserve_id: Text,
+) {
+  _ = db.volunteer(reserve_id)
+  offers.make(edit db, edit tx, count_id, counter_id, reserve_id)
+}
+
+export mutation withdraw_offer(
+  _: Staff,
+  edit db: State,
+  edit tx: Tx,
+  count_id: Text,
+  counter_id: Text,
+  reserve_id: Text,
+) {
+  offers.withdraw(edit db, edit tx, count_id, counter_id, reserve_id)
+}

@@ -1,0 +1,44 @@
+import test_tabs { css }
+import server/scenarios
+import ./board { dan_posts }
+import ./counts { details }
+import ./main { play }
+import ./town { Town }
+
+with scenarios, test_tabs
+
+test "a clerk arranges cover for people who have no sign-in" {
+  play(() => {
+    town = Town()
+    id = town.published("Dan Ray Dee Uma")
+    _ = town.draft("Rita -", details("Absentee"))
+    desk = town.clerk.open_tab("/counts/{id}")
+    desk.click("Dan at Table 1")
+    desk.click("Post it for cover")
+    desk.click("Reserves to phone (3)")
+    expect desk.texts(css(".calls strong")) == ["Dot", "Uri", "Rex"]
+    expect desk.texts(css(".calls .phone")) == ["555-0102", "555-0107", "555-0104"]
+    expect desk.texts(css(".calls .badge")) == ["Fits directly", "Fits directly", "Needs one move"]
+
+    desk.click("Uri said yes")
+    expect desk.texts(css(".calls strong")) == ["Dot", "Rex"]
+    desk.click("Accept Uri for Dan")
+    expect town.seating(id) == "Uri Ray Dee Uma"
+  })
+}
+
+test "a clerk withdraws an offer, and then a posting" {
+  play(() => {
+    town = Town("Dan Dee Ray Rex")
+    id = dan_posts(town, "Dan Ray", "Dee")
+    desk = town.clerk.open_tab("/counts/{id}")
+    desk.click("Withdraw Dee's offer for Dan")
+    desk.click("Reserves to phone (2)")
+    expect desk.is_visible("No offers yet.")
+    expect desk.texts(css(".calls .badge")) == ["Fits directly", "Doesn't fit"]
+
+    desk.click("Dan can come after all")
+    desk.click("Take it back")
+    expect desk.is_visible("Nobody has posted their place.") and town.seating(id) == "Dan Ray"
+  })
+}
