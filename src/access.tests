@@ -13,14 +13,14 @@ import ./town { Town }
 test "only clerks can use the clerks' routes" with scenarios {
   set_time_limit(5m)
   access_test.run(play, set_up_volunteers, [
-    :shared("/_calls/reset/* /_calls/agenda/* /_calls/cover/*"),
+    :shared("/_calls/reset/* /_calls/agenda/* /_calls/cover/* /_calls/notices/acknowledge"),
   ])
 }
 
 // What a volunteer may use comes after `except`, so that a route that's added later is refused too.
 const only_for_clerks = """
   /_calls/* except /_calls/account/* /_calls/agenda/* /_calls/cover/* /_calls/reset/*
-  /_calls/session /_calls/sign_out
+  /_calls/notices/acknowledge /_calls/session /_calls/sign_out
   """
 
 // This is called for each of two groups of volunteers, on one server.

@@ -2,6 +2,7 @@
 import server/backend { Now, User }
 import ./access { Place, Viewer }
 import ./count { Count, Details }
+import ./notices { News }
 import ./plans
 import ./postings
 import ./state { State }
@@ -17,7 +18,7 @@ pub type Part =
   | elsewhere
   | canceled
 
-pub data Sitting { key id: Text, details: Details, part: Part }
+pub data Sitting { key id: Text, details: Details, part: Part, news: News? }
 pub data Agenda { name: Text, affiliation: Text, sittings: List<Sitting> }
 
 // A clerk has no agenda.
@@ -28,6 +29,7 @@ export query mine(user: User, now: Now, db: State) -> Agenda? {
     id,
     details: planned.details,
     part: part_in(db, viewer, id, planned, now),
+    news: notices.news_for(db, id, viewer.id),
   })
 
   Agenda { name: viewer.name, affiliation: access.own_affiliation(db, viewer), sittings }

@@ -16,12 +16,13 @@ test "a clerk arranges cover for people who have no sign-in" {
     desk.click("Dan at Table 1")
     desk.click("Post it for cover")
     desk.click("Reserves to phone (3)")
-    expect desk.texts(css(".calls strong")) == ["Dot", "Uri", "Rex"]
-    expect desk.texts(css(".calls .phone")) == ["555-0102", "555-0107", "555-0104"]
-    expect desk.texts(css(".calls .badge")) == ["Fits directly", "Fits directly", "Needs one move"]
+    expect desk.texts(css(".phone-list strong")) == ["Dot", "Uri", "Rex"]
+    expect desk.texts(css(".phone-list .phone")) == ["555-0102", "555-0107", "555-0104"]
+    expect desk.texts(css(".phone-list .badge"))
+      == ["Fits directly", "Fits directly", "Needs one move"]
 
     desk.click("Uri said yes")
-    expect desk.texts(css(".calls strong")) == ["Dot", "Rex"]
+    expect desk.texts(css(".phone-list strong")) == ["Dot", "Rex"]
     desk.click("Accept Uri for Dan")
     expect town.seating(id) == "Uri Ray Dee Uma"
   })
@@ -35,7 +36,7 @@ test "a clerk withdraws an offer, and then a posting" {
     desk.click("Withdraw Dee's offer for Dan")
     desk.click("Reserves to phone (2)")
     expect desk.is_visible("No offers yet.")
-    expect desk.texts(css(".calls .badge")) == ["Fits directly", "Doesn't fit"]
+    expect desk.texts(css(".phone-list .badge")) == ["Fits directly", "Doesn't fit"]
 
     desk.click("Dan can come after all")
     desk.click("Take it back")

@@ -4,15 +4,18 @@ import calls
 import server/backend { Staff, Tx }
 import ./access
 import ./count { Count, double_booking }
+import ./notices
 import ./offers
 import ./postings
 import ./seating { partner_at, seats_nobody_twice, table_of, unmixed_seat }
 import ./state { State }
 
 pub fn save(edit db: State, edit tx: Tx, staff: Staff, id: Str, take proposed: Count) {
+  earlier = db.count(id)
   var changed = proposed
   postings.settle(edit db, id, edit changed)
-  offers.settle(edit db, id, db.count(id), changed)
+  offers.settle(edit db, id, earlier, changed)
+  notices.settle(edit db, edit tx, id, earlier, changed)
   db.counts.put(id, changed)
   check_all(db, staff, tx.now)
 }

@@ -9,7 +9,7 @@ pub State is saved_state.Stored {
 
   fn rules(before: State, after: State, edit tx: saved_state.Tx) {
     // A new table won't compile until it's listed here.
-    State { clerks, parties, volunteers, affiliations, counts, postings, offers } = after
+    State { clerks, parties, volunteers, affiliations, counts, postings, offers, notices } = after
     is_clerk = tx.role >= Role.clerk.rank()
 
     // The first clerk is added at the server's start, in a change of their own.
@@ -60,6 +60,14 @@ pub State is saved_state.Stored {
     kept_offers =
       tx.keeps_rule("only its reserve or a clerk makes an offer", is_clerk or own_offers)
     proved require kept_offers
+
+    own_notices = notices.all_changes(before.notices, ((_, volunteer_id), _, notice) => {
+      notice is none and before.signs_in_as(volunteer_id, tx.user_id)
+    })
+
+    kept_notices =
+      tx.keeps_rule("a volunteer can only clear their own notice", is_clerk or own_notices)
+    proved require kept_notices
   }
 
   fn invariants(before: State, after: State, edit checks: saved_state.Checks) {

@@ -34,6 +34,10 @@ pub data Affiliation { party_id: Text }
 // A place that its counter has posted for cover. Only a clerk reads the reason.
 pub data Posting { reason: Note, at: Moment }
 
+// Says that a volunteer has yet to hear of a change. `known_table` is where they last knew that
+// they were seated.
+pub data Notice { known_table: Int?, is_rescheduled: Bool = false, at: Moment }
+
 pub type State {
   pub clerks: store.Table<Text, Name> = store.Table(),  // by account id
 
@@ -49,6 +53,8 @@ pub type State {
 
   // When each offer was made, by count, counter and reserve.
   pub offers: store.Table<(Text, Text, Text), Moment> = store.Table(),
+
+  pub notices: store.Table<(Text, Text), Notice> = store.Table(),  // by count and volunteer
   pub postings: store.Table<(Text, Text), Private<Posting>> = store.Table(),
 }
 

@@ -13,6 +13,7 @@ fn sample_state() -> State {
   sample.counts.put("yesterday", count_of("d2 r2", -24h))
   post(edit sample, "r1")
   offer(edit sample, "r1", "r2")
+  sample.notices.put(("tonight", "d1"), Notice { known_table: none, at: Moment.epoch() })
   sample
 }
 
@@ -131,4 +132,10 @@ test "an offer is for a place that's posted" {
   rule = "an offer is for a place that's posted"
   expect broken_by("d2", db => offer(edit db, "d1", "d2")) == rule
   expect broken_by("r1", db => db.postings.remove(("tonight", "r1"))) == rule
+}
+
+test "a volunteer can only clear their own notice" {
+  rule = "a volunteer can only clear their own notice"
+  expect broken_by(each("d1", "clerk"), db => db.notices.remove(("tonight", "d1"))) == ""
+  expect broken_by("r1", db => db.notices.remove(("tonight", "d1"))) == rule
 }

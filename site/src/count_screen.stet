@@ -10,14 +10,18 @@ import ./count_forms { EditCountDialog }
 import ./count_parts { Stage, WhenAndWhere }
 import ./cover_board { CoverBoard }
 import ./layout { BackLink, Shell }
+import ./news { UntoldList }
 import ./seating_plan { SeatingPlan }
+import ../../src/notices
 import ../../src/seats
 
 view CountScreen(id: Text) at "/counts/{id}" in Shell {
   live summary = await Server.counts.one(id)
   live plan = await Server.seats.plan(id)
   live places = await Server.board.posted(id)
+  live untold = await Server.notices.untold(id)
   live heading = @summary.heading
+  live is_live = @heading.status is :published and not @summary.is_over
 
   <title>{@heading.details.title}</title>
   <header>
@@ -31,7 +35,7 @@ view CountScreen(id: Text) at "/counts/{id}" in Shell {
     </hgroup>
     if not @summary.is_over { <CountButtons heading={@heading}/> }
   </header>
-  if @heading.status is :published and not @summary.is_over {
+  if @is_live {
     <CoverBoard count_id={id} places={@places}/>
   }
   <SeatingPlan
@@ -41,6 +45,7 @@ view CountScreen(id: Text) at "/counts/{id}" in Shell {
     posted_ids={@places.map(place => place.counter.person.id)}
     is_over={@summary.is_over}
   />
+  if @is_live or not @untold.is_empty() { <UntoldList count_id={id} untold={@untold}/> }
 }
 
 view CountButtons(heading: Heading) {

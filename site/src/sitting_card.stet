@@ -1,6 +1,7 @@
 // One count, as a volunteer sees it.
 import ../../src/agenda { Sitting }
 import ./count_parts { DayLeaf, WhenAndWhere }
+import ./news { NewsBanner }
 import ./openings { Openings }
 import ./own_place { OwnPlace }
 
@@ -12,6 +13,7 @@ pub view SittingCard(sitting: Sitting) {
       <DayLeaf day={details.day}/>
       <div><h2>{details.title}</h2><WhenAndWhere details={details}/></div>
     </div>
+    if sitting.news is some(news) { <NewsBanner count_id={sitting.id} news={news}/> }
     match sitting.part {
       :counter(place, is_posted) => <OwnPlace
         count_id={sitting.id}

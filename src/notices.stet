@@ -1,0 +1,85 @@
+// Keeps track of who hasn't yet heard of a change to their own seat. A notice stays until its
+// volunteer says that they've seen it, or a clerk says that they've told them.
+import calls { Seen }
+import server/backend { Now, Staff, Tx, User }
+import ./access
+import ./count { Count }
+import ./roster { Person, people }
+import ./seating { seat_of, table_of }
+import ./state { Notice, State }
+
+pub type Change = seated(Int) | moved(from: Int, to: Int) | released | canceled
+
+// `is_rescheduled` says that the count's day, hours or venue has changed too.
+pub data News { change: Change, is_rescheduled: Bool, at: Moment }
+
+pub data Untold { person: Person, news: News, has_sign_in: Bool }
+
+// Those who can only be reached by phone come first.
+export query untold(staff: Staff, now: Now, db: State, count_id: Text) -> List<Untold> {
+  if now >= db.count(count_id).hours.until { return [] }
+  found = people(db, staff).values().filter_map(person => some(Untold {
+    person,
+    news: try news_for(db, count_id, person.id),
+    has_sign_in: db.volunteer(person.id).account_id is not none,
+  }))
+
+  found.sorted_by(it => (it.has_sign_in, it.person.name[..]))
+}
+
+export mutation mark_told(
+  _: Staff,
+  edit db: State,
+  count_id: Text,
+  volunteer_id: Text,
+  seen: Seen<News>,
+) {
+  clear(edit db, count_id, volunteer_id, seen)
+}
+
+export mutation acknowledge(user: User, edit db: State, count_id: Text, seen: Seen<News>) {
+  clear(edit db, count_id, access.viewer(db, user).id, seen)
+}
+
+fn clear(edit db: State, count_id: Str, volunteer_id: Str, seen: Seen<News>) {
+  seen.check_unchanged(news_for(db, count_id, volunteer_id) else return)
+  db.notices.remove((count_id, volunteer_id))
+}
+
+pub fn news_for(db: State, count_id: Str, volunteer_id: Str) -> News? {
+  notice = try db.notices.get((count_id, volunteer_id))
+  planned = try db.counts.get(count_id)
+  change: Change = match (notice.known_table, table_for(planned, volunteer_id)) {
+    _ if planned.status is :canceled => :canceled
+    (_, none) => :released
+    (some(from), some(to)) if from != to => :moved(from, to)
+    (_, some(table)) => :seated(table)
+  }
+
+  is_coming = change is :seated(_) | :moved(_, _)
+  News { change, is_rescheduled: is_coming and notice.is_rescheduled, at: notice.at }
+}
+
+// Gives a notice to everyone who now has to be somewhere else. A new partner doesn't call for one.
+pub fn settle(edit db: State, edit tx: Tx, count_id: Str, earlier: Count, changed: Count) {
+  is_new_plan = earlier.status is :published and not is_same_time_and_venue(earlier, changed)
+  for id in Set.of((earlier.seats + changed.seats).filter_map(id => id)) {
+    (was, is_now) = (table_for(earlier, id), table_for(changed, id))
+    if was == is_now and (is_now is none or not is_new_plan) { continue }
+
+    var notice = db.notices.get((count_id, id)) else Notice { known_table: was, at: tx.now }
+    notice.is_rescheduled = notice.is_rescheduled or is_new_plan
+    notice.at = tx.now
+    db.notices.put((count_id, id), notice)
+  }
+}
+
+// Nobody is expected at a draft, or at a count that has been canceled.
+fn table_for(planned: Count, volunteer_id: Str) -> Int? {
+  if planned.status is not :published { return none }
+  table_of(try seat_of(planned.seats, volunteer_id))
+}
+
+fn is_same_time_and_venue(one: Count, other: Count) -> Bool {
+  one.hours == other.hours and one.details.venue == other.details.venue
+}
