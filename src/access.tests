@@ -8,19 +8,22 @@ import ./offers { offer }
 import ./roster { enroll }
 import ./town { Town }
 
-// This finds each export by itself. It fails if a volunteer can use what's only for clerks. The
-// volunteers share one board, so `State.rules` is what keeps each to their own postings and offers.
+// This finds each export by itself. It fails if a volunteer can use what's only for clerks, or a
+// clerk who has left can use anything. A town's volunteers all share one board, and are mailed
+// about each other's postings, so it's `State.rules` that keeps each to their own.
 test "only clerks can use the clerks' routes" with scenarios {
   set_time_limit(5m)
-  access_test.run(play, set_up_volunteers, [
-    :shared("/_calls/reset/* /_calls/agenda/* /_calls/cover/* /_calls/notices/acknowledge"),
-  ])
+  access_test.run(play, set_up_volunteers, [:shared("/*")])
 }
 
 // What a volunteer may use comes after `except`, so that a route that's added later is refused too.
 const only_for_clerks = """
   /_calls/* except /_calls/account/* /_calls/agenda/* /_calls/cover/* /_calls/reset/*
   /_calls/notices/acknowledge /_calls/session /_calls/sign_out
+  """
+
+const only_for_members = """
+  /_calls/* except /_calls/account/sign_in /_calls/reset/* /_calls/session /_calls/sign_out
   """
 
 // This is called for each of two groups of volunteers, on one server.
@@ -37,10 +40,11 @@ fn set_up_volunteers(name: Str) -> Customer {
   offer(town, offerer, id, counter)
 
   (leaver, leaver_id) = deputy("left-{name}")
+  town.clerk.send(Server.clerks.set_disabled(leaver_id, true))
   Customer {
-    people: [poster, offerer],
+    people: [copy poster, copy offerer],
     staff: [copy town.clerk],
     staff_only: [only_for_clerks],
-    leavers: [(leaver, town.clerk.new_call(Server.clerks.set_disabled(leaver_id, true)))],
+    refused: [(poster, only_for_clerks), (offerer, only_for_clerks), (leaver, only_for_members)],
   }
 }

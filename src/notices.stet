@@ -4,6 +4,7 @@ import calls { Seen }
 import server/backend { Now, Staff, Tx, User }
 import ./access
 import ./count { Count }
+import ./letters
 import ./roster { Person, people }
 import ./seating { seat_of, table_of }
 import ./state { Notice, State }
@@ -71,6 +72,7 @@ pub fn settle(edit db: State, edit tx: Tx, count_id: Str, earlier: Count, change
     notice.is_rescheduled = notice.is_rescheduled or is_new_plan
     notice.at = tx.now
     db.notices.put((count_id, id), notice)
+    letters.to_volunteer(db, edit tx, id, count_id, :own_seat(id))
   }
 }
 

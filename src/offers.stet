@@ -3,6 +3,7 @@
 import calls
 import server/backend { Tx }
 import ./count { Count }
+import ./letters
 import ./plans
 import ./seating { seat_of }
 import ./state { State }
@@ -19,7 +20,9 @@ pub fn make(edit db: State, edit tx: Tx, count_id: Str, counter_id: Str, reserve
 
   // Offering again doesn't cost anyone their place in line.
   key = (Text(count_id), Text(counter_id), Text(reserve_id))
-  if not db.offers.has(key) { db.offers.insert(key, tx.now) }
+  if db.offers.has(key) { return }
+  db.offers.insert(key, tx.now)
+  letters.to_clerks(db, edit tx, count_id, :offered(counter_id, reserve_id))
 }
 
 pub fn withdraw(edit db: State, edit tx: Tx, count_id: Str, counter_id: Str, reserve_id: Str) {

@@ -4,6 +4,8 @@ import calls
 import server/backend { Tx }
 import server/private_rows { Private }
 import ./count { Count, Note }
+import ./letters
+import ./plans
 import ./seating { seat_of }
 import ./state { Posting, State }
 
@@ -15,6 +17,13 @@ pub fn post(edit db: State, edit tx: Tx, count_id: Str, counter_id: Str, reason:
 
   if db.postings.has((count_id, counter_id)) { fail calls.invalid("That place is already posted.") }
   db.postings.insert((count_id, counter_id), Private(counter_id, Posting { reason, at: tx.now }))
+
+  // Asking only those who'd fit would tell them the partner's affiliation.
+  for reserve_id in plans.reserve_ids(db, planned, tx.now) {
+    letters.to_volunteer(db, edit tx, reserve_id, count_id, :cover_wanted(counter_id))
+  }
+
+  letters.to_clerks(db, edit tx, count_id, :posted(counter_id))
 }
 
 pub fn take_back(edit db: State, edit tx: Tx, count_id: Str, counter_id: Str) {

@@ -4,6 +4,7 @@ import server/http
 import ./account
 import ./account_mail
 import ./cover
+import ./mailing
 import ./notices
 import ./parties
 import ./agenda
@@ -41,6 +42,7 @@ pub fn add(edit router: backend.Router) {
   sign_ins.add_routes(edit router)
   backend.add_sign_out(edit router, database)
   router.background(() => account_mail.send_links(database))
+  router.background(() => mailing.send_letters())
 }
 
 // Says who sent each request.

@@ -1,0 +1,87 @@
+// The mail about a count. A letter is worded when it's sent, from how things stand by then, so one
+// that's late can't give a table that has since changed. None has an affiliation or a reason in it.
+import json { Json }
+import zone
+import server/backend { Tx }
+import server/jobs
+import ./count { Count, Details }
+import ./notices { News }
+import ./state { State }
+
+pub type Topic =
+  | own_seat(volunteer_id: Text)
+  | cover_wanted(counter_id: Text)
+  | posted(counter_id: Text)
+  | offered(counter_id: Text, reserve_id: Text)
+
+pub data Letter { account_id: Text, count_id: Text, topic: Topic }
+
+pub Topic is Json { is_saved = true }
+pub Letter is Json { is_saved = true }
+
+pub data Outbox {}
+
+pub Outbox is jobs.Queue {
+  name = "letters"
+  Value = Letter
+}
+
+// This does nothing for a volunteer who has no sign-in.
+pub fn to_volunteer(db: State, edit tx: Tx, volunteer_id: Str, count_id: Str, topic: Topic) {
+  account_id = db.volunteers.get(volunteer_id)?.account_id else return
+  Outbox {}.add(edit tx, count_id, Letter { account_id, count_id, topic })
+}
+
+// A clerk isn't told of what they've just done themselves.
+pub fn to_clerks(db: State, edit tx: Tx, count_id: Str, topic: Topic) {
+  for account_id in db.clerks.all().keys() {
+    if account_id == tx.user_id { continue }
+    Outbox {}.add(edit tx, count_id, Letter { account_id, count_id, topic })
+  }
+}
+
+pub data Wording { subject: Text, text: Text }
+
+// Returns none if there's no longer anything to say.
+pub fn wording(db: State, letter: Letter, now: Moment) -> Wording? {
+  planned = try db.counts.get(letter.count_id)
+  if now >= planned.hours.until { return none }
+  (headline, advice) = try message(db, letter.count_id, planned, letter.topic)
+  Wording {
+    subject: "{planned.details.title}: {headline}",
+    text: "{headline}. {advice}\n\n{particulars(planned.details)}",
+  }
+}
+
+fn message(db: State, count_id: Str, planned: Count, topic: Topic) -> (Text, Text)? {
+  match topic {
+    :own_seat(id) => seat_message(try notices.news_for(db, count_id, id))
+    _ if planned.status is :canceled => none
+    :cover_wanted(id) if db.postings.has((count_id, id)) =>
+      ("{try db.name_of(id)} can't come", "If you could cover, please make an offer.")
+    :posted(id) if db.postings.has((count_id, id)) =>
+      ("{try db.name_of(id)} can't come", "The place stays theirs until you accept cover.")
+    :offered(id, reserve_id) if db.offers.has((count_id, id, reserve_id)) => (
+      "{try db.name_of(reserve_id)} has offered to cover for {try db.name_of(id)}",
+      "The board shows whether they fit.",
+    )
+    else => none
+  }
+}
+
+fn seat_message(news: News) -> (Text, Text) {
+  headline: Text = match news.change {
+    :seated(table) => "You're seated at Table {table}"
+    :moved(from, to) => "You've been moved from Table {from} to Table {to}"
+    :released => "You no longer have a seat, so you needn't come"
+    :canceled => "The count has been canceled"
+  }
+
+  warning = if news.is_rescheduled { "The time or the venue has changed. " } else { "" }
+  (headline, "{warning}Please sign in and press “Got it”, so that the clerk knows.")
+}
+
+fn particulars(details: Details) -> Text {
+  start = zone.format("%A, %B %-d, %Y, at %-I:%M %p", details.day.at(details.start))
+  "{details.title}\n{start}\n{details.venue}"
+}

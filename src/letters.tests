@@ -1,0 +1,71 @@
+import server/scenarios { Checkpoint, checkpoint, last_as_reply, wait }
+import ./board { accepting }
+import ./counts { details, seen_heading }
+import ./cover
+import ./main { play }
+import ./offers { offer }
+import ./town { Town }
+
+with scenarios
+
+// The newest mail to someone, or "" if there has been none.
+fn mail_to(name: Str, since: Checkpoint) -> Text {
+  wait(5s)
+  sent = since.outgoing_calls("MAIL {name}@example.com")
+  if sent.is_empty() { "" } else { last_as_reply(sent).body }
+}
+
+test "a posting is mailed to the clerk, and to every reserve whether they'd fit or not" {
+  play(() => {
+    town = Town()
+    for name in ["Ray", "Rex", "Dee"] { _ = town.sign_in(name) }
+    (dan, id) = (town.sign_in("Dan"), town.published("Dan Ray"))
+    wait(5s)
+    since = checkpoint()
+    dan.send(Server.cover.post(id, "Knee surgery"))
+
+    expect mail_to("dee", since).lines() == [
+      "Dan can't come. If you could cover, please make an offer.",
+      "",
+      "Town election",
+      "Tuesday, March 2, 2027, at 8:00 PM",
+      "Town Hall",
+      "",
+      "https://app.example",
+    ]
+    expect mail_to("rex", since) == mail_to("dee", since)
+    expect mail_to("clerk", since).starts_with("Dan can't come. The place stays theirs")
+    expect mail_to("ray", since) == "" and mail_to("dan", since) == ""
+  })
+}
+
+test "the clerk hears of an offer, and those whose seats change hear of the arrangement" {
+  play(() => {
+    town = Town()
+    for name in ["Ray", "Dee"] { _ = town.sign_in(name) }
+    (dan, rex, id) = (town.sign_in("Dan"), town.sign_in("Rex"), town.published("Dan Ray Dee Uma"))
+    dan.send(Server.cover.post(id, ""))
+    wait(5s)
+    since = checkpoint()
+    offer(town, rex, id, "Dan")
+    expect mail_to("clerk", since).starts_with("Rex has offered to cover for Dan.")
+
+    town.clerk.send(accepting(town, id))
+    expect mail_to("dan", since).starts_with("You no longer have a seat")
+    expect mail_to("rex", since).starts_with("You're seated at Table 2.")
+    expect mail_to("dee", since).contains("Table 1.") and mail_to("ray", since) == ""
+
+    town.clerk.send(Server.counts.cancel(seen_heading(town.clerk, id)))
+    expect mail_to("ray", since).starts_with("The count has been canceled.")
+  })
+}
+
+test "a line break in a title doesn't stop the mail" {
+  play(() => {
+    town = Town("Dan")
+    _ = town.sign_in("Dan")
+    since = checkpoint()
+    _ = town.published("Dan -", details("Town\r\nelection"))
+    expect mail_to("dan", since).starts_with("You're seated at Table 1.")
+  })
+}
