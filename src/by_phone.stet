@@ -28,7 +28,7 @@ export mutation offer(
   counter_id: Text,
   reserve_id: Text,
 ) {
-  _ = db.volunteer(reserve_id)
+  _ = db.active_volunteer(reserve_id)
   offers.make(edit db, edit tx, count_id, counter_id, reserve_id)
 }
 

@@ -59,5 +59,5 @@ pub fn busy_during(db: State, planned: Count, now: Moment) -> Set<Text> {
 // Everyone who could be asked to take a seat at this count.
 pub fn reserve_ids(db: State, planned: Count, now: Moment) -> List<Text> {
   busy = busy_during(db, planned, now)
-  db.volunteers.all().keys().filter(id => not busy.has(id) and not planned.excused.has(id))
+  db.active_ids().filter(id => not busy.has(id) and not planned.excused.has(id))
 }

@@ -11,7 +11,9 @@ import ./state { Affiliation, Name, Phone, State, Volunteer }
 // What a clerk types about a volunteer.
 pub data Details { name: Name, party_id: Text, phone: Phone }
 
-pub data Entry { key id: Text, details: Details, affiliation: Text }
+pub type Standing = online | phone_only | retired
+
+pub data Entry { key id: Text, details: Details, affiliation: Text, standing: Standing }
 
 pub Details is fields.Fields
 pub Entry is fields.Fields
@@ -66,7 +68,13 @@ fn entry(db: State, staff: Staff, id: Str) -> Entry {
     id,
     details: Details { name: volunteer.name, party_id, phone: volunteer.phone },
     affiliation: db.party_name(party_id),
+    standing: standing_of(volunteer),
   }
+}
+
+fn standing_of(volunteer: Volunteer) -> Standing {
+  if volunteer.is_retired { return :retired }
+  if volunteer.account_id is none { :phone_only } else { :online }
 }
 
 fn check_details(db: State, id: Str, details: Details) {

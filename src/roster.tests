@@ -28,7 +28,8 @@ test "a clerk adds a volunteer, and corrects their affiliation" with test_tabs {
     tab.type(css("dialog select"), green)
     tab.type("Phone (optional)", "555-0101")
     tab.click("Add")
-    expect tab.texts(css("tbody td")) == ["Abe", "Green", "555-0101", "Zoe", "Democratic", ""]
+    expect tab.texts(css("tbody td:not(:last-child)"))
+      == ["Abe", "Green", "555-0101", "Zoe", "Democratic", ""]
 
     tab.click("Zoe")
     tab.type("Affiliation", green)

@@ -13,6 +13,7 @@ import ./by_phone
 import ./clerks
 import ./counts
 import ./reset
+import ./retiring
 import ./roster
 import ./seats
 import ./sign_ins
@@ -37,6 +38,7 @@ pub fn add(edit router: backend.Router) {
   by_phone.add_routes(edit router)
   clerks.add_routes(edit router)
   reset.add_routes(edit router)
+  retiring.add_routes(edit router)
   roster.add_routes(edit router)
   seats.add_routes(edit router)
   sign_ins.add_routes(edit router)

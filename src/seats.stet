@@ -14,14 +14,15 @@ import ./state { State }
 pub type Obstacle = unmixed_table(Int) | seated_elsewhere
 
 // Someone who has a `table` already would trade places with the seat's occupant.
-pub data Candidate { person: Person, table: Int?, obstacle: Obstacle? }
+pub data Candidate { person: Person, table: Int?, obstacle: Obstacle?, is_excused: Bool }
 
 export query plan(staff: Staff, db: State, id: Text) -> List<Person?> {
   everyone = people(db, staff)
   db.count(id).seats.map(occupant => everyone.get(try occupant))
 }
 
-// Lists reserves, then counters, then those who can't have the seat.
+// Lists reserves, then counters, then those who've been excused, and then those who can't have the
+// seat.
 export query candidates(
   staff: Staff,
   now: Now,
@@ -35,7 +36,7 @@ export query candidates(
   var found = List<Candidate>()
   for _, person in people(db, staff) {
     table = seat_of(planned.seats, person.id).map(from => table_of(from))
-    if table == table_of(seat) { continue }
+    if table == table_of(seat) or db.volunteer(person.id).is_retired { continue }
     unmixed = unmixed_seat(with_seated(planned.seats, seat, person.id), affiliations)
     obstacle: Obstacle? = if table is none and busy.has(person.id) {
       :seated_elsewhere
@@ -43,11 +44,11 @@ export query candidates(
       unmixed.map(at => Obstacle.unmixed_table(table_of(at)))
     }
 
-    found.push(Candidate { person, table, obstacle })
+    found.push(Candidate { person, table, obstacle, is_excused: planned.excused.has(person.id) })
   }
 
   text_order.sort_by(edit found, it => it.person.name)
-  found.sorted_by(it => (it.obstacle is not none, it.table is not none))
+  found.sorted_by(it => (it.obstacle is not none, it.is_excused, it.table is not none))
 }
 
 // Gives a seat to a volunteer, or empties it. `seen` has the ids in the plan that the clerk saw.
@@ -64,7 +65,7 @@ export mutation assign(
   seen.check_unchanged(planned.seats)
   check_has_seat(planned.seats, seat)
   if volunteer_id is some(newcomer) {
-    _ = db.volunteer(newcomer)
+    _ = db.active_volunteer(newcomer)
     planned.seats = with_seated(planned.seats, seat, newcomer)
   } else {
     planned.seats[seat] = none

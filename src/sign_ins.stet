@@ -25,7 +25,7 @@ data Invitation { id: Text, email: Text }
 
 Invitation is backend.Change {
   fn save(self, staff: Staff, edit db: State, edit tx: Tx) {
-    volunteer = db.volunteer(@id)
+    volunteer = db.active_volunteer(@id)
     if tx.members.by_name(@email)?.id != volunteer.account_id {
       if volunteer.account_id is not none {
         fail calls.invalid("{volunteer.name} already has a sign-in. Remove that one first.")

@@ -20,7 +20,7 @@ pub type PartyName = Text
 
 pub type Phone = Text where it.char_count() <= 40, "Enter a phone number of up to 40 characters."
 
-pub data Volunteer { name: Name, phone: Phone, account_id: Text? = none }
+pub data Volunteer { name: Name, phone: Phone, account_id: Text? = none, is_retired: Bool = false }
 pub data VolunteerIndexes { account: store.Index<Text> }
 
 pub VolunteerIndexes is store.Indexes<Text, Volunteer> {
@@ -74,6 +74,19 @@ pub const store_options: saved_state.Options = saved_state.Options {
 
 pub fn State.volunteer(self, id: Str) -> Volunteer {
   @volunteers.get(id) else fail calls.not_found("That volunteer isn't on the roster.")
+}
+
+pub fn State.active_volunteer(self, id: Str) -> Volunteer {
+  found = @volunteer(id)
+  if found.is_retired {
+    fail calls.invalid("{found.name} has retired from the roster.")
+  }
+
+  found
+}
+
+pub fn State.active_ids(self) -> List<Text> {
+  @volunteers.all().keys().filter(id => @volunteers.get(id)?.is_retired == false)
 }
 
 pub fn State.name_of(self, volunteer_id: Text?) -> Text? { @volunteers.get(try volunteer_id)?.name }

@@ -1,13 +1,19 @@
 // The clerk's roster, as a table to search and sort.
 import editing { Draft }
 import icons { Icon }
-import extra/data_table { DataTable }
+import extra/data_table { DataTable, FilterOption }
 import widgets/dialog
 import widgets/toasts
 import ../../src/parties { Party }
 import ../../src/roster { Details }
 import ./layout { Shell }
 import ./volunteer_screen { VolunteerFields }
+
+const standings: List<FilterOption> = [
+  FilterOption { value: "online", label: "Online" },
+  FilterOption { value: "phone_only", label: "Phone only" },
+  FilterOption { value: "retired", label: "Retired" },
+]
 
 view RosterScreen() at "/roster" in Shell {
   live entries = await Server.roster.list()
@@ -18,6 +24,7 @@ view RosterScreen() at "/roster" in Shell {
     data_table.column("details.name", "Name"),
     data_table.column("affiliation", "Affiliation", filter: true),
     data_table.column("details.phone", "Phone", sortable: false),
+    data_table.column("standing", "Standing", options: standings),
   ]
   live table = data_table.table(@entries, entry => entry.id, @columns, default_sort: "details.name")
 

@@ -77,6 +77,7 @@ view CandidateRow(candidate: Candidate, table: Int) {
       (some(:unmixed_table(at)), _) if at == table => "Same as the partner"
       (some(:unmixed_table(at)), _) => "A trade would unmix Table {at}"
       (none, some(from)) => "Trades from Table {from}"
+      (none, none) if candidate.is_excused => "Said they can't come"
       (none, none) => "Reserve"
     }
   </small>

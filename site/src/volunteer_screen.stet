@@ -1,7 +1,9 @@
 // One volunteer's entry on the roster.
 import editing { Draft }
+import widgets/dialog
 import widgets/toasts
 import ../../src/parties { Party }
+import ../../src/retiring
 import ../../src/roster { Details }
 import ./layout { BackLink, Field, Shell }
 import ./sign_in_card { SignInCard }
@@ -33,7 +35,40 @@ view VolunteerScreen(id: Text) at "/roster/{id}" in Shell {
       <VolunteerFields details={edit @draft} parties={@parties}/>
       <footer><button class="primary">"Save"</button></footer>
     </form>
-    <SignInCard id={id} name={@entry.details.name} sign_in={@sign_in}/>
+    <div class="stack">
+      if @entry.standing is not :retired {
+        <SignInCard id={id} name={@entry.details.name} sign_in={@sign_in}/>
+      }
+      <RetireCard id={id} name={@entry.details.name} is_retired={@entry.standing is :retired}/>
+    </div>
+  </div>
+}
+
+view RetireCard(id: Text, name: Text, is_retired: Bool) {
+  action retire() {
+    skip if running
+
+    detail = "Their sign-in and their offers are removed. Past counts will still name them."
+    if await dialog.confirm(
+      "Retire {name}?",
+      detail,
+      accept: "Retire {name}",
+      is_destructive: true,
+    ) {
+      await Server.retiring.retire(id)
+    }
+  }
+
+  <div class="card stack">
+    if is_retired {
+      <h2>"Retired"</h2>
+      <p class="muted">"{name} isn't seated, or asked to cover."</p>
+      <div><button on.click={await Server.retiring.bring_back(id)}>"Bring back"</button></div>
+    } else {
+      <h2>"No longer counting?"</h2>
+      <p class="muted">"Someone who has retired isn't seated, or asked to cover."</p>
+      <div><button on.click={retire()}>"Retire"</button></div>
+    }
   </div>
 }
 
