@@ -1,15 +1,22 @@
 // The list of affiliations that a clerk chooses from.
-import calls
+import calls { Edit }
 import unicode
 import extra/text_order
 import server/backend { Staff, Tx }
+import ./access
 import ./state { State }
 
 pub type PartyName = state.PartyName
-pub data Party { key id: Text, name: PartyName }
+pub data Party { key id: Text, name: PartyName, volunteer_count: Int }
 
-export query list(_: Staff, db: State) -> List<Party> {
-  var found = db.parties.all().map(row => Party { id: row.key(), name: row.value() })
+export query list(staff: Staff, db: State) -> List<Party> {
+  in_use = access.affiliations(db, staff).values()
+  var found = db.parties.all().to_list().map(((id, name)) => Party {
+    id,
+    name,
+    volunteer_count: in_use.count(party_id => party_id == id),
+  })
+
   text_order.sort_by(edit found, party => party.name)
   found
 }
@@ -21,11 +28,27 @@ export mutation add(_: Staff, edit db: State, edit tx: Tx, name: PartyName) -> T
   id
 }
 
+export mutation rename(_: Staff, edit db: State, id: Text, change: Edit<PartyName>) -> PartyName {
+  name =
+    change.over(db.parties.get(id) else fail calls.not_found("That affiliation has been removed."))
+  check_is_new(db, id, name)
+  db.parties.put(id, name)
+  name
+}
+
+export mutation remove(staff: Staff, edit db: State, id: Text) {
+  if access.affiliations(db, staff).values().has(id) {
+    fail calls.invalid("Someone on the roster has that affiliation, so it can't be removed.")
+  }
+
+  db.parties.remove(id)
+}
+
 // Two entries for one party would let its members share a table.
 fn check_is_new(db: State, id: Str, name: Str) {
   for row in db.parties.all() {
     if row.key() != id and unicode.name_key(row.value()) == unicode.name_key(name) {
-      fail calls.invalid("“{row.value()}” is already on the list.", field: "name")
+      fail calls.invalid("“{row.value()}” is already on the list.")
     }
   }
 }
