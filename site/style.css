@@ -78,6 +78,8 @@
 .calls > li { display: flex; flex-wrap: wrap; align-items: center; gap: .25rem 1rem; padding-block: .5rem }
 .calls > li + li { border-top: 1px solid var(--border) }
 .calls > li > div { display: flex; flex: 1 1 14rem; flex-wrap: wrap; align-items: baseline; gap: 0 .6rem }
+.history { display: grid; gap: .75rem; margin: 0; padding: 0; list-style: none }
+.history > li { padding-inline-start: .9rem; border-inline-start: 3px solid var(--wood-edge) }
 .phone { color: var(--muted-foreground); font-variant-numeric: tabular-nums }
 .phone-list .badge { justify-content: center; min-width: 8rem }
 @media (max-width: 52rem) {

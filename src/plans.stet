@@ -4,6 +4,7 @@ import calls
 import server/backend { Staff, Tx }
 import ./access
 import ./count { Count, double_booking }
+import ./history
 import ./notices
 import ./offers
 import ./postings
@@ -16,6 +17,7 @@ pub fn save(edit db: State, edit tx: Tx, staff: Staff, id: Str, take proposed: C
   postings.settle(edit db, id, edit changed)
   offers.settle(edit db, id, earlier, changed)
   notices.settle(edit db, edit tx, id, earlier, changed)
+  history.record(edit db, edit tx, id, earlier, changed)
   db.counts.put(id, changed)
   check_all(db, staff, tx.now)
 }

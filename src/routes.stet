@@ -4,6 +4,7 @@ import server/http
 import ./account
 import ./account_mail
 import ./cover
+import ./history
 import ./mailing
 import ./notices
 import ./parties
@@ -31,6 +32,7 @@ pub fn add(edit router: backend.Router) {
   account.add_routes(edit router)
   counts.add_routes(edit router)
   cover.add_routes(edit router)
+  history.add_routes(edit router)
   notices.add_routes(edit router)
   parties.add_routes(edit router)
   agenda.add_routes(edit router)

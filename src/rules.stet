@@ -9,7 +9,18 @@ pub State is saved_state.Stored {
 
   fn rules(before: State, after: State, edit tx: saved_state.Tx) {
     // A new table won't compile until it's listed here.
-    State { clerks, parties, volunteers, affiliations, counts, postings, offers, notices } = after
+    State {
+      clerks,
+      parties,
+      volunteers,
+      affiliations,
+      counts,
+      postings,
+      offers,
+      notices,
+      history,
+    } = after
+
     is_clerk = tx.role >= Role.clerk.rank()
 
     // The first clerk is added at the server's start, in a change of their own.
@@ -68,6 +79,11 @@ pub State is saved_state.Stored {
     kept_notices =
       tx.keeps_rule("a volunteer can only clear their own notice", is_clerk or own_notices)
     proved require kept_notices
+
+    only_added =
+      history.all_changes(before.history, (_, earlier, _) => is_clerk and earlier is none)
+    kept_history = tx.keeps_rule("the history is only added to, and only by a clerk", only_added)
+    proved require kept_history
   }
 
   fn invariants(before: State, after: State, edit checks: saved_state.Checks) {

@@ -38,6 +38,9 @@ pub data Posting { reason: Note, at: Moment }
 // they were seated.
 pub data Notice { known_table: Int?, is_rescheduled: Bool = false, at: Moment }
 
+// A change of seats, in words, with the names that people had at the time.
+pub data Record { at: Moment, clerk: Text, text: Text }
+
 pub type State {
   pub clerks: store.Table<Text, Name> = store.Table(),  // by account id
 
@@ -55,6 +58,7 @@ pub type State {
   pub offers: store.Table<(Text, Text, Text), Moment> = store.Table(),
 
   pub notices: store.Table<(Text, Text), Notice> = store.Table(),  // by count and volunteer
+  pub history: store.Table<(Text, Text), Record> = store.Table(),  // by count and id
   pub postings: store.Table<(Text, Text), Private<Posting>> = store.Table(),
 }
 

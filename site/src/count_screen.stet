@@ -9,9 +9,11 @@ import ../../src/counts { Heading }
 import ./count_forms { EditCountDialog }
 import ./count_parts { Stage, WhenAndWhere }
 import ./cover_board { CoverBoard }
+import ./history_list { HistoryList }
 import ./layout { BackLink, Shell }
 import ./news { UntoldList }
 import ./seating_plan { SeatingPlan }
+import ../../src/history
 import ../../src/notices
 import ../../src/seats
 
@@ -20,6 +22,7 @@ view CountScreen(id: Text) at "/counts/{id}" in Shell {
   live plan = await Server.seats.plan(id)
   live places = await Server.board.posted(id)
   live untold = await Server.notices.untold(id)
+  live lines = await Server.history.of_count(id)
   live heading = @summary.heading
   live is_live = @heading.status is :published and not @summary.is_over
 
@@ -46,6 +49,7 @@ view CountScreen(id: Text) at "/counts/{id}" in Shell {
     is_over={@summary.is_over}
   />
   if @is_live or not @untold.is_empty() { <UntoldList count_id={id} untold={@untold}/> }
+  if not @lines.is_empty() { <HistoryList lines={@lines}/> }
 }
 
 view CountButtons(heading: Heading) {

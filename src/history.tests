@@ -1,0 +1,27 @@
+import test_tabs { css }
+import server/scenarios { wait }
+import ./board { accepting, dan_posts }
+import ./clerks { deputy }
+import ./main { play }
+import ./seats
+import ./town { Town }
+
+test "each change of seats since publishing is recorded, with its clerk and its time"
+    with scenarios, test_tabs {
+  play(() => {
+    town = Town()
+    id = dan_posts(town, "Dan Ray Dee Uma", "Rex")
+    deputy("gil").0.send(accepting(town, id))
+    wait(2h)
+    town.clerk.send(Server.seats.set_tables(id, 3))
+    town.assign(id, 4, "Dot")
+
+    desk = town.clerk.open_tab("/counts/{id}")
+    expect desk.texts(css(".history p")) == [
+      "Dot was seated at Table 3.",
+      "Dan was released from Table 1. Dee moved from Table 2 to Table 1. Rex was seated at Table 2.",
+    ]
+    expect desk.texts(css(".history small"))
+      == ["Town Clerk, Mar 1, 2027, 11:00 AM", "gil, Mar 1, 2027, 9:00 AM"]
+  })
+}
