@@ -110,6 +110,11 @@
 .standing { font-size: 1.1rem; font-weight: 600 }
 .clerks-note { color: var(--muted-foreground); white-space: pre-line; overflow-wrap: anywhere }
 
+/* The door list */
+.door-list :is(th, td):last-child { width: 55%; padding-inline-start: 2rem }
+.door-list td { height: 3rem }
+@media print { .screen-only, .back-link, .shell > header { display: none } }
+
 /* Signing in */
 .welcome { display: grid; gap: 3rem; align-items: center; grid-template-columns: repeat(auto-fit, minmax(18rem, 1fr)); max-width: 56rem; min-height: 90dvh; margin-inline: auto; padding: 1.5rem }
 .welcome h1 { font-size: 2.6rem; line-height: 1.1 }

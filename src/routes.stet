@@ -4,6 +4,7 @@ import server/http
 import ./account
 import ./account_mail
 import ./cover
+import ./door_list
 import ./history
 import ./mailing
 import ./notices
@@ -32,6 +33,7 @@ pub fn add(edit router: backend.Router) {
   account.add_routes(edit router)
   counts.add_routes(edit router)
   cover.add_routes(edit router)
+  door_list.add_routes(edit router)
   history.add_routes(edit router)
   notices.add_routes(edit router)
   parties.add_routes(edit router)

@@ -7,6 +7,7 @@ import ./account_screen
 import ./clerks_screen
 import ./count_screen
 import ./counts_screen
+import ./door_list_screen
 import ./home_screen
 import ./parties_screen
 import ./reset_screens

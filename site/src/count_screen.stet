@@ -96,6 +96,7 @@ view CountButtons(heading: Heading) {
     <menus.Menu class="icon" aria-label="More">
       view label() { <Icon name={icons.ellipsis}/> }
       <menus.MenuItem on.click={@is_editing = true}>"Edit the details"</menus.MenuItem>
+      <menus.MenuLink href="/counts/{heading.id}/door-list">"Print a door list"</menus.MenuLink>
       if heading.status is :draft {
         <menus.MenuItem on.click={delete_draft()}>"Delete this draft"</menus.MenuItem>
       } else {
