@@ -15,6 +15,7 @@ import server/saved_state
 import ./access
 import ./clerks
 import ./routes
+import ./secrecy  // so that a release has to prove it
 import ./state { database }
 
 // These are the only ways to look inside a private row. This doesn't cover a copy of what's in one.
