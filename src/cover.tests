@@ -51,7 +51,7 @@ test "someone who has been excused isn't used to fill an empty seat" {
     town.sign_in("Dan").send(Server.cover.post(id, ""))
     town.assign(id, 0, "-")
     expect town.clerk.send(Server.seats.fill(id)) == 0
-    expect town.clerk.send(Server.seats.candidates(id, 0)).map(it => it.is_excused) == [true]
+    expect town.clerk.send(Server.seats.candidates(id, 0)).map(it => it.cannot_come) == [true]
   })
 }
 

@@ -43,7 +43,7 @@ test "someone who has retired is signed out, loses their offers, and can't be se
     place = copy town.clerk.send(Server.board.posted(id))[0]
     expect place.offers.is_empty() and place.leads.is_empty()
     expect town.clerk.send(Server.seats.candidates(id, 2)).map(it => it.person.name)
-      == ["Dan", "Ray"]
+      == ["Ray", "Dan"]
 
     refusal = "Dee has retired from the roster."
     expect town.assign(id, 2, "Dee") fails e and e.message == refusal

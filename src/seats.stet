@@ -14,15 +14,15 @@ import ./state { State }
 pub type Obstacle = unmixed_table(Int) | seated_elsewhere
 
 // Someone who has a `table` already would trade places with the seat's occupant.
-pub data Candidate { person: Person, table: Int?, obstacle: Obstacle?, is_excused: Bool }
+pub data Candidate { person: Person, table: Int?, obstacle: Obstacle?, cannot_come: Bool }
 
 export query plan(staff: Staff, db: State, id: Text) -> List<Person?> {
   everyone = people(db, staff)
   db.count(id).seats.map(occupant => everyone.get(try occupant))
 }
 
-// Lists reserves, then counters, then those who've been excused, and then those who can't have the
-// seat.
+// Lists reserves, then counters, then those who've said that they can't come, and then those who
+// can't have the seat.
 export query candidates(
   staff: Staff,
   now: Now,
@@ -44,11 +44,12 @@ export query candidates(
       unmixed.map(at => Obstacle.unmixed_table(table_of(at)))
     }
 
-    found.push(Candidate { person, table, obstacle, is_excused: planned.excused.has(person.id) })
+    cannot_come = planned.excused.has(person.id) or db.postings.has((id, person.id))
+    found.push(Candidate { person, table, obstacle, cannot_come })
   }
 
   text_order.sort_by(edit found, it => it.person.name)
-  found.sorted_by(it => (it.obstacle is not none, it.is_excused, it.table is not none))
+  found.sorted_by(it => (it.obstacle is not none, it.cannot_come, it.table is not none))
 }
 
 // Gives a seat to a volunteer, or empties it. `seen` has the ids in the plan that the clerk saw.

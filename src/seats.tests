@@ -4,6 +4,7 @@ import ./counts { details, reschedule }
 import ./main { play }
 import ./roster { change_party }
 import ./town { Town }
+import ./by_phone
 
 with scenarios
 
@@ -124,6 +125,7 @@ test "a clerk adds a table and removes it, until the count is over" with test_ta
     later = town.clerk.open_tab("/counts")
     later.click(css(".count-link"))
     expect later.is_disabled("Dan at Table 1") and not later.is_visible("Add a table")
+    expect later.texts(css(".seat")) == ["Dan", "Ray"]
   })
 }
 
@@ -137,5 +139,22 @@ test "a clerk fills the empty seats from those who are free" with test_tabs {
     expect tab.is_visible("Seated 3 reserves.") and town.seating(id) == "Dan Ray Dee Uma - -"
     tab.click("Fill empty seats")
     expect tab.is_visible("No reserves could be seated without leaving a table unmixed.")
+  })
+}
+
+test "at a published count, the clerk is asked before someone is released" with test_tabs {
+  play(() => {
+    town = Town("Dan Dee Ray Rex")
+    id = town.published("Dan Ray Dee -")
+    town.clerk.send(Server.by_phone.post(id, town.id("Dee"), ""))
+    tab = town.clerk.open_tab("/counts/{id}")
+    tab.click("Dan at Table 1")
+    expect tab.texts(css(".candidate-note")) == ["Said they can't come", "Same as the partner"]
+    tab.click("Empty this seat")
+    tab.click("Cancel")
+    expect town.seating(id) == "Dan Ray Dee -"
+    tab.click("Empty this seat")
+    tab.click("Release")
+    expect town.seating(id) == "- Ray Dee -"
   })
 }

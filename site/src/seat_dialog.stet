@@ -8,7 +8,7 @@ import ../../src/roster { Person }
 import ../../src/seats { Candidate }
 import ./person_parts { PartyTag }
 
-pub view SeatDialog(id: Text, plan: List<Person?>, seat: Size, may_post: Bool, on.close) {
+pub view SeatDialog(id: Text, plan: List<Person?>, seat: Size, is_published: Bool, posted_ids: List<Text>, on.close) {
   live candidates = Server.seats.candidates(id, seat)
   live decision = calls.deciding_on(plan.map(person => person?.id))
   live occupant = plan.get(seat) else none
@@ -19,6 +19,13 @@ pub view SeatDialog(id: Text, plan: List<Person?>, seat: Size, may_post: Bool, o
 
   action assign(volunteer_id: Text?) {
     skip if running
+
+    // A slip here would mail someone to say that they needn't come.
+    is_trade = volunteer_id is some(newcomer) and plan.any(person => person?.id == newcomer)
+    if is_published and not is_trade and @occupant?.name is some(name) {
+      detail = "They'll be told that they needn't come."
+      if not await dialog.confirm("Release {name}?", detail, accept: "Release") { return }
+    }
 
     await Server.seats.assign(id, @decision.seen, seat, volunteer_id)
     on.close()
@@ -51,7 +58,7 @@ pub view SeatDialog(id: Text, plan: List<Person?>, seat: Size, may_post: Bool, o
         <p class="muted">"There's nobody else on the roster."</p>
       }
       <div class="row">
-        if may_post and @occupant is some(counter) {
+        if is_published and @occupant is some(counter) and not posted_ids.has(counter.id) {
           <button
             on.click={
               await Server.by_phone.post(id, counter.id, "")
@@ -76,8 +83,8 @@ view CandidateRow(candidate: Candidate, table: Int) {
       (some(:seated_elsewhere), _) => "At another count"
       (some(:unmixed_table(at)), _) if at == table => "Same as the partner"
       (some(:unmixed_table(at)), _) => "A trade would unmix Table {at}"
+      (none, _) if candidate.cannot_come => "Said they can't come"
       (none, some(from)) => "Trades from Table {from}"
-      (none, none) if candidate.is_excused => "Said they can't come"
       (none, none) => "Reserve"
     }
   </small>

@@ -36,7 +36,7 @@ pub view SeatingPlan(
               table={table + 1}
               person={person}
               is_posted={person is some(counter) and posted_ids.has(counter.id)}
-              disabled={is_over}
+              is_over={is_over}
               on.click={@chosen_seat = seat}
             />
           }
@@ -45,21 +45,22 @@ pub view SeatingPlan(
       }
     </ol>
     if @chosen_seat is some(seat) and seat < plan.size and not is_over {
-      may_post = is_published and plan[seat] is some(counter) and not posted_ids.has(counter.id)
       <SeatDialog
         id={id}
         plan={plan}
         seat={seat}
-        may_post={may_post}
+        is_published={is_published}
+        posted_ids={posted_ids}
         on.close={@chosen_seat = none}
       />
     }
   </section>
 }
 
-view Seat(table: Int, person: Person?, is_posted: Bool, ...button) {
+view Seat(table: Int, person: Person?, is_posted: Bool, is_over: Bool, ...button) {
   <button
     class="plain seat"
+    disabled={is_over}
     class.posted={is_posted}
     class.vacant={person is none}
     aria-label="{person?.name else "Empty seat"} at Table {table}"
@@ -67,7 +68,8 @@ view Seat(table: Int, person: Person?, is_posted: Bool, ...button) {
   >
     if person is some(counter) {
       <span class="seat-name">{counter.name}</span>
-      <PartyTag person={counter}/>
+      // An affiliation may have changed since a past count, and would then mislead.
+      if not is_over { <PartyTag person={counter}/> }
       if is_posted { <span class="badge warning">"Can't come"</span> }
     } else {
       <span class="seat-name">"Empty seat"</span>
