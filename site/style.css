@@ -3,7 +3,7 @@
 /* Purple, so that the app wears neither party's color. */
 @palette { color: #5b3f8c; gray: warm }
 
-/* The text is a size up from the usual, since many counters are retired. */
+/* The text is a size up from the usual, for older eyes. */
 :root {
   --font-size: 1rem;
   --font-heading: "Iowan Old Style", "Palatino Linotype", Charter, Georgia, serif;
@@ -13,7 +13,14 @@
   --wood-text: light-dark(#4d3817, #f3e6cf);
 }
 
+main { overflow-wrap: break-word }
+h1, h2, h3, .calls strong, .pairing, .offer-heading, .facts, .callout > div { overflow-wrap: anywhere }
+
+.account-name { max-width: 12rem; overflow: hidden; text-overflow: ellipsis; white-space: nowrap }
 .account-link { display: flex; align-items: center; gap: .5rem; color: inherit; text-decoration: none }
+@media (max-width: 66rem) { .account-name { display: none } }
+@media (40rem < width < 54rem) { .shell > header > nav svg { display: none } }
+.account-forms { align-items: start; max-width: 52rem }
 .back-link { display: inline-flex; align-items: center; gap: .25rem; font-size: .9rem; text-decoration: none }
 
 .with-sidebar { display: grid; gap: 2rem; align-items: start; grid-template-columns: minmax(0, 1fr) 22rem }
@@ -59,6 +66,8 @@
 .candidate-note { margin-inline-start: auto; color: var(--muted-foreground); text-align: end }
 
 /* The clerk's board */
+.posted-heading { display: flex; flex-wrap: wrap; align-items: flex-start; gap: .75rem }
+.posted-heading > div { flex: 1 1 20rem }
 .posted-place h3 { font: 600 1.3rem/1.4 var(--font-heading) }
 .facts > .posted-seat { flex-wrap: wrap }
 .reason { margin-top: .4rem; font-style: italic; white-space: pre-line; overflow-wrap: anywhere }
@@ -80,6 +89,8 @@
 .calls > li > div { display: flex; flex: 1 1 14rem; flex-wrap: wrap; align-items: baseline; gap: 0 .6rem }
 .history { display: grid; gap: .75rem; margin: 0; padding: 0; list-style: none }
 .history > li { padding-inline-start: .9rem; border-inline-start: 3px solid var(--wood-edge) }
+.history p { margin: 0 }
+.phone-list { border-top: 1px solid var(--border); border-bottom: 0 }
 .phone { color: var(--muted-foreground); font-variant-numeric: tabular-nums }
 .phone-list .badge { justify-content: center; min-width: 8rem }
 @media (max-width: 52rem) {

@@ -38,7 +38,7 @@ test "a clerk withdraws an offer, and then a posting" {
     expect desk.is_visible("No offers yet.")
     expect desk.texts(css(".phone-list .badge")) == ["Fits directly", "Doesn't fit"]
 
-    desk.click("Dan can come after all")
+    desk.click("Take back the posting for Dan")
     desk.click("Take it back")
     expect desk.is_visible("Nobody has posted their place.") and town.seating(id) == "Dan Ray"
   })

@@ -1,5 +1,8 @@
 // Scenes run the real main on a simulated network, disk and clock.
+import test_tabs { css }
 import server/scenarios
+import ./board { dan_posts }
+import ./town { Town }
 
 // Starts the server and runs a scene.
 pub fn play(scene: fn()) {
@@ -12,4 +15,33 @@ pub fn play(scene: fn()) {
   ]
 
   scenarios.run(main, settings: settings, scene)
+}
+
+test "the clerk's and the volunteers' screens fit a phone and a tablet" with scenarios, test_tabs {
+  set_time_limit(2m)
+  play(() => {
+    long_name = "Rexford-{"x".repeat(40)}"
+    town = Town("Dan Dee Dot Ray Uma {long_name}")
+    id = dan_posts(town, "Dan Ray Dee Uma", long_name)
+    desk = town.clerk.open_tab("/")
+    for width in [360, 700, 800] {
+      desk.resize(width, 800)
+      for path in [
+        "/counts",
+        "/counts/{id}",
+        "/roster",
+        "/roster/{town.id(long_name)}",
+        "/clerks",
+      ] {
+        desk.visit(path)
+        expect desk.count(css("h1")) == 1 and not desk.overflows_horizontally(css("html"))
+      }
+    }
+
+    for name in ["Dee", "Dot"] {
+      phone = town.sign_in(name).open_tab("/")
+      phone.resize(360, 800)
+      expect phone.count(css(".sitting")) == 1 and not phone.overflows_horizontally(css("html"))
+    }
+  })
 }

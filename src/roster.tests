@@ -31,6 +31,10 @@ test "a clerk adds a volunteer, and corrects their affiliation" with test_tabs {
     expect tab.texts(css("tbody td:not(:last-child)"))
       == ["Abe", "Green", "555-0101", "Zoe", "Democratic", ""]
 
+    tab.click("Invite them")
+    expect tab.texts(css("h1")) == ["Abe"] and tab.is_visible("Send an invitation")
+
+    tab.visit("/roster")
     tab.click("Zoe")
     tab.type("Affiliation", green)
     tab.click("Save")

@@ -10,7 +10,7 @@ view AccountScreen() at "/account" in Shell {
 
   <title>"Your account"</title>
   <h1>"Your account"</h1>
-  <div class="columns">
+  <div class="columns account-forms">
     if @me.is_clerk { <NameForm name={@me.name}/> }
     <PasswordForm/>
   </div>

@@ -38,6 +38,9 @@ view CountScreen(id: Text) at "/counts/{id}" in Shell {
     </hgroup>
     if not @summary.is_over { <CountButtons heading={@heading}/> }
   </header>
+  if not @heading.details.note.is_blank() {
+    <p class="clerks-note"><strong>"Your note to volunteers: "</strong>{@heading.details.note}</p>
+  }
   if @is_live {
     <CoverBoard count_id={id} places={@places}/>
   }

@@ -26,25 +26,10 @@ pub view CoverBoard(count_id: Text, places: List<PostedPlace>) {
 
 view PlaceCard(count_id: Text, place: PostedPlace) {
   counter = place.counter
-
   <div class="card stack posted-place">
-    <div>
-      <div class="row">
-        <h3>"{counter.person.name} can't come"</h3>
-        <TakeBackButton count_id={count_id} counter={counter.person}/>
-      </div>
-      <p class="facts">
-        <span class="posted-seat">
-          if counter.partner is some(partner) {
-            "Table {counter.table}, with {partner.name} "
-            <PartyTag person={partner}/>
-          } else {
-            "Table {counter.table}, with no partner yet"
-          }
-        </span>
-        <span>"Posted " <RelativeTime at={place.posted_at} is_past={true}/></span>
-      </p>
-      if not place.reason.is_blank() { <p class="reason">"“{place.reason}”"</p> }
+    <div class="posted-heading">
+      <Posting place={place}/>
+      <TakeBackButton count_id={count_id} counter={counter.person}/>
     </div>
     if place.offers.is_empty() {
       <p class="muted">"No offers yet."</p>
@@ -61,10 +46,29 @@ view PlaceCard(count_id: Text, place: PostedPlace) {
   </div>
 }
 
+view Posting(place: PostedPlace) {
+  counter = place.counter
+  <div>
+    <h3>"{counter.person.name} can't come"</h3>
+    <p class="facts">
+      <span class="posted-seat">
+        if counter.partner is some(partner) {
+          "Table {counter.table}, with {partner.name} "
+          <PartyTag person={partner}/>
+        } else {
+          "Table {counter.table}, with no partner yet"
+        }
+      </span>
+      <span>"Posted " <RelativeTime at={place.posted_at} is_past={true}/></span>
+    </p>
+    if not place.reason.is_blank() { <p class="reason">"“{place.reason}”"</p> }
+  </div>
+}
+
 view TakeBackButton(count_id: Text, counter: Person) {
   <button
-    class="ghost small end"
-    aria-label="{counter.name} can come after all"
+    class="small"
+    aria-label="Take back the posting for {counter.name}"
     on.click={
       question = "Take back {counter.name}'s posting?"
       if await dialog.confirm(question, "Any offers for it are dropped.", accept: "Take it back") {
@@ -72,6 +76,6 @@ view TakeBackButton(count_id: Text, counter: Person) {
       }
     }
   >
-    "Can come after all"
+    "Take back the posting"
   </button>
 }

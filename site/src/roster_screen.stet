@@ -2,6 +2,7 @@
 import editing { Draft }
 import icons { Icon }
 import extra/data_table { DataTable, FilterOption }
+import router
 import widgets/dialog
 import widgets/toasts
 import ../../src/parties { Party }
@@ -27,6 +28,15 @@ view RosterScreen() at "/roster" in Shell {
     data_table.column("standing", "Standing", options: standings),
   ]
   live table = data_table.table(@entries, entry => entry.id, @columns, default_sort: "details.name")
+
+  action offer_invitation(id: Text) {
+    restart if running
+
+    @is_adding = false
+    if await toasts.show_with_button("Added to the roster.", "Invite them", kind: :success) {
+      router.push("/roster/{id}")
+    }
+  }
 
   <title>"Roster"</title>
   <header>
@@ -56,11 +66,11 @@ view RosterScreen() at "/roster" in Shell {
     </DataTable>
   }
   if @is_adding {
-    <NewVolunteer parties={@parties} on.close={@is_adding = false}/>
+    <NewVolunteer parties={@parties} on.add={offer_invitation(value)} on.close={@is_adding = false}/>
   }
 }
 
-view NewVolunteer(parties: List<Party>, on.close) {
+view NewVolunteer(parties: List<Party>, on.add: Text, on.close) {
   var draft = Draft<Details>.blank()
 
   <dialog.Dialog aria-label="Add a volunteer" on.close={on.close()}>
@@ -68,10 +78,9 @@ view NewVolunteer(parties: List<Party>, on.close) {
       edits={edit @draft}
       key={1}
       on.submit={
-        _ = await Server.roster.add(form)
-        toasts.show("{@draft.name.text()} is on the roster.", kind: :success)
+        id = await Server.roster.add(form)
         form.reset()
-        on.close()
+        await on.add(id)
       }
     >
       <h2>"Add a volunteer"</h2>
