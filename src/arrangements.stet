@@ -49,6 +49,18 @@ pub fn Vacancy.works(self, arrangement: Arrangement) -> Bool {
         and @is_acceptable(@filled_by(arrangement)))
   }
 
+  // Covering for one counter releases that one, and never costs another their seat.
+  claim if result and has_nobody_twice(@seats) {
+    every seat in 0..@seats.size {
+      if @seats[seat] is not none { @filled_by(arrangement).has(@seats[seat]) == (seat != @seat) }
+    }
+  }
+
+  // Nobody who can't come is sent to fill another's place.
+  claim if result and arrangement.mover_seat is some(mover_seat) {
+    every id in @posted { @seats[mover_seat] != id }
+  }
+
   if seat_of(@seats, arrangement.reserve_id) is not none { return false }
   from = arrangement.mover_seat else return @suits(@seat, arrangement.reserve_id)
   @can_move_from(from) and @suits(@seat, @seats[from]) and @suits(from, arrangement.reserve_id)

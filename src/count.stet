@@ -27,6 +27,10 @@ pub data Hours { from: Moment, until: Moment }
 
 // One count may start at the moment when another ends.
 pub fn Hours.overlaps(self, other: Hours) -> Bool {
+  claim result == any moment: Moment {
+    @from <= moment < @until and other.from <= moment < other.until
+  }
+
   max(@from, other.from) < min(@until, other.until)
 }
 

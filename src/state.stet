@@ -121,11 +121,24 @@ pub fn State.published_count(self, id: Str, now: Moment) -> Count {
 }
 
 pub fn open_counts(counts: store.Table<Text, Count>, now: Moment) -> List<Count> {
+  // The rules look at these and no others, so none that's open may be left out.
+  claim every id: Text {
+    if counts.row(id) is some(planned) and not planned.is_over(now) {
+      any it in result { identical(it, planned) }
+    }
+  }
+
   counts.all().values().filter(it => not it.is_over(now))
 }
 
 // A claim in main.stet keeps this to the rules and to `access.affiliations`.
 pub fn read_affiliations(table: store.Table<Text, Private<Affiliation>>) -> Affiliations {
+  claim every id: Text {
+    if table.row(id) is some(stored) {
+      result.get(id) == stored.read(private_rows.read_as(stored.owner))?.party_id
+    }
+  }
+
   Map.of(table.all().to_list(), ((id, stored)) => {
     (id, (stored.read(private_rows.read_as(stored.owner)) else never).party_id)
   })

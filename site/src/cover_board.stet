@@ -26,6 +26,7 @@ pub view CoverBoard(count_id: Text, places: List<PostedPlace>) {
 
 view PlaceCard(count_id: Text, place: PostedPlace) {
   counter = place.counter
+
   <div class="card stack posted-place">
     <div class="posted-heading">
       <Posting place={place}/>
@@ -48,6 +49,7 @@ view PlaceCard(count_id: Text, place: PostedPlace) {
 
 view Posting(place: PostedPlace) {
   counter = place.counter
+
   <div>
     <h3>"{counter.person.name} can't come"</h3>
     <p class="facts">

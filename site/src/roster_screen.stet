@@ -1,8 +1,8 @@
 // The clerk's roster, as a table to search and sort.
 import editing { Draft }
 import icons { Icon }
-import extra/data_table { DataTable, FilterOption }
 import router
+import extra/data_table { DataTable, FilterOption }
 import widgets/dialog
 import widgets/toasts
 import ../../src/parties { Party }
@@ -66,7 +66,11 @@ view RosterScreen() at "/roster" in Shell {
     </DataTable>
   }
   if @is_adding {
-    <NewVolunteer parties={@parties} on.add={offer_invitation(value)} on.close={@is_adding = false}/>
+    <NewVolunteer
+      parties={@parties}
+      on.add={offer_invitation(value)}
+      on.close={@is_adding = false}
+    />
   }
 }
 

@@ -8,7 +8,14 @@ import ../../src/roster { Person }
 import ../../src/seats { Candidate }
 import ./person_parts { PartyTag }
 
-pub view SeatDialog(id: Text, plan: List<Person?>, seat: Size, is_published: Bool, posted_ids: List<Text>, on.close) {
+pub view SeatDialog(
+  id: Text,
+  plan: List<Person?>,
+  seat: Size,
+  is_published: Bool,
+  posted_ids: List<Text>,
+  on.close,
+) {
   live candidates = Server.seats.candidates(id, seat)
   live decision = calls.deciding_on(plan.map(person => person?.id))
   live occupant = plan.get(seat) else none
