@@ -101,5 +101,10 @@ fn future_hours(details: Details, zone_name: Str, now: Moment) -> Hours {
     fail calls.invalid("That time has already passed.", field: "day")
   }
 
+  // Such a count would overlap nothing, so its counters could be seated elsewhere too.
+  if hours.until <= hours.from {
+    fail calls.invalid("The clocks go forward that night, so choose a later end.", field: "end")
+  }
+
   hours
 }

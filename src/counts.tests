@@ -128,3 +128,11 @@ test "a draft can be deleted, but not from a screen that hasn't seen it publishe
     expect clerk.send(Server.counts.list()).map(listed => listed.heading.id) == [kept]
   })
 }
+
+test "a count can't end before it starts on the night when the clocks go forward" {
+  play(() => {
+    skipped = details("Small hours", "2027-03-14", "02:30", "03:00")
+    expect town_clerk().send(Server.counts.add("America/New_York", 1, skipped)) fails e
+      and e.message.starts_with("The clocks go forward")
+  })
+}

@@ -1,6 +1,6 @@
 import test_tabs { css }
 import server/scenarios { becomes_true, wait }
-import ./counts { details, seen_heading }
+import ./counts { details, reschedule, seen_heading }
 import ./main { play }
 import ./town { Town }
 import ./seats
@@ -44,7 +44,7 @@ test "a posting follows its counter to another table, and ends when they lose th
   })
 }
 
-test "someone who has been excused isn't used to fill an empty seat" {
+test "someone who has been excused isn't used to fill a seat, unless the day changes" {
   play(() => {
     town = Town("Dan Ray")
     id = town.published("Dan Ray")
@@ -52,6 +52,9 @@ test "someone who has been excused isn't used to fill an empty seat" {
     town.assign(id, 0, "-")
     expect town.clerk.send(Server.seats.fill(id)) == 0
     expect town.clerk.send(Server.seats.candidates(id, 0)).map(it => it.cannot_come) == [true]
+
+    reschedule(town.clerk, id, details("Town election", "2027-03-09"))
+    expect town.clerk.send(Server.seats.fill(id)) == 1
   })
 }
 

@@ -14,7 +14,7 @@ import ./state { State }
 pub fn save(edit db: State, edit tx: Tx, staff: Staff, id: Str, take proposed: Count) {
   earlier = db.count(id)
   var changed = proposed
-  postings.settle(edit db, id, edit changed)
+  postings.settle(edit db, id, earlier, edit changed)
   offers.settle(edit db, id, earlier, changed)
   notices.settle(edit db, edit tx, id, earlier, changed)
   history.record(edit db, edit tx, id, earlier, changed)

@@ -41,7 +41,10 @@ pub fn posted_ids(db: State, count_id: Str) -> List<Text> {
 }
 
 // Closes the postings of those who no longer have a seat in `changed`, and notes them as excused.
-pub fn settle(edit db: State, count_id: Str, edit changed: Count) {
+pub fn settle(edit db: State, count_id: Str, earlier: Count, edit changed: Count) {
+  // Someone who couldn't come on one day may be free on another.
+  if changed.details.day != earlier.details.day { changed.excused = [] }
+
   for counter_id in posted_ids(db, count_id) {
     if seat_of(changed.seats, counter_id) is none {
       remove(edit db, count_id, counter_id)
