@@ -165,6 +165,7 @@ test "the clerk chooses who moves, and it's saved once whatever the network does
     town = Town()
     id = dan_posts(town, "Dan Ray Dee Uma", "Rex")
     desk = town.clerk.open_tab("/counts/{id}")
+    expect desk.texts(css(".mover-choice option")) == ["Dee, Table 2", "Uma, Table 2"]
     desk.type("Who moves for Rex", town.id("Uma"))
     expect desk.texts(css(".newcomer")) == ["Uma moves from Table 2", "Rex joins"]
     desk.set_network(each(:ok, :lost_request(1), :lost_reply(1)))

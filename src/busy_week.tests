@@ -6,7 +6,6 @@ import server/scenarios
 import ./board { Fit }
 import ./by_phone
 import ./main { play }
-import ./seats
 import ./town { Town }
 
 const names: List<Text> = ["Dan", "Dee", "Dot", "Ray", "Rex", "Rita", "Uma", "Uri", "Ulf"]

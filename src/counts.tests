@@ -78,6 +78,10 @@ test "counts are listed soonest first, with those that are over set apart" with 
     expect tab.texts(css(".upcoming strong")) == ["Primary", "Recount"]
     expect tab.texts(css(".upcoming .badge"))
       == ["2 empty seats", "Draft", "8 empty seats", "Draft"]
+    expect tab.texts(css(".upcoming p")) == [
+      "Friday, March 5, 2027, 8:00 PM to 11:00 PM · 1 table",
+      "Tuesday, March 9, 2027, 8:00 PM to 11:00 PM · 4 tables",
+    ]
     expect tab.texts(css(".past strong")) == ["Special"]
   })
 }

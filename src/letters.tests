@@ -4,6 +4,7 @@ import ./counts { details, seen_heading }
 import ./cover
 import ./main { play }
 import ./offers { offer }
+import ./state { Notice }
 import ./town { Town }
 
 with scenarios
@@ -68,4 +69,18 @@ test "a line break in a title doesn't stop the mail" {
     _ = town.published("Dan -", details("Town\r\nelection"))
     expect mail_to("dan", since).starts_with("You're seated at Table 1.")
   })
+}
+
+test "a letter that's held up gives the latest table, and is dropped once it's no use" {
+  planned = details("Town election")
+  hours = planned.hours_in("UTC") else panic("UTC is known")
+  seats: List<Text?> = [none, none, "dan", none]
+  var db = State {}
+  db.counts.put("c", Count { details: planned, zone_name: "UTC", hours, seats, status: :published })
+  db.notices.put(("c", "dan"), Notice { known_table: none, at: hours.from })
+
+  letter = Letter { account_id: "a", count_id: "c", topic: :own_seat("dan") }
+  expect wording(db, letter, hours.from)?.subject == "Town election: You're seated at Table 2"
+  expect wording(db, letter, hours.until) is none
+  expect wording(db, Letter { ..letter, topic: :cover_wanted("dan") }, hours.from) is none
 }

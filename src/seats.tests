@@ -92,7 +92,11 @@ test "a clerk sees who can have a seat and why not, and fills it" with test_tabs
     expect tab.texts(css(".seat .party-tag"))
       == ["Democratic", "Republican", "Unaffiliated", "Republican", "Democratic"]
 
+    expect tab.texts(css(".seat .tint-0")) == ["Democratic", "Democratic"]
+
     tab.click("Ray at Table 1")
+    expect tab.texts(css("dialog hgroup > *"))
+      == ["Ray's seat at Table 1", "Across from Dan Democratic"]
     expect tab.texts(css(".candidate-name")) == ["Rita", "Rex", "Dot", "Uri", "Dee", "Uma"]
     expect tab.texts(css(".candidate-note")) == [
       "Reserve",
