@@ -55,7 +55,7 @@ pub fn coming_counts(db: State, _: Viewer, now: Moment) -> List<(Text, Count)> {
   coming.sorted_by(((_, it)) => it.hours.from)
 }
 
-// This is all that a volunteer learns of a seating plan, apart from the places that are posted.
+// This is all that a volunteer learns of a seating plan, apart from who has posted a place.
 // With the whole plan, they could work out most affiliations from who sits with whom.
 pub data Place { table: Int, partner: Text? }
 
