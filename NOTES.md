@@ -17,7 +17,7 @@ A *count* is one sitting, with numbered tables of two. A volunteer who has a sea
 
 1. Two people of the same affiliation never share a table at a count that isn't over. That covers
    accepting cover, seating by hand, and correcting someone's affiliation.
-2. Nobody has two seats at one count, or seats at two counts whose hours overlap.
+2. Nobody has two seats at one count, or seats at two coming counts whose hours overlap.
 3. Every direct substitution is listed ahead of every move.
 4. A move takes exactly one other counter to another table, and everyone else stays where they were.
 5. Only a clerk changes who sits where. A counter who has posted their place keeps it, and stays
@@ -36,3 +36,22 @@ A *count* is one sitting, with numbered tables of two. A volunteer who has a sea
 - **A clerk** sees everything. They keep the roster, plan counts, seat the counters, accept cover,
   and record a posting or an offer for someone who phones. They can invite and disable other clerks.
   A clerk's account isn't on the roster, and can't be seated.
+
+## Other rules that people will notice
+
+- Nobody is moved for a reserve who fits directly. Among equals, the earlier offer comes first, and among one offer's moves, the nearest table.
+- A counter who has posted their own place is never the one who moves, but still counts as a partner.
+- With only two affiliations, no move ever helps, unless a counter is alone at their table.
+- A reserve may offer for several places. All of their offers at a count end when they're seated there.
+- Offers end when the posting is taken back, or when the count moves to another day.
+- A clerk can release a counter without cover, by emptying or reassigning their seat. That closes the posting.
+- Someone who is released after posting is excused. They aren't asked to cover, or used to fill seats, unless the day changes, but they may still offer.
+- A reason for being away is shown only to clerks, and is deleted when the posting closes.
+- Every free reserve is mailed about a posting, whether they'd fit or not. Clerks are mailed about postings and offers.
+- A counter is told when they're seated, moved or released, or when their count is canceled or gets a new time or venue. They stay on the clerk's list until they confirm, or a clerk has told them. A new partner just shows on their screen.
+- An affiliation can't be corrected to a partner's. The clerk reseats one of the two first.
+- A count's times are in the time zone of the device that planned it. An end that's no later than the start means the next day.
+- A published count is over at its end time, or when it's canceled, and can't be reopened. A draft is never over, and its seats count toward the rules.
+- A count has 1 to 100 tables, and only empty ones at the end can be removed. It can be published with empty seats.
+- No two volunteers or affiliations have the same name, ignoring case.
+- A volunteer can't be retired while they have a seat at a count that isn't over. Retiring removes their sign-in and their offers.
