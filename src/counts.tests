@@ -140,3 +140,14 @@ test "a count can't end before it starts on the night when the clocks go forward
       and e.message.starts_with("The clocks go forward")
   })
 }
+
+test "deleting a draft goes back to the list" with test_tabs {
+  play(() => {
+    clerk = town_clerk()
+    tab = clerk.open_tab("/counts/{clerk.send(Server.counts.add("UTC", 1, details("Mistake")))}")
+    tab.click("More")
+    tab.click("Delete this draft")
+    tab.click("Delete")
+    expect tab.address() == "/counts" and tab.is_visible("No count is coming up.")
+  })
+}
