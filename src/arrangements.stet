@@ -1,7 +1,7 @@
 // The ways to fill a posted place. A reserve either takes it directly, or takes the seat of one
 // other counter, who moves over to it.
 import ./seating {
-  Affiliations, has_nobody_twice, has_only_mixed_tables, may_share, partner_at, seat_of,
+  Affiliations, has_nobody_twice, has_only_mixed_tables, may_share, partner_at, seat_of, table_of,
 }
 
 // `mover_seat` is where the counter who changes tables sits now. A direct substitution has none.
@@ -70,46 +70,32 @@ fn Vacancy.suits(self, seat: Size, newcomer: Text?) -> Bool {
   may_share(@affiliations, newcomer, partner_at(@seats, seat))
 }
 
-// Lists the arrangements that these reserves' offers allow, best first. Nobody is moved for a
-// reserve who fits directly. Ties go to the earlier reserve, and then to the shorter walk.
-pub fn Vacancy.arrangements(self, reserve_ids: [Text]) -> List<Arrangement> {
-  // Whatever is listed works, and is for someone who offered.
-  claim every listed in result { @works(listed) and reserve_ids.has(listed.reserve_id) }
+// Lists the ways to use one reserve's offer, best first.
+pub fn Vacancy.arrangements(self, reserve_id: Text) -> List<Arrangement> {
+  // Whatever is listed works, and is for this reserve.
+  claim every listed in result { @works(listed) and listed.reserve_id == reserve_id }
 
-  // No move comes before a direct substitution.
-  claim every i in 0..result.size {
-    every j in i..result.size {
-      if result[j].mover_seat is none { result[i].mover_seat is none }
+  // Nobody is moved for a reserve who fits directly. For any other, no move is missed.
+  claim if @works(Arrangement { reserve_id }) {
+    result == [Arrangement { reserve_id }]
+  } else {
+    every from in 0..@seats.size {
+      move = Arrangement { reserve_id, mover_seat: from }
+      if @works(move) { result.has(move) }
     }
   }
 
-  // No way to use an offer is missed.
-  claim every reserve_id in reserve_ids {
-    if @works(Arrangement { reserve_id }) {
-      result.has(Arrangement { reserve_id })
-    } else {
-      every from in 0..@seats.size {
-        move = Arrangement { reserve_id, mover_seat: from }
-        if @works(move) { result.has(move) }
-      }
+  // The mover from the nearer table comes first.
+  claim every j in 0..result.size {
+    every i in 0..j {
+      result[i].mover_seat is some(first)
+        and result[j].mover_seat is some(second)
+        and (table_of(first) - table_of(@seat)).abs() <= (table_of(second) - table_of(@seat)).abs()
     }
   }
 
-  direct = reserve_ids.map(reserve_id => Arrangement { reserve_id }).filter(it => @works(it))
-  direct + reserve_ids.flat_map(reserve_id => @moves_for(reserve_id))
-}
-
-fn Vacancy.moves_for(self, reserve_id: Text) -> List<Arrangement> {
-  claim every move in result {
-    @works(move) and move.reserve_id == reserve_id and move.mover_seat is not none
-  }
-
-  claim every from in 0..@seats.size {
-    move = Arrangement { reserve_id, mover_seat: from }
-    if @works(move) and not @works(Arrangement { reserve_id }) { result.has(move) }
-  }
-
-  if @works(Arrangement { reserve_id }) { return [] }
+  direct = Arrangement { reserve_id }
+  if @works(direct) { return [direct] }
   candidates = List.filled_by(@seats.size, from => Arrangement { reserve_id, mover_seat: from })
   candidates.filter(move => @works(move)).sorted_by(move => @tables_walked(move))
 }

@@ -1,4 +1,6 @@
 // The substitute board as a clerk sees it: each posted place, and how each offer could fill it.
+part board_spec
+
 import calls { Seen }
 import server/backend { Now, Staff, Tx }
 import ./access
@@ -36,24 +38,50 @@ pub data PostedPlace {
 
 // A posted place, with what's needed to put names to its arrangements.
 type Case { counter_id: Text, vacancy: Vacancy, offered: List<Text>, everyone: Map<Text, Person> }
+  claim @vacancy.seats[@vacancy.seat] == @counter_id
+  claim every id, person in @everyone { person.id == id }
 
 export query posted(staff: Staff, now: Now, db: State, count_id: Text) -> List<PostedPlace> {
+  claim if succeeds and db.counts.row(count_id) is some(saved) and not saved.is_over(now) {
+    every id: Text {
+      result.any(place => place.counter.person.id == id) == db.postings.has((count_id, id))
+    }
+  }
+
+  claim if succeeds and db.counts.row(count_id) is some(saved) {
+    every place in result { place.is_true_to(db, count_id, saved, now) }
+  }
+
   planned = db.count(count_id)
   if planned.is_over(now) { return [] }
   reserve_ids = plans.reserve_ids(db, planned, now)
-  places = db.postings.all().under(count_id).to_list().map(((key, stored)) => {
-    (case, posting) =
-      (Case(db, staff, count_id, planned, key.1, now), access.open_as_clerk(staff, stored))
-    PostedPlace {
-      counter: case.pairing(planned.seats, case.vacancy.seat),
-      reason: posting.reason,
-      posted_at: posting.at,
-      offers: case.ranked(case.offered),
-      leads: case.leads(reserve_ids),
-    }
-  })
-
+  places = postings.posted_ids(db, count_id)
+    .map(counter_id => posted_place(db, staff, count_id, planned, counter_id, reserve_ids, now))
   places.sorted_by(place => place.posted_at)
+}
+
+fn posted_place(
+  db: State,
+  staff: Staff,
+  count_id: Str,
+  planned: Count,
+  counter_id: Text,
+  reserve_ids: [Text],
+  now: Moment,
+) -> PostedPlace {
+  claim if succeeds { result.counter.person.id == counter_id }
+  claim if succeeds { result.is_true_to(db, count_id, planned, now) }
+
+  case = Case(db, staff, count_id, planned, counter_id, now)
+  stored = db.postings.get((count_id, counter_id)) else panic("the place is posted")
+  posting = access.open_as_clerk(staff, stored)
+  PostedPlace {
+    counter: case.pairing(planned.seats, case.vacancy.seat),
+    reason: posting.reason,
+    posted_at: posting.at,
+    offers: case.ranked(case.offered),
+    leads: case.leads(reserve_ids),
+  }
 }
 
 // The arrangements are worked out again, so the browser can only choose among those that work now.
@@ -75,7 +103,7 @@ export mutation accept(
     fail calls.invalid("That offer has been withdrawn, or its reserve has been seated elsewhere.")
   }
 
-  arrangement = case.vacancy.arrangements(case.offered)
+  arrangement = case.vacancy.arrangements(reserve.person.id)
       .first_where(it => case.proposal(it) == seen.value)
     else fail calls.invalid("The tables have changed since you saw that arrangement. Look again.")
   seats = case.vacancy.filled_by(arrangement)
@@ -101,19 +129,27 @@ fn Case.new(
   Case { counter_id, vacancy, offered, everyone: people(db, staff) }
 }
 
-// Groups the arrangements by reserve, in their order. The offers that can't be used come last.
+// Those who fit directly come first, and those who can't be used come last. Equals keep their
+// order.
 fn Case.ranked(self, reserve_ids: [Text]) -> List<Offer> {
-  var by_reserve = Map<Text, List<Proposal>>()
-  for arrangement in @vacancy.arrangements(reserve_ids) {
-    by_reserve.get_or_insert(arrangement.reserve_id, []).push(@proposal(arrangement))
+  claim every offer in result { offer.shows_search(@vacancy) }
+  claim every id: Text { result.any(it => it.reserve.id == id) == reserve_ids.has(id) }
+  claim every j in 0..result.size {
+    every i in 0..j {
+      Int(result[i].fit) < Int(result[j].fit)
+        or (result[i].fit == result[j].fit
+          and appears_before(reserve_ids, result[i].reserve.id, result[j].reserve.id))
+    }
   }
 
-  for reserve_id in reserve_ids { _ = by_reserve.get_or_insert(reserve_id, []) }
-  by_reserve.map((id, proposals) => Offer {
-    reserve: @person(id),
-    fit: fit_of(proposals),
-    proposals,
-  })
+  reserve_ids.map(id => @offer(id)).sorted_by(offer => Int(offer.fit))
+}
+
+fn Case.offer(self, reserve_id: Text) -> Offer {
+  claim result.reserve.id == reserve_id and result.shows_search(@vacancy)
+
+  proposals = @vacancy.arrangements(reserve_id).map(it => @proposal(it))
+  Offer { reserve: @person(reserve_id), fit: fit_of(proposals), proposals }
 }
 
 fn Case.leads(self, reserve_ids: [Text]) -> List<Lead> {

@@ -39,6 +39,18 @@ test "offers that fit directly come first, then those that need a move, then the
   })
 }
 
+test "a later offer that fits directly is listed ahead of an earlier one that needs a move" {
+  play(() => {
+    town = Town()
+    id = dan_posts(town, "Dan Ray Dee Uma", "")
+    expect town.clerk.send(Server.board.posted(id))[0].offers.is_empty()
+
+    for name in ["Rex", "Dot"] { offer(town, town.sign_in(name), id, "Dan") }
+    town.clerk.send(accepting(town, id))
+    expect town.seating(id) == "Dot Ray Dee Uma"
+  })
+}
+
 test "accepting a move seats the reserve, moves one counter, and closes the posting" {
   play(() => {
     town = Town()

@@ -36,8 +36,25 @@ pub fn withdraw(edit db: State, edit tx: Tx, count_id: Str, counter_id: Str, res
 
 // The reserves who have offered to cover a place, and are still free to. The earliest comes first.
 pub fn standing(db: State, count_id: Str, counter_id: Str, busy: Set<Text>) -> List<Text> {
-  in_order = db.offers.all().under((count_id, counter_id)).to_list().sorted_by(((_, at)) => at)
-  in_order.map(((key, _)) => key.2).filter(reserve_id => not busy.has(reserve_id))
+  claim every id: Text {
+    result.has(id) == (db.offers.has((count_id, counter_id, id)) and not busy.has(id))
+  }
+
+  claim every j in 0..result.size {
+    every i in 0..j {
+      db.offers.row((count_id, counter_id, result[i])) is some(first)
+        and db.offers.row((count_id, counter_id, result[j])) is some(second)
+        and first <= second
+    }
+  }
+
+  made = db.offers.all().under((count_id, counter_id)).to_list()
+  in_order = made.filter(((key, _)) => not busy.has(key.2)).sorted_by(((_, at)) => at)
+  prove every row in made { db.offers.row((count_id, counter_id, row.0.2)) == row.1 }
+  prove every row in in_order { db.offers.row((count_id, counter_id, row.0.2)) == row.1 and not busy.has(row.0.2) }
+  prove every id: Text { if db.offers.has((count_id, counter_id, id)) { any row in made { row.0.2 == id } } }
+  prove every id: Text { if db.offers.has((count_id, counter_id, id)) and not busy.has(id) { any row in in_order { row.0.2 == id } } }
+  in_order.map(((key, _)) => key.2)
 }
 
 // An offer ends when its reserve is seated, and all of them do if the count moves to another day.

@@ -52,10 +52,27 @@ fn unmixed(db: State, planned: Count, seat: Size) -> calls.CallError {
   calls.invalid("{names.join(" and ")} would share {table} with the same affiliation.")
 }
 
+pub spec fn is_busy(db: State, planned: Count, now: Moment, volunteer_id: Text) -> Bool {
+  planned.seats.has(volunteer_id)
+    or any id: Text {
+      db.counts.row(id) is some(other)
+        and not other.is_over(now)
+        and other.hours.overlaps(planned.hours)
+        and other.seats.has(volunteer_id)
+    }
+}
+
 // Everyone who has a seat at this count, or at one that overlaps it.
 pub fn busy_during(db: State, planned: Count, now: Moment) -> Set<Text> {
-  overlapping = state.open_counts(db.counts, now).filter(it => it.hours.overlaps(planned.hours))
-  Set.of((overlapping.flat_map(it => it.seats) + planned.seats).filter_map(id => id))
+  claim every id: Text { result.has(id) == is_busy(db, planned, now, id) }
+
+  open = state.open_counts(db.counts, now)
+  overlapping = open.filter(it => it.hours.overlaps(planned.hours))
+  seats = overlapping.flat_map(it => it.seats)
+  prove every id: Text { seats.has(id) == any it in overlapping { it.seats.has(id) } }
+  prove every id: Text { seats.has(id) == any it in open { it.hours.overlaps(planned.hours) and it.seats.has(id) } }
+  prove every id: Text { (seats + planned.seats).has(id) == is_busy(db, planned, now, id) }
+  Set.of((seats + planned.seats).filter_map(id => id))
 }
 
 // Everyone who could be asked to take a seat at this count.

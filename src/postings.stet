@@ -37,6 +37,8 @@ pub fn take_back(edit db: State, edit tx: Tx, count_id: Str, counter_id: Str) {
 
 // The ids of the counters whose places are posted.
 pub fn posted_ids(db: State, count_id: Str) -> List<Text> {
+  claim every id: Text { result.has(id) == db.postings.has((count_id, id)) }
+
   db.postings.all().under(count_id).keys().map(((_, counter_id)) => counter_id)
 }
 
