@@ -10,7 +10,7 @@ import ./offers
 import ./plans
 import ./postings
 import ./roster { Person, people }
-import ./seating { partner_at, seat_of, table_of }
+import ./seating { has_nobody_twice, may_share, partner_at, seat_of, table_of }
 import ./state { State }
 
 // Where someone would sit, and with whom.
@@ -92,6 +92,44 @@ export mutation accept(
   count_id: Text,
   seen: Seen<Proposal>,
 ) {
+  spec shown = seen.value
+  spec was = plans.seats_at(old db, count_id)
+
+  // It only takes up an offer that was made for a posted place.
+  claim if succeeds {
+    (old db).postings.has((count_id, shown.counter_id))
+      and (old db).offers.has((count_id, shown.counter_id, shown.reserve.person.id))
+  }
+
+  // It changes just the seats that the proposal names, and no other count.
+  claim db.counts.differs_only_at(old db.counts, count_id)
+  claim if succeeds and has_nobody_twice(was) { shown.turns(was, plans.seats_at(db, count_id)) }
+
+  // The reserve and the mover get the tables and the partners that the clerk saw.
+  claim if succeeds { shown.reserve.is_in(plans.seats_at(db, count_id)) }
+  claim if succeeds and shown.mover is some(mover) { mover.is_in(plans.seats_at(db, count_id)) }
+
+  // The counter is released, and nobody else loses their seat.
+  claim if succeeds and has_nobody_twice(was) {
+    every id: Text {
+      plans.seats_at(db, count_id).has(id)
+        == (id == shown.reserve.person.id or (was.has(id) and id != shown.counter_id))
+    }
+  }
+
+  // A mover changes tables, can come, and makes way for a reserve who couldn't have sat straight
+  // down.
+  claim if succeeds and has_nobody_twice(was) and shown.mover is some(mover) {
+    mover.table != shown.reserve.table
+      and not (old db).postings.has((count_id, mover.person.id))
+      and mover.partner is some(partner)
+      and not may_share(
+        state.read_affiliations(db.affiliations),
+        shown.reserve.person.id,
+        partner.id,
+      )
+  }
+
   planned = db.published_count(count_id, tx.now)
   Proposal { counter_id, reserve, .. } = seen.value
   if not db.postings.has((count_id, counter_id)) {

@@ -70,3 +70,22 @@ spec fn Pairing.describes(self, seats: [Text?], seat: Int) -> Bool {
     and @table == seat / 2 + 1
     and @partner?.id == if across < seats.size { seats[across] } else { none }
 }
+
+// ## What Accept saves
+
+// The seats that accepting this leads to, going only by the people whom it names.
+spec fn Proposal.turns(self, before: [Text?], after: [Text?]) -> Bool {
+  after.size == before.size and every seat in 0..before.size {
+    if before[seat] == @counter_id {
+      after[seat] == (@mover?.person.id else @reserve.person.id)
+    } else if @mover is some(mover) and before[seat] == mover.person.id {
+      after[seat] == @reserve.person.id
+    } else {
+      after[seat] == before[seat]
+    }
+  }
+}
+
+spec fn Pairing.is_in(self, seats: [Text?]) -> Bool {
+  any seat in 0..seats.size { @describes(seats, seat) }
+}

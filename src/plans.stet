@@ -11,7 +11,17 @@ import ./postings
 import ./seating { partner_at, seats_nobody_twice, table_of, unmixed_seat }
 import ./state { State }
 
+// A count that doesn't exist has no seats.
+pub spec fn seats_at(db: State, id: Str) -> [Text?] {
+  if db.counts.row(id) is some(planned) { planned.seats } else { [] }
+}
+
 pub fn save(edit db: State, edit tx: Tx, staff: Staff, id: Str, take proposed: Count) {
+  claim db.counts.differs_only_at(old db.counts, id)
+  claim if succeeds {
+    db.counts.row(id) is some(saved) and identical(saved, Count { ..proposed, excused: saved.excused })
+  }
+
   earlier = db.count(id)
   var changed = proposed
   postings.settle(edit db, id, earlier, edit changed)
