@@ -2,6 +2,7 @@
 import server/backend { Staff, Tx }
 import ./count { Note }
 import ./offers
+import ./plans
 import ./postings
 import ./state { State }
 
@@ -13,10 +14,14 @@ export mutation post(
   counter_id: Text,
   reason: Note,
 ) {
+  claim plans.has_same_seats(old db, db)
+
   postings.post(edit db, edit tx, count_id, counter_id, reason)
 }
 
 export mutation take_back(_: Staff, edit db: State, edit tx: Tx, count_id: Text, counter_id: Text) {
+  claim plans.has_same_seats(old db, db)
+
   postings.take_back(edit db, edit tx, count_id, counter_id)
 }
 
@@ -28,6 +33,8 @@ export mutation offer(
   counter_id: Text,
   reserve_id: Text,
 ) {
+  claim plans.has_same_seats(old db, db)
+
   _ = db.active_volunteer(reserve_id)
   offers.make(edit db, edit tx, count_id, counter_id, reserve_id)
 }
@@ -40,5 +47,7 @@ export mutation withdraw_offer(
   counter_id: Text,
   reserve_id: Text,
 ) {
+  claim plans.has_same_seats(old db, db)
+
   offers.withdraw(edit db, edit tx, count_id, counter_id, reserve_id)
 }

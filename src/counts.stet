@@ -49,6 +49,8 @@ export mutation update(
   id: Text,
   change: Edit<Details>,
 ) -> Details {
+  claim if succeeds { plans.has_same_seats(old db, db) }
+
   saved = db.open_count(id, tx.now)
   details = change.over(saved.details)
   hours = future_hours(details, saved.zone_name, tx.now)
@@ -57,6 +59,8 @@ export mutation update(
 }
 
 export mutation publish(staff: Staff, edit db: State, edit tx: Tx, seen: Seen<Heading>) {
+  claim if succeeds { plans.has_same_seats(old db, db) }
+
   id = seen.value.id
   saved = db.open_count(id, tx.now)
   seen.check_unchanged(heading(id, saved))
@@ -69,6 +73,10 @@ export mutation publish(staff: Staff, edit db: State, edit tx: Tx, seen: Seen<He
 
 // A draft is deleted, since nobody has heard of it. A published count stays, marked as canceled.
 export mutation cancel(staff: Staff, edit db: State, edit tx: Tx, seen: Seen<Heading>) {
+  claim if succeeds and (old db).counts.row(seen.value.id)?.status != :draft {
+    plans.has_same_seats(old db, db)
+  }
+
   id = seen.value.id
   saved = db.open_count(id, tx.now)
   seen.check_unchanged(heading(id, saved))

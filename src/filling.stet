@@ -4,6 +4,11 @@ import ./seating { Affiliations, may_share, partner_at }
 // Gives lone counters a partner first, and then seats pairs at empty tables. Nobody who is seated
 // is moved, and no newcomer is left alone at a table.
 pub fn filled(seats: [Text?], reserve_ids: [Text], affiliations: Affiliations) -> List<Text?> {
+  claim result.size == seats.size
+  claim every seat in 0..seats.size {
+    if seats[seat] is not none { result[seat] == seats[seat] }
+  }
+
   var plan: List<Text?> = seats, waiting: List<Text> = reserve_ids
   for seat in 0..plan.size {
     if plan[seat] is none and partner_at(plan, seat) is some(partner) {

@@ -13,9 +13,13 @@ import server/http
 import server/private_rows
 import server/saved_state
 import ./access
+import ./board
 import ./clerks
+import ./counts
+import ./plans
 import ./routes
 import ./secrecy  // so that a release has to prove it
+import ./seats
 import ./state { database }
 
 // These are the only ways to look inside a private row. This doesn't cover a copy of what's in one.
@@ -24,6 +28,17 @@ claim never uses private_rows.read_as except [
   access.open_as_clerk,
   access.affiliations,
   state.State.rules,
+]
+
+// Each of these claims which seats it may change. Give a new one such a claim before you list it.
+claim never uses plans.save except [
+  board.accept,
+  counts.cancel,
+  counts.publish,
+  counts.update,
+  seats.assign,
+  seats.fill,
+  seats.set_tables,
 ]
 
 fn main() {

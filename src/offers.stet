@@ -51,9 +51,22 @@ pub fn standing(db: State, count_id: Str, counter_id: Str, busy: Set<Text>) -> L
   made = db.offers.all().under((count_id, counter_id)).to_list()
   in_order = made.filter(((key, _)) => not busy.has(key.2)).sorted_by(((_, at)) => at)
   prove every row in made { db.offers.row((count_id, counter_id, row.0.2)) == row.1 }
-  prove every row in in_order { db.offers.row((count_id, counter_id, row.0.2)) == row.1 and not busy.has(row.0.2) }
-  prove every id: Text { if db.offers.has((count_id, counter_id, id)) { any row in made { row.0.2 == id } } }
-  prove every id: Text { if db.offers.has((count_id, counter_id, id)) and not busy.has(id) { any row in in_order { row.0.2 == id } } }
+  prove every row in in_order {
+    db.offers.row((count_id, counter_id, row.0.2)) == row.1 and not busy.has(row.0.2)
+  }
+
+  prove every id: Text {
+    if db.offers.has((count_id, counter_id, id)) {
+      any row in made { row.0.2 == id }
+    }
+  }
+
+  prove every id: Text {
+    if db.offers.has((count_id, counter_id, id)) and not busy.has(id) {
+      any row in in_order { row.0.2 == id }
+    }
+  }
+
   in_order.map(((key, _)) => key.2)
 }
 

@@ -16,10 +16,25 @@ pub spec fn seats_at(db: State, id: Str) -> [Text?] {
   if db.counts.row(id) is some(planned) { planned.seats } else { [] }
 }
 
+pub spec fn has_same_seats(before: State, after: State) -> Bool {
+  every id: Text { seats_at(after, id) == seats_at(before, id) }
+}
+
+// Whoever had a seat, at any count, still has that one.
+pub spec fn keeps_everyone_in_place(before: State, after: State) -> Bool {
+  every id: Text {
+    (was, is_now) = (seats_at(before, id), seats_at(after, id))
+    every seat in 0..was.size {
+      if was[seat] is not none { seat < is_now.size and is_now[seat] == was[seat] }
+    }
+  }
+}
+
 pub fn save(edit db: State, edit tx: Tx, staff: Staff, id: Str, take proposed: Count) {
   claim db.counts.differs_only_at(old db.counts, id)
   claim if succeeds {
-    db.counts.row(id) is some(saved) and identical(saved, Count { ..proposed, excused: saved.excused })
+    db.counts.row(id) is some(saved)
+      and identical(saved, Count { ..proposed, excused: saved.excused })
   }
 
   earlier = db.count(id)
@@ -63,13 +78,12 @@ fn unmixed(db: State, planned: Count, seat: Size) -> calls.CallError {
 }
 
 pub spec fn is_busy(db: State, planned: Count, now: Moment, volunteer_id: Text) -> Bool {
-  planned.seats.has(volunteer_id)
-    or any id: Text {
-      db.counts.row(id) is some(other)
-        and not other.is_over(now)
-        and other.hours.overlaps(planned.hours)
-        and other.seats.has(volunteer_id)
-    }
+  planned.seats.has(volunteer_id) or any id: Text {
+    db.counts.row(id) is some(other)
+      and not other.is_over(now)
+      and other.hours.overlaps(planned.hours)
+      and other.seats.has(volunteer_id)
+  }
 }
 
 // Everyone who has a seat at this count, or at one that overlaps it.
@@ -79,9 +93,18 @@ pub fn busy_during(db: State, planned: Count, now: Moment) -> Set<Text> {
   open = state.open_counts(db.counts, now)
   overlapping = open.filter(it => it.hours.overlaps(planned.hours))
   seats = overlapping.flat_map(it => it.seats)
-  prove every id: Text { seats.has(id) == any it in overlapping { it.seats.has(id) } }
-  prove every id: Text { seats.has(id) == any it in open { it.hours.overlaps(planned.hours) and it.seats.has(id) } }
-  prove every id: Text { (seats + planned.seats).has(id) == is_busy(db, planned, now, id) }
+  prove every id: Text {
+    seats.has(id) == any it in overlapping { it.seats.has(id) }
+  }
+
+  prove every id: Text {
+    seats.has(id) == any it in open { it.hours.overlaps(planned.hours) and it.seats.has(id) }
+  }
+
+  prove every id: Text {
+    (seats + planned.seats).has(id) == is_busy(db, planned, now, id)
+  }
+
   Set.of((seats + planned.seats).filter_map(id => id))
 }
 

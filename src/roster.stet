@@ -23,7 +23,9 @@ pub data Person { key id: Text, name: Text, phone: Text, affiliation: Text, part
 
 // Returns everyone on the roster, by id.
 pub fn people(db: State, staff: Staff) -> Map<Text, Person> {
-  claim if succeeds { every id, person in result { person.id == id } }
+  claim if succeeds {
+    every id, person in result { person.id == id }
+  }
 
   party_ids = db.parties.all().keys()
   Map.of(db.volunteers.all().keys(), id => {

@@ -7,7 +7,7 @@ import ./count { TableCount }
 import ./filling
 import ./plans
 import ./roster { Person, people }
-import ./seating { seat_of, table_of, unmixed_seat, with_seated }
+import ./seating { has_nobody_twice, seat_of, table_of, unmixed_seat, with_seated }
 import ./state { State }
 
 // Why someone can't be given a seat.
@@ -62,6 +62,26 @@ export mutation assign(
   seat: Size,
   volunteer_id: Text?,
 ) {
+  // Only that seat changes, and the newcomer's old one, which goes to whoever they replace.
+  spec was = plans.seats_at(old db, id)
+  claim db.counts.differs_only_at(old db.counts, id)
+  claim if succeeds and has_nobody_twice(was) {
+    is_now = plans.seats_at(db, id)
+    is_now.size == was.size
+      and seat < was.size
+      and is_now[seat] == volunteer_id
+      and every other in 0..was.size {
+        if other != seat {
+          is_now[other]
+            == if was[other] is not none and was[other] == volunteer_id {
+              was[seat]
+            } else {
+              was[other]
+            }
+        }
+      }
+  }
+
   var planned = db.open_count(id, tx.now)
   seen.check_unchanged(planned.seats)
   check_has_seat(planned.seats, seat)
@@ -77,6 +97,8 @@ export mutation assign(
 
 // Seats reserves wherever they fit, and returns how many.
 export mutation fill(staff: Staff, edit db: State, edit tx: Tx, id: Text) -> Int {
+  claim if succeeds { plans.keeps_everyone_in_place(old db, db) }
+
   var planned = db.open_count(id, tx.now)
   was_empty = planned.seats.count(it => it is none)
   reserve_ids = plans.reserve_ids(db, planned, tx.now)
@@ -93,6 +115,8 @@ export mutation set_tables(
   id: Text,
   tables: TableCount,
 ) {
+  claim if succeeds { plans.keeps_everyone_in_place(old db, db) }
+
   var planned = db.open_count(id, tx.now)
   if planned.seats.find_last_where(it => it is not none) is some(last) and table_of(last) > tables {
     fail calls.invalid("Someone is seated at Table {table_of(last)}, so it can't be removed.")

@@ -129,7 +129,8 @@ pub fn open_counts(counts: store.Table<Text, Count>, now: Moment) -> List<Count>
   }
 
   claim every it in result {
-    not it.is_over(now) and any id: Text { counts.row(id) is some(planned) and identical(it, planned) }
+    not it.is_over(now)
+      and any id: Text { counts.row(id) is some(planned) and identical(it, planned) }
   }
 
   counts.all().values().filter(it => not it.is_over(now))
