@@ -2,6 +2,7 @@
 // affiliation, so no refusal can tell a reserve whether they'd fit.
 import calls
 import server/backend { Tx }
+import server/store
 import ./count { Count }
 import ./letters
 import ./plans
@@ -32,6 +33,15 @@ pub fn withdraw(edit db: State, edit tx: Tx, count_id: Str, counter_id: Str, res
   }
 
   db.offers.remove((count_id, counter_id, reserve_id))
+}
+
+// Ends every offer for one place.
+pub fn end_all_for(
+  edit table: store.Table<(Text, Text, Text), Moment>,
+  count_id: Str,
+  counter_id: Str,
+) {
+  for key in table.all().under((count_id, counter_id)).keys() { table.remove(key) }
 }
 
 // The reserves who have offered to cover a place, and are still free to. The earliest comes first.

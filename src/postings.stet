@@ -5,6 +5,7 @@ import server/backend { Tx }
 import server/private_rows { Private }
 import ./count { Count, Note }
 import ./letters
+import ./offers
 import ./plans
 import ./seating { seat_of }
 import ./state { Posting, State }
@@ -58,6 +59,6 @@ pub fn settle(edit db: State, count_id: Str, earlier: Count, edit changed: Count
 }
 
 fn remove(edit db: State, count_id: Str, counter_id: Str) {
-  for key in db.offers.all().under((count_id, counter_id)).keys() { db.offers.remove(key) }
+  offers.end_all_for(edit db.offers, count_id, counter_id)
   db.postings.remove((count_id, counter_id))
 }
