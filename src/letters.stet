@@ -28,17 +28,28 @@ pub Outbox is jobs.Queue {
 
 // This does nothing for a volunteer who has no sign-in.
 pub fn to_volunteer(db: State, edit tx: Tx, volunteer_id: Str, count_id: Str, topic: Topic) {
+  spec account = db.volunteers.row(volunteer_id)?.account_id
+  claim before queue(_, letter) {
+    letter.account_id == account and letter.count_id == count_id and letter.topic == topic
+  }
+
+  claim queue.calls.size == if account is none { 0 } else { 1 }
+
   account_id = db.volunteers.get(volunteer_id)?.account_id else return
-  Outbox {}.add(edit tx, count_id, Letter { account_id, count_id, topic })
+  queue(edit tx, Letter { account_id, count_id, topic })
 }
 
 // A clerk isn't told of what they've just done themselves.
 pub fn to_clerks(db: State, edit tx: Tx, count_id: Str, topic: Topic) {
+  claim before queue(_, letter) { db.clerks.has(letter.account_id) }
+
   for account_id in db.clerks.all().keys() {
     if account_id == tx.user_id { continue }
-    Outbox {}.add(edit tx, count_id, Letter { account_id, count_id, topic })
+    queue(edit tx, Letter { account_id, count_id, topic })
   }
 }
+
+fn queue(edit tx: Tx, letter: Letter) { Outbox {}.add(edit tx, letter.count_id, letter) }
 
 pub data Wording { subject: Text, text: Text }
 

@@ -16,7 +16,10 @@ import ./access
 import ./board
 import ./clerks
 import ./counts
+import ./letters
+import ./notices
 import ./plans
+import ./postings
 import ./routes
 import ./secrecy  // so that a release has to prove it
 import ./seats
@@ -40,6 +43,10 @@ claim never uses plans.save except [
   seats.fill,
   seats.set_tables,
 ]
+
+// Only these two mail a volunteer about a count, and each claims whom it mails.
+claim never uses letters.queue except [letters.to_volunteer, letters.to_clerks]
+claim never uses letters.to_volunteer except [postings.post, notices.settle]
 
 fn main() {
   system.private_file_modes()  // so that this machine's other users can't read what it saves

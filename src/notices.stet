@@ -63,8 +63,27 @@ pub fn news_for(db: State, count_id: Str, volunteer_id: Str) -> News? {
 
 // Gives a notice to everyone who now has to be somewhere else. A new partner doesn't call for one.
 pub fn settle(edit db: State, edit tx: Tx, count_id: Str, earlier: Count, changed: Count) {
+  claim before letters.to_volunteer(_, _, id, about, topic) {
+    is_affected(earlier, changed, id) and about == count_id and topic == :own_seat(id)
+  }
+
+  claim every id: Text {
+    if is_affected(earlier, changed, id) { letters.to_volunteer(volunteer_id: id) called }
+  }
+
+  claim every id: Text {
+    if is_affected(earlier, changed, id) { db.notices.has((count_id, id)) }
+  }
+
   is_new_plan = earlier.status is :published and not is_same_time_and_venue(earlier, changed)
-  for id in Set.of((earlier.seats + changed.seats).filter_map(id => id)) {
+  seated = Set.of((earlier.seats + changed.seats).filter_map(id => id))
+  for id in seated {
+    invariant every done in seated {
+      if not _rest.has(done) and is_affected(earlier, changed, done) {
+        db.notices.has((count_id, done)) and letters.to_volunteer(volunteer_id: done) called
+      }
+    }
+
     (was, is_now) = (table_for(earlier, id), table_for(changed, id))
     if was == is_now and (is_now is none or not is_new_plan) { continue }
 
@@ -74,6 +93,13 @@ pub fn settle(edit db: State, edit tx: Tx, count_id: Str, earlier: Count, change
     db.notices.put((count_id, id), notice)
     letters.to_volunteer(db, edit tx, id, count_id, :own_seat(id))
   }
+}
+
+// Their table has changed, or else they're still expected, at another time or venue.
+spec fn is_affected(earlier: Count, changed: Count, id: Text) -> Bool {
+  table_for(earlier, id) != table_for(changed, id)
+    or (table_for(changed, id) is not none
+      and (earlier.hours != changed.hours or earlier.details.venue != changed.details.venue))
 }
 
 // Nobody is expected at a draft, or at a count that has been canceled.

@@ -31,6 +31,7 @@ pub spec fn keeps_everyone_in_place(before: State, after: State) -> Bool {
 }
 
 pub fn save(edit db: State, edit tx: Tx, staff: Staff, id: Str, take proposed: Count) {
+  claim if succeeds { notices.settle called }
   claim db.counts.differs_only_at(old db.counts, id)
   claim if succeeds {
     db.counts.row(id) is some(saved)
@@ -108,8 +109,16 @@ pub fn busy_during(db: State, planned: Count, now: Moment) -> Set<Text> {
   Set.of((seats + planned.seats).filter_map(id => id))
 }
 
+pub spec fn is_free_reserve(db: State, planned: Count, now: Moment, volunteer_id: Text) -> Bool {
+  db.volunteers.row(volunteer_id)?.is_retired == false
+    and not is_busy(db, planned, now, volunteer_id)
+    and not planned.excused.has(volunteer_id)
+}
+
 // Everyone who could be asked to take a seat at this count.
 pub fn reserve_ids(db: State, planned: Count, now: Moment) -> List<Text> {
+  claim every id: Text { result.has(id) == is_free_reserve(db, planned, now, id) }
+
   busy = busy_during(db, planned, now)
   db.active_ids().filter(id => not busy.has(id) and not planned.excused.has(id))
 }
