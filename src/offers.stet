@@ -41,6 +41,11 @@ pub fn end_all_for(
   count_id: Str,
   counter_id: Str,
 ) {
+  claim every key: (Text, Text, Text) {
+    table.row(key) == (old table).row(key)
+      or (table.row(key) is none and key.0 == count_id and key.1 == counter_id)
+  }
+
   for key in table.all().under((count_id, counter_id)).keys() { table.remove(key) }
 }
 

@@ -13,11 +13,18 @@ import ./state { Posting, State }
 pub fn post(edit db: State, edit tx: Tx, count_id: Str, counter_id: Str, reason: Note) {
   // Every free reserve is mailed, whether they'd fit or not, and no other volunteer is.
   claim before letters.to_volunteer(_, _, id, about, topic) {
-    (old db).counts.row(count_id) is some(saved) and plans.is_free_reserve(old db, saved, (old tx).now, id) and about == count_id and topic == :cover_wanted(counter_id)
+    (old db).counts.row(count_id) is some(saved)
+      and plans.is_free_reserve(old db, saved, (old tx).now, id)
+      and about == count_id
+      and topic == :cover_wanted(counter_id)
   }
 
   claim if succeeds and (old db).counts.row(count_id) is some(saved) {
-    every id: Text { if plans.is_free_reserve(old db, saved, (old tx).now, id) { letters.to_volunteer(volunteer_id: id) called } }
+    every id: Text {
+      if plans.is_free_reserve(old db, saved, (old tx).now, id) {
+        letters.to_volunteer(volunteer_id: id) called
+      }
+    }
   }
 
   planned = db.published_count(count_id, tx.now)

@@ -33,6 +33,9 @@ pub State is saved_state.Stored {
     kept_one_seat = tx.keeps_rule("nobody is seated twice", one_seat_each)
     proved require kept_one_seat
 
+    only_active = seats_only_the_active(before, after, tx.now)
+    tx.guard_rule("only an active volunteer has a seat at a coming count", only_active)
+
     same_counts = counts.all_changes(before.counts, (_, _, _) => false)
     kept_seats = tx.keeps_rule("only a clerk changes who sits where", is_clerk or same_counts)
     proved require kept_seats
@@ -92,6 +95,20 @@ pub fn have_one_seat_each(counts: [Count]) -> Bool {
   counts.all(it => seats_nobody_twice(it.seats)) and double_booking(counts) is none
 }
 
+// Someone who wasn't on the roster would have no affiliation, and so would seem to fit anywhere.
+fn seats_only_the_active(before: State, after: State, now: Moment) -> Bool {
+  seated_are_active = after.counts.all_changes(before.counts, (_, _, changed) => {
+    planned = changed else return true
+    planned.seats.filter_map(id => id).all(id => after.volunteers.get(id)?.is_retired == false)
+  })
+
+  leavers_have_no_seat = after.volunteers.all_changes(before.volunteers, (id, _, volunteer) => {
+    volunteer?.is_retired == false or open_counts(after.counts, now).all(it => not it.seats.has(id))
+  })
+
+  seated_are_active and leavers_have_no_seat
+}
+
 // ## What a volunteer may change
 
 fn has_same_roster(before: State, after: State) -> Bool {
@@ -106,11 +123,13 @@ fn changes_own_postings(before: State, after: State, account_id: Str) -> Bool {
   })
 }
 
-// A counter who takes their posting back takes its offers with it.
+// A counter who takes their posting back takes its offers with it, and can't drop one otherwise.
 fn changes_own_offers(before: State, after: State, account_id: Str) -> Bool {
-  after.offers.all_changes(before.offers, ((_, counter_id, reserve_id), _, offer) => {
+  after.offers.all_changes(before.offers, ((count_id, counter_id, reserve_id), _, offer) => {
     before.signs_in_as(reserve_id, account_id)
-      or (offer is none and before.signs_in_as(counter_id, account_id))
+      or (offer is none
+        and before.signs_in_as(counter_id, account_id)
+        and not after.postings.has((count_id, counter_id)))
   })
 }
 

@@ -47,6 +47,8 @@ fn enroll(edit db: State, id: Str) {
   set_party(edit db, id, id.first_bytes(1))
 }
 
+fn retire(edit db: State, id: Str) { _ = db.volunteers.update(id, it => it.is_retired = true) }
+
 fn set_party(edit db: State, id: Str, party_id: Str) {
   db.affiliations.put(id, Private(id, Affiliation { party_id }))
 }
@@ -109,6 +111,14 @@ test "nobody is seated twice" {
   expect broken_by("clerk", db => db.counts.put("new", count_of("- r1", 3h))) == ""
 }
 
+test "only an active volunteer has a seat at a coming count" {
+  rule = "only an active volunteer has a seat at a coming count"
+  expect broken_by("clerk", db => reseat(edit db, "tonight", "d1 r1 stranger -")) == rule
+  expect broken_by("clerk", db => db.volunteers.remove("d1")) == rule
+  expect broken_by("clerk", db => retire(edit db, "d1")) == rule
+  expect broken_by("clerk", db => retire(edit db, "d2")) == ""  // Their count is over.
+}
+
 test "only its counter or a clerk posts a place" {
   rule = "only its counter or a clerk posts a place"
   expect broken_by(each("d1", "clerk"), db => post(edit db, "d1")) == ""
@@ -126,7 +136,11 @@ test "only its reserve or a clerk makes an offer" {
   rule = "only its reserve or a clerk makes an offer"
   expect broken_by(each("d2", "clerk"), db => offer(edit db, "r1", "d2")) == ""
   expect broken_by(each("d1", "r1"), db => offer(edit db, "r1", "d2")) == rule
-  expect broken_by("d2", db => db.offers.remove(("tonight", "r1", "r2"))) == rule
+  expect broken_by(each("d2", "r1"), db => db.offers.remove(("tonight", "r1", "r2"))) == rule
+  expect broken_by("r1", db => {
+    db.offers.remove(("tonight", "r1", "r2"))
+    db.postings.remove(("tonight", "r1"))
+  }) == ""
 }
 
 test "an offer is for a place that's posted" {
