@@ -1,123 +1,271 @@
-// Plays random steps against the server, and compares its board after each with a slow, plain
-// model.
-import calls { Seen }
+// Plays a week of random requests against the server, from the clerk and from volunteers. After
+// each, it compares every count's seats, its board and every volunteer's screen with a plain model.
+import calls { ExportCall, Seen }
 import random
-import server/scenarios
-import ./board { Fit }
+import server/scenarios { TestClient, kill, start, wait }
+import ./agenda { Opening, Part }
+import ./board { Pairing, PostedPlace, Proposal }
 import ./by_phone
+import ./count { Details }
+import ./counts { details, publish_count, reschedule, seen_heading }
+import ./cover
 import ./main { play }
+import ./plain_model { Model, Refusal, Request, Sitting, Slot }
+import ./retiring
+import ./roster { change_party }
 import ./town { Town }
 
-const names: List<Text> = ["Dan", "Dee", "Dot", "Ray", "Rex", "Rita", "Uma", "Uri", "Ulf"]
+with scenarios
 
-// `seats` has "-" for an empty one, and `offers` has (counter, reserve) in the order they were
-// made.
-data Model { seats: List<Text>, posted: List<Text> = [], offers: List<(Text, Text)> = [] }
+const roster_names = "Dan Dee Dot Don Dax Ray Rex Rita Ron Rob Uma Uri Ulf Una"
+const online_names = "Dan Dee Dot Don Ray Rex Rita Ron Uma Uri Ulf"
+const party_names: List<Text> = ["Democratic", "Republican", "Unaffiliated"]
 
-fn is_mixed(seats: [Text]) -> Bool {
-  seats.chunks(2).all(pair => pair[0] == "-" or pair[0][0] != pair[1][0])
+// The first three are on March 2. The second overlaps both of the others, which only touch.
+const slots: List<Slot> = [
+  Slot { from: 66, until: 69 },
+  Slot { from: 68, until: 71 },
+  Slot { from: 69, until: 71 },
+  Slot { from: 90, until: 93 },
+  Slot { from: 92, until: 95 },
+]
+
+// `ids` has the counts' ids. `shown` has the latest proposals that the clerk has seen at each, some
+// of which are stale by now.
+data Week {
+  town: Town,
+  model: Model,
+  rng: random.Rng,
+  ids: List<Text> = [],
+  shown: List<List<Proposal>> = [],
+  online: Map<Text, TestClient> = Map(),
+  moves_made: Int = 0,
 }
 
-// Tries the reserve in the counter's seat, and then trades them with everyone else in turn.
-fn Model.outcomes(self, counter: Str, reserve: Str) -> (Fit, List<List<Text>>) {
-  place = @seats.find(counter) else panic("they're seated")
-  var direct = copy @seats
-  direct[place] = reserve
-  if is_mixed(direct) { return (:direct, [direct]) }
+fn Week.new(seed: Int) -> Week {
+  town = Town(roster_names)
+  parties =
+    Map.of(town.clerk.send(Server.roster.list()), it => (Text(it.details.name), it.affiliation))
+  var week = Week { town, model: Model { now: 33, parties }, rng: random.new(seed) }
+  for name in online_names.words() { week.online[name] = week.town.sign_in(name) }
+  week.plan("Dan Ray Uma Dee - Rex Uri Dot", slots[0], :published)
+  week.plan("Don Rita Ulf -", slots[1], :published)
+  week.plan("Dan - Ron Una", slots[3], :draft)
+  week
+}
 
-  var moves = List<List<Text>>()
-  for seat, mover in @seats {
-    var moved = copy direct
-    moved.swap(place, seat)
-    if mover != "-" and not @posted.has(mover) and is_mixed(moved) { moves.push(moved) }
+fn Week.plan(edit self, names: Str, slot: Slot, stage: plain_model.Stage) {
+  id = @town.draft(names, details_for(slot))
+  if stage is :published { publish_count(@town.clerk, id) }
+  @ids.push(id)
+  @shown.push([])
+  @model.sittings.push(Sitting { slot, stage, seats: names.words().list().map(it => Text(it)) })
+}
+
+fn details_for(slot: Slot) -> Details {
+  details("A count", "2027-03-0{slot.from / 24}", "{slot.from % 24}:00", "{slot.until % 24}:00")
+}
+
+// ## Choosing a request
+
+// This usually picks one of the likely names, and sometimes anyone.
+fn Week.someone(edit self, likely: [Text]) -> Text {
+  named = likely.filter(name => name != "-")
+  choices = if named.is_empty() or @rng.below(6) == 0 { @model.parties.keys() } else { named }
+  choices[@rng.below(choices.size)]
+}
+
+fn Week.next_request(edit self) -> Request {
+  at: Size = [0, 0, 0, 1, 1, 2][@rng.below(6)]
+  sitting = copy @model.sittings[at]
+  (counter, offerers) = (@someone(sitting.posted), sitting.offers.map(it => it.1))
+  reserve = @someone(@model.free_reserves(sitting) + sitting.excused)
+  match @rng.below(40) {
+    0..=5 => :post(at, @someone(sitting.seats))
+    6 => :take_back(at, counter)
+    7..=8 => :withdraw(at, counter, @someone(offerers))
+    9..=13 if not @shown[at].is_empty() => {
+      :accept(at, @proposal_text(@shown[at][@rng.below(@shown[at].size)]))
+    }
+    14..=17 => :assign(at, @rng.below(sitting.seats.size), @someone([]))
+    18 => :assign(at, @rng.below(sitting.seats.size), "-")
+    19..=21 => :correct(@someone([]), party_names[@rng.below(3)])
+    22..=23 => :reschedule(at, slots[@rng.below(slots.size)])
+    24 => :retire(@someone(offerers))
+    25 => :bring_back(@someone(copy @model.retired))
+    else => :offer(at, counter, reserve)
   }
-
-  (if moves.is_empty() { :unusable } else { :with_move }, moves)
 }
 
-fn Model.reseat(edit self, seats: List<Text>) {
-  @seats = seats
-  @posted.retain(name => seats.has(name))
-  posted = copy @posted
-  @offers.retain(((counter, reserve)) => posted.has(counter) and not seats.has(reserve))
-}
+// ## Sending it
 
-fn check_board(town: Town, id: Str, model: Model) {
-  expect town.seating(id) == model.seats.join(" ")
-  places = town.clerk.send(Server.board.posted(id))
-  expect places.map(place => place.counter.person.name) == model.posted
-  for place in places {
-    counter = place.counter.person.name
-    expected = model.offers.filter(it => it.0 == counter).map(((_, reserve)) => {
-      (fit, outcomes) = model.outcomes(counter, reserve)
-      (reserve, fit, outcomes.size)
-    })
-
-    shown = place.offers.map(offer => (offer.reserve.name, offer.fit, offer.proposals.size))
-    expect shown == expected.sorted_by(it => Int(it.1))
+// Someone who has a sign-in usually acts for themselves, and otherwise phones the clerk.
+fn Week.send_as(edit self, name: Str, own: ExportCall<()>, by_phone: ExportCall<()>) {
+  if @rng.below(4) > 0 and @online.get(name) is some(client) {
+    client.send(own)
+  } else {
+    @town.clerk.send(by_phone)
   }
 }
 
-// Accepts one of the arrangements on the board, if there are any.
-fn accept_any(town: Town, id: Str, edit model: Model, choice: Size) {
-  places = town.clerk.send(Server.board.posted(id))
-  proposals = places.flat_map(place => place.offers.flat_map(offer => offer.proposals))
-  if proposals.is_empty() { return }
-  chosen = proposals[choice % proposals.size]
-  town.clerk.send(Server.board.accept(id, Seen.of(chosen)))
-
-  counter = names.first_where(name => town.id(name) == chosen.counter_id) else panic("in town")
-  seats = town.seating(id).words().list().map(name => Text(name))
-  expect model.outcomes(counter, chosen.reserve.person.name).1.has(seats)
-  expect (seats.find(chosen.reserve.person.name) else -2) / 2 + 1 == chosen.reserve.table
-  model.reseat(seats)
-}
-
-fn take_step(town: Town, id: Str, edit model: Model, edit rng: random.Rng) {
-  (name, other) = (names[rng.below(names.size)], names[rng.below(names.size)])
-  match rng.below(12) {
-    0..=2 => {
-      is_allowed = model.seats.has(name) and not model.posted.has(name)
-      expect is_saved(town, Server.by_phone.post(id, town.id(name), "")) == is_allowed
-      if is_allowed { model.posted.push(name) }
+fn Week.send(edit self, request: Request) {
+  (town, ids) = (copy @town, copy @ids)
+  match request {
+    :post(at, name) => @send_as(
+      name,
+      Server.cover.post(ids[at], ""),
+      Server.by_phone.post(ids[at], town.id(name), ""),
+    )
+    :take_back(at, name) => @send_as(
+      name,
+      Server.cover.take_back(ids[at]),
+      Server.by_phone.take_back(ids[at], town.id(name)),
+    )
+    :offer(at, counter, name) => @send_as(
+      name,
+      Server.cover.offer(ids[at], Seen.of(details_for(@model.sittings[at].slot)), town.id(counter)),
+      Server.by_phone.offer(ids[at], town.id(counter), town.id(name)),
+    )
+    :withdraw(at, counter, name) => @send_as(
+      name,
+      Server.cover.withdraw_offer(ids[at], town.id(counter)),
+      Server.by_phone.withdraw_offer(ids[at], town.id(counter), town.id(name)),
+    )
+    :accept(at, text) => {
+      proposal = @shown[at].first_where(it => @proposal_text(it) == text) else panic("it was shown")
+      town.clerk.send(Server.board.accept(ids[at], Seen.of(proposal)))
     }
-    3 => {
-      expect is_saved(town, Server.by_phone.take_back(id, town.id(name))) == model.seats.has(name)
-      model.posted.retain(it => it != name)
-      model.reseat(copy model.seats)
+    :assign(at, seat, name) => town.assign(ids[at], seat, name)
+    :reschedule(at, slot) => reschedule(town.clerk, ids[at], details_for(slot))
+    :publish(at) => publish_count(town.clerk, ids[at])
+    :cancel(at) => town.clerk.send(Server.counts.cancel(seen_heading(town.clerk, ids[at])))
+    :correct(name, party) => change_party(town.clerk, town.id(name), party)
+    :retire(name) => {
+      town.clerk.send(Server.retiring.retire(town.id(name)))
+      if @online.swap_remove(name) is some(client) {
+        expect client.send(Server.agenda.mine()) fails e and e.kind is :signed_out
+      }
     }
-    4 => accept_any(town, id, edit model, rng.below(1000))
-    else => {
-      counter = Text(model.posted.get(rng.below(3)) else other)
-      is_allowed = model.posted.has(counter) and not model.seats.has(name)
-      expect is_saved(town, Server.by_phone.offer(id, town.id(counter), town.id(name)))
-        == is_allowed
-      if is_allowed and not model.offers.has((counter, name)) { model.offers.push((counter, name)) }
-    }
+    :bring_back(name) => town.clerk.send(Server.retiring.bring_back(town.id(name)))
   }
 }
 
 // A refusal has to be one that explains itself, and not a broken rule or a panic.
-fn is_saved(town: Town, call: calls.ExportCall<()>) -> Bool {
-  town.clerk.send(call) catch refusal {
-    expect refusal.kind is :invalid
-    return false
+fn Week.answer(edit self, request: Request) -> Refusal? {
+  @send(request) catch refusal {
+    expect refusal.kind is :invalid | :not_found
+    return if refusal.kind is :invalid { :invalid } else { :not_found }
   }
 
-  true
+  none
 }
 
-test "the board agrees with a plain model through a week of postings and offers" with scenarios {
-  set_time_limit(2m)
-  var rng = random.new(each(1..=6))
+// ## Comparing what everyone sees
+
+fn pairing_text(pairing: Pairing) -> Text {
+  Pairing { person, table, partner } = pairing
+  "{person.name} {person.affiliation} at {table} with {partner?.name else "-"} {partner?.affiliation else ""}"
+}
+
+fn Week.proposal_text(self, proposal: Proposal) -> Text {
+  counter =
+    @town.ids.keys().first_where(it => @town.id(it) == proposal.counter_id) else panic("in town")
+  move = proposal.mover.map(mover => ", moving {pairing_text(mover)}") else ""
+  "for {counter}, {pairing_text(proposal.reserve)}{move}"
+}
+
+fn Week.place_lines(self, place: PostedPlace) -> List<Text> {
+  var lines: List<Text> = ["posted {pairing_text(place.counter)}"]
+  for offer in place.offers {
+    lines.push("offer {offer.reserve.name} {offer.fit.name}")
+    lines.extend(offer.proposals.map(it => @proposal_text(it)))
+  }
+
+  lines + place.leads.map(lead => "lead {lead.reserve.name} {lead.fit.name}")
+}
+
+fn openings_text(openings: [Opening]) -> Text {
+  openings.map(it => "{it.name} {it.is_offered}").sorted().join(", ")
+}
+
+fn part_text(part: Part) -> Text {
+  match part {
+    :counter(place, is_posted) =>
+      "at {place.table} with {place.partner else "-"}, posted {is_posted}"
+    :reserve(openings) => "reserve: {openings_text(openings)}"
+    :excused(openings) => "excused: {openings_text(openings)}"
+    :elsewhere => "elsewhere"
+    :canceled => "canceled"
+  }
+}
+
+fn Week.check_count(edit self, at: Size) {
+  (id, sitting) = (copy @ids[at], copy @model.sittings[at])
+  expect @town.seating(id) == sitting.seats.join(" ")
+  places = @town.clerk.send(Server.board.posted(id))
+  expect places.flat_map(place => @place_lines(place)) == @model.board(sitting)
+
+  // The clerk doesn't always look again before they press Accept.
+  if @shown[at].is_empty() or @rng.below(3) == 0 {
+    @shown[at] = places.flat_map(place => place.offers.flat_map(offer => offer.proposals))
+  }
+}
+
+fn Week.check_screen(self, name: Str, client: TestClient) {
+  mine = client.send(Server.agenda.mine()) else panic("they're a volunteer")
+  expect mine.name == name and mine.affiliation == @model.parties.get(name)
+  parts = @ids.map(id => mine.sittings.first_where(it => it.id == id).map(it => part_text(it.part)))
+  expect (name, parts) == (name, @model.sittings.map(sitting => @model.part(sitting, name)))
+}
+
+fn Week.step(edit self, request: Request) {
+  answer = @answer(request)
+  expected = @model.answer(request)
+  expect (request, answer) == (request, expected)
+  if answer is none and request is :accept(_, text) and text.contains("moving") { @moves_made += 1 }
+  for at in 0..@ids.size { @check_count(at) }
+  for name, client in @online { @check_screen(name, client) }
+}
+
+// Chance alone seldom leads to a move, so this sets one up if the first count allows any.
+fn Week.try_a_move(edit self) {
+  sitting = copy @model.sittings[0]
+  pairs = sitting.seats.flat_map(counter => @model.free_reserves(sitting).map(it => (counter, it)))
+  awkward = pairs.filter(((counter, reserve)) => @model.needs_a_move(sitting, counter, reserve))
+  if awkward.is_empty() { return }
+  (counter, reserve) = awkward[@rng.below(awkward.size)]
+  @step(:post(0, counter))
+  @shown[0].clear()
+  @step(:offer(0, counter, reserve))
+  moves = @shown[0].filter(it => it.mover is not none)
+  if moves.is_empty() { return }
+  @step(:accept(0, @proposal_text(moves[@rng.below(moves.size)])))
+}
+
+fn Week.go_on(edit self, steps: Int) {
+  for taken in 0..steps {
+    if taken % 20 == 0 { @try_a_move() }
+    @step(@next_request())
+  }
+}
+
+test "the server agrees with a plain model through a busy week" {
+  set_time_limit(3m)
+  seed = each(1..=12)
   play(() => {
-    town = Town(names.join(" "))
-    start = "Dan Ray Uma Dee - Rex"
-    id = town.published(start)
-    var model = Model { seats: start.words().list().map(name => Text(name)) }
-    for _ in 0..80 {
-      take_step(town, id, edit model, edit rng)
-      check_board(town, id, model)
-    }
+    var week = Week(seed)
+    week.go_on(70)
+    week.step(:publish(2))
+    week.go_on(50)
+    kill()
+    start([])
+
+    // By ten at night on March 2, a count in the first slot is over.
+    wait(37h)
+    week.model.now += 37
+    week.go_on(20)
+    week.step(:cancel(1))
+    week.go_on(20)
+    expect week.moves_made > 0  // Otherwise the week was too quiet to show much.
   })
 }

@@ -1,0 +1,266 @@
+// A slow, plain model of the whole board, written from NOTES.md. It goes by names, and shares no
+// code with the server. busy_week.tests compares the two.
+
+// Times are in hours from the start of February 28, so that `from / 24` is the day in March.
+pub data Slot { from: Int, until: Int }
+
+pub type Stage = draft | published | canceled
+
+// `seats` has "-" for an empty one. `posted` and `offers`, which has (counter, reserve), are in the
+// order that they were made.
+pub data Sitting {
+  slot: Slot,
+  stage: Stage,
+  seats: List<Text>,
+  posted: List<Text> = [],
+  offers: List<(Text, Text)> = [],
+  excused: List<Text> = [],
+}
+
+// `parties` has each person's affiliation, in the order that they joined the roster.
+pub data Model {
+  now: Int,
+  parties: Map<Text, Text>,
+  sittings: List<Sitting> = [],
+  retired: List<Text> = [],
+}
+
+// ## The rules
+
+fn Model.is_open(self, sitting: Sitting) -> Bool {
+  sitting.stage is :draft or (sitting.stage is :published and @now < sitting.slot.until)
+}
+
+fn Model.is_mixed(self, seats: [Text]) -> Bool {
+  seats.chunks(2).all(pair => pair.has("-") or @parties.get(pair[0]) != @parties.get(pair[1]))
+}
+
+// How many seats someone has during these hours.
+fn Model.seats_held(self, name: Str, slot: Slot) -> Int {
+  during =
+    @sittings.filter(it => @is_open(it) and it.slot.from < slot.until and slot.from < it.slot.until)
+  during.sum(it => it.seats.count(occupant => occupant == name))
+}
+
+fn Model.is_acceptable(self) -> Bool {
+  @sittings.filter(it => @is_open(it)).all(sitting => {
+    @is_mixed(sitting.seats) and sitting.seats.all(name => {
+      name == "-" or (@seats_held(name, sitting.slot) == 1 and not @retired.has(name))
+    })
+  })
+}
+
+pub fn Model.free_reserves(self, sitting: Sitting) -> List<Text> {
+  @parties.keys().filter(name => {
+    @seats_held(name, sitting.slot) == 0
+      and not @retired.has(name)
+      and not sitting.excused.has(name)
+  })
+}
+
+// ## What people do
+
+pub type Request =
+  | post(at: Size, counter: Text)
+  | take_back(at: Size, counter: Text)
+  | offer(at: Size, counter: Text, reserve: Text)
+  | withdraw(at: Size, counter: Text, reserve: Text)
+  | accept(at: Size, shown: Text)
+  | assign(at: Size, seat: Size, name: Text)
+  | reschedule(at: Size, slot: Slot)
+  | publish(at: Size)
+  | cancel(at: Size)
+  | correct(name: Text, party: Text)
+  | retire(name: Text)
+  | bring_back(name: Text)
+
+pub type Refusal = invalid | not_found
+
+// A request that's refused changes nothing.
+pub fn Model.answer(edit self, request: Request) -> Refusal? {
+  var changed = copy self
+  changed.apply(request) catch refusal { return refusal }
+  if not changed.is_acceptable() { return :invalid }
+  self = changed
+  none
+}
+
+fn insist(condition: Bool) {
+  if not condition { fail Refusal.invalid }
+}
+
+fn Model.open(self, at: Size) -> Sitting {
+  insist(@is_open(@sittings[at]))
+  @sittings[at]
+}
+
+fn Model.published(self, at: Size) -> Sitting {
+  if @sittings[at].stage is :draft { fail Refusal.not_found }
+  @open(at)
+}
+
+fn Model.apply(edit self, request: Request) {
+  match request {
+    :post(at, counter) => {
+      insist(@published(at).seats.has(counter) and not @sittings[at].posted.has(counter))
+      @sittings[at].posted.push(counter)
+    }
+    :take_back(at, counter) => {
+      insist(@published(at).seats.has(counter))
+      @sittings[at].posted.retain(it => it != counter)
+      @sittings[at].offers.retain(it => it.0 != counter)
+    }
+    :offer(at, counter, reserve) => @offer(at, counter, reserve)
+    :withdraw(at, counter, reserve) => {
+      insist(not @published(at).seats.has(reserve))
+      @sittings[at].offers.retain(it => it != (counter, reserve))
+    }
+    :accept(at, shown) => @accept(at, shown)
+    :assign(at, seat, name) => @assign(at, seat, name)
+    :reschedule(at, slot) => @reschedule(at, slot)
+    :publish(at) => {
+      insist(@open(at).slot.until > @now)
+      @sittings[at].stage = :published
+    }
+    :cancel(at) => @sittings[at] = Sitting { ..@published(at), stage: :canceled }
+    :correct(name, party) => @parties[name] = party
+    :retire(name) => {
+      @retired.push(name)
+      for edit sitting in @sittings { sitting.offers.retain(it => it.1 != name) }
+    }
+    :bring_back(name) => @retired.retain(it => it != name)
+  }
+}
+
+fn Model.offer(edit self, at: Size, counter: Text, reserve: Text) {
+  insist(not @retired.has(reserve))
+  sitting = @published(at)
+  insist(sitting.posted.has(counter) and @seats_held(reserve, sitting.slot) == 0)
+  if not sitting.offers.has((counter, reserve)) { @sittings[at].offers.push((counter, reserve)) }
+}
+
+// An arrangement is accepted if the board would show it now, word for word.
+fn Model.accept(edit self, at: Size, shown: Str) {
+  sitting = @published(at)
+  on_offer = sitting.posted.flat_map(counter => {
+    @standing(sitting, counter).flat_map(reserve => @ways(sitting, counter, reserve))
+  })
+
+  chosen = on_offer.first_where(way => way.text == shown) else fail Refusal.invalid
+  @sittings[at].reseat(chosen.seats)
+}
+
+fn Model.assign(edit self, at: Size, seat: Size, name: Text) {
+  var seats = @open(at).seats
+  if name != "-" and seats.find(name) is some(from) { seats[from] = seats[seat] }
+  seats[seat] = name
+  @sittings[at].reseat(seats)
+}
+
+fn Model.reschedule(edit self, at: Size, slot: Slot) {
+  is_new_day = @open(at).slot.from / 24 != slot.from / 24
+  insist(slot.until > @now)
+  @sittings[at].slot = slot
+  if is_new_day {
+    @sittings[at] = Sitting { ..@sittings[at], offers: [], excused: [] }
+  }
+}
+
+fn Sitting.reseat(edit self, seats: List<Text>) {
+  posted = @posted.filter(name => seats.has(name))
+  @excused = (@excused + @posted).filter(name => not seats.has(name))
+  @offers.retain(((counter, reserve)) => posted.has(counter) and not seats.has(reserve))
+  @posted = posted
+  @seats = seats
+}
+
+// ## What the clerk sees
+
+// One way to use an offer, with the seats that it leads to.
+data Way { text: Text, seats: List<Text>, is_move: Bool }
+
+fn Model.pairing(self, seats: [Text], seat: Size) -> Text {
+  (name, partner) = (seats[seat], seats[seat ^ 1])
+  "{name} {@parties.get(name) else ""} at {seat / 2 + 1} with {partner} {@parties.get(partner) else ""}"
+}
+
+// Tries the reserve in the counter's seat, and then trades them with everyone else, working outward
+// from that table.
+fn Model.ways(self, sitting: Sitting, counter: Str, reserve: Str) -> List<Way> {
+  place = sitting.seats.find(counter) else panic("they're seated")
+  var direct = copy sitting.seats
+  direct[place] = reserve
+  if @is_mixed(direct) {
+    return [Way { text: "for {counter}, {@pairing(direct, place)}", seats: direct, is_move: false }]
+  }
+
+  var moves = List<Way>()
+  for distance in 1..direct.size {
+    for seat, mover in direct {
+      if (seat / 2 - place / 2).abs() != distance { continue }
+      var seats = copy direct
+      seats.swap(place, seat)
+      if mover != "-" and not sitting.posted.has(mover) and @is_mixed(seats) {
+        text = "for {counter}, {@pairing(seats, seat)}, moving {@pairing(seats, place)}"
+        moves.push(Way { text, seats, is_move: true })
+      }
+    }
+  }
+
+  moves
+}
+
+pub fn Model.needs_a_move(self, sitting: Sitting, counter: Str, reserve: Str) -> Bool {
+  counter != "-" and @ways(sitting, counter, reserve).any(way => way.is_move)
+}
+
+fn Model.standing(self, sitting: Sitting, counter: Str) -> List<Text> {
+  reserves = sitting.offers.filter(it => it.0 == counter).map(it => it.1)
+  reserves.filter(name => @seats_held(name, sitting.slot) == 0)
+}
+
+// Returns each reserve with how they fit, best first.
+fn Model.ranked(self, sitting: Sitting, counter: Str, reserves: [Text]) -> List<(Text, Text)> {
+  fits: List<(Text, Text)> = reserves.map(reserve => {
+    match @ways(sitting, counter, reserve).first()?.is_move {
+      some(false) => (reserve, "direct")
+      some(true) => (reserve, "with_move")
+      none => (reserve, "unusable")
+    }
+  })
+
+  ["direct", "with_move", "unusable"].flat_map(fit => fits.filter(it => it.1 == fit))
+}
+
+pub fn Model.board(self, sitting: Sitting) -> List<Text> {
+  if not @is_open(sitting) { return [] }
+  var lines = List<Text>()
+  for counter in sitting.posted {
+    lines.push("posted {@pairing(sitting.seats, sitting.seats.find(counter) else panic("seated"))}")
+    offered = @standing(sitting, counter)
+    for (reserve, fit) in @ranked(sitting, counter, offered) {
+      lines.push("offer {reserve} {fit}")
+      lines.extend(@ways(sitting, counter, reserve).map(way => way.text))
+    }
+
+    to_phone = @free_reserves(sitting).filter(name => not offered.has(name))
+    for (reserve, fit) in @ranked(sitting, counter, to_phone) { lines.push("lead {reserve} {fit}") }
+  }
+
+  lines
+}
+
+// ## What a volunteer sees
+
+// Returns none for a count that isn't on their screen.
+pub fn Model.part(self, sitting: Sitting, name: Str) -> Text? {
+  if sitting.stage is :draft or sitting.slot.until <= @now { return none }
+  if sitting.stage is :canceled { return "canceled" }
+  if sitting.seats.find(name) is some(seat) {
+    return "at {seat / 2 + 1} with {sitting.seats[seat ^ 1]}, posted {sitting.posted.has(name)}"
+  }
+
+  if @seats_held(name, sitting.slot) > 0 { return "elsewhere" }
+  openings = sitting.posted.sorted().map(it => "{it} {sitting.offers.has((it, name))}")
+  "{if sitting.excused.has(name) { "excused" } else { "reserve" }}: {openings.join(", ")}"
+}
