@@ -5,16 +5,23 @@ import ./counts { details }
 import ./cover
 import ./main { play }
 import ./offers { offer }
+import ./retiring
 import ./roster { enroll }
+import ./sign_ins
 import ./town { Town }
 
-// This finds each export by itself. It fails if a volunteer can use what's only for clerks, or a
-// clerk who has left can use anything. A town's volunteers all share one board, and are mailed
-// about each other's postings, so it's `State.rules` that keeps each to their own.
-test "only clerks can use the clerks' routes" with scenarios {
+// This finds each export by itself. It fails if a volunteer is sent what is another's, changes
+// another's rows or can use what's only for clerks, or if anyone who has left can use anything.
+test "each volunteer is kept to their own, and only clerks can use the clerks' routes"
+    with scenarios {
   set_time_limit(5m)
-  access_test.run(play, set_up_volunteers, [:shared("/*")])
+  access_test.run(play_with_a_count, set_up_volunteers, open_to_all)
 }
+
+// Any reserve may offer for any place that's posted, and take that offer back.
+const open_to_all: List<access_test.Exception> = [:shared_input(offering, "counter_id")]
+
+const offering = "/_calls/cover/offer /_calls/cover/withdraw_offer"
 
 // What a volunteer may use comes after `except`, so that a route that's added later is refused too.
 const only_for_clerks = """
@@ -26,25 +33,49 @@ const only_for_members = """
   /_calls/* except /_calls/account/sign_in /_calls/reset/* /_calls/session /_calls/sign_out
   """
 
-// This is called for each of two groups of volunteers, on one server.
+fn play_with_a_count(scene: fn()) {
+  play(() => {
+    _ = Town("").published("- - - -")
+    scene()
+  })
+}
+
+// This is called for each of two groups of volunteers, who have a table each at one count. The test
+// knows a leak by the group's name, so that's in all that is private: affiliations, phones, a
+// reason, a draft, and the names of a partner and of a reserve. A poster's name is for everyone.
 fn set_up_volunteers(name: Str) -> Customer {
-  (counter, reserve) = ("counter-{name}", "reserve-{name}")
+  is_first = name == access_test.names[0]
+  counter = if is_first { "first-poster" } else { "second-poster" }
+  (partner, reserve, retiree) = ("partner-{name}", "reserve-{name}", "retiree-{name}")
   var town = Town("")
-  for each_name in [counter, reserve] {
-    town.ids[each_name] = enroll(town.clerk, each_name, "Party of {each_name}")
+  for each_name in [Text(counter), partner, reserve, retiree] {
+    town.ids[each_name] =
+      enroll(town.clerk, each_name, "{name}'s party for {each_name}", "Phone of {name}")
   }
 
-  id = town.published("{counter} -", details("Count of {name}"))
-  (poster, offerer) = (town.sign_in(counter), town.sign_in(reserve))
-  poster.send(Server.cover.post(id, "Reason of {name}"))
-  offer(town, offerer, id, counter)
-
+  // The partner never answers, so this is an invitation that the test can send again.
+  town.clerk.send(Server.sign_ins.invite(town.id(partner), "{partner}@example.com"))
+  (poster, offerer, retired) = (town.sign_in(counter), town.sign_in(reserve), town.sign_in(retiree))
+  town.clerk.send(Server.retiring.retire(town.id(retiree)))
   (leaver, leaver_id) = deputy("left-{name}")
   town.clerk.send(Server.clerks.set_disabled(leaver_id, true))
+
+  // What only works once comes last, so that all of those people can try it first.
+  id = town.clerk.send(Server.counts.list())[0].heading.id
+  town.assign(id, if is_first { 0 } else { 2 }, counter)
+  town.assign(id, if is_first { 1 } else { 3 }, partner)
+  _ = town.draft("{reserve} -", details("Draft of {name}", "2027-03-09"))
+  poster.send(Server.cover.post(id, "Reason of {name}"))
+  offer(town, offerer, id, counter)
   Customer {
     people: [copy poster, copy offerer],
     staff: [copy town.clerk],
     staff_only: [only_for_clerks],
-    refused: [(poster, only_for_clerks), (offerer, only_for_clerks), (leaver, only_for_members)],
+    refused: [
+      (poster, only_for_clerks),
+      (offerer, only_for_clerks),
+      (leaver, only_for_members),
+      (retired, only_for_members),
+    ],
   }
 }
