@@ -1,5 +1,6 @@
 import server/access_test { Customer }
 import server/scenarios
+import ./by_phone
 import ./clerks { deputy }
 import ./counts { details }
 import ./cover
@@ -15,8 +16,13 @@ import ./town { Town }
 test "each volunteer is kept to their own, and only clerks can use the clerks' routes"
     with scenarios {
   set_time_limit(5m)
-  access_test.run(play_with_a_count, set_up_volunteers, open_to_all)
+  lead = each(Lead.poster, Lead.reserve)
+  access_test.run(play_with_a_count, name => set_up_volunteers(name, lead), open_to_all)
 }
+
+// Only the first of a group's people looks for another group's data, and a poster and a reserve
+// have different screens. So each takes a turn at being first.
+type Lead = poster | reserve
 
 // Any reserve may offer for any place that's posted, and take that offer back.
 const open_to_all: List<access_test.Exception> = [:shared_input(offering, "counter_id")]
@@ -43,7 +49,7 @@ fn play_with_a_count(scene: fn()) {
 // This is called for each of two groups of volunteers, who have a table each at one count. The test
 // knows a leak by the group's name, so that's in all that is private: affiliations, phones, a
 // reason, a draft, and the names of a partner and of a reserve. A poster's name is for everyone.
-fn set_up_volunteers(name: Str) -> Customer {
+fn set_up_volunteers(name: Str, lead: Lead) -> Customer {
   is_first = name == access_test.names[0]
   counter = if is_first { "first-poster" } else { "second-poster" }
   (partner, reserve, retiree) = ("partner-{name}", "reserve-{name}", "retiree-{name}")
@@ -65,10 +71,14 @@ fn set_up_volunteers(name: Str) -> Customer {
   town.assign(id, if is_first { 0 } else { 2 }, counter)
   town.assign(id, if is_first { 1 } else { 3 }, partner)
   _ = town.draft("{reserve} -", details("Draft of {name}", "2027-03-09"))
+  town.clerk.send(Server.by_phone.post(id, town.id(counter), ""))
+  town.clerk.send(Server.by_phone.offer(id, town.id(counter), town.id(reserve)))
+  town.clerk.send(Server.by_phone.withdraw_offer(id, town.id(counter), town.id(reserve)))
+  poster.send(Server.cover.take_back(id))
   poster.send(Server.cover.post(id, "Reason of {name}"))
   offer(town, offerer, id, counter)
   Customer {
-    people: [copy poster, copy offerer],
+    people: if lead is :poster { [copy poster, copy offerer] } else { [copy offerer, copy poster] },
     staff: [copy town.clerk],
     staff_only: [only_for_clerks],
     refused: [
