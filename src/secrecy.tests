@@ -1,19 +1,48 @@
 // Each test plays a scene twice, changing only a secret, and fails if any route then sends an
 // outsider something different.
-import calls { Edit }
-import server/scenarios { anonymous }
+import calls { Edit, Seen }
+import server/scenarios { TestClient, anonymous }
 import server/two_worlds
+import ./board { Pairing, Proposal }
 import ./by_phone
+import ./counts { details }
 import ./cover
 import ./main { play }
 import ./offers { offer }
 import ./parties { party_id }
-import ./roster { Details }
+import ./roster { Details, Person }
 import ./seats
 import ./sign_ins
 import ./town { Town }
 
 with scenarios
+
+// two_worlds can't make up these writes, whose arguments have to agree. So each outsider sends them
+// in the scene, about Dan's place and Rex's offer for it.
+fn try_writes(town: Town, id: Str, outsiders: [TestClient]) {
+  (dan, rex) = (town.id("Dan"), town.id("Rex"))
+  person = Person { id: rex, name: "Rex", phone: "", affiliation: "Republican", party_number: 1 }
+  proposal = Proposal {
+    counter_id: dan,
+    reserve: Pairing { person, table: 1, partner: none },
+    mover: none,
+  }
+
+  writes = [
+    Server.cover.post(id, ""),
+    Server.cover.offer(id, Seen.of(details("Town election")), dan),
+    Server.by_phone.post(id, dan, ""),
+    Server.by_phone.offer(id, dan, rex),
+    Server.board.accept(id, Seen.of(proposal)),
+    Server.by_phone.withdraw_offer(id, dan, rex),
+    Server.by_phone.take_back(id, dan),
+    Server.cover.withdraw_offer(id, dan),
+  ]
+
+  for outsider in outsiders {
+    for write in writes { _ = outsider.post_call(write) }
+  }
+}
 
 // Rex would fit across from Ray in one world, and not in the other.
 test "neither a partner, a poster nor a reserve can tell what someone's affiliation is" {
@@ -36,14 +65,15 @@ test "no other volunteer can tell why someone can't come" {
   set_time_limit(5m)
   two_worlds.run(play, worlds => {
     town = Town("Dan Ray Rex")
-    (id, rex) = (town.published("Dan Ray"), town.sign_in("Rex"))
+    (id, ray, rex) = (town.published("Dan Ray"), town.sign_in("Ray"), town.sign_in("Rex"))
     _ = worlds.secretly_either(
       owner: town.clerk,
-      outsiders: [town.sign_in("Ray"), copy rex],
+      outsiders: [copy ray, copy rex],
       () => town.clerk.post_call(Server.by_phone.post(id, town.id("Dan"), "Surgery")),
       () => town.clerk.post_call(Server.by_phone.post(id, town.id("Dan"), "Fishing")),
     )
 
+    try_writes(town, id, [ray, copy rex])
     offer(town, rex, id, "Dan")
   })
 }
@@ -51,28 +81,47 @@ test "no other volunteer can tell why someone can't come" {
 test "a volunteer can't tell who sits at another table" {
   set_time_limit(5m)
   two_worlds.run(play, worlds => {
-    town = Town("Dan Dee Dot Ray Rex")
+    town = Town("Dan Dee Dot Ray Rex Uma")
     id = town.published("Dan Ray - Rex")
-    seen = town.seen_plan(id)
+    (seen, outsiders) = (town.seen_plan(id), [town.sign_in("Dan"), town.sign_in("Uma")])
     _ = worlds.secretly_either(
       owner: town.clerk,
-      outsiders: [town.sign_in("Dan")],
+      outsiders: outsiders,
       () => town.clerk.post_call(Server.seats.assign(id, seen, 2, town.id("Dee"))),
       () => town.clerk.post_call(Server.seats.assign(id, seen, 2, town.id("Dot"))),
     )
+
+    try_writes(town, id, outsiders)
   })
 }
 
 test "only a clerk can tell what a volunteer's email address is" {
   set_time_limit(5m)
   two_worlds.run(play, worlds => {
-    town = Town("Dan Ray")
-    _ = town.published("Dan Ray")
+    town = Town("Dan Ray Rex")
+    (id, outsiders) =
+      (town.published("Dan Ray"), [town.sign_in("Dan"), town.sign_in("Rex"), anonymous()])
     _ = worlds.secretly_either(
       owner: town.clerk,
-      outsiders: [town.sign_in("Dan"), anonymous()],
+      outsiders: outsiders,
       () => town.clerk.post_call(Server.sign_ins.invite(town.id("Ray"), "ray@example.com")),
       () => town.clerk.post_call(Server.sign_ins.invite(town.id("Ray"), "roy@example.com")),
     )
+
+    try_writes(town, id, outsiders)
+  })
+}
+
+test "neither the poster nor another reserve can tell that someone has offered" {
+  set_time_limit(5m)
+  two_worlds.run(play, worlds => {
+    town = Town("Dan Ray Rex Uma")
+    (id, outsiders) = (town.published("Dan Ray"), [town.sign_in("Dan"), town.sign_in("Uma")])
+    town.clerk.send(Server.by_phone.post(id, town.id("Dan"), ""))
+    _ = worlds.secretly(owner: town.clerk, outsiders: outsiders, () => {
+      town.clerk.post_call(Server.by_phone.offer(id, town.id("Dan"), town.id("Rex")))
+    })
+
+    try_writes(town, id, outsiders)
   })
 }
