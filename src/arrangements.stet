@@ -14,6 +14,13 @@ pub data Vacancy { seats: List<Text?>, seat: Size, posted: List<Text>, affiliati
 
 // A mover comes from another table, and is someone who will be there.
 fn Vacancy.can_move_from(self, seat: Size) -> Bool {
+  // The search's claims rest on this, and would pass if it let nobody move.
+  claim result
+    == (seat < @seats.size
+      and table_of(seat) != table_of(@seat)
+      and @seats[seat] is not none
+      and every id in @posted { @seats[seat] != id })
+
   seat < @seats.size
     and seat / 2 != @seat / 2
     and @seats[seat] is some(mover)

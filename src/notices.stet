@@ -104,6 +104,13 @@ spec fn is_affected(earlier: Count, changed: Count, id: Text) -> Bool {
 
 // Nobody is expected at a draft, or at a count that has been canceled.
 fn table_for(planned: Count, volunteer_id: Str) -> Int? {
+  claim (result is not none) == (planned.status is :published and planned.seats.has(volunteer_id))
+  claim if result is some(table) {
+    any seat in 0..planned.seats.size {
+      planned.seats[seat] == volunteer_id and seat / 2 + 1 == table
+    }
+  }
+
   if planned.status is not :published { return none }
   table_of(try seat_of(planned.seats, volunteer_id))
 }

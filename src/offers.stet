@@ -35,7 +35,8 @@ pub fn withdraw(edit db: State, edit tx: Tx, count_id: Str, counter_id: Str, res
   db.offers.remove((count_id, counter_id, reserve_id))
 }
 
-// Ends every offer for one place.
+// Ends every offer for one place. It takes just this table, so that secrecy.stet can tell that its
+// loop reads no other.
 pub fn end_all_for(
   edit table: store.Table<(Text, Text, Text), Moment>,
   count_id: Str,

@@ -31,11 +31,19 @@ pub spec fn keeps_everyone_in_place(before: State, after: State) -> Bool {
 }
 
 pub fn save(edit db: State, edit tx: Tx, staff: Staff, id: Str, take proposed: Count) {
-  claim if succeeds { notices.settle called }
   claim db.counts.differs_only_at(old db.counts, id)
   claim if succeeds {
     db.counts.row(id) is some(saved)
       and identical(saved, Count { ..proposed, excused: saved.excused })
+  }
+
+  // Those who are affected are always told, going by the count as it was and as it's saved.
+  claim if succeeds { notices.settle called }
+  claim before notices.settle(_, _, about, was, is_now) {
+    about == id
+      and (old db).counts.row(id) is some(saved)
+      and identical(was, saved)
+      and identical(is_now, Count { ..proposed, excused: is_now.excused })
   }
 
   earlier = db.count(id)
@@ -78,6 +86,7 @@ fn unmixed(db: State, planned: Count, seat: Size) -> calls.CallError {
   calls.invalid("{names.join(" and ")} would share {table} with the same affiliation.")
 }
 
+// Whether they have a seat at this count, or at a coming one that overlaps it.
 pub spec fn is_busy(db: State, planned: Count, now: Moment, volunteer_id: Text) -> Bool {
   planned.seats.has(volunteer_id) or any id: Text {
     db.counts.row(id) is some(other)
@@ -87,7 +96,6 @@ pub spec fn is_busy(db: State, planned: Count, now: Moment, volunteer_id: Text) 
   }
 }
 
-// Everyone who has a seat at this count, or at one that overlaps it.
 pub fn busy_during(db: State, planned: Count, now: Moment) -> Set<Text> {
   claim every id: Text { result.has(id) == is_busy(db, planned, now, id) }
 
