@@ -1,4 +1,6 @@
+import calls { Edit }
 import server/access_test { Customer }
+import server/request_search
 import server/scenarios
 import ./by_phone
 import ./clerks { deputy }
@@ -6,6 +8,7 @@ import ./counts { details }
 import ./cover
 import ./main { play }
 import ./offers { offer }
+import ./parties { party_id }
 import ./retiring
 import ./roster { enroll }
 import ./sign_ins
@@ -19,6 +22,17 @@ test "each volunteer is kept to their own, and only clerks can use the clerks' r
   lead = each(Lead.poster, Lead.reserve)
   access_test.run(play_with_a_count, name => set_up_volunteers(name, lead), open_to_all)
 }
+
+// Some rules are only checked as a change is saved. This looks for a route that would break one, or
+// panic, where it should have refused.
+test "no request breaks a rule" (seed: request_search.Seed) with scenarios {
+  set_time_limit(5m)
+  request_search.run(play_with_a_count, seed, name => set_up_volunteers(name, :poster), except: [
+    needs_a_mailed_code,
+  ])
+}
+
+const needs_a_mailed_code = "POST /_calls/reset/set_password"
 
 // Only the first of a group's people looks for another group's data, and a poster and a reserve
 // have different screens. So each takes a turn at being first.
@@ -58,6 +72,9 @@ fn set_up_volunteers(name: Str, lead: Lead) -> Customer {
     town.ids[each_name] =
       enroll(town.clerk, each_name, "{name}'s party for {each_name}", "Phone of {name}")
   }
+
+  spare = party_id(town.clerk, "Spare of {name}")
+  _ = town.clerk.send(Server.parties.rename(spare, Edit.of("Spare of {name}", "Rest of {name}")))
 
   // The partner never answers, so this is an invitation that the test can send again.
   town.clerk.send(Server.sign_ins.invite(town.id(partner), "{partner}@example.com"))
