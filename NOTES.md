@@ -12,6 +12,9 @@ A *count* is one sitting, with numbered tables of two. A volunteer who has a sea
 - **Must the clerk take a direct substitution when there is one?** We read "rank ahead" as the order
   of the list. The clerk may still accept another reserve's move.
 - **Does the moved counter have to agree?** We say no. The clerk decides, and the counter is told.
+- **How long is a reason for being away kept?** It's deleted when its posting closes. A posting that's
+  still open when its count ends or is canceled never closes, so its reason stays saved, though no
+  screen shows it.
 
 ## Rules that must always hold
 
@@ -21,25 +24,28 @@ A *count* is one sitting, with numbered tables of two. A volunteer who has a sea
 3. Every direct substitution is listed ahead of every move.
 4. A move takes exactly one other counter to another table, and everyone else stays where they were.
 5. Only a clerk changes who sits where. A counter who has posted their place keeps it, and stays
-   responsible for it, until a clerk accepts cover or reseats them.
+   responsible for it, until a clerk accepts cover or reseats them. Accepting changes only the seats
+   that the clerk was shown.
 6. Only clerks see other people's affiliations. A volunteer sees just their own.
 7. Nobody posts a place, makes an offer or takes one back in someone else's name, except a clerk.
 8. Only a clerk changes the roster.
 9. Once a count is over, its seating stays as it was.
+10. Everyone who has a seat at a count that isn't over is on the roster, and hasn't retired.
 
 ## Who may see and do what
 
 - **A visitor** can only sign in, or choose a password by a mailed link. Nobody joins uninvited.
 - **A volunteer** sees each published count, their own table and partner, their own affiliation, and
-  whose places are posted. They post their own place, offer to cover someone else's, and take either
-  back. They never see the whole seating plan, since affiliations could be worked out from it.
+  whose places are posted, but not who else has offered. They post their own place, offer to cover
+  someone else's, and take either back. They never see the whole seating plan, since affiliations
+  could be worked out from it.
 - **A clerk** sees everything. They keep the roster, plan counts, seat the counters, accept cover,
   and record a posting or an offer for someone who phones. They can invite and disable other clerks.
   A clerk's account isn't on the roster, and can't be seated.
 
 ## Other rules that people will notice
 
-- Nobody is moved for a reserve who fits directly. Among equals, the earlier offer comes first, and among one offer's moves, the nearest table.
+- Nobody is moved for a reserve who fits directly. Among equals, the earlier offer comes first, and among one offer's moves, the nearest table, and then the lower-numbered one.
 - A counter who has posted their own place is never the one who moves, but still counts as a partner.
 - With only two affiliations, no move ever helps, unless a counter is alone at their table.
 - A reserve may offer for several places. All of their offers at a count end when they're seated there.

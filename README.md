@@ -16,27 +16,48 @@ Open http://127.0.0.1:8081 and sign in as that clerk. List the affiliations, add
 
 ## What's proved
 
+The proofs are about the server's code, for calls that return. They take the store's word for its tables, and trust signing in to say who is calling. None covers the page.
+
 For every change that the server can save (src/rules.stet):
 - At a count that isn't over, no table has two people of one affiliation. Nobody has two seats there, or seats at two such counts that overlap. The server tests the plans before it saves, and refuses a bad one, so these two are checked on every call. What's proved is that the check is right, and that no change gets round it.
 - Only a clerk changes a seat or the roster, so a counter keeps their place whatever any volunteer does.
-- Nobody but a clerk posts, offers or withdraws in someone else's name, except that a counter can drop the offers for their own place, as by taking the posting back.
+- Nobody but a clerk posts, offers or withdraws in someone else's name. A counter's only way to end the offers for their place is to take the posting back.
 - A count that's over keeps its seating, and its history is only added to.
 
-For the search that finds arrangements, given a plan that's acceptable (src/arrangements.stet):
-- Each one keeps every table mixed and seats nobody twice. It releases just the counter who posted, and moves at most one other, who hasn't posted too.
-- No direct substitution is missed, and nor is any single move for a reserve who doesn't fit directly.
-- Every direct substitution comes before every move.
+For the board that the clerk is sent, at a count that isn't over and whose plan keeps those rules (src/board.stet, src/board_spec.stet and src/arrangements.stet):
+- It has every posted place, and every offer whose reserve is still free at that time, and no others.
+- Offers that fit directly come first, then those that need a move, then the rest. Among equals the earlier offer comes first, and among one offer's moves, the nearer table.
+- Nobody is moved for a reserve who fits directly. For any other reserve, no single move is missed.
+- Each arrangement keeps every table mixed and seats nobody twice. It releases just the counter who posted, and moves at most one other, who hasn't posted too. It shows the tables and the partners that it would lead to.
 
-For privacy (src/secrecy.stet and src/main.stet):
-- What the server sends for a volunteer's screen is the same whatever anyone else's affiliation is. A volunteer can still work out that their partner's isn't theirs.
+For the clerk's changes to such a plan (src/board.stet, src/seats.stet, src/counts.stet and src/by_phone.stet):
+- Accept only takes up an offer that was made for a posted place. It releases that counter, and seats the reserve and any mover at the tables and with the partners that the clerk saw. No other seat changes, at that count or another. It never moves someone who has posted, or moves anyone for a reserve who fits directly.
+- Seating by hand changes the chosen seat, and the newcomer's old one if they trade. Filling empty seats and changing the number of tables move nobody.
+- Editing, publishing or canceling a count changes no seat, though canceling a draft deletes it. Nor does recording a posting or an offer by phone.
+- A new route can't call `plans.save` until it's listed in src/main.stet. One that wrote a count by itself would be held only to the rules for every change.
+
+For privacy (src/secrecy.stet, src/postings.stet, src/notices.stet and src/main.stet):
+- What the server sends for a volunteer's screen is the same whatever anyone else's affiliation is. So is the answer to posting, offering, taking either back or confirming a notice, and so is what those save.
+- A posting is mailed to every free reserve who has a sign-in, and to no other volunteer. A change to a count is mailed to just those whose table, time or venue it changes. What a letter says doesn't depend on any affiliation. This stops where a letter is queued by src/letters.stet, and delivery is only tested.
 - Apart from the rules, only a clerk's request or its owner's can open a saved affiliation, or a reason for being away.
+- These don't cover how long a reply takes, or a route that's added without a proof of its own. A volunteer can still learn something from the clerk's choices, such as that their partner's affiliation isn't theirs.
+
+## What's checked as each change is saved
+
+These aren't proved. A change that breaks one saves nothing, and a test searches for a request that would.
+- Only an active volunteer has a seat at a count that isn't over.
+- A posted place is still its counter's, and an offer is for a place that's posted.
+- Only a clerk names another clerk.
 
 ## What's only tested
 
-- The board: that it gives the search the right offers, shows its answers in order, and saves the one that the clerk saw. It's compared with a plain model, and tried with stale screens, races, lost replies and crashes.
-- That volunteers are refused the clerks' routes, and that no other reply gives away an affiliation.
-- Filling empty seats, which may miss the fullest plan when some tables already have one counter.
-- Turning a count's day and times into its hours, the notices, the mail, the history's wording, accounts, and everything on the page.
+- That a valid request is accepted, including Accept for whatever the board shows. Random weeks of requests from the clerk and from volunteers are compared with a plain model (src/busy_week.tests), over three counts that overlap, move and end. Accept is also tried with races, lost replies and crashes.
+- The rest of the board: the names and affiliations beside each person, the order of the posted places, and whom it's worth phoning.
+- That a volunteer's screen has the right table, partner and posted places, and when postings and offers end. The same model checks those.
+- That volunteers are refused the clerks' routes, and aren't sent or able to change what is another's (src/access.tests).
+- That no route tells a volunteer another's reason, offer, table or email address (src/secrecy.tests).
+- Whom filling empty seats picks. It may miss the fullest plan when some tables already have one counter.
+- Turning a count's day and times into its hours, what notices and letters say, the clerks' mail, the history's wording, accounts, and everything on the page.
 
 ## Reading the code
 
