@@ -75,3 +75,14 @@ test "an edit from an out-of-date screen doesn't undo another clerk's correction
     expect clerk.send(late) fails e and e.code == "changed_elsewhere"
   })
 }
+
+test "an extra space doesn't put a person on the roster twice, or a party on the list twice" {
+  play(() => {
+    clerk = town_clerk()
+    _ = enroll(clerk, "Ann Lee", "Green Party")
+    expect enroll(clerk, "Ann  Lee", "Democratic") fails e
+      and e.message.starts_with("Ann Lee is already on the roster.")
+    expect enroll(clerk, "Bo", "Green  Party") fails e
+      and e.message == "“Green Party” is already on the list."
+  })
+}
