@@ -59,5 +59,5 @@ A *count* is one sitting, with numbered tables of two. A volunteer who has a sea
 - A count's times are in the time zone of the device that planned it. An end that's no later than the start means the next day.
 - A published count is over at its end time, or when it's canceled, and can't be reopened. A draft is never over, and its seats count toward the rules.
 - A count has 1 to 100 tables, and only empty ones at the end can be removed. It can be published with empty seats.
-- No two volunteers or affiliations have the same name, ignoring case.
+- No two volunteers or affiliations have the same name, ignoring case, extra spaces, characters that don't show, and the style of an apostrophe or a dash. Accents count, and so do look-alike letters from another alphabet.
 - A volunteer can't be retired while they have a seat at a count that isn't over. Retiring removes their sign-in and their offers.

@@ -57,3 +57,8 @@ test "names that read differently can all be listed" {
     }
   })
 }
+
+// A scene is slow, so this tries many more spellings.
+test "spellings that read alike have one key" (first: List<u8>, second: List<u8>) {
+  expect key_of(spelling(first)) == key_of(spelling(second))
+}

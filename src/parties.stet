@@ -1,9 +1,9 @@
 // The list of affiliations that a clerk chooses from.
 import calls { Edit }
-import unicode
 import extra/text_order
 import server/backend { Staff, Tx }
 import ./access
+import ./names
 import ./state { State }
 
 pub type PartyName = state.PartyName
@@ -44,10 +44,9 @@ export mutation remove(staff: Staff, edit db: State, id: Text) {
   db.parties.remove(id)
 }
 
-// Two entries for one party would let its members share a table.
 fn check_is_new(db: State, id: Str, name: Str) {
   for row in db.parties.all() {
-    if row.key() != id and unicode.name_key(row.value()) == unicode.name_key(name) {
+    if row.key() != id and names.key_of(row.value()) == names.key_of(name) {
       fail calls.invalid("“{row.value()}” is already on the list.")
     }
   }

@@ -1,10 +1,10 @@
 // The clerk's roster of volunteers, with their affiliations.
 import calls { Edit }
 import fields
-import unicode
 import server/backend { Staff, Tx }
 import server/private_rows { Private }
 import ./access
+import ./names
 import ./plans
 import ./state { Affiliation, Name, Phone, State, Volunteer }
 
@@ -86,10 +86,9 @@ fn check_details(db: State, id: Str, details: Details) {
     fail calls.invalid("Choose an affiliation from the list.", field: "party_id")
   }
 
-  // Someone who was on the roster twice could be seated twice.
-  name_key = unicode.name_key(details.name)
+  name_key = names.key_of(details.name)
   for row in db.volunteers.all() {
-    if row.key() != id and unicode.name_key(row.value().name) == name_key {
+    if row.key() != id and names.key_of(row.value().name) == name_key {
       fail calls.invalid(
         "{row.value().name} is already on the roster. If this is someone else, add a middle initial.",
         field: "name",
