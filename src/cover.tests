@@ -1,5 +1,7 @@
 import test_tabs { css }
 import server/scenarios { becomes_true, wait }
+import ./board
+import ./by_phone
 import ./counts { details, reschedule, seen_heading }
 import ./main { play }
 import ./town { Town }
@@ -55,6 +57,38 @@ test "someone who has been excused isn't used to fill a seat, unless the day cha
 
     reschedule(town.clerk, id, details("Town election", "2027-03-09"))
     expect town.clerk.send(Server.seats.fill(id)) == 1
+  })
+}
+
+test "someone who has said that they can't come isn't used to fill a seat at an overlapping count" {
+  play(() => {
+    town = Town("Dan Ray Rex")
+    (id, other) = (town.published("Dan Ray"), town.published("- Rex", details("Absentee")))
+    town.clerk.send(Server.by_phone.post(id, town.id("Dan"), "Knee surgery"))
+    if each(true, false) {
+      town.assign(id, 0, "-")
+    } else {
+      town.clerk.send(Server.counts.cancel(seen_heading(town.clerk, id)))
+    }
+
+    expect town.clerk.send(Server.seats.fill(other)) == 0
+    candidates = town.clerk.send(Server.seats.candidates(other, 0))
+    expect candidates.filter(it => it.cannot_come).map(it => it.person.name) == ["Dan"]
+  })
+}
+
+test "an offer doesn't come back once its reserve has said that they can't come at that time" {
+  play(() => {
+    town = Town("Dan Dee Ray Rex")
+    other = town.published("Dee Rex", details("Absentee"))
+    town.clerk.send(Server.by_phone.post(other, town.id("Dee"), ""))
+    town.clerk.send(Server.by_phone.offer(other, town.id("Dee"), town.id("Dan")))
+
+    id = town.published("Dan Ray")
+    town.sign_in("Dan").send(Server.cover.post(id, "Knee surgery"))
+    town.assign(id, 0, "-")
+    place = copy town.clerk.send(Server.board.posted(other))[0]
+    expect place.offers.is_empty() and place.leads.is_empty()
   })
 }
 
