@@ -9,6 +9,10 @@ pub fn filled(seats: [Text?], reserve_ids: [Text], affiliations: Affiliations) -
     if seats[seat] is not none { result[seat] == seats[seat] }
   }
 
+  claim every seat in 0..seats.size {
+    if seats[seat] is none and result[seat] is some(id) { reserve_ids.has(id) }
+  }
+
   var plan: List<Text?> = seats, waiting: List<Text> = reserve_ids
   for seat in 0..plan.size {
     if plan[seat] is none and partner_at(plan, seat) is some(partner) {

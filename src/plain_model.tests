@@ -4,6 +4,8 @@
 // Times are in hours from the start of February 28, so that `from / 24` is the day in March.
 pub data Slot { from: Int, until: Int }
 
+fn Slot.overlaps(self, other: Slot) -> Bool { @from < other.until and other.from < @until }
+
 pub type Stage = draft | published | canceled
 
 // `seats` has "-" for an empty one. `posted` and `offers`, which has (counter, reserve), are in the
@@ -38,7 +40,7 @@ fn Model.is_mixed(self, seats: [Text]) -> Bool {
 // How many seats someone has during these hours.
 fn Model.seats_held(self, name: Str, slot: Slot) -> Int {
   during =
-    @sittings.filter(it => @is_open(it) and it.slot.from < slot.until and slot.from < it.slot.until)
+    @sittings.filter(it => @is_open(it) and it.slot.overlaps(slot))
   during.sum(it => it.seats.count(occupant => occupant == name))
 }
 
@@ -50,11 +52,16 @@ fn Model.is_acceptable(self) -> Bool {
   })
 }
 
+// Whether they've said that they can't come at some time during these hours.
+fn Model.is_away(self, name: Str, slot: Slot) -> Bool {
+  @sittings.any(it => it.slot.overlaps(slot) and (it.posted + it.excused).has(name))
+}
+
 pub fn Model.free_reserves(self, sitting: Sitting) -> List<Text> {
   @parties.keys().filter(name => {
     @seats_held(name, sitting.slot) == 0
       and not @retired.has(name)
-      and not sitting.excused.has(name)
+      and not @is_away(name, sitting.slot)
   })
 }
 
@@ -101,10 +108,7 @@ fn Model.published(self, at: Size) -> Sitting {
 
 fn Model.apply(edit self, request: Request) {
   match request {
-    :post(at, counter) => {
-      insist(@published(at).seats.has(counter) and not @sittings[at].posted.has(counter))
-      @sittings[at].posted.push(counter)
-    }
+    :post(at, counter) => @post(at, counter)
     :take_back(at, counter) => {
       insist(@published(at).seats.has(counter))
       @sittings[at].posted.retain(it => it != counter)
@@ -129,6 +133,15 @@ fn Model.apply(edit self, request: Request) {
       for edit sitting in @sittings { sitting.offers.retain(it => it.1 != name) }
     }
     :bring_back(name) => @retired.retain(it => it != name)
+  }
+}
+
+fn Model.post(edit self, at: Size, counter: Text) {
+  sitting = @published(at)
+  insist(sitting.seats.has(counter) and not sitting.posted.has(counter))
+  @sittings[at].posted.push(counter)
+  for edit other in @sittings {
+    if other.slot.overlaps(sitting.slot) { other.offers.retain(it => it.1 != counter) }
   }
 }
 
@@ -262,5 +275,5 @@ pub fn Model.part(self, sitting: Sitting, name: Str) -> Text? {
 
   if @seats_held(name, sitting.slot) > 0 { return "elsewhere" }
   openings = sitting.posted.sorted().map(it => "{it} {sitting.offers.has((it, name))}")
-  "{if sitting.excused.has(name) { "excused" } else { "reserve" }}: {openings.join(", ")}"
+  "{if @is_away(name, sitting.slot) { "excused" } else { "reserve" }}: {openings.join(", ")}"
 }

@@ -117,10 +117,20 @@ pub fn busy_during(db: State, planned: Count, now: Moment) -> Set<Text> {
   Set.of((seats + planned.seats).filter_map(id => id))
 }
 
+// Whether they've said that they can't come, to this count or to any that overlaps it. That's still
+// so if the other count has been canceled.
+pub spec fn is_away(db: State, planned: Count, volunteer_id: Text) -> Bool {
+  planned.excused.has(volunteer_id) or any id: Text {
+    db.counts.row(id) is some(other)
+      and other.hours.overlaps(planned.hours)
+      and (other.excused.has(volunteer_id) or db.postings.has((id, volunteer_id)))
+  }
+}
+
 pub spec fn is_free_reserve(db: State, planned: Count, now: Moment, volunteer_id: Text) -> Bool {
   db.volunteers.row(volunteer_id)?.is_retired == false
     and not is_busy(db, planned, now, volunteer_id)
-    and not planned.excused.has(volunteer_id)
+    and not is_away(db, planned, volunteer_id)
 }
 
 // Everyone who could be asked to take a seat at this count.

@@ -27,6 +27,15 @@ pub fn post(edit db: State, edit tx: Tx, count_id: Str, counter_id: Str, reason:
     }
   }
 
+  // No offer that the counter made for those hours is left for a clerk to accept later.
+  claim if succeeds and db.counts.row(count_id) is some(saved) {
+    every key: (Text, Text, Text) {
+      if db.counts.row(key.0) is some(other) and other.hours.overlaps(saved.hours) {
+        key.2 != counter_id or not db.offers.has(key)
+      }
+    }
+  }
+
   planned = db.published_count(count_id, tx.now)
   if seat_of(planned.seats, counter_id) is none {
     fail calls.invalid("There's no place to post, since the seating has changed.")

@@ -99,6 +99,16 @@ export mutation assign(
 export mutation fill(staff: Staff, edit db: State, edit tx: Tx, id: Text) -> Int {
   claim if succeeds { plans.keeps_everyone_in_place(old db, db) }
 
+  // It seats nobody who has retired, is needed elsewhere or has said that they can't come.
+  claim db.counts.differs_only_at(old db.counts, id)
+  claim if succeeds and (old db).counts.row(id) is some(saved) {
+    every occupant in plans.seats_at(db, id) {
+      if occupant is some(counter_id) and not saved.seats.has(counter_id) {
+        plans.is_free_reserve(old db, saved, (old tx).now, counter_id)
+      }
+    }
+  }
+
   var planned = db.open_count(id, tx.now)
   was_empty = planned.seats.count(it => it is none)
   reserve_ids = plans.reserve_ids(db, planned, tx.now)
