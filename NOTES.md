@@ -49,9 +49,9 @@ A *count* is one sitting, with numbered tables of two. A volunteer who has a sea
 - A counter who has posted their own place is never the one who moves, but still counts as a partner.
 - With only two affiliations, no move ever helps, unless a counter is alone at their table.
 - A reserve may offer for several places. All of their offers at a count end when they're seated there.
-- Offers end when the posting is taken back, or when the count moves to another day.
+- Offers end when the posting is taken back, or when the count moves to another day. Posting a place also ends that counter's own offers at counts that overlap it.
 - A clerk can release a counter without cover, by emptying or reassigning their seat. That closes the posting.
-- Someone who is released after posting is excused. They aren't asked to cover, or used to fill seats, unless the day changes, but they may still offer.
+- Someone who is released after posting is excused, unless the day changes. Anyone who has posted or is excused isn't asked to cover, or used to fill seats, at that count or at any that overlaps it, even if theirs is canceled. They may still offer.
 - A reason for being away is shown only to clerks, and is deleted when the posting closes.
 - Every free reserve is mailed about a posting, whether they'd fit or not. Clerks are mailed about postings and offers.
 - A counter is told when they're seated, moved or released, or when their count is canceled or gets a new time or venue. They stay on the clerk's list until they confirm, or a clerk has told them. A new partner just shows on their screen.

@@ -48,5 +48,6 @@ fn part_in(db: State, viewer: Viewer, id: Str, planned: Count, now: Moment) -> P
     is_offered: db.offers.has((id, counter_id, viewer.id)),
   })
 
-  if planned.excused.has(viewer.id) { :excused(openings) } else { :reserve(openings) }
+  is_away = plans.away_during(db, planned).has(viewer.id)
+  if is_away { :excused(openings) } else { :reserve(openings) }
 }

@@ -15,6 +15,11 @@ pub fn filled(seats: [Text?], reserve_ids: [Text], affiliations: Affiliations) -
 
   var plan: List<Text?> = seats, waiting: List<Text> = reserve_ids
   for seat in 0..plan.size {
+    invariant every id in waiting { reserve_ids.has(id) }
+    invariant every other in 0..seats.size {
+      if seats[other] is none and plan[other] is some(id) { reserve_ids.has(id) }
+    }
+
     if plan[seat] is none and partner_at(plan, seat) is some(partner) {
       newcomer = best_partner(waiting, partner, affiliations) else continue
       waiting.retain(id => id != newcomer)
@@ -23,6 +28,11 @@ pub fn filled(seats: [Text?], reserve_ids: [Text], affiliations: Affiliations) -
   }
 
   for seat in 0..plan.size - 1 by 2 {
+    invariant every id in waiting { reserve_ids.has(id) }
+    invariant every other in 0..seats.size {
+      if seats[other] is none and plan[other] is some(id) { reserve_ids.has(id) }
+    }
+
     if plan[seat] is none and plan[seat + 1] is none {
       one = best_partner(waiting, none, affiliations) else break
       other = best_partner(waiting, one, affiliations) else break
@@ -37,6 +47,8 @@ pub fn filled(seats: [Text?], reserve_ids: [Text], affiliations: Affiliations) -
 
 // Drawing on the largest affiliation keeps the scarce ones for tables that can't do without them.
 fn best_partner(waiting: [Text], partner: Text?, affiliations: Affiliations) -> Text? {
+  claim if result is some(id) { waiting.has(id) }
+
   var sizes = Map<Text?, Int>()
   for id in waiting { sizes.get_or_insert(affiliations.get(id), 0) += 1 }
   suitable = waiting.filter(id => may_share(affiliations, id, partner))

@@ -50,6 +50,27 @@ pub fn end_all_for(
   for key in table.all().under((count_id, counter_id)).keys() { table.remove(key) }
 }
 
+// Ends one reserve's offers at these counts. It takes just this table for the same reason.
+pub fn end_all_by(
+  edit table: store.Table<(Text, Text, Text), Moment>,
+  reserve_id: Str,
+  count_ids: [Text],
+) {
+  claim every key: (Text, Text, Text) {
+    table.row(key)
+      == if key.2 == reserve_id and count_ids.has(key.0) { none } else { (old table).row(key) }
+  }
+
+  ended = table.all().keys().filter(key => key.2 == reserve_id and count_ids.has(key.0))
+  for done, key in ended {
+    invariant every other: (Text, Text, Text) {
+      table.row(other) == if ended[..done].has(other) { none } else { (old table).row(other) }
+    }
+
+    table.remove(key)
+  }
+}
+
 // The reserves who have offered to cover a place, and are still free to. The earliest comes first.
 pub fn standing(db: State, count_id: Str, counter_id: Str, busy: Set<Text>) -> List<Text> {
   claim every id: Text {

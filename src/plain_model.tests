@@ -39,8 +39,7 @@ fn Model.is_mixed(self, seats: [Text]) -> Bool {
 
 // How many seats someone has during these hours.
 fn Model.seats_held(self, name: Str, slot: Slot) -> Int {
-  during =
-    @sittings.filter(it => @is_open(it) and it.slot.overlaps(slot))
+  during = @sittings.filter(it => @is_open(it) and it.slot.overlaps(slot))
   during.sum(it => it.seats.count(occupant => occupant == name))
 }
 

@@ -127,6 +127,39 @@ pub spec fn is_away(db: State, planned: Count, volunteer_id: Text) -> Bool {
   }
 }
 
+// The ids of the counts that overlap this one, whether or not they're over.
+pub fn overlapping_ids(db: State, planned: Count) -> List<Text> {
+  claim every id: Text {
+    result.has(id) == (db.counts.row(id) is some(other) and other.hours.overlaps(planned.hours))
+  }
+
+  db.counts.all().keys().filter(id => db.counts.get(id)?.hours.overlaps(planned.hours) == true)
+}
+
+pub fn away_during(db: State, planned: Count) -> Set<Text> {
+  claim every id: Text { result.has(id) == is_away(db, planned, id) }
+
+  count_ids = overlapping_ids(db, planned)
+  away = count_ids.flat_map(count_id => away_from(db, count_id))
+  prove every id: Text {
+    away.has(id) == any count_id in count_ids { away_from(db, count_id).has(id) }
+  }
+
+  prove every id: Text { (away + planned.excused).has(id) == is_away(db, planned, id) }
+
+  Set.of(away + planned.excused)
+}
+
+fn away_from(db: State, count_id: Str) -> List<Text> {
+  claim every id: Text {
+    result.has(id)
+      == (db.postings.has((count_id, id))
+        or (db.counts.row(count_id) is some(saved) and saved.excused.has(id)))
+  }
+
+  (db.counts.get(count_id)?.excused else []) + postings.posted_ids(db, count_id)
+}
+
 pub spec fn is_free_reserve(db: State, planned: Count, now: Moment, volunteer_id: Text) -> Bool {
   db.volunteers.row(volunteer_id)?.is_retired == false
     and not is_busy(db, planned, now, volunteer_id)
@@ -137,6 +170,6 @@ pub spec fn is_free_reserve(db: State, planned: Count, now: Moment, volunteer_id
 pub fn reserve_ids(db: State, planned: Count, now: Moment) -> List<Text> {
   claim every id: Text { result.has(id) == is_free_reserve(db, planned, now, id) }
 
-  busy = busy_during(db, planned, now)
-  db.active_ids().filter(id => not busy.has(id) and not planned.excused.has(id))
+  (busy, away) = (busy_during(db, planned, now), away_during(db, planned))
+  db.active_ids().filter(id => not busy.has(id) and not away.has(id))
 }

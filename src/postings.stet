@@ -42,10 +42,13 @@ pub fn post(edit db: State, edit tx: Tx, count_id: Str, counter_id: Str, reason:
   }
 
   if db.postings.has((count_id, counter_id)) { fail calls.invalid("That place is already posted.") }
+  (reserve_ids, same_time) =
+    (plans.reserve_ids(db, planned, tx.now), plans.overlapping_ids(db, planned))
   db.postings.insert((count_id, counter_id), Private(counter_id, Posting { reason, at: tx.now }))
+  offers.end_all_by(edit db.offers, counter_id, same_time)
 
   // Asking only those who'd fit would tell them the partner's affiliation.
-  for reserve_id in plans.reserve_ids(db, planned, tx.now) {
+  for reserve_id in reserve_ids {
     letters.to_volunteer(db, edit tx, reserve_id, count_id, :cover_wanted(counter_id))
   }
 

@@ -33,6 +33,7 @@ export query candidates(
   planned = db.open_count(id, now)
   check_has_seat(planned.seats, seat)
   (affiliations, busy) = (access.affiliations(db, staff), plans.busy_during(db, planned, now))
+  away = plans.away_during(db, planned)
   var found = List<Candidate>()
   for _, person in people(db, staff) {
     table = seat_of(planned.seats, person.id).map(from => table_of(from))
@@ -44,8 +45,7 @@ export query candidates(
       unmixed.map(at => Obstacle.unmixed_table(table_of(at)))
     }
 
-    cannot_come = planned.excused.has(person.id) or db.postings.has((id, person.id))
-    found.push(Candidate { person, table, obstacle, cannot_come })
+    found.push(Candidate { person, table, obstacle, cannot_come: away.has(person.id) })
   }
 
   text_order.sort_by(edit found, it => it.person.name)
