@@ -61,6 +61,21 @@ test "the clerk hears of an offer, and those whose seats change hear of the arra
   })
 }
 
+test "a counter who keeps posting and taking back can't flood the reserves with mail" {
+  play(() => {
+    town = Town("Dan Ray Rex")
+    _ = town.sign_in("Rex")
+    (dan, id, since) = (town.sign_in("Dan"), town.published("Dan Ray"), checkpoint())
+    for _ in 0..20 {
+      _ = dan.post_call(Server.cover.post(id, ""))
+      wait(5s)
+      dan.send(Server.cover.take_back(id))
+    }
+
+    expect since.outgoing_calls("MAIL rex@example.com").size == 5
+  })
+}
+
 test "a line break in a title doesn't stop the mail" {
   play(() => {
     town = Town("Dan")
