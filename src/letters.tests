@@ -1,5 +1,8 @@
+import calls { ExportCall, Seen }
+import random
 import server/scenarios { Checkpoint, checkpoint, last_as_reply, wait }
 import ./board { accepting }
+import ./by_phone
 import ./counts { details, seen_heading }
 import ./cover
 import ./main { play }
@@ -98,4 +101,39 @@ test "a letter that's held up gives the latest table, and is dropped once it's n
   expect wording(db, letter, hours.from)?.subject == "Town election: You're seated at Table 2"
   expect wording(db, letter, hours.until) is none
   expect wording(db, Letter { ..letter, topic: :cover_wanted("dan") }, hours.from) is none
+}
+
+// ## What one volunteer can cost
+
+// Everything that a volunteer can change, about Dan's place and Ray's.
+fn volunteers_writes(town: Town, id: Str) -> List<ExportCall<()>> {
+  seen = Seen.of(details("Town election"))
+  about_others = [town.id("Dan"), town.id("Ray")].flat_map(counter_id => [
+    Server.cover.offer(id, seen, counter_id),
+    Server.cover.withdraw_offer(id, counter_id),
+  ])
+
+  about_others + [Server.cover.post(id, ""), Server.cover.take_back(id)]
+}
+
+test "however long volunteers go on, they can cause only so much mail" {
+  set_time_limit(2m)
+  seed = each(1..=4)
+  play(() => {
+    town = Town("Dan Ray Rex Uma")
+    (id, _) = (town.published("Dan Ray"), town.sign_in("Uma"))
+    town.clerk.send(Server.by_phone.post(id, town.id("Ray"), ""))
+    (callers, writes) = ([town.sign_in("Dan"), town.sign_in("Rex")], volunteers_writes(town, id))
+    wait(5s)
+    since = checkpoint()
+    var rng = random.new(seed)
+    for _ in 0..400 {
+      _ = callers[rng.below(callers.size)].post_call(writes[rng.below(writes.size)])
+      wait(5s)
+    }
+
+    // Dan can post one place five times, and Rex can offer five times for each of two.
+    expect since.outgoing_calls("MAIL uma@example.com").size == 5
+    expect 10 <= since.outgoing_calls("MAIL clerk@example.com").size <= 15
+  })
 }
