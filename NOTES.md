@@ -53,6 +53,7 @@ A *count* is one sitting, with numbered tables of two. A volunteer who has a sea
 - A clerk can release a counter without cover, by emptying or reassigning their seat. That closes the posting.
 - Someone who is released after posting is excused, unless the day changes. Anyone who has posted or is excused isn't asked to cover, or used to fill seats, at that count or at any that overlaps it, even if theirs is canceled. They may still offer.
 - A reason for being away is shown only to clerks, and is deleted when the posting closes.
+- A volunteer may post one place, or offer for one place, five times, since each time sends mail. After that they phone the clerk, who has no limit.
 - Every free reserve is mailed about a posting, whether they'd fit or not. Clerks are mailed about postings and offers.
 - A counter is told when they're seated, moved or released, or when their count is canceled or gets a new time or venue. They stay on the clerk's list until they confirm, or a clerk has told them. A new partner just shows on their screen.
 - An affiliation can't be corrected to a partner's. The clerk reseats one of the two first.

@@ -92,6 +92,27 @@ test "an offer doesn't come back once its reserve has said that they can't come 
   })
 }
 
+test "after five postings of one place, its counter has to phone the clerk" with test_tabs {
+  play(() => {
+    town = Town("Dan Ray")
+    (id, dan) = (town.published("Dan Ray"), town.sign_in("Dan"))
+    for _ in 0..5 {
+      dan.send(Server.cover.post(id, ""))
+      dan.send(Server.cover.take_back(id))
+    }
+
+    tab = dan.open_tab("/")
+    tab.click("I can't come")
+    tab.click("Post my place")
+    expect tab.is_visible("You've done that 5 times already. Please phone the clerk.")
+    expect town.clerk.send(Server.board.posted(id)).is_empty()
+    expect town.clerk.send(Server.by_phone.post(id, town.id("Dan"), "")) succeeds
+    expect dan.send(
+      Server.cover.post(town.published("Dan Ray", details("Next", "2027-03-09")), "")
+    ) succeeds
+  })
+}
+
 test "only a counter can post, once, and only at a published count that isn't over" {
   play(() => {
     town = Town()

@@ -2,6 +2,7 @@ import calls { Seen }
 import test_tabs { css }
 import server/scenarios { TestClient, becomes_true }
 import ./agenda
+import ./by_phone
 import ./counts { details, reschedule, seen_heading }
 import ./cover
 import ./main { play }
@@ -64,6 +65,25 @@ test "offers end when the posting is taken back, or the count moves to another d
 
     for_the_old_day = Server.cover.offer(id, Seen.of(details("Town election")), town.id("Dan"))
     expect dee.send(for_the_old_day) fails e and e.code == "changed_elsewhere"
+  })
+}
+
+test "a reserve may offer for every posted place, and five times for each" {
+  play(() => {
+    (town, counters) = (Town(), "Dan Ray Dee Rex Dot Rita")
+    (id, uma) = (town.published(counters), town.sign_in("Uma"))
+    for name in counters.words() {
+      town.clerk.send(Server.by_phone.post(id, town.id(name), ""))
+      for _ in 0..5 {
+        uma.send(Server.cover.withdraw_offer(id, town.id(name)))
+        offer(town, uma, id, name)
+        offer(town, uma, id, name)  // An offer that already stands isn't counted again.
+      }
+    }
+
+    uma.send(Server.cover.withdraw_offer(id, town.id("Dan")))
+    expect offer(town, uma, id, "Dan") fails e and e.message.ends_with("Please phone the clerk.")
+    expect has_offered(uma) == [false, true, true, true, true, true]
   })
 }
 

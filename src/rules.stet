@@ -19,6 +19,7 @@ pub State is saved_state.Stored {
       postings: _,
       offers: _,
       notices: _,
+      tallies: _,
     } = after
 
     is_clerk = tx.role >= Role.clerk.rank()
@@ -55,6 +56,9 @@ pub State is saved_state.Stored {
     offers_ok = is_clerk or changes_own_offers(before, after, tx.user_id)
     kept_offers = tx.keeps_rule("only its reserve or a clerk makes an offer", offers_ok)
     proved require kept_offers
+
+    tallied = is_clerk or tallies_own_requests(before, after, tx.user_id)
+    tx.guard_rule("each of a volunteer's postings and offers adds to their own tally", tallied)
 
     notices_ok = is_clerk or clears_own_notices(before, after, tx.user_id)
     kept_notices = tx.keeps_rule("a volunteer can only clear their own notice", notices_ok)
@@ -131,6 +135,27 @@ fn changes_own_offers(before: State, after: State, account_id: Str) -> Bool {
         and before.signs_in_as(counter_id, account_id)
         and not after.postings.has((count_id, counter_id)))
   })
+}
+
+// Each posting and offer sends mail, and the tallies are what limits that.
+fn tallies_own_requests(before: State, after: State, account_id: Str) -> Bool {
+  postings_are = after.postings.all_changes(before.postings, ((count_id, id), _, posting) => {
+    posting is none or is_tallied(before, after, (count_id, id, id))
+  })
+
+  offers_are = after.offers.all_changes(before.offers, (key, _, offer) => {
+    offer is none or is_tallied(before, after, key)
+  })
+
+  only_own = after.tallies.all_changes(before.tallies, (key, _, _) => {
+    before.signs_in_as(key.2, account_id) and is_tallied(before, after, key)
+  })
+
+  postings_are and offers_are and only_own
+}
+
+fn is_tallied(before: State, after: State, key: (Text, Text, Text)) -> Bool {
+  (after.tallies.get(key) else 0) > (before.tallies.get(key) else 0)
 }
 
 fn clears_own_notices(before: State, after: State, account_id: Str) -> Bool {

@@ -52,14 +52,19 @@ pub type State {
   pub affiliations: store.Table<Text, Private<Affiliation>> = store.Table(),  // by volunteer
 
   pub counts: store.Table<Text, Count> = store.Table(),
-  // by count and counter
 
   // When each offer was made, by count, counter and reserve.
   pub offers: store.Table<(Text, Text, Text), Moment> = store.Table(),
 
   pub notices: store.Table<(Text, Text), Notice> = store.Table(),  // by count and volunteer
   pub history: store.Table<(Text, Text), Record> = store.Table(),  // by count and id
+
+  // by count and counter
   pub postings: store.Table<(Text, Text), Private<Posting>> = store.Table(),
+
+  // How often a volunteer has offered for a place, or posted it if it's their own. The key is the
+  // count, the counter and that volunteer.
+  pub tallies: store.Table<(Text, Text, Text), Int> = store.Table(),
 }
 
 pub State is store.Tables

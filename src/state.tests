@@ -32,10 +32,12 @@ fn count_of(seats: Str, starts_in: Duration) -> Count {
 
 fn post(edit db: State, id: Str) {
   db.postings.put(("tonight", id), Private(id, Posting { reason: "", at: Moment.epoch() }))
+  db.tallies.put(("tonight", id, id), 1)
 }
 
 fn offer(edit db: State, counter_id: Str, reserve_id: Str) {
   db.offers.put(("tonight", counter_id, reserve_id), Moment.epoch())
+  db.tallies.put(("tonight", counter_id, reserve_id), 1)
 }
 
 fn reseat(edit db: State, id: Str, seats: Str) {
@@ -147,6 +149,18 @@ test "an offer is for a place that's posted" {
   rule = "an offer is for a place that's posted"
   expect broken_by("d2", db => offer(edit db, "d1", "d2")) == rule
   expect broken_by("r1", db => db.postings.remove(("tonight", "r1"))) == rule
+}
+
+test "each of a volunteer's postings and offers adds to their own tally" {
+  rule = "each of a volunteer's postings and offers adds to their own tally"
+  expect broken_by("d1", db => {
+    post(edit db, "d1")
+    db.tallies.remove(("tonight", "d1", "d1"))
+  }) == rule
+
+  expect broken_by("d2", db => db.offers.put(("tonight", "r1", "d2"), Moment.epoch())) == rule
+  expect broken_by("r1", db => db.tallies.remove(("tonight", "r1", "r1"))) == rule
+  expect broken_by("d1", db => db.tallies.put(("tonight", "r1", "r1"), 5)) == rule
 }
 
 test "a volunteer can only clear their own notice" {
