@@ -1,7 +1,8 @@
 import test_tabs { css }
-import server/scenarios
+import server/scenarios { wait }
 import ./board { dan_posts }
-import ./counts { details }
+import ./clerks { deputy }
+import ./counts { details, reschedule }
 import ./main { play }
 import ./town { Town }
 
@@ -41,5 +42,20 @@ test "a clerk withdraws an offer, and then a posting" {
     desk.click("Take back the posting for Dan")
     desk.click("Take it back")
     expect desk.is_visible("Nobody has posted their place.") and town.seating(id) == "Dan Ray"
+  })
+}
+
+test "“Said yes” is stopped once if another clerk has moved the count to another day" {
+  play(() => {
+    town = Town("Dan Dee Ray")
+    id = dan_posts(town, "Dan Ray", "")
+    desk = town.clerk.open_tab("/counts/{id}")
+    desk.click("Reserves to phone (1)")
+    reschedule(deputy("gil").0, id, details("Town election", "2027-03-09"))
+    wait(5s)
+    desk.click("Dee said yes")
+    expect desk.has_text(css("body"), "has changed since") and desk.is_visible("No offers yet.")
+    desk.click("Dee said yes")
+    expect desk.is_visible("Accept Dee for Dan")
   })
 }
