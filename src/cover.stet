@@ -20,7 +20,6 @@ export mutation take_back(user: User, edit db: State, edit tx: Tx, count_id: Tex
   postings.take_back(edit db, edit tx, count_id, access.viewer(db, user).id)
 }
 
-// `seen` is the count as the reserve saw it, so that nobody offers for a day that has changed.
 export mutation offer(
   user: User,
   edit db: State,
@@ -30,9 +29,8 @@ export mutation offer(
   counter_id: Text,
 ) {
   viewer = access.viewer(db, user)
-  seen.check_unchanged(db.published_count(count_id, tx.now).details)
   is_new = not db.offers.has((count_id, counter_id, viewer.id))
-  offers.make(edit db, edit tx, count_id, counter_id, viewer.id)
+  offers.make(edit db, edit tx, count_id, seen, counter_id, viewer.id)
   if is_new { add_to_tally(edit db, viewer, count_id, counter_id) }
 }
 

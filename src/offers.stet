@@ -1,16 +1,21 @@
 // Offering to cover a posted place. Callers have checked who is asking. Nothing here looks at an
 // affiliation, so no refusal can tell a reserve whether they'd fit.
-import calls
+import calls { Seen }
 import server/backend { Tx }
 import server/store
-import ./count { Count }
+import ./count { Count, Details }
 import ./letters
 import ./plans
 import ./seating { seat_of }
 import ./state { State }
 
-pub fn make(edit db: State, edit tx: Tx, count_id: Str, counter_id: Str, reserve_id: Str) {
+// `seen` is the count as it was put to the reserve, so that nobody offers for a day that has
+// changed.
+pub fn make(edit db: State, edit tx: Tx, count_id: Str, seen: Seen<Details>, counter_id: Str, reserve_id: Str) {
+  claim if succeeds { db.counts.row(count_id)?.details == seen.value }
+
   planned = db.published_count(count_id, tx.now)
+  seen.check_unchanged(planned.details)
   if not db.postings.has((count_id, counter_id)) {
     fail calls.invalid("That place no longer needs cover.")
   }
