@@ -7,7 +7,7 @@ import ./clerks { deputy }
 import ./counts { details }
 import ./cover
 import ./main { play }
-import ./offers { offer }
+import ./offers { offer, said_yes }
 import ./parties { party_id }
 import ./retiring
 import ./roster { enroll }
@@ -89,7 +89,7 @@ fn set_up_volunteers(name: Str, lead: Lead) -> Customer {
   town.assign(id, if is_first { 1 } else { 3 }, partner)
   _ = town.draft("{reserve} -", details("Draft of {name}", "2027-03-09"))
   town.clerk.send(Server.by_phone.post(id, town.id(counter), ""))
-  town.clerk.send(Server.by_phone.offer(id, town.id(counter), town.id(reserve)))
+  town.clerk.send(said_yes(town, id, counter, reserve))
   town.clerk.send(Server.by_phone.withdraw_offer(id, town.id(counter), town.id(reserve)))
   poster.send(Server.cover.take_back(id))
   poster.send(Server.cover.post(id, "Reason of {name}"))

@@ -10,6 +10,7 @@ import ./count { Details }
 import ./counts { details, publish_count, reschedule, seen_heading }
 import ./cover
 import ./main { play }
+import ./offers { said_yes }
 import ./plain_model { Model, Refusal, Request, Sitting, Slot }
 import ./retiring
 import ./roster { change_party }
@@ -124,7 +125,7 @@ fn Week.send(edit self, request: Request) {
     :offer(at, counter, name) => @send_as(
       name,
       Server.cover.offer(ids[at], Seen.of(details_for(@model.sittings[at].slot)), town.id(counter)),
-      Server.by_phone.offer(ids[at], town.id(counter), town.id(name)),
+      said_yes(town, ids[at], counter, name),
     )
     :withdraw(at, counter, name) => @send_as(
       name,

@@ -1,6 +1,7 @@
 // What a clerk records for a volunteer who phones, or who has no sign-in.
+import calls { Seen }
 import server/backend { Staff, Tx }
-import ./count { Note }
+import ./count { Details, Note }
 import ./offers
 import ./plans
 import ./postings
@@ -30,13 +31,14 @@ export mutation offer(
   edit db: State,
   edit tx: Tx,
   count_id: Text,
+  seen: Seen<Details>,
   counter_id: Text,
   reserve_id: Text,
 ) {
   claim plans.has_same_seats(old db, db)
 
   _ = db.active_volunteer(reserve_id)
-  offers.make(edit db, edit tx, count_id, counter_id, reserve_id)
+  offers.make(edit db, edit tx, count_id, seen, counter_id, reserve_id)
 }
 
 export mutation withdraw_offer(

@@ -59,3 +59,17 @@ test "“Said yes” is stopped once if another clerk has moved the count to ano
     expect desk.is_visible("Accept Dee for Dan")
   })
 }
+
+test "a clerk's own edit of the count doesn't stop “Said yes”" {
+  play(() => {
+    town = Town("Dan Dee Ray")
+    desk = town.clerk.open_tab("/counts/{dan_posts(town, "Dan Ray", "")}")
+    desk.click("More")
+    desk.click("Edit the details")
+    desk.type("Venue", "School gym")
+    desk.click("Save")
+    desk.click("Reserves to phone (1)")
+    desk.click("Dee said yes")
+    expect desk.is_visible("Accept Dee for Dan")
+  })
+}

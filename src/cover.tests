@@ -4,6 +4,7 @@ import ./board
 import ./by_phone
 import ./counts { details, reschedule, seen_heading }
 import ./main { play }
+import ./offers { said_yes }
 import ./town { Town }
 import ./seats
 
@@ -82,7 +83,7 @@ test "an offer doesn't come back once its reserve has said that they can't come 
     town = Town("Dan Dee Ray Rex")
     other = town.published("Dee Rex", details("Absentee"))
     town.clerk.send(Server.by_phone.post(other, town.id("Dee"), ""))
-    town.clerk.send(Server.by_phone.offer(other, town.id("Dee"), town.id("Dan")))
+    town.clerk.send(said_yes(town, other, "Dee", "Dan"))
 
     id = town.published("Dan Ray")
     town.sign_in("Dan").send(Server.cover.post(id, "Knee surgery"))

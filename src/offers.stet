@@ -11,7 +11,14 @@ import ./state { State }
 
 // `seen` is the count as it was put to the reserve, so that nobody offers for a day that has
 // changed.
-pub fn make(edit db: State, edit tx: Tx, count_id: Str, seen: Seen<Details>, counter_id: Str, reserve_id: Str) {
+pub fn make(
+  edit db: State,
+  edit tx: Tx,
+  count_id: Str,
+  seen: Seen<Details>,
+  counter_id: Str,
+  reserve_id: Str,
+) {
   claim if succeeds { db.counts.row(count_id)?.details == seen.value }
 
   planned = db.published_count(count_id, tx.now)

@@ -16,6 +16,12 @@ pub fn offer(town: Town, reserve: TestClient, count_id: Str, name: Str) {
   reserve.send(Server.cover.offer(count_id, seen, town.id(name)))
 }
 
+// Returns the call by which a clerk records that a reserve has said yes.
+pub fn said_yes(town: Town, count_id: Str, counter: Str, reserve: Str) -> calls.ExportCall<()> {
+  seen = Seen.of(seen_heading(town.clerk, count_id).value.details)
+  Server.by_phone.offer(count_id, seen, town.id(counter), town.id(reserve))
+}
+
 fn has_offered(reserve: TestClient) -> List<Bool> {
   sittings = (reserve.send(Server.agenda.mine()) else panic("they're a volunteer")).sittings
   :reserve(openings) = sittings[0].part else panic("they're a reserve")

@@ -1,9 +1,8 @@
 import test_tabs { css }
 import server/scenarios
 import ./board { dan_posts }
-import ./by_phone
 import ./main { play }
-import ./offers { offer }
+import ./offers { offer, said_yes }
 import ./seats
 import ./sign_ins
 import ./town { Town }
@@ -47,8 +46,7 @@ test "someone who has retired is signed out, loses their offers, and can't be se
 
     refusal = "Dee has retired from the roster."
     expect town.assign(id, 2, "Dee") fails e and e.message == refusal
-    expect town.clerk.send(Server.by_phone.offer(id, town.id("Dan"), dee_id)) fails e
-      and e.message == refusal
+    expect town.clerk.send(said_yes(town, id, "Dan", "Dee")) fails e and e.message == refusal
     expect town.clerk.send(Server.sign_ins.invite(dee_id, "dee@example.com")) fails e
       and e.message == refusal
   })

@@ -8,7 +8,7 @@ import ./by_phone
 import ./counts { details }
 import ./cover
 import ./main { play }
-import ./offers { offer }
+import ./offers { offer, said_yes }
 import ./parties { party_id }
 import ./roster { Details, Person }
 import ./seats
@@ -32,7 +32,7 @@ fn try_writes(town: Town, id: Str, outsiders: [TestClient]) {
     Server.cover.post(id, ""),
     Server.cover.offer(id, Seen.of(details("Town election")), dan),
     Server.by_phone.post(id, dan, ""),
-    Server.by_phone.offer(id, dan, rex),
+    Server.by_phone.offer(id, Seen.of(details("Town election")), dan, rex),
     Server.board.accept(id, Seen.of(proposal)),
     Server.by_phone.withdraw_offer(id, dan, rex),
     Server.by_phone.take_back(id, dan),
@@ -118,9 +118,12 @@ test "neither the poster nor another reserve can tell that someone has offered" 
     town = Town("Dan Ray Rex Uma")
     (id, outsiders) = (town.published("Dan Ray"), [town.sign_in("Dan"), town.sign_in("Uma")])
     town.clerk.send(Server.by_phone.post(id, town.id("Dan"), ""))
-    _ = worlds.secretly(owner: town.clerk, outsiders: outsiders, () => {
-      town.clerk.post_call(Server.by_phone.offer(id, town.id("Dan"), town.id("Rex")))
-    })
+    offering = said_yes(town, id, "Dan", "Rex")
+    _ = worlds.secretly(
+      owner: town.clerk,
+      outsiders: outsiders,
+      () => town.clerk.post_call(offering),
+    )
 
     try_writes(town, id, outsiders)
   })

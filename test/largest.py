@@ -43,10 +43,11 @@ def plan_count():
 def check_board(count, roster):
     seated = [person["id"] for person in call("seats/plan", id=count)]
     reserves = [volunteer for volunteer in roster if volunteer not in seated]
+    details = call("counts/one", id=count)["heading"]["details"]
     for counter in seated[: POSTED * 2 : 2]:
         call("by_phone/post", count_id=count, counter_id=counter, reason="")
         for reserve in reserves[:6]:
-            call("by_phone/offer", count_id=count, counter_id=counter, reserve_id=reserve)
+            call("by_phone/offer", count_id=count, seen=details, counter_id=counter, reserve_id=reserve)
 
     started = time.monotonic()
     places = call("board/posted", count_id=count)

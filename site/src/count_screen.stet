@@ -42,7 +42,7 @@ view CountScreen(id: Text) at "/counts/{id}" in Shell {
     <p class="clerks-note"><strong>"Your note to volunteers: "</strong>{@heading.details.note}</p>
   }
   if @is_live {
-    <CoverBoard count_id={id} places={@places}/>
+    <CoverBoard count_id={id} details={@heading.details} places={@places}/>
   }
   <SeatingPlan
     id={id}

@@ -3,12 +3,13 @@ import widgets/dialog
 import widgets/relative_time { RelativeTime }
 import ../../src/board { PostedPlace }
 import ../../src/by_phone
+import ../../src/count { Details }
 import ../../src/roster { Person }
 import ./offer_row { OfferRow }
 import ./person_parts { PartyTag }
 import ./phone_list { PhoneList }
 
-pub view CoverBoard(count_id: Text, places: List<PostedPlace>) {
+pub view CoverBoard(count_id: Text, details: Details, places: List<PostedPlace>) {
   <section tabindex="-1">
     <hgroup>
       <h2>"Cover wanted"</h2>
@@ -19,12 +20,12 @@ pub view CoverBoard(count_id: Text, places: List<PostedPlace>) {
       }
     </hgroup>
     for place in places key place.counter.person.id {
-      <PlaceCard count_id={count_id} place={place}/>
+      <PlaceCard count_id={count_id} details={details} place={place}/>
     }
   </section>
 }
 
-view PlaceCard(count_id: Text, place: PostedPlace) {
+view PlaceCard(count_id: Text, details: Details, place: PostedPlace) {
   counter = place.counter
 
   <div class="card stack posted-place">
@@ -42,7 +43,12 @@ view PlaceCard(count_id: Text, place: PostedPlace) {
       </ol>
     }
     if not place.leads.is_empty() {
-      <PhoneList count_id={count_id} counter_id={counter.person.id} leads={place.leads}/>
+      <PhoneList
+        count_id={count_id}
+        details={details}
+        counter_id={counter.person.id}
+        leads={place.leads}
+      />
     }
   </div>
 }

@@ -1,9 +1,13 @@
 // The reserves who haven't offered for a place, with those who'd fit it first.
+import calls
 import ../../src/board { Lead }
 import ../../src/by_phone
+import ../../src/count { Details }
 import ./person_parts { FitBadge, PartyTag }
 
-pub view PhoneList(count_id: Text, counter_id: Text, leads: List<Lead>) {
+pub view PhoneList(count_id: Text, details: Details, counter_id: Text, leads: List<Lead>) {
+  live decision = calls.deciding_on(details)
+
   <details class="phone-list">
     <summary>"Reserves to phone ({leads.size})"</summary>
     <ul class="calls">
@@ -16,7 +20,7 @@ pub view PhoneList(count_id: Text, counter_id: Text, leads: List<Lead>) {
           <button
             class="small"
             aria-label="{reserve.name} said yes"
-            on.click={await Server.by_phone.offer(count_id, counter_id, reserve.id)}
+            on.click={await Server.by_phone.offer(count_id, @decision.seen, counter_id, reserve.id)}
           >
             "Said yes"
           </button>
