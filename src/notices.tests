@@ -75,3 +75,15 @@ test "a late “Got it” doesn't clear a newer change" {
     expect changes(town, id) == [(:seated(2), false)]
   })
 }
+
+test "a counter who is out of their seat while the day changes is still told of the new day" {
+  play(() => {
+    town = Town("Dan")
+    id = town.published("Dan -")
+    tell_everyone(town, id)
+    town.assign(id, 0, "-")
+    reschedule(town.clerk, id, details("Town election", "2027-03-09"))
+    town.assign(id, 0, "Dan")
+    expect changes(town, id) == [(:seated(1), true)]
+  })
+}
