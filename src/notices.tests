@@ -1,6 +1,8 @@
+import random
 import test_tabs { css }
 import server/scenarios { becomes_true, wait }
 import ./board { dan_posts }
+import ./count { Details }
 import ./counts { details, reschedule, seen_heading }
 import ./main { play }
 import ./town { Town }
@@ -86,4 +88,66 @@ test "a counter who is out of their seat while the day changes is still told of 
     town.assign(id, 0, "Dan")
     expect changes(town, id) == [(:seated(1), true)]
   })
+}
+
+// ## What people believe
+
+// Where and when someone thinks that they're expected.
+data Belief { table: Int, details: Details }
+
+fn truth_for(town: Town, id: Str, name: Str) -> Belief? {
+  seat = try town.seating(id).words().list().find(name)
+  Belief { table: seat / 2 + 1, details: seen_heading(town.clerk, id).value.details }
+}
+
+// Whoever has it wrong is on the clerk's list, with all that they need to hear.
+fn check_is_put_right(believed: Belief?, truth: Belief?, news: News?) {
+  if believed == truth { return }
+  change: Change = match (believed?.table, truth?.table) {
+    (_, none) => :released
+    (some(from), some(to)) if from != to => :moved(from, to)
+    (_, some(table)) => :seated(table)
+  }
+
+  expect news?.change == change
+  if believed is some(old_plan)
+      and truth is some(new_plan)
+      and old_plan.details != new_plan.details {
+    expect news?.is_rescheduled == true
+  }
+}
+
+test "through any run of changes, nobody is left with the wrong table, time or venue" {
+  seed = each(1..=4)
+  play(() => {
+    (town, names) = (Town("Dan Ray Uma"), ["Dan", "Ray", "Uma", "-"])
+    (id, usual) = (town.published("- - - -"), details("Town election"))
+    plans = [copy usual, details("Town election", "2027-03-09"), Details { ..usual, venue: "Gym" }]
+    var rng = random.new(seed), beliefs = Map<Text, Belief?>()
+    for _ in 0..80 {
+      name = names[rng.below(names.size)]
+      match rng.below(4) {
+        0 => reschedule(town.clerk, id, plans[rng.below(plans.size)])
+        1 if name != "-" => {
+          tell(town, id, name)
+          beliefs[name] = truth_for(town, id, name)
+        }
+        else => town.assign(id, rng.below(4), name)
+      }
+
+      for person in town.ids.keys() {
+        believed = beliefs.get(person) else none
+        check_is_put_right(believed, truth_for(town, id, person), news_of(town, id, person))
+      }
+    }
+  })
+}
+
+fn news_of(town: Town, id: Str, name: Str) -> News? {
+  town.clerk.send(Server.notices.untold(id)).first_where(it => it.person.name == name)?.news
+}
+
+fn tell(town: Town, id: Str, name: Str) {
+  news = news_of(town, id, name) else return
+  town.clerk.send(Server.notices.mark_told(id, town.id(name), Seen.of(news)))
 }
