@@ -76,6 +76,7 @@ pub fn settle(edit db: State, edit tx: Tx, count_id: Str, earlier: Count, change
   }
 
   is_new_plan = earlier.status is :published and not is_same_time_and_venue(earlier, changed)
+  if is_new_plan { mark_rescheduled(edit db, count_id) }
   seated = Set.of((earlier.seats + changed.seats).filter_map(id => id))
   for id in seated {
     invariant every done in seated {
@@ -92,6 +93,13 @@ pub fn settle(edit db: State, edit tx: Tx, count_id: Str, earlier: Count, change
     notice.at = tx.now
     db.notices.put((count_id, id), notice)
     letters.to_volunteer(db, edit tx, id, count_id, :own_seat(id))
+  }
+}
+
+// Someone who hasn't heard that they've lost their seat may get one again, and so needs this too.
+fn mark_rescheduled(edit db: State, count_id: Str) {
+  for key in db.notices.all().under(count_id).keys() {
+    _ = db.notices.update(key, notice => { notice.is_rescheduled = true })
   }
 }
 
