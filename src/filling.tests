@@ -11,6 +11,10 @@ test "a lone counter gets a partner before an empty table gets anyone" {
   expect outcome("- - - d1", "r1 d2 r2") == "d2 r2 r1 d1"
 }
 
+test "the only reserve who suits one lone counter isn't spent on another" {
+  expect outcome("u1 - r1 -", "d1 r2") == "u1 r2 r1 d1"
+}
+
 test "seats stay empty when nobody suits them" {
   expect outcome("d1 - - -", "d2 d3") == "d1 - - -"
   expect outcome("- -", "") == "- -"
