@@ -39,3 +39,35 @@ test "an empty room gets as many mixed tables as there can be" (
   expect result.count(id => id is not none) == most * 2
   expect unmixed_seat(result, affiliations) is none and seats_nobody_twice(result)
 }
+
+type Party = d | r | u | g
+
+// Tries every way to complete these tables, each of which has one counter or nobody.
+fn most_pairs(tables: [Party?], reserves: [Party]) -> Int {
+  if tables.is_empty() { return 0 }
+  var most = most_pairs(tables[1..], reserves)
+  for i, reserve in reserves {
+    others = reserves[..i] + reserves[i + 1..]
+    if tables[0] is none {
+      most = max(most, most_pairs([some(reserve)] + tables[1..], others))
+    } else if tables[0] != reserve {
+      most = max(most, 1 + most_pairs(tables[1..], others))
+    }
+  }
+
+  most
+}
+
+type Room = List<Party?> where it.size <= 4
+type Reserves = List<Party> where it.size <= 6
+
+test "any room gets as many pairs as there can be" (tables: Room, reserves: Reserves) {
+  counters = List.filled_by(tables.size, i => tables[i].map(party => "{party.name}{i}") else "-")
+  seats = counters.map(counter => "{counter} -").join(" ")
+  waiting = List.filled_by(reserves.size, i => "{reserves[i].name}{i + 10}").join(" ")
+  result = plan(outcome(seats, waiting))
+
+  expect result.chunks(2).list().count(pair => not pair.has(none)) == most_pairs(tables, reserves)
+  expect unmixed_seat(result, by_first_letter("{seats} {waiting}")) is none
+  expect seats_nobody_twice(result)
+}
