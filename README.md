@@ -56,7 +56,7 @@ These aren't proved. A change that breaks one saves nothing, and a test searches
 - That a volunteer's screen has the right table, partner and posted places, and when postings and offers end. The same model checks those.
 - That volunteers are refused the clerks' routes, and aren't sent or able to change what is another's (src/access.tests).
 - That no route tells a volunteer another's reason, offer, table or email address (src/secrecy.tests).
-- Whom filling empty seats picks. It may miss the fullest plan when some tables already have one counter.
+- That filling empty seats makes as many pairs as there can be, which is compared with a search of every plan for small rooms.
 - Turning a count's day and times into its hours, what notices and letters say, the clerks' mail, the history's wording, accounts, and everything on the page.
 
 ## Reading the code

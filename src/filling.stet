@@ -21,7 +21,7 @@ pub fn filled(seats: [Text?], reserve_ids: [Text], affiliations: Affiliations) -
     }
 
     if plan[seat] is none and partner_at(plan, seat) is some(partner) {
-      newcomer = best_partner(waiting, partner, affiliations) else continue
+      newcomer = best_partner(plan, waiting, partner, affiliations) else continue
       waiting.retain(id => id != newcomer)
       plan[seat] = newcomer
     }
@@ -34,8 +34,8 @@ pub fn filled(seats: [Text?], reserve_ids: [Text], affiliations: Affiliations) -
     }
 
     if plan[seat] is none and plan[seat + 1] is none {
-      one = best_partner(waiting, none, affiliations) else break
-      other = best_partner(waiting, one, affiliations) else break
+      one = best_partner(plan, waiting, none, affiliations) else break
+      other = best_partner(plan, waiting, one, affiliations) else break
       waiting.retain(id => id != one and id != other)
       plan[seat] = one
       plan[seat + 1] = other
@@ -45,12 +45,24 @@ pub fn filled(seats: [Text?], reserve_ids: [Text], affiliations: Affiliations) -
   plan
 }
 
-// Drawing on the largest affiliation keeps the scarce ones for tables that can't do without them.
-fn best_partner(waiting: [Text], partner: Text?, affiliations: Affiliations) -> Text? {
+// This draws on the affiliation that has the most people still without a partner, seated or not.
+// That keeps the scarce ones for tables that can't do without them.
+fn best_partner(
+  plan: [Text?],
+  waiting: [Text],
+  partner: Text?,
+  affiliations: Affiliations,
+) -> Text? {
   claim if result is some(id) { waiting.has(id) }
 
   var sizes = Map<Text?, Int>()
   for id in waiting { sizes.get_or_insert(affiliations.get(id), 0) += 1 }
+  for seat, occupant in plan {
+    if occupant is some(id) and partner_at(plan, seat) is none {
+      sizes.get_or_insert(affiliations.get(id), 0) += 1
+    }
+  }
+
   suitable = waiting.filter(id => may_share(affiliations, id, partner))
   suitable.min_by(id => -(sizes.get(affiliations.get(id)) else never))
 }
