@@ -29,6 +29,8 @@ pub fn affiliations(db: State, _: Staff) -> Affiliations {
 pub check Viewer { pub readonly id: Text, pub readonly name: Text }
 
 pub fn viewer(db: State, user: User) -> Viewer {
+  claim if succeeds { db.volunteers.row(result.id)?.account_id == user.id }
+
   (id, volunteer) = db.volunteers.find(it => it.account, user.id)
     else fail calls.forbidden("That's for volunteers, and you aren't on the roster.")
   Viewer { id, name: volunteer.name }

@@ -95,6 +95,8 @@ export mutation accept(
   spec shown = seen.value
   spec was = plans.seats_at(old db, count_id)
 
+  claim if succeeds { plans.save(id: count_id) called }
+
   // It only takes up an offer that was made for a posted place.
   claim if succeeds {
     (old db).postings.has((count_id, shown.counter_id))

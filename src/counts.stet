@@ -50,6 +50,7 @@ export mutation update(
   change: Edit<Details>,
 ) -> Details {
   claim if succeeds { plans.has_same_seats(old db, db) }
+  claim if succeeds { plans.save(id: id) called }
 
   saved = db.open_count(id, tx.now)
   details = change.over(saved.details)
@@ -60,6 +61,7 @@ export mutation update(
 
 export mutation publish(staff: Staff, edit db: State, edit tx: Tx, seen: Seen<Heading>) {
   claim if succeeds { plans.has_same_seats(old db, db) }
+  claim if succeeds { plans.save(id: seen.value.id) called }
 
   id = seen.value.id
   saved = db.open_count(id, tx.now)
@@ -73,8 +75,9 @@ export mutation publish(staff: Staff, edit db: State, edit tx: Tx, seen: Seen<He
 
 // A draft is deleted, since nobody has heard of it. A published count stays, marked as canceled.
 export mutation cancel(staff: Staff, edit db: State, edit tx: Tx, seen: Seen<Heading>) {
+  claim db.counts.differs_only_at(old db.counts, seen.value.id)
   claim if succeeds and (old db).counts.row(seen.value.id)?.status != :draft {
-    plans.has_same_seats(old db, db)
+    plans.has_same_seats(old db, db) and plans.save(id: seen.value.id) called
   }
 
   id = seen.value.id

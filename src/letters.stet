@@ -1,12 +1,13 @@
 // The mail about a count. A letter is worded when it's sent, from how things stand by then, so one
 // that's late can't give a table that has since changed. None has an affiliation or a reason in it.
+import error
 import json { Json }
 import zone
 import server/backend { Tx }
 import server/jobs
 import ./count { Count, Details }
 import ./notices { News }
-import ./state { State }
+import ./state { database, State }
 
 pub type Topic =
   | own_seat(volunteer_id: Text)
@@ -19,9 +20,10 @@ pub data Letter { account_id: Text, count_id: Text, topic: Topic }
 pub Topic is Json { is_saved = true }
 pub Letter is Json { is_saved = true }
 
-pub data Outbox {}
+// This is private so that `queue` is the only way to add a letter.
+data Outbox {}
 
-pub Outbox is jobs.Queue {
+Outbox is jobs.Queue {
   name = "letters"
   Value = Letter
 }
@@ -50,6 +52,11 @@ pub fn to_clerks(db: State, edit tx: Tx, count_id: Str, topic: Topic) {
 }
 
 fn queue(edit tx: Tx, letter: Letter) { Outbox {}.add(edit tx, letter.count_id, letter) }
+
+// Passes each waiting letter to `send`, until the server stops.
+pub fn deliver(send: concurrent fn(Letter) fails error.Error) {
+  Outbox {}.run_calls(database, :one_peer, job => send(job.value))
+}
 
 pub data Wording { subject: Text, text: Text }
 

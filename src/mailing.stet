@@ -1,16 +1,16 @@
 // Sends the letters that are waiting.
 import error
 import smtp
-import server/jobs { Queue }
+import server/jobs
 import server/mail
-import ./letters { Letter, Outbox }
+import ./letters { Letter }
 import ./mail_settings { Mailer }
 import ./state { database }
 
 // This runs until the server stops. `account_mail.send_links` logs what's wrong with the settings.
 pub fn send_letters() {
   (mailer, site_url) = (mail_settings.mailer(), mail_settings.site_url()) catch _ { return }
-  Outbox {}.run_calls(database, :one_peer, job => send(mailer, site_url, job.value))
+  letters.deliver(letter => send(mailer, site_url, letter))
 }
 
 // If this fails, it's called again later.

@@ -33,7 +33,8 @@ claim never uses private_rows.read_as except [
   state.State.rules,
 ]
 
-// Each of these claims which seats it may change. Give a new one such a claim before you list it.
+// Each of these claims which seats it may change, and that it saves them this way, which tells
+// those who are affected. Give a new one such claims before you list it.
 claim never uses plans.save except [
   board.accept,
   counts.cancel,

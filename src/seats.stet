@@ -62,6 +62,8 @@ export mutation assign(
   seat: Size,
   volunteer_id: Text?,
 ) {
+  claim if succeeds { plans.save(id: id) called }
+
   // Only that seat changes, and the newcomer's old one, which goes to whoever they replace.
   spec was = plans.seats_at(old db, id)
   claim db.counts.differs_only_at(old db.counts, id)
@@ -98,6 +100,7 @@ export mutation assign(
 // Seats reserves wherever they fit, and returns how many.
 export mutation fill(staff: Staff, edit db: State, edit tx: Tx, id: Text) -> Int {
   claim if succeeds { plans.keeps_everyone_in_place(old db, db) }
+  claim if succeeds { plans.save(id: id) called }
 
   // It seats nobody who has retired, is needed elsewhere or has said that they can't come.
   claim db.counts.differs_only_at(old db.counts, id)
@@ -126,6 +129,7 @@ export mutation set_tables(
   tables: TableCount,
 ) {
   claim if succeeds { plans.keeps_everyone_in_place(old db, db) }
+  claim if succeeds { plans.save(id: id) called }
 
   var planned = db.open_count(id, tx.now)
   if planned.seats.find_last_where(it => it is not none) is some(last) and table_of(last) > tables {
