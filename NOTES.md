@@ -14,7 +14,22 @@ A *count* is one sitting, with numbered tables of two. A volunteer who has a sea
 - **Does the moved counter have to agree?** We say no. The clerk decides, and the counter is told.
 - **How long is a reason for being away kept?** It's deleted when its posting closes. A posting that's
   still open when its count ends or is canceled never closes, so its reason stays saved, though no
-  screen shows it.
+  screen shows it. Even a deleted reason can stay in the data folder's log, and in backups.
+- **Should an offer outlast new hours on the same day?** It does, and its reserve isn't told. So one
+  made for the morning can be accepted for the evening. The alternative is to end offers at any
+  change of hours, even when a count only runs half an hour later.
+- **Should a posting outlast a new day?** It does, though the counter may be free then. Its offers
+  end, and no reserve is told that, or asked again. The alternative is to close it, or to mail it afresh.
+- **Is someone "Online" once they're invited?** We say yes. Even if they never accept, or the address
+  was mistyped, they're mailed about counts and aren't marked "Phone only". The alternative is to
+  wait until they've chosen a password.
+- **May a draft show through?** Someone who is seated in a draft is told that they're "needed at
+  another count" during a published one that overlaps it, and can't offer there. The alternative is
+  to ignore a draft's seats until it's published.
+- **May the door list give everyone's table?** It does, and counters sign it, so it shows them the
+  whole plan, which their screens withhold. With only two affiliations, a partner's is plain anyway.
+- **Is five times enough?** That's how often a volunteer may post one place, or offer for one, before
+  they have to phone the clerk. The brief gives no limit, but each time sends mail.
 
 ## Rules that must always hold
 

@@ -33,8 +33,13 @@ For the board that the clerk is sent, at a count that isn't over and whose plan 
 For the clerk's changes to such a plan (src/board.stet, src/seats.stet, src/counts.stet and src/by_phone.stet):
 - Accept only takes up an offer that was made for a posted place. It releases that counter, and seats the reserve and any mover at the tables and with the partners that the clerk saw. No other seat changes, at that count or another. It never moves someone who has posted, or moves anyone for a reserve who fits directly.
 - Seating by hand changes the chosen seat, and the newcomer's old one if they trade. Filling empty seats and changing the number of tables move nobody.
-- Editing, publishing or canceling a count changes no seat, though canceling a draft deletes it. Nor does recording a posting or an offer by phone.
+- Filling picks only free reserves: nobody who has retired, has another seat during those hours, or has posted or is excused at a count that overlaps them.
+- Editing, publishing or canceling a count changes no seat, though canceling a draft deletes that one count. Nor does recording a posting or an offer by phone.
 - A new route can't call `plans.save` until it's listed in src/main.stet. One that wrote a count by itself would be held only to the rules for every change.
+
+For postings and offers, whether a volunteer makes them or a clerk records them (src/postings.stet and src/offers.stet):
+- Posting a place ends that counter's own offers at every count that overlaps it.
+- An offer is only saved if the count's day, times and venue are the ones that were sent with it. That the page sends those which it showed is only tested.
 
 For privacy (src/secrecy.stet, src/postings.stet, src/notices.stet and src/main.stet):
 - What the server sends for a volunteer's screen is the same whatever anyone else's affiliation is. So is the answer to posting, offering, taking either back or confirming a notice, and so is what those save.
@@ -48,6 +53,7 @@ These aren't proved. A change that breaks one saves nothing, and a test searches
 - Only an active volunteer has a seat at a count that isn't over.
 - A posted place is still its counter's, and an offer is for a place that's posted.
 - Only a clerk names another clerk.
+- Each of a volunteer's postings and offers adds to a tally of their own. That they're refused after five is only tested.
 
 ## What's only tested
 
@@ -57,6 +63,8 @@ These aren't proved. A change that breaks one saves nothing, and a test searches
 - That volunteers are refused the clerks' routes, and aren't sent or able to change what is another's (src/access.tests).
 - That no route tells a volunteer another's reason, offer, table or email address (src/secrecy.tests).
 - That filling empty seats makes as many pairs as there can be, which is compared with a search of every plan for small rooms.
+- That two names which read alike can't both be listed (src/names.tests). The proofs go by ids, so they rest on this, and on the clerk not listing one person or party under two names.
+- That anyone who has the wrong table, time or venue is on the clerk's list of people to tell (src/notices.tests).
 - Turning a count's day and times into its hours, what notices and letters say, the clerks' mail, the history's wording, accounts, and everything on the page.
 
 ## Reading the code
