@@ -88,8 +88,8 @@ pub fn settle(edit db: State, edit tx: Tx, count_id: Str, earlier: Count, change
     (was, is_now) = (table_for(earlier, id), table_for(changed, id))
     if was == is_now and (is_now is none or not is_new_plan) { continue }
 
-    var notice = db.notices.get((count_id, id)) else Notice { known_table: was, at: tx.now }
-    notice.is_rescheduled = notice.is_rescheduled or is_new_plan
+    var notice = db.notices.get((count_id, id))
+      else Notice { known_table: was, is_rescheduled: is_new_plan, at: tx.now }
     notice.at = tx.now
     db.notices.put((count_id, id), notice)
     letters.to_volunteer(db, edit tx, id, count_id, :own_seat(id))
