@@ -5,13 +5,6 @@ A *count* is one sitting, with numbered tables of two. A volunteer who has a sea
 
 ## Open questions
 
-- **Is "Unaffiliated" an affiliation?** We treat it as one, so two unaffiliated people can't share a
-  table. That's the stricter reading of the custom.
-- **May a reserve see whether their offer fits?** We say no, since "you don't fit" would tell them a
-  counter's affiliation. Only clerks see how offers fit.
-- **Must the clerk take a direct substitution when there is one?** We read "rank ahead" as the order
-  of the list. The clerk may still accept another reserve's move.
-- **Does the moved counter have to agree?** We say no. The clerk decides, and the counter is told.
 - **How long is a reason for being away kept?** It's deleted when its posting closes. A posting that's
   still open when its count ends or is canceled never closes, so its reason stays saved, though no
   screen shows it. Even a deleted reason can stay in the data folder's log, and in backups.
@@ -23,13 +16,6 @@ A *count* is one sitting, with numbered tables of two. A volunteer who has a sea
 - **Is someone "Online" once they're invited?** We say yes. Even if they never accept, or the address
   was mistyped, they're mailed about counts and aren't marked "Phone only". The alternative is to
   wait until they've chosen a password.
-- **May a draft show through?** Someone who is seated in a draft is told that they're "needed at
-  another count" during a published one that overlaps it, and can't offer there. The alternative is
-  to ignore a draft's seats until it's published.
-- **May the door list give everyone's table?** It does, and counters sign it, so it shows them the
-  whole plan, which their screens withhold. With only two affiliations, a partner's is plain anyway.
-- **Is five times enough?** That's how often a volunteer may post one place, or offer for one, before
-  they have to phone the clerk. The brief gives no limit, but each time sends mail.
 
 ## Rules that must always hold
 
@@ -52,14 +38,17 @@ A *count* is one sitting, with numbered tables of two. A volunteer who has a sea
 - **A visitor** can only sign in, or choose a password by a mailed link. Nobody joins uninvited.
 - **A volunteer** sees each published count, their own table and partner, their own affiliation, and
   whose places are posted, but not who else has offered. They post their own place, offer to cover
-  someone else's, and take either back. They never see the whole seating plan, since affiliations
-  could be worked out from it.
+  someone else's, and take either back. Their screen never shows the whole seating plan, or how an
+  offer fits, even their own, since affiliations could be worked out from those.
 - **A clerk** sees everything. They keep the roster, plan counts, seat the counters, accept cover,
   and record a posting or an offer for someone who phones. They can invite and disable other clerks.
   A clerk's account isn't on the roster, and can't be seated.
 
 ## Other rules that people will notice
 
+- "Unaffiliated" is an affiliation, so two unaffiliated people can't share a table.
+- The ranking only orders the list. A clerk may accept a move though another reserve fits directly.
+- A counter who is moved is told, and isn't asked.
 - Nobody is moved for a reserve who fits directly. Among equals, the earlier offer comes first, and among one offer's moves, the nearest table, and then the lower-numbered one.
 - A counter who has posted their own place is never the one who moves, but still counts as a partner.
 - With only two affiliations, no move ever helps, unless a counter is alone at their table.
@@ -74,6 +63,8 @@ A *count* is one sitting, with numbered tables of two. A volunteer who has a sea
 - An affiliation can't be corrected to a partner's. The clerk reseats one of the two first.
 - A count's times are in the time zone of the device that planned it. An end that's no later than the start means the next day.
 - A published count is over at its end time, or when it's canceled, and can't be reopened. A draft is never over, and its seats count toward the rules.
+- A draft's seats may show through. Someone who is seated in one is "needed at another count" during a published one that overlaps it, and can't offer there.
+- The door list gives everyone's table, so counters who sign it can see the whole plan.
 - A count has 1 to 100 tables, and only empty ones at the end can be removed. It can be published with empty seats.
 - No two volunteers or affiliations have the same name, ignoring case, extra spaces, characters that don't show, and the style of an apostrophe or a dash. Accents count, and so do look-alike letters from another alphabet.
 - A volunteer can't be retired while they have a seat at a count that isn't over. Retiring removes their sign-in and their offers.
