@@ -170,10 +170,14 @@ fn Model.assign(edit self, at: Size, seat: Size, name: Text) {
 }
 
 fn Model.reschedule(edit self, at: Size, slot: Slot) {
-  is_new_day = @open(at).slot.from / 24 != slot.from / 24
+  was = @open(at).slot
   insist(slot.until > @now)
   @sittings[at].slot = slot
-  if is_new_day {
+  for hour in slot.from..slot.until {
+    if not (was.from <= hour < was.until) { @sittings[at].offers = [] }
+  }
+
+  if was.from / 24 != slot.from / 24 {
     @sittings[at] = Sitting { ..@sittings[at], offers: [], excused: [] }
   }
 }

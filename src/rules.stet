@@ -57,6 +57,10 @@ pub State is saved_state.Stored {
     kept_offers = tx.keeps_rule("only its reserve or a clerk makes an offer", offers_ok)
     proved require kept_offers
 
+    still_agreed = keeps_offers_agreed(before, after)
+    kept_agreed = tx.keeps_rule("no offer outlasts a new day or longer hours", still_agreed)
+    proved require kept_agreed
+
     tallied = is_clerk or tallies_own_requests(before, after, tx.user_id)
     tx.guard_rule("each of a volunteer's postings and offers adds to their own tally", tallied)
 
@@ -111,6 +115,19 @@ fn seats_only_the_active(before: State, after: State, now: Moment) -> Bool {
   })
 
   seated_are_active and leavers_have_no_seat
+}
+
+// ## Offers
+
+// An offer is made for a count as it stands, so the count can't then take up any other time.
+fn keeps_offers_agreed(before: State, after: State) -> Bool {
+  after.counts.all_changes(before.counts, (id, earlier, changed) => {
+    (some(agreed), some(planned)) = (earlier, changed) else return true
+    after.offers.count_under(id) == 0
+      or (planned.details.day == agreed.details.day
+        and agreed.hours.from <= planned.hours.from
+        and planned.hours.until <= agreed.hours.until)
+  })
 }
 
 // ## What a volunteer may change

@@ -44,6 +44,12 @@ fn reseat(edit db: State, id: Str, seats: Str) {
   _ = db.counts.update(id, it => it.seats = plan(seats))
 }
 
+fn shift(edit db: State, start_by: Duration, end_by: Duration) {
+  _ = db.counts.update("tonight", it => {
+    it.hours = Hours { from: it.hours.from + start_by, until: it.hours.until + end_by }
+  })
+}
+
 fn enroll(edit db: State, id: Str) {
   db.volunteers.put(id, Volunteer { name: "Someone", phone: "", account_id: id })
   set_party(edit db, id, id.first_bytes(1))
@@ -149,6 +155,20 @@ test "an offer is for a place that's posted" {
   rule = "an offer is for a place that's posted"
   expect broken_by("d2", db => offer(edit db, "d1", "d2")) == rule
   expect broken_by("r1", db => db.postings.remove(("tonight", "r1"))) == rule
+}
+
+test "no offer outlasts a new day or longer hours" {
+  rule = "no offer outlasts a new day or longer hours"
+  next_week = details("A count", "2027-03-09")
+  expect broken_by("clerk", db => _ = db.counts.update("tonight", it => it.details = next_week))
+    == rule
+  expect broken_by("clerk", db => shift(edit db, -1m, 0m)) == rule
+  expect broken_by("clerk", db => shift(edit db, 0m, 1m)) == rule
+  expect broken_by("clerk", db => shift(edit db, 1m, -1m)) == ""
+  expect broken_by("clerk", db => {
+    shift(edit db, 12h, 12h)
+    db.offers.remove(("tonight", "r1", "r2"))
+  }) == ""
 }
 
 test "each of a volunteer's postings and offers adds to their own tally" {
