@@ -8,9 +8,6 @@ A *count* is one sitting, with numbered tables of two. A volunteer who has a sea
 - **How long is a reason for being away kept?** It's deleted when its posting closes. A posting that's
   still open when its count ends or is canceled never closes, so its reason stays saved, though no
   screen shows it. Even a deleted reason can stay in the data folder's log, and in backups.
-- **Should an offer outlast new hours on the same day?** It does, and its reserve isn't told. So one
-  made for the morning can be accepted for the evening. The alternative is to end offers at any
-  change of hours, even when a count only runs half an hour later.
 - **Should a posting outlast a new day?** It does, though the counter may be free then. Its offers
   end, and no reserve is told that, or asked again. The alternative is to close it, or to mail it afresh.
 - **Is someone "Online" once they're invited?** We say yes. Even if they never accept, or the address
@@ -32,6 +29,7 @@ A *count* is one sitting, with numbered tables of two. A volunteer who has a sea
 8. Only a clerk changes the roster.
 9. Once a count is over, its seating stays as it was.
 10. Everyone who has a seat at a count that isn't over is on the roster, and hasn't retired.
+11. No offer stands, or is accepted, for any time that its reserve didn't agree to.
 
 ## Who may see and do what
 
@@ -53,7 +51,8 @@ A *count* is one sitting, with numbered tables of two. A volunteer who has a sea
 - A counter who has posted their own place is never the one who moves, but still counts as a partner.
 - With only two affiliations, no move ever helps, unless a counter is alone at their table.
 - A reserve may offer for several places. All of their offers at a count end when they're seated there.
-- Offers end when the posting is taken back, or when the count moves to another day. Posting a place also ends that counter's own offers at counts that overlap it.
+- Offers end when the posting is taken back, or when the count gets a new day, an earlier start or a later end, even one that it had before. Shorter hours, or a new venue, title or note, leave them standing in their order. Where there are offers, the clerk's form says so.
+- Posting a place also ends that counter's own offers at counts that overlap it.
 - A clerk can release a counter without cover, by emptying or reassigning their seat. That closes the posting.
 - Someone who is released after posting is excused, unless the day changes. Anyone who has posted or is excused isn't asked to cover, or used to fill seats, at that count or at any that overlaps it, even if theirs is canceled. They may still offer.
 - A reason for being away is shown only to clerks, and is deleted when the posting closes.

@@ -140,7 +140,9 @@ export mutation accept(
 
   case = Case(db, staff, count_id, planned, counter_id, tx.now)
   if not case.offered.has(reserve.person.id) {
-    fail calls.invalid("That offer has been withdrawn, or its reserve has been seated elsewhere.")
+    fail calls.invalid(
+      "That offer has been withdrawn or ended by a new time, or its reserve has been seated elsewhere."
+    )
   }
 
   arrangement = case.vacancy.arrangements(reserve.person.id)

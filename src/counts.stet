@@ -14,6 +14,7 @@ pub data Summary {
   table_count: Int,
   empty_seats: Int,
   posted_places: Int,
+  has_offers: Bool,
 }
 
 // The soonest count comes first.
@@ -101,6 +102,7 @@ fn summary(db: State, id: Str, saved: Count, now: Moment) -> Summary {
     table_count: saved.seats.size / 2,
     empty_seats: saved.seats.count(occupant => occupant is none),
     posted_places: db.postings.count_under(id),
+    has_offers: db.offers.count_under(id) > 0,
   }
 }
 

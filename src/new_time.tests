@@ -1,5 +1,6 @@
 // What becomes of a count's offers when it gets a new time.
-import server/scenarios
+import test_tabs { css }
+import server/scenarios { becomes_true }
 import ./board { accepting }
 import ./clerks { deputy }
 import ./count { Details }
@@ -56,5 +57,26 @@ test "one more minute ends offers, and so does a new day that's within the old h
     scene.offer("Dee", "Dan")
     reschedule(scene.town.clerk, scene.id, changed)
     expect scene.places() == ["Dan:"]
+  })
+}
+
+test "the clerk's form says which changes end offers, for as long as there are any" with test_tabs {
+  play(() => {
+    scene = Morning()
+    desk = scene.town.clerk.open_tab("/counts/{scene.id}")
+    warning = "A new day, an earlier start or a later end will end every offer to cover. "
+      + "Shorter hours, or a new venue, title or note, will leave them standing."
+    desk.click("More")
+    desk.click("Edit the details")
+    expect desk.texts(css("dialog .alert")) == [warning]
+    desk.type("Over by", "11:30")
+    desk.click("Save")
+    expect desk.is_visible("Dan can't come") and desk.is_visible("No offers yet.")
+
+    desk.click("More")
+    desk.click("Edit the details")
+    expect desk.count(css("dialog .alert")) == 0
+    scene.offer("Rex", "Dan")
+    expect becomes_true(5s, () => desk.texts(css("dialog .alert")) == [warning])
   })
 }

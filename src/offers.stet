@@ -119,10 +119,21 @@ pub fn standing(db: State, count_id: Str, counter_id: Str, busy: Set<Text>) -> L
   in_order.map(((key, _)) => key.2)
 }
 
-// An offer ends when its reserve is seated, and all of them do if the count moves to another day.
+// A new day, an earlier start or a later end asks for time that no reserve has agreed to.
+pub fn are_all_ended_by(earlier: Count, changed: Count) -> Bool {
+  changed.details.day != earlier.details.day
+    or changed.hours.from < earlier.hours.from
+    or changed.hours.until > earlier.hours.until
+}
+
+// Ends the offers that a new time has overtaken, and those whose reserve has been seated.
 pub fn settle(edit db: State, count_id: Str, earlier: Count, changed: Count) {
-  is_new_day = changed.details.day != earlier.details.day
+  if are_all_ended_by(earlier, changed) {
+    _ = db.offers.remove_range(:under(count_id))
+    return
+  }
+
   for key in db.offers.all().under(count_id).keys() {
-    if is_new_day or seat_of(changed.seats, key.2) is not none { db.offers.remove(key) }
+    if seat_of(changed.seats, key.2) is not none { db.offers.remove(key) }
   }
 }

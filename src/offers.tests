@@ -64,7 +64,7 @@ test "offers end when the posting is taken back, or the count moves to another d
     expect has_offered(dee) == [false]
 
     offer(town, dee, id, "Dan")
-    reschedule(town.clerk, id, details("Town election", end: "23:30"))
+    reschedule(town.clerk, id, details("Town election", end: "22:30"))
     expect has_offered(dee) == [true]
     reschedule(town.clerk, id, details("Town election", "2027-03-09"))
     expect has_offered(dee) == [false]

@@ -31,7 +31,7 @@ pub view NewCountDialog(on.close) {
   </dialog.Dialog>
 }
 
-pub view EditCountDialog(heading: Heading, on.close) {
+pub view EditCountDialog(heading: Heading, has_offers: Bool, on.close) {
   var draft = Draft.of(heading.details)
 
   <dialog.Dialog aria-label="Edit the count" on.close={on.close()}>
@@ -44,6 +44,12 @@ pub view EditCountDialog(heading: Heading, on.close) {
       }
     >
       <h2>"Edit the count"</h2>
+      if has_offers {
+        <p class="alert warning">
+          "A new day, an earlier start or a later end will end every offer to cover. "
+          "Shorter hours, or a new venue, title or note, will leave them standing."
+        </p>
+      }
       <CountFields details={edit @draft}/>
       <footer>
         <button type="button" on.click={on.close()}>"Cancel"</button>

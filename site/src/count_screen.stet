@@ -36,7 +36,7 @@ view CountScreen(id: Text) at "/counts/{id}" in Shell {
       </div>
       <WhenAndWhere details={@heading.details}/>
     </hgroup>
-    if not @summary.is_over { <CountButtons heading={@heading}/> }
+    if not @summary.is_over { <CountButtons heading={@heading} has_offers={@summary.has_offers}/> }
   </header>
   if not @heading.details.note.is_blank() {
     <p class="clerks-note"><strong>"Your note to volunteers: "</strong>{@heading.details.note}</p>
@@ -55,7 +55,7 @@ view CountScreen(id: Text) at "/counts/{id}" in Shell {
   if not @lines.is_empty() { <HistoryList lines={@lines}/> }
 }
 
-view CountButtons(heading: Heading) {
+view CountButtons(heading: Heading, has_offers: Bool) {
   live decision = calls.deciding_on(heading)
   var is_editing = false
 
@@ -107,7 +107,7 @@ view CountButtons(heading: Heading) {
       }
     </menus.Menu>
     if @is_editing {
-      <EditCountDialog heading={heading} on.close={@is_editing = false}/>
+      <EditCountDialog heading={heading} has_offers={has_offers} on.close={@is_editing = false}/>
     }
   </div>
 }
