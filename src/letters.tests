@@ -1,6 +1,6 @@
 import calls { ExportCall, Seen }
 import random
-import server/scenarios { Checkpoint, checkpoint, last_as_reply, wait }
+import server/scenarios { Checkpoint, checkpoint, wait }
 import ./board { accepting }
 import ./by_phone
 import ./counts { details, seen_heading }
@@ -12,12 +12,13 @@ import ./town { Town }
 
 with scenarios
 
-// The newest mail to someone, or "" if there has been none.
-fn mail_to(name: Str, since: Checkpoint) -> Text {
+pub fn all_mail_to(name: Str, since: Checkpoint) -> List<Text> {
   wait(5s)
-  sent = since.outgoing_calls("MAIL {name}@example.com")
-  if sent.is_empty() { "" } else { last_as_reply(sent).body }
+  since.outgoing_calls("MAIL {name.lower_ascii()}@example.com").map(it => it.body)
 }
+
+// The newest mail to someone, or "" if there has been none.
+pub fn mail_to(name: Str, since: Checkpoint) -> Text { all_mail_to(name, since).last() else "" }
 
 test "a posting is mailed to the clerk, and to every reserve whether they'd fit or not" {
   play(() => {

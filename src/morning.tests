@@ -1,10 +1,11 @@
 // A scene to start from. A count on March 4, from 8 to 11 am, has Dan and Ray at its one table. Dan
 // has posted his place with the note "Surgery", and Dee and then Dot have offered to cover it.
-import server/scenarios { TestClient, wait }
+import server/scenarios { Checkpoint, TestClient, wait }
 import ./board
 import ./count { Details }
 import ./counts { details }
 import ./cover
+import ./letters { all_mail_to }
 import ./offers
 import ./town { Town }
 
@@ -41,4 +42,9 @@ pub fn Morning.places(self) -> List<Text> {
   @town.clerk.send(Server.board.posted(@id)).map(place => {
     "{place.counter.person.name}:{place.offers.map(it => " {it.reserve.name}").join("")}"
   })
+}
+
+// The name of each volunteer who has been mailed, once for each mail.
+pub fn Morning.mailed(self, since: Checkpoint) -> Text {
+  @town.ids.keys().flat_map(name => all_mail_to(name, since).map(_ => name)).join(" ")
 }

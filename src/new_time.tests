@@ -1,10 +1,12 @@
 // What becomes of a count's offers when it gets a new time.
 import test_tabs { css }
-import server/scenarios { becomes_true }
+import server/scenarios { becomes_true, checkpoint, wait }
 import ./board { accepting }
 import ./clerks { deputy }
 import ./count { Details }
 import ./counts { reschedule }
+import ./cover
+import ./letters { mail_to }
 import ./main { play }
 import ./morning { Morning, march }
 
@@ -78,5 +80,77 @@ test "the clerk's form says which changes end offers, for as long as there are a
     expect desk.count(css("dialog .alert")) == 0
     scene.offer("Rex", "Dan")
     expect becomes_true(5s, () => desk.texts(css("dialog .alert")) == [warning])
+  })
+}
+
+// ## Asking again
+
+test "when offers end, the reserves are asked again, and the counters get their usual notice" {
+  play(() => {
+    (scene, since) = (Morning(), checkpoint())
+    reschedule(scene.town.clerk, scene.id, march(4, "20:00", "23:00"))
+    expect scene.mailed(since) == "Dan Dee Dot Ray Rex"
+    expect mail_to("Dee", since).lines() == [
+      "Cover is wanted at a new time. Earlier offers have ended, and must be made again.",
+      "",
+      "Dan can't come.",
+      "",
+      "If you could cover from 8:00 PM to 11:00 PM on Thursday, March 4, please make an offer.",
+      "",
+      "Town election",
+      "Thursday, March 4, 2027, at 8:00 PM",
+      "Town Hall",
+      "",
+      "https://app.example",
+    ]
+
+    // Rex wouldn't fit, and hadn't offered.
+    for name in ["Dot", "Rex"] { expect mail_to(name, since) == mail_to("Dee", since) }
+    for name in ["Dan", "Ray"] {
+      expect mail_to(name, since).starts_with("You're seated at Table 1. The time or the venue")
+    }
+  })
+}
+
+test "no reserve is mailed about shorter hours or a new venue, and each is about a later end" {
+  play(() => {
+    (scene, first) = (Morning(), checkpoint())
+    reschedule(scene.town.clerk, scene.id, Details { ..march(4, "09:00", "10:30"), venue: "Gym" })
+    expect scene.mailed(first) == "Dan Ray"
+
+    second = checkpoint()
+    reschedule(scene.town.clerk, scene.id, Details { ..march(4, "09:00", "11:00"), venue: "Gym" })
+    expect scene.mailed(second) == "Dan Dee Dot Ray Rex"
+    expect mail_to("Dee", second).contains("from 9:00 AM to 11:00 AM")
+  })
+}
+
+test "one letter names every posted place, and there's none if no place is posted" {
+  play(() => {
+    scene = Morning()
+    scene.client("Ray").send(Server.cover.post(scene.id, ""))
+    for name in ["Rex", "Dee"] { scene.offer(name, "Ray") }
+    wait(5s)
+    first = checkpoint()
+    reschedule(scene.town.clerk, scene.id, march(5, "08:00", "11:00"))
+    expect scene.places() == ["Dan:", "Ray:"]
+    expect scene.mailed(first) == "Dan Dee Dot Ray Rex"
+    for name in ["Dee", "Dot", "Rex"] {
+      expect mail_to(name, first).lines()[2..4] == ["Dan can't come.", "Ray can't come."]
+    }
+
+    for name in ["Dan", "Ray"] { scene.client(name).send(Server.cover.take_back(scene.id)) }
+    second = checkpoint()
+    reschedule(scene.town.clerk, scene.id, march(6, "08:00", "11:00"))
+    expect scene.mailed(second) == "Dan Ray"
+  })
+}
+
+test "someone who is needed elsewhere at the new time is mailed only if they had offered" {
+  play(() => {
+    (scene, since) = (Morning(), checkpoint())
+    _ = scene.town.draft("Dee Rex", march(5, "10:00", "12:00"))
+    reschedule(scene.town.clerk, scene.id, march(5, "08:00", "11:00"))
+    expect scene.mailed(since) == "Dan Dee Dot Ray"
   })
 }
