@@ -1,8 +1,9 @@
 // Plays a week of random requests against the server, from the clerk and from volunteers. After
 // each, it compares every count's seats, its board and every volunteer's screen with a plain model.
+// After a new time, it also compares who is asked again.
 import calls { ExportCall, Seen }
 import random
-import server/scenarios { TestClient, kill, start, wait }
+import server/scenarios { Checkpoint, TestClient, checkpoint, kill, start, wait }
 import ./agenda { Opening, Part }
 import ./board { Pairing, PostedPlace, Proposal }
 import ./by_phone
@@ -23,12 +24,14 @@ const online_names = "Dan Dee Dot Don Ray Rex Rita Ron Uma Uri Ulf"
 const party_names: List<Text> = ["Democratic", "Republican", "Unaffiliated"]
 
 // The first three are on March 2. The second overlaps both of the others, which only touch.
+// The last takes in the two before it.
 const slots: List<Slot> = [
   Slot { from: 66, until: 69 },
   Slot { from: 68, until: 71 },
   Slot { from: 69, until: 71 },
   Slot { from: 90, until: 93 },
   Slot { from: 92, until: 95 },
+  Slot { from: 90, until: 95 },
 ]
 
 // `ids` has the counts' ids. `shown` has the latest proposals that the clerk has seen at each, some
@@ -219,11 +222,23 @@ fn Week.check_screen(self, name: Str, client: TestClient) {
   expect (name, parts) == (name, @model.sittings.map(sitting => @model.part(sitting, name)))
 }
 
+fn Week.check_asked_again(self, was: Sitting, sitting: Sitting, since: Checkpoint) {
+  wait(5s)
+  for name in @town.ids.keys() {
+    sent = since.outgoing_calls("MAIL {name.lower_ascii()}@example.com")
+    letters = sent.count(it => it.body.contains("offers have ended"))
+    is_owed = @online.has(name) and @model.asks_again(was, sitting, name)
+    expect (name, letters) == (name, if is_owed { 1 } else { 0 })
+  }
+}
+
 fn Week.step(edit self, request: Request) {
+  (earlier, since) = (copy @model.sittings, checkpoint())
   answer = @answer(request)
   expected = @model.answer(request)
   expect (request, answer) == (request, expected)
   if answer is none and request is :accept(_, text) and text.contains("moving") { @moves_made += 1 }
+  if request is :reschedule(at, _) { @check_asked_again(earlier[at], @model.sittings[at], since) }
   for at in 0..@ids.size { @check_count(at) }
   for name, client in @online { @check_screen(name, client) }
 }

@@ -6,6 +6,14 @@ pub data Slot { from: Int, until: Int }
 
 fn Slot.overlaps(self, other: Slot) -> Bool { @from < other.until and other.from < @until }
 
+fn Slot.goes_beyond(self, other: Slot) -> Bool {
+  for hour in @from..@until {
+    if not (other.from <= hour < other.until) { return true }
+  }
+
+  @from / 24 != other.from / 24
+}
+
 pub type Stage = draft | published | canceled
 
 // `seats` has "-" for an empty one. `posted` and `offers`, which has (counter, reserve), are in the
@@ -173,13 +181,8 @@ fn Model.reschedule(edit self, at: Size, slot: Slot) {
   was = @open(at).slot
   insist(slot.until > @now)
   @sittings[at].slot = slot
-  for hour in slot.from..slot.until {
-    if not (was.from <= hour < was.until) { @sittings[at].offers = [] }
-  }
-
-  if was.from / 24 != slot.from / 24 {
-    @sittings[at] = Sitting { ..@sittings[at], offers: [], excused: [] }
-  }
+  if slot.goes_beyond(was) { @sittings[at].offers = [] }
+  if was.from / 24 != slot.from / 24 { @sittings[at].excused = [] }
 }
 
 fn Sitting.reseat(edit self, seats: List<Text>) {
@@ -279,4 +282,13 @@ pub fn Model.part(self, sitting: Sitting, name: Str) -> Text? {
   if @seats_held(name, sitting.slot) > 0 { return "elsewhere" }
   openings = sitting.posted.sorted().map(it => "{it} {sitting.offers.has((it, name))}")
   "{if @is_away(name, sitting.slot) { "excused" } else { "reserve" }}: {openings.join(", ")}"
+}
+
+// ## Who is mailed
+
+// Whether a count's new time calls for asking this volunteer again. `was` is that count beforehand.
+pub fn Model.asks_again(self, was: Sitting, sitting: Sitting, name: Text) -> Bool {
+  sitting.slot.goes_beyond(was.slot)
+    and not sitting.posted.is_empty()
+    and (@free_reserves(sitting).has(name) or was.offers.any(it => it.1 == name))
 }

@@ -5,6 +5,7 @@ import server/backend { Staff, Tx }
 import ./access
 import ./count { Count, double_booking }
 import ./history
+import ./letters
 import ./notices
 import ./offers
 import ./postings
@@ -44,6 +45,17 @@ pub fn save(edit db: State, edit tx: Tx, staff: Staff, id: Str, take proposed: C
       and (old db).counts.row(id) is some(saved)
       and identical(was, saved)
       and identical(is_now, Count { ..proposed, excused: is_now.excused })
+  }
+
+  // Nobody is left thinking that they're still offering, for a place that still needs cover.
+  claim if succeeds and db.counts.row(id)?.status == :published {
+    every key: (Text, Text, Text) {
+      if key.0 == id and (old db).offers.has(key) and db.postings.has((id, key.1)) {
+        db.offers.has(key)
+          or seats_at(db, id).has(key.2)
+          or letters.to_volunteer(volunteer_id: key.2) called
+      }
+    }
   }
 
   earlier = db.count(id)
