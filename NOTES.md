@@ -8,8 +8,6 @@ A *count* is one sitting, with numbered tables of two. A volunteer who has a sea
 - **How long is a reason for being away kept?** It's deleted when its posting closes. A posting that's
   still open when its count ends or is canceled never closes, so its reason stays saved, though no
   screen shows it. Even a deleted reason can stay in the data folder's log, and in backups.
-- **Should a posting outlast a new day?** It does, though the counter may be free then. Its offers
-  end, and no reserve is told that, or asked again. The alternative is to close it, or to mail it afresh.
 - **Is someone "Online" once they're invited?** We say yes. Even if they never accept, or the address
   was mistyped, they're mailed about counts and aren't marked "Phone only". The alternative is to
   wait until they've chosen a password.
@@ -52,11 +50,12 @@ A *count* is one sitting, with numbered tables of two. A volunteer who has a sea
 - With only two affiliations, no move ever helps, unless a counter is alone at their table.
 - A reserve may offer for several places. All of their offers at a count end when they're seated there.
 - Offers end when the posting is taken back, or when the count gets a new day, an earlier start or a later end, even one that it had before. Shorter hours, or a new venue, title or note, leave them standing in their order. Where there are offers, the clerk's form says so.
-- Posting a place also ends that counter's own offers at counts that overlap it.
+- A posting outlasts a new time. After a change of the kind that ends offers, if any place is posted, one letter goes to each reserve who is free at the new time, and to anyone whose offer has just ended. It gives the new time, names the posted places, and says to offer again.
+- Posting a place ends that counter's own offers at counts that overlap it.
 - A clerk can release a counter without cover, by emptying or reassigning their seat. That closes the posting.
 - Someone who is released after posting is excused, unless the day changes. Anyone who has posted or is excused isn't asked to cover, or used to fill seats, at that count or at any that overlaps it, even if theirs is canceled. They may still offer.
 - A reason for being away is shown only to clerks, and is deleted when the posting closes.
-- A volunteer may post one place, or offer for one place, five times, since each time sends mail. After that they phone the clerk, who has no limit.
+- A volunteer may post one place, or offer for one place, five times, since each time sends mail. An offer that a new time ended still counts. After that they phone the clerk, who has no limit.
 - Every free reserve is mailed about a posting, whether they'd fit or not. Clerks are mailed about postings and offers.
 - A counter is told when they're seated, moved or released, or when their count is canceled or gets a new time or venue. They stay on the clerk's list until they confirm, or a clerk has told them. A new partner just shows on their screen.
 - An affiliation can't be corrected to a partner's. The clerk reseats one of the two first.

@@ -7,6 +7,7 @@ import server/backend { Tx }
 import server/jobs
 import ./count { Count, Details }
 import ./notices { News }
+import ./postings
 import ./state { database, State }
 
 pub type Topic =
@@ -14,6 +15,7 @@ pub type Topic =
   | cover_wanted(counter_id: Text)
   | posted(counter_id: Text)
   | offered(counter_id: Text, reserve_id: Text)
+  | offers_ended
 
 pub data Letter { account_id: Text, count_id: Text, topic: Topic }
 
@@ -83,8 +85,23 @@ fn message(db: State, count_id: Str, planned: Count, topic: Topic) -> (Text, Tex
       "{try db.name_of(reserve_id)} has offered to cover for {try db.name_of(id)}",
       "The board shows whether they fit.",
     )
+    :offers_ended => new_time_message(db, count_id, planned.details)
     else => none
   }
+}
+
+fn new_time_message(db: State, count_id: Str, details: Details) -> (Text, Text)? {
+  names = postings.posted_ids(db, count_id).filter_map(id => db.name_of(id))
+  if names.is_empty() { return none }
+  (start, end) = (details.day.at(details.start), details.day.at(details.end))
+  when = "{zone.format("%A, %B %-d, from %-I:%M %p", start)} to {zone.format("%-I:%M %p", end)}"
+  paragraphs: List<Text> = [
+    "Earlier offers have ended, and must be made again.",
+    names.map(name => "{name} can't come.").join("\n"),
+    "If you could cover on {when}, please make an offer.",
+  ]
+
+  ("Cover is wanted at a new time", paragraphs.join("\n\n"))
 }
 
 fn seat_message(news: News) -> (Text, Text) {

@@ -102,6 +102,7 @@ test "a letter that's held up gives the latest table, and is dropped once it's n
   expect wording(db, letter, hours.from)?.subject == "Town election: You're seated at Table 2"
   expect wording(db, letter, hours.until) is none
   expect wording(db, Letter { ..letter, topic: :cover_wanted("dan") }, hours.from) is none
+  expect wording(db, Letter { ..letter, topic: :offers_ended }, hours.from) is none
 }
 
 // ## What one volunteer can cost

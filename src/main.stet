@@ -18,6 +18,7 @@ import ./clerks
 import ./counts
 import ./letters
 import ./notices
+import ./offers
 import ./plans
 import ./postings
 import ./routes
@@ -45,9 +46,9 @@ claim never uses plans.save except [
   seats.set_tables,
 ]
 
-// Only these two mail a volunteer about a count, and each claims whom it mails.
+// Only these three mail a volunteer about a count, and each claims whom it mails.
 claim never uses letters.queue except [letters.to_volunteer, letters.to_clerks]
-claim never uses letters.to_volunteer except [postings.post, notices.settle]
+claim never uses letters.to_volunteer except [postings.post, offers.ask_again, notices.settle]
 
 fn main() {
   system.private_file_modes()  // so that this machine's other users can't read what it saves

@@ -95,7 +95,7 @@ test "when offers end, the reserves are asked again, and the counters get their 
       "",
       "Dan can't come.",
       "",
-      "If you could cover from 8:00 PM to 11:00 PM on Thursday, March 4, please make an offer.",
+      "If you could cover on Thursday, March 4, from 8:00 PM to 11:00 PM, please make an offer.",
       "",
       "Town election",
       "Thursday, March 4, 2027, at 8:00 PM",

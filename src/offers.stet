@@ -128,6 +128,12 @@ pub fn are_all_ended_by(earlier: Count, changed: Count) -> Bool {
 
 // Ends the offers that a new time has overtaken, and those whose reserve has been seated.
 pub fn settle(edit db: State, count_id: Str, earlier: Count, changed: Count) {
+  claim every key: (Text, Text, Text) {
+    if not are_all_ended_by(earlier, changed) and not changed.seats.has(key.2) {
+      db.offers.row(key) == (old db).offers.row(key)
+    }
+  }
+
   if are_all_ended_by(earlier, changed) {
     _ = db.offers.remove_range(:under(count_id))
     return
@@ -135,5 +141,47 @@ pub fn settle(edit db: State, count_id: Str, earlier: Count, changed: Count) {
 
   for key in db.offers.all().under(count_id).keys() {
     if seat_of(changed.seats, key.2) is not none { db.offers.remove(key) }
+  }
+}
+
+// Everyone who has an offer at this count, even if they're now needed at another.
+pub fn offerer_ids(db: State, count_id: Str) -> List<Text> {
+  claim every id: Text {
+    result.has(id)
+      == any key: (Text, Text, Text) { db.offers.has(key) and key.0 == count_id and key.2 == id }
+  }
+
+  db.offers.all().under(count_id).keys().map(key => key.2)
+}
+
+// Asks for new offers. Who is free depends on the count's new time, so save that first.
+pub fn ask_again(db: State, edit tx: Tx, count_id: Str, had_offered: [Text]) {
+  // Every free reserve is mailed, whether they'd fit or not, and so is whoever had offered.
+  claim before letters.to_volunteer(_, _, id, about, topic) {
+    db.counts.row(count_id) is some(saved)
+      and (plans.is_free_reserve(db, saved, (old tx).now, id) or had_offered.has(id))
+      and about == count_id
+      and topic == :offers_ended
+  }
+
+  claim if succeeds
+      and db.counts.row(count_id) is some(saved)
+      and db.postings.count_under(count_id) > 0 {
+    every id: Text {
+      if plans.is_free_reserve(db, saved, (old tx).now, id) or had_offered.has(id) {
+        letters.to_volunteer(volunteer_id: id) called
+      }
+    }
+  }
+
+  // Nobody is mailed twice.
+  claim before letters.to_volunteer(_, _, id, _, _) {
+    letters.to_volunteer(volunteer_id: id) never called
+  }
+
+  if db.postings.count_under(count_id) == 0 { return }
+  asked = Set.of(plans.reserve_ids(db, db.count(count_id), tx.now) + had_offered)
+  for id in asked {
+    letters.to_volunteer(db, edit tx, id, count_id, :offers_ended)
   }
 }

@@ -58,7 +58,7 @@ pub fn save(edit db: State, edit tx: Tx, staff: Staff, id: Str, take proposed: C
     }
   }
 
-  earlier = db.count(id)
+  (earlier, offerer_ids) = (db.count(id), offers.offerer_ids(db, id))
   var changed = proposed
   postings.settle(edit db, id, earlier, edit changed)
   offers.settle(edit db, id, earlier, changed)
@@ -66,6 +66,7 @@ pub fn save(edit db: State, edit tx: Tx, staff: Staff, id: Str, take proposed: C
   history.record(edit db, edit tx, id, earlier, changed)
   db.counts.put(id, changed)
   check_all(db, staff, tx.now)
+  if offers.are_all_ended_by(earlier, changed) { offers.ask_again(db, edit tx, id, offerer_ids) }
 }
 
 // Call this after a change. If it fails, the change isn't saved.

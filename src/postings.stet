@@ -73,6 +73,10 @@ pub fn posted_ids(db: State, count_id: Str) -> List<Text> {
 
 // Closes the postings of those who no longer have a seat in `changed`, and notes them as excused.
 pub fn settle(edit db: State, count_id: Str, earlier: Count, edit changed: Count) {
+  claim every key: (Text, Text, Text) {
+    if db.postings.has((key.0, key.1)) { db.offers.row(key) == (old db).offers.row(key) }
+  }
+
   // Someone who couldn't come on one day may be free on another.
   if changed.details.day != earlier.details.day { changed.excused = [] }
 

@@ -36,7 +36,9 @@ view CountScreen(id: Text) at "/counts/{id}" in Shell {
       </div>
       <WhenAndWhere details={@heading.details}/>
     </hgroup>
-    if not @summary.is_over { <CountButtons heading={@heading} has_offers={@summary.has_offers}/> }
+    if not @summary.is_over {
+      <CountButtons heading={@heading} has_offers={@summary.has_offers}/>
+    }
   </header>
   if not @heading.details.note.is_blank() {
     <p class="clerks-note"><strong>"Your note to volunteers: "</strong>{@heading.details.note}</p>
