@@ -16,10 +16,13 @@ pub fn march(day: Int, start: Str, end: Str) -> Details {
   details("Town election", "2027-03-{day.zero_pad(2)}", start, end)
 }
 
-pub fn Morning.new() -> Morning {
+// Those in `invited` haven't answered their invitations.
+pub fn Morning.new(invited: [Str] = []) -> Morning {
   town = Town("Dan Dee Dot Ray Rex")
   var online = Map<Text, TestClient>()
-  for name, _ in town.ids { online[name] = town.sign_in(name) }
+  for name, _ in town.ids {
+    if invited.has(name) { town.invite(name) } else { online[name] = town.sign_in(name) }
+  }
 
   id = town.published("Dan Ray", march(4, "08:00", "11:00"))
   morning = Morning { town, id, online }

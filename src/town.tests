@@ -32,6 +32,10 @@ fn party_of(name: Str) -> Str { party_of_initial(name.first_bytes(1)) }
 
 pub fn Town.id(self, name: Str) -> Text { @ids.get(name) else panic("{name} isn't in town") }
 
+pub fn Town.invite(self, name: Str) {
+  @clerk.send(Server.sign_ins.invite(@id(name), "{name.lower_ascii()}@example.com"))
+}
+
 pub fn Town.sign_in(self, name: Str) -> TestClient { sign_in_for(@clerk, @id(name)) }
 
 // Plans a count with these people in its seats, where "-" is an empty one. Returns its id.
