@@ -10,7 +10,9 @@ import ./by_phone
 import ./count { Details }
 import ./counts { details, publish_count, reschedule, seen_heading }
 import ./cover
+import ./letters { all_mail_to }
 import ./main { play }
+import ./notices
 import ./offers { said_yes }
 import ./plain_model { Model, Refusal, Request, Sitting, Slot }
 import ./retiring
@@ -21,6 +23,7 @@ with scenarios
 
 const roster_names = "Dan Dee Dot Don Dax Ray Rex Rita Ron Rob Uma Uri Ulf Una"
 const online_names = "Dan Dee Dot Don Ray Rex Rita Ron Uma Uri Ulf"
+const invited_names = "Dax Una"
 const party_names: List<Text> = ["Democratic", "Republican", "Unaffiliated"]
 
 // The first three are on March 2. The second overlaps both of the others, which only touch.
@@ -52,6 +55,7 @@ fn Week.new(seed: Int) -> Week {
     Map.of(town.clerk.send(Server.roster.list()), it => (Text(it.details.name), it.affiliation))
   var week = Week { town, model: Model { now: 33, parties }, rng: random.new(seed) }
   for name in online_names.words() { week.online[name] = week.town.sign_in(name) }
+  for name in invited_names.words() { week.town.invite(name) }
   week.plan("Dan Ray Uma Dee - Rex Uri Dot", slots[0], :published)
   week.plan("Don Rita Ulf -", slots[1], :published)
   week.plan("Dan - Ron Una", slots[3], :draft)
@@ -208,6 +212,9 @@ fn Week.check_count(edit self, at: Size) {
   expect @town.seating(id) == sitting.seats.join(" ")
   places = @town.clerk.send(Server.board.posted(id))
   expect places.flat_map(place => @place_lines(place)) == @model.board(sitting)
+  for entry in @town.clerk.send(Server.notices.untold(id)) {
+    expect entry.has_sign_in == @online.has(entry.person.name)
+  }
 
   // The clerk doesn't always look again before they press Accept.
   if @shown[at].is_empty() or @rng.below(3) == 0 {
@@ -269,6 +276,7 @@ test "the server agrees with a plain model through a busy week" {
   set_time_limit(3m)
   seed = each(1..=12)
   play(() => {
+    since = checkpoint()
     var week = Week(seed)
     week.go_on(70)
     week.step(:publish(2))
@@ -283,5 +291,8 @@ test "the server agrees with a plain model through a busy week" {
     week.step(:cancel(1))
     week.go_on(20)
     expect week.moves_made > 0  // Otherwise the week was too quiet to show much.
+    for name in invited_names.words() {
+      expect all_mail_to(name, since).all(it => it.contains("To choose a password"))
+    }
   })
 }

@@ -53,7 +53,12 @@ pub fn to_clerks(db: State, edit tx: Tx, count_id: Str, topic: Topic) {
   }
 }
 
-fn queue(edit tx: Tx, letter: Letter) { Outbox {}.add(edit tx, letter.count_id, letter) }
+fn queue(edit tx: Tx, letter: Letter) {
+  // Until someone has chosen a password, their address may be a stranger's.
+  proved require tx.members.get(letter.account_id)?.invited == false
+
+  Outbox {}.add(edit tx, letter.count_id, letter)
+}
 
 // Passes each waiting letter to `send`, until the server stops.
 pub fn deliver(send: concurrent fn(Letter) fails error.Error) {
