@@ -8,9 +8,6 @@ A *count* is one sitting, with numbered tables of two. A volunteer who has a sea
 - **How long is a reason for being away kept?** It's deleted when its posting closes. A posting that's
   still open when its count ends or is canceled never closes, so its reason stays saved, though no
   screen shows it. Even a deleted reason can stay in the data folder's log, and in backups.
-- **Is someone "Online" once they're invited?** We say yes. Even if they never accept, or the address
-  was mistyped, they're mailed about counts and aren't marked "Phone only". The alternative is to
-  wait until they've chosen a password.
 
 ## Rules that must always hold
 
@@ -28,6 +25,7 @@ A *count* is one sitting, with numbered tables of two. A volunteer who has a sea
 9. Once a count is over, its seating stays as it was.
 10. Everyone who has a seat at a count that isn't over is on the roster, and hasn't retired.
 11. No offer stands, or is accepted, for any time that its reserve didn't agree to.
+12. No mail about a count goes to a volunteer or a clerk who hasn't chosen a password.
 
 ## Who may see and do what
 
@@ -56,8 +54,9 @@ A *count* is one sitting, with numbered tables of two. A volunteer who has a sea
 - Someone who is released after posting is excused, unless the day changes. Anyone who has posted or is excused isn't asked to cover, or used to fill seats, at that count or at any that overlaps it, even if theirs is canceled. They may still offer.
 - A reason for being away is shown only to clerks, and is deleted when the posting closes.
 - A volunteer may post one place, or offer for one place, five times, since each time sends mail. An offer that a new time ended still counts. After that they phone the clerk, who has no limit.
-- Every free reserve is mailed about a posting, whether they'd fit or not. Clerks are mailed about postings and offers.
+- Every free reserve who is online is mailed about a posting, whether they'd fit or not. Clerks are mailed about postings and offers.
 - A counter is told when they're seated, moved or released, or when their count is canceled or gets a new time or venue. They stay on the clerk's list until they confirm, or a clerk has told them. A new partner just shows on their screen.
+- Someone who has been invited, and hasn't chosen a password, is "Invited" on the roster. They're mailed only their invitation and links for a password, and what they miss isn't sent later. They can be seated and count as a reserve, and on the list of people to tell they're marked and ordered as "Phone only". Once they choose a password they're "Online", and see any notice that's still unheard.
 - An affiliation can't be corrected to a partner's. The clerk reseats one of the two first.
 - A count's times are in the time zone of the device that planned it. An end that's no later than the start means the next day.
 - A published count is over at its end time, or when it's canceled, and can't be reopened. A draft is never over, and its seats count toward the rules.

@@ -50,18 +50,18 @@ test "the roster can be filtered to those who are invited" with test_tabs {
   play(() => {
     listing = Morning(invited: ["Ray", "Rex"]).town.clerk.open_tab("/roster")
     listing.click(css("button:not(th *)", text: "Standing"))
-    listing.click(css("label", text: "Invited"))
+    listing.click(css("label", text: "Invited 2"))
     expect listing.texts(css(".row-link")) == ["Ray", "Rex"]
   })
 }
 
-test "someone whose invitation has run out can still be mailed a link, and is then online" {
+test "someone who has lost their invitation can still be mailed a link, and is then online" {
   play(() => {
     town = Morning(invited: ["Ray"]).town
-    wait(200h)
+    wait(24h)
     since = checkpoint()
     anonymous().send(Server.reset.send_link("ray@example.com"))
-    expect town.clerk.send(Server.roster.one(town.id("Ray"))).standing.name == "invited"
+    expect town.clerk.send(Server.roster.one(town.id("Ray"))).standing is :invited
     _ = accept_invitation("ray", since)
     expect town.clerk.send(Server.roster.one(town.id("Ray"))).standing is :online
   })

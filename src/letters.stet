@@ -8,6 +8,7 @@ import server/jobs
 import ./count { Count, Details }
 import ./notices { News }
 import ./postings
+import ./sign_ins
 import ./state { database, State }
 
 pub type Topic =
@@ -30,16 +31,18 @@ Outbox is jobs.Queue {
   Value = Letter
 }
 
-// This does nothing for a volunteer who has no sign-in.
+// This does nothing for a volunteer who isn't online, so what they miss isn't sent later.
 pub fn to_volunteer(db: State, edit tx: Tx, volunteer_id: Str, count_id: Str, topic: Topic) {
   spec account = db.volunteers.row(volunteer_id)?.account_id
   claim before queue(_, letter) {
     letter.account_id == account and letter.count_id == count_id and letter.topic == topic
   }
 
-  claim queue.calls.size == if account is none { 0 } else { 1 }
+  spec has_password = account is some(id) and (old tx).members.get(id)?.invited == false
+  claim queue.calls.size == if has_password { 1 } else { 0 }
 
   account_id = db.volunteers.get(volunteer_id)?.account_id else return
+  if not sign_ins.is_online(tx.members, account_id) { return }
   queue(edit tx, Letter { account_id, count_id, topic })
 }
 
@@ -48,13 +51,13 @@ pub fn to_clerks(db: State, edit tx: Tx, count_id: Str, topic: Topic) {
   claim before queue(_, letter) { db.clerks.has(letter.account_id) }
 
   for account_id in db.clerks.all().keys() {
-    if account_id == tx.user_id { continue }
+    if account_id == tx.user_id or not sign_ins.is_online(tx.members, account_id) { continue }
     queue(edit tx, Letter { account_id, count_id, topic })
   }
 }
 
 fn queue(edit tx: Tx, letter: Letter) {
-  // Until someone has chosen a password, their address may be a stranger's.
+  // No letter is for someone who hasn't chosen a password.
   proved require tx.members.get(letter.account_id)?.invited == false
 
   Outbox {}.add(edit tx, letter.count_id, letter)

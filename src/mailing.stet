@@ -17,6 +17,7 @@ pub fn send_letters() {
 fn send(mailer: Mailer, site_url: Href, letter: Letter) {
   member = database.members().get(letter.account_id) else return
   if member.disabled { return }
+  if member.invited { return }  // An earlier release may have left a letter for them.
   wording = letters.wording(database.state(), letter, Clock.now()) else return
   address =
     smtp.Address.parse_international(member.name) else fail jobs.give_up(error.other("bad address"))

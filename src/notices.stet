@@ -2,27 +2,42 @@
 // volunteer says that they've seen it, or a clerk says that they've told them.
 import calls { Seen }
 import server/backend { Now, Staff, Tx, User }
+import server/http
+import server/members { Members }
 import ./access
 import ./count { Count }
 import ./letters
 import ./roster { Person, people }
 import ./seating { seat_of, table_of }
-import ./state { Notice, State }
+import ./sign_ins
+import ./state { database, Notice, State }
 
 pub type Change = seated(Int) | moved(from: Int, to: Int) | released | canceled
 
 // `is_rescheduled` says that the count's day, hours or venue has changed too.
 pub data News { change: Change, is_rescheduled: Bool, at: Moment }
 
+// `has_sign_in` is false until they've chosen a password.
 pub data Untold { person: Person, news: News, has_sign_in: Bool }
 
+export query untold(staff: Staff, now: Now, request: http.Request, count_id: Text) -> List<Untold> {
+  accounts = database.members()
+  database.read(request, db => untold_at(db, staff, accounts, count_id, now))
+}
+
 // Those who can only be reached by phone come first.
-export query untold(staff: Staff, now: Now, db: State, count_id: Text) -> List<Untold> {
+fn untold_at(
+  db: State,
+  staff: Staff,
+  accounts: Members,
+  count_id: Str,
+  now: Moment,
+) -> List<Untold> {
   if now >= db.count(count_id).hours.until { return [] }
   found = people(db, staff).values().filter_map(person => some(Untold {
     person,
     news: try news_for(db, count_id, person.id),
-    has_sign_in: db.volunteer(person.id).account_id is not none,
+    has_sign_in: sign_ins.is_online(accounts, db.volunteer(person.id).account_id),
   }))
 
   found.sorted_by(it => (it.has_sign_in, it.person.name[..]))

@@ -2,16 +2,19 @@
 import calls { Edit }
 import fields
 import server/backend { Staff, Tx }
+import server/http
+import server/members { Members }
 import server/private_rows { Private }
 import ./access
 import ./names
 import ./plans
-import ./state { Affiliation, Name, Phone, State, Volunteer }
+import ./sign_ins
+import ./state { database, Affiliation, Name, Phone, State, Volunteer }
 
 // What a clerk types about a volunteer.
 pub data Details { name: Name, party_id: Text, phone: Phone }
 
-pub type Standing = online | phone_only | retired
+pub type Standing = online | invited | phone_only | retired
 
 pub data Entry { key id: Text, details: Details, affiliation: Text, standing: Standing }
 
@@ -29,17 +32,22 @@ pub fn people(db: State, staff: Staff) -> Map<Text, Person> {
 
   party_ids = db.parties.all().keys()
   Map.of(db.volunteers.all().keys(), id => {
-    Entry { details, affiliation, .. } = entry(db, staff, id)
+    details = details_of(db, staff, id)
+    affiliation = db.party_name(details.party_id)
     party_number = party_ids.find(details.party_id) else panic("it has just been named")
     (id, Person { id, name: details.name, phone: details.phone, affiliation, party_number })
   })
 }
 
-export query list(staff: Staff, db: State) -> List<Entry> {
-  db.volunteers.all().keys().map(id => entry(db, staff, id))
+export query list(staff: Staff, request: http.Request) -> List<Entry> {
+  accounts = database.members()
+  database.read(request, db => db.volunteers.all().keys().map(id => entry(db, staff, accounts, id)))
 }
 
-export query one(staff: Staff, db: State, id: Text) -> Entry { entry(db, staff, id) }
+export query one(staff: Staff, request: http.Request, id: Text) -> Entry {
+  accounts = database.members()
+  database.read(request, db => entry(db, staff, accounts, id))
+}
 
 export mutation add(staff: Staff, edit db: State, edit tx: Tx, details: Details) -> Text {
   id = tx.new_id()
@@ -56,7 +64,7 @@ export mutation update(
   id: Text,
   change: Edit<Details>,
 ) -> Details {
-  details = change.over(entry(db, staff, id).details)
+  details = change.over(details_of(db, staff, id))
   check_details(db, id, details)
   db.volunteers.put(id, Volunteer { ..db.volunteer(id), name: details.name, phone: details.phone })
   db.affiliations.put(id, Private(id, Affiliation { party_id: details.party_id }))
@@ -64,21 +72,27 @@ export mutation update(
   details
 }
 
-fn entry(db: State, staff: Staff, id: Str) -> Entry {
-  volunteer = db.volunteer(id)
-  stored = db.affiliations.get(id) else panic("every volunteer has an affiliation")
-  party_id = access.open_as_clerk(staff, stored).party_id
+fn entry(db: State, staff: Staff, accounts: Members, id: Str) -> Entry {
+  details = details_of(db, staff, id)
   Entry {
     id,
-    details: Details { name: volunteer.name, party_id, phone: volunteer.phone },
-    affiliation: db.party_name(party_id),
-    standing: standing_of(volunteer),
+    details,
+    affiliation: db.party_name(details.party_id),
+    standing: standing_of(db.volunteer(id), accounts),
   }
 }
 
-fn standing_of(volunteer: Volunteer) -> Standing {
+fn details_of(db: State, staff: Staff, id: Str) -> Details {
+  volunteer = db.volunteer(id)
+  stored = db.affiliations.get(id) else panic("every volunteer has an affiliation")
+  party_id = access.open_as_clerk(staff, stored).party_id
+  Details { name: volunteer.name, party_id, phone: volunteer.phone }
+}
+
+fn standing_of(volunteer: Volunteer, accounts: Members) -> Standing {
   if volunteer.is_retired { return :retired }
-  if volunteer.account_id is none { :phone_only } else { :online }
+  if volunteer.account_id is none { return :phone_only }
+  if sign_ins.is_online(accounts, volunteer.account_id) { :online } else { :invited }
 }
 
 fn check_details(db: State, id: Str, details: Details) {

@@ -1,10 +1,15 @@
 // Volunteers' accounts. Someone can be on the roster without one, and deal with the clerk by phone.
 import calls { Seen }
 import server/backend { After, Staff, Tx }
-import server/members
+import server/members { Members }
 import server/password_reset
 import ./account_mail
 import ./state { database, State, Volunteer }
+
+// Someone is online once they've chosen a password. Until then, their address may be a stranger's.
+pub fn is_online(accounts: Members, account_id: Text?) -> Bool {
+  account_id is some(id) and accounts.get(id)?.invited == false
+}
 
 // `has_accepted` is false until they've chosen a password.
 pub data SignIn { account_id: Text, email: Text, has_accepted: Bool }

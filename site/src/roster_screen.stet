@@ -12,6 +12,7 @@ import ./volunteer_screen { VolunteerFields }
 
 const standings: List<FilterOption> = [
   FilterOption { value: "online", label: "Online" },
+  FilterOption { value: "invited", label: "Invited" },
   FilterOption { value: "phone_only", label: "Phone only" },
   FilterOption { value: "retired", label: "Retired" },
 ]
