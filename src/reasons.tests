@@ -2,11 +2,12 @@ import time
 import server/scenarios { checkpoint, count_files_containing, kill, start, stored_rows, wait }
 import ./board
 import ./by_phone
-import ./counts { seen_heading }
+import ./counts { reschedule, seen_heading }
 import ./history
 import ./main { play }
 import ./morning { Morning, march }
 import ./seats
+import ./town { Town }
 
 with scenarios
 
@@ -64,5 +65,42 @@ test "if the server was off when the count ended, a reason is deleted within an 
     start(each([], ["MAIL_FROM=nobody"]))
     wait(1h)
     expect not is_saved("Surgery")
+  })
+}
+
+// A minute of the scene's first day, from 9:05 am to 3 pm.
+type Minute = Int where 545 <= it <= 900
+
+fn clock(minute: Int) -> Text { "{(minute / 60).zero_pad(2)}:{(minute % 60).zero_pad(2)}" }
+
+test "whenever a count ends, its reasons last until then, and no other count's are touched" (
+  planned_end: Minute,
+  end: Minute,
+  outage: Minute?,
+) {
+  set_time_limit(2m)
+  play(() => {
+    town = Town("Dan Ray")
+    id = town.published("Dan Ray", march(1, "08:00", clock(planned_end)))
+    later = town.published("Dan Ray", march(9, "08:00", "11:00"))
+    for name in ["Dan", "Ray"] {
+      town.clerk.send(Server.by_phone.post(id, town.id(name), "Surgery"))
+      town.clerk.send(Server.by_phone.post(later, town.id(name), "Fishing"))
+    }
+
+    reschedule(town.clerk, id, march(1, "08:00", clock(end)))
+    wait_until("03-01T{clock(end - 1)}")
+    expect is_saved("Surgery")
+    if outage is some(minutes) {
+      kill()
+      wait(1m * minutes)
+      start([])
+    }
+
+    wait(1h)
+    expect not is_saved("Surgery")
+    expect town.clerk.send(Server.counts.one(id)).posted_places == 2
+    expect town.clerk.send(Server.board.posted(later)).map(it => it.reason)
+      == ["Fishing", "Fishing"]
   })
 }

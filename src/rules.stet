@@ -53,6 +53,11 @@ pub State is saved_state.Stored {
     kept_postings = tx.keeps_rule("only its counter or a clerk posts a place", postings_ok)
     proved require kept_postings
 
+    no_reason_left = leaves_no_spent_reason(before, after, tx.now)
+    kept_no_reason =
+      tx.keeps_rule("no change leaves a reason at a count that's over", no_reason_left)
+    proved require kept_no_reason
+
     offers_ok = is_clerk or changes_own_offers(before, after, tx.user_id)
     kept_offers = tx.keeps_rule("only its reserve or a clerk makes an offer", offers_ok)
     proved require kept_offers
@@ -128,6 +133,22 @@ fn keeps_offers_agreed(before: State, after: State) -> Bool {
         and agreed.hours.from <= planned.hours.from
         and planned.hours.until <= agreed.hours.until)
   })
+}
+
+// ## Reasons for being away
+
+// A count that just reaches its end isn't changed, so no rule can see that.
+fn leaves_no_spent_reason(before: State, after: State, now: Moment) -> Bool {
+  none_added = after.postings.all_changes(before.postings, ((count_id, _), _, posting) => {
+    not (posting is some(stored) and has_reason(stored) and after.is_over(count_id, now))
+  })
+
+  none_left = after.counts.all_changes(before.counts, (id, _, _) => {
+    not after.is_over(id, now)
+      or after.postings.all().under(id).values().all(it => not has_reason(it))
+  })
+
+  none_added and none_left
 }
 
 // ## What a volunteer may change

@@ -108,6 +108,10 @@ pub fn State.count(self, id: Str) -> Count { @counts.get(id) else fail no_such_c
 
 pub fn no_such_count() -> calls.CallError { calls.not_found("There's no such count.") }
 
+pub fn State.is_over(self, count_id: Str, now: Moment) -> Bool {
+  @counts.get(count_id)?.is_over(now) == true
+}
+
 // Returns a count that can still be changed.
 pub fn State.open_count(self, id: Str, now: Moment) -> Count {
   found = @count(id)
@@ -152,4 +156,8 @@ pub fn read_affiliations(table: store.Table<Text, Private<Affiliation>>) -> Affi
   Map.of(table.all().to_list(), ((id, stored)) => {
     (id, (stored.read(private_rows.read_as(stored.owner)) else never).party_id)
   })
+}
+
+pub fn has_reason(stored: Private<Posting>) -> Bool {
+  (stored.read(private_rows.read_as(stored.owner)) else never).reason != ""
 }

@@ -35,6 +35,10 @@ fn post(edit db: State, id: Str) {
   db.tallies.put(("tonight", id, id), 1)
 }
 
+fn give_reason(edit db: State, count_id: Str, id: Str, reason: Note) {
+  db.postings.put((count_id, id), Private(id, Posting { reason, at: Moment.epoch() }))
+}
+
 fn offer(edit db: State, counter_id: Str, reserve_id: Str) {
   db.offers.put(("tonight", counter_id, reserve_id), Moment.epoch())
   db.tallies.put(("tonight", counter_id, reserve_id), 1)
@@ -138,6 +142,16 @@ test "a posted place is still its counter's" {
   rule = "a posted place is still its counter's"
   expect broken_by("d2", db => post(edit db, "d2")) == rule
   expect broken_by("clerk", db => reseat(edit db, "tonight", "d1 r2 - -")) == rule
+}
+
+test "no change leaves a reason at a count that's over" {
+  rule = "no change leaves a reason at a count that's over"
+  expect broken_by("clerk", db => give_reason(edit db, "tonight", "r1", "Flu")) == ""
+  expect broken_by("clerk", db => give_reason(edit db, "yesterday", "r2", "Flu")) == rule
+  expect broken_by("clerk", db => {
+    give_reason(edit db, "tonight", "r1", "Flu")
+    _ = db.counts.update("tonight", it => it.status = :canceled)
+  }) == rule
 }
 
 test "only its reserve or a clerk makes an offer" {
