@@ -5,9 +5,6 @@ A *count* is one sitting, with numbered tables of two. A volunteer who has a sea
 
 ## Open questions
 
-- **How long is a reason for being away kept?** It's deleted when its posting closes. A posting that's
-  still open when its count ends or is canceled never closes, so its reason stays saved, though no
-  screen shows it. Even a deleted reason can stay in the data folder's log, and in backups.
 
 ## Rules that must always hold
 
@@ -26,6 +23,8 @@ A *count* is one sitting, with numbered tables of two. A volunteer who has a sea
 10. Everyone who has a seat at a count that isn't over is on the roster, and hasn't retired.
 11. No offer stands, or is accepted, for any time that its reserve didn't agree to.
 12. No mail about a count goes to a volunteer or a clerk who hasn't chosen a password.
+13. No reason for being away stays saved once its count has been over for an hour of the server's
+    running.
 
 ## Who may see and do what
 
@@ -52,7 +51,7 @@ A *count* is one sitting, with numbered tables of two. A volunteer who has a sea
 - Posting a place ends that counter's own offers at counts that overlap it.
 - A clerk can release a counter without cover, by emptying or reassigning their seat. That closes the posting.
 - Someone who is released after posting is excused, unless the day changes. Anyone who has posted or is excused isn't asked to cover, or used to fill seats, at that count or at any that overlaps it, even if theirs is canceled. They may still offer.
-- A reason for being away is shown only to clerks, and is deleted when the posting closes.
+- A reason for being away is shown only to clerks, and is deleted when the posting closes, when its count is canceled, or else within an hour of the count's end. Whoever posted still counts as away during those hours.
 - A volunteer may post one place, or offer for one place, five times, since each time sends mail. An offer that a new time ended still counts. After that they phone the clerk, who has no limit.
 - Every free reserve who is online is mailed about a posting, whether they'd fit or not. Clerks are mailed about postings and offers.
 - A counter is told when they're seated, moved or released, or when their count is canceled or gets a new time or venue. They stay on the clerk's list until they confirm, or a clerk has told them. A new partner just shows on their screen.

@@ -3,6 +3,7 @@ import calls { Edit, Seen }
 import server/backend { Now, Staff, Tx }
 import ./count { Count, Details, Hours, Status, TableCount }
 import ./plans
+import ./reasons
 import ./state { State }
 
 // What a clerk is deciding on when they publish or cancel a count.
@@ -88,6 +89,7 @@ export mutation cancel(staff: Staff, edit db: State, edit tx: Tx, seen: Seen<Hea
     db.counts.remove(id)
   } else {
     plans.save(edit db, edit tx, staff, id, Count { ..saved, status: :canceled })
+    reasons.delete_spent(edit db, tx.now)
   }
 }
 

@@ -32,6 +32,7 @@ claim never uses private_rows.read_as except [
   access.open_as_clerk,
   access.affiliations,
   state.State.rules,
+  state.without_reason,
 ]
 
 // Each of these claims which seats it may change, and that it saves them this way, which tells

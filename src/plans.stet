@@ -38,6 +38,11 @@ pub fn save(edit db: State, edit tx: Tx, staff: Staff, id: Str, take proposed: C
       and identical(saved, Count { ..proposed, excused: saved.excused })
   }
 
+  // It may close a posting, but doesn't add or edit one.
+  claim every key: (Text, Text) {
+    not db.postings.has(key) or identical(db.postings.row(key), (old db).postings.row(key))
+  }
+
   // Those who are affected are always told, going by the count as it was and as it's saved.
   claim if succeeds { notices.settle called }
   claim before notices.settle(_, _, about, was, is_now) {

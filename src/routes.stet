@@ -14,6 +14,7 @@ import ./board
 import ./by_phone
 import ./clerks
 import ./counts
+import ./reasons
 import ./reset
 import ./retiring
 import ./roster
@@ -49,6 +50,7 @@ pub fn add(edit router: backend.Router) {
   backend.add_sign_out(edit router, database)
   router.background(() => account_mail.send_links(database))
   router.background(() => mailing.send_letters())
+  router.background(() => reasons.keep_deleting())
 }
 
 // Says who sent each request.

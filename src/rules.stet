@@ -49,7 +49,7 @@ pub State is saved_state.Stored {
     kept_roster = tx.keeps_rule("only a clerk changes the roster", roster_ok)
     proved require kept_roster
 
-    postings_ok = is_clerk or changes_own_postings(before, after, tx.user_id)
+    postings_ok = is_clerk or changes_own_postings(before, after, tx.user_id, tx.now)
     kept_postings = tx.keeps_rule("only its counter or a clerk posts a place", postings_ok)
     proved require kept_postings
 
@@ -66,7 +66,7 @@ pub State is saved_state.Stored {
     kept_agreed = tx.keeps_rule("no offer outlasts a new day or longer hours", still_agreed)
     proved require kept_agreed
 
-    tallied = is_clerk or tallies_own_requests(before, after, tx.user_id)
+    tallied = is_clerk or tallies_own_requests(before, after, tx.user_id, tx.now)
     tx.guard_rule("each of a volunteer's postings and offers adds to their own tally", tallied)
 
     notices_ok = is_clerk or clears_own_notices(before, after, tx.user_id)
@@ -137,18 +137,29 @@ fn keeps_offers_agreed(before: State, after: State) -> Bool {
 
 // ## Reasons for being away
 
-// A count that just reaches its end isn't changed, so no rule can see that.
+// A count that just reaches its end isn't changed, so that's left to reasons.stet.
 fn leaves_no_spent_reason(before: State, after: State, now: Moment) -> Bool {
-  none_added = after.postings.all_changes(before.postings, ((count_id, _), _, posting) => {
-    not (posting is some(stored) and has_reason(stored) and after.is_over(count_id, now))
+  none_added = after.postings.all_changes(before.postings, (key, _, _) => {
+    not after.has_spent_reason(key, now)
   })
 
   none_left = after.counts.all_changes(before.counts, (id, _, _) => {
     not after.is_over(id, now)
-      or after.postings.all().under(id).values().all(it => not has_reason(it))
+      or after.postings.all().under(id).keys().all(key => not after.has_spent_reason(key, now))
   })
 
   none_added and none_left
+}
+
+fn State.has_spent_reason(self, key: (Text, Text), now: Moment) -> Bool {
+  @is_over(key.0, now) and @postings.get(key) is some(stored) and has_reason(stored)
+}
+
+// The server does this by itself, in nobody's name.
+fn only_deletes_spent_reason(before: State, after: State, key: (Text, Text), now: Moment) -> Bool {
+  after.is_over(key.0, now)
+    and before.postings.get(key) is some(stored)
+    and after.postings.get(key) == without_reason(stored)
 }
 
 // ## What a volunteer may change
@@ -159,9 +170,9 @@ fn has_same_roster(before: State, after: State) -> Bool {
     and after.affiliations.all_changes(before.affiliations, (_, _, _) => false)
 }
 
-fn changes_own_postings(before: State, after: State, account_id: Str) -> Bool {
-  after.postings.all_changes(before.postings, ((_, counter_id), _, _) => {
-    before.signs_in_as(counter_id, account_id)
+fn changes_own_postings(before: State, after: State, account_id: Str, now: Moment) -> Bool {
+  after.postings.all_changes(before.postings, (key, _, _) => {
+    before.signs_in_as(key.1, account_id) or only_deletes_spent_reason(before, after, key, now)
   })
 }
 
@@ -176,9 +187,11 @@ fn changes_own_offers(before: State, after: State, account_id: Str) -> Bool {
 }
 
 // Each posting and offer sends mail, and the tallies are what limits that.
-fn tallies_own_requests(before: State, after: State, account_id: Str) -> Bool {
+fn tallies_own_requests(before: State, after: State, account_id: Str, now: Moment) -> Bool {
   postings_are = after.postings.all_changes(before.postings, ((count_id, id), _, posting) => {
-    posting is none or is_tallied(before, after, (count_id, id, id))
+    posting is none
+      or is_tallied(before, after, (count_id, id, id))
+      or only_deletes_spent_reason(before, after, (count_id, id), now)
   })
 
   offers_are = after.offers.all_changes(before.offers, (key, _, offer) => {

@@ -161,3 +161,11 @@ pub fn read_affiliations(table: store.Table<Text, Private<Affiliation>>) -> Affi
 pub fn has_reason(stored: Private<Posting>) -> Bool {
   (stored.read(private_rows.read_as(stored.owner)) else never).reason != ""
 }
+
+// Any code may call this, since its result says nothing of the reason.
+pub fn without_reason(stored: Private<Posting>) -> Private<Posting> {
+  claim result.owner == stored.owner and not has_reason(result)
+
+  posting = stored.read(private_rows.read_as(stored.owner)) else never
+  Private(stored.owner, Posting { reason: "", at: posting.at })
+}

@@ -12,6 +12,8 @@ fn sample_state() -> State {
   sample.counts.put("tonight", count_of("d1 r1 - -", 0h))
   sample.counts.put("yesterday", count_of("d2 r2", -24h))
   post(edit sample, "r1")
+  give_reason(edit sample, "tonight", "r1", "Surgery")
+  give_reason(edit sample, "yesterday", "d2", "Fishing")
   offer(edit sample, "r1", "r2")
   sample.notices.put(("tonight", "d1"), Notice { known_table: none, at: Moment.epoch() })
   sample.history.put(("tonight", "1"), Record { at: Moment.epoch(), clerk: "C", text: "Moved." })
@@ -152,6 +154,14 @@ test "no change leaves a reason at a count that's over" {
     give_reason(edit db, "tonight", "r1", "Flu")
     _ = db.counts.update("tonight", it => it.status = :canceled)
   }) == rule
+}
+
+test "the server may delete a reason once its count is over, and do no more than that" {
+  rule = "only its counter or a clerk posts a place"
+  expect broken_by("", db => give_reason(edit db, "yesterday", "d2", "")) == ""
+  expect broken_by("", db => give_reason(edit db, "tonight", "r1", "")) == rule
+  expect broken_by("", db => give_reason(edit db, "yesterday", "r2", "")) == rule
+  expect broken_by("", db => db.postings.remove(("yesterday", "d2"))) == rule
 }
 
 test "only its reserve or a clerk makes an offer" {
