@@ -1,4 +1,6 @@
 // What becomes of a count's offers when it gets a new time.
+import calls { Edit, Seen }
+import tasks
 import test_tabs { css }
 import server/scenarios { becomes_true, checkpoint, wait }
 import ./board { accepting }
@@ -80,6 +82,23 @@ test "the clerk's form says which changes end offers, for as long as there are a
     expect desk.count(css("dialog .alert")) == 0
     scene.offer("Rex", "Dan")
     expect becomes_true(5s, () => desk.texts(css("dialog .alert")) == [warning])
+  })
+}
+
+test "an offer that's made just as the hours change doesn't stand, whichever is saved first" {
+  play(() => {
+    (scene, was) = (Morning(), march(4, "08:00", "11:00"))
+    offering = Server.cover.offer(scene.id, Seen.of(was), scene.town.id("Dan"))
+    moving = Server.counts.update(scene.id, Edit.of(was, march(4, "20:00", "23:00")))
+    _ = simulate(only: [], () => tasks.map_index(2, i => {
+      if i == 0 {
+        scene.client("Rex").post_call(offering)
+      } else {
+        scene.town.clerk.post_call(moving)
+      }
+    }))
+
+    expect scene.places() == ["Dan:"]
   })
 }
 

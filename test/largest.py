@@ -45,7 +45,7 @@ def check_board(count, roster):
     reserves = [volunteer for volunteer in roster if volunteer not in seated]
     details = call("counts/one", id=count)["heading"]["details"]
     for counter in seated[: POSTED * 2 : 2]:
-        call("by_phone/post", count_id=count, counter_id=counter, reason="")
+        call("by_phone/post", count_id=count, counter_id=counter, reason="x" * 500)
         for reserve in reserves[:6]:
             call("by_phone/offer", count_id=count, seen=details, counter_id=counter, reserve_id=reserve)
 
@@ -61,12 +61,26 @@ def check_board(count, roster):
     assert all(one["affiliation"] != other["affiliation"] for one, other in zip(plan[::2], plan[1::2]))
 
 
+def check_new_time_and_cancel(count):
+    details = call("counts/one", id=count)["heading"]["details"]
+    started = time.monotonic()
+    call("counts/update", id=count, change={"was": details, "now": details | {"end": "23:01"}})
+    summary = call("counts/one", id=count)
+    assert summary["posted_places"] == POSTED - 1 and not summary["has_offers"]
+    assert len(call("notices/untold", count_id=count)) == TABLES * 2 + 1
+    assert len(call("roster/list")) == TABLES * 2 + RESERVES
+    call("counts/cancel", seen=summary["heading"])
+    assert time.monotonic() - started < 10
+
+
 settings = {"ADMIN_EMAIL": "clerk@example.com", "ADMIN_PASSWORD": "a-long-password-1"}
 server = subprocess.Popen([os.environ["PROGRAM"]], env=os.environ | settings, stderr=subprocess.DEVNULL)
 try:
     wait_for_server()
     call("account/sign_in", email=settings["ADMIN_EMAIL"], password=settings["ADMIN_PASSWORD"])
-    check_board(*plan_count())
+    count, roster = plan_count()
+    check_board(count, roster)
+    check_new_time_and_cancel(count)
 finally:
     server.terminate()
     server.wait()
