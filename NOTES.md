@@ -5,6 +5,12 @@ A *count* is one sitting, with numbered tables of two. A volunteer who has a sea
 
 ## Open questions
 
+- **Should offers that an earlier release saved be made again?** We say no. But they don't record
+  their hours, so one whose count was given longer hours under that release still stands, against
+  rule 11. The clerk would have to check those by phone.
+- **Who tells a reserve who isn't online that their offer has ended?** Nothing prompts the clerk to.
+  If they're free at the new time, they're back among the "Reserves to phone". The alternative is to
+  put them on the list of people to tell.
 
 ## Rules that must always hold
 

@@ -2,7 +2,7 @@
 
 A substitute board for a town's ballot counters, which keeps every two-person table politically mixed.
 
-The clerk seats volunteers in pairs. A counter who can't come posts their place, and reserves offer to cover it. The clerk sees which offers fit directly, which would work if one counter changed tables, and whom it's worth phoning, and accepts an arrangement. Each volunteer sees their own table and partner, and is mailed if their table changes. NOTES.md has the rules, and the questions that the brief left open.
+The clerk seats volunteers in pairs. A counter who can't come posts their place, and reserves offer to cover it. The clerk sees which offers fit directly, which would work if one counter changed tables, and whom it's worth phoning, and accepts an arrangement. Each volunteer sees their own table and partner, and is mailed if their table changes. NOTES.md has the rules, and the questions that are still open.
 
 ## Starting it
 
@@ -22,6 +22,8 @@ For every change that the server can save (src/rules.stet):
 - At a count that isn't over, no table has two people of one affiliation. Nobody has two seats there, or seats at two such counts that overlap. The server tests the plans before it saves, and refuses a bad one, so these two are checked on every call. What's proved is that the check is right, and that no change gets round it.
 - Only a clerk changes a seat or the roster, so a counter keeps their place whatever any volunteer does.
 - Nobody but a clerk posts, offers or withdraws in someone else's name. A counter's only way to end the offers for their place is to take the posting back.
+- A count that gets a new day, an earlier start or a later end is left with no offers.
+- Canceling a count leaves none of its postings with a reason for being away, and no reason is added at a count that's over.
 - A count that's over keeps its seating, and its history is only added to.
 
 For the board that the clerk is sent, at a count that isn't over and whose plan keeps those rules (src/board.stet, src/board_spec.stet and src/arrangements.stet):
@@ -41,10 +43,17 @@ For postings and offers, whether a volunteer makes them or a clerk records them 
 - Posting a place ends that counter's own offers at every count that overlaps it.
 - An offer is only saved if the count's day, times and venue are the ones that were sent with it. That the page sends those which it showed is only tested.
 
-For privacy (src/secrecy.stet, src/postings.stet, src/notices.stet and src/main.stet):
+For mail about a count, up to where a letter is queued (src/letters.stet, src/postings.stet, src/offers.stet, src/notices.stet and src/plans.stet). Delivery is only tested.
+- Nobody gets a letter until they've chosen a password. The lines below are about those who have.
+- A posting is mailed to every free reserve, and to no other volunteer. A letter about one's own seat goes to just those whose table, time or venue has changed.
+- If a change to a published count ends someone's offer for a place that's still posted, and doesn't seat them, they're mailed.
+- When reserves are asked again, one letter goes to each who is free, whatever their affiliation. Which changes lead to that, and that it reaches no one else but those who had offered, are only tested.
+
+For privacy (src/secrecy.stet, src/reasons.stet and src/main.stet):
 - What the server sends for a volunteer's screen is the same whatever anyone else's affiliation is. So is the answer to posting, offering, taking either back or confirming a notice, and so is what those save.
-- A posting is mailed to every free reserve who has a sign-in, and to no other volunteer. A change to a count is mailed to just those whose table, time or venue it changes. What a letter says doesn't depend on any affiliation. This stops where a letter is queued by src/letters.stet, and delivery is only tested.
-- Apart from the rules, only a clerk's request or its owner's can open a saved affiliation, or a reason for being away.
+- What a letter says doesn't depend on any affiliation.
+- Apart from the rules and the function that deletes a reason, only a clerk's request or its owner's can open a saved affiliation, or a reason for being away.
+- Each run of the job that deletes reasons leaves none at any count that's over, and changes nothing else. That it runs in time is only tested.
 - These don't cover how long a reply takes, or a route that's added without a proof of its own. A volunteer can still learn something from the clerk's choices, such as that their partner's affiliation isn't theirs.
 
 ## What's checked as each change is saved
@@ -65,6 +74,9 @@ These aren't proved. A change that breaks one saves nothing, and a test searches
 - That filling empty seats makes as many pairs as there can be, which is compared with a search of every plan for small rooms.
 - That two names which read alike can't both be listed (src/names.tests). The proofs go by ids, so they rest on this, and on the clerk not listing one person or party under two names.
 - That anyone who has the wrong table, time or venue is on the clerk's list of people to tell (src/notices.tests).
+- That offers outlast shorter hours or a new venue, in their order (src/new_time.tests).
+- That someone who hasn't chosen a password is shown as "Invited", and is marked for phoning (src/invited.tests).
+- That a reason is gone within an hour of its count's end or the server's start, and then leaves the files (src/reasons.tests).
 - Turning a count's day and times into its hours, what notices and letters say, the clerks' mail, the history's wording, accounts, and everything on the page.
 
 ## Reading the code
@@ -80,3 +92,5 @@ For a hosting service, run `stet release --verify --target x86_64-linux-gnu` and
 - DATA is the folder that it saves in, which has to be on a disk that lasts. After the first start, set DATA_THERE=1, so that it won't start empty if that disk is missing. Back it up with `out/backup --from FOLDER --to NEW_FOLDER`, and never with cp.
 - ADMIN_EMAIL and ADMIN_PASSWORD add the first clerk. Use an address that's yours, since its mail can reset the password. If no clerk can sign in, a new address adds another.
 - SMTP is the mail relay's HOST:PORT, and SMTP_LOGIN is user:password@HOST if it needs a login. MAIL_FROM is the sender's address, and SITE_URL is where a mail's links lead. Without mail nobody can be invited, though the first clerk can still do everything by phone.
+
+A reason for being away is deleted when its posting closes or its count is canceled, and otherwise within an hour of the count's end, or of the server's next start. It can then stay in DATA's files for up to a day of the server's running. A backup keeps every reason that those files had when it was made, for as long as you keep that backup. Disk space that the files no longer use isn't wiped, so encrypt the disk.
