@@ -2,7 +2,6 @@
 import test_tabs { css }
 import server/scenarios { anonymous, becomes_true, checkpoint, wait }
 import ./account { accept_invitation }
-import ./board
 import ./by_phone
 import ./clerks
 import ./count { Details }

@@ -48,6 +48,7 @@ test "a reason is deleted within an hour of its count's end, and leaves the file
     expect not is_saved("Surgery")
     expect town.seating(id) == "Dan Rex" and town.clerk.send(Server.history.of_count(id)) == lines
 
+    if each(false, true) { start([]) }
     wait(23h)
     expect count_files_containing("Surgery") == 0
   })
