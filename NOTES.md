@@ -1,24 +1,25 @@
 # Notes
 
 A *count* is one sitting, with numbered tables of two. A volunteer who has a seat at it is a
-*counter*, and any other active volunteer is a *reserve* for it.
+*counter*, and any other active volunteer is a *reserve* for it. A *lineup* covers several posted
+places in one change.
 
 ## Open questions
 
-- **Should offers that an earlier release saved be made again?** We say no. But they don't record
-  their hours, so one whose count was given longer hours under that release still stands, against
-  rule 11. The clerk would have to check those by phone.
-- **Who tells a reserve who isn't online that their offer has ended?** Nothing prompts the clerk to.
-  If they're free at the new time, they're back among the "Reserves to phone". The alternative is to
-  put them on the list of people to tell.
+- **Should a lineup stay on the screen once a newer offer has made a better one?** We say no, since
+  the board follows changes as it always has. The server accepts the older lineup from any screen
+  that still shows it. But a screen that has caught up shows the new one, and stops the next press
+  once so that the clerk can look. The alternative is to freeze the lineups until they ask for more.
 
 ## Rules that must always hold
 
 1. Two people of the same affiliation never share a table at a count that isn't over. That covers
    accepting cover, seating by hand, and correcting someone's affiliation.
 2. Nobody has two seats at one count, or seats at two coming counts whose hours overlap.
-3. Every direct substitution is listed ahead of every move.
-4. A move takes exactly one other counter to another table, and everyone else stays where they were.
+3. In a place's list, every direct substitution is ahead of every move. A lineup that moves nobody
+   is ahead of one that does.
+4. A move takes exactly one other counter to another table, where they get a released seat. Only a
+   lineup has several moves, and everyone else stays where they were.
 5. Only a clerk changes who sits where. A counter who has posted their place keeps it, and stays
    responsible for it, until a clerk accepts cover or reseats them. Accepting changes only the seats
    that the clerk was shown.
@@ -31,14 +32,18 @@ A *count* is one sitting, with numbered tables of two. A volunteer who has a sea
 12. No mail about a count goes to a volunteer or a clerk who hasn't chosen a password.
 13. No reason for being away stays saved once its count has been over for an hour of the server's
     running.
+14. Accepting a lineup changes every seat that it showed and no other, or changes nothing.
+15. Each counter whom a lineup releases is matched by a different reserve, whose standing offer covers
+    their place.
+16. No lineup, shown or accepted, has two people of one affiliation at a table, or seats anyone twice.
 
 ## Who may see and do what
 
 - **A visitor** can only sign in, or choose a password by a mailed link. Nobody joins uninvited.
 - **A volunteer** sees each published count, their own table and partner, their own affiliation, and
   whose places are posted, but not who else has offered. They post their own place, offer to cover
-  someone else's, and take either back. Their screen never shows the whole seating plan, or how an
-  offer fits, even their own, since affiliations could be worked out from those.
+  someone else's or any place, and take either back. Their screen never shows the whole seating plan,
+  a lineup, or how an offer fits, even their own, since affiliations could be worked out from those.
 - **A clerk** sees everything. They keep the roster, plan counts, seat the counters, accept cover,
   and record a posting or an offer for someone who phones. They can invite and disable other clerks.
   A clerk's account isn't on the roster, and can't be seated.
@@ -48,17 +53,21 @@ A *count* is one sitting, with numbered tables of two. A volunteer who has a sea
 - "Unaffiliated" is an affiliation, so two unaffiliated people can't share a table.
 - The ranking only orders the list. A clerk may accept a move though another reserve fits directly.
 - A counter who is moved is told, and isn't asked.
-- Nobody is moved for a reserve who fits directly. Among equals, the earlier offer comes first, and among one offer's moves, the nearest table, and then the lower-numbered one.
+- In a place's own list, nobody is moved for a reserve who fits directly. Among equals, the earlier offer comes first, and among one offer's moves, the nearest table, and then the lower-numbered one. Only an offer's best move shows until the clerk asks for the others.
 - A counter who has posted their own place is never the one who moves, but still counts as a partner.
 - With only two affiliations, no move ever helps, unless a counter is alone at their table.
 - A reserve may offer for several places. All of their offers at a count end when they're seated there.
-- Offers end when the posting is taken back, or when the count gets a new day, an earlier start or a later end, even one that it had before. Shorter hours, or a new venue, title or note, leave them standing in their order. Where there are offers, the clerk's form says so.
-- A posting outlasts a new time. After a change of the kind that ends offers, if any place is posted, one letter goes to each reserve who is free at the new time, and to anyone whose offer has just ended. It gives the new time, names the posted places, and says to offer again.
+- A reserve may offer for any place at a published count, even before one is posted. That counts as an offer for each place that's posted, now or later, dated from when it was made, and it outlasts a posting that's taken back or covered. Otherwise it follows the rules for other offers. The clerk sees these offers even while nothing is posted.
+- Someone who has offered for a place both ways is listed there once, by the earlier offer. Withdrawing one leaves the other, and the Withdraw in a place's list is for the offer by name.
+- An offer for one place ends when its posting is taken back. All offers end when the count gets a new day, an earlier start or a later end, even one that it had before. Shorter hours, or a new venue, title or note, leave them standing in their order. Where there are offers, the clerk's form says so.
+- A posting outlasts a new time. After a change of the kind that ends offers, if any place is posted, one letter goes to each reserve who is free at the new time, and to anyone whose offer has just ended. It gives the new time, names the posted places, and says to offer again. If nothing is posted, only those whose offer for any place has ended get one.
+- Nothing prompts the clerk to tell a reserve who isn't online that their offer has ended. If they're free, they're back among the "Reserves to phone".
+- An offer that was saved before new times ended offers still stands, even if its count had been given longer hours.
 - Posting a place ends that counter's own offers at counts that overlap it.
 - A clerk can release a counter without cover, by emptying or reassigning their seat. That closes the posting.
 - Someone who is released after posting is excused, unless the day changes. Anyone who has posted or is excused isn't asked to cover, or used to fill seats, at that count or at any that overlaps it, even if theirs is canceled. They may still offer.
 - A reason for being away is shown only to clerks, and is deleted when the posting closes, when its count is canceled, or else within an hour of the count's end. Whoever posted still counts as away during those hours.
-- A volunteer may post one place, or offer for one place, five times, since each time sends mail. An offer that a new time ended still counts. After that they phone the clerk, who has no limit.
+- A volunteer may post one place, offer for one place, or offer for any place, five times each, since each time sends mail. An offer that a new time ended still counts. After that they phone the clerk, who has no limit.
 - Every free reserve who is online is mailed about a posting, whether they'd fit or not. Clerks are mailed about postings and offers.
 - A counter is told when they're seated, moved or released, or when their count is canceled or gets a new time or venue. They stay on the clerk's list until they confirm, or a clerk has told them. A new partner just shows on their screen.
 - Someone who has been invited, and hasn't chosen a password, is "Invited" on the roster. They're mailed only their invitation and links for a password, and what they miss isn't sent later. They can be seated and count as a reserve, and on the list of people to tell they're marked and ordered as "Phone only". Once they choose a password they're "Online", and see any notice that's still unheard.
@@ -70,3 +79,11 @@ A *count* is one sitting, with numbered tables of two. A volunteer who has a sea
 - A count has 1 to 100 tables, and only empty ones at the end can be removed. It can be published with empty seats.
 - No two volunteers or affiliations have the same name, ignoring case, extra spaces, characters that don't show, and the style of an apostrophe or a dash. Accents count, and so do look-alike letters from another alphabet.
 - A volunteer can't be retired while they have a seat at a count that isn't over. Retiring removes their sign-in and their offers.
+
+### Lineups
+
+- The board suggests lineups while two or more places are posted. It shows the best that moves nobody, and then the best with moves if that covers more. One that covers nothing isn't shown.
+- A lineup's reserves are free, in that they have no seat during those hours. One may take any released seat, whoever they offered for, or the seat of a counter who hasn't posted and who changes tables to a released one. Only the final seating has to be mixed. A posted counter who isn't released stays put and counts as a partner, and empty seats stay empty.
+- The best covers the most places, and then moves the fewest counters. Ties go to the one that covers the oldest posting that the other doesn't, and then to the one that seats the earliest offerer that the other doesn't. A reserve dates from their earliest standing offer at the count. A mover comes from the nearest table that will do.
+- With up to six posted places the lineups are exactly the best. With more they may fall short, and the board says so, but none leaves a place that an unused offer could still cover directly.
+- Accept is refused if a released counter's posting has ended, the reserves' offers no longer cover those places one each, a reserve is no longer free, a mover has posted, anyone would get another table or partner than was shown, or a table would no longer be mixed. A newer offer or posting doesn't stop it.
