@@ -79,6 +79,7 @@ h1, h2, h3, .calls strong, .pairing, .offer-heading, .facts, .callout > div { ov
 .pairing { display: grid; grid-template-columns: 5.5rem 1.3fr 1fr; align-items: center; gap: .25rem 1rem }
 .pairing > .tabletop { grid-row: auto; padding: .55rem .25rem; font-size: .95rem }
 .pairing > div { display: grid; line-height: 1.3 }
+.other-moves { justify-self: start; font-size: .9rem }
 .mover-choice { display: flex; flex-wrap: wrap; align-items: center; gap: .25rem 1rem; color: var(--muted-foreground); font-size: .9rem; font-weight: 400 }
 .mover-choice > span { width: 5.5rem }
 .mover-choice > select { flex: 0 1 22rem; width: auto; min-width: 0 }

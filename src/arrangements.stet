@@ -68,7 +68,10 @@ pub fn Vacancy.works(self, arrangement: Arrangement) -> Bool {
     every id in @posted { @seats[mover_seat] != id }
   }
 
-  if seat_of(@seats, arrangement.reserve_id) is not none { return false }
+  seat_of(@seats, arrangement.reserve_id) is none and @fits(arrangement)
+}
+
+fn Vacancy.fits(self, arrangement: Arrangement) -> Bool {
   from = arrangement.mover_seat else return @suits(@seat, arrangement.reserve_id)
   @can_move_from(from) and @suits(@seat, @seats[from]) and @suits(from, arrangement.reserve_id)
 }
@@ -101,10 +104,11 @@ pub fn Vacancy.arrangements(self, reserve_id: Text) -> List<Arrangement> {
     }
   }
 
+  if seat_of(@seats, reserve_id) is not none { return [] }
   direct = Arrangement { reserve_id }
-  if @works(direct) { return [direct] }
+  if @fits(direct) { return [direct] }
   candidates = List.filled_by(@seats.size, from => Arrangement { reserve_id, mover_seat: from })
-  candidates.filter(move => @works(move)).sorted_by(move => @tables_walked(move))
+  candidates.filter(move => @fits(move)).sorted_by(move => @tables_walked(move))
 }
 
 fn Vacancy.tables_walked(self, arrangement: Arrangement) -> Int {

@@ -21,8 +21,9 @@ pub data Proposal { counter_id: Text, reserve: Pairing, mover: Pairing? }
 
 pub type Fit = direct | with_move | unusable
 
-// An offer that's unusable has no proposals.
-pub data Offer { reserve: Person, fit: Fit, proposals: List<Proposal> }
+// `best` is none for an offer that's unusable. There can be a move for nearly every counter, so the
+// others wait until the clerk asks `proposals` for them.
+pub data Offer { reserve: Person, fit: Fit, best: Proposal?, has_other_moves: Bool }
 
 // A reserve who hasn't offered, and how they'd fit if they did.
 pub data Lead { reserve: Person, fit: Fit }
@@ -82,6 +83,34 @@ fn posted_place(
     offers: case.ranked(case.offered),
     leads: case.leads(reserve_ids),
   }
+}
+
+// Every way to use one offer, best first. There are none once the offer has ended.
+export query proposals(
+  staff: Staff,
+  now: Now,
+  db: State,
+  count_id: Text,
+  counter_id: Text,
+  reserve_id: Text,
+) -> List<Proposal> {
+  claim if succeeds and db.counts.row(count_id) is some(saved) {
+    if saved.is_over(now)
+        or not db.postings.has((count_id, counter_id))
+        or not db.offers.has((count_id, counter_id, reserve_id))
+        or plans.is_busy(db, saved, now, reserve_id) {
+      result.is_empty()
+    } else {
+      vacancy_of(db, count_id, saved, counter_id) is some(vacancy)
+        and show_search(result, vacancy, reserve_id)
+    }
+  }
+
+  planned = db.count(count_id)
+  if planned.is_over(now) or not db.postings.has((count_id, counter_id)) { return [] }
+  case = Case(db, staff, count_id, planned, counter_id, now)
+  if not case.offered.has(reserve_id) { return [] }
+  case.vacancy.arrangements(reserve_id).map(it => case.proposal(it))
 }
 
 // The arrangements are worked out again, so the browser can only choose among those that work now.
@@ -174,7 +203,7 @@ fn Case.new(
 // Those who fit directly come first, and those who can't be used come last. Equals keep their
 // order.
 fn Case.ranked(self, reserve_ids: [Text]) -> List<Offer> {
-  claim every offer in result { offer.shows_search(@vacancy) }
+  claim every offer in result { offer.shows_best(@vacancy) }
   claim every id: Text { result.any(it => it.reserve.id == id) == reserve_ids.has(id) }
   claim every j in 0..result.size {
     every i in 0..j {
@@ -188,10 +217,11 @@ fn Case.ranked(self, reserve_ids: [Text]) -> List<Offer> {
 }
 
 fn Case.offer(self, reserve_id: Text) -> Offer {
-  claim result.reserve.id == reserve_id and result.shows_search(@vacancy)
+  claim result.reserve.id == reserve_id and result.shows_best(@vacancy)
 
-  proposals = @vacancy.arrangements(reserve_id).map(it => @proposal(it))
-  Offer { reserve: @person(reserve_id), fit: fit_of(proposals), proposals }
+  found = @vacancy.arrangements(reserve_id)
+  best = found.first().map(it => @proposal(it))
+  Offer { reserve: @person(reserve_id), fit: fit_of(best), best, has_other_moves: found.size > 1 }
 }
 
 fn Case.leads(self, reserve_ids: [Text]) -> List<Lead> {
@@ -199,9 +229,9 @@ fn Case.leads(self, reserve_ids: [Text]) -> List<Lead> {
   offers_if_asked.map(offer => Lead { reserve: offer.reserve, fit: offer.fit })
 }
 
-fn fit_of(proposals: [Proposal]) -> Fit {
-  best = proposals.first() else return :unusable
-  if best.mover is none { :direct } else { :with_move }
+fn fit_of(best: Proposal?) -> Fit {
+  proposal = best else return :unusable
+  if proposal.mover is none { :direct } else { :with_move }
 }
 
 // This reads the plan that accepting would save, so the two can't disagree.

@@ -22,7 +22,13 @@ pub fn dan_posts(town: Town, seats: Str, reserves: Str) -> Text {
 // Returns the call that accepts the best proposal of one offer.
 pub fn accepting(town: Town, id: Str, place: Int = 0, rank: Int = 0) -> calls.ExportCall<()> {
   places = town.clerk.send(Server.board.posted(id))
-  Server.board.accept(id, Seen.of(places[place].offers[rank].proposals[0]))
+  Server.board.accept(id, Seen.of(places[place].offers[rank].best else panic("it's usable")))
+}
+
+// Who could move so that this reserve can cover for Dan.
+fn movers_for(town: Town, id: Str, reserve: Str) -> List<Text?> {
+  found = town.clerk.send(Server.board.proposals(id, town.id("Dan"), town.id(reserve)))
+  found.map(it => it.mover?.person.name)
 }
 
 test "offers that fit directly come first, then those that need a move, then the rest" {
@@ -31,11 +37,14 @@ test "offers that fit directly come first, then those that need a move, then the
     id = dan_posts(town, "Dan Ray Dee Uma", "Rex Uri Dot")
     listed = copy town.clerk.send(Server.board.posted(id))[0].offers
     expect listed.map(it => it.reserve.name) == ["Uri", "Dot", "Rex"]
-    expect listed[2].proposals.map(it => it.mover?.person.name) == ["Dee", "Uma"]
+    expect listed.map(it => it.has_other_moves) == [false, false, true]
+    expect movers_for(town, id, "Rex") == ["Dee", "Uma"]
+    expect movers_for(town, id, "Rita") == []  // She hasn't offered.
 
     town.assign(id, 3, "Rita")
-    expect town.clerk.send(Server.board.posted(id))[0].offers.map(it => it.proposals.size)
-      == [1, 1, 0]
+    expect town.clerk.send(Server.board.posted(id))[0].offers.map(it => it.best is not none)
+      == [true, true, false]
+    expect ["Uri", "Dot", "Rex"].map(name => movers_for(town, id, name).size) == [1, 1, 0]
   })
 }
 
@@ -177,6 +186,7 @@ test "the clerk chooses who moves, and it's saved once whatever the network does
     town = Town()
     id = dan_posts(town, "Dan Ray Dee Uma", "Rex")
     desk = town.clerk.open_tab("/counts/{id}")
+    desk.click("Show other moves for Rex to cover for Dan")
     expect desk.texts(css(".mover-choice option")) == ["Dee, Table 2", "Uma, Table 2"]
     desk.type("Who moves for Rex", town.id("Uma"))
     expect desk.texts(css(".newcomer")) == ["Uma moves from Table 2", "Rex joins"]
@@ -208,5 +218,20 @@ test "Accept is stopped once if the arrangement changes under the clerk's eyes" 
     expect desk.has_text(css("body"), "has changed since") and town.seating(id) == "Dan Ray Dot Uma"
     desk.click("Accept Rex for Dan")
     expect town.seating(id) == "Dot Ray Rex Uma"
+  })
+}
+
+test "Accept is stopped once if the chosen mover posts, and then shows who moves instead"
+    with test_tabs {
+  play(() => {
+    town = Town()
+    id = dan_posts(town, "Dan Ray Dee Uma", "Rex")
+    desk = town.clerk.open_tab("/counts/{id}")
+    desk.click("Show other moves for Rex to cover for Dan")
+    desk.type("Who moves for Rex", town.id("Uma"))
+    town.sign_in("Uma").send(Server.cover.post(id, ""))
+    expect becomes_true(5s, () => desk.is_visible("Dee moves from Table 2"))
+    desk.click("Accept Rex for Dan")
+    expect desk.has_text(css("body"), "has changed since") and town.seating(id) == "Dan Ray Dee Uma"
   })
 }

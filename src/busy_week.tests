@@ -5,7 +5,7 @@ import calls { ExportCall, Seen }
 import random
 import server/scenarios { Checkpoint, TestClient, checkpoint, kill, start, wait }
 import ./agenda { Opening, Part }
-import ./board { Pairing, PostedPlace, Proposal }
+import ./board { Offer, Pairing, PostedPlace, Proposal }
 import ./by_phone
 import ./count { Details }
 import ./counts { details, publish_count, reschedule, seen_heading }
@@ -182,11 +182,18 @@ fn Week.proposal_text(self, proposal: Proposal) -> Text {
   "for {counter}, {pairing_text(proposal.reserve)}{move}"
 }
 
-fn Week.place_lines(self, place: PostedPlace) -> List<Text> {
+// The board has only an offer's best proposal, so this asks for them all.
+fn Week.proposals(self, id: Str, place: PostedPlace, offer: Offer) -> List<Proposal> {
+  all = @town.clerk.send(Server.board.proposals(id, place.counter.person.id, offer.reserve.id))
+  expect offer.best == all.first() and offer.has_other_moves == (all.size > 1)
+  all
+}
+
+fn Week.place_lines(self, id: Str, place: PostedPlace) -> List<Text> {
   var lines: List<Text> = ["posted {pairing_text(place.counter)}"]
   for offer in place.offers {
     lines.push("offer {offer.reserve.name} {offer.fit.name}")
-    lines.extend(offer.proposals.map(it => @proposal_text(it)))
+    lines.extend(@proposals(id, place, offer).map(it => @proposal_text(it)))
   }
 
   lines + place.leads.map(lead => "lead {lead.reserve.name} {lead.fit.name}")
@@ -211,14 +218,15 @@ fn Week.check_count(edit self, at: Size) {
   (id, sitting) = (copy @ids[at], copy @model.sittings[at])
   expect @town.seating(id) == sitting.seats.join(" ")
   places = @town.clerk.send(Server.board.posted(id))
-  expect places.flat_map(place => @place_lines(place)) == @model.board(sitting)
+  expect places.flat_map(place => @place_lines(id, place)) == @model.board(sitting)
   for entry in @town.clerk.send(Server.notices.untold(id)) {
     expect entry.has_sign_in == @online.has(entry.person.name)
   }
 
   // The clerk doesn't always look again before they press Accept.
   if @shown[at].is_empty() or @rng.below(3) == 0 {
-    @shown[at] = places.flat_map(place => place.offers.flat_map(offer => offer.proposals))
+    @shown[at] =
+      places.flat_map(place => place.offers.flat_map(offer => @proposals(id, place, offer)))
   }
 }
 

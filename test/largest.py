@@ -55,7 +55,9 @@ def check_board(count, roster):
     print(f"The board took {seconds:.2f} s, and has {len(json.dumps(places)):,} bytes.")
     assert len(places) == POSTED and seconds < 10
 
-    call("board/accept", count_id=count, seen=places[0]["offers"][-1]["proposals"][0])
+    counter, reserve = places[0]["counter"]["person"], places[0]["offers"][-1]["reserve"]
+    moves = call("board/proposals", count_id=count, counter_id=counter["id"], reserve_id=reserve["id"])
+    call("board/accept", count_id=count, seen=moves[-1])
     plan = call("seats/plan", id=count)
     assert len({person["id"] for person in plan}) == TABLES * 2
     assert all(one["affiliation"] != other["affiliation"] for one, other in zip(plan[::2], plan[1::2]))

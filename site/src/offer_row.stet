@@ -6,51 +6,87 @@ import ../../src/by_phone
 import ./person_parts { FitBadge, PartyTag }
 
 pub view OfferRow(count_id: Text, counter: Pairing, offer: Offer, is_best: Bool) {
-  var mover_id = ""
-  live chosen =
-    offer.proposals.first_where(it => it.mover?.person.id == @mover_id) else offer.proposals.first()
+  var is_choosing = false
 
   <li class="offer">
     <div class="offer-heading">
       <strong>{offer.reserve.name}</strong>
       <FitBadge fit={offer.fit}/>
     </div>
-    if @chosen is some(proposal) {
-      <div class="outcome">
-        if proposal.mover is some(mover) {
-          <Outcome pairing={mover} verb="moves from Table {proposal.reserve.table}"/>
-        }
-        <Outcome pairing={proposal.reserve} verb="joins"/>
-        if offer.proposals.size > 1 {
-          <MoverChoice offer={offer} chosen={proposal} on.change={@mover_id = value}/>
-        }
-      </div>
+    if @is_choosing {
+      <WithOtherMoves count_id={count_id} counter={counter} offer={offer} is_best={is_best}/>
     } else {
-      <p class="muted">
-        "{offer.reserve.affiliation}, like {counter.partner?.name else "the partner"}, and no single move keeps every table mixed."
-      </p>
+      <Arrangement
+        count_id={count_id}
+        counter={counter}
+        offer={offer}
+        moves={[]}
+        is_best={is_best}
+        on.ask_for_moves={@is_choosing = true}
+      />
     }
-    <div class="offer-buttons">
-      if @chosen is some(proposal) {
-        <AcceptButton
-          key={@mover_id}
-          count_id={count_id}
-          counter={counter}
-          proposal={proposal}
-          is_best={is_best}
-        />
-      }
-      <button
-        class="ghost"
-        aria-label="Withdraw {offer.reserve.name}'s offer for {counter.person.name}"
-        on.click={
-          await Server.by_phone.withdraw_offer(count_id, counter.person.id, offer.reserve.id)
-        }
-      >
-        "Withdraw"
-      </button>
-    </div>
   </li>
+}
+
+// This is a view of its own so that the moves are only fetched once the clerk asks for them.
+view WithOtherMoves(count_id: Text, counter: Pairing, offer: Offer, is_best: Bool) {
+  live moves = Server.board.proposals(count_id, counter.person.id, offer.reserve.id)
+
+  <Arrangement count_id={count_id} counter={counter} offer={offer} moves={@moves else []} is_best={is_best}/>
+}
+
+view Arrangement(
+  count_id: Text,
+  counter: Pairing,
+  offer: Offer,
+  moves: List<Proposal>,
+  is_best: Bool,
+  on.ask_for_moves,
+) {
+  var mover_id = ""
+  live chosen = moves.first_where(it => it.mover?.person.id == @mover_id) else offer.best
+
+  if @chosen is some(proposal) {
+    <div class="outcome">
+      if proposal.mover is some(mover) {
+        <Outcome pairing={mover} verb="moves from Table {proposal.reserve.table}"/>
+      }
+      <Outcome pairing={proposal.reserve} verb="joins"/>
+      if moves.size > 1 {
+        <MoverChoice moves={moves} chosen={proposal} on.change={@mover_id = value}/>
+      } else if offer.has_other_moves {
+        <button
+          class="link other-moves"
+          aria-label="Show other moves for {offer.reserve.name} to cover for {counter.person.name}"
+          on.click={on.ask_for_moves()}
+        >
+          "Show other moves"
+        </button>
+      }
+    </div>
+  } else {
+    <p class="muted">
+      "{offer.reserve.affiliation}, like {counter.partner?.name else "the partner"}, and no single move keeps every table mixed."
+    </p>
+  }
+  <div class="offer-buttons">
+    if @chosen is some(proposal) {
+      <AcceptButton
+        key={@mover_id}
+        count_id={count_id}
+        counter={counter}
+        proposal={proposal}
+        is_best={is_best}
+      />
+    }
+    <button
+      class="ghost"
+      aria-label="Withdraw {offer.reserve.name}'s offer for {counter.person.name}"
+      on.click={await Server.by_phone.withdraw_offer(count_id, counter.person.id, offer.reserve.id)}
+    >
+      "Withdraw"
+    </button>
+  </div>
 }
 
 view Outcome(pairing: Pairing, verb: Str) {
@@ -71,15 +107,16 @@ view Outcome(pairing: Pairing, verb: Str) {
   </div>
 }
 
-view MoverChoice(offer: Offer, chosen: Proposal, on.change: Text) {
+view MoverChoice(moves: List<Proposal>, chosen: Proposal, on.change: Text) {
   <label class="mover-choice">
     <span>"Who moves"</span>
     <select
-      aria-label="Who moves for {offer.reserve.name}"
+      aria-label="Who moves for {chosen.reserve.person.name}"
+      autofocus
       value={chosen.mover?.person.id else ""}
       on.change={on.change(value)}
     >
-      for proposal in offer.proposals key proposal.mover?.person.id else "" {
+      for proposal in moves key proposal.mover?.person.id else "" {
         mover = proposal.mover else continue
         <option value={mover.person.id}>
           "{mover.person.name}, Table {proposal.reserve.table}"
