@@ -1,5 +1,6 @@
 // What a volunteer sees: each count that's coming up, and their own part in it.
 import server/backend { Now, User }
+import /share/places { any_place }
 import ./access { Place, Viewer }
 import ./count { Count, Details }
 import ./notices { News }
@@ -8,6 +9,7 @@ import ./postings
 import ./state { State }
 
 // A posted place. It doesn't say where that is, or whether this reserve would fit there.
+// `is_offered` is for an offer by name.
 pub data Opening { key counter_id: Text, name: Text, is_offered: Bool }
 
 // `elsewhere` is for someone who is seated at another count during this one.
@@ -18,7 +20,7 @@ pub type Part =
   | elsewhere
   | canceled
 
-pub data Sitting { key id: Text, details: Details, part: Part, news: News? }
+pub data Sitting { key id: Text, details: Details, part: Part, offers_any_place: Bool, news: News? }
 pub data Agenda { name: Text, affiliation: Text, sittings: List<Sitting> }
 
 // A clerk has no agenda.
@@ -29,6 +31,7 @@ export query mine(user: User, now: Now, db: State) -> Agenda? {
     id,
     details: planned.details,
     part: part_in(db, viewer, id, planned, now),
+    offers_any_place: db.offers.has((id, any_place, viewer.id)),
     news: notices.news_for(db, id, viewer.id),
   })
 

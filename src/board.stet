@@ -22,8 +22,14 @@ pub data Proposal { counter_id: Text, reserve: Pairing, mover: Pairing? }
 pub type Fit = direct | with_move | unusable
 
 // `best` is none for an offer that's unusable. There can be a move for nearly every counter, so the
-// others wait until the clerk asks `proposals` for them.
-pub data Offer { reserve: Person, fit: Fit, best: Proposal?, has_other_moves: Bool }
+// others wait until the clerk asks `proposals` for them. If it isn't by name, it's for any place.
+pub data Offer {
+  reserve: Person,
+  fit: Fit,
+  best: Proposal?,
+  has_other_moves: Bool,
+  is_by_name: Bool,
+}
 
 // A reserve who hasn't offered, and how they'd fit if they did.
 pub data Lead { reserve: Person, fit: Fit }
@@ -38,7 +44,13 @@ pub data PostedPlace {
 }
 
 // A posted place, with what's needed to put names to its arrangements.
-type Case { counter_id: Text, vacancy: Vacancy, offered: List<Text>, everyone: Map<Text, Person> }
+type Case {
+  counter_id: Text,
+  vacancy: Vacancy,
+  offered: List<Text>,
+  offered_by_name: List<Text>,
+  everyone: Map<Text, Person>,
+}
   claim @vacancy.seats[@vacancy.seat] == @counter_id
   claim every id, person in @everyone { person.id == id }
 
@@ -97,7 +109,7 @@ export query proposals(
   claim if succeeds and db.counts.row(count_id) is some(saved) {
     if saved.is_over(now)
         or not db.postings.has((count_id, counter_id))
-        or not db.offers.has((count_id, counter_id, reserve_id))
+        or not offers.has_offered(db, count_id, counter_id, reserve_id)
         or plans.is_busy(db, saved, now, reserve_id) {
       result.is_empty()
     } else {
@@ -126,10 +138,10 @@ export mutation accept(
 
   claim if succeeds { plans.save(id: count_id) called }
 
-  // It only takes up an offer that was made for a posted place.
+  // It only takes up an offer that was made for a posted place, by name or as any place.
   claim if succeeds {
     (old db).postings.has((count_id, shown.counter_id))
-      and (old db).offers.has((count_id, shown.counter_id, shown.reserve.person.id))
+      and offers.has_offered(old db, count_id, shown.counter_id, shown.reserve.person.id)
   }
 
   // It changes just the seats that the proposal names, and no other count.
@@ -197,7 +209,8 @@ fn Case.new(
   }
 
   offered = offers.standing(db, count_id, counter_id, plans.busy_during(db, planned, now))
-  Case { counter_id, vacancy, offered, everyone: people(db, staff) }
+  offered_by_name = offered.filter(id => db.offers.has((count_id, counter_id, id)))
+  Case { counter_id, vacancy, offered, offered_by_name, everyone: people(db, staff) }
 }
 
 // Those who fit directly come first, and those who can't be used come last. Equals keep their
@@ -221,7 +234,13 @@ fn Case.offer(self, reserve_id: Text) -> Offer {
 
   found = @vacancy.arrangements(reserve_id)
   best = found.first().map(it => @proposal(it))
-  Offer { reserve: @person(reserve_id), fit: fit_of(best), best, has_other_moves: found.size > 1 }
+  Offer {
+    reserve: @person(reserve_id),
+    fit: fit_of(best),
+    best,
+    has_other_moves: found.size > 1,
+    is_by_name: @offered_by_name.has(reserve_id),
+  }
 }
 
 fn Case.leads(self, reserve_ids: [Text]) -> List<Lead> {

@@ -17,7 +17,8 @@ spec fn PostedPlace.is_true_to(
     and (every offer in @offers { offer.shows_best(vacancy) })
     and (every id: Text {
       @offers.any(it => it.reserve.id == id)
-        == (db.offers.has((count_id, counter_id, id)) and not plans.is_busy(db, planned, now, id))
+        == (offers.has_offered(db, count_id, counter_id, id)
+          and not plans.is_busy(db, planned, now, id))
     })
     and every j in 0..@offers.size {
       every i in 0..j { @offers[i].may_precede(@offers[j], db, count_id, counter_id) }
@@ -38,8 +39,8 @@ spec fn Offer.may_precede(self, next: Offer, db: State, count_id: Str, counter_i
   match (@fit, next.fit) {
     (:direct, :with_move | :unusable) | (:with_move, :unusable) => true
     _ => @fit == next.fit
-      and db.offers.row((count_id, counter_id, @reserve.id)) is some(made)
-      and db.offers.row((count_id, counter_id, next.reserve.id)) is some(next_made)
+      and offers.made_at(db, count_id, counter_id, @reserve.id) is some(made)
+      and offers.made_at(db, count_id, counter_id, next.reserve.id) is some(next_made)
       and made <= next_made
   }
 }

@@ -5,6 +5,7 @@ import json { Json }
 import zone
 import server/backend { Tx }
 import server/jobs
+import /share/places { any_place }
 import ./count { Count, Details }
 import ./notices { News }
 import ./postings
@@ -89,10 +90,13 @@ fn message(db: State, count_id: Str, planned: Count, topic: Topic) -> (Text, Tex
       ("{try db.name_of(id)} can't come", "If you could cover, please make an offer.")
     :posted(id) if db.postings.has((count_id, id)) =>
       ("{try db.name_of(id)} can't come", "The place stays theirs until you accept cover.")
-    :offered(id, reserve_id) if db.offers.has((count_id, id, reserve_id)) => (
-      "{try db.name_of(reserve_id)} has offered to cover for {try db.name_of(id)}",
-      "The board shows whether they fit.",
-    )
+    :offered(id, reserve_id) if db.offers.has((count_id, id, reserve_id)) => {
+      place = if id == any_place { "any place" } else { "for {try db.name_of(id)}" }
+      (
+        "{try db.name_of(reserve_id)} has offered to cover {place}",
+        "The board shows whether they fit.",
+      )
+    }
     :offers_ended => new_time_message(db, count_id, planned.details)
     else => none
   }

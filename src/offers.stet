@@ -1,8 +1,9 @@
-// Offering to cover a posted place. Callers have checked who is asking. Nothing here looks at an
-// affiliation, so no refusal can tell a reserve whether they'd fit.
+// Offering to cover a posted place, or any place. Callers have checked who is asking. Nothing here
+// looks at an affiliation, so no refusal can tell a reserve whether they'd fit.
 import calls { Seen }
 import server/backend { Tx }
 import server/store
+import /share/places { any_place }
 import ./count { Count, Details }
 import ./letters
 import ./plans
@@ -23,7 +24,7 @@ pub fn make(
 
   planned = db.published_count(count_id, tx.now)
   seen.check_unchanged(planned.details)
-  if not db.postings.has((count_id, counter_id)) {
+  if counter_id != any_place and not db.postings.has((count_id, counter_id)) {
     fail calls.invalid("That place no longer needs cover.")
   }
 
@@ -83,40 +84,58 @@ pub fn end_all_by(
   }
 }
 
+// Whether a reserve has offered to cover this place, either by name or as any place.
+pub spec fn has_offered(db: State, count_id: Str, counter_id: Str, reserve_id: Str) -> Bool {
+  db.offers.has((count_id, counter_id, reserve_id))
+    or db.offers.has((count_id, any_place, reserve_id))
+}
+
+// When they did. If they've offered both ways, it's the earlier.
+pub fn made_at(db: State, count_id: Str, counter_id: Str, reserve_id: Str) -> Moment? {
+  spec times = [
+    db.offers.row((count_id, counter_id, reserve_id)),
+    db.offers.row((count_id, any_place, reserve_id)),
+  ]
+  claim times.has(result)
+  claim every time in times {
+    if time is some(at) { result is some(earliest) and earliest <= at }
+  }
+
+  match (
+    db.offers.get((count_id, counter_id, reserve_id)),
+    db.offers.get((count_id, any_place, reserve_id)),
+  ) {
+    (some(by_name), some(for_any)) => min(by_name, for_any)
+    (some(only), none) | (none, some(only)) => only
+    (none, none) => none
+  }
+}
+
 // The reserves who have offered to cover a place, and are still free to. The earliest comes first.
 pub fn standing(db: State, count_id: Str, counter_id: Str, busy: Set<Text>) -> List<Text> {
   claim every id: Text {
-    result.has(id) == (db.offers.has((count_id, counter_id, id)) and not busy.has(id))
+    result.has(id) == (has_offered(db, count_id, counter_id, id) and not busy.has(id))
   }
 
   claim every j in 0..result.size {
     every i in 0..j {
-      db.offers.row((count_id, counter_id, result[i])) is some(first)
-        and db.offers.row((count_id, counter_id, result[j])) is some(second)
+      result[i] != result[j]
+        and made_at(db, count_id, counter_id, result[i]) is some(first)
+        and made_at(db, count_id, counter_id, result[j]) is some(second)
         and first <= second
     }
   }
 
-  made = db.offers.all().under((count_id, counter_id)).to_list()
-  in_order = made.filter(((key, _)) => not busy.has(key.2)).sorted_by(((_, at)) => at)
-  prove every row in made { db.offers.row((count_id, counter_id, row.0.2)) == row.1 }
-  prove every row in in_order {
-    db.offers.row((count_id, counter_id, row.0.2)) == row.1 and not busy.has(row.0.2)
-  }
+  offered = Set.of(ids_under(db, count_id, counter_id) + ids_under(db, count_id, any_place))
+  free = offered.keys().filter(id => not busy.has(id))
+  free.sorted_by(id => made_at(db, count_id, counter_id, id) else panic("they have offered"))
+}
 
-  prove every id: Text {
-    if db.offers.has((count_id, counter_id, id)) {
-      any row in made { row.0.2 == id }
-    }
-  }
+// Those whose offers are saved under this counter's id, or under `any_place`.
+fn ids_under(db: State, count_id: Str, counter_id: Str) -> List<Text> {
+  claim every id: Text { result.has(id) == db.offers.has((count_id, counter_id, id)) }
 
-  prove every id: Text {
-    if db.offers.has((count_id, counter_id, id)) and not busy.has(id) {
-      any row in in_order { row.0.2 == id }
-    }
-  }
-
-  in_order.map(((key, _)) => key.2)
+  db.offers.all().under((count_id, counter_id)).keys().map(key => key.2)
 }
 
 // A new day, an earlier start or a later end asks for time that no reserve has agreed to.

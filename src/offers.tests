@@ -10,16 +10,16 @@ import ./town { Town }
 
 with scenarios
 
-// Has a signed-in reserve offer to cover for the counter who has this name.
+// Has a signed-in reserve offer to cover for the counter who has this name, or for "any".
 pub fn offer(town: Town, reserve: TestClient, count_id: Str, name: Str) {
   seen = Seen.of(seen_heading(town.clerk, count_id).value.details)
-  reserve.send(Server.cover.offer(count_id, seen, town.id(name)))
+  reserve.send(Server.cover.offer(count_id, seen, town.place(name)))
 }
 
 // Returns the call by which a clerk records that a reserve has said yes.
 pub fn said_yes(town: Town, count_id: Str, counter: Str, reserve: Str) -> calls.ExportCall<()> {
   seen = Seen.of(seen_heading(town.clerk, count_id).value.details)
-  Server.by_phone.offer(count_id, seen, town.id(counter), town.id(reserve))
+  Server.by_phone.offer(count_id, seen, town.place(counter), town.id(reserve))
 }
 
 fn has_offered(reserve: TestClient) -> List<Bool> {

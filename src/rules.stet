@@ -88,7 +88,10 @@ pub State is saved_state.Stored {
     proved require kept_affiliated
 
     checks.guard_rule("a posted place is still its counter's", keeps_posters_seated(before, after))
-    checks.guard_rule("an offer is for a place that's posted", keeps_offers_posted(before, after))
+    checks.guard_rule(
+      "an offer by name is for a place that's posted",
+      keeps_offers_posted(before, after),
+    )
   }
 }
 
@@ -251,7 +254,7 @@ fn State.is_seated(self, posting_key: (Text, Text)) -> Bool {
 
 fn keeps_offers_posted(before: State, after: State) -> Bool {
   new_ones_are = after.offers.all_changes(before.offers, ((count_id, counter_id, _), _, offer) => {
-    offer is none or after.postings.has((count_id, counter_id))
+    offer is none or counter_id == any_place or after.postings.has((count_id, counter_id))
   })
 
   old_ones_stay = after.postings.all_changes(before.postings, (key, _, posting) => {

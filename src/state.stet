@@ -7,6 +7,7 @@ import server/members
 import server/private_rows { Private }
 import server/saved_state
 import server/store
+import /share/places { any_place }
 import ./count { Count, Note, double_booking }
 import ./roles { Role }
 import ./seating { Affiliations, seats_nobody_twice, unmixed_seat }
@@ -53,7 +54,7 @@ pub type State {
 
   pub counts: store.Table<Text, Count> = store.Table(),
 
-  // When each offer was made, by count, counter and reserve.
+  // When each offer was made, by count, counter and reserve. The counter may be `any_place`.
   pub offers: store.Table<(Text, Text, Text), Moment> = store.Table(),
 
   pub notices: store.Table<(Text, Text), Notice> = store.Table(),  // by count and volunteer
@@ -63,7 +64,7 @@ pub type State {
   pub postings: store.Table<(Text, Text), Private<Posting>> = store.Table(),
 
   // How often a volunteer has offered for a place, or posted it if it's their own. The key is the
-  // count, the counter and that volunteer.
+  // count, the counter or `any_place`, and that volunteer.
   pub tallies: store.Table<(Text, Text, Text), Int> = store.Table(),
 }
 

@@ -168,6 +168,7 @@ test "only its reserve or a clerk makes an offer" {
   rule = "only its reserve or a clerk makes an offer"
   expect broken_by(each("d2", "clerk"), db => offer(edit db, "r1", "d2")) == ""
   expect broken_by(each("d1", "r1"), db => offer(edit db, "r1", "d2")) == rule
+  expect broken_by("r1", db => offer(edit db, any_place, "d2")) == rule
   expect broken_by(each("d2", "r1"), db => db.offers.remove(("tonight", "r1", "r2"))) == rule
   expect broken_by("r1", db => {
     db.offers.remove(("tonight", "r1", "r2"))
@@ -175,8 +176,9 @@ test "only its reserve or a clerk makes an offer" {
   }) == ""
 }
 
-test "an offer is for a place that's posted" {
-  rule = "an offer is for a place that's posted"
+test "an offer by name is for a place that's posted" {
+  rule = "an offer by name is for a place that's posted"
+  expect broken_by("d2", db => offer(edit db, any_place, "d2")) == ""
   expect broken_by("d2", db => offer(edit db, "d1", "d2")) == rule
   expect broken_by("r1", db => db.postings.remove(("tonight", "r1"))) == rule
 }

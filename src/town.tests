@@ -1,6 +1,7 @@
 // A town for scenes to play in.
 import calls { Seen }
 import server/scenarios { TestClient }
+import /share/places { any_place }
 import ./account { town_clerk }
 import ./count { Details }
 import ./counts { details, publish_count }
@@ -31,6 +32,11 @@ table party_of_initial(initial: Str) -> Str {
 fn party_of(name: Str) -> Str { party_of_initial(name.first_bytes(1)) }
 
 pub fn Town.id(self, name: Str) -> Text { @ids.get(name) else panic("{name} isn't in town") }
+
+// What an offer is for, given a counter's name or "any".
+pub fn Town.place(self, name: Str) -> Text {
+  if name == "any" { any_place } else { @id(name) }
+}
 
 pub fn Town.invite(self, name: Str) {
   @clerk.send(Server.sign_ins.invite(@id(name), "{name.lower_ascii()}@example.com"))

@@ -79,7 +79,11 @@ view TakeBackButton(count_id: Text, counter: Person) {
     aria-label="Take back the posting for {counter.name}"
     on.click={
       question = "Take back {counter.name}'s posting?"
-      if await dialog.confirm(question, "Any offers for it are dropped.", accept: "Take it back") {
+      if await dialog.confirm(
+        question,
+        "Offers for just this place are dropped.",
+        accept: "Take it back",
+      ) {
         await Server.by_phone.take_back(count_id, counter.id)
       }
     }

@@ -12,6 +12,7 @@ pub view OfferRow(count_id: Text, counter: Pairing, offer: Offer, is_best: Bool)
     <div class="offer-heading">
       <strong>{offer.reserve.name}</strong>
       <FitBadge fit={offer.fit}/>
+      if not offer.is_by_name { <small class="muted">"Offered for any place"</small> }
     </div>
     if @is_choosing {
       <WithOtherMoves count_id={count_id} counter={counter} offer={offer} is_best={is_best}/>
@@ -32,7 +33,13 @@ pub view OfferRow(count_id: Text, counter: Pairing, offer: Offer, is_best: Bool)
 view WithOtherMoves(count_id: Text, counter: Pairing, offer: Offer, is_best: Bool) {
   live moves = Server.board.proposals(count_id, counter.person.id, offer.reserve.id)
 
-  <Arrangement count_id={count_id} counter={counter} offer={offer} moves={@moves else []} is_best={is_best}/>
+  <Arrangement
+    count_id={count_id}
+    counter={counter}
+    offer={offer}
+    moves={@moves else []}
+    is_best={is_best}
+  />
 }
 
 view Arrangement(
@@ -79,13 +86,17 @@ view Arrangement(
         is_best={is_best}
       />
     }
-    <button
-      class="ghost"
-      aria-label="Withdraw {offer.reserve.name}'s offer for {counter.person.name}"
-      on.click={await Server.by_phone.withdraw_offer(count_id, counter.person.id, offer.reserve.id)}
-    >
-      "Withdraw"
-    </button>
+    if offer.is_by_name {
+      <button
+        class="ghost"
+        aria-label="Withdraw {offer.reserve.name}'s offer for {counter.person.name}"
+        on.click={
+          await Server.by_phone.withdraw_offer(count_id, counter.person.id, offer.reserve.id)
+        }
+      >
+        "Withdraw"
+      </button>
+    }
   </div>
 }
 

@@ -22,7 +22,7 @@ pub view SittingCard(sitting: Sitting) {
       />
       :excused(openings) => {
         <p class="standing">"You're excused from this count."</p>
-        if not openings.is_empty() { <Openings sitting={sitting} openings={openings}/> }
+        <Openings sitting={sitting} openings={openings}/>
       }
       :reserve(openings) => {
         <p class="standing">"You're a reserve for this count."</p>

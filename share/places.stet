@@ -1,0 +1,3 @@
+// An offer names a place by its counter's id. One for any place has this instead, which is no
+// volunteer's id. So it's saved, limited, ended and kept private by the same code as the others.
+pub const any_place = "any"

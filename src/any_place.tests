@@ -1,0 +1,127 @@
+// Offers to cover any place.
+import calls { Seen }
+import test_tabs { css }
+import server/scenarios { becomes_true }
+import /share/places { any_place }
+import ./board { accepting }
+import ./counts { details, seen_heading }
+import ./cover
+import ./letters { all_mail_to }
+import ./main { play }
+import ./night { Night, from_now }
+import ./offers { said_yes }
+import ./retiring
+
+with scenarios
+
+test "a reserve offers for any place before one is posted, and withdraws" with test_tabs {
+  play(() => {
+    scene = Night("Dan Ray", "Dot")
+    (tab, since) = (scene.client("Dot").open_tab("/"), from_now())
+    tab.click("Offer to cover any place")
+    expect tab.is_visible("You've offered to cover any place")
+    expect all_mail_to("clerk", since).map(it => it.lines()[0])
+      == ["Dot has offered to cover any place. The board shows whether they fit."]
+    expect scene.mailed(since) == ""
+
+    scene.post("Dan")
+    expect becomes_true(5s, () => tab.is_visible("Your offer for any place includes this one."))
+    expect scene.places() == ["Dan: Dot"]
+    tab.click("Withdraw your offer to cover any place")
+    expect tab.is_visible("Offer to cover any place") and scene.places() == ["Dan:"]
+  })
+}
+
+test "someone who offers both ways is listed by the earlier, and withdrawing one leaves the other" {
+  (first, second) = each(("any", "Dan"), ("Dan", "any"))
+  play(() => {
+    scene = Night("Dan Ray", "Don Dot")
+    scene.post("Dan")
+    scene.offer("Dot", first)
+    scene.offer("Don", "Dan")
+    scene.offer("Dot", second)
+    expect scene.places() == ["Dan: Dot Don"]
+    scene.withdraw("Dot", first)
+    expect scene.places() == ["Dan: Don Dot"]
+    scene.withdraw("Dot", second)
+    expect scene.places() == ["Dan: Don"]
+  })
+}
+
+test "an offer for any place outlasts a covered posting, and ends when its reserve is seated" {
+  play(() => {
+    scene = Night("Dan Ray Dee Rita", "Dot Don")
+    scene.offer("Dot Don", "any")
+    scene.post("Dan")
+    scene.town.clerk.send(accepting(scene.town, scene.id))
+    expect scene.town.seating(scene.id) == "Dot Ray Dee Rita"
+
+    scene.town.assign(scene.id, 0, "-")
+    scene.post("Dee")
+    expect scene.places() == ["Dee: Don"]
+  })
+}
+
+test "it's hidden while its reserve is seated elsewhere, and ends if they post there or retire" {
+  play(() => {
+    scene = Night("Dan Ray", "Dot Don Dee")
+    Night { town, id, .. } = scene
+    scene.offer("Dot Don Dee", "any")
+    scene.post("Dan")
+    other = town.published("Dot - Don -", details("Absentee"))
+    expect scene.places() == ["Dan: Dee"]
+
+    scene.client("Don").send(Server.cover.post(other, ""))
+    for seat in [0, 2] { town.assign(other, seat, "-") }
+    town.clerk.send(Server.retiring.retire(town.id("Dee")))
+    expect scene.places() == ["Dan: Dot"]
+  })
+}
+
+test "it's refused from a counter, for other hours, and at a count that isn't open" {
+  play(() => {
+    scene = Night("Dan Ray", "Dot")
+    (town, dot) = (copy scene.town, scene.client("Dot"))
+    expect scene.offer("Dan", "any") fails e and e.message == "Dan already has a seat at that time."
+
+    next_week = details("Town election", "2027-03-09")
+    expect dot.send(Server.cover.offer(scene.id, Seen.of(next_week), any_place)) fails e
+      and e.code == "changed_elsewhere"
+    draft = town.draft("Dan Ray", next_week)
+    expect dot.send(Server.cover.offer(draft, Seen.of(next_week), any_place)) fails e
+      and e.message == "There's no such count."
+    town.clerk.send(Server.counts.cancel(seen_heading(town.clerk, scene.id)))
+    expect scene.offer("Dot", "any") fails e and e.message == "This count has been canceled."
+  })
+}
+
+test "it has its own limit of five times, after which a clerk can still record it" {
+  play(() => {
+    scene = Night("Dan Ray", "Dot")
+    scene.post("Dan")
+    for place in ["any", "Dan"] {
+      for _ in 0..5 {
+        scene.offer("Dot Dot", place)  // An offer that already stands isn't counted again.
+        scene.withdraw("Dot", place)
+      }
+
+      expect scene.offer("Dot", place) fails e and e.message.ends_with("Please phone the clerk.")
+    }
+
+    scene.town.clerk.send(said_yes(scene.town, scene.id, "any", "Dot"))
+    expect scene.places() == ["Dan: Dot"]
+  })
+}
+
+test "someone who is excused may still offer for any place" with test_tabs {
+  play(() => {
+    scene = Night("Dan Ray", "")
+    scene.post("Dan")
+    scene.town.assign(scene.id, 0, "-")
+    tab = scene.client("Dan").open_tab("/")
+    expect tab.texts(css(".standing")) == ["You're excused from this count."]
+    tab.click("Offer to cover any place")
+    scene.post("Ray")
+    expect scene.places() == ["Ray: Dan"]
+  })
+}
