@@ -4,9 +4,9 @@ import test_tabs { css }
 import server/scenarios { becomes_true }
 import /share/places { any_place }
 import ./board { accepting }
-import ./counts { details, seen_heading }
+import ./counts { details, reschedule, seen_heading }
 import ./cover
-import ./letters { all_mail_to }
+import ./letters { all_mail_to, mail_to }
 import ./main { play }
 import ./night { Night, from_now }
 import ./offers { said_yes }
@@ -123,5 +123,42 @@ test "someone who is excused may still offer for any place" with test_tabs {
     tab.click("Offer to cover any place")
     scene.post("Ray")
     expect scene.places() == ["Ray: Dan"]
+  })
+}
+
+// ## A new time
+
+test "a later end ends it, and its reserve is mailed though nothing is posted" {
+  play(() => {
+    scene = Night("Dan Ray", "Don Dot")
+    scene.offer("Dot", "any")
+    since = from_now()
+    reschedule(scene.town.clerk, scene.id, details("Town election", end: "23:30"))
+    expect scene.mailed(since) == "Dan Dot Ray"
+    expect mail_to("Dot", since).lines()[..4] == [
+      "The count has a new time. Earlier offers have ended, and must be made again.",
+      "",
+      "If you could cover on Tuesday, March 2, from 8:00 PM to 11:30 PM, please make an offer.",
+      "",
+    ]
+
+    scene.post("Dan")
+    expect scene.places() == ["Dan:"]
+  })
+}
+
+test "it outlasts shorter hours, and someone who offered both ways gets the usual letter once" {
+  play(() => {
+    scene = Night("Dan Ray", "Don Dot")
+    scene.post("Dan")
+    scene.offer("Dot", "any")
+    reschedule(scene.town.clerk, scene.id, details("Town election", end: "22:00"))
+    expect scene.places() == ["Dan: Dot"]
+
+    scene.offer("Dot", "Dan")
+    since = from_now()
+    reschedule(scene.town.clerk, scene.id, details("Town election", "2027-03-09"))
+    expect scene.places() == ["Dan:"] and scene.mailed(since) == "Dan Don Dot Ray"
+    expect mail_to("Dot", since) == mail_to("Don", since)
   })
 }

@@ -18,6 +18,7 @@ pub type Topic =
   | posted(counter_id: Text)
   | offered(counter_id: Text, reserve_id: Text)
   | offers_ended
+  | offer_for_any_ended
 
 pub data Letter { account_id: Text, count_id: Text, topic: Topic }
 
@@ -97,14 +98,15 @@ fn message(db: State, count_id: Str, planned: Count, topic: Topic) -> (Text, Tex
         "The board shows whether they fit.",
       )
     }
-    :offers_ended => new_time_message(db, count_id, planned.details)
+    :offers_ended if db.postings.count_under(count_id) > 0 =>
+      new_time_message(db, count_id, planned.details)
+    :offer_for_any_ended => new_time_message(db, count_id, planned.details)
     else => none
   }
 }
 
-fn new_time_message(db: State, count_id: Str, details: Details) -> (Text, Text)? {
+fn new_time_message(db: State, count_id: Str, details: Details) -> (Text, Text) {
   names = postings.posted_ids(db, count_id).filter_map(id => db.name_of(id))
-  if names.is_empty() { return none }
   (start, end) = (details.day.at(details.start), details.day.at(details.end))
   when = "{zone.format("%A, %B %-d, from %-I:%M %p", start)} to {zone.format("%-I:%M %p", end)}"
   paragraphs: List<Text> = [
@@ -113,7 +115,13 @@ fn new_time_message(db: State, count_id: Str, details: Details) -> (Text, Text)?
     "If you could cover on {when}, please make an offer.",
   ]
 
-  ("Cover is wanted at a new time", paragraphs.join("\n\n"))
+  headline: Text = if names.is_empty() {
+    "The count has a new time"
+  } else {
+    "Cover is wanted at a new time"
+  }
+
+  (headline, paragraphs.filter(it => not it.is_empty()).join("\n\n"))
 }
 
 fn seat_message(news: News) -> (Text, Text) {

@@ -103,6 +103,8 @@ test "a letter that's held up gives the latest table, and is dropped once it's n
   expect wording(db, letter, hours.until) is none
   expect wording(db, Letter { ..letter, topic: :cover_wanted("dan") }, hours.from) is none
   expect wording(db, Letter { ..letter, topic: :offers_ended }, hours.from) is none
+  expect wording(db, Letter { ..letter, topic: :offer_for_any_ended }, hours.from)?.subject
+    == "Town election: The count has a new time"
 }
 
 // ## What one volunteer can cost

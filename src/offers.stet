@@ -5,7 +5,7 @@ import server/backend { Tx }
 import server/store
 import /share/places { any_place }
 import ./count { Count, Details }
-import ./letters
+import ./letters { Topic }
 import ./plans
 import ./seating { seat_of }
 import ./state { State }
@@ -132,7 +132,7 @@ pub fn standing(db: State, count_id: Str, counter_id: Str, busy: Set<Text>) -> L
 }
 
 // Those whose offers are saved under this counter's id, or under `any_place`.
-fn ids_under(db: State, count_id: Str, counter_id: Str) -> List<Text> {
+pub fn ids_under(db: State, count_id: Str, counter_id: Str) -> List<Text> {
   claim every id: Text { result.has(id) == db.offers.has((count_id, counter_id, id)) }
 
   db.offers.all().under((count_id, counter_id)).keys().map(key => key.2)
@@ -174,18 +174,24 @@ pub fn offerer_ids(db: State, count_id: Str) -> List<Text> {
 }
 
 // Asks for new offers. Who is free depends on the count's new time, so save that first.
-pub fn ask_again(db: State, edit tx: Tx, count_id: Str, had_offered: [Text]) {
-  // Every free reserve is mailed, whether they'd fit or not, and so is whoever had offered.
+// `had_offered_any` has those whose offer was for any place.
+pub fn ask_again(db: State, edit tx: Tx, count_id: Str, had_offered: [Text], had_offered_any: [Text]) {
+  spec is_cover_wanted = db.postings.count_under(count_id) > 0
+
+  // If a place is posted, every free reserve is mailed, whether they'd fit or not, and so is whoever had offered.
+  // Otherwise it's only those who had offered for any place.
   claim before letters.to_volunteer(_, _, id, about, topic) {
-    db.counts.row(count_id) is some(saved)
-      and (plans.is_free_reserve(db, saved, (old tx).now, id) or had_offered.has(id))
-      and about == count_id
-      and topic == :offers_ended
+    about == count_id and if had_offered_any.has(id) {
+      topic == :offer_for_any_ended
+    } else {
+      is_cover_wanted
+        and db.counts.row(count_id) is some(saved)
+        and (plans.is_free_reserve(db, saved, (old tx).now, id) or had_offered.has(id))
+        and topic == :offers_ended
+    }
   }
 
-  claim if succeeds
-      and db.counts.row(count_id) is some(saved)
-      and db.postings.count_under(count_id) > 0 {
+  claim if succeeds and db.counts.row(count_id) is some(saved) and is_cover_wanted {
     every id: Text {
       if plans.is_free_reserve(db, saved, (old tx).now, id) or had_offered.has(id) {
         letters.to_volunteer(volunteer_id: id) called
@@ -193,14 +199,22 @@ pub fn ask_again(db: State, edit tx: Tx, count_id: Str, had_offered: [Text]) {
     }
   }
 
+  claim if succeeds {
+    every id in had_offered_any { letters.to_volunteer(volunteer_id: id) called }
+  }
+
   // Nobody is mailed twice.
   claim before letters.to_volunteer(_, _, id, _, _) {
     letters.to_volunteer(volunteer_id: id) never called
   }
 
-  if db.postings.count_under(count_id) == 0 { return }
-  asked = Set.of(plans.reserve_ids(db, db.count(count_id), tx.now) + had_offered)
+  var asked = Set.of(had_offered_any)
+  if db.postings.count_under(count_id) > 0 {
+    asked.extend(plans.reserve_ids(db, db.count(count_id), tx.now) + had_offered)
+  }
+
   for id in asked {
-    letters.to_volunteer(db, edit tx, id, count_id, :offers_ended)
+    topic: Topic = if had_offered_any.has(id) { :offer_for_any_ended } else { :offers_ended }
+    letters.to_volunteer(db, edit tx, id, count_id, topic)
   }
 }

@@ -2,6 +2,7 @@
 // the clerk whom it's about.
 import calls
 import server/backend { Staff, Tx }
+import /share/places { any_place }
 import ./access
 import ./count { Count, double_booking }
 import ./history
@@ -52,10 +53,10 @@ pub fn save(edit db: State, edit tx: Tx, staff: Staff, id: Str, take proposed: C
       and identical(is_now, Count { ..proposed, excused: is_now.excused })
   }
 
-  // Nobody is left thinking that they're still offering, for a place that still needs cover.
+  // Nobody is left thinking that they're still offering, for any place or for one that still needs cover.
   claim if succeeds and db.counts.row(id)?.status == :published {
     every key: (Text, Text, Text) {
-      if key.0 == id and (old db).offers.has(key) and db.postings.has((id, key.1)) {
+      if key.0 == id and (old db).offers.has(key) and (key.1 == any_place or db.postings.has((id, key.1))) {
         db.offers.has(key)
           or seats_at(db, id).has(key.2)
           or letters.to_volunteer(volunteer_id: key.2) called
@@ -64,6 +65,7 @@ pub fn save(edit db: State, edit tx: Tx, staff: Staff, id: Str, take proposed: C
   }
 
   (earlier, offerer_ids) = (db.count(id), offers.offerer_ids(db, id))
+  any_offerer_ids = offers.ids_under(db, id, any_place)
   var changed = proposed
   postings.settle(edit db, id, earlier, edit changed)
   offers.settle(edit db, id, earlier, changed)
@@ -71,7 +73,7 @@ pub fn save(edit db: State, edit tx: Tx, staff: Staff, id: Str, take proposed: C
   history.record(edit db, edit tx, id, earlier, changed)
   db.counts.put(id, changed)
   check_all(db, staff, tx.now)
-  if offers.are_all_ended_by(earlier, changed) { offers.ask_again(db, edit tx, id, offerer_ids) }
+  if offers.are_all_ended_by(earlier, changed) { offers.ask_again(db, edit tx, id, offerer_ids, any_offerer_ids) }
 }
 
 // Call this after a change. If it fails, the change isn't saved.
