@@ -68,7 +68,7 @@ h1, h2, h3, .calls strong, .pairing, .offer-heading, .facts, .callout > div { ov
 /* The clerk's board */
 .posted-heading { display: flex; flex-wrap: wrap; align-items: flex-start; gap: .75rem }
 .posted-heading > div { flex: 1 1 20rem }
-.posted-place h3 { font: 600 1.3rem/1.4 var(--font-heading) }
+:is(.posted-place, .any-place-offers) h3 { font: 600 1.3rem/1.4 var(--font-heading) }
 .facts > .posted-seat { flex-wrap: wrap }
 .reason { margin-top: .4rem; font-style: italic; white-space: pre-line; overflow-wrap: anywhere }
 .offers { margin: 0; padding: 0; list-style: none }

@@ -126,6 +126,67 @@ test "someone who is excused may still offer for any place" with test_tabs {
   })
 }
 
+// ## On the clerk's desk
+
+test "an offer for any place is seen by the clerk alone, and outlasts postings but not a later end"
+    with test_tabs {
+  play(() => {
+    scene = Night("Dan Ray", "Don Dot")
+    (desk, first) = (scene.town.clerk.open_tab("/counts/{scene.id}"), from_now())
+    expect desk.is_visible("Nobody has offered to cover any place.")
+    scene.offer("Dot", "any")
+    expect all_mail_to("clerk", first).size == 1
+    expect desk.texts(css(".any-place-offers strong")) == ["Dot"]
+    for name in ["Dan", "Ray", "Don"] {
+      expect not scene.client(name).open_tab("/").screen().contains("Dot")
+    }
+
+    scene.post("Dan")
+    scene.offer("Don", "Dan")
+    expect scene.places() == ["Dan: Dot Don"]
+    scene.take_back("Dan")
+    scene.post("Dan")
+    expect scene.places() == ["Dan: Dot"]
+    scene.offer("Dot", "Dan")
+    expect scene.places() == ["Dan: Dot"]
+
+    scene.take_back("Dan")
+    second = from_now()
+    reschedule(scene.town.clerk, scene.id, details("Town election", end: "00:00"))
+    expect scene.mailed(second) == "Dan Dot Ray"
+    expect mail_to("Dot", second).contains("from 8:00 PM to 12:00 AM")
+    expect desk.is_visible("Nobody has offered to cover any place.")
+  })
+}
+
+test "a clerk records an offer for any place, and withdraws it apart from one by name"
+    with test_tabs {
+  play(() => {
+    scene = Night("Dan Ray Dee -", "Uri Dot Rex")
+    scene.post("Dee")
+    scene.town.assign(scene.id, 2, "-")
+    _ = scene.town.draft("Rex -", details("Absentee"))
+    desk = scene.town.clerk.open_tab("/counts/{scene.id}")
+    desk.click("Record one by phone")
+    expect desk.texts(css(".candidate-name")) == ["Dee", "Dot", "Uri"]
+    expect desk.texts(css(".candidate-note")) == ["Said they can't come", "555-0104", "555-0103"]
+    desk.click(css(".candidate-name", text: "Uri"))
+    desk.click("Record one by phone")
+    expect desk.texts(css(".candidate-name")) == ["Dee", "Dot"]
+    desk.click(css(".candidate-name", text: "Dot"))
+    expect desk.texts(css(".any-place-offers strong")) == ["Uri", "Dot"]
+
+    scene.post("Dan")
+    scene.offer("Dot", "Dan")
+    expect becomes_true(5s, () => desk.is_visible("Withdraw Dot's offer for Dan"))
+    expect desk.texts(css(".offer-heading > *"))
+      == ["Uri", "Fits directly", "Offered for any place", "Dot", "Fits directly"]
+    expect not desk.is_visible("Withdraw Uri's offer for Dan")
+    for name in ["Uri", "Dot"] { desk.click("Withdraw {name}'s offer for any place") }
+    expect scene.places() == ["Dan: Dot"]
+  })
+}
+
 // ## A new time
 
 test "a later end ends it, and its reserve is mailed though nothing is posted" {

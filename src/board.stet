@@ -2,7 +2,9 @@
 part board_spec
 
 import calls { Seen }
+import extra/text_order
 import server/backend { Now, Staff, Tx }
+import /share/places { any_place }
 import ./access
 import ./arrangements { Arrangement, Vacancy }
 import ./count { Count }
@@ -42,6 +44,12 @@ pub data PostedPlace {
   offers: List<Offer>,
   leads: List<Lead>,
 }
+
+// Someone who has said that they can't come isn't asked to cover, but may still phone and offer.
+pub data Caller { person: Person, cannot_come: Bool }
+
+// Those who have offered for any place, earliest first, and those who could, by name.
+pub data AnyPlace { offered: List<Person>, could_offer: List<Caller> }
 
 // A posted place, with what's needed to put names to its arrangements.
 type Case {
@@ -89,12 +97,24 @@ fn posted_place(
   stored = db.postings.get((count_id, counter_id)) else panic("the place is posted")
   posting = access.open_as_clerk(staff, stored)
   PostedPlace {
-    counter: case.pairing(planned.seats, case.vacancy.seat),
+    counter: pairing_at(planned.seats, case.vacancy.seat, case.everyone),
     reason: posting.reason,
     posted_at: posting.at,
     offers: case.ranked(case.offered),
     leads: case.leads(reserve_ids),
   }
+}
+
+export query for_any_place(staff: Staff, now: Now, db: State, count_id: Text) -> AnyPlace {
+  planned = db.count(count_id)
+  if planned.is_over(now) { return AnyPlace { offered: [], could_offer: [] } }
+  (busy, away) = (plans.busy_during(db, planned, now), plans.away_during(db, planned))
+  (offered, everyone) = (offers.standing(db, count_id, any_place, busy), people(db, staff))
+  var could_offer = db.active_ids()
+    .filter(id => not busy.has(id) and not offered.has(id))
+    .map(id => Caller { person: person_in(everyone, id), cannot_come: away.has(id) })
+  text_order.sort_by(edit could_offer, it => it.person.name)
+  AnyPlace { offered: offered.map(id => person_in(everyone, id)), could_offer }
 }
 
 // Every way to use one offer, best first. There are none once the offer has ended.
@@ -235,7 +255,7 @@ fn Case.offer(self, reserve_id: Text) -> Offer {
   found = @vacancy.arrangements(reserve_id)
   best = found.first().map(it => @proposal(it))
   Offer {
-    reserve: @person(reserve_id),
+    reserve: person_in(@everyone, reserve_id),
     fit: fit_of(best),
     best,
     has_other_moves: found.size > 1,
@@ -258,17 +278,19 @@ fn Case.proposal(self, arrangement: Arrangement) -> Proposal {
   seats = @vacancy.filled_by(arrangement)
   Proposal {
     counter_id: @counter_id,
-    reserve: @pairing(seats, arrangement.mover_seat else @vacancy.seat),
-    mover: arrangement.mover_seat.map(_ => @pairing(seats, @vacancy.seat)),
+    reserve: pairing_at(seats, arrangement.mover_seat else @vacancy.seat, @everyone),
+    mover: arrangement.mover_seat.map(_ => pairing_at(seats, @vacancy.seat, @everyone)),
   }
 }
 
-fn Case.pairing(self, seats: [Text?], seat: Size) -> Pairing {
+pub fn pairing_at(seats: [Text?], seat: Size, everyone: Map<Text, Person>) -> Pairing {
   Pairing {
-    person: @person(seats[seat] else panic("only a filled seat is described")),
+    person: person_in(everyone, seats[seat] else panic("only a filled seat is described")),
     table: table_of(seat),
-    partner: partner_at(seats, seat).map(id => @person(id)),
+    partner: partner_at(seats, seat).map(id => person_in(everyone, id)),
   }
 }
 
-fn Case.person(self, id: Str) -> Person { @everyone.get(id) else panic("they're on the roster") }
+pub fn person_in(everyone: Map<Text, Person>, id: Str) -> Person {
+  everyone.get(id) else panic("they're on the roster")
+}

@@ -175,20 +175,27 @@ pub fn offerer_ids(db: State, count_id: Str) -> List<Text> {
 
 // Asks for new offers. Who is free depends on the count's new time, so save that first.
 // `had_offered_any` has those whose offer was for any place.
-pub fn ask_again(db: State, edit tx: Tx, count_id: Str, had_offered: [Text], had_offered_any: [Text]) {
+pub fn ask_again(
+  db: State,
+  edit tx: Tx,
+  count_id: Str,
+  had_offered: [Text],
+  had_offered_any: [Text],
+) {
   spec is_cover_wanted = db.postings.count_under(count_id) > 0
 
-  // If a place is posted, every free reserve is mailed, whether they'd fit or not, and so is whoever had offered.
-  // Otherwise it's only those who had offered for any place.
+  // If a place is posted, every free reserve is mailed, whether they'd fit or not, and so is
+  // whoever had offered. Otherwise it's only those who had offered for any place.
   claim before letters.to_volunteer(_, _, id, about, topic) {
-    about == count_id and if had_offered_any.has(id) {
-      topic == :offer_for_any_ended
-    } else {
-      is_cover_wanted
-        and db.counts.row(count_id) is some(saved)
-        and (plans.is_free_reserve(db, saved, (old tx).now, id) or had_offered.has(id))
-        and topic == :offers_ended
-    }
+    about == count_id
+      and if had_offered_any.has(id) {
+        topic == :offer_for_any_ended
+      } else {
+        is_cover_wanted
+          and db.counts.row(count_id) is some(saved)
+          and (plans.is_free_reserve(db, saved, (old tx).now, id) or had_offered.has(id))
+          and topic == :offers_ended
+      }
   }
 
   claim if succeeds and db.counts.row(count_id) is some(saved) and is_cover_wanted {

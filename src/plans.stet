@@ -53,10 +53,13 @@ pub fn save(edit db: State, edit tx: Tx, staff: Staff, id: Str, take proposed: C
       and identical(is_now, Count { ..proposed, excused: is_now.excused })
   }
 
-  // Nobody is left thinking that they're still offering, for any place or for one that still needs cover.
+  // Nobody is left thinking that they're still offering, for any place or for one that still needs
+  // cover.
   claim if succeeds and db.counts.row(id)?.status == :published {
     every key: (Text, Text, Text) {
-      if key.0 == id and (old db).offers.has(key) and (key.1 == any_place or db.postings.has((id, key.1))) {
+      if key.0 == id
+          and (old db).offers.has(key)
+          and (key.1 == any_place or db.postings.has((id, key.1))) {
         db.offers.has(key)
           or seats_at(db, id).has(key.2)
           or letters.to_volunteer(volunteer_id: key.2) called
@@ -73,7 +76,9 @@ pub fn save(edit db: State, edit tx: Tx, staff: Staff, id: Str, take proposed: C
   history.record(edit db, edit tx, id, earlier, changed)
   db.counts.put(id, changed)
   check_all(db, staff, tx.now)
-  if offers.are_all_ended_by(earlier, changed) { offers.ask_again(db, edit tx, id, offerer_ids, any_offerer_ids) }
+  if offers.are_all_ended_by(earlier, changed) {
+    offers.ask_again(db, edit tx, id, offerer_ids, any_offerer_ids)
+  }
 }
 
 // Call this after a change. If it fails, the change isn't saved.

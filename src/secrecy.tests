@@ -3,6 +3,7 @@
 import calls { Edit, Seen }
 import server/scenarios { TestClient, anonymous }
 import server/two_worlds
+import /share/places { any_place }
 import ./board { Pairing, Proposal }
 import ./by_phone
 import ./counts { details }
@@ -31,12 +32,14 @@ fn try_writes(town: Town, id: Str, outsiders: [TestClient]) {
   writes = [
     Server.cover.post(id, ""),
     Server.cover.offer(id, Seen.of(details("Town election")), dan),
+    Server.cover.offer(id, Seen.of(details("Town election")), any_place),
     Server.by_phone.post(id, dan, ""),
     Server.by_phone.offer(id, Seen.of(details("Town election")), dan, rex),
     Server.board.accept(id, Seen.of(proposal)),
     Server.by_phone.withdraw_offer(id, dan, rex),
     Server.by_phone.take_back(id, dan),
     Server.cover.withdraw_offer(id, dan),
+    Server.cover.withdraw_offer(id, any_place),
   ]
 
   for outsider in outsiders {
@@ -114,11 +117,12 @@ test "only a clerk can tell what a volunteer's email address is" {
 
 test "neither the poster nor another reserve can tell that someone has offered" {
   set_time_limit(5m)
+  place = each("Dan", "any")
   two_worlds.run(play, worlds => {
     town = Town("Dan Ray Rex Uma")
     (id, outsiders) = (town.published("Dan Ray"), [town.sign_in("Dan"), town.sign_in("Uma")])
     town.clerk.send(Server.by_phone.post(id, town.id("Dan"), ""))
-    offering = said_yes(town, id, "Dan", "Rex")
+    offering = said_yes(town, id, place, "Rex")
     _ = worlds.secretly(
       owner: town.clerk,
       outsiders: outsiders,

@@ -21,6 +21,7 @@ view CountScreen(id: Text) at "/counts/{id}" in Shell {
   live summary = await Server.counts.one(id)
   live plan = await Server.seats.plan(id)
   live places = await Server.board.posted(id)
+  live any_place = await Server.board.for_any_place(id)
   live untold = await Server.notices.untold(id)
   live lines = await Server.history.of_count(id)
   live heading = @summary.heading
@@ -44,7 +45,7 @@ view CountScreen(id: Text) at "/counts/{id}" in Shell {
     <p class="clerks-note"><strong>"Your note to volunteers: "</strong>{@heading.details.note}</p>
   }
   if @is_live {
-    <CoverBoard count_id={id} details={@heading.details} places={@places}/>
+    <CoverBoard count_id={id} details={@heading.details} places={@places} any_place={@any_place}/>
   }
   <SeatingPlan
     id={id}

@@ -1,15 +1,21 @@
 // The posted places of one count, where the clerk weighs the offers.
 import widgets/dialog
 import widgets/relative_time { RelativeTime }
-import ../../src/board { PostedPlace }
+import ../../src/board { AnyPlace, PostedPlace }
 import ../../src/by_phone
 import ../../src/count { Details }
 import ../../src/roster { Person }
+import ./any_place_offers { AnyPlaceOffers }
 import ./offer_row { OfferRow }
 import ./person_parts { PartyTag }
 import ./phone_list { PhoneList }
 
-pub view CoverBoard(count_id: Text, details: Details, places: List<PostedPlace>) {
+pub view CoverBoard(
+  count_id: Text,
+  details: Details,
+  places: List<PostedPlace>,
+  any_place: AnyPlace,
+) {
   <section tabindex="-1">
     <hgroup>
       <h2>"Cover wanted"</h2>
@@ -22,6 +28,7 @@ pub view CoverBoard(count_id: Text, details: Details, places: List<PostedPlace>)
     for place in places key place.counter.person.id {
       <PlaceCard count_id={count_id} details={details} place={place}/>
     }
+    <AnyPlaceOffers count_id={count_id} details={details} reserves={any_place}/>
   </section>
 }
 
