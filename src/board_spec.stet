@@ -73,7 +73,7 @@ spec fn Proposal.describes(self, vacancy: Vacancy, arrangement: Arrangement) -> 
     }
 }
 
-spec fn Pairing.describes(self, seats: [Text?], seat: Int) -> Bool {
+pub spec fn Pairing.describes(self, seats: [Text?], seat: Int) -> Bool {
   across = if seat % 2 == 0 { seat + 1 } else { seat - 1 }
   0 <= seat < seats.size
     and seats[seat] == @person.id

@@ -4,7 +4,7 @@
 // places unless one affiliation has more of them than there are tables open to it, and only one can
 // be crowded in that way. Each move opens one more table to it. So the search chooses the places,
 // then the reserves, and seats them last.
-import ./matching
+import ./matching { numbers }
 import ./seating { Affiliations, across_from, may_share }
 
 // Every choice among this many places is tried. Any more are weighed this many at a time.
@@ -74,9 +74,9 @@ fn Shortage.improved(self, start: Choice, may_move: Bool) -> Choice {
 
 // The fuller ones come early, which saves trying most of the others.
 fn subsets(items: [Size]) -> List<List<Size>> {
-  first = items.first() else return [[]]
-  others = subsets(items[1..])
-  others.map(subset => subset + [first]) + others
+  var found: List<List<Size>> = [[]]
+  for item in reverse items { found = found.map(subset => copy subset + [item]) + found }
+  found
 }
 
 // Returns none if no moves would do.
@@ -187,5 +187,3 @@ fn Shortage.plan_for(self, choice: Choice) -> List<Text?> {
 
   plan
 }
-
-fn numbers(count: Size) -> List<Size> { List.filled_by(count, i => i) }

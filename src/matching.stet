@@ -20,6 +20,8 @@ pub fn matched(wanted: [Size], order: [Size], offered_for: [List<Size>], place_c
   wanted.map(place => if search.places[place] is :taken(reserve) { some(reserve) } else { none })
 }
 
+pub fn numbers(count: Size) -> List<Size> { List.filled_by(count, i => i) }
+
 type Place = unwanted | open | taken(reserve: Size)
 type Search { places: List<Place>, is_tried: List<Bool> }
 

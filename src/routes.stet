@@ -6,6 +6,7 @@ import ./account_mail
 import ./cover
 import ./door_list
 import ./history
+import ./lineups
 import ./mailing
 import ./notices
 import ./parties
@@ -36,6 +37,7 @@ pub fn add(edit router: backend.Router) {
   cover.add_routes(edit router)
   door_list.add_routes(edit router)
   history.add_routes(edit router)
+  lineups.add_routes(edit router)
   notices.add_routes(edit router)
   parties.add_routes(edit router)
   agenda.add_routes(edit router)
