@@ -2,8 +2,8 @@
 // that it releases, which says who would take that seat, whoever they offered for.
 part lineups_spec
 
-import calls
-import server/backend { Now, Staff }
+import calls { Seen }
+import server/backend { Now, Staff, Tx }
 import ./access
 import ./board { Pairing, Proposal, pairing_at, person_in }
 import ./count { Count }
@@ -50,6 +50,39 @@ export query suggested(staff: Staff, now: Now, db: State, count_id: Text) -> Sug
   }
 
   Suggestions { lineups, may_fall_short: shortage.posted.size > exact_up_to }
+}
+
+// The lineup only has to be sound still, and not the best, so a newer offer doesn't stop it.
+export mutation accept(
+  staff: Staff,
+  edit db: State,
+  edit tx: Tx,
+  count_id: Text,
+  seen: Seen<List<Proposal>>,
+) {
+  // It's all one change, so nobody is told twice.
+  claim if succeeds { plans.save(id: count_id) called }
+  claim plans.save.calls.size <= 1
+
+  claim db.counts.differs_only_at(old db.counts, count_id)
+  claim if succeeds {
+    (old db).counts.row(count_id) is some(saved)
+      and is_sound(seen.value, plans.seats_at(db, count_id), old db, count_id, saved, (old tx).now)
+  }
+
+  // Nobody loses their seat but the counters whom it releases, and none of those keeps one.
+  spec was = plans.seats_at(old db, count_id)
+  claim if succeeds and has_nobody_twice(was) {
+    every occupant in was {
+      if occupant is some(id) {
+        plans.seats_at(db, count_id).has(id) == not seen.value.any(it => it.counter_id == id)
+      }
+    }
+  }
+
+  planned = db.published_count(count_id, tx.now)
+  seats = checked_plan(db, staff, count_id, planned, seen.value, tx.now)
+  plans.save(edit db, edit tx, staff, count_id, Count { ..planned, seats })
 }
 
 // ## Asking the search

@@ -1,7 +1,15 @@
-import server/scenarios
-import ./counts { details, seen_heading }
+import calls { ExportCall }
+import tasks
+import server/scenarios { kill, start }
+import ./agenda
+import ./clerks { deputy }
+import ./counts { details, reschedule, seen_heading }
+import ./cover
+import ./history
 import ./main { play }
-import ./night { Night }
+import ./night { Night, from_now }
+import ./notices
+import ./roster { change_party }
 
 with scenarios
 
@@ -128,5 +136,164 @@ test "there's no lineup for one place, a reserve who is needed elsewhere, or a c
     }
 
     expect shown(scene) == []
+  })
+}
+
+// ## Accepting
+
+fn accepting(scene: Night, rank: Int = 0) -> ExportCall<()> {
+  Server.lineups.accept(scene.id, Seen.of(suggestions(scene).lineups[rank].proposals))
+}
+
+fn untold(scene: Night) -> List<notices.Untold> {
+  scene.town.clerk.send(Server.notices.untold(scene.id))
+}
+
+test "one Accept covers both places, excuses both counters, and tells each person once" {
+  play(() => {
+    scene = only_hope()
+    Night { town, id, .. } = scene
+    for entry in untold(scene) {
+      town.clerk.send(Server.notices.mark_told(id, entry.person.id, Seen.of(entry.news)))
+    }
+
+    since = from_now()
+    town.clerk.send(accepting(scene))
+    expect town.seating(id) == "Dot Ray Dee Uri" and scene.places() == []
+    for name in ["Dan", "Rita"] {
+      expect scene.client(name).send(Server.agenda.mine())?.sittings[0].part is some(:excused(_))
+    }
+
+    expect names(untold(scene).map(it => it.person)) == "Dan Dot Rita Uri"
+    expect scene.mailed(since) == "Dan Dot Rita Uri"
+    expect town.clerk.send(Server.history.of_count(id)).map(it => it.text) == [
+      "Dan was released from Table 1. Rita was released from Table 2. Dot was seated at Table 1. Uri was seated at Table 2.",
+    ]
+  })
+}
+
+test "a lineup that has gone stale is refused, changes nothing and sends no mail" {
+  (event, refusal) = each(
+    ("withdrawn", "An offer that the lineup needs"),
+    ("new time", "An offer that the lineup needs"),
+    ("taken back", "A place in that lineup"),
+    ("mover posted", "Someone whom that lineup moves"),
+    ("seated elsewhere", "A reserve in that lineup"),
+    ("new partner", "The tables have changed"),
+    ("mover reseated", "The tables have changed"),
+    ("new affiliation", "The tables have changed"),
+    ("canceled", "This count has been canceled"),
+  )
+
+  play(() => {
+    scene = needing_a_move()
+    Night { town, id, .. } = scene
+    stale = accepting(scene, rank: 1)
+    match event {
+      "withdrawn" => scene.withdraw("Rex", "any")
+      "new time" => reschedule(town.clerk, id, details("Town election", end: "23:30"))
+      "taken back" => scene.take_back("Dee")
+      "mover posted" => scene.post("Don")
+      "seated elsewhere" => _ = town.published("Rex -", details("Absentee"))
+      "new partner" => town.assign(id, 1, "Uri")
+      "mover reseated" => town.assign(id, 2, "Don")
+      "new affiliation" => change_party(town.clerk, town.id("Dot"), "Republican")
+      else => town.clerk.send(Server.counts.cancel(seen_heading(town.clerk, id)))
+    }
+
+    (seating, since) = (town.seating(id), from_now())
+    expect town.clerk.send(stale) fails e and e.message.starts_with(refusal)
+    expect town.seating(id) == seating and seating.starts_with("Dan ")
+    expect scene.mailed(since) == ""
+  })
+}
+
+test "a newer offer or posting doesn't stop a lineup, and an offer that it doesn't use still stands" {
+  play(() => {
+    scene = needing_a_move()
+    as_shown = accepting(scene, rank: 1)
+    scene.offer("Uri", "any")
+    scene.post("Ray")
+    scene.town.clerk.send(as_shown)
+    expect scene.town.seating(scene.id) == "Dot Ray Don Rita Rex Uma"
+    expect scene.places() == ["Ray: Uri"]
+  })
+}
+
+test "a lineup outlasts an offer that it can do without, but not two reserves left with one place" {
+  play(() => {
+    scene = Night("Dan Ray Dee Rita", "Dot Don")
+    scene.post("Dan Dee")
+    for place in ["Dan", "Dee"] { scene.offer("Dot Don", place) }
+    as_shown = accepting(scene)
+    for name in ["Dot", "Don"] { scene.withdraw(name, "Dan") }
+    expect scene.town.clerk.send(as_shown) fails e and e.message.starts_with("An offer")
+    scene.offer("Don", "Dan")
+    scene.town.clerk.send(as_shown)
+    expect scene.town.seating(scene.id) == "Dot Ray Don Rita"
+  })
+}
+
+test "a made-up lineup can't use a reserve or a mover twice, or leave out a move" {
+  play(() => {
+    scene = needing_a_move()
+    [direct, move] = suggestions(scene).lineups[1].proposals else panic("it covers two places")
+    dot_again = Pairing { ..move.mover else never, person: direct.reserve.person }
+    made_up: List<List<Proposal>> = [
+      [direct, direct],
+      [direct, Proposal { ..move, reserve: dot_again, mover: none }],
+      [Proposal { ..direct, mover: move.mover }, move],
+      [Proposal { ..move, mover: none }],
+    ]
+
+    for proposals in made_up {
+      expect scene.town.clerk.send(Server.lineups.accept(scene.id, Seen.of(proposals))) fails e
+        and e.kind is :invalid
+    }
+
+    expect scene.town.seating(scene.id) == "Dan Ray Dee Rita Don Uma"
+  })
+}
+
+test "two clerks race to accept different lineups, and just one is made" {
+  play(() => {
+    scene = needing_a_move()
+    clerks = [copy scene.town.clerk, deputy("gil").0]
+    accepts = [accepting(scene, rank: 0), accepting(scene, rank: 1)]
+    replies = simulate(only: [], () => tasks.map_index(2, i => clerks[i].post_call(accepts[i])))
+    expect replies.count(reply => reply.status() == 200) == 1
+    expect scene.town.seating(scene.id)
+      == if replies[0].status() == 200 {
+        "Dot Ray Dee Rita Don Uma"
+      } else {
+        "Dot Ray Don Rita Rex Uma"
+      }
+  })
+}
+
+test "a reserve withdraws just as the clerk accepts, and one of them is told" {
+  play(() => {
+    scene = only_hope()
+    callers = [copy scene.town.clerk, scene.client("Uri")]
+    requests = [accepting(scene), Server.cover.withdraw_offer(scene.id, scene.town.id("Rita"))]
+    replies = simulate(only: [], () => tasks.map_index(2, i => callers[i].post_call(requests[i])))
+    expect replies.count(reply => reply.status() == 200) == 1
+    expect scene.town.seating(scene.id)
+      == if replies[0].status() == 200 { "Dot Ray Dee Uri" } else { "Dan Ray Dee Rita" }
+  })
+}
+
+test "a lineup is saved whole and once, even if the server crashes or its disk fails" {
+  set_time_limit(3m)
+  play(() => {
+    scene = only_hope()
+    (same_call, accept) = (scene.town.clerk.with_header("idempotency-key", "k1"), accepting(scene))
+    _ = from_now()
+    _ = simulate(() => same_call.post_call(accept))
+    same_call.send(accept)
+    kill()
+    start([])
+    expect scene.town.seating(scene.id) == "Dot Ray Dee Uri"
+    expect scene.town.clerk.send(Server.history.of_count(scene.id)).size == 1
   })
 }

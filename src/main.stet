@@ -17,6 +17,7 @@ import ./board
 import ./clerks
 import ./counts
 import ./letters
+import ./lineups
 import ./notices
 import ./offers
 import ./plans
@@ -42,6 +43,7 @@ claim never uses plans.save except [
   counts.cancel,
   counts.publish,
   counts.update,
+  lineups.accept,
   seats.assign,
   seats.fill,
   seats.set_tables,

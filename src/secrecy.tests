@@ -8,6 +8,7 @@ import ./board { Pairing, Proposal }
 import ./by_phone
 import ./counts { details }
 import ./cover
+import ./lineups
 import ./main { play }
 import ./offers { offer, said_yes }
 import ./parties { party_id }
@@ -18,9 +19,9 @@ import ./town { Town }
 
 with scenarios
 
-// two_worlds can't make up these writes, whose arguments have to agree. So each outsider sends them
+// two_worlds can't make up these calls, whose arguments have to agree. So each outsider sends them
 // in the scene, about Dan's place and Rex's offer for it.
-fn try_writes(town: Town, id: Str, outsiders: [TestClient]) {
+fn try_calls(town: Town, id: Str, outsiders: [TestClient]) {
   (dan, rex) = (town.id("Dan"), town.id("Rex"))
   person = Person { id: rex, name: "Rex", phone: "", affiliation: "Republican", party_number: 1 }
   proposal = Proposal {
@@ -36,6 +37,7 @@ fn try_writes(town: Town, id: Str, outsiders: [TestClient]) {
     Server.by_phone.post(id, dan, ""),
     Server.by_phone.offer(id, Seen.of(details("Town election")), dan, rex),
     Server.board.accept(id, Seen.of(proposal)),
+    Server.lineups.accept(id, Seen.of([proposal])),
     Server.by_phone.withdraw_offer(id, dan, rex),
     Server.by_phone.take_back(id, dan),
     Server.cover.withdraw_offer(id, dan),
@@ -43,6 +45,7 @@ fn try_writes(town: Town, id: Str, outsiders: [TestClient]) {
   ]
 
   for outsider in outsiders {
+    _ = outsider.post_call(Server.board.proposals(id, dan, rex))
     for write in writes { _ = outsider.post_call(write) }
   }
 }
@@ -61,6 +64,7 @@ test "neither a partner, a poster nor a reserve can tell what someone's affiliat
 
     dan.send(Server.cover.post(id, ""))
     offer(town, rex, id, "Dan")
+    try_calls(town, id, [rex])
   })
 }
 
@@ -76,7 +80,7 @@ test "no other volunteer can tell why someone can't come" {
       () => town.clerk.post_call(Server.by_phone.post(id, town.id("Dan"), "Fishing")),
     )
 
-    try_writes(town, id, [ray, copy rex])
+    try_calls(town, id, [ray, copy rex])
     offer(town, rex, id, "Dan")
   })
 }
@@ -94,7 +98,7 @@ test "a volunteer can't tell who sits at another table" {
       () => town.clerk.post_call(Server.seats.assign(id, seen, 2, town.id("Dot"))),
     )
 
-    try_writes(town, id, outsiders)
+    try_calls(town, id, outsiders)
   })
 }
 
@@ -111,7 +115,7 @@ test "only a clerk can tell what a volunteer's email address is" {
       () => town.clerk.post_call(Server.sign_ins.invite(town.id("Ray"), "roy@example.com")),
     )
 
-    try_writes(town, id, outsiders)
+    try_calls(town, id, outsiders)
   })
 }
 
@@ -129,6 +133,6 @@ test "neither the poster nor another reserve can tell that someone has offered" 
       () => town.clerk.post_call(offering),
     )
 
-    try_writes(town, id, outsiders)
+    try_calls(town, id, outsiders)
   })
 }
