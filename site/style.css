@@ -62,13 +62,14 @@ h1, h2, h3, .calls strong, .pairing, .offer-heading, .facts, .callout > div { ov
 .seat.posted { border-color: var(--attention) }
 .seat:not(.vacant) .seat-name { font-weight: 600; line-height: 1.25 }
 .seat-dialog { width: 34rem }
-.seat-dialog [role=listbox] { height: min(20rem, 45dvh); overflow: auto }
+.seat-dialog [role=listbox] { align-content: start; height: min(20rem, 45dvh); overflow: auto }
 .candidate-note { margin-inline-start: auto; color: var(--muted-foreground); text-align: end }
 
 /* The clerk's board */
 .posted-heading { display: flex; flex-wrap: wrap; align-items: flex-start; gap: .75rem }
 .posted-heading > div { flex: 1 1 20rem }
-:is(.posted-place, .any-place-offers) h3 { font: 600 1.3rem/1.4 var(--font-heading) }
+.lineup { border-color: var(--primary); overflow-wrap: anywhere }
+:is(.lineup, .posted-place, .any-place-offers) h3 { font: 600 1.3rem/1.4 var(--font-heading) }
 .facts > .posted-seat { flex-wrap: wrap }
 .reason { margin-top: .4rem; font-style: italic; white-space: pre-line; overflow-wrap: anywhere }
 .offers { margin: 0; padding: 0; list-style: none }
@@ -83,7 +84,7 @@ h1, h2, h3, .calls strong, .pairing, .offer-heading, .facts, .callout > div { ov
 .mover-choice { display: flex; flex-wrap: wrap; align-items: center; gap: .25rem 1rem; color: var(--muted-foreground); font-size: .9rem; font-weight: 400 }
 .mover-choice > span { width: 5.5rem }
 .mover-choice > select { flex: 0 1 22rem; width: auto; min-width: 0 }
-.offer-buttons { display: flex; justify-content: flex-end; gap: .25rem }
+.offer-buttons { display: flex; justify-content: flex-end; gap: .25rem; min-width: 11.5rem }
 .calls { margin: 0; padding: 0; list-style: none }
 .calls > li { display: flex; flex-wrap: wrap; align-items: center; gap: .25rem 1rem; padding-block: .5rem }
 .calls > li + li { border-top: 1px solid var(--border) }

@@ -144,6 +144,8 @@ test "an offer for any place is seen by the clerk alone, and outlasts postings b
     scene.post("Dan")
     scene.offer("Don", "Dan")
     expect scene.places() == ["Dan: Dot Don"]
+    expect becomes_true(5s, () => desk.is_visible("Accept Don for Dan"))
+      and desk.count(css(".lineup")) == 0
     scene.take_back("Dan")
     scene.post("Dan")
     expect scene.places() == ["Dan: Dot"]

@@ -1,6 +1,7 @@
 import calls { ExportCall }
 import tasks
-import server/scenarios { kill, start }
+import test_tabs { css }
+import server/scenarios { becomes_true, kill, start, wait }
 import ./agenda
 import ./clerks { deputy }
 import ./counts { details, reschedule, seen_heading }
@@ -295,5 +296,81 @@ test "a lineup is saved whole and once, even if the server crashes or its disk f
     start([])
     expect scene.town.seating(scene.id) == "Dot Ray Dee Uri"
     expect scene.town.clerk.send(Server.history.of_count(scene.id)).size == 1
+  })
+}
+
+// ## Through the page
+
+test "the board shows each lineup above the places, and one press makes it, whatever the network does"
+    with test_tabs {
+  play(() => {
+    scene = needing_a_move()
+    desk = scene.town.clerk.open_tab("/counts/{scene.id}")
+    expect desk.texts(css(".card h3")) == [
+      "Lineup: cover 1 of 2 places, and move nobody",
+      "Lineup: cover 2 of 2 places, and move 1 counter",
+      "Dan can't come",
+      "Dee can't come",
+      "Offers for any place",
+    ]
+
+    expect desk.texts(css(".lineup p")) == [
+      "Released: Dan",
+      "Still uncovered: Dee",
+      "Released: Dan, Dee",
+      "Every posted place is covered.",
+    ]
+    expect desk.texts(css(".lineup .pairing span")) == [
+      "Table 1", "Dot joins", "Democratic", "with Ray", "Republican",
+      "Table 1", "Dot joins", "Democratic", "with Ray", "Republican",
+      "Table 2", "Don moves from Table 3", "Democratic", "with Rita", "Republican",
+      "Table 3", "Rex joins", "Republican", "with Uma", "Unaffiliated",
+    ]
+
+    for name in ["Dan", "Don", "Rex"] {
+      expect not scene.client(name).open_tab("/").screen().contains("ineup")
+    }
+
+    desk.set_network(each(:ok, :lost_request(1), :lost_reply(1)))
+    desk.click("Accept the lineup that moves 1 counter")
+    expect becomes_true(45s, () => desk.is_visible("The lineup is made, and covers 2 places."))
+    expect desk.texts(css(".seat-name")) == ["Dot", "Ray", "Don", "Rita", "Rex", "Uma"]
+    expect desk.count(css(".lineup")) == 0
+  })
+}
+
+test "a newer offer or posting doesn't stop the press, unless it changes the lineup on the screen"
+    with test_tabs {
+  is_changed = each(false, true)
+  play(() => {
+    scene = Night("Dan Ray Dee Rita Dax Ron", "Dot Don Rex")
+    scene.post("Dan Dee")
+    scene.offer("Dot", "any")
+    desk = scene.town.clerk.open_tab("/counts/{scene.id}")
+    scene.post("Dax")
+    scene.offer(if is_changed { "Don" } else { "Rex" }, "any")
+    wait(5s)
+    desk.click("Accept the lineup that moves nobody")
+    if is_changed {
+      expect desk.has_text(css("body"), "has changed since")
+      expect scene.town.seating(scene.id) == "Dan Ray Dee Rita Dax Ron"
+      desk.click("Accept the lineup that moves nobody")
+    }
+
+    expect scene.town.seating(scene.id)
+      == "Dot Ray {if is_changed { "Don" } else { "Dee" }} Rita Dax Ron"
+  })
+}
+
+test "the board warns that lineups may fall short once seven places are posted" with test_tabs {
+  play(() => {
+    scene = Night("Dan Ray Dee Rita Don Rob Dax Ron", "")
+    scene.post("Dan Ray Dee Rita Don Rob")
+    desk = scene.town.clerk.open_tab("/counts/{scene.id}")
+    expect desk.texts(css(".alert")) == []
+    scene.post("Dax")
+    warning =
+      "More than six places are posted, so there may be a better lineup than the board can find."
+    expect becomes_true(5s, () => desk.texts(css(".alert")) == [warning])
   })
 }

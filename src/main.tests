@@ -2,6 +2,8 @@
 import test_tabs { css }
 import server/scenarios
 import ./board { dan_posts }
+import ./by_phone
+import ./offers { said_yes }
 import ./town { Town }
 
 // Starts the server and runs a scene.
@@ -23,6 +25,8 @@ test "the clerk's and the volunteers' screens fit a phone and a tablet" with sce
     long_name = "Rexford-{"x".repeat(40)}"
     town = Town("Dan Dee Dot Ray Uma {long_name}")
     id = dan_posts(town, "Dan Ray Dee Uma", long_name)
+    town.clerk.send(Server.by_phone.post(id, town.id("Uma"), ""))
+    town.clerk.send(said_yes(town, id, "any", long_name))
     desk = town.clerk.open_tab("/")
     for width in [360, 700, 800] {
       desk.resize(width, 800)

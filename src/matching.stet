@@ -35,6 +35,8 @@ fn Search.finds_place(edit self, reserve: Size, offered_for: [List<Size>]) -> Bo
   for place in offered_for[reserve] {
     if @is_tried[place] { continue }
     @is_tried[place] = true
+
+    // allow(may-not-terminate): each call marks another place as tried, and there are at most 200.
     if @places[place] is :taken(holder) and @finds_place(holder, offered_for) {
       @places[place] = :taken(reserve)
       return true

@@ -64,7 +64,7 @@ test "neither a partner, a poster nor a reserve can tell what someone's affiliat
 
     dan.send(Server.cover.post(id, ""))
     offer(town, rex, id, "Dan")
-    try_calls(town, id, [rex])
+    try_calls(town, id, [dan, rex, anonymous()])
   })
 }
 

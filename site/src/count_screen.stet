@@ -14,6 +14,7 @@ import ./layout { BackLink, Shell }
 import ./news { UntoldList }
 import ./seating_plan { SeatingPlan }
 import ../../src/history
+import ../../src/lineups
 import ../../src/notices
 import ../../src/seats
 
@@ -21,6 +22,7 @@ view CountScreen(id: Text) at "/counts/{id}" in Shell {
   live summary = await Server.counts.one(id)
   live plan = await Server.seats.plan(id)
   live places = await Server.board.posted(id)
+  live suggestions = await Server.lineups.suggested(id)
   live any_place = await Server.board.for_any_place(id)
   live untold = await Server.notices.untold(id)
   live lines = await Server.history.of_count(id)
@@ -45,7 +47,7 @@ view CountScreen(id: Text) at "/counts/{id}" in Shell {
     <p class="clerks-note"><strong>"Your note to volunteers: "</strong>{@heading.details.note}</p>
   }
   if @is_live {
-    <CoverBoard count_id={id} details={@heading.details} places={@places} any_place={@any_place}/>
+    <CoverBoard count_id={id} details={@heading.details} places={@places} suggestions={@suggestions} any_place={@any_place}/>
   }
   <SeatingPlan
     id={id}

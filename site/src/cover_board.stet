@@ -4,8 +4,10 @@ import widgets/relative_time { RelativeTime }
 import ../../src/board { AnyPlace, PostedPlace }
 import ../../src/by_phone
 import ../../src/count { Details }
+import ../../src/lineups { Suggestions }
 import ../../src/roster { Person }
 import ./any_place_offers { AnyPlaceOffers }
+import ./lineup_cards { LineupCards }
 import ./offer_row { OfferRow }
 import ./person_parts { PartyTag }
 import ./phone_list { PhoneList }
@@ -14,6 +16,7 @@ pub view CoverBoard(
   count_id: Text,
   details: Details,
   places: List<PostedPlace>,
+  suggestions: Suggestions,
   any_place: AnyPlace,
 ) {
   <section tabindex="-1">
@@ -25,6 +28,7 @@ pub view CoverBoard(
         <p>"Each counter stays responsible for their place until you accept an arrangement."</p>
       }
     </hgroup>
+    <LineupCards count_id={count_id} suggestions={suggestions}/>
     for place in places key place.counter.person.id {
       <PlaceCard count_id={count_id} details={details} place={place}/>
     }

@@ -55,10 +55,7 @@ view Arrangement(
 
   if @chosen is some(proposal) {
     <div class="outcome">
-      if proposal.mover is some(mover) {
-        <Outcome pairing={mover} verb="moves from Table {proposal.reserve.table}"/>
-      }
-      <Outcome pairing={proposal.reserve} verb="joins"/>
+      <Outcomes proposal={proposal}/>
       if moves.size > 1 {
         <MoverChoice moves={moves} chosen={proposal} on.change={@mover_id = value}/>
       } else if offer.has_other_moves {
@@ -98,6 +95,13 @@ view Arrangement(
       </button>
     }
   </div>
+}
+
+pub view Outcomes(proposal: Proposal) {
+  if proposal.mover is some(mover) {
+    <Outcome pairing={mover} verb="moves from Table {proposal.reserve.table}"/>
+  }
+  <Outcome pairing={proposal.reserve} verb="joins"/>
 }
 
 view Outcome(pairing: Pairing, verb: Str) {
