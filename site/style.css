@@ -72,9 +72,8 @@ h1, h2, h3, .calls strong, .pairing, .offer-heading, .facts, .callout > div { ov
 :is(.lineup, .posted-place, .any-place-offers) h3 { font: 600 1.3rem/1.4 var(--font-heading) }
 .facts > .posted-seat { flex-wrap: wrap }
 .reason { margin-top: .4rem; font-style: italic; white-space: pre-line; overflow-wrap: anywhere }
-.offers { margin: 0; padding: 0; list-style: none }
+.offers { margin: 0 0 -1rem; padding: 0; list-style: none }
 .offer { display: grid; grid-template-columns: 11rem minmax(0, 1fr) auto; align-items: start; gap: .75rem 1.25rem; margin: 0; padding-block: 1rem; border-top: 1px solid var(--border) }
-.offer:last-child { padding-bottom: 0 }
 .offer-heading { display: grid; justify-items: start; gap: .2rem }
 .outcome { display: grid; gap: .6rem }
 .pairing { display: grid; grid-template-columns: 5.5rem 1.3fr 1fr; align-items: center; gap: .25rem 1rem }

@@ -16,6 +16,7 @@ with scenarios
 
 test "until they choose a password, a volunteer is Invited, and is phoned and not mailed"
     with test_tabs {
+  set_time_limit(2m)
   play(() => {
     (since, scene) = (checkpoint(), Morning(invited: ["Ray", "Rex"]))
     for name in ["Ray", "Rex"] {

@@ -1,10 +1,19 @@
 // Matches places with reserves who have offered for them, one each. Both go by numbers here.
 
 // Returns the reserve for each place in `wanted`, or none where nobody is left for it.
-// `offered_for` has each reserve's places. The reserves are taken in `order`, and one is only passed
-// over if they can't be used as well as those who have been already.
-pub fn matched(wanted: [Size], order: [Size], offered_for: [List<Size>], place_count: Size) -> List<Size?> {
-  var search = Search { places: List.filled(place_count, :unwanted), is_tried: List.filled(place_count, false) }
+// `offered_for` has each reserve's places. The reserves are taken in `order`, and one is only
+// passed over if they can't be used as well as those who have been already.
+pub fn matched(
+  wanted: [Size],
+  order: [Size],
+  offered_for: [List<Size>],
+  place_count: Size,
+) -> List<Size?> {
+  var search = Search {
+    places: List.filled(place_count, :unwanted),
+    is_tried: List.filled(place_count, false),
+  }
+
   for place in wanted { search.places[place] = :open }
   var still_open = wanted.size
   for reserve in order {

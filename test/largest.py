@@ -3,12 +3,17 @@
 import json
 import os
 import subprocess
+import sys
 import time
 import urllib.request
 
+sys.dont_write_bytecode = True
+from support.chromium import Chromium
+
 TABLES, RESERVES, POSTED = 100, 100, 20
 URL = os.environ["URL"]
-browser = urllib.request.build_opener(urllib.request.HTTPCookieProcessor())
+cookies = urllib.request.HTTPCookieProcessor()
+browser = urllib.request.build_opener(cookies)
 
 
 def call(path, **arguments):
@@ -26,9 +31,8 @@ def wait_for_server():
     raise SystemExit("The server didn't start.")
 
 
-def plan_count():
+def plan_count(parties):
     """Returns the ids of a published count and of everyone on the roster."""
-    parties = [call("parties/add", name=name) for name in ["Democratic", "Republican", "Green"]]
     roster = [
         call("roster/add", details={"name": f"Volunteer {n}", "party_id": parties[n % 3], "phone": ""})
         for n in range(TABLES * 2 + RESERVES)
@@ -75,14 +79,73 @@ def check_new_time_and_cancel(count):
     assert time.monotonic() - started < 10
 
 
+def plan_shortage(parties, day, tables, reserves):
+    """Returns a count at which 60 places are posted, and each reserve has offered for any place.
+    `tables` and `reserves` give everyone's affiliation, by its position in `parties`."""
+
+    def enroll(name, party):
+        return call("roster/add", details={"name": f"{name} on {day}", "party_id": parties[party], "phone": "555-0100"})
+
+    details = {"title": "Short", "venue": "Gym", "day": day, "start": "20:00", "end": "23:00", "note": ""}
+    count = call("counts/add", zone_name="UTC", tables=TABLES, details=details)
+    seats = [None] * (TABLES * 2)
+    for seat, party in enumerate(party for table in tables for party in table):
+        counter = enroll(f"Counter {seat}", party)
+        call("seats/assign", id=count, seen=seats, seat=seat, volunteer_id=counter)
+        seats[seat] = counter
+    call("counts/publish", seen=call("counts/one", id=count)["heading"])
+    for counter in seats[0:60:2] + seats[61:120:2]:
+        call("by_phone/post", count_id=count, counter_id=counter, reason="")
+    for n, party in enumerate(reserves):
+        call("by_phone/offer", count_id=count, seen=details, counter_id="any", reserve_id=enroll(f"Reserve {n}", party))
+    return count
+
+
+def check_lineups(count, headings):
+    """Opens the board in a new browser, and accepts its last lineup."""
+    with Chromium() as page:
+        for cookie in cookies.cookiejar:
+            page.send("Network.setCookie", name=cookie.name, value=cookie.value, url=URL)
+        started = time.monotonic()
+        page.send("Page.navigate", url=f"{URL}/counts/{count}")
+        page.wait_for("document.querySelectorAll('.posted-place').length == 60")
+        seconds = time.monotonic() - started
+        print(f"The board with lineups showed in {seconds:.2f} s.")
+        assert seconds < 3
+        shown = page.evaluate("[...document.querySelectorAll('.lineup h3')].map(it => it.textContent).join('|')")
+        assert shown.split("|") == headings, shown
+
+        # Only the offers near the screen are drawn, so this looks at the far end of the last list.
+        last_list = "[...document.querySelectorAll('.offers')].at(-1)"
+        page.wait_for(f"({last_list}.scrollIntoView(false), {last_list}.querySelector('[aria-posinset=\"100\"]'))")
+        page.evaluate("[...document.querySelectorAll('.lineup button')].at(-1).click()")
+        page.wait_for("!document.querySelector('.posted-place')")
+
+    plan = call("seats/plan", id=count)
+    assert call("counts/one", id=count)["posted_places"] == 0
+    assert len({person["id"] for person in plan}) == TABLES * 2
+    assert all(one["affiliation"] != other["affiliation"] for one, other in zip(plan[::2], plan[1::2]))
+
+
 settings = {"ADMIN_EMAIL": "clerk@example.com", "ADMIN_PASSWORD": "a-long-password-1"}
 server = subprocess.Popen([os.environ["PROGRAM"]], env=os.environ | settings, stderr=subprocess.DEVNULL)
 try:
     wait_for_server()
     call("account/sign_in", email=settings["ADMIN_EMAIL"], password=settings["ADMIN_PASSWORD"])
-    count, roster = plan_count()
+    parties = [call("parties/add", name=name) for name in ["Democratic", "Republican", "Green"]]
+    count, roster = plan_count(parties)
     check_board(count, roster)
     check_new_time_and_cancel(count)
+
+    count = plan_shortage(parties, "2999-02-01", [(0, 1)] * TABLES, [0] * 50 + [1] * 50)
+    check_lineups(count, ["Lineup: cover 60 of 60 places, and move nobody"])
+
+    # Here half of the offers in the places' lists need a move, and have 80 to choose from.
+    count = plan_shortage(parties, "2999-02-02", [(0, 1)] * 60 + [(0, 2)] * 40, [1] * 100)
+    check_lineups(
+        count,
+        ["Lineup: cover 30 of 60 places, and move nobody", "Lineup: cover 60 of 60 places, and move 30 counters"],
+    )
 finally:
     server.terminate()
     server.wait()

@@ -47,7 +47,13 @@ view CountScreen(id: Text) at "/counts/{id}" in Shell {
     <p class="clerks-note"><strong>"Your note to volunteers: "</strong>{@heading.details.note}</p>
   }
   if @is_live {
-    <CoverBoard count_id={id} details={@heading.details} places={@places} suggestions={@suggestions} any_place={@any_place}/>
+    <CoverBoard
+      count_id={id}
+      details={@heading.details}
+      places={@places}
+      suggestions={@suggestions}
+      any_place={@any_place}
+    />
   }
   <SeatingPlan
     id={id}

@@ -1,7 +1,7 @@
 // The posted places of one count, where the clerk weighs the offers.
 import widgets/dialog
 import widgets/relative_time { RelativeTime }
-import ../../src/board { AnyPlace, PostedPlace }
+import ../../src/board { AnyPlace, Offer, PostedPlace }
 import ../../src/by_phone
 import ../../src/count { Details }
 import ../../src/lineups { Suggestions }
@@ -12,6 +12,10 @@ import ./offer_row { OfferRow }
 import ./person_parts { PartyTag }
 import ./phone_list { PhoneList }
 
+// A board with more offers than this draws only those that are near the screen. An offer for any
+// place is in every place's list, so there can be thousands.
+const most_drawn_at_once = 300
+
 pub view CoverBoard(
   count_id: Text,
   details: Details,
@@ -19,6 +23,8 @@ pub view CoverBoard(
   suggestions: Suggestions,
   any_place: AnyPlace,
 ) {
+  live is_large = places.sum(place => place.offers.size) > most_drawn_at_once
+
   <section tabindex="-1">
     <hgroup>
       <h2>"Cover wanted"</h2>
@@ -30,13 +36,15 @@ pub view CoverBoard(
     </hgroup>
     <LineupCards count_id={count_id} suggestions={suggestions}/>
     for place in places key place.counter.person.id {
-      <PlaceCard count_id={count_id} details={details} place={place}/>
+      <PlaceCard count_id={count_id} details={details} place={place} is_on_large_board={@is_large}/>
     }
     <AnyPlaceOffers count_id={count_id} details={details} reserves={any_place}/>
   </section>
 }
 
-view PlaceCard(count_id: Text, details: Details, place: PostedPlace) {
+view PlaceCard(count_id: Text, details: Details, place: PostedPlace, is_on_large_board: Bool) {
+  // By reserve. A row can't keep its own, since it may stop being drawn.
+  var mover_ids = Map<Text, Text>()
   counter = place.counter
 
   <div class="card stack posted-place">
@@ -47,11 +55,18 @@ view PlaceCard(count_id: Text, details: Details, place: PostedPlace) {
     if place.offers.is_empty() {
       <p class="muted">"No offers yet."</p>
     } else {
-      <ol class="offers">
-        for rank, offer in place.offers key offer.reserve.id {
-          <OfferRow count_id={count_id} counter={counter} offer={offer} is_best={rank == 0}/>
+      <OfferList offers={place.offers} is_on_large_board={is_on_large_board}>
+        view row(rank, offer) {
+          <OfferRow
+            count_id={count_id}
+            counter={counter}
+            offer={offer}
+            is_best={rank == 0}
+            mover_id={@mover_ids.get(offer.reserve.id)}
+            on.choose={@mover_ids[offer.reserve.id] = value}
+          />
         }
-      </ol>
+      </OfferList>
     }
     if not place.leads.is_empty() {
       <PhoneList
@@ -62,6 +77,16 @@ view PlaceCard(count_id: Text, details: Details, place: PostedPlace) {
       />
     }
   </div>
+}
+
+view OfferList(offers: List<Offer>, is_on_large_board: Bool, row: view(Int, Offer)) {
+  <ol class="offers">
+    if is_on_large_board {
+      for rank, offer in offers key offer.reserve.id row_height 110 { row(rank, offer) }
+    } else {
+      for rank, offer in offers key offer.reserve.id { row(rank, offer) }
+    }
+  </ol>
 }
 
 view Posting(place: PostedPlace) {

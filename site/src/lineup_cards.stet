@@ -11,6 +11,7 @@ pub view LineupCards(count_id: Text, suggestions: Suggestions) {
       "More than six places are posted, so there may be a better lineup than the board can find."
     </p>
   }
+
   // By position, so that a lineup which takes another's place on the screen stops the next press.
   for rank, lineup in suggestions.lineups key rank {
     <LineupCard count_id={count_id} lineup={lineup} is_first={rank == 0}/>
@@ -45,7 +46,8 @@ view LineupCard(count_id: Text, lineup: Lineup, is_first: Bool) {
         class.primary={is_first}
         aria-label="Accept the lineup that moves {@moved}"
         on.click={
-          done = "The lineup is made, and covers {lineup.released.size.with_noun("place", "places")}."
+          done =
+            "The lineup is made, and covers {lineup.released.size.with_noun("place", "places")}."
           await Server.lineups.accept(count_id, @decision.seen)
           toasts.show(done, kind: :success)
         }

@@ -5,40 +5,61 @@ import ../../src/board { Offer, Pairing, Proposal }
 import ../../src/by_phone
 import ./person_parts { FitBadge, PartyTag }
 
-pub view OfferRow(count_id: Text, counter: Pairing, offer: Offer, is_best: Bool) {
-  var is_choosing = false
-
-  <li class="offer">
+// `mover_id` is none until the clerk asks for the other moves, and "" until they choose one.
+pub view OfferRow(
+  count_id: Text,
+  counter: Pairing,
+  offer: Offer,
+  is_best: Bool,
+  mover_id: Text?,
+  on.choose: Text,
+) {
+  <li class="offer" tabindex="-1">
     <div class="offer-heading">
       <strong>{offer.reserve.name}</strong>
       <FitBadge fit={offer.fit}/>
       if not offer.is_by_name { <small class="muted">"Offered for any place"</small> }
     </div>
-    if @is_choosing {
-      <WithOtherMoves count_id={count_id} counter={counter} offer={offer} is_best={is_best}/>
+    if mover_id is some(id) {
+      <WithOtherMoves
+        count_id={count_id}
+        counter={counter}
+        offer={offer}
+        is_best={is_best}
+        mover_id={id}
+        on.choose={on.choose(value)}
+      />
     } else {
       <Arrangement
         count_id={count_id}
         counter={counter}
         offer={offer}
-        moves={[]}
         is_best={is_best}
-        on.ask_for_moves={@is_choosing = true}
+        on.choose={on.choose(value)}
       />
     }
   </li>
 }
 
 // This is a view of its own so that the moves are only fetched once the clerk asks for them.
-view WithOtherMoves(count_id: Text, counter: Pairing, offer: Offer, is_best: Bool) {
+view WithOtherMoves(
+  count_id: Text,
+  counter: Pairing,
+  offer: Offer,
+  is_best: Bool,
+  mover_id: Text,
+  on.choose: Text,
+) {
   live moves = Server.board.proposals(count_id, counter.person.id, offer.reserve.id)
 
   <Arrangement
     count_id={count_id}
     counter={counter}
     offer={offer}
-    moves={@moves else []}
     is_best={is_best}
+    moves={@moves else []}
+    mover_id={mover_id}
+    on.choose={on.choose(value)}
   />
 }
 
@@ -46,23 +67,23 @@ view Arrangement(
   count_id: Text,
   counter: Pairing,
   offer: Offer,
-  moves: List<Proposal>,
   is_best: Bool,
-  on.ask_for_moves,
+  moves: [Proposal] = [],
+  mover_id: Text = "",
+  on.choose: Text,
 ) {
-  var mover_id = ""
-  live chosen = moves.first_where(it => it.mover?.person.id == @mover_id) else offer.best
+  live chosen = moves.first_where(it => it.mover?.person.id == mover_id) else offer.best
 
   if @chosen is some(proposal) {
     <div class="outcome">
       <Outcomes proposal={proposal}/>
       if moves.size > 1 {
-        <MoverChoice moves={moves} chosen={proposal} on.change={@mover_id = value}/>
+        <MoverChoice moves={moves} chosen={proposal} on.change={on.choose(value)}/>
       } else if offer.has_other_moves {
         <button
           class="link other-moves"
           aria-label="Show other moves for {offer.reserve.name} to cover for {counter.person.name}"
-          on.click={on.ask_for_moves()}
+          on.click={on.choose("")}
         >
           "Show other moves"
         </button>
@@ -76,7 +97,7 @@ view Arrangement(
   <div class="offer-buttons">
     if @chosen is some(proposal) {
       <AcceptButton
-        key={@mover_id}
+        key={mover_id}
         count_id={count_id}
         counter={counter}
         proposal={proposal}
@@ -122,12 +143,11 @@ view Outcome(pairing: Pairing, verb: Str) {
   </div>
 }
 
-view MoverChoice(moves: List<Proposal>, chosen: Proposal, on.change: Text) {
+view MoverChoice(moves: [Proposal], chosen: Proposal, on.change: Text) {
   <label class="mover-choice">
     <span>"Who moves"</span>
     <select
       aria-label="Who moves for {chosen.reserve.person.name}"
-      autofocus
       value={chosen.mover?.person.id else ""}
       on.change={on.change(value)}
     >

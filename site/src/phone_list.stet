@@ -7,11 +7,13 @@ import ./person_parts { FitBadge, PartyTag }
 
 pub view PhoneList(count_id: Text, details: Details, counter_id: Text, leads: List<Lead>) {
   live decision = calls.deciding_on(details)
+  var was_opened = false
 
-  <details class="phone-list">
+  <details class="phone-list" on.toggle={@was_opened = true}>
     <summary>"Reserves to phone ({leads.size})"</summary>
     <ul class="calls">
-      for lead in leads key lead.reserve.id {
+      // Every posted place has this list, and drawing them all would hold up a large board.
+      for lead in leads if @was_opened key lead.reserve.id {
         reserve = lead.reserve
         <li>
           <div><strong>{reserve.name}</strong><PartyTag person={reserve}/></div>
