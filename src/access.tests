@@ -1,11 +1,13 @@
-import calls { Edit }
+import calls { Edit, Seen }
 import server/access_test { Customer }
 import server/request_search
 import server/scenarios
+import ./board
 import ./by_phone
 import ./clerks { deputy }
 import ./counts { details }
 import ./cover
+import ./lineups
 import ./main { play }
 import ./offers { offer, said_yes }
 import ./parties { party_id }
@@ -85,7 +87,7 @@ fn set_up_volunteers(name: Str, lead: Lead) -> Customer {
 
   // What only works once comes last, so that all of those people can try it first.
   id = town.clerk.send(Server.counts.list())[0].heading.id
-  town.assign(id, if is_first { 0 } else { 2 }, counter)
+  seat_by_lineup(edit town, id, if is_first { 0 } else { 2 }, counter)
   town.assign(id, if is_first { 1 } else { 3 }, partner)
   _ = town.draft("{reserve} -", details("Draft of {name}", "2027-03-09"))
   town.clerk.send(Server.by_phone.post(id, town.id(counter), ""))
@@ -94,6 +96,7 @@ fn set_up_volunteers(name: Str, lead: Lead) -> Customer {
   poster.send(Server.cover.take_back(id))
   poster.send(Server.cover.post(id, "Reason of {name}"))
   offer(town, offerer, id, counter)
+  offer(town, offerer, id, "any")
   Customer {
     people: if lead is :poster { [copy poster, copy offerer] } else { [copy offerer, copy poster] },
     staff: [copy town.clerk],
@@ -105,4 +108,15 @@ fn set_up_volunteers(name: Str, lead: Lead) -> Customer {
       (retired, only_for_members),
     ],
   }
+}
+
+// The test can't make up a lineup that would be accepted, so each poster gets their seat by one.
+fn seat_by_lineup(edit town: Town, id: Str, seat: Size, counter: Str) {
+  absentee = "absentee-{seat}"
+  town.ids[absentee] = enroll(town.clerk, absentee, "Party of {absentee}", "")
+  town.assign(id, seat, absentee)
+  town.clerk.send(Server.by_phone.post(id, town.id(absentee), ""))
+  town.clerk.send(said_yes(town, id, "any", counter))
+  proposals = town.clerk.send(Server.board.proposals(id, town.id(absentee), town.id(counter)))
+  town.clerk.send(Server.lineups.accept(id, Seen.of(proposals)))
 }

@@ -1,6 +1,6 @@
 // Plays a week of random requests against the server, from the clerk and from volunteers. After
-// each, it compares every count's seats, its board and every volunteer's screen with a plain model.
-// After a new time, it also compares who is asked again.
+// each, it compares every count's seats, its board, its lineups and every volunteer's screen with a
+// plain model. After a new time, it also compares who is asked again.
 import calls { ExportCall, Seen }
 import random
 import server/scenarios { Checkpoint, TestClient, checkpoint, kill, start, wait }
@@ -11,10 +11,11 @@ import ./count { Details }
 import ./counts { details, publish_count, reschedule, seen_heading }
 import ./cover
 import ./letters { all_mail_to }
+import ./lineups { Lineup }
 import ./main { play }
 import ./notices
 import ./offers { said_yes }
-import ./plain_model { Model, Refusal, Request, Sitting, Slot }
+import ./plain_model { Model, Refusal, Request, Sitting, Slot, Swap }
 import ./retiring
 import ./roster { change_party }
 import ./town { Town }
@@ -38,15 +39,17 @@ const slots: List<Slot> = [
 ]
 
 // `ids` has the counts' ids. `shown` has the latest proposals that the clerk has seen at each, some
-// of which are stale by now.
+// of which are stale by now. So has `shown_lineups`.
 data Week {
   town: Town,
   model: Model,
   rng: random.Rng,
   ids: List<Text> = [],
   shown: List<List<Proposal>> = [],
+  shown_lineups: List<List<Lineup>> = [],
   online: Map<Text, TestClient> = Map(),
   moves_made: Int = 0,
+  lineups_made: Int = 0,
 }
 
 fn Week.new(seed: Int) -> Week {
@@ -67,6 +70,7 @@ fn Week.plan(edit self, names: Str, slot: Slot, stage: plain_model.Stage) {
   if stage is :published { publish_count(@town.clerk, id) }
   @ids.push(id)
   @shown.push([])
+  @shown_lineups.push([])
   @model.sittings.push(Sitting { slot, stage, seats: names.words().list().map(it => Text(it)) })
 }
 
@@ -88,7 +92,7 @@ fn Week.next_request(edit self) -> Request {
   sitting = copy @model.sittings[at]
   (counter, offerers) = (@someone(sitting.posted), sitting.offers.map(it => it.1))
   reserve = @someone(@model.free_reserves(sitting) + sitting.excused)
-  match @rng.below(40) {
+  match @rng.below(50) {
     0..=5 => :post(at, @someone(sitting.seats))
     6 => :take_back(at, counter)
     7..=8 => :withdraw(at, counter, @someone(offerers))
@@ -101,6 +105,11 @@ fn Week.next_request(edit self) -> Request {
     22..=23 => :reschedule(at, slots[@rng.below(slots.size)])
     24 => :retire(@someone(offerers))
     25 => :bring_back(@someone(copy @model.retired))
+    26..=30 => :offer(at, "any", reserve)
+    31 => :withdraw(at, "any", @someone(offerers))
+    32..=35 if not @shown_lineups[at].is_empty() => {
+      :accept_lineup(at, @swaps(@shown_lineups[at][@rng.below(@shown_lineups[at].size)]))
+    }
     else => :offer(at, counter, reserve)
   }
 }
@@ -131,17 +140,25 @@ fn Week.send(edit self, request: Request) {
     )
     :offer(at, counter, name) => @send_as(
       name,
-      Server.cover.offer(ids[at], Seen.of(details_for(@model.sittings[at].slot)), town.id(counter)),
+      Server.cover.offer(
+        ids[at],
+        Seen.of(details_for(@model.sittings[at].slot)),
+        town.place(counter),
+      ),
       said_yes(town, ids[at], counter, name),
     )
     :withdraw(at, counter, name) => @send_as(
       name,
-      Server.cover.withdraw_offer(ids[at], town.id(counter)),
-      Server.by_phone.withdraw_offer(ids[at], town.id(counter), town.id(name)),
+      Server.cover.withdraw_offer(ids[at], town.place(counter)),
+      Server.by_phone.withdraw_offer(ids[at], town.place(counter), town.id(name)),
     )
     :accept(at, text) => {
       proposal = @shown[at].first_where(it => @proposal_text(it) == text) else panic("it was shown")
       town.clerk.send(Server.board.accept(ids[at], Seen.of(proposal)))
+    }
+    :accept_lineup(at, swaps) => {
+      lineup = @shown_lineups[at].first_where(it => @swaps(it) == swaps) else panic("it was shown")
+      town.clerk.send(Server.lineups.accept(ids[at], Seen.of(lineup.proposals)))
     }
     :assign(at, seat, name) => town.assign(ids[at], seat, name)
     :reschedule(at, slot) => reschedule(town.clerk, ids[at], details_for(slot))
@@ -192,11 +209,29 @@ fn Week.proposals(self, id: Str, place: PostedPlace, offer: Offer) -> List<Propo
 fn Week.place_lines(self, id: Str, place: PostedPlace) -> List<Text> {
   var lines: List<Text> = ["posted {pairing_text(place.counter)}"]
   for offer in place.offers {
-    lines.push("offer {offer.reserve.name} {offer.fit.name}")
+    lines.push("offer {offer.reserve.name} {offer.fit.name}, by name {offer.is_by_name}")
     lines.extend(@proposals(id, place, offer).map(it => @proposal_text(it)))
   }
 
   lines + place.leads.map(lead => "lead {lead.reserve.name} {lead.fit.name}")
+}
+
+fn Week.swaps(self, lineup: Lineup) -> List<Swap> {
+  List.filled_by(lineup.proposals.size, i => {
+    Proposal { reserve, mover, .. } = lineup.proposals[i]
+    Swap {
+      counter: lineup.released[i].name,
+      reserve: reserve.person.name,
+      mover: mover?.person.name,
+      text: [some(reserve), mover].filter_map(it => some(pairing_text(try it))).join(", moving "),
+    }
+  })
+}
+
+fn lineup_text(lineup: Lineup) -> Text {
+  reserves = lineup.proposals.map(it => Text(it.reserve.person.name)).sorted().join(" ")
+  moves = lineup.proposals.count(it => it.mover is not none)
+  "{reserves} for {lineup.released.map(it => it.name).join(" ")}, with {moves} moves"
 }
 
 fn openings_text(openings: [Opening]) -> Text {
@@ -218,7 +253,22 @@ fn Week.check_count(edit self, at: Size) {
   (id, sitting) = (copy @ids[at], copy @model.sittings[at])
   expect @town.seating(id) == sitting.seats.join(" ")
   places = @town.clerk.send(Server.board.posted(id))
-  expect places.flat_map(place => @place_lines(id, place)) == @model.board(sitting)
+  for_any =
+    @town.clerk.send(Server.board.for_any_place(id)).offered.map(it => "any place {it.name}")
+  expect places.flat_map(place => @place_lines(id, place)) + for_any == @model.board(sitting)
+
+  suggested = @town.clerk.send(Server.lineups.suggested(id))
+  expect suggested.may_fall_short == (places.size > 6)
+  if places.size <= 6 {
+    expect suggested.lineups.map(lineup_text) == @model.lineups(sitting)
+  }
+
+  for lineup in suggested.lineups {
+    var trial = copy @model
+    expect trial.answer(:accept_lineup(at, @swaps(lineup))) is none
+    expect lineup.uncovered.map(it => Text(it.name)) == trial.sittings[at].posted
+  }
+
   for entry in @town.clerk.send(Server.notices.untold(id)) {
     expect entry.has_sign_in == @online.has(entry.person.name)
   }
@@ -228,6 +278,8 @@ fn Week.check_count(edit self, at: Size) {
     @shown[at] =
       places.flat_map(place => place.offers.flat_map(offer => @proposals(id, place, offer)))
   }
+
+  if @shown_lineups[at].is_empty() or @rng.below(3) == 0 { @shown_lineups[at] = suggested.lineups }
 }
 
 fn Week.check_screen(self, name: Str, client: TestClient) {
@@ -235,6 +287,11 @@ fn Week.check_screen(self, name: Str, client: TestClient) {
   expect mine.name == name and mine.affiliation == @model.parties.get(name)
   parts = @ids.map(id => mine.sittings.first_where(it => it.id == id).map(it => part_text(it.part)))
   expect (name, parts) == (name, @model.sittings.map(sitting => @model.part(sitting, name)))
+  for at, id in @ids {
+    if mine.sittings.first_where(it => it.id == id) is some(seen) {
+      expect seen.offers_any_place == @model.sittings[at].offers.has(("any", name))
+    }
+  }
 }
 
 fn Week.check_asked_again(self, was: Sitting, sitting: Sitting, since: Checkpoint) {
@@ -253,6 +310,7 @@ fn Week.step(edit self, request: Request) {
   expected = @model.answer(request)
   expect (request, answer) == (request, expected)
   if answer is none and request is :accept(_, text) and text.contains("moving") { @moves_made += 1 }
+  if answer is none and request is :accept_lineup(_, _) { @lineups_made += 1 }
   if request is :reschedule(at, _) { @check_asked_again(earlier[at], @model.sittings[at], since) }
   for at in 0..@ids.size { @check_count(at) }
   for name, client in @online { @check_screen(name, client) }
@@ -273,9 +331,26 @@ fn Week.try_a_move(edit self) {
   @step(:accept(0, @proposal_text(moves[@rng.below(moves.size)])))
 }
 
+// Nor does it often lead to a lineup. Another request comes between showing this one and accepting
+// it.
+fn Week.try_a_lineup(edit self) {
+  for _ in 0..2 {
+    @step(:post(0, @someone(copy @model.sittings[0].seats)))
+    @shown_lineups[0].clear()
+    @step(:offer(0, "any", @someone(@model.free_reserves(@model.sittings[0]))))
+  }
+
+  swaps = @swaps(@shown_lineups[0].last() else return)
+  shown = copy @shown_lineups[0]
+  @step(@next_request())
+  @shown_lineups[0] = shown
+  @step(:accept_lineup(0, swaps))
+}
+
 fn Week.go_on(edit self, steps: Int) {
   for taken in 0..steps {
     if taken % 20 == 0 { @try_a_move() }
+    if taken % 20 == 10 { @try_a_lineup() }
     @step(@next_request())
   }
 }
@@ -298,7 +373,9 @@ test "the server agrees with a plain model through a busy week" {
     week.go_on(20)
     week.step(:cancel(1))
     week.go_on(20)
-    expect week.moves_made > 0  // Otherwise the week was too quiet to show much.
+
+    // Otherwise the week was too quiet to show much.
+    expect week.moves_made > 0 and week.lineups_made > 0
     for name in invited_names.words() {
       expect all_mail_to(name, since).all(it => it.contains("To choose a password"))
     }

@@ -17,7 +17,7 @@ fn Slot.goes_beyond(self, other: Slot) -> Bool {
 pub type Stage = draft | published | canceled
 
 // `seats` has "-" for an empty one. `posted` and `offers`, which has (counter, reserve), are in the
-// order that they were made.
+// order that they were made. An offer for any place has "any" for its counter.
 pub data Sitting {
   slot: Slot,
   stage: Stage,
@@ -74,12 +74,16 @@ pub fn Model.free_reserves(self, sitting: Sitting) -> List<Text> {
 
 // ## What people do
 
+// One released seat of a lineup. `text` has the tables and the partners that the clerk saw.
+pub data Swap { counter: Text, reserve: Text, mover: Text?, text: Text }
+
 pub type Request =
   | post(at: Size, counter: Text)
   | take_back(at: Size, counter: Text)
   | offer(at: Size, counter: Text, reserve: Text)
   | withdraw(at: Size, counter: Text, reserve: Text)
   | accept(at: Size, shown: Text)
+  | accept_lineup(at: Size, shown: List<Swap>)
   | assign(at: Size, seat: Size, name: Text)
   | reschedule(at: Size, slot: Slot)
   | publish(at: Size)
@@ -127,6 +131,7 @@ fn Model.apply(edit self, request: Request) {
       @sittings[at].offers.retain(it => it != (counter, reserve))
     }
     :accept(at, shown) => @accept(at, shown)
+    :accept_lineup(at, shown) => @accept_lineup(at, shown)
     :assign(at, seat, name) => @assign(at, seat, name)
     :reschedule(at, slot) => @reschedule(at, slot)
     :publish(at) => {
@@ -155,7 +160,7 @@ fn Model.post(edit self, at: Size, counter: Text) {
 fn Model.offer(edit self, at: Size, counter: Text, reserve: Text) {
   insist(not @retired.has(reserve))
   sitting = @published(at)
-  insist(sitting.posted.has(counter) and @seats_held(reserve, sitting.slot) == 0)
+  insist((counter == "any" or sitting.posted.has(counter)) and @seats_held(reserve, sitting.slot) == 0)
   if not sitting.offers.has((counter, reserve)) { @sittings[at].offers.push((counter, reserve)) }
 }
 
@@ -168,6 +173,37 @@ fn Model.accept(edit self, at: Size, shown: Str) {
 
   chosen = on_offer.first_where(way => way.text == shown) else fail Refusal.invalid
   @sittings[at].reseat(chosen.seats)
+}
+
+fn Model.accept_lineup(edit self, at: Size, shown: [Swap]) {
+  sitting = @published(at)
+  insist(sitting.can_match(shown.map(it => it.counter), shown.map(it => it.reserve)))
+  var seats = copy sitting.seats
+  for swap in shown {
+    insist(sitting.posted.has(swap.counter) and @seats_held(swap.reserve, sitting.slot) == 0)
+    place = seats.find(swap.counter) else panic("they're seated")
+    seats[place] = swap.reserve
+    if swap.mover is some(mover) {
+      insist(not sitting.posted.has(mover))
+      seats.swap(place, seats.find(mover) else fail Refusal.invalid)
+    }
+  }
+
+  for swap in shown {
+    pairings = [some(swap.reserve), swap.mover].filter_map(name => some(@pairing(seats, try seats.find(try name))))
+    insist(pairings.join(", moving ") == swap.text)
+  }
+
+  @sittings[at].reseat(seats)
+}
+
+// Whether each of these counters can have a different one of these reserves, who has offered.
+fn Sitting.can_match(self, counters: [Text], reserves: [Text]) -> Bool {
+  counter = counters.first() else return true
+  reserves.any(reserve => {
+    (@offers.has((counter, reserve)) or @offers.has(("any", reserve)))
+      and @can_match(counters[1..], reserves.filter(it => it != reserve))
+  })
 }
 
 fn Model.assign(edit self, at: Size, seat: Size, name: Text) {
@@ -188,7 +224,7 @@ fn Model.reschedule(edit self, at: Size, slot: Slot) {
 fn Sitting.reseat(edit self, seats: List<Text>) {
   posted = @posted.filter(name => seats.has(name))
   @excused = (@excused + @posted).filter(name => not seats.has(name))
-  @offers.retain(((counter, reserve)) => posted.has(counter) and not seats.has(reserve))
+  @offers.retain(((counter, reserve)) => (counter == "any" or posted.has(counter)) and not seats.has(reserve))
   @posted = posted
   @seats = seats
 }
@@ -234,8 +270,8 @@ pub fn Model.needs_a_move(self, sitting: Sitting, counter: Str, reserve: Str) ->
 }
 
 fn Model.standing(self, sitting: Sitting, counter: Str) -> List<Text> {
-  reserves = sitting.offers.filter(it => it.0 == counter).map(it => it.1)
-  reserves.filter(name => @seats_held(name, sitting.slot) == 0)
+  reserves = sitting.offers.filter(it => it.0 == counter or it.0 == "any").map(it => it.1)
+  Set.of(reserves).keys().filter(name => @seats_held(name, sitting.slot) == 0)
 }
 
 // Returns each reserve with how they fit, best first.
@@ -258,7 +294,7 @@ pub fn Model.board(self, sitting: Sitting) -> List<Text> {
     lines.push("posted {@pairing(sitting.seats, sitting.seats.find(counter) else panic("seated"))}")
     offered = @standing(sitting, counter)
     for (reserve, fit) in @ranked(sitting, counter, offered) {
-      lines.push("offer {reserve} {fit}")
+      lines.push("offer {reserve} {fit}, by name {sitting.offers.has((counter, reserve))}")
       lines.extend(@ways(sitting, counter, reserve).map(way => way.text))
     }
 
@@ -266,7 +302,44 @@ pub fn Model.board(self, sitting: Sitting) -> List<Text> {
     for (reserve, fit) in @ranked(sitting, counter, to_phone) { lines.push("lead {reserve} {fit}") }
   }
 
-  lines
+  lines + @standing(sitting, "any").map(reserve => "any place {reserve}")
+}
+
+// Every seating that the places from `next` on could lead to, mixed or not.
+fn Sitting.seatings(self, so_far: [Text], next: Size, reserves: [Text]) -> List<List<Text>> {
+  counter = @posted.get(next) else return [so_far]
+  place = so_far.find(counter) else panic("they're seated")
+  var found = @seatings(so_far, next + 1, reserves)
+  for reserve in reserves.filter(it => not so_far.has(it)) {
+    for from, name in @seats {
+      can_move = name != "-" and so_far[from] == name and not @posted.has(name) and from / 2 != place / 2
+      if from != place and not can_move { continue }
+      var seats: List<Text> = so_far
+      seats[place] = reserve
+      seats.swap(place, from)
+      found.append(@seatings(seats, next + 1, reserves))
+    }
+  }
+
+  found
+}
+
+// The best lineups, as far as the rules settle them. That leaves out who sits where.
+pub fn Model.lineups(self, sitting: Sitting) -> List<Text> {
+  if not @is_open(sitting) or sitting.posted.size < 2 { return [] }
+  reserves = Set.of(sitting.offers.map(it => it.1)).keys().filter(it => @seats_held(it, sitting.slot) == 0)
+  mixed = sitting.seatings(sitting.seats, 0, reserves).filter(seats => @is_mixed(seats))
+  ranked = mixed.filter_map(seats => {
+    (released, used) = (sitting.posted.filter(it => not seats.has(it)), reserves.filter(it => seats.has(it)))
+    if not sitting.can_match(released, used) { return none }
+    moves = sitting.seats.count(it => seats.has(it) and seats.find(it) != sitting.seats.find(it))
+    ties = (sitting.posted.map(it => seats.has(it)), reserves.map(it => not seats.has(it)))
+    some((-released.size, moves, ties, "{used.sorted().join(" ")} for {released.join(" ")}, with {moves} moves"))
+  })
+
+  best = ranked.min() else panic("changing nothing is allowed")
+  still = ranked.filter(it => it.1 == 0).min() else never
+  (if still.0 < 0 { [still.3] } else { List<Text>() }) + (if best.0 < still.0 { [best.3] } else { List<Text>() })
 }
 
 // ## What a volunteer sees
@@ -288,7 +361,7 @@ pub fn Model.part(self, sitting: Sitting, name: Str) -> Text? {
 
 // Whether a count's new time calls for asking this volunteer again. `was` is that count beforehand.
 pub fn Model.asks_again(self, was: Sitting, sitting: Sitting, name: Text) -> Bool {
-  sitting.slot.goes_beyond(was.slot)
-    and not sitting.posted.is_empty()
-    and (@free_reserves(sitting).has(name) or was.offers.any(it => it.1 == name))
+  if not sitting.slot.goes_beyond(was.slot) { return false }
+  if sitting.posted.is_empty() { return was.offers.has(("any", name)) }
+  @free_reserves(sitting).has(name) or was.offers.any(it => it.1 == name)
 }
