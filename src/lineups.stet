@@ -39,6 +39,10 @@ export query suggested(staff: Staff, now: Now, db: State, count_id: Text) -> Sug
     }
   }
 
+  claim if succeeds {
+    every lineup in result.lineups { lineup.names_whom_it_releases() }
+  }
+
   planned = db.count(count_id)
   if planned.is_over(now) { return Suggestions { lineups: [], may_fall_short: false } }
   (shortage, everyone) = (shortage_at(db, staff, count_id, planned, now), people(db, staff))
@@ -123,8 +127,12 @@ fn offered_for(
 }
 
 fn described(shortage: Shortage, plan: [Text?], everyone: Map<Text, Person>) -> Lineup {
+  claim result.names_whom_it_releases()
+
   var lineup = Lineup { proposals: [], released: [], uncovered: [] }
   for seat in shortage.posted {
+    invariant lineup.names_whom_it_releases()
+
     counter = person_in(everyone, shortage.seats[seat] else panic("a posted seat is filled"))
     if plan[seat] == counter.id {
       lineup.uncovered.push(counter)

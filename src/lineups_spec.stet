@@ -17,6 +17,11 @@ spec fn is_sound(
     and has_nobody_twice(after)
 }
 
+spec fn Lineup.names_whom_it_releases(self) -> Bool {
+  @released.size == @proposals.size
+    and every i in 0..@released.size { @released[i].id == @proposals[i].counter_id }
+}
+
 // Everyone whom it seats gets the table and the partner that it shows, and no other seat changes.
 spec fn changes_what_it_shows(shown: [Proposal], before: [Text?], after: [Text?]) -> Bool {
   after.size == before.size

@@ -160,7 +160,9 @@ fn Model.post(edit self, at: Size, counter: Text) {
 fn Model.offer(edit self, at: Size, counter: Text, reserve: Text) {
   insist(not @retired.has(reserve))
   sitting = @published(at)
-  insist((counter == "any" or sitting.posted.has(counter)) and @seats_held(reserve, sitting.slot) == 0)
+  insist(
+    (counter == "any" or sitting.posted.has(counter)) and @seats_held(reserve, sitting.slot) == 0
+  )
   if not sitting.offers.has((counter, reserve)) { @sittings[at].offers.push((counter, reserve)) }
 }
 
@@ -190,7 +192,9 @@ fn Model.accept_lineup(edit self, at: Size, shown: [Swap]) {
   }
 
   for swap in shown {
-    pairings = [some(swap.reserve), swap.mover].filter_map(name => some(@pairing(seats, try seats.find(try name))))
+    pairings = [some(swap.reserve), swap.mover].filter_map(
+      name => some(@pairing(seats, try seats.find(try name)))
+    )
     insist(pairings.join(", moving ") == swap.text)
   }
 
@@ -224,7 +228,9 @@ fn Model.reschedule(edit self, at: Size, slot: Slot) {
 fn Sitting.reseat(edit self, seats: List<Text>) {
   posted = @posted.filter(name => seats.has(name))
   @excused = (@excused + @posted).filter(name => not seats.has(name))
-  @offers.retain(((counter, reserve)) => (counter == "any" or posted.has(counter)) and not seats.has(reserve))
+  @offers.retain(
+    ((counter, reserve)) => (counter == "any" or posted.has(counter)) and not seats.has(reserve)
+  )
   @posted = posted
   @seats = seats
 }
@@ -312,7 +318,8 @@ fn Sitting.seatings(self, so_far: [Text], next: Size, reserves: [Text]) -> List<
   var found = @seatings(so_far, next + 1, reserves)
   for reserve in reserves.filter(it => not so_far.has(it)) {
     for from, name in @seats {
-      can_move = name != "-" and so_far[from] == name and not @posted.has(name) and from / 2 != place / 2
+      can_move =
+        name != "-" and so_far[from] == name and not @posted.has(name) and from / 2 != place / 2
       if from != place and not can_move { continue }
       var seats: List<Text> = so_far
       seats[place] = reserve
@@ -327,19 +334,29 @@ fn Sitting.seatings(self, so_far: [Text], next: Size, reserves: [Text]) -> List<
 // The best lineups, as far as the rules settle them. That leaves out who sits where.
 pub fn Model.lineups(self, sitting: Sitting) -> List<Text> {
   if not @is_open(sitting) or sitting.posted.size < 2 { return [] }
-  reserves = Set.of(sitting.offers.map(it => it.1)).keys().filter(it => @seats_held(it, sitting.slot) == 0)
+  reserves =
+    Set.of(sitting.offers.map(it => it.1)).keys().filter(it => @seats_held(it, sitting.slot) == 0)
   mixed = sitting.seatings(sitting.seats, 0, reserves).filter(seats => @is_mixed(seats))
   ranked = mixed.filter_map(seats => {
-    (released, used) = (sitting.posted.filter(it => not seats.has(it)), reserves.filter(it => seats.has(it)))
+    (released, used) =
+      (sitting.posted.filter(it => not seats.has(it)), reserves.filter(it => seats.has(it)))
     if not sitting.can_match(released, used) { return none }
     moves = sitting.seats.count(it => seats.has(it) and seats.find(it) != sitting.seats.find(it))
     ties = (sitting.posted.map(it => seats.has(it)), reserves.map(it => not seats.has(it)))
-    some((-released.size, moves, ties, "{used.sorted().join(" ")} for {released.join(" ")}, with {moves} moves"))
+    some(
+      (
+        -released.size,
+        moves,
+        ties,
+        "{used.sorted().join(" ")} for {released.join(" ")}, with {moves} moves",
+      )
+    )
   })
 
   best = ranked.min() else panic("changing nothing is allowed")
   still = ranked.filter(it => it.1 == 0).min() else never
-  (if still.0 < 0 { [still.3] } else { List<Text>() }) + (if best.0 < still.0 { [best.3] } else { List<Text>() })
+  (if still.0 < 0 { [still.3] } else { List<Text>() })
+    + (if best.0 < still.0 { [best.3] } else { List<Text>() })
 }
 
 // ## What a volunteer sees

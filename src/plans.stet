@@ -57,9 +57,9 @@ pub fn save(edit db: State, edit tx: Tx, staff: Staff, id: Str, take proposed: C
   // cover.
   claim if succeeds and db.counts.row(id)?.status == :published {
     every key: (Text, Text, Text) {
-      if key.0 == id
-          and (old db).offers.has(key)
-          and (key.1 == any_place or db.postings.has((id, key.1))) {
+      // The prover can't tell that no counter has `any_place` for an id.
+      is_for_any = key.1 == any_place and not (old db).postings.has((id, any_place))
+      if key.0 == id and (old db).offers.has(key) and (is_for_any or db.postings.has((id, key.1))) {
         db.offers.has(key)
           or seats_at(db, id).has(key.2)
           or letters.to_volunteer(volunteer_id: key.2) called

@@ -73,8 +73,11 @@ pub fn posted_ids(db: State, count_id: Str) -> List<Text> {
 
 // Closes the postings of those who no longer have a seat in `changed`, and notes them as excused.
 pub fn settle(edit db: State, count_id: Str, earlier: Count, edit changed: Count) {
+  // Only the offers for a posting that it closes are ended.
   claim every key: (Text, Text, Text) {
-    if db.postings.has((key.0, key.1)) { db.offers.row(key) == (old db).offers.row(key) }
+    if db.postings.has((key.0, key.1)) or not (old db).postings.has((key.0, key.1)) {
+      db.offers.row(key) == (old db).offers.row(key)
+    }
   }
 
   // Someone who couldn't come on one day may be free on another.
