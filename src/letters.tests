@@ -109,10 +109,10 @@ test "a letter that's held up gives the latest table, and is dropped once it's n
 
 // ## What one volunteer can cost
 
-// Everything that a volunteer can change, about Dan's place and Ray's.
+// Everything that a volunteer can change, about Dan's place, Ray's and any place.
 fn volunteers_writes(town: Town, id: Str) -> List<ExportCall<()>> {
   seen = Seen.of(details("Town election"))
-  about_others = [town.id("Dan"), town.id("Ray")].flat_map(counter_id => [
+  about_others = ["Dan", "Ray", "any"].map(name => town.place(name)).flat_map(counter_id => [
     Server.cover.offer(id, seen, counter_id),
     Server.cover.withdraw_offer(id, counter_id),
   ])
@@ -136,8 +136,8 @@ test "however long volunteers go on, they can cause only so much mail" {
       wait(5s)
     }
 
-    // Dan can post one place five times, and Rex can offer five times for each of two.
+    // Dan can post one place five times, and Rex can offer five times for each of three.
     expect since.outgoing_calls("MAIL uma@example.com").size == 5
-    expect 10 <= since.outgoing_calls("MAIL clerk@example.com").size <= 15
+    expect 15 <= since.outgoing_calls("MAIL clerk@example.com").size <= 20
   })
 }
