@@ -57,7 +57,7 @@ places in one change.
 - A counter who has posted their own place is never the one who moves, but still counts as a partner.
 - With only two affiliations, no move ever helps, unless a counter is alone at their table.
 - A reserve may offer for several places. All of their offers at a count end when they're seated there.
-- A reserve may offer for any place at a published count, even before one is posted. That counts as an offer for each place that's posted, now or later, dated from when it was made, and it outlasts a posting that's taken back or covered. Otherwise it follows the rules for other offers. The clerk sees these offers even while nothing is posted.
+- A reserve may offer for any place at a published count, even before one is posted. That counts as an offer for each place that's posted, now or later, dated from when it was made, and it outlasts a posting that's taken back or covered. Otherwise it follows the rules for other offers. The clerk sees these offers even while nothing is posted, and can record one for any reserve who has no seat during those hours.
 - Someone who has offered for a place both ways is listed there once, by the earlier offer. Withdrawing one leaves the other, and the Withdraw in a place's list is for the offer by name.
 - An offer for one place ends when its posting is taken back. All offers end when the count gets a new day, an earlier start or a later end, even one that it had before. Shorter hours, or a new venue, title or note, leave them standing in their order. Where there are offers, the clerk's form says so.
 - A posting outlasts a new time. After a change of the kind that ends offers, if any place is posted, one letter goes to each reserve who is free at the new time, and to anyone whose offer has just ended. It gives the new time, names the posted places, and says to offer again. If nothing is posted, only those whose offer for any place has ended get one.
@@ -86,4 +86,4 @@ places in one change.
 - A lineup's reserves are free, in that they have no seat during those hours. One may take any released seat, whoever they offered for, or the seat of a counter who hasn't posted and who changes tables to a released one. Only the final seating has to be mixed. A posted counter who isn't released stays put and counts as a partner, and empty seats stay empty.
 - The best covers the most places, and then moves the fewest counters. Ties go to the one that covers the oldest posting that the other doesn't, and then to the one that seats the earliest offerer that the other doesn't. A reserve dates from their earliest standing offer at the count. A mover comes from the nearest table that will do.
 - With up to six posted places the lineups are exactly the best. With more they may fall short, and the board says so, but none leaves a place that an unused offer could still cover directly.
-- Accept is refused if a released counter's posting has ended, the reserves' offers no longer cover those places one each, a reserve is no longer free, a mover has posted, anyone would get another table or partner than was shown, or a table would no longer be mixed. A newer offer or posting doesn't stop it.
+- Accept is refused if a released counter's posting has ended, the reserves' offers no longer cover those places one each, a reserve is no longer free, a mover has posted, anyone would get another table or partner than was shown, or a table would no longer be mixed. It goes by what stands now, so a posting or offer that has been made again counts, and a newer one doesn't stop it.

@@ -2,7 +2,7 @@
 
 A substitute board for a town's ballot counters, which keeps every two-person table politically mixed.
 
-The clerk seats volunteers in pairs. A counter who can't come posts their place, and reserves offer to cover it. The clerk sees which offers fit directly, which would work if one counter changed tables, and whom it's worth phoning, and accepts an arrangement. Each volunteer sees their own table and partner, and is mailed if their table changes. NOTES.md has the rules, and the questions that are still open.
+The clerk seats volunteers in pairs. A counter who can't come posts their place, and reserves offer to cover it, or to cover any place. The clerk sees which offers fit directly, which would work if one counter changed tables, and whom it's worth phoning, and accepts an arrangement. When several places are posted, the board also suggests lineups, which cover them together with one Accept. With up to six posted places those are exactly the best. With more they may fall short, though none leaves a place that an unused offer could still cover directly. Each volunteer sees their own table and partner, and is mailed if their table changes. NOTES.md has the rules, and the questions that are still open.
 
 ## Starting it
 
@@ -27,17 +27,23 @@ For every change that the server can save (src/rules.stet):
 - A count that's over keeps its seating, and its history is only added to.
 
 For the board that the clerk is sent, at a count that isn't over and whose plan keeps those rules (src/board.stet, src/board_spec.stet and src/arrangements.stet):
-- It has every posted place, and every offer whose reserve is still free at that time, and no others.
-- Offers that fit directly come first, then those that need a move, then the rest. Among equals the earlier offer comes first, and among one offer's moves, the nearer table.
-- Nobody is moved for a reserve who fits directly. For any other reserve, no single move is missed.
+- It has every posted place. Under each is every offer for that place or for any, whose reserve is still free at that time, and no others.
+- Offers that fit directly come first, then those that need a move, then the rest. Among equals the earlier offer comes first, and someone who offered both ways goes by the earlier. Among one offer's moves, the nearer table comes first.
+- Nobody is moved for a reserve who fits directly. For any other reserve, the board has the best single move, and none is missed when the clerk asks for the others.
 - Each arrangement keeps every table mixed and seats nobody twice. It releases just the counter who posted, and moves at most one other, who hasn't posted too. It shows the tables and the partners that it would lead to.
 
 For the clerk's changes to such a plan (src/board.stet, src/seats.stet, src/counts.stet and src/by_phone.stet):
-- Accept only takes up an offer that was made for a posted place. It releases that counter, and seats the reserve and any mover at the tables and with the partners that the clerk saw. No other seat changes, at that count or another. It never moves someone who has posted, or moves anyone for a reserve who fits directly.
+- Accepting a single arrangement only takes up an offer that covers a posted place. It releases that counter, and seats the reserve and any mover at the tables and with the partners that the clerk saw. No other seat changes, at that count or another. It never moves someone who has posted, or moves anyone for a reserve who fits directly.
 - Seating by hand changes the chosen seat, and the newcomer's old one if they trade. Filling empty seats and changing the number of tables move nobody.
 - Filling picks only free reserves: nobody who has retired, has another seat during those hours, or has posted or is excused at a count that overlaps them.
 - Editing, publishing or canceling a count changes no seat, though canceling a draft deletes that one count. Nor does recording a posting or an offer by phone.
 - A new route can't call `plans.save` until it's listed in src/main.stet. One that wrote a count by itself would be held only to the rules for every change.
+
+For each lineup that's shown or accepted (src/lineups.stet and src/lineups_spec.stet). The search isn't proved, so these are checked on every call, and what's proved is that the check is right and always made:
+- Every table stays mixed, and nobody is seated twice.
+- It releases only counters who have posted, and each is matched by a different one of its reserves, who has no other seat during those hours and has offered for that place or for any.
+- A mover hasn't posted, and changes tables to a released seat.
+- Accept gives each reserve and mover the table and the partner that the clerk saw, in one change. Everyone that it releases loses their seat, nobody else does, and no other seat changes, at that count or another.
 
 For postings and offers, whether a volunteer makes them or a clerk records them (src/postings.stet and src/offers.stet):
 - Posting a place ends that counter's own offers at every count that overlaps it.
@@ -46,8 +52,8 @@ For postings and offers, whether a volunteer makes them or a clerk records them 
 For mail about a count, up to where a letter is queued (src/letters.stet, src/postings.stet, src/offers.stet, src/notices.stet and src/plans.stet). Delivery is only tested.
 - Nobody gets a letter until they've chosen a password. The lines below are about those who have.
 - A posting is mailed to every free reserve, and to no other volunteer. A letter about one's own seat goes to just those whose table, time or venue has changed.
-- If a change to a published count ends someone's offer for a place that's still posted, and doesn't seat them, they're mailed.
-- When reserves are asked again, one letter goes to each who is free, whatever their affiliation. Which changes lead to that, and that it reaches no one else but those who had offered, are only tested.
+- If a change to a published count ends someone's offer for any place, or for one that's still posted, and doesn't seat them, they're mailed.
+- When reserves are asked again for a posted place, one letter goes to each who is free, whatever their affiliation. Which changes lead to that, and that it reaches no one else but those who had offered, are only tested.
 
 For privacy (src/secrecy.stet, src/reasons.stet and src/main.stet):
 - What the server sends for a volunteer's screen is the same whatever anyone else's affiliation is. So is the answer to posting, offering, taking either back or confirming a notice, and so is what those save.
@@ -60,14 +66,16 @@ For privacy (src/secrecy.stet, src/reasons.stet and src/main.stet):
 
 These aren't proved. A change that breaks one saves nothing, and a test searches for a request that would.
 - Only an active volunteer has a seat at a count that isn't over.
-- A posted place is still its counter's, and an offer is for a place that's posted.
+- A posted place is still its counter's, and an offer by name is for a place that's posted.
 - Only a clerk names another clerk.
 - Each of a volunteer's postings and offers adds to a tally of their own. That they're refused after five is only tested.
 
 ## What's only tested
 
 - That a valid request is accepted, including Accept for whatever the board shows. Random weeks of requests from the clerk and from volunteers are compared with a plain model (src/busy_week.tests), over three counts that overlap, move and end. Accept is also tried with races, lost replies and crashes.
-- The rest of the board: the names and affiliations beside each person, the order of the posted places, and whom it's worth phoning.
+- That the lineups are the best, in the right order, with up to six posted places. They're compared with a search of every lineup on thousands of drawn nights (src/lineup_search.tests). With more places, it's tested that none leaves a place that could be covered directly.
+- That the board shows within three seconds in Chromium, at 100 tables with 60 posted places and 100 offers for any place (test/largest.py).
+- The rest of the board: the names and affiliations beside each person, the order of the posted places, the list of offers for any place, which places a lineup leaves uncovered, and whom it's worth phoning.
 - That a volunteer's screen has the right table, partner and posted places, and when postings and offers end. The same model checks those.
 - That volunteers are refused the clerks' routes, and aren't sent or able to change what is another's (src/access.tests).
 - That no route tells a volunteer another's reason, offer, table or email address (src/secrecy.tests).
@@ -81,7 +89,7 @@ These aren't proved. A change that breaks one saves nothing, and a test searches
 
 ## Reading the code
 
-Start with src/seating.stet and src/arrangements.stet, which are plain functions. src/state.stet has the saved data, src/access.stet says who may see it, and src/plans.stet is where a changed count is saved. The files that src/routes.stet lists export what the screens in site/src/ call. Tests are beside their code, and src/town.tests sets up the town that most of them play in.
+Start with src/seating.stet, src/arrangements.stet and src/lineup_search.stet, which are plain functions. src/state.stet has the saved data, src/access.stet says who may see it, and src/plans.stet is where a changed count is saved. The files that src/routes.stet lists export what the screens in site/src/ call. Tests are beside their code, and src/town.tests sets up the town that most of them play in.
 
 The page uses Stet's data table, dialogs, combobox, menus and toasts. It leaves extra/sortable, since that inserts into a list, and a seat is one of two fixed places whose occupants trade. Choosing from a list can also say why someone won't do.
 
