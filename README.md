@@ -39,7 +39,7 @@ For the clerk's changes to such a plan (src/board.stet, src/seats.stet, src/coun
 - Editing, publishing or canceling a count changes no seat, though canceling a draft deletes that one count. Nor does recording a posting or an offer by phone.
 - A new route can't call `plans.save` until it's listed in src/main.stet. One that wrote a count by itself would be held only to the rules for every change.
 
-For each lineup that's shown or accepted (src/lineups.stet and src/lineups_spec.stet). The search isn't proved, so these are checked on every call, and what's proved is that the check is right and always made:
+For each lineup that's shown or accepted for such a plan (src/lineups.stet and src/lineups_spec.stet). The search isn't proved, so these are checked on every call, and what's proved is that the check is right and always made:
 - Every table stays mixed, and nobody is seated twice.
 - It releases only counters who have posted, and each is matched by a different one of its reserves, who has no other seat during those hours and has offered for that place or for any.
 - A mover hasn't posted, and changes tables to a released seat.

@@ -2,7 +2,7 @@ import calls { Edit, Seen }
 import server/access_test { Customer }
 import server/request_search
 import server/scenarios
-import ./board
+import ./board { Proposal }
 import ./by_phone
 import ./clerks { deputy }
 import ./counts { details }
@@ -87,8 +87,10 @@ fn set_up_volunteers(name: Str, lead: Lead) -> Customer {
 
   // What only works once comes last, so that all of those people can try it first.
   id = town.clerk.send(Server.counts.list())[0].heading.id
-  seat_by_lineup(edit town, id, if is_first { 0 } else { 2 }, counter)
-  town.assign(id, if is_first { 1 } else { 3 }, partner)
+  lineup = proposals_to_seat(edit town, id, if is_first { 0 } else { 2 }, counter)
+  town.clerk.send(Server.lineups.accept(id, Seen.of(lineup)))
+  single = proposals_to_seat(edit town, id, if is_first { 1 } else { 3 }, partner)
+  town.clerk.send(Server.board.accept(id, Seen.of(single[0])))
   _ = town.draft("{reserve} -", details("Draft of {name}", "2027-03-09"))
   town.clerk.send(Server.by_phone.post(id, town.id(counter), ""))
   town.clerk.send(said_yes(town, id, counter, reserve))
@@ -110,13 +112,13 @@ fn set_up_volunteers(name: Str, lead: Lead) -> Customer {
   }
 }
 
-// The test can't make up a lineup that would be accepted, so each poster gets their seat by one.
-fn seat_by_lineup(edit town: Town, id: Str, seat: Size, counter: Str) {
+// The test can't make up a proposal that would be accepted, so the counters get their seats that
+// way.
+fn proposals_to_seat(edit town: Town, id: Str, seat: Size, counter: Str) -> List<Proposal> {
   absentee = "absentee-{seat}"
   town.ids[absentee] = enroll(town.clerk, absentee, "Party of {absentee}", "")
   town.assign(id, seat, absentee)
   town.clerk.send(Server.by_phone.post(id, town.id(absentee), ""))
   town.clerk.send(said_yes(town, id, "any", counter))
-  proposals = town.clerk.send(Server.board.proposals(id, town.id(absentee), town.id(counter)))
-  town.clerk.send(Server.lineups.accept(id, Seen.of(proposals)))
+  town.clerk.send(Server.board.proposals(id, town.id(absentee), town.id(counter)))
 }
