@@ -6,10 +6,11 @@ places in one change.
 
 ## Open questions
 
-- **Should a lineup stay on the screen once a newer offer has made a better one?** We say no, since
-  the board follows changes as it always has. The server accepts the older lineup from any screen
-  that still shows it. But a screen that has caught up shows the new one, and stops the next press
-  once so that the clerk can look. The alternative is to freeze the lineups until they ask for more.
+- **Should Undo go once the count gets a new day or longer hours?** We say no, since the ticket doesn't
+  list that. The seats and postings come back, but the offers can't, by rule 11, and nobody else may
+  be mailed. So the clerk has to ask the reserves again by phone.
+- **Is a reserve who was excused before the Accept excused again after Undo?** We say yes, since Undo
+  puts things back, and their offer stands either way. The alternative is to count them as free.
 
 ## Rules that must always hold
 
@@ -36,6 +37,8 @@ places in one change.
 15. Each counter whom a lineup releases is matched by a different reserve, whose standing offer covers
     their place.
 16. No lineup, shown or accepted, has two people of one affiliation at a table, or seats anyone twice.
+17. Undo gives back every seat that its Accept changed and no other, or changes nothing.
+18. Only a clerk can undo, and no Accept is undone twice.
 
 ## Who may see and do what
 
@@ -44,9 +47,9 @@ places in one change.
   whose places are posted, but not who else has offered. They post their own place, offer to cover
   someone else's or any place, and take either back. Their screen never shows the whole seating plan,
   a lineup, or how an offer fits, even their own, since affiliations could be worked out from those.
-- **A clerk** sees everything. They keep the roster, plan counts, seat the counters, accept cover,
-  and record a posting or an offer for someone who phones. They can invite and disable other clerks.
-  A clerk's account isn't on the roster, and can't be seated.
+- **A clerk** sees everything. They keep the roster, plan counts, seat the counters, accept cover
+  or undo that, and record a posting or an offer for someone who phones. They can invite and disable
+  other clerks. A clerk's account isn't on the roster, and can't be seated.
 
 ## Other rules that people will notice
 
@@ -86,4 +89,16 @@ places in one change.
 - A lineup's reserves are free, in that they have no seat during those hours. One may take any released seat, whoever they offered for, or the seat of a counter who hasn't posted and who changes tables to a released one. Only the final seating has to be mixed. A posted counter who isn't released stays put and counts as a partner, and empty seats stay empty.
 - The best covers the most places, and then moves the fewest counters. Ties go to the one that covers the oldest posting that the other doesn't, and then to the one that seats the earliest offerer that the other doesn't. A reserve dates from their earliest standing offer at the count. A mover comes from the nearest table that will do.
 - With up to six posted places the lineups are exactly the best. With more they may fall short, and the board says so, but none leaves a place that an unused offer could still cover directly.
+- The lineups follow changes as the rest of the board does. A screen that has caught up shows a better one in place of the old, and stops the next press once so that the clerk can look.
 - Accept is refused if a released counter's posting has ended, the reserves' offers no longer cover those places one each, a reserve is no longer free, a mover has posted, anyone would get another table or partner than was shown, or a table would no longer be mixed. It goes by what stands now, so a posting or offer that has been made again counts, and a newer one doesn't stop it.
+
+### Undo
+
+- After an Accept, of a single arrangement or a lineup, that count's screen offers every clerk Undo for an hour, even across a restart, and says whom it would put back. Only the count's latest Accept can be undone, and an Undo that has gone is refused.
+- It goes sooner, and for good, if the count is over, a seat there changes, or someone whom the Accept seated or moved posts their place. Adding or removing empty tables changes no seat.
+- Everyone whom the Accept released or moved gets their old seat, and its reserves are reserves again. The released counters are no longer excused, and their places are posted again, with their old dates and no reason. A reserve who had been excused is so again, unless the day has changed.
+- The offers that the Accept ended stand again, with their old dates, apart from any that would have ended since: by a new time, by its posting being taken back, or by its reserve withdrawing it, retiring, or posting a place during those hours.
+- Other postings and offers stay, except that a released counter's own offers end at that count and at any that overlaps it, as when they posted. Nothing counts toward anyone's five times.
+- Undo is refused, and says why, while it would break rule 1, 2 or 10: an affiliation has been corrected, or a released counter has retired or been seated elsewhere during those hours. It stays on the screen, and works if the clerk puts that right in time.
+- Each person whose seat changes gets one notice and one letter. Nobody else is mailed, even about the places that are posted again. A released counter's letter says that their place is posted again, and is theirs until it's covered.
+- The history keeps the Accept, and gains a line that says it was undone.
