@@ -315,9 +315,9 @@ test "the board shows each lineup above the places, and one press makes it, what
     ]
 
     expect desk.texts(css(".lineup p")) == [
-      "Released: Dan",
+      "Would release: Dan",
       "Still uncovered: Dee",
-      "Released: Dan, Dee",
+      "Would release: Dan, Dee",
       "Every posted place is covered.",
     ]
     expect desk.texts(css(".lineup .pairing span")) == [

@@ -28,7 +28,7 @@ view LineupCard(count_id: Text, lineup: Lineup, is_first: Bool) {
       <h3>
         "Lineup: cover {lineup.released.size} of {lineup.released.size + lineup.uncovered.size} places, and move {@moved}"
       </h3>
-      <p class="released">"Released: {names(lineup.released)}"</p>
+      <p class="released">"Would release: {names(lineup.released)}"</p>
     </div>
     <div class="outcome">
       for proposal in lineup.proposals key proposal.counter_id { <Outcomes proposal={proposal}/> }
