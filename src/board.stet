@@ -14,6 +14,7 @@ import ./postings
 import ./roster { Person, people }
 import ./seating { has_nobody_twice, may_share, partner_at, seat_of, table_of }
 import ./state { State }
+import ./undoing
 
 // Where someone would sit, and with whom.
 pub data Pairing { person: Person, table: Int, partner: Person? }
@@ -210,7 +211,7 @@ export mutation accept(
       .first_where(it => case.proposal(it) == seen.value)
     else fail calls.invalid("The tables have changed since you saw that arrangement. Look again.")
   seats = case.vacancy.filled_by(arrangement)
-  plans.save(edit db, edit tx, staff, count_id, Count { ..planned, seats })
+  undoing.save_accept(edit db, edit tx, staff, count_id, seats)
 }
 
 fn Case.new(

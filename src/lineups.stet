@@ -18,6 +18,7 @@ import ./seating {
   unmixed_seat,
 }
 import ./state { State }
+import ./undoing
 
 // Each list has the oldest posting first.
 pub data Lineup { proposals: List<Proposal>, released: List<Person>, uncovered: List<Person> }
@@ -86,7 +87,7 @@ export mutation accept(
 
   planned = db.published_count(count_id, tx.now)
   seats = checked_plan(db, staff, count_id, planned, seen.value, tx.now)
-  plans.save(edit db, edit tx, staff, count_id, Count { ..planned, seats })
+  undoing.save_accept(edit db, edit tx, staff, count_id, seats)
 }
 
 // ## Asking the search

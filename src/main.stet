@@ -26,6 +26,7 @@ import ./routes
 import ./secrecy  // so that a release has to prove it
 import ./seats
 import ./state { database }
+import ./undoing
 
 // These are the only ways to look inside a private row. This doesn't cover a copy of what's in one.
 claim never uses private_rows.read_as except [
@@ -47,6 +48,7 @@ claim never uses plans.save except [
   seats.assign,
   seats.fill,
   seats.set_tables,
+  undoing.undo,
 ]
 
 // Only these three mail a volunteer about a count, and each claims whom it mails.

@@ -12,6 +12,7 @@ import ./offers
 import ./postings
 import ./seating { partner_at, seats_nobody_twice, table_of, unmixed_seat }
 import ./state { State }
+import ./undoing
 
 // A count that doesn't exist has no seats.
 pub spec fn seats_at(db: State, id: Str) -> [Text?] {
@@ -72,6 +73,7 @@ pub fn save(edit db: State, edit tx: Tx, staff: Staff, id: Str, take proposed: C
   var changed = proposed
   postings.settle(edit db, id, earlier, edit changed)
   offers.settle(edit db, id, earlier, changed)
+  undoing.settle(edit db, id, earlier, changed)
   notices.settle(edit db, edit tx, id, earlier, changed)
   history.record(edit db, edit tx, id, earlier, changed)
   db.counts.put(id, changed)

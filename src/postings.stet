@@ -9,6 +9,7 @@ import ./offers
 import ./plans
 import ./seating { seat_of }
 import ./state { Posting, State }
+import ./undoing
 
 pub fn post(edit db: State, edit tx: Tx, count_id: Str, counter_id: Str, reason: Note) {
   // Every free reserve is mailed, whether they'd fit or not, and no other volunteer is.
@@ -37,15 +38,14 @@ pub fn post(edit db: State, edit tx: Tx, count_id: Str, counter_id: Str, reason:
   }
 
   planned = db.published_count(count_id, tx.now)
-  if seat_of(planned.seats, counter_id) is none {
-    fail calls.invalid("There's no place to post, since the seating has changed.")
-  }
-
+  seat = seat_of(planned.seats, counter_id)
+    else fail calls.invalid("There's no place to post, since the seating has changed.")
   if db.postings.has((count_id, counter_id)) { fail calls.invalid("That place is already posted.") }
   (reserve_ids, same_time) =
     (plans.reserve_ids(db, planned, tx.now), plans.overlapping_ids(db, planned))
   db.postings.insert((count_id, counter_id), Private(counter_id, Posting { reason, at: tx.now }))
   offers.end_all_by(edit db.offers, counter_id, same_time)
+  undoing.settle_posting(edit db, count_id, seat)
 
   // Asking only those who'd fit would tell them the partner's affiliation.
   for reserve_id in reserve_ids {

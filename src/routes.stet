@@ -22,6 +22,7 @@ import ./roster
 import ./seats
 import ./sign_ins
 import ./state { database }
+import ./undoing
 
 // To keep one user from filling the server, add `calls_per_tenant` (`stet doc OVERLOAD`).
 pub fn config() -> http.Config {
@@ -49,6 +50,7 @@ pub fn add(edit router: backend.Router) {
   roster.add_routes(edit router)
   seats.add_routes(edit router)
   sign_ins.add_routes(edit router)
+  undoing.add_routes(edit router)
   backend.add_sign_out(edit router, database)
   router.background(() => account_mail.send_links(database))
   router.background(() => mailing.send_letters())

@@ -20,6 +20,7 @@ pub State is saved_state.Stored {
       offers: _,
       notices: _,
       tallies: _,
+      accepts: _,
     } = after
 
     is_clerk = tx.role >= Role.clerk.rank()

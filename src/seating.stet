@@ -23,6 +23,15 @@ pub fn seat_of(seats: [Text?], volunteer_id: Str) -> Size? {
   seats.find_where(occupant => occupant == volunteer_id)
 }
 
+// Adding or removing empty tables changes nobody's seat.
+pub fn has_same_occupants(one: [Text?], other: [Text?]) -> Bool {
+  for seat in 0..max(one.size, other.size) {
+    if (one.get(seat) else none) != (other.get(seat) else none) { return false }
+  }
+
+  true
+}
+
 // Anyone may sit across from an empty seat.
 pub fn may_share(affiliations: Affiliations, one: Text?, other: Text?) -> Bool {
   (some(one_id), some(other_id)) = (one, other) else return true

@@ -42,6 +42,14 @@ pub data Notice { known_table: Int?, is_rescheduled: Bool = false, at: Moment }
 // A change of seats, in words, with the names that people had at the time.
 pub data Record { at: Moment, clerk: Text, text: Text }
 
+// A counter whom an Accept took from their seat. If it released them, `posted_at` is when they had
+// posted. Their reason isn't kept.
+pub data Displaced { counter_id: Text, posted_at: Moment? }
+
+// What it takes to undo an Accept. `displaced` has each seat that it changed, in order, and
+// `excused` is as the count had it beforehand.
+pub data Accepted { id: Text, at: Moment, displaced: Map<Size, Displaced>, excused: List<Text> }
+
 pub type State {
   pub clerks: store.Table<Text, Name> = store.Table(),  // by account id
 
@@ -66,6 +74,9 @@ pub type State {
   // How often a volunteer has offered for a place, or posted it if it's their own. The key is the
   // count, the counter or `any_place`, and that volunteer.
   pub tallies: store.Table<(Text, Text, Text), Int> = store.Table(),
+
+  // Each count's latest Accept, until its Undo goes.
+  pub accepts: store.Table<Text, Accepted> = store.Table(),
 }
 
 pub State is store.Tables

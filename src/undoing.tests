@@ -1,0 +1,261 @@
+import calls { ExportCall }
+import tasks
+import server/scenarios { kill, start, wait }
+import ./agenda
+import ./board { accepting }
+import ./by_phone
+import ./clerks { deputy }
+import ./counts { details, reschedule, seen_heading }
+import ./cover
+import ./lineups
+import ./main { play }
+import ./night { Night, from_now }
+import ./retiring
+import ./roster { change_party }
+import ./seats
+
+with scenarios
+
+fn on_offer(scene: Night) -> Undo? { scene.town.clerk.send(Server.undoing.offered(scene.id)) }
+
+// Returns the call that the Undo on the clerk's screen would make.
+fn pressing(scene: Night) -> ExportCall<()> {
+  shown = on_offer(scene) else panic("Undo is offered")
+  Server.undoing.undo(scene.id, Seen.of(shown.accept_id))
+}
+
+fn press_undo(scene: Night) { scene.town.clerk.send(pressing(scene)) }
+
+fn accept(scene: Night, place: Int = 0, rank: Int = 0) {
+  scene.town.clerk.send(accepting(scene.town, scene.id, place: place, rank: rank))
+}
+
+fn seating(scene: Night) -> Text { scene.town.seating(scene.id) }
+
+fn sitting_of(scene: Night, name: Str) -> agenda.Sitting {
+  mine = scene.client(name).send(Server.agenda.mine()) else panic("they're a volunteer")
+  mine.sittings.first_where(it => it.id == scene.id) else panic("it's coming up")
+}
+
+fn is_excused(scene: Night, name: Str) -> Bool { sitting_of(scene, name).part is :excused(_) }
+
+const as_planned = "Dan Ray Dee Rita Don Uma"
+const as_accepted = "Dot Ray Don Rita Rex Uma"
+
+// Dot fits either posted place, and Rex only if Don moves.
+fn two_posted() -> Night {
+  scene = Night(as_planned, "Dot Rex Uri")
+  scene.post("Dan Dee")
+  scene.offer("Dot Rex", "any")
+  scene
+}
+
+fn suggested(scene: Night) -> List<lineups.Lineup> {
+  scene.town.clerk.send(Server.lineups.suggested(scene.id)).lineups
+}
+
+fn accept_the_move(scene: Night) {
+  scene.town.clerk.send(Server.lineups.accept(scene.id, Seen.of(suggested(scene)[1].proposals)))
+}
+
+fn after_a_lineup() -> Night {
+  scene = two_posted()
+  accept_the_move(scene)
+  scene
+}
+
+// ## Seats and postings
+
+fn posting_dates(scene: Night) -> List<Moment> {
+  scene.town.clerk.send(Server.board.posted(scene.id)).map(it => it.posted_at)
+}
+
+test "Undo says whom it would put back, and gives them their seats and their postings' dates" {
+  play(() => {
+    scene = two_posted()
+    dates = posting_dates(scene)
+    expect on_offer(scene) is none
+    accept_the_move(scene)
+    expect on_offer(scene)?.reserves == ["Dot", "Rex"]
+    expect on_offer(scene)?.counters == [
+      Returner { name: "Dan", table: 1, was_released: true },
+      Returner { name: "Dee", table: 2, was_released: true },
+      Returner { name: "Don", table: 3, was_released: false },
+    ]
+
+    wait(10m)
+    press_undo(scene)
+    expect seating(scene) == as_planned and posting_dates(scene) == dates
+    expect sitting_of(scene, "Dot").part is :reserve(_)
+
+    // If he were still excused, he'd be so again once his seat was emptied.
+    scene.take_back("Dan")
+    scene.town.assign(scene.id, 0, "-")
+    expect not is_excused(scene, "Dan")
+  })
+}
+
+test "a reserve who had been excused is so again, unless the day has changed" {
+  is_new_day = each(false, true)
+  play(() => {
+    scene = Night("Dan Ray Dot -", "")
+    scene.post("Dan Dot")
+    scene.town.assign(scene.id, 2, "-")
+    scene.offer("Dot", "Dan")
+    accept(scene)
+    if is_new_day {
+      reschedule(scene.town.clerk, scene.id, details("Election", "2027-03-09"))
+    }
+
+    press_undo(scene)
+    expect is_excused(scene, "Dot") == not is_new_day
+  })
+}
+
+// ## When it goes
+
+test "an Undo that has gone is refused, changes nothing and sends no mail" {
+  event = each("Dot posts", "Don posts", "taken back", "emptied", "refilled", "canceled", "late")
+  play(() => {
+    scene = after_a_lineup()
+    Night { town, id, .. } = scene
+    stale = pressing(scene)
+    match event {
+      "Dot posts" => scene.post("Dot")
+      "Don posts" => scene.post("Don")
+      "taken back" => {
+        town.clerk.send(Server.by_phone.post(id, town.id("Rex"), ""))
+        scene.take_back("Rex")
+      }
+      "emptied" => town.assign(id, 5, "-")
+      "refilled" => for name in ["-", "Uma"] { town.assign(id, 5, name) }
+      "canceled" => town.clerk.send(Server.counts.cancel(seen_heading(town.clerk, id)))
+      else => wait(61m)
+    }
+
+    (seats, since) = (seating(scene), from_now())
+    expect on_offer(scene) is none
+    expect town.clerk.send(stale) fails e and e.kind is :invalid
+    expect seating(scene) == seats and not seats.contains("Dan")
+    expect scene.mailed(since) == ""
+  })
+}
+
+test "Undo lasts an hour, across a restart" {
+  play(() => {
+    scene = after_a_lineup()
+    as_shown = pressing(scene)
+    wait(30m)
+    kill()
+    start([])
+    wait(29m)
+    scene.town.clerk.send(as_shown)
+    expect seating(scene) == as_planned
+  })
+}
+
+test "Undo goes when the count ends" {
+  play(() => {
+    scene = after_a_lineup()
+    stale = pressing(scene)
+    reschedule(scene.town.clerk, scene.id, details("Election", "2027-03-01", "08:00", "09:30"))
+    expect on_offer(scene) is not none
+    wait(30m)
+    expect on_offer(scene) is none
+    expect scene.town.clerk.send(stale) fails e and e.message.starts_with("This count is over")
+  })
+}
+
+test "Undo outlasts a change that leaves everyone in their seat" {
+  play(() => {
+    scene = two_posted()
+    Night { town, id, .. } = scene
+    town.clerk.send(Server.seats.set_tables(id, 5))
+    accept_the_move(scene)
+    as_shown = pressing(scene)
+    for tables in [3, 4] { town.clerk.send(Server.seats.set_tables(id, tables)) }
+    town.assign(id, 0, "Dot")
+    town.clerk.send(Server.lineups.accept(id, Seen.of([])))
+    _ = town.published("Dan Ray", details("Recount", "2027-03-09"))
+    town.clerk.send(as_shown)
+    expect seating(scene) == "{as_planned} - -"
+  })
+}
+
+test "only the latest Accept can be undone" {
+  play(() => {
+    scene = Night("Dan Ray Dee Rita", "Dot Dave")
+    scene.post("Dan Dee")
+    scene.offer("Dot Dave", "any")
+    accept(scene)
+    first = pressing(scene)
+    accept(scene)
+    expect scene.town.clerk.send(first) fails e and e.message.starts_with("There has been another")
+    press_undo(scene)
+    expect seating(scene) == "Dot Ray Dee Rita" and on_offer(scene) is none
+    expect scene.town.clerk.send(first) fails e and e.kind is :invalid
+  })
+}
+
+test "Undo is refused for as long as it would break a rule of seating" {
+  (event, refusal) = each(
+    ("affiliation", "Dee and Rita would share Table 2"),
+    ("elsewhere", "Dee would be seated at both"),
+    ("retired", "Dee has retired"),
+  )
+
+  play(() => {
+    scene = after_a_lineup()
+    Night { town, id, .. } = scene
+    (dee, other) = (town.id("Dee"), town.draft("- -", details("Absentee")))
+    match event {
+      "affiliation" => change_party(town.clerk, dee, "Republican")
+      "elsewhere" => town.assign(other, 0, "Dee")
+      else => town.clerk.send(Server.retiring.retire(dee))
+    }
+
+    since = from_now()
+    expect town.clerk.send(pressing(scene)) fails e and e.message.starts_with(refusal)
+    expect seating(scene) == as_accepted and scene.places() == [] and scene.mailed(since) == ""
+
+    change_party(town.clerk, dee, "Democratic")
+    town.assign(other, 0, "-")
+    town.clerk.send(Server.retiring.bring_back(dee))
+    press_undo(scene)
+    expect seating(scene) == as_planned
+  })
+}
+
+// ## At the same time
+
+test "two clerks press Undo at once, and it happens once" {
+  play(() => {
+    scene = after_a_lineup()
+    (clerks, press) = ([copy scene.town.clerk, deputy("gil").0], pressing(scene))
+    since = from_now()
+    replies = simulate(only: [], () => tasks.map_index(2, i => clerks[i].post_call(press)))
+    expect replies.map(reply => reply.status()).sorted() == [200, 400]
+    expect seating(scene) == as_planned and scene.mailed(since) == "Dan Dee Don Dot Rex"
+  })
+}
+
+test "a reserve posts their new place just as the clerk undoes, and one of them is told" {
+  play(() => {
+    scene = after_a_lineup()
+    callers = [copy scene.town.clerk, scene.client("Dot")]
+    requests = [pressing(scene), Server.cover.post(scene.id, "")]
+    replies = simulate(only: [], () => tasks.map_index(2, i => callers[i].post_call(requests[i])))
+    expect replies.map(reply => reply.status()).sorted() == [200, 400]
+    expect seating(scene) == if replies[0].status() == 200 { as_planned } else { as_accepted }
+  })
+}
+
+test "a volunteer can neither see an Undo nor ask for one" {
+  play(() => {
+    scene = after_a_lineup()
+    dan = scene.client("Dan")
+    expect dan.send(Server.undoing.offered(scene.id)) fails e and e.kind is :forbidden
+    expect dan.send(pressing(scene)) fails e and e.kind is :forbidden
+    expect seating(scene) == as_accepted
+  })
+}
