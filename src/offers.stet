@@ -46,6 +46,9 @@ pub fn withdraw(edit db: State, edit tx: Tx, count_id: Str, counter_id: Str, res
   }
 
   db.offers.remove((count_id, counter_id, reserve_id))
+
+  // An Accept may have just ended it, without their knowing.
+  db.ended_offers.remove((count_id, counter_id, reserve_id))
 }
 
 // Ends every offer for one place. It takes just this table, so that secrecy.stet can tell that its
@@ -155,6 +158,7 @@ pub fn settle(edit db: State, count_id: Str, earlier: Count, changed: Count) {
 
   if are_all_ended_by(earlier, changed) {
     _ = db.offers.remove_range(:under(count_id))
+    _ = db.ended_offers.remove_range(:under(count_id))
     return
   }
 

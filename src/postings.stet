@@ -41,10 +41,8 @@ pub fn post(edit db: State, edit tx: Tx, count_id: Str, counter_id: Str, reason:
   seat = seat_of(planned.seats, counter_id)
     else fail calls.invalid("There's no place to post, since the seating has changed.")
   if db.postings.has((count_id, counter_id)) { fail calls.invalid("That place is already posted.") }
-  (reserve_ids, same_time) =
-    (plans.reserve_ids(db, planned, tx.now), plans.overlapping_ids(db, planned))
-  db.postings.insert((count_id, counter_id), Private(counter_id, Posting { reason, at: tx.now }))
-  offers.end_all_by(edit db.offers, counter_id, same_time)
+  reserve_ids = plans.reserve_ids(db, planned, tx.now)
+  add(edit db, count_id, planned, counter_id, Posting { reason, at: tx.now })
   undoing.settle_posting(edit db, count_id, seat)
 
   // Asking only those who'd fit would tell them the partner's affiliation.
@@ -53,6 +51,14 @@ pub fn post(edit db: State, edit tx: Tx, count_id: Str, counter_id: Str, reason:
   }
 
   letters.to_clerks(db, edit tx, count_id, :posted(counter_id))
+}
+
+// Saves a posting, and ends its counter's own offers for those hours. It mails nobody.
+pub fn add(edit db: State, count_id: Str, planned: Count, counter_id: Str, posting: Posting) {
+  same_time = plans.overlapping_ids(db, planned)
+  db.postings.insert((count_id, counter_id), Private(counter_id, posting))
+  offers.end_all_by(edit db.offers, counter_id, same_time)
+  offers.end_all_by(edit db.ended_offers, counter_id, same_time)
 }
 
 pub fn take_back(edit db: State, edit tx: Tx, count_id: Str, counter_id: Str) {
@@ -95,5 +101,6 @@ pub fn settle(edit db: State, count_id: Str, earlier: Count, edit changed: Count
 
 fn remove(edit db: State, count_id: Str, counter_id: Str) {
   offers.end_all_for(edit db.offers, count_id, counter_id)
+  offers.end_all_for(edit db.ended_offers, count_id, counter_id)
   db.postings.remove((count_id, counter_id))
 }

@@ -18,6 +18,10 @@ export mutation retire(staff: Staff, edit db: State, edit tx: Tx, id: Text) {
     if key.2 == id { db.offers.remove(key) }
   }
 
+  for key in db.ended_offers.all().keys() {
+    if key.2 == id { db.ended_offers.remove(key) }
+  }
+
   if volunteer.account_id is some(account_id) {
     members.remove_account(edit tx, account_id, members.as_staff(staff), database)
   }

@@ -21,6 +21,7 @@ pub State is saved_state.Stored {
       notices: _,
       tallies: _,
       accepts: _,
+      ended_offers: _,
     } = after
 
     is_clerk = tx.role >= Role.clerk.rank()

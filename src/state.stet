@@ -77,6 +77,10 @@ pub type State {
 
   // Each count's latest Accept, until its Undo goes.
   pub accepts: store.Table<Text, Accepted> = store.Table(),
+
+  // The rows of `offers` that it ended, which Undo brings back. Whatever would have ended one of
+  // them since removes it from here.
+  pub ended_offers: store.Table<(Text, Text, Text), Moment> = store.Table(),
 }
 
 pub State is store.Tables

@@ -1,10 +1,10 @@
 // Undoing a count's latest Accept. What that changed is kept for as long as it can be undone.
 import calls { Seen }
 import server/backend { Now, Staff, Tx }
-import server/private_rows { Private }
 import ./access
 import ./count { Count }
 import ./plans
+import ./postings
 import ./seating { has_same_occupants, table_of }
 import ./state { Accepted, Displaced, Posting, State }
 
@@ -48,9 +48,11 @@ export mutation undo(staff: Staff, edit db: State, edit tx: Tx, count_id: Text, 
   planned.excused = accepted.excused
   for _, displaced in accepted.displaced {
     at = displaced.posted_at else continue
-    post_again(edit db, count_id, displaced.counter_id, at)
+    _ = db.active_volunteer(displaced.counter_id)
+    postings.add(edit db, count_id, planned, displaced.counter_id, Posting { reason: "", at })
   }
 
+  for (key, at) in db.ended_offers.all().under(count_id).to_list() { db.offers.put(key, at) }
   forget(edit db, count_id)
   plans.save(edit db, edit tx, staff, count_id, planned)
 }
@@ -67,17 +69,11 @@ fn seats_before(accepted: Accepted, seats: [Text?]) -> List<Text?> {
   restored
 }
 
-// Unlike a new posting, this mails nobody.
-fn post_again(edit db: State, count_id: Str, counter_id: Str, at: Moment) {
-  _ = db.active_volunteer(counter_id)
-  db.postings.insert((count_id, counter_id), Private(counter_id, Posting { reason: "", at }))
-}
-
 // ## Keeping what an Accept changed
 
 // Saves the seats that an Accept leads to, so that it can be undone.
 pub fn save_accept(edit db: State, edit tx: Tx, staff: Staff, count_id: Str, seats: List<Text?>) {
-  earlier = db.count(count_id)
+  (earlier, standing) = (db.count(count_id), db.offers.all().under(count_id).to_list())
   displaced = displaced_by(db, staff, count_id, earlier.seats, seats)
   plans.save(edit db, edit tx, staff, count_id, Count { ..copy earlier, seats })
   if displaced.is_empty() { return }
@@ -87,6 +83,10 @@ pub fn save_accept(edit db: State, edit tx: Tx, staff: Staff, count_id: Str, sea
     displaced,
     excused: earlier.excused,
   })
+
+  for (key, at) in standing {
+    if not db.offers.has(key) { db.ended_offers.put(key, at) }
+  }
 }
 
 fn displaced_by(
@@ -124,4 +124,7 @@ pub fn settle_posting(edit db: State, count_id: Str, seat: Size) {
   if db.accepts.get(count_id)?.displaced.has(seat) == true { forget(edit db, count_id) }
 }
 
-fn forget(edit db: State, count_id: Str) { db.accepts.remove(count_id) }
+fn forget(edit db: State, count_id: Str) {
+  db.accepts.remove(count_id)
+  _ = db.ended_offers.remove_range(:under(count_id))
+}

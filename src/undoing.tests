@@ -1,6 +1,6 @@
 import calls { ExportCall }
 import tasks
-import server/scenarios { kill, start, wait }
+import server/scenarios { kill, start, stored_rows, wait }
 import ./agenda
 import ./board { accepting }
 import ./by_phone
@@ -10,6 +10,7 @@ import ./cover
 import ./lineups
 import ./main { play }
 import ./night { Night, from_now }
+import ./offers
 import ./retiring
 import ./roster { change_party }
 import ./seats
@@ -112,6 +113,148 @@ test "a reserve who had been excused is so again, unless the day has changed" {
   })
 }
 
+// ## Offers
+
+fn offers_for_any(scene: Night) -> Text {
+  offered = scene.town.clerk.send(Server.board.for_any_place(scene.id)).offered
+  offered.map(it => it.name).join(" ")
+}
+
+// Dave is accepted for Dan, which ends Dot's offer too.
+fn after_a_single() -> Night {
+  scene = Night("Dan Ray", "Dot Dave")
+  scene.client("Dan").send(Server.cover.post(scene.id, "Flu"))
+  scene.offer("Dot Dave", "Dan")
+  accept(scene, rank: 1)
+  scene
+}
+
+test "a place comes back with its offers and no reason, and another offer can be accepted" {
+  play(() => {
+    scene = after_a_single()
+    expect not stored_rows().any(row => row.value.contains("Flu"))
+    since = from_now()
+    press_undo(scene)
+    expect seating(scene) == "Dan Ray" and scene.places() == ["Dan: Dot Dave"]
+    expect scene.town.clerk.send(Server.board.posted(scene.id))[0].reason == ""
+    expect sitting_of(scene, "Dot").part is :reserve([opening]) and opening.is_offered
+    expect scene.mailed(since) == "Dan Dave"
+    accept(scene)
+    expect seating(scene) == "Dot Ray"
+  })
+}
+
+test "after a lineup is undone, the board is just as it was" {
+  play(() => {
+    scene = two_posted()
+    (places, shown) = (scene.town.clerk.send(Server.board.posted(scene.id)), suggested(scene))
+    accept_the_move(scene)
+    since = from_now()
+    press_undo(scene)
+    expect seating(scene) == as_planned and scene.places() == ["Dan: Dot Rex", "Dee: Dot Rex"]
+    expect scene.town.clerk.send(Server.board.posted(scene.id)) == places
+    expect suggested(scene) == shown and shown.size == 2
+    expect scene.mailed(since) == "Dan Dee Don Dot Rex"
+  })
+}
+
+test "later postings and offers stay, behind those that come back" {
+  play(() => {
+    scene = after_a_lineup()
+    scene.post("Ray")
+    scene.offer("Uri", "any")
+    press_undo(scene)
+    expect scene.places().map(it => it.first_bytes(3)) == ["Dan", "Dee", "Ray"]
+    expect offers_for_any(scene) == "Dot Rex Uri"
+  })
+}
+
+test "a counter who is put back loses their offers for those hours, and keeps the rest" {
+  play(() => {
+    scene = after_a_lineup()
+    at_count = ["2027-03-02", "2027-03-09"].map(day => Night {
+      ..copy scene,
+      id: scene.town.published("- -", details("Absentee", day)),
+    })
+
+    for night in [copy scene] + at_count { night.offer("Dan Uri", "any") }
+    press_undo(scene)
+    scene.town.assign(scene.id, 0, "-")  // While he's seated, an offer of his wouldn't show.
+    expect offers_for_any(scene) == "Dot Rex Uri"
+    expect at_count.map(offers_for_any) == ["Uri", "Dan Uri"]
+  })
+}
+
+test "an offer that comes back doesn't count toward the five times" {
+  play(() => {
+    scene = Night("Dan Ray", "Dot")
+    scene.post("Dan")
+    for time in 1..=4 {
+      if time > 1 { scene.withdraw("Dot", "any") }
+      scene.offer("Dot", "any")
+    }
+
+    accept(scene)
+    press_undo(scene)
+    expect offers_for_any(scene) == "Dot"
+    scene.withdraw("Dot", "any")
+    scene.offer("Dot", "any")
+    scene.withdraw("Dot", "any")
+    expect scene.offer("Dot", "any") fails e and e.message.starts_with("You've done that 5 times")
+  })
+}
+
+test "an offer doesn't come back if it would have ended since" {
+  (event, place) = each(
+    ("withdrawn", "Dan: Dave"),
+    ("retired", "Dan: Dave"),
+    ("posted elsewhere", "Dan: Dave"),
+    ("longer, and back", "Dan:"),
+    ("shorter", "Dan: Dot Dave"),
+  )
+
+  play(() => {
+    scene = after_a_single()
+    Night { town, id, .. } = scene
+    match event {
+      "withdrawn" => scene.withdraw("Dot", "Dan")
+      "retired" => {
+        town.clerk.send(Server.retiring.retire(town.id("Dot")))
+        town.clerk.send(Server.retiring.bring_back(town.id("Dot")))
+      }
+      "posted elsewhere" => {
+        other = town.published("Dot -", details("Absentee"))
+        scene.client("Dot").send(Server.cover.post(other, ""))
+        town.assign(other, 0, "-")
+      }
+      "longer, and back" => for end in ["23:30", "23:00"] {
+        reschedule(town.clerk, id, details("Town election", end: end))
+      }
+      else => reschedule(town.clerk, id, details("Town election", end: "22:00"))
+    }
+
+    press_undo(scene)
+    expect seating(scene) == "Dan Ray" and scene.places() == [place]
+  })
+}
+
+test "a reserve's offer for another place comes back, unless that posting has been taken back" {
+  is_taken_back = each(false, true)
+  play(() => {
+    scene = Night("Dan Ray Dee Rita", "Dot")
+    scene.post("Dan Dee")
+    for place in ["Dan", "Dee"] { scene.offer("Dot", place) }
+    accept(scene)
+    if is_taken_back {
+      scene.take_back("Dee")
+      scene.post("Dee")
+    }
+
+    press_undo(scene)
+    expect scene.places() == ["Dan: Dot", if is_taken_back { "Dee:" } else { "Dee: Dot" }]
+  })
+}
+
 // ## When it goes
 
 test "an Undo that has gone is refused, changes nothing and sends no mail" {
@@ -193,6 +336,7 @@ test "only the latest Accept can be undone" {
     expect scene.town.clerk.send(first) fails e and e.message.starts_with("There has been another")
     press_undo(scene)
     expect seating(scene) == "Dot Ray Dee Rita" and on_offer(scene) is none
+    expect offers_for_any(scene) == "Dave" and scene.places() == ["Dee: Dave"]
     expect scene.town.clerk.send(first) fails e and e.kind is :invalid
   })
 }
