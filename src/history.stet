@@ -17,10 +17,18 @@ export query of_count(_: Staff, db: State, count_id: Text) -> List<Line> {
   })
 }
 
-pub fn record(edit db: State, edit tx: Tx, count_id: Str, earlier: Count, changed: Count) {
+pub fn record(
+  edit db: State,
+  edit tx: Tx,
+  count_id: Str,
+  earlier: Count,
+  changed: Count,
+  is_undo: Bool,
+) {
   if earlier.status is :draft { return }
   ids = Set.of((earlier.seats + changed.seats).filter_map(id => id))
   var sentences = List<Text>()
+  if is_undo { sentences.push("The last Accept was undone.") }
   for id in ids {
     if describe(earlier, changed, id) is some(what) {
       sentences.push("{db.volunteer(id).name} {what}.")

@@ -19,6 +19,7 @@ pub type Topic =
   | offered(counter_id: Text, reserve_id: Text)
   | offers_ended
   | offer_for_any_ended
+  | posted_again(counter_id: Text)
 
 pub data Letter { account_id: Text, count_id: Text, topic: Topic }
 
@@ -86,6 +87,12 @@ pub fn wording(db: State, letter: Letter, now: Moment) -> Wording? {
 fn message(db: State, count_id: Str, planned: Count, topic: Topic) -> (Text, Text)? {
   match topic {
     :own_seat(id) => seat_message(try notices.news_for(db, count_id, id))
+    :posted_again(id) => {
+      seat_message(
+        try notices.news_for(db, count_id, id),
+        is_posted_again: db.postings.has((count_id, id)),
+      )
+    }
     _ if planned.status is :canceled => none
     :cover_wanted(id) if db.postings.has((count_id, id)) =>
       ("{try db.name_of(id)} can't come", "If you could cover, please make an offer.")
@@ -124,7 +131,7 @@ fn new_time_message(db: State, count_id: Str, details: Details) -> (Text, Text) 
   (headline, paragraphs.filter(it => not it.is_empty()).join("\n\n"))
 }
 
-fn seat_message(news: News) -> (Text, Text) {
+fn seat_message(news: News, is_posted_again: Bool = false) -> (Text, Text) {
   headline: Text = match news.change {
     :seated(table) => "You're seated at Table {table}"
     :moved(from, to) => "You've been moved from Table {from} to Table {to}"
@@ -132,8 +139,14 @@ fn seat_message(news: News) -> (Text, Text) {
     :canceled => "The count has been canceled"
   }
 
+  posted = if is_posted_again and news.change is not :canceled {
+    "Your place is posted again, and is yours until it's covered. "
+  } else {
+    ""
+  }
+
   warning = if news.is_rescheduled { "The time or the venue has changed. " } else { "" }
-  (headline, "{warning}Please sign in and press “Got it”, so that the clerk knows.")
+  (headline, "{posted}{warning}Please sign in and press “Got it”, so that the clerk knows.")
 }
 
 fn particulars(details: Details) -> Text {

@@ -1,5 +1,6 @@
 import calls { ExportCall, Seen }
 import random
+import server/private_rows { Private }
 import server/scenarios { Checkpoint, checkpoint, wait }
 import ./board { accepting }
 import ./by_phone
@@ -7,7 +8,7 @@ import ./counts { details, seen_heading }
 import ./cover
 import ./main { play }
 import ./offers { offer }
-import ./state { Notice }
+import ./state { Notice, Posting }
 import ./town { Town }
 
 with scenarios
@@ -105,6 +106,14 @@ test "a letter that's held up gives the latest table, and is dropped once it's n
   expect wording(db, Letter { ..letter, topic: :offers_ended }, hours.from) is none
   expect wording(db, Letter { ..letter, topic: :offer_for_any_ended }, hours.from)?.subject
     == "Town election: The count has a new time"
+
+  // A letter about an Undo only says that the place is posted while that's so.
+  about_undo = Letter { ..copy letter, topic: :posted_again("dan") }
+  expect wording(db, about_undo, hours.from) == wording(db, letter, hours.from)
+  db.postings.put(("c", "dan"), Private("dan", Posting { reason: "", at: hours.from }))
+  expect wording(db, about_undo, hours.from)?.text.contains("posted again") == true
+  _ = db.counts.update("c", it => it.status = :canceled)
+  expect wording(db, about_undo, hours.from) == wording(db, letter, hours.from)
 }
 
 // ## What one volunteer can cost

@@ -6,7 +6,7 @@ import server/http
 import server/members { Members }
 import ./access
 import ./count { Count }
-import ./letters
+import ./letters { Topic }
 import ./roster { Person, people }
 import ./seating { seat_of, table_of }
 import ./sign_ins
@@ -79,7 +79,10 @@ pub fn news_for(db: State, count_id: Str, volunteer_id: Str) -> News? {
 // Gives a notice to everyone who now has to be somewhere else. A new partner doesn't call for one.
 pub fn settle(edit db: State, edit tx: Tx, count_id: Str, earlier: Count, changed: Count) {
   claim before letters.to_volunteer(_, _, id, about, topic) {
-    is_affected(earlier, changed, id) and about == count_id and topic == :own_seat(id)
+    is_put_back = table_for(earlier, id) is none and (old db).postings.has((count_id, id))
+    is_affected(earlier, changed, id)
+      and about == count_id
+      and topic == if is_put_back { :posted_again(id) } else { :own_seat(id) }
   }
 
   claim every id: Text {
@@ -107,7 +110,11 @@ pub fn settle(edit db: State, edit tx: Tx, count_id: Str, earlier: Count, change
       else Notice { known_table: was, is_rescheduled: is_new_plan, at: tx.now }
     notice.at = tx.now
     db.notices.put((count_id, id), notice)
-    letters.to_volunteer(db, edit tx, id, count_id, :own_seat(id))
+
+    // Only Undo gives someone a seat that's posted already.
+    is_posted_again = was is none and db.postings.has((count_id, id))
+    topic: Topic = if is_posted_again { :posted_again(id) } else { :own_seat(id) }
+    letters.to_volunteer(db, edit tx, id, count_id, topic)
   }
 }
 

@@ -33,7 +33,7 @@ pub spec fn keeps_everyone_in_place(before: State, after: State) -> Bool {
   }
 }
 
-pub fn save(edit db: State, edit tx: Tx, staff: Staff, id: Str, take proposed: Count) {
+pub fn save(edit db: State, edit tx: Tx, staff: Staff, id: Str, take proposed: Count, is_undo: Bool = false) {
   claim db.counts.differs_only_at(old db.counts, id)
   claim if succeeds {
     db.counts.row(id) is some(saved)
@@ -75,7 +75,7 @@ pub fn save(edit db: State, edit tx: Tx, staff: Staff, id: Str, take proposed: C
   offers.settle(edit db, id, earlier, changed)
   undoing.settle(edit db, id, earlier, changed)
   notices.settle(edit db, edit tx, id, earlier, changed)
-  history.record(edit db, edit tx, id, earlier, changed)
+  history.record(edit db, edit tx, id, earlier, changed, is_undo)
   db.counts.put(id, changed)
   check_all(db, staff, tx.now)
   if offers.are_all_ended_by(earlier, changed) {

@@ -54,7 +54,7 @@ export mutation undo(staff: Staff, edit db: State, edit tx: Tx, count_id: Text, 
 
   for (key, at) in db.ended_offers.all().under(count_id).to_list() { db.offers.put(key, at) }
   forget(edit db, count_id)
-  plans.save(edit db, edit tx, staff, count_id, planned)
+  plans.save(edit db, edit tx, staff, count_id, planned, is_undo: true)
 }
 
 fn undoable(db: State, count_id: Str, now: Moment) -> Accepted? {

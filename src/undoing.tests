@@ -7,9 +7,12 @@ import ./by_phone
 import ./clerks { deputy }
 import ./counts { details, reschedule, seen_heading }
 import ./cover
+import ./history
+import ./letters { mail_to }
 import ./lineups
 import ./main { play }
 import ./night { Night, from_now }
+import ./notices
 import ./offers
 import ./retiring
 import ./roster { change_party }
@@ -255,6 +258,49 @@ test "a reserve's offer for another place comes back, unless that posting has be
   })
 }
 
+// ## Who is told
+
+fn untold(scene: Night) -> List<notices.Untold> {
+  scene.town.clerk.send(Server.notices.untold(scene.id))
+}
+
+test "each person whose seat changes gets one notice and one letter, and no clerk gets any" {
+  play(() => {
+    (scene, _) = (after_a_lineup(), deputy("gil"))
+    since = from_now()
+    for entry in untold(scene) {
+      scene.town.clerk.send(
+        Server.notices.mark_told(scene.id, entry.person.id, Seen.of(entry.news))
+      )
+    }
+
+    press_undo(scene)
+    expect untold(scene).map(it => Text(it.person.name)) == ["Dan", "Dee", "Don", "Dot", "Rex"]
+    expect untold(scene).map(it => it.news.change)
+      == [:seated(1), :seated(2), :moved(2, 3), :released, :released]
+
+    posted = "Your place is posted again, and is yours until it's covered."
+    expect scene.mailed(since) == "Dan Dee Don Dot Rex" and mail_to("gil", since) == ""
+    expect mail_to("Dan", since).starts_with("You're seated at Table 1. {posted} Please")
+    expect mail_to("Dee", since).starts_with("You're seated at Table 2. {posted} Please")
+    expect mail_to("Don", since).starts_with("You've been moved from Table 2 to Table 3. Please")
+    expect mail_to("Dot", since).starts_with("You no longer have a seat")
+  })
+}
+
+test "the history keeps the Accept, and says who undid it" {
+  play(() => {
+    scene = after_a_lineup()
+    deputy("gil").0.send(pressing(scene))
+    expect scene.town.clerk.send(Server.history.of_count(scene.id))
+        .map(it => "{it.clerk}: {it.text}")
+      == [
+        "gil: The last Accept was undone. Dot was released from Table 1. Don moved from Table 2 to Table 3. Rex was released from Table 3. Dan was seated at Table 1. Dee was seated at Table 2.",
+        "Town Clerk: Dan was released from Table 1. Dee was released from Table 2. Don moved from Table 3 to Table 2. Dot was seated at Table 1. Rex was seated at Table 3.",
+      ]
+  })
+}
+
 // ## When it goes
 
 test "an Undo that has gone is refused, changes nothing and sends no mail" {
@@ -393,6 +439,23 @@ test "a reserve posts their new place just as the clerk undoes, and one of them 
     expect seating(scene) == if replies[0].status() == 200 { as_planned } else { as_accepted }
   })
 }
+
+test "an Undo is saved whole and once, even if the server crashes or its disk fails" {
+  set_time_limit(3m)
+  play(() => {
+    scene = after_a_single()
+    (same_call, press) = (scene.town.clerk.with_header("idempotency-key", "k1"), pressing(scene))
+    _ = from_now()
+    _ = simulate(() => same_call.post_call(press))
+    same_call.send(press)
+    kill()
+    start([])
+    expect seating(scene) == "Dan Ray" and scene.places() == ["Dan: Dot Dave"]
+    expect scene.town.clerk.send(Server.history.of_count(scene.id)).size == 2
+  })
+}
+
+// ## Who may
 
 test "a volunteer can neither see an Undo nor ask for one" {
   play(() => {
