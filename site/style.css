@@ -14,7 +14,7 @@
 }
 
 main { overflow-wrap: break-word }
-h1, h2, h3, .calls strong, .pairing, .offer-heading, .facts, .callout > div { overflow-wrap: anywhere }
+h1, h2, h3, .calls strong, .pairing, .offer-heading, .facts, .callout > div, .history p { overflow-wrap: anywhere }
 
 .account-name { max-width: 12rem; overflow: hidden; text-overflow: ellipsis; white-space: nowrap }
 .account-link { display: flex; align-items: center; gap: .5rem; color: inherit; text-decoration: none }
@@ -68,6 +68,7 @@ h1, h2, h3, .calls strong, .pairing, .offer-heading, .facts, .callout > div { ov
 /* The clerk's board */
 .posted-heading { display: flex; flex-wrap: wrap; align-items: flex-start; gap: .75rem }
 .posted-heading > div { flex: 1 1 20rem }
+.undo p { margin: .15rem 0 0 }
 .lineup { border-color: var(--primary); overflow-wrap: anywhere }
 :is(.lineup, .posted-place, .any-place-offers) h3 { font: 600 1.3rem/1.4 var(--font-heading) }
 .facts > .posted-seat { flex-wrap: wrap }

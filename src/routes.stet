@@ -55,6 +55,7 @@ pub fn add(edit router: backend.Router) {
   router.background(() => account_mail.send_links(database))
   router.background(() => mailing.send_letters())
   router.background(() => reasons.keep_deleting())
+  router.background(() => undoing.keep_forgetting())
 }
 
 // Says who sent each request.

@@ -48,7 +48,21 @@ pub data Displaced { counter_id: Text, posted_at: Moment? }
 
 // What it takes to undo an Accept. `displaced` has each seat that it changed, in order, and
 // `excused` is as the count had it beforehand.
-pub data Accepted { id: Text, at: Moment, displaced: Map<Size, Displaced>, excused: List<Text> }
+pub data Accepted {
+  id: Text,
+  at: Moment,
+  count_ends: Moment,
+  displaced: Map<Size, Displaced>,
+  excused: List<Text>,
+}
+
+pub fn Accepted.until(self) -> Moment { min(@at + 1h, @count_ends) }
+
+pub data AcceptedIndexes { until: store.Due }
+
+pub AcceptedIndexes is store.Indexes<Text, Accepted> {
+  fn add_keys(edit self, _count_id: Text, accepted: Accepted) { @until.add(accepted.until()) }
+}
 
 pub type State {
   pub clerks: store.Table<Text, Name> = store.Table(),  // by account id
@@ -76,7 +90,7 @@ pub type State {
   pub tallies: store.Table<(Text, Text, Text), Int> = store.Table(),
 
   // Each count's latest Accept, until its Undo goes.
-  pub accepts: store.Table<Text, Accepted> = store.Table(),
+  pub accepts: store.Table<Text, Accepted, store.InMemory, AcceptedIndexes> = store.Table(),
 
   // The rows of `offers` that it ended, which Undo brings back. Whatever would have ended one of
   // them since removes it from here.

@@ -1,14 +1,13 @@
 // Undoing a count's latest Accept. What that changed is kept for as long as it can be undone.
 import calls { Seen }
 import server/backend { Now, Staff, Tx }
+import server/jobs
 import ./access
 import ./count { Count }
 import ./plans
 import ./postings
 import ./seating { has_same_occupants, table_of }
-import ./state { Accepted, Displaced, Posting, State }
-
-const time_to_undo = 1h
+import ./state { database, Accepted, Displaced, Posting, State }
 
 // A counter whom Undo would put back. One who wasn't released was moved.
 pub data Returner { name: Text, table: Int, was_released: Bool }
@@ -59,7 +58,7 @@ export mutation undo(staff: Staff, edit db: State, edit tx: Tx, count_id: Text, 
 
 fn undoable(db: State, count_id: Str, now: Moment) -> Accepted? {
   accepted = try db.accepts.get(count_id)
-  if db.is_over(count_id, now) or now >= accepted.at + time_to_undo { return none }
+  if db.is_over(count_id, now) or now >= accepted.until() { return none }
   accepted
 }
 
@@ -80,6 +79,7 @@ pub fn save_accept(edit db: State, edit tx: Tx, staff: Staff, count_id: Str, sea
   db.accepts.put(count_id, Accepted {
     id: tx.new_id(),
     at: tx.now,
+    count_ends: earlier.hours.until,
     displaced,
     excused: earlier.excused,
   })
@@ -114,14 +114,27 @@ fn displaced_by(
 pub fn settle(edit db: State, count_id: Str, earlier: Count, changed: Count) {
   if not has_same_occupants(earlier.seats, changed.seats) {
     forget(edit db, count_id)
-  } else if changed.details.day != earlier.details.day {
-    _ = db.accepts.update(count_id, accepted => { accepted.excused = [] })
+    return
   }
+
+  _ = db.accepts.update(count_id, accepted => {
+    accepted.count_ends = changed.hours.until
+    if changed.details.day != earlier.details.day { accepted.excused = [] }
+  })
 }
 
 // Undo goes for good once someone whom the Accept seated or moved has posted their place.
 pub fn settle_posting(edit db: State, count_id: Str, seat: Size) {
   if db.accepts.get(count_id)?.displaced.has(seat) == true { forget(edit db, count_id) }
+}
+
+// This runs until the server stops. Its change is what takes Undo off a screen that's left open.
+pub fn keep_forgetting() {
+  jobs.when_due(
+    database,
+    db => db.accepts.times(it => it.until),
+    (db, _, id) => forget(edit db, id),
+  )
 }
 
 fn forget(edit db: State, count_id: Str) {

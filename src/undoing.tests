@@ -1,6 +1,7 @@
 import calls { ExportCall }
 import tasks
-import server/scenarios { kill, start, stored_rows, wait }
+import test_tabs { css }
+import server/scenarios { becomes_true, kill, start, stored_rows, wait }
 import ./agenda
 import ./board { accepting }
 import ./by_phone
@@ -13,7 +14,6 @@ import ./lineups
 import ./main { play }
 import ./night { Night, from_now }
 import ./notices
-import ./offers
 import ./retiring
 import ./roster { change_party }
 import ./seats
@@ -463,6 +463,94 @@ test "a volunteer can neither see an Undo nor ask for one" {
     dan = scene.client("Dan")
     expect dan.send(Server.undoing.offered(scene.id)) fails e and e.kind is :forbidden
     expect dan.send(pressing(scene)) fails e and e.kind is :forbidden
+    expect seating(scene) == as_accepted
+  })
+}
+
+// ## Through the page
+
+test "every clerk's screen says whom Undo would put back, and one press does it, whatever the network does"
+    with test_tabs {
+  play(() => {
+    scene = two_posted()
+    desk = scene.town.clerk.open_tab("/counts/{scene.id}")
+    expect not desk.is_visible("Undo")
+    desk.click("Accept the lineup that moves 1 counter")
+    for tab in [copy desk, deputy("gil").0.open_tab("/counts/{scene.id}")] {
+      expect tab.texts(css(".undo p")) == [
+        "Would put back: Dan at Table 1, Dee at Table 2, Don at Table 3",
+        "Would be posted again: Dan, Dee",
+        "Would go back to the reserves: Dot, Rex",
+      ]
+    }
+
+    for name in ["Dan", "Don", "Dot"] {
+      expect not scene.client(name).open_tab("/").screen().contains("Undo")
+    }
+
+    desk.set_network(each(:ok, :lost_request(1), :lost_reply(1)))
+    desk.click("Undo")
+    expect becomes_true(45s, () => desk.is_visible("The Accept is undone."))
+    expect desk.texts(css(".seat-name")).join(" ") == as_planned and not desk.is_visible("Undo")
+    expect desk.texts(css(".posted-place h3")) == ["Dan can't come", "Dee can't come"]
+    expect desk.count(css(".lineup")) == 2 and desk.count(css(".history p")) == 2
+
+    dan = scene.client("Dan").open_tab("/")
+    expect dan.is_visible("You're seated at Table 1.")
+    expect dan.is_visible("Your place is posted, and it's still yours.")
+    expect scene.client("Dot").open_tab("/").is_visible("You've offered to cover any place")
+  })
+}
+
+test "another clerk's later Accept stops the next press, and a clerk's own doesn't" with test_tabs {
+  is_own = each(false, true)
+  play(() => {
+    scene = Night("Dan Ray Dee Rita", "Dot Dave")
+    scene.post("Dan Dee")
+    scene.offer("Dot Dave", "any")
+    desk = scene.town.clerk.open_tab("/counts/{scene.id}")
+    desk.click("Accept Dot for Dan")
+    if is_own {
+      desk.click("Accept Dave for Dee")
+    } else {
+      deputy("gil").0.send(accepting(scene.town, scene.id))
+      wait(5s)
+      desk.click("Undo")
+      expect desk.has_text(css("body"), "has changed since")
+    }
+
+    expect seating(scene) == "Dot Ray Dave Rita"
+    expect desk.is_visible("Would put back: Dee at Table 2")
+    desk.click("Undo")
+    expect seating(scene) == "Dot Ray Dee Rita" and not desk.is_visible("Undo")
+  })
+}
+
+test "Undo leaves an open screen after an hour, or when the count ends" with test_tabs {
+  set_time_limit(2m)
+  (end, time_left) = each(("23:00", 60m), ("09:25", 23m))
+  play(() => {
+    scene = two_posted()
+    wait(2m)  // So that the job which deletes reasons doesn't happen to refresh the screen.
+    accept(scene)
+    reschedule(scene.town.clerk, scene.id, details("Election", "2027-03-01", "08:00", end))
+    desk = scene.town.clerk.open_tab("/counts/{scene.id}")
+    wait(time_left - 1m)
+    expect desk.is_visible("Undo")
+    wait(1m)
+    expect becomes_true(5s, () => not desk.is_visible("Undo"))
+  })
+}
+
+test "a press that arrives after Undo has gone is refused, and the clerk is told" with test_tabs {
+  play(() => {
+    scene = after_a_lineup()
+    desk = scene.town.clerk.open_tab("/counts/{scene.id}")
+    desk.set_network(:late_request(5s))
+    desk.click("Undo")
+    scene.post("Dot")
+    expect becomes_true(30s, () => desk.has_text(css("body"), "can no longer be undone"))
+    wait(1m)  // The page gave up on its first try, which is still on its way.
     expect seating(scene) == as_accepted
   })
 }

@@ -17,6 +17,7 @@ import ../../src/history
 import ../../src/lineups
 import ../../src/notices
 import ../../src/seats
+import ../../src/undoing
 
 view CountScreen(id: Text) at "/counts/{id}" in Shell {
   live summary = await Server.counts.one(id)
@@ -24,6 +25,7 @@ view CountScreen(id: Text) at "/counts/{id}" in Shell {
   live places = await Server.board.posted(id)
   live suggestions = await Server.lineups.suggested(id)
   live any_place = await Server.board.for_any_place(id)
+  live undo = await Server.undoing.offered(id)
   live untold = await Server.notices.untold(id)
   live lines = await Server.history.of_count(id)
   live heading = @summary.heading
@@ -53,6 +55,7 @@ view CountScreen(id: Text) at "/counts/{id}" in Shell {
       places={@places}
       suggestions={@suggestions}
       any_place={@any_place}
+      undo={@undo}
     />
   }
   <SeatingPlan

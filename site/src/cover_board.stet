@@ -6,11 +6,13 @@ import ../../src/by_phone
 import ../../src/count { Details }
 import ../../src/lineups { Suggestions }
 import ../../src/roster { Person }
+import ../../src/undoing { Undo }
 import ./any_place_offers { AnyPlaceOffers }
 import ./lineup_cards { LineupCards }
 import ./offer_row { OfferRow }
 import ./person_parts { PartyTag }
 import ./phone_list { PhoneList }
+import ./undo_banner { UndoBanner }
 
 // A board with more offers than this draws only those that are near the screen. An offer for any
 // place is in every place's list, so there can be thousands.
@@ -22,6 +24,7 @@ pub view CoverBoard(
   places: List<PostedPlace>,
   suggestions: Suggestions,
   any_place: AnyPlace,
+  undo: Undo?,
 ) {
   live is_large = places.sum(place => place.offers.size) > most_drawn_at_once
 
@@ -34,6 +37,7 @@ pub view CoverBoard(
         <p>"Each counter stays responsible for their place until you accept an arrangement."</p>
       }
     </hgroup>
+    if undo is some(offered) { <UndoBanner count_id={count_id} undo={offered}/> }
     <LineupCards count_id={count_id} suggestions={suggestions}/>
     for place in places key place.counter.person.id {
       <PlaceCard count_id={count_id} details={details} place={place} is_on_large_board={@is_large}/>
