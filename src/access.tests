@@ -15,6 +15,7 @@ import ./retiring
 import ./roster { enroll }
 import ./sign_ins
 import ./town { Town }
+import ./undoing
 
 // This finds each export by itself. It fails if a volunteer is sent what is another's, changes
 // another's rows or can use what's only for clerks, or if anyone who has left can use anything.
@@ -90,6 +91,9 @@ fn set_up_volunteers(name: Str, lead: Lead) -> Customer {
   lineup = proposals_to_seat(edit town, id, if is_first { 0 } else { 2 }, counter)
   town.clerk.send(Server.lineups.accept(id, Seen.of(lineup)))
   single = proposals_to_seat(edit town, id, if is_first { 1 } else { 3 }, partner)
+  town.clerk.send(Server.board.accept(id, Seen.of(single[0])))
+  undo = town.clerk.send(Server.undoing.offered(id)) else panic("it has just been accepted")
+  town.clerk.send(Server.undoing.undo(id, Seen.of(undo.accept_id)))
   town.clerk.send(Server.board.accept(id, Seen.of(single[0])))
   _ = town.draft("{reserve} -", details("Draft of {name}", "2027-03-09"))
   town.clerk.send(Server.by_phone.post(id, town.id(counter), ""))

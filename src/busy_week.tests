@@ -1,6 +1,6 @@
 // Plays a week of random requests against the server, from the clerk and from volunteers. After
-// each, it compares every count's seats, its board, its lineups and every volunteer's screen with a
-// plain model. After a new time, it also compares who is asked again.
+// each, it compares every count's seats, its board, its lineups, its Undo and every volunteer's
+// screen with a plain model. After a new time or an Undo, it also compares who is mailed.
 import calls { ExportCall, Seen }
 import random
 import server/scenarios { Checkpoint, TestClient, checkpoint, kill, start, wait }
@@ -13,12 +13,14 @@ import ./cover
 import ./letters { all_mail_to }
 import ./lineups { Lineup }
 import ./main { play }
+import ./night { from_now }
 import ./notices
 import ./offers { said_yes }
 import ./plain_model { Model, Refusal, Request, Sitting, Slot, Swap }
 import ./retiring
 import ./roster { change_party }
 import ./town { Town }
+import ./undoing
 
 with scenarios
 
@@ -39,7 +41,7 @@ const slots: List<Slot> = [
 ]
 
 // `ids` has the counts' ids. `shown` has the latest proposals that the clerk has seen at each, some
-// of which are stale by now. So has `shown_lineups`.
+// of which are stale by now. So has `shown_lineups`. `accept_ids` goes by the model's numbers.
 data Week {
   town: Town,
   model: Model,
@@ -48,8 +50,10 @@ data Week {
   shown: List<List<Proposal>> = [],
   shown_lineups: List<List<Lineup>> = [],
   online: Map<Text, TestClient> = Map(),
+  accept_ids: Map<Int, Text> = Map(),
   moves_made: Int = 0,
   lineups_made: Int = 0,
+  undos_made: Int = 0,
 }
 
 fn Week.new(seed: Int) -> Week {
@@ -92,7 +96,7 @@ fn Week.next_request(edit self) -> Request {
   sitting = copy @model.sittings[at]
   (counter, offerers) = (@someone(sitting.posted), sitting.offers.map(it => it.1))
   reserve = @someone(@model.free_reserves(sitting) + sitting.excused)
-  match @rng.below(50) {
+  match @rng.below(52) {
     0..=5 => :post(at, @someone(sitting.seats))
     6 => :take_back(at, counter)
     7..=8 => :withdraw(at, counter, @someone(offerers))
@@ -110,6 +114,7 @@ fn Week.next_request(edit self) -> Request {
     32..=35 if not @shown_lineups[at].is_empty() => {
       :accept_lineup(at, @swaps(@shown_lineups[at][@rng.below(@shown_lineups[at].size)]))
     }
+    36..=37 => :undo(at, @model.accepts_made - @rng.below(2))
     else => :offer(at, counter, reserve)
   }
 }
@@ -159,6 +164,9 @@ fn Week.send(edit self, request: Request) {
     :accept_lineup(at, swaps) => {
       lineup = @shown_lineups[at].first_where(it => @swaps(it) == swaps) else panic("it was shown")
       town.clerk.send(Server.lineups.accept(ids[at], Seen.of(lineup.proposals)))
+    }
+    :undo(at, number) => {
+      town.clerk.send(Server.undoing.undo(ids[at], Seen.of(@accept_ids.get(number) else "")))
     }
     :assign(at, seat, name) => town.assign(ids[at], seat, name)
     :reschedule(at, slot) => reschedule(town.clerk, ids[at], details_for(slot))
@@ -282,6 +290,16 @@ fn Week.check_count(edit self, at: Size) {
   if @shown_lineups[at].is_empty() or @rng.below(3) == 0 { @shown_lineups[at] = suggested.lineups }
 }
 
+fn Week.check_undo(edit self, at: Size) {
+  shown = @town.clerk.send(Server.undoing.offered(@ids[at]))
+  counters =
+    (shown?.counters else []).map(it => "{it.name} at {it.table}, released {it.was_released}")
+  expect counters + (shown?.reserves else []) == @model.undo_lines(at)
+  if shown is some(undo) and @model.latest.get(at) is some(latest) {
+    @accept_ids[latest.number] = undo.accept_id
+  }
+}
+
 fn Week.check_screen(self, name: Str, client: TestClient) {
   mine = client.send(Server.agenda.mine()) else panic("they're a volunteer")
   expect mine.name == name and mine.affiliation == @model.parties.get(name)
@@ -304,15 +322,32 @@ fn Week.check_asked_again(self, was: Sitting, sitting: Sitting, since: Checkpoin
   }
 }
 
+fn Week.check_told_of_undo(self, was: Sitting, sitting: Sitting, since: Checkpoint) {
+  wait(5s)
+  for name in @town.ids.keys() {
+    sent = since.outgoing_calls("MAIL {name.lower_ascii()}@example.com")
+    is_owed = @online.has(name) and was.seats.find(name) != sitting.seats.find(name)
+    owed: List<Bool> = if is_owed { [not was.seats.has(name)] } else { [] }
+    expect (name, sent.map(it => it.body.contains("posted again"))) == (name, owed)
+  }
+}
+
 fn Week.step(edit self, request: Request) {
-  (earlier, since) = (copy @model.sittings, checkpoint())
+  earlier = copy @model.sittings
+  since = if request is :undo(_, _) { from_now() } else { checkpoint() }
   answer = @answer(request)
   expected = @model.answer(request)
   expect (request, answer) == (request, expected)
   if answer is none and request is :accept(_, text) and text.contains("moving") { @moves_made += 1 }
   if answer is none and request is :accept_lineup(_, _) { @lineups_made += 1 }
+  if answer is none and request is :undo(_, _) { @undos_made += 1 }
+  if request is :undo(at, _) { @check_told_of_undo(earlier[at], @model.sittings[at], since) }
   if request is :reschedule(at, _) { @check_asked_again(earlier[at], @model.sittings[at], since) }
-  for at in 0..@ids.size { @check_count(at) }
+  for at in 0..@ids.size {
+    @check_count(at)
+    @check_undo(at)
+  }
+
   for name, client in @online { @check_screen(name, client) }
 }
 
@@ -347,10 +382,18 @@ fn Week.try_a_lineup(edit self) {
   @step(:accept_lineup(0, swaps))
 }
 
+// Nor to an Undo that's still there. A few other requests come between the Accept and this.
+fn Week.try_an_undo(edit self) {
+  number = @model.latest.get(0)?.number else return
+  for _ in 0..@rng.below(5) { @step(@next_request()) }
+  @step(:undo(0, number))
+}
+
 fn Week.go_on(edit self, steps: Int) {
   for taken in 0..steps {
     if taken % 20 == 0 { @try_a_move() }
     if taken % 20 == 10 { @try_a_lineup() }
+    if taken % 10 == 0 and @rng.below(2) == 0 { @try_an_undo() }
     @step(@next_request())
   }
 }
@@ -375,7 +418,7 @@ test "the server agrees with a plain model through a busy week" {
     week.go_on(20)
 
     // Otherwise the week was too quiet to show much.
-    expect week.moves_made > 0 and week.lineups_made > 0
+    expect week.moves_made > 0 and week.lineups_made > 0 and week.undos_made > 0
     for name in invited_names.words() {
       expect all_mail_to(name, since).all(it => it.contains("To choose a password"))
     }

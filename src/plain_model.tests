@@ -27,12 +27,19 @@ pub data Sitting {
   excused: List<Text> = [],
 }
 
-// `parties` has each person's affiliation, in the order that they joined the roster.
+// An Accept that can be undone. `without` is its count as it would be by now if that had never been
+// made. Accepts are numbered from 1.
+pub data Latest { number: Int, at: Int, without: Sitting }
+
+// `parties` has each person's affiliation, in the order that they joined the roster. `latest` goes
+// by a count's position in `sittings`.
 pub data Model {
   now: Int,
   parties: Map<Text, Text>,
   sittings: List<Sitting> = [],
   retired: List<Text> = [],
+  accepts_made: Int = 0,
+  latest: Map<Size, Latest> = Map(),
 }
 
 // ## The rules
@@ -84,6 +91,7 @@ pub type Request =
   | withdraw(at: Size, counter: Text, reserve: Text)
   | accept(at: Size, shown: Text)
   | accept_lineup(at: Size, shown: List<Swap>)
+  | undo(at: Size, accept_number: Int)
   | assign(at: Size, seat: Size, name: Text)
   | reschedule(at: Size, slot: Slot)
   | publish(at: Size)
@@ -117,21 +125,30 @@ fn Model.published(self, at: Size) -> Sitting {
   @open(at)
 }
 
+// Changes a count, and what Undo would bring back there.
+fn Model.change(edit self, at: Size, make_edit: fn(edit Sitting)) {
+  make_edit(edit @sittings[at])
+  if edit @latest.get(at) is some(latest) { make_edit(edit latest.without) }
+}
+
 fn Model.apply(edit self, request: Request) {
   match request {
     :post(at, counter) => @post(at, counter)
     :take_back(at, counter) => {
       insist(@published(at).seats.has(counter))
-      @sittings[at].posted.retain(it => it != counter)
-      @sittings[at].offers.retain(it => it.0 != counter)
+      @change(at, sitting => {
+        sitting.posted.retain(it => it != counter)
+        sitting.offers.retain(it => it.0 != counter)
+      })
     }
     :offer(at, counter, reserve) => @offer(at, counter, reserve)
     :withdraw(at, counter, reserve) => {
       insist(not @published(at).seats.has(reserve))
-      @sittings[at].offers.retain(it => it != (counter, reserve))
+      @change(at, sitting => sitting.offers.retain(it => it != (counter, reserve)))
     }
     :accept(at, shown) => @accept(at, shown)
     :accept_lineup(at, shown) => @accept_lineup(at, shown)
+    :undo(at, accept_number) => @undo(at, accept_number)
     :assign(at, seat, name) => @assign(at, seat, name)
     :reschedule(at, slot) => @reschedule(at, slot)
     :publish(at) => {
@@ -142,7 +159,7 @@ fn Model.apply(edit self, request: Request) {
     :correct(name, party) => @parties[name] = party
     :retire(name) => {
       @retired.push(name)
-      for edit sitting in @sittings { sitting.offers.retain(it => it.1 != name) }
+      for at in 0..@sittings.size { @end_offers(at, name) }
     }
     :bring_back(name) => @retired.retain(it => it != name)
   }
@@ -151,9 +168,20 @@ fn Model.apply(edit self, request: Request) {
 fn Model.post(edit self, at: Size, counter: Text) {
   sitting = @published(at)
   insist(sitting.seats.has(counter) and not sitting.posted.has(counter))
-  @sittings[at].posted.push(counter)
-  for edit other in @sittings {
-    if other.slot.overlaps(sitting.slot) { other.offers.retain(it => it.1 != counter) }
+  @change(at, it => it.posted.push(counter))
+  @end_offers_during(sitting.slot, counter)
+  if @latest.get(at) is some(latest) and latest.without.seats.find(counter) != sitting.seats.find(counter) {
+    _ = @latest.swap_remove(at)
+  }
+}
+
+fn Model.end_offers(edit self, at: Size, reserve: Str) {
+  @change(at, sitting => sitting.offers.retain(it => it.1 != reserve))
+}
+
+fn Model.end_offers_during(edit self, slot: Slot, reserve: Str) {
+  for at in 0..@sittings.size {
+    if @sittings[at].slot.overlaps(slot) { @end_offers(at, reserve) }
   }
 }
 
@@ -163,7 +191,7 @@ fn Model.offer(edit self, at: Size, counter: Text, reserve: Text) {
   insist(
     (counter == "any" or sitting.posted.has(counter)) and @seats_held(reserve, sitting.slot) == 0
   )
-  if not sitting.offers.has((counter, reserve)) { @sittings[at].offers.push((counter, reserve)) }
+  if not sitting.offers.has((counter, reserve)) { @change(at, it => it.offers.push((counter, reserve))) }
 }
 
 // An arrangement is accepted if the board would show it now, word for word.
@@ -174,7 +202,7 @@ fn Model.accept(edit self, at: Size, shown: Str) {
   })
 
   chosen = on_offer.first_where(way => way.text == shown) else fail Refusal.invalid
-  @sittings[at].reseat(chosen.seats)
+  @accept_seats(at, chosen.seats)
 }
 
 fn Model.accept_lineup(edit self, at: Size, shown: [Swap]) {
@@ -198,7 +226,29 @@ fn Model.accept_lineup(edit self, at: Size, shown: [Swap]) {
     insist(pairings.join(", moving ") == swap.text)
   }
 
+  @accept_seats(at, seats)
+}
+
+fn Model.accept_seats(edit self, at: Size, seats: List<Text>) {
+  @accepts_made += 1
+  @latest[at] = Latest { number: @accepts_made, at: @now, without: @sittings[at] }
   @sittings[at].reseat(seats)
+}
+
+fn Model.undoable(self, at: Size) -> Latest? {
+  latest = try @latest.get(at)
+  if @is_open(@sittings[at]) and @now < latest.at + 1 { latest } else { none }
+}
+
+fn Model.undo(edit self, at: Size, accept_number: Int) {
+  sitting = @published(at)
+  latest = @undoable(at) else fail Refusal.invalid
+  insist(latest.number == accept_number)
+  _ = @latest.swap_remove(at)
+  @sittings[at] = latest.without
+  for name in latest.without.seats {
+    if name != "-" and not sitting.seats.has(name) { @end_offers_during(sitting.slot, name) }
+  }
 }
 
 // Whether each of these counters can have a different one of these reserves, who has offered.
@@ -214,15 +264,18 @@ fn Model.assign(edit self, at: Size, seat: Size, name: Text) {
   var seats = @open(at).seats
   if name != "-" and seats.find(name) is some(from) { seats[from] = seats[seat] }
   seats[seat] = name
+  if seats != @sittings[at].seats { _ = @latest.swap_remove(at) }
   @sittings[at].reseat(seats)
 }
 
 fn Model.reschedule(edit self, at: Size, slot: Slot) {
   was = @open(at).slot
   insist(slot.until > @now)
-  @sittings[at].slot = slot
-  if slot.goes_beyond(was) { @sittings[at].offers = [] }
-  if was.from / 24 != slot.from / 24 { @sittings[at].excused = [] }
+  @change(at, sitting => {
+    sitting.slot = slot
+    if slot.goes_beyond(was) { sitting.offers = [] }
+    if was.from / 24 != slot.from / 24 { sitting.excused = [] }
+  })
 }
 
 fn Sitting.reseat(edit self, seats: List<Text>) {
@@ -309,6 +362,17 @@ pub fn Model.board(self, sitting: Sitting) -> List<Text> {
   }
 
   lines + @standing(sitting, "any").map(reserve => "any place {reserve}")
+}
+
+// Whom Undo would put back, and then who would be a reserve again. It's empty if there's no Undo.
+pub fn Model.undo_lines(self, at: Size) -> List<Text> {
+  (was, seats) = ((@undoable(at) else return []).without.seats, @sittings[at].seats)
+  var lines = List<Text>()
+  for seat, name in was {
+    if seats[seat] != name { lines.push("{name} at {seat / 2 + 1}, released {not seats.has(name)}") }
+  }
+
+  lines + seats.filter(name => not was.has(name))
 }
 
 // Every seating that the places from `next` on could lead to, mixed or not.
