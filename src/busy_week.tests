@@ -224,6 +224,11 @@ fn Week.place_lines(self, id: Str, place: PostedPlace) -> List<Text> {
   lines + place.leads.map(lead => "lead {lead.reserve.name} {lead.fit.name}")
 }
 
+// A corrected affiliation doesn't stop a lineup whose tables are still mixed, so this has none.
+fn place_text(pairing: Pairing) -> Text {
+  "{pairing.person.name} at {pairing.table} with {pairing.partner?.name else "-"}"
+}
+
 fn Week.swaps(self, lineup: Lineup) -> List<Swap> {
   List.filled_by(lineup.proposals.size, i => {
     Proposal { reserve, mover, .. } = lineup.proposals[i]
@@ -231,7 +236,7 @@ fn Week.swaps(self, lineup: Lineup) -> List<Swap> {
       counter: lineup.released[i].name,
       reserve: reserve.person.name,
       mover: mover?.person.name,
-      text: [some(reserve), mover].filter_map(it => some(pairing_text(try it))).join(", moving "),
+      text: [some(reserve), mover].filter_map(it => some(place_text(try it))).join(", moving "),
     }
   })
 }
@@ -275,6 +280,10 @@ fn Week.check_count(edit self, at: Size) {
     var trial = copy @model
     expect trial.answer(:accept_lineup(at, @swaps(lineup))) is none
     expect lineup.uncovered.map(it => Text(it.name)) == trial.sittings[at].posted
+    for it in lineup.proposals {
+      people = [some(it.reserve.person), it.reserve.partner, it.mover?.person, it.mover?.partner]
+      expect people.all(person => person?.affiliation == @model.parties.get(person?.name else ""))
+    }
   }
 
   for entry in @town.clerk.send(Server.notices.untold(id)) {
@@ -400,7 +409,7 @@ fn Week.go_on(edit self, steps: Int) {
 
 test "the server agrees with a plain model through a busy week" {
   set_time_limit(3m)
-  seed = each(1..=12)
+  seed = each(1, 2, 3, 4, 5, 6, 7, 8, 9, 10, 11, 12, 30)  // 30 corrects an affiliation in a lineup.
   play(() => {
     since = checkpoint()
     var week = Week(seed)

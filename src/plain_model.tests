@@ -220,9 +220,11 @@ fn Model.accept_lineup(edit self, at: Size, shown: [Swap]) {
   }
 
   for swap in shown {
-    pairings = [some(swap.reserve), swap.mover].filter_map(
-      name => some(@pairing(seats, try seats.find(try name)))
-    )
+    pairings = [some(swap.reserve), swap.mover].filter_map(name => {
+      seat = try seats.find(try name)
+      some("{seats[seat]} at {seat / 2 + 1} with {seats[seat ^ 1]}")
+    })
+
     insist(pairings.join(", moving ") == swap.text)
   }
 
