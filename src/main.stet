@@ -51,6 +51,9 @@ claim never uses plans.save except [
   undoing.undo,
 ]
 
+// Only an Accept can be undone.
+claim never uses undoing.save_accept except [board.accept, lineups.accept]
+
 // Only these three mail a volunteer about a count, and each claims whom it mails.
 claim never uses letters.queue except [letters.to_volunteer, letters.to_clerks]
 claim never uses letters.to_volunteer except [postings.post, offers.ask_again, notices.settle]

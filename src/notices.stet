@@ -89,6 +89,11 @@ pub fn settle(edit db: State, edit tx: Tx, count_id: Str, earlier: Count, change
     if is_affected(earlier, changed, id) { letters.to_volunteer(volunteer_id: id) called }
   }
 
+  // Nobody is mailed twice.
+  claim before letters.to_volunteer(_, _, id, _, _) {
+    letters.to_volunteer(volunteer_id: id) never called
+  }
+
   claim every id: Text {
     if is_affected(earlier, changed, id) { db.notices.has((count_id, id)) }
   }

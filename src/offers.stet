@@ -156,6 +156,10 @@ pub fn settle(edit db: State, count_id: Str, earlier: Count, changed: Count) {
     }
   }
 
+  claim every key: (Text, Text, Text) {
+    not db.offers.has(key) or db.offers.row(key) == (old db).offers.row(key)
+  }
+
   if are_all_ended_by(earlier, changed) {
     _ = db.offers.remove_range(:under(count_id))
     _ = db.ended_offers.remove_range(:under(count_id))

@@ -170,7 +170,8 @@ fn Model.post(edit self, at: Size, counter: Text) {
   insist(sitting.seats.has(counter) and not sitting.posted.has(counter))
   @change(at, it => it.posted.push(counter))
   @end_offers_during(sitting.slot, counter)
-  if @latest.get(at) is some(latest) and latest.without.seats.find(counter) != sitting.seats.find(counter) {
+  if @latest.get(at) is some(latest)
+      and latest.without.seats.find(counter) != sitting.seats.find(counter) {
     _ = @latest.swap_remove(at)
   }
 }
@@ -191,7 +192,9 @@ fn Model.offer(edit self, at: Size, counter: Text, reserve: Text) {
   insist(
     (counter == "any" or sitting.posted.has(counter)) and @seats_held(reserve, sitting.slot) == 0
   )
-  if not sitting.offers.has((counter, reserve)) { @change(at, it => it.offers.push((counter, reserve))) }
+  if not sitting.offers.has((counter, reserve)) {
+    @change(at, it => it.offers.push((counter, reserve)))
+  }
 }
 
 // An arrangement is accepted if the board would show it now, word for word.
@@ -371,7 +374,9 @@ pub fn Model.undo_lines(self, at: Size) -> List<Text> {
   (was, seats) = ((@undoable(at) else return []).without.seats, @sittings[at].seats)
   var lines = List<Text>()
   for seat, name in was {
-    if seats[seat] != name { lines.push("{name} at {seat / 2 + 1}, released {not seats.has(name)}") }
+    if seats[seat] != name {
+      lines.push("{name} at {seat / 2 + 1}, released {not seats.has(name)}")
+    }
   }
 
   lines + seats.filter(name => not was.has(name))

@@ -33,7 +33,14 @@ pub spec fn keeps_everyone_in_place(before: State, after: State) -> Bool {
   }
 }
 
-pub fn save(edit db: State, edit tx: Tx, staff: Staff, id: Str, take proposed: Count, is_undo: Bool = false) {
+pub fn save(
+  edit db: State,
+  edit tx: Tx,
+  staff: Staff,
+  id: Str,
+  take proposed: Count,
+  is_undo: Bool = false,
+) {
   claim db.counts.differs_only_at(old db.counts, id)
   claim if succeeds {
     db.counts.row(id) is some(saved)
@@ -43,6 +50,17 @@ pub fn save(edit db: State, edit tx: Tx, staff: Staff, id: Str, take proposed: C
   // It may close a posting, but doesn't add or edit one.
   claim every key: (Text, Text) {
     not db.postings.has(key) or identical(db.postings.row(key), (old db).postings.row(key))
+  }
+
+  // It closes only the postings of those who have no seat, and doesn't add or edit an offer.
+  claim every counter_id: Text {
+    if proposed.seats.has(counter_id) {
+      identical(db.postings.row((id, counter_id)), (old db).postings.row((id, counter_id)))
+    }
+  }
+
+  claim every key: (Text, Text, Text) {
+    not db.offers.has(key) or db.offers.row(key) == (old db).offers.row(key)
   }
 
   // Those who are affected are always told, going by the count as it was and as it's saved.

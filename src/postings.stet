@@ -86,6 +86,10 @@ pub fn settle(edit db: State, count_id: Str, earlier: Count, edit changed: Count
     }
   }
 
+  claim every key: (Text, Text, Text) {
+    not db.offers.has(key) or db.offers.row(key) == (old db).offers.row(key)
+  }
+
   // Someone who couldn't come on one day may be free on another.
   if changed.details.day != earlier.details.day { changed.excused = [] }
 

@@ -25,6 +25,8 @@ pub fn seat_of(seats: [Text?], volunteer_id: Str) -> Size? {
 
 // Adding or removing empty tables changes nobody's seat.
 pub fn has_same_occupants(one: [Text?], other: [Text?]) -> Bool {
+  claim result == every seat: Size { (one.get(seat) else none) == (other.get(seat) else none) }
+
   for seat in 0..max(one.size, other.size) {
     if (one.get(seat) else none) != (other.get(seat) else none) { return false }
   }

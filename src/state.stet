@@ -10,7 +10,7 @@ import server/store
 import /share/places { any_place }
 import ./count { Count, Note, double_booking }
 import ./roles { Role }
-import ./seating { Affiliations, seats_nobody_twice, unmixed_seat }
+import ./seating { Affiliations, has_same_occupants, seats_nobody_twice, unmixed_seat }
 
 // A form shows the message that follows each `where`.
 pub type Name = Text

@@ -69,7 +69,10 @@ fn set_party(edit db: State, id: Str, party_id: Str) {
 
 // Returns the rule that this edit breaks, or "" if it's allowed. Anyone but "clerk" is a volunteer.
 fn broken_by(user_id: Str, make_edit: fn(edit State)) -> Text {
-  before = sample_state()
+  broken_from(sample_state(), user_id, make_edit)
+}
+
+fn broken_from(before: State, user_id: Str, make_edit: fn(edit State)) -> Text {
   role = if user_id == "clerk" { Role.clerk } else { Role.volunteer }
   var after = copy before, tx = saved_state.fake_tx(user_id, Moment.epoch(), role.rank())
   make_edit(edit after)
@@ -221,4 +224,56 @@ test "the history is only added to, and only by a clerk" {
   expect broken_by("clerk", db => db.history.put(("tonight", "2"), record)) == ""
   expect broken_by("d1", db => db.history.put(("tonight", "2"), record)) == rule
   expect broken_by("clerk", db => db.history.put(("tonight", "1"), record)) == rule
+}
+
+// ## Undo
+
+fn allow_undo(edit db: State, seats: [Size], counter_id: Str = "d1") {
+  displaced = Map.of(seats, seat => (seat, Displaced { counter_id, posted_at: none }))
+  (at, count_ends) = (Moment.epoch(), Moment.epoch() + 3h)
+  db.accepts.put("tonight", Accepted { id: "1", at, count_ends, displaced, excused: [] })
+}
+
+fn replace_d1(edit db: State, seats: [Size] = [0], counter_id: Str = "d1") {
+  reseat(edit db, "tonight", "d2 r1 - -")
+  allow_undo(edit db, seats, counter_id: counter_id)
+}
+
+fn after_an_accept() -> State {
+  var sample = sample_state()
+  replace_d1(edit sample)
+  sample.offers.remove(("tonight", "r1", "r2"))
+  sample.ended_offers.put(("tonight", any_place, "d2"), Moment.epoch())
+  sample
+}
+
+test "an Undo is for just the seats that last changed" {
+  rule = "an Undo is for just the seats that last changed"
+  expect broken_by("clerk", db => replace_d1(edit db)) == ""
+  expect broken_by("clerk", db => replace_d1(edit db, seats: [])) == rule
+  expect broken_by("clerk", db => replace_d1(edit db, seats: [0, each(1, 4)])) == rule
+  expect broken_by("clerk", db => replace_d1(edit db, counter_id: "r2")) == rule
+  expect broken_by("clerk", db => allow_undo(edit db, [0])) == rule
+
+  accepted = after_an_accept()
+  expect broken_from(accepted, "clerk", db => reseat(edit db, "tonight", "d2 r1")) == ""
+  expect broken_from(accepted, "clerk", db => reseat(edit db, "tonight", "d2 r1 r2 -")) == rule
+  expect broken_from(accepted, "clerk", db => allow_undo(edit db, [0, 1])) == rule
+  expect broken_from(accepted, "clerk", db => _ = db.accepts.update("tonight", it => it.at += 1m))
+    == rule
+}
+
+test "only a clerk saves what Undo brings back" {
+  (rule, accepted) = ("only a clerk saves what Undo brings back", after_an_accept())
+  expect broken_from(accepted, "d2", db => db.accepts.remove("tonight")) == ""
+  expect broken_from(accepted, "d2", db => _ =
+      db.accepts.update("tonight", it => it.excused = ["r2"]))
+    == rule
+  expect broken_by("d2", db => db.ended_offers.put(("tonight", "r1", "d2"), Moment.epoch())) == rule
+}
+
+test "an offer that Undo would bring back doesn't outlast longer hours" {
+  expect broken_from(after_an_accept(), "clerk", db => shift(edit db, 0m, -1m)) == ""
+  expect broken_from(after_an_accept(), "clerk", db => shift(edit db, 0m, 1m))
+    == "no offer outlasts a new day or longer hours"
 }

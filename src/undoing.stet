@@ -2,12 +2,15 @@
 import calls { Seen }
 import server/backend { Now, Staff, Tx }
 import server/jobs
+import server/private_rows { Private }
 import ./access
 import ./count { Count }
+import ./letters
+import ./offers
 import ./plans
 import ./postings
 import ./seating { has_same_occupants, table_of }
-import ./state { database, Accepted, Displaced, Posting, State }
+import ./state { database, Accepted, Displaced, Posting, State, has_reason }
 
 // A counter whom Undo would put back. One who wasn't released was moved.
 pub data Returner { name: Text, table: Int, was_released: Bool }
@@ -36,6 +39,42 @@ export query offered(_: Staff, now: Now, db: State, count_id: Text) -> Undo? {
 
 // `seen` has the id of the Accept that the clerk's screen showed.
 export mutation undo(staff: Staff, edit db: State, edit tx: Tx, count_id: Text, seen: Seen<Text>) {
+  spec was = plans.seats_at(old db, count_id)
+  spec latest = (old db).accepts.row(count_id)
+
+  // It's for the Accept that was shown, within the hour, and leaves nothing to undo again.
+  claim if succeeds {
+    latest is some(it) and it.id == seen.value and (old tx).now < it.at + 1h
+  }
+
+  claim if succeeds { not db.accepts.has(count_id) }
+
+  // It gives back every seat that the Accept changed, and no other changes, at any count.
+  claim db.counts.differs_only_at(old db.counts, count_id)
+  claim if succeeds and latest is some(it) {
+    gives_back(it.displaced, was, plans.seats_at(db, count_id))
+  }
+
+  // Each released counter's place is posted as of its old date, with no reason.
+  claim if succeeds and latest is some(it) {
+    every _, counter in it.displaced { is_posted_again(db, count_id, counter) }
+  }
+
+  // Nobody is left with an offer that they didn't make, or with a new date for one.
+  claim every key: (Text, Text, Text) {
+    not db.offers.has(key)
+      or db.offers.row(key) == (old db).offers.row(key)
+      or db.offers.row(key) == (old db).ended_offers.row(key)
+  }
+
+  claim identical(db.tallies, (old db).tallies)
+
+  // The only letters are those for one change of seats.
+  claim if succeeds { plans.save(id: count_id) called }
+  claim plans.save.calls.size <= 1
+  claim postings.post never called and offers.ask_again never called
+  claim letters.to_clerks never called
+
   var planned = db.published_count(count_id, tx.now)
   accepted =
     undoable(db, count_id, tx.now) else fail calls.invalid("That Accept can no longer be undone.")
@@ -45,15 +84,16 @@ export mutation undo(staff: Staff, edit db: State, edit tx: Tx, count_id: Text, 
 
   planned.seats = seats_before(accepted, planned.seats)
   planned.excused = accepted.excused
-  for _, displaced in accepted.displaced {
-    at = displaced.posted_at else continue
-    _ = db.active_volunteer(displaced.counter_id)
-    postings.add(edit db, count_id, planned, displaced.counter_id, Posting { reason: "", at })
-  }
-
-  for (key, at) in db.ended_offers.all().under(count_id).to_list() { db.offers.put(key, at) }
+  post_again(edit db, count_id, planned, accepted.displaced.values())
+  offer_again(edit db, count_id)
   forget(edit db, count_id)
   plans.save(edit db, edit tx, staff, count_id, planned, is_undo: true)
+}
+
+spec fn gives_back(displaced: Map<Size, Displaced>, before: [Text?], after: [Text?]) -> Bool {
+  after.size == before.size
+    and (every seat, it in displaced { seat < after.size and after[seat] == it.counter_id })
+    and every seat in 0..before.size { displaced.has(seat) or after[seat] == before[seat] }
 }
 
 fn undoable(db: State, count_id: Str, now: Moment) -> Accepted? {
@@ -63,9 +103,66 @@ fn undoable(db: State, count_id: Str, now: Moment) -> Accepted? {
 }
 
 fn seats_before(accepted: Accepted, seats: [Text?]) -> List<Text?> {
+  claim gives_back(accepted.displaced, seats, result)
+
   var restored: List<Text?> = seats
   for seat, displaced in accepted.displaced { restored[seat] = displaced.counter_id }
   restored
+}
+
+fn post_again(edit db: State, count_id: Str, planned: Count, counters: [Displaced]) {
+  claim if succeeds {
+    every it in counters { is_posted_again(db, count_id, it) }
+  }
+
+  claim every key: (Text, Text) {
+    identical(db.postings.row(key), (old db).postings.row(key))
+      or (key.0 == count_id and db.postings.row(key) is some(stored) and not has_reason(stored))
+  }
+
+  claim every key: (Text, Text, Text) {
+    (not db.offers.has(key) or db.offers.row(key) == (old db).offers.row(key))
+      and (not db.ended_offers.has(key)
+        or db.ended_offers.row(key) == (old db).ended_offers.row(key))
+  }
+
+  for counter in counters {
+    at = counter.posted_at else continue
+    _ = db.active_volunteer(counter.counter_id)
+    postings.add(edit db, count_id, planned, counter.counter_id, Posting { reason: "", at })
+  }
+}
+
+spec fn is_posted_again(db: State, count_id: Str, counter: Displaced) -> Bool {
+  if counter.posted_at is some(at) {
+    db.postings.row((count_id, counter.counter_id))
+      == Private(counter.counter_id, Posting { reason: "", at })
+  }
+}
+
+fn offer_again(edit db: State, count_id: Str) {
+  claim every key: (Text, Text, Text) {
+    db.offers.row(key)
+      == if key.0 == count_id and db.ended_offers.has(key) {
+        db.ended_offers.row(key)
+      } else {
+        (old db).offers.row(key)
+      }
+  }
+
+  keys = db.ended_offers.all().under(count_id).keys()
+  for done, key in keys {
+    invariant every other: (Text, Text, Text) {
+      db.offers.row(other)
+        == if keys[..done].has(other) {
+          db.ended_offers.row(other)
+        } else {
+          (old db).offers.row(other)
+        }
+    }
+
+    db.offers.put(key, db.ended_offers.get(key) else panic("it has just been listed"))
+  }
 }
 
 // ## Keeping what an Accept changed
@@ -75,7 +172,7 @@ pub fn save_accept(edit db: State, edit tx: Tx, staff: Staff, count_id: Str, sea
   (earlier, standing) = (db.count(count_id), db.offers.all().under(count_id).to_list())
   displaced = displaced_by(db, staff, count_id, earlier.seats, seats)
   plans.save(edit db, edit tx, staff, count_id, Count { ..copy earlier, seats })
-  if displaced.is_empty() { return }
+  if has_same_occupants(earlier.seats, seats) { return }
   db.accepts.put(count_id, Accepted {
     id: tx.new_id(),
     at: tx.now,
@@ -96,6 +193,8 @@ fn displaced_by(
   before: [Text?],
   after: [Text?],
 ) -> Map<Size, Displaced> {
+  claim if before.size == after.size { state.is_record_of(result, before, after) }
+
   var found = Map<Size, Displaced>()
   for seat, occupant in before {
     if after[seat] == occupant { continue }
