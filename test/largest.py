@@ -102,7 +102,8 @@ def plan_shortage(parties, day, tables, reserves):
 
 
 def check_lineups(count, headings):
-    """Opens the board in a new browser, and accepts its last lineup."""
+    """Opens the board in a new browser, accepts its last lineup, and undoes that."""
+    before = call("seats/plan", id=count), call("board/posted", count_id=count)
     with Chromium() as page:
         for cookie in cookies.cookiejar:
             page.send("Network.setCookie", name=cookie.name, value=cookie.value, url=URL)
@@ -121,10 +122,20 @@ def check_lineups(count, headings):
         page.evaluate("[...document.querySelectorAll('.lineup button')].at(-1).click()")
         page.wait_for("!document.querySelector('.posted-place')")
 
-    plan = call("seats/plan", id=count)
-    assert call("counts/one", id=count)["posted_places"] == 0
-    assert len({person["id"] for person in plan}) == TABLES * 2
-    assert all(one["affiliation"] != other["affiliation"] for one, other in zip(plan[::2], plan[1::2]))
+        plan = call("seats/plan", id=count)
+        assert call("counts/one", id=count)["posted_places"] == 0
+        assert len({person["id"] for person in plan}) == TABLES * 2
+        assert all(one["affiliation"] != other["affiliation"] for one, other in zip(plan[::2], plan[1::2]))
+
+        page.wait_for("document.querySelector('.undo button')")
+        started = time.monotonic()
+        page.evaluate("document.querySelector('.undo button').click()")
+        page.wait_for("document.querySelectorAll('.posted-place').length == 60")
+        seconds = time.monotonic() - started
+        print(f"Undo brought the board back in {seconds:.2f} s.")
+        assert seconds < 10
+
+    assert (call("seats/plan", id=count), call("board/posted", count_id=count)) == before
 
 
 settings = {"ADMIN_EMAIL": "clerk@example.com", "ADMIN_PASSWORD": "a-long-password-1"}
