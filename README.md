@@ -2,7 +2,7 @@
 
 A substitute board for a town's ballot counters, which keeps every two-person table politically mixed.
 
-The clerk seats volunteers in pairs. A counter who can't come posts their place, and reserves offer to cover it, or to cover any place. The clerk sees which offers fit directly, which would work if one counter changed tables, and whom it's worth phoning, and accepts an arrangement. When several places are posted, the board also suggests lineups, which cover them together with one Accept. With up to six posted places those are exactly the best. With more they may fall short, though none leaves a place that an unused offer could still cover directly. Each volunteer sees their own table and partner, and is mailed if their table changes. NOTES.md has the rules, and the questions that are still open.
+The clerk seats volunteers in pairs. A counter who can't come posts their place, and reserves offer to cover it, or to cover any place. The clerk sees which offers fit directly, which would work if one counter changed tables, and whom it's worth phoning, and accepts an arrangement. When several places are posted, the board also suggests lineups, which cover them together with one Accept. With up to six posted places those are exactly the best. With more they may fall short, though none leaves a place that an unused offer could still cover directly. For an hour, any clerk can undo a count's latest Accept, which puts back its seats, postings and offers. Each volunteer sees their own table and partner, and is mailed if their table changes. NOTES.md has the rules, and the questions that are still open.
 
 ## Starting it
 
@@ -22,7 +22,7 @@ For every change that the server can save (src/rules.stet):
 - At a count that isn't over, no table has two people of one affiliation. Nobody has two seats there, or seats at two such counts that overlap. The server tests the plans before it saves, and refuses a bad one, so these two are checked on every call. What's proved is that the check is right, and that no change gets round it.
 - Only a clerk changes a seat or the roster, so a counter keeps their place whatever any volunteer does.
 - Nobody but a clerk posts, offers or withdraws in someone else's name. A counter's only way to end the offers for their place is to take the posting back.
-- A count that gets a new day, an earlier start or a later end is left with no offers.
+- A count that gets a new day, an earlier start or a later end is left with no offers, and none for Undo to bring back.
 - Canceling a count leaves none of its postings with a reason for being away, and no reason is added at a count that's over.
 - A count that's over keeps its seating, and its history is only added to.
 
@@ -45,13 +45,20 @@ For each lineup that's shown or accepted for such a plan (src/lineups.stet and s
 - A mover hasn't posted, and changes tables to a released seat.
 - Accept gives each reserve and mover the table and the partner that the clerk saw, in one change. Everyone that it releases loses their seat, nobody else does, and no other seat changes, at that count or another.
 
+For Undo (src/undoing.stet and src/rules.stet):
+- It gives back every seat that its Accept changed, and no other seat changes, at that count or another. No Undo outlasts another change of seats at its count.
+- It's only for the Accept that the request names, and within an hour of it. It leaves nothing there to undo again.
+- Only a clerk can undo, or add to what Undo would bring back.
+- Each posting that was kept from the Accept comes back with the date that was kept, and no reason. No offer appears but one that was kept, with its date, and nobody's five times are touched. That the right postings and offers are kept, and that those offers do come back, is only tested.
+- It mails only those whose table changes, once each.
+
 For postings and offers, whether a volunteer makes them or a clerk records them (src/postings.stet and src/offers.stet):
 - Posting a place ends that counter's own offers at every count that overlaps it.
 - An offer is only saved if the count's day, times and venue are the ones that were sent with it. That the page sends those which it showed is only tested.
 
 For mail about a count, up to where a letter is queued (src/letters.stet, src/postings.stet, src/offers.stet, src/notices.stet and src/plans.stet). Delivery is only tested.
 - Nobody gets a letter until they've chosen a password. The lines below are about those who have.
-- A posting is mailed to every free reserve, and to no other volunteer. A letter about one's own seat goes to just those whose table, time or venue has changed.
+- A new posting is mailed to every free reserve, and to no other volunteer. A letter about one's own seat goes to just those whose table, time or venue has changed.
 - If a change to a published count ends someone's offer for any place, or for one that's still posted, and doesn't seat them, they're mailed.
 - When reserves are asked again for a posted place, one letter goes to each who is free, whatever their affiliation. Which changes lead to that, and that it reaches no one else but those who had offered, are only tested.
 
@@ -72,8 +79,9 @@ These aren't proved. A change that breaks one saves nothing, and a test searches
 
 ## What's only tested
 
-- That a valid request is accepted, including Accept for whatever the board shows. Random weeks of requests from the clerk and from volunteers are compared with a plain model (src/busy_week.tests), over three counts that overlap, move and end. Accept is also tried with races, lost replies and crashes.
+- That a valid request is accepted, including Accept for whatever the board shows. Random weeks of requests from the clerk and from volunteers are compared with a plain model (src/busy_week.tests), over three counts that overlap, move and end. Accept and Undo are also tried with races, lost replies and crashes.
 - That the lineups are the best, in the right order, with up to six posted places. They're compared with a search of every lineup on thousands of drawn nights (src/lineup_search.tests). With more places, it's tested that none leaves a place that could be covered directly.
+- That Undo works for its whole hour and across a restart, whom it says it would put back, who is excused afterward, which offers don't come back, and that it goes when someone whom the Accept seated or moved posts (src/undoing.tests, and the same model).
 - That the board shows within three seconds in Chromium, at 100 tables with 60 posted places and 100 offers for any place (test/largest.py).
 - The rest of the board: the names and affiliations beside each person, the order of the posted places, the list of offers for any place, which places a lineup leaves uncovered, and whom it's worth phoning.
 - That a volunteer's screen has the right table, partner and posted places, and when postings and offers end. The same model checks those.
