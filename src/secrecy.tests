@@ -16,6 +16,7 @@ import ./roster { Details, Person }
 import ./seats
 import ./sign_ins
 import ./town { Town }
+import ./undoing
 
 with scenarios
 
@@ -38,6 +39,7 @@ fn try_calls(town: Town, id: Str, outsiders: [TestClient]) {
     Server.by_phone.offer(id, Seen.of(details("Town election")), dan, rex),
     Server.board.accept(id, Seen.of(proposal)),
     Server.lineups.accept(id, Seen.of([proposal])),
+    Server.undoing.undo(id, Seen.of(id)),
     Server.by_phone.withdraw_offer(id, dan, rex),
     Server.by_phone.take_back(id, dan),
     Server.cover.withdraw_offer(id, dan),
