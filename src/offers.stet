@@ -214,6 +214,11 @@ pub fn ask_again(
     }
   }
 
+  // The same for those who had offered, in the terms that `plans.save` needs.
+  claim if succeeds and (any counter_id: Text { db.postings.has((count_id, counter_id)) }) {
+    every id in had_offered { letters.to_volunteer(volunteer_id: id) called }
+  }
+
   claim if succeeds {
     every id in had_offered_any { letters.to_volunteer(volunteer_id: id) called }
   }

@@ -46,7 +46,9 @@ pub fn post(edit db: State, edit tx: Tx, count_id: Str, counter_id: Str, reason:
   undoing.settle_posting(edit db, count_id, seat)
 
   // Asking only those who'd fit would tell them the partner's affiliation.
-  for reserve_id in reserve_ids {
+  for done, reserve_id in reserve_ids {
+    invariant every id in reserve_ids[..done] { letters.to_volunteer(volunteer_id: id) called }
+
     letters.to_volunteer(db, edit tx, reserve_id, count_id, :cover_wanted(counter_id))
   }
 

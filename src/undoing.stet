@@ -6,6 +6,7 @@ import server/private_rows { Private }
 import ./access
 import ./count { Count }
 import ./letters
+import ./notices
 import ./offers
 import ./plans
 import ./postings
@@ -71,7 +72,12 @@ export mutation undo(staff: Staff, edit db: State, edit tx: Tx, count_id: Text, 
 
   // The only letters are those for one change of seats.
   claim if succeeds { plans.save(id: count_id) called }
-  claim plans.save.calls.size <= 1
+  claim plans.save.calls.size <= 1 and notices.settle.calls.size <= 1
+  claim if succeeds and (old db).counts.row(count_id) is some(saved) {
+    db.counts.row(count_id) is some(it)
+      and identical(it, Count { ..saved, seats: it.seats, excused: it.excused })
+  }
+
   claim postings.post never called and offers.ask_again never called
   claim letters.to_clerks never called
 
@@ -169,6 +175,9 @@ fn offer_again(edit db: State, count_id: Str) {
 
 // Saves the seats that an Accept leads to, so that it can be undone.
 pub fn save_accept(edit db: State, edit tx: Tx, staff: Staff, count_id: Str, seats: List<Text?>) {
+  claim identical(db.affiliations, (old db).affiliations)
+  claim if succeeds { plans.seats_at(db, count_id) == seats }
+
   (earlier, standing) = (db.count(count_id), db.offers.all().under(count_id).to_list())
   displaced = displaced_by(db, staff, count_id, earlier.seats, seats)
   plans.save(edit db, edit tx, staff, count_id, Count { ..copy earlier, seats })
