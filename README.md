@@ -16,7 +16,12 @@ Open http://127.0.0.1:8081 and sign in as that clerk. List the affiliations, add
 
 ## What's proved
 
-The proofs are about the server's code, for calls that return. They take the store's word for its tables, and trust signing in to say who is calling. None covers the page.
+The proofs are about the server's code, for calls that return. They take the store's word for its tables, and trust signing in to say who is calling. None covers the page. They also share these gaps:
+- They say what a request does if it goes through. That a valid one isn't refused is only tested.
+- They go by the roster's entries, so one person or party that's listed under two names counts as two.
+- They go by each count's saved hours, which are in the time zone of the device that planned it. So two counts that show the same times may not overlap, if they were planned in different zones.
+
+Below, a *free* reserve is one who hasn't retired, has no seat during the count's hours, and hasn't posted or been excused for those hours. A seat in a draft counts as a seat.
 
 For every change that the server can save (src/rules.stet):
 - At a count that isn't over, no table has two people of one affiliation. Nobody has two seats there, or seats at two such counts that overlap. The server tests the plans before it saves, and refuses a bad one, so these two are checked on every call. What's proved is that the check is right, and that no change gets round it.
@@ -27,16 +32,16 @@ For every change that the server can save (src/rules.stet):
 - A count that's over keeps its seating, and its history is only added to.
 
 For the board that the clerk is sent, at a count that isn't over and whose plan keeps those rules (src/board.stet, src/board_spec.stet and src/arrangements.stet):
-- It has every posted place. Under each is every offer for that place or for any, whose reserve is still free at that time, and no others.
+- It has every posted place. Under each is every offer for that place or for any, whose reserve has no seat during those hours, and no others.
 - Offers that fit directly come first, then those that need a move, then the rest. Among equals the earlier offer comes first, and someone who offered both ways goes by the earlier. Among one offer's moves, the nearer table comes first.
-- Nobody is moved for a reserve who fits directly. For any other reserve, the board has the best single move, and none is missed when the clerk asks for the others.
+- Nobody is moved for a reserve who fits directly. For any other reserve, the board has the move from the nearest table that will do, and none is missed when the clerk asks for the others.
 - Each arrangement keeps every table mixed and seats nobody twice. It releases just the counter who posted, and moves at most one other, who hasn't posted too. It shows the tables and the partners that it would lead to.
 
 For the clerk's changes to such a plan (src/board.stet, src/seats.stet, src/counts.stet and src/by_phone.stet):
 - Accepting a single arrangement only takes up an offer that covers a posted place. It releases that counter, and seats the reserve and any mover at the tables and with the partners that the clerk saw. No other seat changes, at that count or another. It never moves someone who has posted, or moves anyone for a reserve who fits directly.
 - Seating by hand changes the chosen seat, and the newcomer's old one if they trade. Filling empty seats and changing the number of tables move nobody.
-- Filling picks only free reserves: nobody who has retired, has another seat during those hours, or has posted or is excused at a count that overlaps them.
-- Editing, publishing or canceling a count changes no seat, though canceling a draft deletes that one count. Nor does recording a posting or an offer by phone.
+- Filling picks only free reserves.
+- No seat changes when a clerk records a posting or an offer by phone, or edits, publishes or cancels a count. Canceling a draft deletes that one count.
 - A new route can't call `plans.save` until it's listed in src/main.stet. One that wrote a count by itself would be held only to the rules for every change.
 
 For each lineup that's shown or accepted for such a plan (src/lineups.stet and src/lineups_spec.stet). The search isn't proved, so these are checked on every call, and what's proved is that the check is right and always made:
@@ -47,10 +52,12 @@ For each lineup that's shown or accepted for such a plan (src/lineups.stet and s
 
 For Undo (src/undoing.stet and src/rules.stet):
 - It gives back every seat that its Accept changed, and no other seat changes, at that count or another. No Undo outlasts another change of seats at its count.
-- It's only for the Accept that the request names, and within an hour of it. It leaves nothing there to undo again.
+- It undoes only the Accept that the clerk asked about, within its hour, and never twice.
 - Only a clerk can undo, or add to what Undo would bring back.
-- Each posting that was kept from the Accept comes back with the date that was kept, and no reason. No offer appears but one that was kept, with its date, and nobody's five times are touched. That the right postings and offers are kept, and that those offers do come back, is only tested.
+- The released counters' places are posted again, with their old dates and no reason.
+- It adds no offer but those that the Accept ended, with their old dates. Nothing counts toward a volunteer's limit of five postings or offers.
 - It mails only those whose table changes, once each.
+- Undo works from a record that the Accept saves, and only the seats in that record are proved right. Its time, postings and offers are only tested. So is that the offers do come back, and that other postings and offers stay.
 
 For postings and offers, whether a volunteer makes them or a clerk records them (src/postings.stet and src/offers.stet):
 - Posting a place ends that counter's own offers at every count that overlaps it.
@@ -58,16 +65,17 @@ For postings and offers, whether a volunteer makes them or a clerk records them 
 
 For mail about a count, up to where a letter is queued (src/letters.stet, src/postings.stet, src/offers.stet, src/notices.stet and src/plans.stet). Delivery is only tested.
 - Nobody gets a letter until they've chosen a password. The lines below are about those who have.
-- A new posting is mailed to every free reserve, and to no other volunteer. A letter about one's own seat goes to just those whose table, time or venue has changed.
-- If a change to a published count ends someone's offer for any place, or for one that's still posted, and doesn't seat them, they're mailed.
-- When reserves are asked again for a posted place, one letter goes to each who is free, whatever their affiliation. Which changes lead to that, and that it reaches no one else but those who had offered, are only tested.
+- A new posting is mailed to every free reserve, and to no other volunteer. One that Undo brings back isn't new.
+- A letter about one's own seat goes to just those whose table, time or venue has changed.
+- A reserve is mailed if a change to a count ends their offer without seating them, so long as it was for any place or for one that's still posted. This doesn't cover canceling a count, which mails only its counters.
+- When reserves are asked to offer again for a posted place, each free reserve gets one letter, whatever their affiliation. It's only tested that a new time is what causes this, and that the only others who get one are those who had offered.
 
 For privacy (src/secrecy.stet, src/reasons.stet and src/main.stet):
 - What the server sends for a volunteer's screen is the same whatever anyone else's affiliation is. So is the answer to posting, offering, taking either back or confirming a notice, and so is what those save.
 - What a letter says doesn't depend on any affiliation.
-- Apart from the rules and the function that deletes a reason, only a clerk's request or its owner's can open a saved affiliation, or a reason for being away.
-- Each run of the job that deletes reasons leaves none at any count that's over, and changes nothing else. That it runs in time is only tested.
-- These don't cover how long a reply takes, or a route that's added without a proof of its own. A volunteer can still learn something from the clerk's choices, such as that their partner's affiliation isn't theirs.
+- A saved affiliation, or a reason for being away, can be read only for a clerk or for the person it's about. The server also reads them to check its rules and to delete a reason.
+- Each run of the job that deletes reasons leaves none at any count that's over, and changes nothing else. That it runs in time is only tested. A deleted reason stays for a while in the data's files, and in backups (see the end of this page).
+- These don't cover how long a reply takes, a copy that a clerk's request saves elsewhere, or a route that's added without a proof of its own. A volunteer can still learn something from the clerk's choices, such as that their partner's affiliation isn't theirs.
 
 ## What's checked as each change is saved
 
@@ -88,7 +96,7 @@ These aren't proved. A change that breaks one saves nothing, and a test searches
 - That volunteers are refused the clerks' routes, and aren't sent or able to change what is another's (src/access.tests).
 - That no route tells a volunteer another's reason, offer, table or email address (src/secrecy.tests).
 - That filling empty seats makes as many pairs as there can be, which is compared with a search of every plan for small rooms.
-- That two names which read alike can't both be listed (src/names.tests). The proofs go by ids, so they rest on this, and on the clerk not listing one person or party under two names.
+- That two names which read alike can't both be listed (src/names.tests).
 - That anyone who has the wrong table, time or venue is on the clerk's list of people to tell (src/notices.tests).
 - That offers outlast shorter hours or a new venue, in their order (src/new_time.tests).
 - That someone who hasn't chosen a password is shown as "Invited", and is marked for phoning (src/invited.tests).
