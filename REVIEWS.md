@@ -36,3 +36,40 @@ I saw each of these. The notes allow them or don't say, but they could hurt some
 6. **Should reserves who have offered hear that the count is canceled?** Only its counters are mailed.
 7. **Should a letter give the end time?** Moving the end from 11 PM to 2 AM mails "The time or the venue has changed", above the same start and venue as before.
 8. **Are O'Neil, O´Neil and O\`Neil one name?** The roster takes all three, so one person could be listed, and then seated, twice.
+
+## 2027-01-09, at 8bf4d4b (a second look)
+
+I found one more small bug, which loses only empty tables. The code is the same as in the review above, so its bug and its questions still stand.
+
+### What I tried
+
+I looked where that review didn't, mostly on the built server, with a local mail relay and Chromium.
+
+- Undo on a real clock, with a 90-second outage. It worked at 59½ minutes. Just past 60 it had left the open screen, and was refused. An open screen also caught up after the outage, and when its count ended.
+- Upgrades from 961d036 (the first version) and 243868a (before Undo), with letters waiting and a tab open. Seats, postings, offers, notices and history were kept, the letters went, and Accept and Undo worked.
+- Accounts: one address spelled in many ways, 300 invitations in a row, replaced links, an expired invitation (in a scene), an address given to someone else, and a new ADMIN_EMAIL.
+- The page: abandoned and conflicting edits, the keyboard, a list that changes under it, going offline, nine windows, Back after signing out, a session that ends under a dialog, and all 320 offers of a large board on a phone.
+- Every time zone that Chromium lists, control characters in a letter, a restart while the relay is down, and 150 counts with 600 volunteers.
+
+I couldn't try `out/backup`, since this machine's toolchain lacks the program that it needs. I didn't watch a reason being deleted on a real clock.
+
+### Bugs
+
+**1. "Add a table" can remove tables, and so can "Remove Table 2" remove others.**
+
+- **Input:** A count has one table, and two clerks have it open. The first loses their connection and presses "Add a table", and their page says that it's waiting. The second presses "Add a table" four times, which makes five. A few seconds later the first clerk's connection comes back.
+- **Right answer:** Six tables, or else five and "this has changed since you opened it", as a late change to a seat gets. A press that adds a table should never take any away.
+- **What it did:** The count was left with two tables, and neither clerk's screen had a warning. In the same way, a late "Remove Table 2" at a count that had grown from two tables to six removed Tables 2 to 6. Only empty tables go, so nobody loses a seat.
+
+### For the owner to decide
+
+I saw each of these. The notes allow them or don't say, but they could hurt someone.
+
+1. **Should "Fill empty seats" pass over someone whom the clerk has just released?** Dan hadn't posted, and the clerk emptied his seat at a published count and pressed Fill. It gave Dan the seat again, though other reserves fitted. He was mailed "you needn't come" and then "You're seated at Table 1". Fill doesn't ask first, and has no Undo.
+2. **Should Fill spare a reserve whom a posted place needs?** Dot's was the only offer for Dan's place. Fill gave her an empty seat that Dave would have fitted, which left Dan's place with no offer.
+3. **Should the clerk's list say that an undone counter's place is posted again?** After Undo, Dee, who is phone only, is listed just as "is at Table 2". The ticket's "posted again, and is theirs until it's covered" is only in the letter, which she doesn't get.
+4. **Should a counter be told that their posting has followed the count to a new day?** Dan posted for June 1, and the count moved to August 8. The reserves were mailed "Dan can't come" for August 8. His own letter said only that he's at Table 1 and that the time or venue has changed, so he has no prompt to take it back.
+5. **Should a reserve be able to withdraw an offer while they're seated elsewhere?** Dave offered for any place, and was then seated at an overlapping count. His screen lost the offer and its Withdraw. When that count was canceled, his offer was back on the board, and his only letter was about the canceling.
+6. **Should disabling a clerk end the invitations that they sent?** A deputy invited another address as a clerk, and was disabled. The link still worked, and the new account could read every affiliation. The Clerks screen lists an invitation, but not who sent it.
+7. **Should canceling say who has to be phoned?** It says "Its counters will be told not to come", even if they're all phone only and nobody is mailed. They're listed under the tables, but the count moves to "Over", where nothing shows that anyone is still to hear.
+8. **Should "Still to hear" outlast a count that was brought forward?** A count on June 1 was moved to today. Once it had ended, Ray, who was never told and still expects June 1, was gone from the list.
