@@ -1,7 +1,11 @@
 import test_tabs { css }
-import server/scenarios { TestClient, checkpoint }
-import ./account { accept_invitation, town_clerk }
+import server/scenarios { TestClient, anonymous, checkpoint, wait }
+import ./account { accept_invitation, mailed_code, signed_in, town_clerk }
+import ./letters { all_mail_to }
 import ./main { play }
+import ./reset
+import ./roster { enroll }
+import ./sign_ins
 
 // Returns another clerk, and their account's id.
 pub fn deputy(name: Str) -> (TestClient, Text) {
@@ -57,5 +61,46 @@ test "a clerk changes their own name" with scenarios, test_tabs {
     tab.type("Your name", "Ruth Amsel")
     tab.click("Save name")
     expect tab.texts(css(".account-name")) == ["Ruth Amsel"]
+  })
+}
+
+// ## A disabled clerk's invitations
+
+// Returns the code in the link that's mailed.
+fn send_invitation(sender: TestClient, name: Str) -> Text {
+  since = checkpoint()
+  sender.send(Server.clerks.invite(name, "{name}@example.com"))
+  mailed_code(name, since)
+}
+
+fn choose_password(code: Str) {
+  anonymous().send(Server.reset.set_password(code, "a-password"))
+}
+
+test "disabling a clerk withdraws the unused invitations to be a clerk that they sent last"
+    with scenarios, test_tabs {
+  play(() => {
+    (first, (gil, _)) = (town_clerk(), deputy("gil"))
+    [for_ann, _, for_cy] = ["ann", "bea", "cy"].map(name => send_invitation(gil, name)) else never
+    since_dot = checkpoint()
+    gil.send(Server.sign_ins.invite(enroll(first, "Dot", "Green"), "dot@example.com"))
+    choose_password(for_cy)
+    for_bea = send_invitation(first, "bea")
+
+    office = first.open_tab("/clerks")
+    for button in ["Disable gil", "Enable gil"] {
+      office.click(button)
+      expect office.texts(css(".list strong")) == ["Town Clerk", "gil", "bea", "cy"]
+      expect choose_password(for_ann) fails e and e.code == "bad-link"
+      wait(11m)  // Nobody is sent a second link sooner.
+      since = checkpoint()
+      anonymous().send(Server.reset.send_link("ann@example.com"))
+      expect all_mail_to("ann", since).is_empty()
+    }
+
+    expect accept_invitation("dot", since_dot).send(Server.account.me()).name == "Dot"
+    choose_password(for_bea)
+    choose_password(send_invitation(first, "ann"))
+    for name in ["ann", "bea", "cy"] { expect signed_in(name).send(Server.account.me()).is_clerk }
   })
 }
