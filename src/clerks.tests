@@ -14,7 +14,7 @@ pub fn deputy(name: Str) -> (TestClient, Text) {
   (accept_invitation(name, since), id_of(clerk, name))
 }
 
-fn id_of(clerk: TestClient, name: Str) -> Text {
+pub fn id_of(clerk: TestClient, name: Str) -> Text {
   everyone = clerk.send(Server.clerks.list())
   copy (everyone.first_where(it => it.email == "{name}@example.com") else panic("not listed")).id
 }
@@ -67,13 +67,13 @@ test "a clerk changes their own name" with scenarios, test_tabs {
 // ## A disabled clerk's invitations
 
 // Returns the code in the link that's mailed.
-fn send_invitation(sender: TestClient, name: Str) -> Text {
+pub fn send_invitation(sender: TestClient, name: Str) -> Text {
   since = checkpoint()
   sender.send(Server.clerks.invite(name, "{name}@example.com"))
   mailed_code(name, since)
 }
 
-fn choose_password(code: Str) {
+pub fn choose_password(code: Str) {
   anonymous().send(Server.reset.set_password(code, "a-password"))
 }
 
