@@ -6,11 +6,7 @@ places in one change.
 
 ## Open questions
 
-- **Should Undo go once the count gets a new day or longer hours?** We say no, since the ticket doesn't
-  list that. The seats and postings come back, but the offers can't, by rule 11, and nobody else may
-  be mailed. So the clerk has to ask the reserves again by phone.
-- **Is a reserve who was excused before the Accept excused again after Undo?** We say yes, since Undo
-  puts things back, and their offer stands either way. The alternative is to count them as free.
+None.
 
 ## Rules that must always hold
 
@@ -96,7 +92,8 @@ places in one change.
 
 - After an Accept, of a single arrangement or a lineup, that count's screen offers every clerk Undo for an hour, even across a restart, and says whom it would put back. Only the count's latest Accept can be undone, and an Undo that has gone is refused.
 - It goes sooner, and for good, if the count is over, a seat there changes, or someone whom the Accept seated or moved posts their place. Adding or removing empty tables changes no seat.
-- Everyone whom the Accept released or moved gets their old seat, and its reserves are reserves again. The released counters are no longer excused, and their places are posted again, with their old dates and no reason. A reserve who had been excused is so again, unless the day has changed.
+- It stays when the count gets a new day or longer hours. The offers can't come back then, so the clerk has to ask the reserves again by phone.
+- Everyone whom the Accept released or moved gets their old seat, and its reserves are reserves again. The released counters are no longer excused, and their places are posted again, with their old dates and no reason. A reserve who had been excused is so again, unless the day has changed, and their offer stands either way.
 - The offers that the Accept ended stand again, with their old dates, apart from any that would have ended since: by a new time, by its posting being taken back, or by its reserve withdrawing it, retiring, or posting a place during those hours.
 - Other postings and offers stay, except that a released counter's own offers end at that count and at any that overlaps it, as when they posted. Nothing counts toward anyone's five times.
 - Undo is refused, and says why, while it would break rule 1, 2 or 10: an affiliation has been corrected, or a released counter has retired or been seated elsewhere during those hours. It stays on the screen, and works if the clerk puts that right in time.
