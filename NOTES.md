@@ -6,7 +6,9 @@ places in one change.
 
 ## Open questions
 
-None.
+- **Should an invitation whose sender isn't known end if a clerk was disabled before senders were saved?**
+  We say no, and take "ends when any clerk is disabled" to mean the next time that one is. So rule 19
+  doesn't cover it, and it works until its week is up, unless a clerk withdraws it.
 
 ## Rules that must always hold
 
@@ -35,6 +37,7 @@ None.
 16. No lineup, shown or accepted, has two people of one affiliation at a table, or seats anyone twice.
 17. Undo gives back every seat that its Accept changed and no other, or changes nothing.
 18. Only a clerk can undo, and no Accept is undone twice.
+19. Nobody becomes a clerk by an invitation whose sender has since been disabled.
 
 ## Who may see and do what
 
@@ -70,6 +73,7 @@ None.
 - Every free reserve who is online is mailed about a posting, whether they'd fit or not. Clerks are mailed about postings and offers.
 - A counter is told when they're seated, moved or released, or when their count is canceled or gets a new time or venue. They stay on the clerk's list until they confirm, or a clerk has told them. A new partner just shows on their screen.
 - Someone who has been invited, and hasn't chosen a password, is "Invited" on the roster. They're mailed only their invitation and links for a password, and what they miss isn't sent later. They can be seated and count as a reserve, and on the list of people to tell they're marked and ordered as "Phone only". Once they choose a password they're "Online", and see any notice that's still unheard.
+- Disabling a clerk withdraws every unused invitation to be a clerk that they were the last to send, and any whose sender isn't known because an earlier release saved it. Enabling them brings none back. Volunteers' invitations stay, and so do clerks who have chosen a password.
 - An affiliation can't be corrected to a partner's. The clerk reseats one of the two first.
 - A count's times are in the time zone of the device that planned it. An end that's no later than the start means the next day.
 - A published count is over at its end time, or when it's canceled, and can't be reopened. A draft is never over, and its seats count toward the rules.

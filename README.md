@@ -30,6 +30,7 @@ For every change that the server can save (src/rules.stet):
 - A count that gets a new day, an earlier start or a later end is left with no offers, and none for Undo to bring back.
 - Canceling a count leaves none of its postings with a reason for being away, and no reason is added at a count that's over.
 - A count that's over keeps its seating, and its history is only added to.
+- Only a clerk can be saved as the sender of an invitation to be a clerk, and only by a request of their own.
 
 For the board that the clerk is sent, at a count that isn't over and whose plan keeps those rules (src/board.stet, src/board_spec.stet and src/arrangements.stet):
 - It has every posted place. Under each is every offer for that place or for any, whose reserve has no seat during those hours, and no others.
@@ -83,6 +84,7 @@ These aren't proved. A change that breaks one saves nothing, and a test searches
 - Only an active volunteer has a seat at a count that isn't over.
 - A posted place is still its counter's, and an offer by name is for a place that's posted.
 - Only a clerk names another clerk.
+- No unused invitation to be a clerk is from a clerk who is disabled, if its sender was saved.
 - Each of a volunteer's postings and offers adds to a tally of their own. That they're refused after five is only tested.
 
 ## What's only tested
@@ -93,6 +95,7 @@ These aren't proved. A change that breaks one saves nothing, and a test searches
 - That the board shows within three seconds in Chromium, at 100 tables with 60 posted places and 100 offers for any place (test/largest.py).
 - The rest of the board: the names and affiliations beside each person, the order of the posted places, the list of offers for any place, which places a lineup leaves uncovered, and whom it's worth phoning.
 - That a volunteer's screen has the right table, partner and posted places, and when postings and offers end. The same model checks those.
+- That disabling a clerk withdraws just the right invitations, that their links stop working, and that enabling brings none back (src/invitations.tests and src/clerks.tests).
 - That volunteers are refused the clerks' routes, and aren't sent or able to change what is another's (src/access.tests).
 - That no route tells a volunteer another's reason, offer, table or email address (src/secrecy.tests).
 - That filling empty seats makes as many pairs as there can be, which is compared with a search of every plan for small rooms.
@@ -116,5 +119,7 @@ For a hosting service, run `stet release --verify --target x86_64-linux-gnu` and
 - DATA is the folder that it saves in, which has to be on a disk that lasts. After the first start, set DATA_THERE=1, so that it won't start empty if that disk is missing. Back it up with `out/backup --from FOLDER --to NEW_FOLDER`, and never with cp.
 - ADMIN_EMAIL and ADMIN_PASSWORD add the first clerk. Use an address that's yours, since its mail can reset the password. If no clerk can sign in, a new address adds another.
 - SMTP is the mail relay's HOST:PORT, and SMTP_LOGIN is user:password@HOST if it needs a login. MAIL_FROM is the sender's address, and SITE_URL is where a mail's links lead. Without mail nobody can be invited, though the first clerk can still do everything by phone.
+
+An invitation to be a clerk that an earlier release saved has no known sender, and ends the next time that any clerk is disabled. If one is disabled already, look over the Clerks screen when you upgrade, and withdraw any invitation that you don't recognize.
 
 A reason for being away is deleted when its posting closes or its count is canceled, and otherwise within an hour of the count's end, or of the server's next start. It can then stay in DATA's files for up to a day of the server's running. A backup keeps every reason that those files had when it was made, for as long as you keep that backup. Disk space that the files no longer use isn't wiped, so encrypt the disk.

@@ -5,7 +5,7 @@
 // People choose their own passwords, by a link that's mailed to them.
 import calls { Edit }
 import server/backend { After, Staff, Tx }
-import server/members
+import server/members { Members }
 import server/password_reset
 import ./account_mail
 import ./roles { Role }
@@ -70,6 +70,7 @@ Invitation is backend.Change {
     member = password_reset.invite(edit tx, @email, members.as_staff(staff), database)
     members.set_role(edit tx, member.id, Role.clerk.rank(), members.as_staff(staff), database)
     db.clerks.put(member.id, @name)
+    db.invited_by.put(member.id, tx.user_id)
   }
 }
 
@@ -78,9 +79,11 @@ export mutation withdraw(staff: Staff, edit db: State, edit tx: Tx, id: Text) {
   check_is_clerk(db, id)
   members.withdraw_invitation(edit tx, id, members.as_staff(staff), database)
   db.clerks.remove(id)
+  db.invited_by.remove(id)
 }
 
-// For a clerk who has left. They're signed out, and can't sign in.
+// For a clerk who has left. They're signed out, and can't sign in or come back by an invitation of
+// their own.
 export mutation set_disabled(
   staff: Staff,
   edit db: State,
@@ -91,9 +94,20 @@ export mutation set_disabled(
   check_is_clerk(db, id)
   if is_disabled {
     members.disable(edit tx, id, members.as_staff(staff), database)
+    for invited_id in unused_invitations(db, tx.members, id) {
+      withdraw(staff, edit db, edit tx, invited_id)
+    }
   } else {
     members.enable(edit tx, id, members.as_staff(staff), database)
   }
+}
+
+// Those whom this clerk has invited to be clerks, and who haven't chosen a password. An invitation
+// whose sender isn't known may be anyone's.
+fn unused_invitations(db: State, accounts: Members, sender_id: Text) -> List<Text> {
+  db.clerks.all().keys().filter(id => {
+    accounts.get(id)?.invited == true and (db.invited_by.get(id) else sender_id) == sender_id
+  })
 }
 
 fn check_is_clerk(db: State, id: Str) {

@@ -1,4 +1,6 @@
+import tasks
 import test_tabs { css }
+import server/saved_state
 import server/scenarios { TestClient, anonymous, checkpoint, wait }
 import ./account { accept_invitation, mailed_code, signed_in, town_clerk }
 import ./letters { all_mail_to }
@@ -102,5 +104,33 @@ test "disabling a clerk withdraws the unused invitations to be a clerk that they
     choose_password(for_bea)
     choose_password(send_invitation(first, "ann"))
     for name in ["ann", "bea", "cy"] { expect signed_in(name).send(Server.account.me()).is_clerk }
+  })
+}
+
+test "an unused invitation whose sender isn't known counts as every clerk's" {
+  var db = State {}, tx = saved_state.fake_tx("first", Moment.epoch(), Role.clerk.rank())
+  [unknown, gils, _] =
+    ["ann", "bea", "volunteer"].map(it => invited_account(edit tx, it)) else never
+  for id in [unknown, gils] { db.clerks.put(id, "Someone") }
+  db.invited_by.put(gils, "gil")
+  expect unused_invitations(db, tx.members, "first") == [unknown]
+  expect unused_invitations(db, tx.members, "gil").sorted() == [unknown, gils].sorted()
+}
+
+pub fn invited_account(edit tx: Tx, name: Str) -> Text {
+  password_reset.invite(edit tx, "{name}@example.com", members.allowed_by_app(), database).id
+}
+
+test "a clerk sends an invitation just as they're disabled, and none is left" with scenarios {
+  play(() => {
+    (gil, gil_id) = deputy("gil")
+    callers = [gil, town_clerk()]
+    requests = [
+      Server.clerks.invite("ann", "ann@example.com"),
+      Server.clerks.set_disabled(gil_id, true),
+    ]
+    replies = simulate(only: [], () => tasks.map_index(2, i => callers[i].post_call(requests[i])))
+    expect replies[0].status() is 200 | 401 and replies[1].status() == 200
+    expect callers[1].send(Server.clerks.list()).map(it => it.name) == ["Town Clerk", "gil"]
   })
 }

@@ -14,6 +14,7 @@ pub State is saved_state.Stored {
       counts,
       affiliations,
       history,
+      invited_by,
       parties: _,
       volunteers: _,
       postings: _,
@@ -90,6 +91,19 @@ pub State is saved_state.Stored {
     // The first clerk is added at the server's start, in a change of their own.
     only_self = clerks.all_changes(before.clerks, (id, _, _) => id == tx.user_id)
     tx.guard_rule("only a clerk names another clerk", only_self or is_clerk)
+
+    in_own_name = invited_by.all_changes(before.invited_by, (_, _, sender_id) => {
+      is_clerk and (sender_id is none or sender_id == tx.user_id)
+    })
+
+    kept_sender = tx.keeps_rule("a clerk's invitation is in its sender's name", in_own_name)
+    proved require kept_sender
+
+    senders_enabled = invited_by.all().to_list().all(((id, sender_id)) => {
+      tx.members.get(id)?.invited != true or tx.members.get(sender_id)?.disabled == false
+    })
+
+    tx.guard_rule("no invitation to be a clerk is from one who is disabled", senders_enabled)
   }
 
   fn invariants(before: State, after: State, edit checks: saved_state.Checks) {

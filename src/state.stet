@@ -67,6 +67,9 @@ pub AcceptedIndexes is store.Indexes<Text, Accepted> {
 pub type State {
   pub clerks: store.Table<Text, Name> = store.Table(),  // by account id
 
+  // Who last invited each clerk, by account id. An earlier release didn't save that.
+  pub invited_by: store.Table<Text, Text> = store.Table(),
+
   // The affiliations that a clerk can choose from, by id. People are compared by these ids, so no
   // difference in spelling can make a table look mixed.
   pub parties: store.Table<Text, PartyName> = store.Table(),

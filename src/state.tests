@@ -1,6 +1,7 @@
 // These tests break each rule on purpose. The mutations never do, so nothing else would notice if a
 // rule were weakened or removed.
 
+import ./clerks { invited_account }
 import ./count { Hours }
 import ./counts { details }
 import ./seating { plan }
@@ -83,6 +84,26 @@ fn broken_from(before: State, user_id: Str, make_edit: fn(edit State)) -> Text {
 test "only a clerk names another clerk" {
   expect broken_by("clerk", db => db.clerks.put("dee", "Dee")) == ""
   expect broken_by("d1", db => db.clerks.put("dee", "Dee")) == "only a clerk names another clerk"
+}
+
+test "a clerk's invitation is in its sender's name" {
+  rule = "a clerk's invitation is in its sender's name"
+  expect broken_by("clerk", db => db.invited_by.put("dee", "clerk")) == ""
+  expect broken_by("clerk", db => db.invited_by.put("dee", "gil")) == rule
+  expect broken_by("d1", db => db.invited_by.put("dee", "d1")) == rule
+}
+
+test "no invitation to be a clerk is from one who is disabled" {
+  var db = State {}, tx = saved_state.fake_tx("clerk", Moment.epoch(), Role.clerk.rank())
+  sender_id = invited_account(edit tx, "gil")
+  db.invited_by.put(invited_account(edit tx, "ann"), sender_id)
+  saved_state.run_rules(db, db, edit tx)
+  expect tx.broken_rule is none
+
+  members.disable(edit tx, sender_id, members.allowed_by_app(), database)
+  saved_state.run_rules(db, db, edit tx)
+  expect tx.broken_rule.map(rule => "{rule.text()}")
+    == "no invitation to be a clerk is from one who is disabled"
 }
 
 test "only a clerk changes the roster" {
