@@ -1,8 +1,9 @@
-import test_tabs { css }
+import test_tabs { BrowserTab, css, open_blank_tab }
 import time
 import server/scenarios { TestClient, wait }
-import ./account { town_clerk }
+import ./account { sign_in_by_form, town_clerk }
 import ./main { play }
+import ./town { Town }
 
 with scenarios
 
@@ -149,5 +150,60 @@ test "deleting a draft goes back to the list" with test_tabs {
     tab.click("Delete this draft")
     tab.click("Delete")
     expect tab.address() == "/counts" and tab.is_visible("No count is coming up.")
+  })
+}
+
+// ## Time zones
+
+const may_4 = "2027-05-04"
+
+// Returns the id of a count for May 4, from 8 to 11 PM, and the screen that it was planned on.
+fn plan_from_device(zone_name: Str, title: Str) -> (Text, BrowserTab) {
+  tab = open_blank_tab()
+  tab.set_time_zone(zone_name)
+  tab.visit("/")
+  sign_in_by_form(tab, "clerk", "a-password")
+  tab.click("Plan a count")
+  tab.type("Title", title)
+  tab.type("Venue", "Town Hall")
+  tab.type("Day", may_4)
+  tab.type("Starts", "20:00")
+  tab.type("Over by", "23:00")
+  tab.click("Create")
+  (Text(tab.address().strip_prefix("/counts/") else panic("it's on its screen")), tab)
+}
+
+test "a count that's planned from a device in another zone keeps the town's time" with test_tabs {
+  play(() => {
+    town = Town("Dan")
+    first = town.clerk.send(Server.counts.add("America/New_York", 1, details("First", may_4)))
+    town.assign(first, 0, "Dan")
+    (second, tab) = plan_from_device("UTC", "Second")
+    expect town.assign(second, 0, "Dan") fails e
+      and e.message == "Dan would be seated at both “First” and “Second”, which overlap."
+    for id in [first, second] {
+      tab.visit("/counts/{id}")
+      expect tab.texts(css(".zone")) == ["Time zone: America/New_York"]
+    }
+
+    tab.close()
+    publish_count(town.clerk, second)
+    for (moment, is_over) in [
+      ("2027-05-04T22:59:00-04:00", false), ("2027-05-04T23:01:00-04:00", true),
+    ] {
+      scenarios.move_clock((time.parse(moment) else panic("not a time")) - Clock.now())
+      expect town_clerk().send(Server.counts.one(second)).is_over == is_over
+    }
+  })
+}
+
+test "a count takes the device's zone if every other is over" with test_tabs {
+  device = each("UTC", "America/Chicago")
+  play(() => {
+    clerk = town_clerk()
+    first = clerk.send(Server.counts.add("America/New_York", 1, details("First", may_4)))
+    publish_count(clerk, first)
+    clerk.send(Server.counts.cancel(seen_heading(clerk, first)))
+    expect plan_from_device(device, "Second").1.texts(css(".zone")) == ["Time zone: {device}"]
   })
 }
