@@ -37,6 +37,10 @@ pub State is saved_state.Stored {
     kept_one_seat = tx.keeps_rule("nobody is seated twice", one_seat_each)
     proved require kept_one_seat
 
+    one_zone = adds_no_time_zone(before, after, tx.now)
+    kept_zone = tx.keeps_rule("the coming counts don't gain a time zone", one_zone)
+    proved require kept_zone
+
     only_active = seats_only_the_active(before, after, tx.now)
     tx.guard_rule("only an active volunteer has a seat at a coming count", only_active)
 
@@ -133,6 +137,17 @@ pub fn are_all_mixed(counts: [Count], affiliations: Affiliations) -> Bool {
 
 pub fn have_one_seat_each(counts: [Count]) -> Bool {
   counts.all(it => seats_nobody_twice(it.seats)) and double_booking(counts) is none
+}
+
+// Screens show each count's times with no zone, so counts in two zones could show the same hours
+// and not overlap. An earlier release may have saved some, and those keep their zones.
+fn adds_no_time_zone(before: State, after: State, now: Moment) -> Bool {
+  after.counts.all_changes(before.counts, (_, earlier, changed) => {
+    planned = changed else return true
+    if earlier is some(saved) { return planned.zone_name == saved.zone_name }
+    coming = open_counts(before.counts, now)
+    coming.is_empty() or coming.any(it => it.zone_name == planned.zone_name)
+  })
 }
 
 // Someone who wasn't on the roster would have no affiliation, and so would seem to fit anywhere.

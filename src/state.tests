@@ -149,6 +149,21 @@ test "nobody is seated twice" {
   expect broken_by("clerk", db => db.counts.put("new", count_of("- r1", 3h))) == ""
 }
 
+test "the coming counts don't gain a time zone" {
+  rule = "the coming counts don't gain a time zone"
+  abroad = Count { ..count_of("- -", 9h), zone_name: "Europe/Paris" }
+  expect broken_by("clerk", db => db.counts.put("new", count_of("- -", 9h))) == ""
+  expect broken_by("clerk", db => db.counts.put("new", abroad)) == rule
+  expect broken_by(
+    "clerk",
+    db => _ = db.counts.update("tonight", it => it.zone_name = "Europe/Paris"),
+  ) == rule
+
+  var all_over = sample_state()
+  _ = all_over.counts.update("tonight", it => it.status = :canceled)
+  expect broken_from(all_over, "clerk", db => db.counts.put("new", abroad)) == ""
+}
+
 test "only an active volunteer has a seat at a coming count" {
   rule = "only an active volunteer has a seat at a coming count"
   expect broken_by("clerk", db => reseat(edit db, "tonight", "d1 r1 stranger -")) == rule
