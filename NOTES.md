@@ -38,6 +38,7 @@ places in one change.
 17. Undo gives back every seat that its Accept changed and no other, or changes nothing.
 18. Only a clerk can undo, and no Accept is undone twice.
 19. Nobody becomes a clerk by an invitation whose sender has since been disabled.
+20. While any count isn't over, no count is planned in a time zone that none of those has.
 
 ## Who may see and do what
 
@@ -75,7 +76,8 @@ places in one change.
 - Someone who has been invited, and hasn't chosen a password, is "Invited" on the roster. They're mailed only their invitation and links for a password, and what they miss isn't sent later. They can be seated and count as a reserve, and on the list of people to tell they're marked and ordered as "Phone only". Once they choose a password they're "Online", and see any notice that's still unheard.
 - Disabling a clerk withdraws every unused invitation to be a clerk that they were the last to send, and any whose sender isn't known because an earlier release saved it. Enabling them brings none back. Volunteers' invitations stay, and so do clerks who have chosen a password.
 - An affiliation can't be corrected to a partner's. The clerk reseats one of the two first.
-- A count's times are in the time zone of the device that planned it. An end that's no later than the start means the next day.
+- A new count takes the time zone of the soonest count that isn't over, drafts included, and only if there's none that of the device which plans it. It keeps that zone, and the clerk's screen for it names it.
+- An end that's no later than the start means the next day.
 - A published count is over at its end time, or when it's canceled, and can't be reopened. A draft is never over, and its seats count toward the rules.
 - A draft's seats may show through. Someone who is seated in one is "needed at another count" during a published one that overlaps it, and can't offer there.
 - The door list gives everyone's table, so counters who sign it can see the whole plan.

@@ -19,12 +19,13 @@ Open http://127.0.0.1:8081 and sign in as that clerk. List the affiliations, add
 The proofs are about the server's code, for calls that return. They take the store's word for its tables, and trust signing in to say who is calling. None covers the page. They also share these gaps:
 - They say what a request does if it goes through. That a valid one isn't refused is only tested.
 - They go by the roster's entries, so one person or party that's listed under two names counts as two.
-- They go by each count's saved hours, which are in the time zone of the device that planned it. So two counts that show the same times may not overlap, if they were planned in different zones.
+- They go by each count's saved hours. A count that an earlier release saved keeps its hours and its time zone, which was that of the device that planned it. So while such counts in different zones aren't over, two counts that show the same times may not overlap.
 
 Below, a *free* reserve is one who hasn't retired, has no seat during the count's hours, and hasn't posted or been excused for those hours. A seat in a draft counts as a seat.
 
 For every change that the server can save (src/rules.stet):
 - At a count that isn't over, no table has two people of one affiliation. Nobody has two seats there, or seats at two such counts that overlap. The server tests the plans before it saves, and refuses a bad one, so these two are checked on every call. What's proved is that the check is right, and that no change gets round it.
+- A count never changes its time zone. If any count isn't over, a new one has the zone of one of those. That it's the soonest's is only tested.
 - Only a clerk changes a seat or the roster, so a counter keeps their place whatever any volunteer does.
 - Nobody but a clerk posts, offers or withdraws in someone else's name. A counter's only way to end the offers for their place is to take the posting back.
 - A count that gets a new day, an earlier start or a later end is left with no offers, and none for Undo to bring back.
@@ -119,6 +120,8 @@ For a hosting service, run `stet release --verify --target x86_64-linux-gnu` and
 - DATA is the folder that it saves in, which has to be on a disk that lasts. After the first start, set DATA_THERE=1, so that it won't start empty if that disk is missing. Back it up with `out/backup --from FOLDER --to NEW_FOLDER`, and never with cp.
 - ADMIN_EMAIL and ADMIN_PASSWORD add the first clerk. Use an address that's yours, since its mail can reset the password. If no clerk can sign in, a new address adds another.
 - SMTP is the mail relay's HOST:PORT, and SMTP_LOGIN is user:password@HOST if it needs a login. MAIL_FROM is the sender's address, and SITE_URL is where a mail's links lead. Without mail nobody can be invited, though the first clerk can still do everything by phone.
+
+A new count takes the time zone of the soonest count that isn't over, or of the clerk's device if there's none. Each count's screen names its zone, and saved counts keep their zones and hours. To get rid of a wrong zone, cancel or delete the coming counts that have it, and plan them again from a device that's set to the town's.
 
 An invitation to be a clerk that an earlier release saved has no known sender, and ends the next time that any clerk is disabled. If one is disabled already, look over the Clerks screen when you upgrade, and withdraw any invitation that you don't recognize.
 

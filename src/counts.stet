@@ -11,6 +11,7 @@ pub data Heading { key id: Text, details: Details, status: Status }
 
 pub data Summary {
   heading: Heading,
+  zone_name: Text,
   is_over: Bool,
   table_count: Int,
   empty_seats: Int,
@@ -28,7 +29,7 @@ export query one(_: Staff, now: Now, db: State, id: Text) -> Summary {
   summary(db, id, db.count(id), now)
 }
 
-// `zone_name` is the time zone of the clerk's device, which is taken to be the town's.
+// `zone_name` is the time zone of the clerk's device.
 export mutation add(
   staff: Staff,
   edit db: State,
@@ -38,10 +39,22 @@ export mutation add(
   details: Details,
 ) -> Text {
   id = tx.new_id()
-  hours = future_hours(details, zone_name, tx.now)
-  db.counts.insert(id, Count { details, zone_name, hours, seats: List.filled(tables * 2, none) })
+  zone = town_zone(db, tx.now) else zone_name
+  hours = future_hours(details, zone, tx.now)
+  db.counts.insert(id, Count {
+    details,
+    zone_name: zone,
+    hours,
+    seats: List.filled(tables * 2, none),
+  })
+
   plans.check_all(db, staff, tx.now)
   id
+}
+
+// The time zone of the soonest count that isn't over. A clerk's device may be set to any other.
+fn town_zone(db: State, now: Moment) -> Text? {
+  state.open_counts(db.counts, now).min_by(it => it.hours.from)?.zone_name
 }
 
 export mutation update(
@@ -100,6 +113,7 @@ fn heading(id: Str, saved: Count) -> Heading {
 fn summary(db: State, id: Str, saved: Count, now: Moment) -> Summary {
   Summary {
     heading: heading(id, saved),
+    zone_name: saved.zone_name,
     is_over: saved.is_over(now),
     table_count: saved.seats.size / 2,
     empty_seats: saved.seats.count(occupant => occupant is none),

@@ -207,3 +207,27 @@ test "a count takes the device's zone if every other is over" with test_tabs {
     expect plan_from_device(device, "Second").1.texts(css(".zone")) == ["Time zone: {device}"]
   })
 }
+
+// An earlier release may have saved counts in several zones.
+test "the town's zone is that of the soonest count that isn't over, even a draft whose day has gone" {
+  var db = State {}
+  now = Moment.epoch()
+  expect town_zone(db, now) is none
+
+  // Each is added in turn, and ends with the town's zone by then.
+  added: List<(Text, Status, Duration, Text, Text?)> = [
+    ("a", :published, -3h, "Asia/Tokyo", none),
+    ("b", :canceled, 1h, "Asia/Dubai", none),
+    ("c", :published, 48h, "UTC", "UTC"),
+    ("d", :draft, 24h, "America/New_York", "America/New_York"),
+    ("e", :published, 72h, "Europe/Paris", "America/New_York"),
+    ("f", :published, -1h, "America/Denver", "America/Denver"),
+    ("g", :draft, -48h, "America/Chicago", "America/Chicago"),
+  ]
+
+  for (id, status, starts_in, zone_name, expected) in added {
+    hours = Hours { from: now + starts_in, until: now + starts_in + 3h }
+    db.counts.put(id, Count { details: details(id), zone_name, hours, seats: [], status })
+    expect town_zone(db, now) == expected
+  }
+}

@@ -5,7 +5,6 @@ import server/scenarios { TestClient }
 import ./account { signed_in, town_clerk }
 import ./clerks { choose_password, send_invitation }
 import ./main { play }
-import ./reset
 
 with scenarios
 

@@ -40,6 +40,7 @@ view CountScreen(id: Text) at "/counts/{id}" in Shell {
         <Stage status={@heading.status} is_over={@summary.is_over}/>
       </div>
       <WhenAndWhere details={@heading.details}/>
+      <p class="zone muted">"Time zone: {@summary.zone_name}"</p>
     </hgroup>
     if not @summary.is_over {
       <CountButtons heading={@heading} has_offers={@summary.has_offers}/>
