@@ -1,0 +1,178 @@
+// Who is warned, as they're seated, that the count has moved since they last had a part in it.
+import calls { Seen }
+import test_tabs { css }
+import server/scenarios { Checkpoint, kill, start }
+import ./agenda
+import ./board { accepting }
+import ./count { Details }
+import ./counts { details, reschedule }
+import ./letters { all_mail_to }
+import ./lineups
+import ./main { play }
+import ./night { Night, from_now }
+import ./notices
+import ./seats
+import ./undoing
+
+with scenarios, test_tabs
+
+const warning = "The time or the venue has changed."
+
+type Change = venue | day_and_venue | later_start | there_and_back | title_and_note
+
+fn make(scene: Night, change: Change) {
+  usual = details("Town election")
+  at_the_gym = Details { ..copy usual, venue: "Gym" }
+  plans: List<Details> = match change {
+    :venue => [at_the_gym]
+    :day_and_venue => [Details { ..details("Town election", "2027-03-09"), venue: "Gym" }]
+    :later_start => [details("Town election", start: "21:00")]
+    :there_and_back => [at_the_gym, usual]
+    :title_and_note => [Details { ..usual, title: "Election", note: "Bring a pen." }]
+  }
+
+  for plan in plans { reschedule(scene.town.clerk, scene.id, plan) }
+}
+
+fn dot_offers_for_dan() -> Night {
+  scene = Night("Dan Ray", "Dot Dave")
+  scene.post("Dan")
+  scene.offer("Dot", "Dan")
+  scene
+}
+
+fn accept(scene: Night) { scene.town.clerk.send(accepting(scene.town, scene.id)) }
+
+fn undo(scene: Night) {
+  shown = scene.town.clerk.send(Server.undoing.offered(scene.id)) else panic("Undo is offered")
+  scene.town.clerk.send(Server.undoing.undo(scene.id, Seen.of(shown.accept_id)))
+}
+
+fn press_got_it(scene: Night, name: Str) {
+  _ = from_now()
+  scene.client(name).open_tab("/").click("Got it")
+}
+
+// Their one letter, their screen and the clerk's list all have to agree.
+fn is_warned(scene: Night, name: Str, since: Checkpoint) -> Bool {
+  letters = all_mail_to(name, since)
+  on_screen = scene.client(name).open_tab("/").has_text(css(".news"), warning)
+  desk = scene.town.clerk.open_tab("/counts/{scene.id}")
+  on_list = desk.texts(css(".untold li")).filter(it => it.starts_with(name))
+  expect letters.map(it => it.contains(warning)) == [on_screen]
+  expect on_list.map(it => it.contains("at a new time or venue")) == [on_screen]
+  on_screen
+}
+
+// ## Undo
+
+test "a counter whom Undo puts back is warned if the time or venue has changed since the Accept" {
+  change = each(Change.day_and_venue, :later_start, :there_and_back, :title_and_note)
+  play(() => {
+    scene = dot_offers_for_dan()
+    accept(scene)
+    press_got_it(scene, "Dan")
+    make(scene, change)
+    kill()
+    start([])
+    since = from_now()
+    undo(scene)
+    expect is_warned(scene, "Dan", since) == (change != :title_and_note)
+    expect all_mail_to("Dan", since)[0].contains("Your place is posted again")
+    expect not is_warned(scene, "Dot", since)
+    expect all_mail_to("Dot", since)[0]
+      .starts_with("You no longer have a seat, so you needn't come. Please")
+    expect scene.mailed(since) == "Dan Dot"
+  })
+}
+
+test "so is one whom it moves back, and nobody is warned of a change from before the Accept" {
+  is_after = each(true, false)
+  play(() => {
+    scene = Night("Dan Ray Don Uma", "Rex")
+    scene.post("Dan")
+    scene.offer("Rex", "Dan")
+    if not is_after { make(scene, :venue) }
+    accept(scene)
+    press_got_it(scene, "Dan")
+    if is_after { make(scene, :venue) }
+    press_got_it(scene, "Don")
+    since = from_now()
+    undo(scene)
+    for name in ["Dan", "Don"] { expect is_warned(scene, name, since) == is_after }
+  })
+}
+
+// ## Offers
+
+test "a reserve is warned if the time or venue has changed since they offered" {
+  change = each(Change.venue, :later_start, :there_and_back, :title_and_note)
+  play(() => {
+    scene = dot_offers_for_dan()
+    make(scene, change)
+    since = from_now()
+    accept(scene)
+    expect is_warned(scene, "Dot", since) == (change != :title_and_note)
+    expect scene.mailed(since) == "Dan Dot"
+  })
+}
+
+test "that's so however they're seated" {
+  way = each("by hand", "at another table", "by filling", "in a lineup")
+  play(() => {
+    scene = Night("Dan Ray Dee Rita - Uma", "Dot")
+    Night { town, id, .. } = scene
+    scene.post("Dan Dee")
+    scene.offer("Dot", "Dan")
+    make(scene, :venue)
+    since = from_now()
+    match way {
+      "by hand" => town.assign(id, 0, "Dot")
+      "at another table" => town.assign(id, 4, "Dot")
+      "by filling" => _ = town.clerk.send(Server.seats.fill(id))
+      else => {
+        lineup = copy town.clerk.send(Server.lineups.suggested(id)).lineups[0]
+        town.clerk.send(Server.lineups.accept(id, Seen.of(lineup.proposals)))
+      }
+    }
+
+    expect is_warned(scene, "Dot", since)
+  })
+}
+
+test "it goes by their latest offer that's standing" {
+  is_withdrawn = each(false, true)
+  play(() => {
+    scene = dot_offers_for_dan()
+    make(scene, :venue)
+    scene.offer("Dot", "any")
+    if is_withdrawn { scene.withdraw("Dot", "any") }
+    since = from_now()
+    accept(scene)
+    expect is_warned(scene, "Dot", since) == is_withdrawn
+  })
+}
+
+test "someone who has no offer standing isn't warned" {
+  (name, change) = each(("Dave", Change.venue), ("Dot", Change.day_and_venue))
+  play(() => {
+    scene = dot_offers_for_dan()
+    make(scene, change)
+    since = from_now()
+    scene.town.assign(scene.id, 0, name)
+    expect not is_warned(scene, name, since)
+  })
+}
+
+test "an offer that Undo brings back is as old as it was" {
+  play(() => {
+    scene = dot_offers_for_dan()
+    scene.offer("Dave", "Dan")
+    accept(scene)
+    make(scene, :venue)
+    undo(scene)
+    since = from_now()
+    scene.town.assign(scene.id, 0, "Dave")
+    expect is_warned(scene, "Dave", since)
+  })
+}
