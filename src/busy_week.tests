@@ -1,6 +1,7 @@
 // Plays a week of random requests against the server, from the clerk and from volunteers. After
-// each, it compares every count's seats, its board, its lineups, its Undo and every volunteer's
-// screen with a plain model. After a new time or an Undo, it also compares who is mailed.
+// each, it compares every count's seats, its board, its lineups, its Undo, who is still to hear and
+// every volunteer's screen with a plain model. After a new time or an Undo, it also compares who is
+// mailed.
 import calls { ExportCall, Seen }
 import random
 import server/scenarios { Checkpoint, TestClient, checkpoint, kill, start, wait }
@@ -71,15 +72,20 @@ fn Week.new(seed: Int) -> Week {
 
 fn Week.plan(edit self, names: Str, slot: Slot, stage: plain_model.Stage) {
   id = @town.draft(names, details_for(slot))
-  if stage is :published { publish_count(@town.clerk, id) }
   @ids.push(id)
   @shown.push([])
   @shown_lineups.push([])
-  @model.sittings.push(Sitting { slot, stage, seats: names.words().list().map(it => Text(it)) })
+  seats = names.words().list().map(it => Text(it))
+  @model.sittings.push(Sitting { slot, stage: :draft, seats })
+  if stage is :published {
+    publish_count(@town.clerk, id)
+    expect @model.answer(:publish(@ids.size - 1)) is none
+  }
 }
 
-fn details_for(slot: Slot) -> Details {
-  details("A count", "2027-03-0{slot.from / 24}", "{slot.from % 24}:00", "{slot.until % 24}:00")
+fn details_for(slot: Slot, venue: Str = "Town Hall") -> Details {
+  (start, end) = ("{slot.from % 24}:00", "{slot.until % 24}:00")
+  Details { ..details("A count", "2027-03-0{slot.from / 24}", start, end), venue }
 }
 
 // ## Choosing a request
@@ -147,7 +153,7 @@ fn Week.send(edit self, request: Request) {
       name,
       Server.cover.offer(
         ids[at],
-        Seen.of(details_for(@model.sittings[at].slot)),
+        Seen.of(details_for(@model.sittings[at].slot, @model.sittings[at].venue)),
         town.place(counter),
       ),
       said_yes(town, ids[at], counter, name),
@@ -169,7 +175,11 @@ fn Week.send(edit self, request: Request) {
       town.clerk.send(Server.undoing.undo(ids[at], Seen.of(@accept_ids.get(number) else "")))
     }
     :assign(at, seat, name) => town.assign(ids[at], seat, name)
-    :reschedule(at, slot) => reschedule(town.clerk, ids[at], details_for(slot))
+    :reschedule(at, slot) =>
+      reschedule(town.clerk, ids[at], details_for(slot, @model.sittings[at].venue))
+    :relocate(at, venue) =>
+      reschedule(town.clerk, ids[at], details_for(@model.sittings[at].slot, venue))
+    :tell(at, name) => notices.tell(town, ids[at], name)
     :publish(at) => publish_count(town.clerk, ids[at])
     :cancel(at) => town.clerk.send(Server.counts.cancel(seen_heading(town.clerk, ids[at])))
     :correct(name, party) => change_party(town.clerk, town.id(name), party)
@@ -286,8 +296,11 @@ fn Week.check_count(edit self, at: Size) {
     }
   }
 
-  for entry in @town.clerk.send(Server.notices.untold(id)) {
-    expect entry.has_sign_in == @online.has(entry.person.name)
+  untold = @town.clerk.send(Server.notices.untold(id))
+  for entry in untold { expect entry.has_sign_in == @online.has(entry.person.name) }
+  for name in @town.ids.keys() {
+    is_warned = untold.first_where(it => it.person.name == name)?.news.is_rescheduled
+    expect (name, is_warned) == (name, @model.warning(at, name))
   }
 
   // The clerk doesn't always look again before they press Accept.
@@ -317,6 +330,7 @@ fn Week.check_screen(self, name: Str, client: TestClient) {
   for at, id in @ids {
     if mine.sittings.first_where(it => it.id == id) is some(seen) {
       expect seen.offers_any_place == @model.sittings[at].offers.has(("any", name))
+      expect (name, seen.news?.is_rescheduled) == (name, @model.warning(at, name))
     }
   }
 }
@@ -351,7 +365,10 @@ fn Week.step(edit self, request: Request) {
   if answer is none and request is :accept_lineup(_, _) { @lineups_made += 1 }
   if answer is none and request is :undo(_, _) { @undos_made += 1 }
   if request is :undo(at, _) { @check_told_of_undo(earlier[at], @model.sittings[at], since) }
-  if request is :reschedule(at, _) { @check_asked_again(earlier[at], @model.sittings[at], since) }
+  if request is :reschedule(at, _) | :relocate(at, _) {
+    @check_asked_again(earlier[at], @model.sittings[at], since)
+  }
+
   for at in 0..@ids.size {
     @check_count(at)
     @check_undo(at)
@@ -431,5 +448,52 @@ test "the server agrees with a plain model through a busy week" {
     for name in invited_names.words() {
       expect all_mail_to(name, since).all(it => it.contains("To choose a password"))
     }
+  })
+}
+
+// ## A count that keeps moving
+
+// Most of these are about one count, whose venue and hours go back and forth.
+fn Week.next_restless_request(edit self) -> Request {
+  sitting = copy @model.sittings[0]
+  offerer = @someone(sitting.offers.map(it => it.1))
+  match @rng.below(12) {
+    0..=2 => :relocate(0, ["Town Hall", "Gym"][@rng.below(2)])
+    3 => :reschedule(0, slots[@rng.below(slots.size)])
+    4..=6 => :offer(0, "any", @someone(@model.free_reserves(sitting) + sitting.excused))
+    7 => :withdraw(0, "any", offerer)
+    8 => :assign(0, @rng.below(sitting.seats.size), offerer)
+    else => @next_request()
+  }
+}
+
+// A notice that's still unheard may have a warning already, which would hide a missing one.
+fn Week.drift(edit self) {
+  for _ in 0..@rng.below(4) { @step(@next_restless_request()) }
+  for (at, name) in @model.untold.keys() {
+    if at == 0 and @rng.below(4) > 0 { @step(:tell(at, name)) }
+  }
+}
+
+test "however a count moves, just those whom the model warns are warned as they're seated" {
+  set_time_limit(3m)
+  seed = each(1..=6)
+  play(() => {
+    var week = Week(seed)
+    for _ in 0..15 {
+      counter = week.someone(copy week.model.sittings[0].seats)
+      week.step(:post(0, counter))
+      week.shown[0].clear()
+      sitting = copy week.model.sittings[0]
+      week.step(
+        :offer(0, counter, week.someone(week.model.free_reserves(sitting) + sitting.excused))
+      )
+      week.drift()
+      if week.shown[0].last() is some(it) { week.step(:accept(0, week.proposal_text(it))) }
+      week.drift()
+      week.step(:undo(0, week.model.accepts_made))
+    }
+
+    expect week.undos_made > 0  // Otherwise it was too quiet to show much.
   })
 }

@@ -147,7 +147,7 @@ fn news_of(town: Town, id: Str, name: Str) -> News? {
   town.clerk.send(Server.notices.untold(id)).first_where(it => it.person.name == name)?.news
 }
 
-fn tell(town: Town, id: Str, name: Str) {
+pub fn tell(town: Town, id: Str, name: Str) {
   news = news_of(town, id, name) else return
   town.clerk.send(Server.notices.mark_told(id, town.id(name), Seen.of(news)))
 }

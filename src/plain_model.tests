@@ -17,7 +17,8 @@ fn Slot.goes_beyond(self, other: Slot) -> Bool {
 pub type Stage = draft | published | canceled
 
 // `seats` has "-" for an empty one. `posted` and `offers`, which has (counter, reserve), are in the
-// order that they were made. An offer for any place has "any" for its counter.
+// order that they were made. An offer for any place has "any" for its counter. `fresh_offers` has
+// those that were made since the time or the venue last changed.
 pub data Sitting {
   slot: Slot,
   stage: Stage,
@@ -25,14 +26,17 @@ pub data Sitting {
   posted: List<Text> = [],
   offers: List<(Text, Text)> = [],
   excused: List<Text> = [],
+  venue: Text = "Town Hall",
+  fresh_offers: List<(Text, Text)> = [],
 }
 
 // An Accept that can be undone. `without` is its count as it would be by now if that had never been
 // made. Accepts are numbered from 1.
-pub data Latest { number: Int, at: Int, without: Sitting }
+pub data Latest { number: Int, at: Int, without: Sitting, has_count_moved: Bool = false }
 
 // `parties` has each person's affiliation, in the order that they joined the roster. `latest` goes
-// by a count's position in `sittings`.
+// by a count's position in `sittings`. `untold` has those who are still to hear at each, and whether
+// that has to include a new time or venue.
 pub data Model {
   now: Int,
   parties: Map<Text, Text>,
@@ -40,6 +44,7 @@ pub data Model {
   retired: List<Text> = [],
   accepts_made: Int = 0,
   latest: Map<Size, Latest> = Map(),
+  untold: Map<(Size, Text), Bool> = Map(),
 }
 
 // ## The rules
@@ -94,6 +99,8 @@ pub type Request =
   | undo(at: Size, accept_number: Int)
   | assign(at: Size, seat: Size, name: Text)
   | reschedule(at: Size, slot: Slot)
+  | relocate(at: Size, venue: Text)
+  | tell(at: Size, name: Text)
   | publish(at: Size)
   | cancel(at: Size)
   | correct(name: Text, party: Text)
@@ -107,6 +114,7 @@ pub fn Model.answer(edit self, request: Request) -> Refusal? {
   var changed = copy self
   changed.apply(request) catch refusal { return refusal }
   if not changed.is_acceptable() { return :invalid }
+  for at in 0..@sittings.size { changed.note_news(self, at, request is :undo(_, _)) }
   self = changed
   none
 }
@@ -151,6 +159,11 @@ fn Model.apply(edit self, request: Request) {
     :undo(at, accept_number) => @undo(at, accept_number)
     :assign(at, seat, name) => @assign(at, seat, name)
     :reschedule(at, slot) => @reschedule(at, slot)
+    :relocate(at, venue) => {
+      _ = @open(at)
+      @change(at, sitting => sitting.venue = venue)
+    }
+    :tell(at, name) => _ = @untold.swap_remove((at, name))
     :publish(at) => {
       insist(@open(at).slot.until > @now)
       @sittings[at].stage = :published
@@ -193,7 +206,10 @@ fn Model.offer(edit self, at: Size, counter: Text, reserve: Text) {
     (counter == "any" or sitting.posted.has(counter)) and @seats_held(reserve, sitting.slot) == 0
   )
   if not sitting.offers.has((counter, reserve)) {
-    @change(at, it => it.offers.push((counter, reserve)))
+    @change(at, it => {
+      it.offers.push((counter, reserve))
+      it.fresh_offers.push((counter, reserve))
+    })
   }
 }
 
@@ -291,6 +307,45 @@ fn Sitting.reseat(edit self, seats: List<Text>) {
   )
   @posted = posted
   @seats = seats
+}
+
+// ## Who is still to hear
+
+fn Sitting.table_for(self, name: Str) -> Int? {
+  if @stage is :published { (try @seats.find(name)) / 2 } else { none }
+}
+
+// `before` is the model as it was before the request.
+fn Model.note_news(edit self, before: Model, at: Size, is_undo: Bool) {
+  (was, sitting) = (before.sittings[at], copy @sittings[at])
+  has_moved = was.stage is :published and (was.slot, was.venue) != (sitting.slot, sitting.venue)
+  if has_moved {
+    @change(at, it => it.fresh_offers = [])
+    if edit @latest.get(at) is some(latest) { latest.has_count_moved = true }
+  }
+
+  for name in before.parties.keys() {
+    (is_reseated, is_expected) =
+      (was.table_for(name) != sitting.table_for(name), sitting.table_for(name) is not none)
+    if is_reseated { _ = @untold.get_or_insert((at, name), false) }
+    offers = was.offers.filter(it => it.1 == name)
+    is_behind = if is_undo {
+      before.latest.get(at)?.has_count_moved == true
+    } else {
+      not offers.is_empty() and not offers.any(it => was.fresh_offers.has(it))
+    }
+
+    if (has_moved and (is_expected or @untold.has((at, name))))
+        or (is_reseated and is_expected and is_behind) {
+      @untold[(at, name)] = true
+    }
+  }
+}
+
+// Whether their notice warns of a new time or venue. Returns none if they have no notice.
+pub fn Model.warning(self, at: Size, name: Text) -> Bool? {
+  if @sittings[at].slot.until <= @now { return none }
+  (try @untold.get((at, name))) and @sittings[at].table_for(name) is not none
 }
 
 // ## What the clerk sees
