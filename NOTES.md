@@ -39,6 +39,8 @@ places in one change.
 18. Only a clerk can undo, and no Accept is undone twice.
 19. Nobody becomes a clerk by an invitation whose sender has since been disabled.
 20. While any count isn't over, no count is planned in a time zone that none of those has.
+21. Nobody is seated from an offer, or put back by Undo, without a warning if the time or venue has
+    changed since.
 
 ## Who may see and do what
 
@@ -73,6 +75,7 @@ places in one change.
 - A volunteer may post one place, offer for one place, or offer for any place, five times each, since each time sends mail. An offer that a new time ended still counts. After that they phone the clerk, who has no limit.
 - Every free reserve who is online is mailed about a posting, whether they'd fit or not. Clerks are mailed about postings and offers.
 - A counter is told when they're seated, moved or released, or when their count is canceled or gets a new time or venue. They stay on the clerk's list until they confirm, or a clerk has told them. A new partner just shows on their screen.
+- A reserve who is seated in any way, with an offer standing at that count, is warned as its counters were if its day, hours or venue has changed since their latest such offer. That's in their one letter, on their screen and in the clerk's list. A change counts even if it was changed back, but not if an earlier release saved it. An offer that Undo brings back keeps its age, and so does one that's made again while it stands.
 - Someone who has been invited, and hasn't chosen a password, is "Invited" on the roster. They're mailed only their invitation and links for a password, and what they miss isn't sent later. They can be seated and count as a reserve, and on the list of people to tell they're marked and ordered as "Phone only". Once they choose a password they're "Online", and see any notice that's still unheard.
 - Disabling a clerk withdraws every unused invitation to be a clerk that they were the last to send, and any whose sender isn't known because an earlier release saved it. Enabling them brings none back. Volunteers' invitations stay, and so do clerks who have chosen a password.
 - An affiliation can't be corrected to a partner's. The clerk reseats one of the two first.
@@ -104,4 +107,5 @@ places in one change.
 - Other postings and offers stay, except that a released counter's own offers end at that count and at any that overlaps it, as when they posted. Nothing counts toward anyone's five times.
 - Undo is refused, and says why, while it would break rule 1, 2 or 10: an affiliation has been corrected, or a released counter has retired or been seated elsewhere during those hours. It stays on the screen, and works if the clerk puts that right in time.
 - Each person whose seat changes gets one notice and one letter. Nobody else is mailed, even about the places that are posted again. A released counter's letter says that their place is posted again, and is theirs until it's covered.
+- Those whom it puts back, whether they were released or moved, get the same warning as a reserve if the day, hours or venue has changed since the Accept.
 - The history keeps the Accept, and gains a line that says it was undone.

@@ -29,6 +29,7 @@ For every change that the server can save (src/rules.stet):
 - Only a clerk changes a seat or the roster, so a counter keeps their place whatever any volunteer does.
 - Nobody but a clerk posts, offers or withdraws in someone else's name. A counter's only way to end the offers for their place is to take the posting back.
 - A count that gets a new day, an earlier start or a later end is left with no offers, and none for Undo to bring back.
+- A count's revision goes up whenever its hours or venue changes, and at no other time. An offer or an Accept is only ever marked with the revision that its count had when it was made.
 - Canceling a count leaves none of its postings with a reason for being away, and no reason is added at a count that's over.
 - A count that's over keeps its seating, and its history is only added to.
 - Only a clerk can be saved as the sender of an invitation to be a clerk, and only by a request of their own.
@@ -43,6 +44,7 @@ For the clerk's changes to such a plan (src/board.stet, src/seats.stet, src/coun
 - Accepting a single arrangement only takes up an offer that covers a posted place. It releases that counter, and seats the reserve and any mover at the tables and with the partners that the clerk saw. No other seat changes, at that count or another. It never moves someone who has posted, or moves anyone for a reserve who fits directly.
 - Seating by hand changes the chosen seat, and the newcomer's old one if they trade. Filling empty seats and changing the number of tables move nobody.
 - Filling picks only free reserves.
+- A reserve who is seated at a published count, with offers standing there that are all from an earlier revision, gets a notice that's marked with the warning of a new time or venue. That their letter and the screens show it, and that nobody else is warned, is only tested.
 - No seat changes when a clerk records a posting or an offer by phone, or edits, publishes or cancels a count. Canceling a draft deletes that one count.
 - A new route can't call `plans.save` until it's listed in src/main.stet. One that wrote a count by itself would be held only to the rules for every change.
 
@@ -59,7 +61,8 @@ For Undo (src/undoing.stet and src/rules.stet):
 - The released counters' places are posted again, with their old dates and no reason.
 - It adds no offer but those that the Accept ended, with their old dates. Nothing counts toward a volunteer's limit of five postings or offers.
 - It mails only those whose table changes, once each.
-- Undo works from a record that the Accept saves, and only the seats in that record are proved right. Its time, postings and offers are only tested. So is that the offers do come back, and that other postings and offers stay.
+- Each counter whom it puts back at another table, or seats again, gets a notice with that same warning if the count's revision has changed since the Accept.
+- Undo works from a record that the Accept saves, and only the seats and the revision in that record are proved right. Its time, postings and offers are only tested. So is that the offers do come back, and that other postings and offers stay.
 
 For postings and offers, whether a volunteer makes them or a clerk records them (src/postings.stet and src/offers.stet):
 - Posting a place ends that counter's own offers at every count that overlaps it.
@@ -102,6 +105,7 @@ These aren't proved. A change that breaks one saves nothing, and a test searches
 - That filling empty seats makes as many pairs as there can be, which is compared with a search of every plan for small rooms.
 - That two names which read alike can't both be listed (src/names.tests).
 - That anyone who has the wrong table, time or venue is on the clerk's list of people to tell (src/notices.tests).
+- That the warning of a new time or venue reaches the letter, the volunteer's screen and that list, for just those who are owed it (src/warnings.tests, and the same model).
 - That offers outlast shorter hours or a new venue, in their order (src/new_time.tests).
 - That someone who hasn't chosen a password is shown as "Invited", and is marked for phoning (src/invited.tests).
 - That a reason is gone within an hour of its count's end or the server's start, and then leaves the files (src/reasons.tests).

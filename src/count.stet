@@ -44,6 +44,11 @@ pub data Count {
   seats: List<Text?>,
   status: Status = :draft,
   excused: List<Text> = [],  // those who posted their place, and have been released from it
+  revision: Int = 0,         // how many times it has been given another day, hours or venue
+}
+
+pub fn Count.has_time_and_venue_of(self, other: Count) -> Bool {
+  @hours == other.hours and @details.venue == other.details.venue
 }
 
 // A draft whose day has gone by isn't over, since it can still be given another.

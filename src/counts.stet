@@ -70,7 +70,9 @@ export mutation update(
   saved = db.open_count(id, tx.now)
   details = change.over(saved.details)
   hours = future_hours(details, saved.zone_name, tx.now)
-  plans.save(edit db, edit tx, staff, id, Count { ..saved, details, hours })
+  var changed = Count { ..copy saved, details, hours }
+  if not changed.has_time_and_venue_of(saved) { changed.revision += 1 }
+  plans.save(edit db, edit tx, staff, id, changed)
   details
 }
 

@@ -98,8 +98,13 @@ pub fn settle(edit db: State, edit tx: Tx, count_id: Str, earlier: Count, change
     if is_affected(earlier, changed, id) { db.notices.has((count_id, id)) }
   }
 
-  is_new_plan = earlier.status is :published and not is_same_time_and_venue(earlier, changed)
-  if is_new_plan { mark_rescheduled(edit db, count_id) }
+  is_new_plan = earlier.status is :published and not changed.has_time_and_venue_of(earlier)
+
+  // Someone who hasn't heard that they've lost their seat may get one again, and so needs this too.
+  if is_new_plan {
+    warn(edit db, count_id, db.notices.all().under(count_id).keys().map(key => key.1))
+  }
+
   seated = Set.of((earlier.seats + changed.seats).filter_map(id => id))
   for id in seated {
     invariant every done in seated {
@@ -123,15 +128,31 @@ pub fn settle(edit db: State, edit tx: Tx, count_id: Str, earlier: Count, change
   }
 }
 
-// Someone who hasn't heard that they've lost their seat may get one again, and so needs this too.
-fn mark_rescheduled(edit db: State, count_id: Str) {
-  for key in db.notices.all().under(count_id).keys() {
-    _ = db.notices.update(key, notice => { notice.is_rescheduled = true })
+// Adds to these people's notices that the time or the venue has changed. It mails nobody, but a
+// letter that's waiting will say so.
+pub fn warn(edit db: State, count_id: Str, volunteer_ids: [Text]) {
+  claim every key: (Text, Text) {
+    db.notices.row(key)
+      == if key.0 == count_id
+          and volunteer_ids.has(key.1)
+          and (old db).notices.row(key) is some(notice) {
+            some(Notice { ..notice, is_rescheduled: true })
+          } else {
+            (old db).notices.row(key)
+          }
+  }
+
+  for id in volunteer_ids {
+    _ = db.notices.update((count_id, id), notice => { notice.is_rescheduled = true })
   }
 }
 
+pub spec fn is_warned(db: State, count_id: Str, volunteer_id: Text) -> Bool {
+  db.notices.row((count_id, volunteer_id))?.is_rescheduled == true
+}
+
 // Their table has changed, or else they're still expected, at another time or venue.
-spec fn is_affected(earlier: Count, changed: Count, id: Text) -> Bool {
+pub spec fn is_affected(earlier: Count, changed: Count, id: Text) -> Bool {
   table_for(earlier, id) != table_for(changed, id)
     or (table_for(changed, id) is not none
       and (earlier.hours != changed.hours or earlier.details.venue != changed.details.venue))
@@ -148,8 +169,4 @@ fn table_for(planned: Count, volunteer_id: Str) -> Int? {
 
   if planned.status is not :published { return none }
   table_of(try seat_of(planned.seats, volunteer_id))
-}
-
-fn is_same_time_and_venue(one: Count, other: Count) -> Bool {
-  one.hours == other.hours and one.details.venue == other.details.venue
 }

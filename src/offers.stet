@@ -36,6 +36,7 @@ pub fn make(
   key = (Text(count_id), Text(counter_id), Text(reserve_id))
   if db.offers.has(key) { return }
   db.offers.insert(key, tx.now)
+  db.offer_revisions.put(key, planned.revision)
   letters.to_clerks(db, edit tx, count_id, :offered(counter_id, reserve_id))
 }
 
@@ -179,6 +180,44 @@ pub fn offerer_ids(db: State, count_id: Str) -> List<Text> {
   }
 
   db.offers.all().under(count_id).keys().map(key => key.2)
+}
+
+// Whether a reserve has offers at this count, and made none of them at this revision of it.
+pub spec fn has_only_older(db: State, count_id: Str, reserve_id: Text, revision: Int) -> Bool {
+  (any key: (Text, Text, Text) {
+    db.offers.has(key) and key.0 == count_id and key.2 == reserve_id
+  })
+    and every key: (Text, Text, Text) {
+      if db.offers.has(key) and key.0 == count_id and key.2 == reserve_id {
+        db.revision_of_offer(key) != revision
+      }
+    }
+}
+
+// Those whose latest offer at this count was for another time or venue than it has at `revision`.
+pub fn outdated_ids(db: State, count_id: Str, revision: Int) -> List<Text> {
+  claim every id: Text { result.has(id) == has_only_older(db, count_id, id, revision) }
+
+  up_to_date = Set.of(offerer_ids_at(db, count_id, revision))
+  offerer_ids(db, count_id).filter(id => not up_to_date.has(id))
+}
+
+fn offerer_ids_at(db: State, count_id: Str, revision: Int) -> List<Text> {
+  claim every id: Text {
+    result.has(id) == any key: (Text, Text, Text) {
+      db.offers.has(key)
+        and key.0 == count_id
+        and key.2 == id
+        and db.revision_of_offer(key) == revision
+    }
+  }
+
+  keys = db.offers.all().under(count_id).keys().filter(key => db.revision_of_offer(key) == revision)
+  prove every key in keys {
+    db.offers.has(key) and key.0 == count_id and db.revision_of_offer(key) == revision
+  }
+
+  keys.map(key => key.2)
 }
 
 // Asks for new offers. Who is free depends on the count's new time, so save that first.

@@ -35,8 +35,8 @@ pub data Sitting {
 pub data Latest { number: Int, at: Int, without: Sitting, has_count_moved: Bool = false }
 
 // `parties` has each person's affiliation, in the order that they joined the roster. `latest` goes
-// by a count's position in `sittings`. `untold` has those who are still to hear at each, and whether
-// that has to include a new time or venue.
+// by a count's position in `sittings`. `untold` has those who are still to hear at each, and
+// whether that has to include a new time or venue.
 pub data Model {
   now: Int,
   parties: Map<Text, Text>,

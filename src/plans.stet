@@ -72,6 +72,12 @@ pub fn save(
       and identical(is_now, Count { ..proposed, excused: is_now.excused })
   }
 
+  claim if succeeds and (old db).counts.row(id) is some(was) and db.counts.row(id) is some(is_now) {
+    every volunteer_id: Text {
+      if notices.is_affected(was, is_now, volunteer_id) { db.notices.has((id, volunteer_id)) }
+    }
+  }
+
   // Nobody is left thinking that they're still offering, for any place or for one that still needs
   // cover.
   claim if succeeds and db.counts.row(id)?.status == :published {
@@ -86,13 +92,27 @@ pub fn save(
     }
   }
 
+  // Whoever it seats with an offer standing is warned, unless they've offered since the count was
+  // last given another time or venue.
+  claim if succeeds and proposed.status is :published {
+    every volunteer_id: Text {
+      if proposed.seats.has(volunteer_id)
+          and not seats_at(old db, id).has(volunteer_id)
+          and offers.has_only_older(old db, id, volunteer_id, proposed.revision) {
+        notices.is_warned(db, id, volunteer_id)
+      }
+    }
+  }
+
   (earlier, offerer_ids) = (db.count(id), offers.offerer_ids(db, id))
   any_offerer_ids = offers.ids_under(db, id, any_place)
+  outdated_ids = offers.outdated_ids(db, id, proposed.revision)
   var changed = proposed
   postings.settle(edit db, id, earlier, edit changed)
   offers.settle(edit db, id, earlier, changed)
   undoing.settle(edit db, id, earlier, changed)
   notices.settle(edit db, edit tx, id, earlier, changed)
+  notices.warn(edit db, id, outdated_ids.filter(it => changed.seats.has(it)))
   history.record(edit db, edit tx, id, earlier, changed, is_undo)
   db.counts.put(id, changed)
   check_all(db, staff, tx.now)

@@ -19,6 +19,7 @@ pub State is saved_state.Stored {
       volunteers: _,
       postings: _,
       offers: _,
+      offer_revisions: _,
       notices: _,
       tallies: _,
       accepts: _,
@@ -72,6 +73,11 @@ pub State is saved_state.Stored {
     still_agreed = keeps_offers_agreed(before, after)
     kept_agreed = tx.keeps_rule("no offer outlasts a new day or longer hours", still_agreed)
     proved require kept_agreed
+
+    revisions_ok = keeps_revisions_true(before, after)
+    kept_revisions =
+      tx.keeps_rule("a revision tells whether the time or venue has changed", revisions_ok)
+    proved require kept_revisions
 
     undo_is_true = keeps_undo_true(before, after)
     kept_undo_true = tx.keeps_rule("an Undo is for just the seats that last changed", undo_is_true)
@@ -178,6 +184,33 @@ fn keeps_offers_agreed(before: State, after: State) -> Bool {
   })
 }
 
+// ## Revisions
+
+// So an offer or an Accept has its count's revision only if the time and venue have stayed since.
+fn keeps_revisions_true(before: State, after: State) -> Bool {
+  counts_are = after.counts.all_changes(before.counts, (_, earlier, changed) => {
+    (some(was), some(planned)) = (earlier, changed) else return true
+    if planned.hours == was.hours and planned.details.venue == was.details.venue {
+      planned.revision == was.revision
+    } else {
+      planned.revision > was.revision
+    }
+  })
+
+  offers_are = after.offer_revisions.all_changes(before.offer_revisions, (key, _, revision) => {
+    after.offers.has(key)
+      and not before.offers.has(key)
+      and revision == after.counts.get(key.0)?.revision
+  })
+
+  accepts_are = after.accepts.all_changes(before.accepts, (id, earlier, changed) => {
+    accepted = changed else return true
+    accepted.revision == before.counts.get(id)?.revision or accepted.revision == earlier?.revision
+  })
+
+  counts_are and offers_are and accepts_are
+}
+
 // ## Undo
 
 fn keeps_undo_true(before: State, after: State) -> Bool {
@@ -199,7 +232,7 @@ fn is_undo_true(before: State, after: State, count_id: Str) -> Bool {
   }
 
   before.accepts.get(count_id) is some(kept)
-    and (kept.id, kept.at) == (accepted.id, accepted.at)
+    and (kept.id, kept.at, kept.revision) == (accepted.id, accepted.at, accepted.revision)
     and kept.displaced == accepted.displaced
 }
 

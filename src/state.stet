@@ -47,13 +47,14 @@ pub data Record { at: Moment, clerk: Text, text: Text }
 pub data Displaced { counter_id: Text, posted_at: Moment? }
 
 // What it takes to undo an Accept. `displaced` has each seat that it changed, in order, and
-// `excused` is as the count had it beforehand.
+// `excused` and `revision` are as the count had them beforehand.
 pub data Accepted {
   id: Text,
   at: Moment,
   count_ends: Moment,
   displaced: Map<Size, Displaced>,
   excused: List<Text>,
+  revision: Int = 0,
 }
 
 pub fn Accepted.until(self) -> Moment { min(@at + 1h, @count_ends) }
@@ -81,6 +82,10 @@ pub type State {
 
   // When each offer was made, by count, counter and reserve. The counter may be `any_place`.
   pub offers: store.Table<(Text, Text, Text), Moment> = store.Table(),
+
+  // The count's revision when each of those was last made. A row outlasts its offer, which Undo may
+  // bring back.
+  pub offer_revisions: store.Table<(Text, Text, Text), Int> = store.Table(),
 
   pub notices: store.Table<(Text, Text), Notice> = store.Table(),  // by count and volunteer
   pub history: store.Table<(Text, Text), Record> = store.Table(),  // by count and id
@@ -132,6 +137,11 @@ pub fn State.active_ids(self) -> List<Text> {
 }
 
 pub fn State.name_of(self, volunteer_id: Text?) -> Text? { @volunteers.get(try volunteer_id)?.name }
+
+// An offer that an earlier release saved has no row, and every count was then at revision 0.
+pub fn State.revision_of_offer(self, key: (Text, Text, Text)) -> Int {
+  @offer_revisions.get(key) else 0
+}
 
 pub fn State.party_name(self, id: Str) -> Text {
   @parties.get(id) else panic("an affiliation that's in use can't be removed")

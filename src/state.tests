@@ -54,6 +54,7 @@ fn reseat(edit db: State, id: Str, seats: Str) {
 fn shift(edit db: State, start_by: Duration, end_by: Duration) {
   _ = db.counts.update("tonight", it => {
     it.hours = Hours { from: it.hours.from + start_by, until: it.hours.until + end_by }
+    it.revision += 1
   })
 }
 
@@ -312,4 +313,37 @@ test "an offer that Undo would bring back doesn't outlast longer hours" {
   expect broken_from(after_an_accept(), "clerk", db => shift(edit db, 0m, -1m)) == ""
   expect broken_from(after_an_accept(), "clerk", db => shift(edit db, 0m, 1m))
     == "no offer outlasts a new day or longer hours"
+}
+
+// ## Revisions
+
+fn move_to_the_gym(edit db: State, revision: Int) {
+  _ = db.counts.update("tonight", it => {
+    it.details.venue = "Gym"
+    it.revision = revision
+  })
+}
+
+test "a revision tells whether the time or venue has changed" {
+  rule = "a revision tells whether the time or venue has changed"
+  expect broken_by("clerk", db => move_to_the_gym(edit db, 1)) == ""
+  expect broken_by("clerk", db => move_to_the_gym(edit db, 0)) == rule
+  expect broken_by("clerk", db => _ = db.counts.update("tonight", it => it.hours.from += 1m))
+    == rule
+  expect broken_by("clerk", db => _ = db.counts.update("tonight", it => it.revision = 1)) == rule
+
+  var moved = sample_state()
+  move_to_the_gym(edit moved, 1)
+  expect broken_from(moved, "r2", db => db.offer_revisions.put(("tonight", "r1", "r2"), 1)) == rule
+  for revision in 0..=2 {
+    expect broken_from(moved, "d2", db => {
+      offer(edit db, "r1", "d2")
+      db.offer_revisions.put(("tonight", "r1", "d2"), revision)
+    }) == if revision == 1 { "" } else { rule }
+
+    expect broken_from(moved, "clerk", db => {
+      replace_d1(edit db)
+      _ = db.accepts.update("tonight", it => it.revision = revision)
+    }) == if revision == 1 { "" } else { rule }
+  }
 }

@@ -61,6 +61,19 @@ export mutation undo(staff: Staff, edit db: State, edit tx: Tx, count_id: Text, 
     every _, counter in it.displaced { is_posted_again(db, count_id, counter) }
   }
 
+  // Each counter whom it puts back at a table is warned if the count has moved since the Accept.
+  claim if succeeds
+      and latest is some(it)
+      and (old db).counts.row(count_id) is some(earlier)
+      and db.counts.row(count_id) is some(changed) {
+    every _, counter in it.displaced {
+      if earlier.revision != it.revision
+          and notices.is_affected(earlier, changed, counter.counter_id) {
+        notices.is_warned(db, count_id, counter.counter_id)
+      }
+    }
+  }
+
   // Nobody is left with an offer that they didn't make, or with a new date for one.
   claim every key: (Text, Text, Text) {
     not db.offers.has(key)
@@ -94,6 +107,9 @@ export mutation undo(staff: Staff, edit db: State, edit tx: Tx, count_id: Text, 
   offer_again(edit db, count_id)
   forget(edit db, count_id)
   plans.save(edit db, edit tx, staff, count_id, planned, is_undo: true)
+  if planned.revision != accepted.revision {
+    notices.warn(edit db, count_id, accepted.displaced.values().map(it => it.counter_id))
+  }
 }
 
 spec fn gives_back(displaced: Map<Size, Displaced>, before: [Text?], after: [Text?]) -> Bool {
@@ -188,6 +204,7 @@ pub fn save_accept(edit db: State, edit tx: Tx, staff: Staff, count_id: Str, sea
     count_ends: earlier.hours.until,
     displaced,
     excused: earlier.excused,
+    revision: earlier.revision,
   })
 
   for (key, at) in standing {

@@ -2,7 +2,6 @@
 import calls { Seen }
 import test_tabs { css }
 import server/scenarios { Checkpoint, kill, start }
-import ./agenda
 import ./board { accepting }
 import ./count { Details }
 import ./counts { details, reschedule }
@@ -10,7 +9,6 @@ import ./letters { all_mail_to }
 import ./lineups
 import ./main { play }
 import ./night { Night, from_now }
-import ./notices
 import ./seats
 import ./undoing
 
