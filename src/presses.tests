@@ -41,3 +41,54 @@ test "“Post it for cover” is stopped if an Accept has given the seat to some
     expect scene.places() == ["Don:"]
   })
 }
+
+type Meanwhile = nothing | accept | replace | trade | empty_and_refill
+
+fn let_happen(scene: Night, event: Meanwhile) {
+  Night { town, id, .. } = scene
+  match event {
+    :nothing => {}
+    :accept => town.clerk.send(accepting(town, id))
+    :replace => town.assign(id, 3, "Uri")
+    :trade => town.assign(id, 2, "Don")
+    :empty_and_refill => {
+      town.assign(id, 3, "-")
+      wait(3s)
+      town.assign(id, 3, "Uri")
+    }
+  }
+}
+
+// The change either reaches the screen before the press, or reaches the server ahead of it.
+test "whatever happens once a seat is opened, a press posts its counter only if they still have it" {
+  set_time_limit(2m)
+  (seat, is_late) = each((0, false), (3, false), (4, false), (3, true), (4, true))
+  event = each(Meanwhile.nothing, :accept, :replace, :trade, :empty_and_refill)
+  if seat == 0 and event != :accept { return }  // Until then Dan's seat has no such button.
+  play(() => {
+    scene = rex_offers()
+    Night { town, id, .. } = scene
+    (desk, shown) = (deputy("gil").0.open_tab("/counts/{id}"), occupant(scene, seat))
+    desk.click("{shown} at Table {seat / 2 + 1}")
+    if is_late {
+      desk.set_network(:offline)
+      desk.click("Post it for cover")
+    }
+
+    let_happen(scene, event)
+    (posted, since) = (posted_names(scene), from_now())
+    if is_late { desk.set_network(:ok) } else { desk.click("Post it for cover") }
+    wait(10s)
+    if occupant(scene, seat) != shown {
+      expect posted_names(scene) == posted and scene.mailed(since) == ""
+      expect desk.has_text(css("body"), "has changed since")
+      desk.click("Post it for cover")  // Now they've looked again.
+    }
+
+    expect posted_names(scene) == posted + [occupant(scene, seat)]
+  })
+}
+
+fn occupant(scene: Night, seat: Size) -> Text { scene.town.seating(scene.id).words().list()[seat] }
+
+fn posted_names(scene: Night) -> List<Text> { scene.places().map(it => Text(it.cut(':').0)) }
