@@ -41,6 +41,7 @@ places in one change.
 20. While any count isn't over, no count is planned in a time zone that none of those has.
 21. Nobody is seated from an offer, or put back by Undo, without a warning if the time or venue has
     changed since.
+22. A clerk's press acts on the person or table that they were shown, or changes nothing.
 
 ## Who may see and do what
 
@@ -69,6 +70,7 @@ places in one change.
 - Nothing prompts the clerk to tell a reserve who isn't online that their offer has ended. If they're free, they're back among the "Reserves to phone".
 - An offer that was saved before new times ended offers still stands, even if its count had been given longer hours.
 - Posting a place ends that counter's own offers at counts that overlap it.
+- "Post it for cover" is stopped once if that seat has changed hands since the clerk opened it, even if its counter has only moved. A change to another seat doesn't stop it.
 - A clerk can release a counter without cover, by emptying or reassigning their seat. That closes the posting.
 - Someone who is released after posting is excused, unless the day changes. Anyone who has posted or is excused isn't asked to cover, or used to fill seats, at that count or at any that overlaps it, even if theirs is canceled. They may still offer.
 - A reason for being away is shown only to clerks, and is deleted when the posting closes, when its count is canceled, or else within an hour of the count's end. Whoever posted still counts as away during those hours.

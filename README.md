@@ -64,8 +64,9 @@ For Undo (src/undoing.stet and src/rules.stet):
 - Each counter whom it puts back at another table, or seats again, gets a notice with that same warning if the count's revision has changed since the Accept.
 - Undo works from a record that the Accept saves, and only the seats and the revision in that record are proved right. Its time, postings and offers are only tested. So is that the offers do come back, and that other postings and offers stay.
 
-For postings and offers, whether a volunteer makes them or a clerk records them (src/postings.stet and src/offers.stet):
+For postings and offers, whether a volunteer makes them or a clerk records them (src/postings.stet, src/offers.stet and src/by_phone.stet):
 - Posting a place ends that counter's own offers at every count that overlaps it.
+- A clerk's posting is for the counter whom their request names, and is only saved while that counter has the seat that it names. That the page names whoever had the seat when it was opened is only tested (src/presses.tests).
 - An offer is only saved if the count's day, times and venue are the ones that were sent with it. That the page sends those which it showed is only tested.
 
 For mail about a count, up to where a letter is queued (src/letters.stet, src/postings.stet, src/offers.stet, src/notices.stet and src/plans.stet). Delivery is only tested.

@@ -96,7 +96,7 @@ fn set_up_volunteers(name: Str, lead: Lead) -> Customer {
   town.clerk.send(Server.undoing.undo(id, Seen.of(undo.accept_id)))
   town.clerk.send(Server.board.accept(id, Seen.of(single[0])))
   _ = town.draft("{reserve} -", details("Draft of {name}", "2027-03-09"))
-  town.clerk.send(Server.by_phone.post(id, town.id(counter), ""))
+  town.clerk.send(town.posting(id, counter))
   town.clerk.send(said_yes(town, id, counter, reserve))
   town.clerk.send(Server.by_phone.withdraw_offer(id, town.id(counter), town.id(reserve)))
   poster.send(Server.cover.take_back(id))
@@ -122,7 +122,7 @@ fn proposals_to_seat(edit town: Town, id: Str, seat: Size, counter: Str) -> List
   absentee = "absentee-{seat}"
   town.ids[absentee] = enroll(town.clerk, absentee, "Party of {absentee}", "")
   town.assign(id, seat, absentee)
-  town.clerk.send(Server.by_phone.post(id, town.id(absentee), ""))
+  town.clerk.send(town.posting(id, absentee))
   town.clerk.send(said_yes(town, id, "any", counter))
   town.clerk.send(Server.board.proposals(id, town.id(absentee), town.id(counter)))
 }

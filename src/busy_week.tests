@@ -139,11 +139,7 @@ fn Week.send_as(edit self, name: Str, own: ExportCall<()>, by_phone: ExportCall<
 fn Week.send(edit self, request: Request) {
   (town, ids) = (copy @town, copy @ids)
   match request {
-    :post(at, name) => @send_as(
-      name,
-      Server.cover.post(ids[at], ""),
-      Server.by_phone.post(ids[at], town.id(name), ""),
-    )
+    :post(at, name) => @send_as(name, Server.cover.post(ids[at], ""), town.posting(ids[at], name))
     :take_back(at, name) => @send_as(
       name,
       Server.cover.take_back(ids[at]),

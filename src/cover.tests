@@ -1,7 +1,6 @@
 import test_tabs { css }
 import server/scenarios { becomes_true, wait }
 import ./board
-import ./by_phone
 import ./counts { details, reschedule, seen_heading }
 import ./main { play }
 import ./offers { said_yes }
@@ -65,7 +64,7 @@ test "someone who has said that they can't come isn't used to fill a seat at an 
   play(() => {
     town = Town("Dan Ray Rex")
     (id, other) = (town.published("Dan Ray"), town.published("- Rex", details("Absentee")))
-    town.clerk.send(Server.by_phone.post(id, town.id("Dan"), "Knee surgery"))
+    town.clerk.send(town.posting(id, "Dan", reason: "Knee surgery"))
     if each(true, false) {
       town.assign(id, 0, "-")
     } else {
@@ -82,7 +81,7 @@ test "an offer doesn't come back once its reserve has said that they can't come 
   play(() => {
     town = Town("Dan Dee Ray Rex")
     other = town.published("Dee Rex", details("Absentee"))
-    town.clerk.send(Server.by_phone.post(other, town.id("Dee"), ""))
+    town.clerk.send(town.posting(other, "Dee"))
     town.clerk.send(said_yes(town, other, "Dee", "Dan"))
 
     id = town.published("Dan Ray")
@@ -107,7 +106,7 @@ test "after five postings of one place, its counter has to phone the clerk" with
     tab.click("Post my place")
     expect tab.is_visible("You've done that 5 times already. Please phone the clerk.")
     expect town.clerk.send(Server.board.posted(id)).is_empty()
-    expect town.clerk.send(Server.by_phone.post(id, town.id("Dan"), "")) succeeds
+    expect town.clerk.send(town.posting(id, "Dan")) succeeds
     expect dan.send(
       Server.cover.post(town.published("Dan Ray", details("Next", "2027-03-09")), "")
     ) succeeds

@@ -2,7 +2,6 @@
 import test_tabs { css }
 import server/scenarios { anonymous, becomes_true, checkpoint, wait }
 import ./account { accept_invitation }
-import ./by_phone
 import ./clerks
 import ./count { Details }
 import ./counts { reschedule }
@@ -71,7 +70,7 @@ test "a clerk who hasn't chosen a password isn't mailed about a count either" {
   play(() => {
     (scene, since) = (Morning(), checkpoint())
     scene.town.clerk.send(Server.clerks.invite("Gil", "gil@example.com"))
-    scene.town.clerk.send(Server.by_phone.post(scene.id, scene.town.id("Ray"), ""))
+    scene.town.clerk.send(scene.town.posting(scene.id, "Ray"))
     scene.offer("Rex", "Ray")
     expect all_mail_to("Gil", since).map(it => it.contains("To choose a password")) == [true]
   })

@@ -3,7 +3,6 @@ import random
 import server/private_rows { Private }
 import server/scenarios { Checkpoint, checkpoint, wait }
 import ./board { accepting }
-import ./by_phone
 import ./counts { details, seen_heading }
 import ./cover
 import ./main { play }
@@ -135,7 +134,7 @@ test "however long volunteers go on, they can cause only so much mail" {
   play(() => {
     town = Town("Dan Ray Rex Uma")
     (id, _) = (town.published("Dan Ray"), town.sign_in("Uma"))
-    town.clerk.send(Server.by_phone.post(id, town.id("Ray"), ""))
+    town.clerk.send(town.posting(id, "Ray"))
     (callers, writes) = ([town.sign_in("Dan"), town.sign_in("Rex")], volunteers_writes(town, id))
     wait(5s)
     since = checkpoint()

@@ -2,7 +2,6 @@
 import test_tabs { css }
 import server/scenarios
 import ./board { accepting, dan_posts }
-import ./by_phone
 import ./offers { said_yes }
 import ./town { Town }
 
@@ -25,10 +24,10 @@ test "the clerk's and the volunteers' screens fit a phone and a tablet" with sce
     long_name = "Rexford-{"x".repeat(40)}"
     town = Town("Dan Dee Dot Ray Uma Uri {long_name} {long_name}2")
     id = dan_posts(town, "Dan Ray Dee Uma {long_name}2 -", long_name)
-    town.clerk.send(Server.by_phone.post(id, town.id("{long_name}2"), ""))
+    town.clerk.send(town.posting(id, "{long_name}2"))
     town.clerk.send(said_yes(town, id, "{long_name}2", "Uri"))
     town.clerk.send(accepting(town, id, place: 1))  // So that the count's screen has an Undo.
-    town.clerk.send(Server.by_phone.post(id, town.id("Uma"), ""))
+    town.clerk.send(town.posting(id, "Uma"))
     town.clerk.send(said_yes(town, id, "any", long_name))
     desk = town.clerk.open_tab("/")
     for width in [360, 700, 800] {

@@ -79,7 +79,7 @@ test "a reserve may offer for every posted place, and five times for each" {
     (town, counters) = (Town(), "Dan Ray Dee Rex Dot Rita")
     (id, uma) = (town.published(counters), town.sign_in("Uma"))
     for name in counters.words() {
-      town.clerk.send(Server.by_phone.post(id, town.id(name), ""))
+      town.clerk.send(town.posting(id, name))
       for _ in 0..5 {
         uma.send(Server.cover.withdraw_offer(id, town.id(name)))
         offer(town, uma, id, name)

@@ -89,6 +89,21 @@ test "whatever happens once a seat is opened, a press posts its counter only if 
   })
 }
 
+test "only a published seat that isn't empty or posted can be posted" {
+  play(() => {
+    scene = Night("Dan Ray Dee -", "Uma")
+    scene.post("Dan")
+    desk = scene.town.clerk.open_tab("/counts/{scene.town.draft("Uma -")}")
+    desk.click("Uma at Table 1")
+    expect not desk.is_visible("Post it for cover")
+    for seat in ["Dan at Table 1", "Ray at Table 1", "Empty seat at Table 2"] {
+      desk.visit("/counts/{scene.id}")
+      desk.click(seat)
+      expect desk.is_visible("Post it for cover") == seat.starts_with("Ray")
+    }
+  })
+}
+
 fn occupant(scene: Night, seat: Size) -> Text { scene.town.seating(scene.id).words().list()[seat] }
 
 fn posted_names(scene: Night) -> List<Text> { scene.places().map(it => Text(it.cut(':').0)) }

@@ -1,7 +1,6 @@
 import time
 import server/scenarios { checkpoint, count_files_containing, kill, start, stored_rows, wait }
 import ./board
-import ./by_phone
 import ./counts { reschedule, seen_heading }
 import ./history
 import ./main { play }
@@ -30,7 +29,7 @@ test "canceling a count deletes its reasons, and whoever posted is still away" {
     town.assign(other, 4, "Rex")
     wait(5s)
     since = checkpoint()
-    town.clerk.send(Server.by_phone.post(other, town.id("Dee"), ""))
+    town.clerk.send(town.posting(other, "Dee"))
     expect scene.mailed(since) == ""
     expect town.clerk.send(Server.board.posted(other))[0].leads.is_empty()
     expect town.clerk.send(Server.seats.fill(other)) == 0
@@ -85,8 +84,8 @@ test "whenever a count ends, its reasons last until then, and no other count's a
     id = town.published("Dan Ray", march(1, "08:00", clock(planned_end)))
     later = town.published("Dan Ray", march(9, "08:00", "11:00"))
     for name in ["Dan", "Ray"] {
-      town.clerk.send(Server.by_phone.post(id, town.id(name), "Surgery"))
-      town.clerk.send(Server.by_phone.post(later, town.id(name), "Fishing"))
+      town.clerk.send(town.posting(id, name, reason: "Surgery"))
+      town.clerk.send(town.posting(later, name, reason: "Fishing"))
     }
 
     reschedule(town.clerk, id, march(1, "08:00", clock(end)))

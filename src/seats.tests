@@ -4,7 +4,6 @@ import ./counts { details, reschedule }
 import ./main { play }
 import ./roster { change_party }
 import ./town { Town }
-import ./by_phone
 
 with scenarios
 
@@ -150,7 +149,7 @@ test "at a published count, the clerk is asked before someone is released" with 
   play(() => {
     town = Town("Dan Dee Ray Rex")
     id = town.published("Dan Ray Dee -")
-    town.clerk.send(Server.by_phone.post(id, town.id("Dee"), ""))
+    town.clerk.send(town.posting(id, "Dee"))
     tab = town.clerk.open_tab("/counts/{id}")
     tab.click("Dan at Table 1")
     expect tab.texts(css(".candidate-note")) == ["Said they can't come", "Same as the partner"]

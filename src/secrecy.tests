@@ -35,7 +35,7 @@ fn try_calls(town: Town, id: Str, outsiders: [TestClient]) {
     Server.cover.post(id, ""),
     Server.cover.offer(id, Seen.of(details("Town election")), dan),
     Server.cover.offer(id, Seen.of(details("Town election")), any_place),
-    Server.by_phone.post(id, dan, ""),
+    Server.by_phone.post(id, Seen.of(some(dan)), 0, ""),
     Server.by_phone.offer(id, Seen.of(details("Town election")), dan, rex),
     Server.board.accept(id, Seen.of(proposal)),
     Server.lineups.accept(id, Seen.of([proposal])),
@@ -78,8 +78,8 @@ test "no other volunteer can tell why someone can't come" {
     _ = worlds.secretly_either(
       owner: town.clerk,
       outsiders: [copy ray, copy rex],
-      () => town.clerk.post_call(Server.by_phone.post(id, town.id("Dan"), "Surgery")),
-      () => town.clerk.post_call(Server.by_phone.post(id, town.id("Dan"), "Fishing")),
+      () => town.clerk.post_call(town.posting(id, "Dan", reason: "Surgery")),
+      () => town.clerk.post_call(town.posting(id, "Dan", reason: "Fishing")),
     )
 
     try_calls(town, id, [ray, copy rex])
@@ -127,7 +127,7 @@ test "neither the poster nor another reserve can tell that someone has offered" 
   two_worlds.run(play, worlds => {
     town = Town("Dan Ray Rex Uma")
     (id, outsiders) = (town.published("Dan Ray"), [town.sign_in("Dan"), town.sign_in("Uma")])
-    town.clerk.send(Server.by_phone.post(id, town.id("Dan"), ""))
+    town.clerk.send(town.posting(id, "Dan"))
     offering = said_yes(town, id, place, "Rex")
     _ = worlds.secretly(
       owner: town.clerk,

@@ -1,9 +1,10 @@
 // A town for scenes to play in.
-import calls { Seen }
+import calls { ExportCall, Seen }
 import server/scenarios { TestClient }
 import /share/places { any_place }
 import ./account { town_clerk }
-import ./count { Details }
+import ./by_phone
+import ./count { Details, Note }
 import ./counts { details, publish_count }
 import ./roster { enroll }
 import ./seats
@@ -67,6 +68,14 @@ pub fn Town.seen_plan(self, id: Str) -> Seen<List<Text?>> {
 
 pub fn Town.assign(self, id: Str, seat: Size, name: Str) {
   @clerk.send(Server.seats.assign(id, @seen_plan(id), seat, @ids.get(name)))
+}
+
+// Returns the call by which a clerk posts someone's place. If they have none, it's for a seat that
+// nobody has.
+pub fn Town.posting(self, id: Str, name: Str, reason: Note = "") -> ExportCall<()> {
+  seats = @seen_plan(id).value
+  seat = seats.find(@id(name)) else seats.size
+  Server.by_phone.post(id, Seen.of(seats.get(seat) else none), seat, reason)
 }
 
 // The names in a count's seats, written as `draft` takes them.

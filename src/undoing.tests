@@ -4,7 +4,6 @@ import test_tabs { css }
 import server/scenarios { becomes_true, kill, start, stored_rows, wait }
 import ./agenda
 import ./board { accepting }
-import ./by_phone
 import ./clerks { deputy }
 import ./counts { details, reschedule, seen_heading }
 import ./cover
@@ -313,7 +312,7 @@ test "an Undo that has gone is refused, changes nothing and sends no mail" {
       "Dot posts" => scene.post("Dot")
       "Don posts" => scene.post("Don")
       "taken back" => {
-        town.clerk.send(Server.by_phone.post(id, town.id("Rex"), ""))
+        town.clerk.send(town.posting(id, "Rex"))
         scene.take_back("Rex")
       }
       "emptied" => town.assign(id, 5, "-")

@@ -48,8 +48,9 @@ def check_board(count, roster):
     seated = [person["id"] for person in call("seats/plan", id=count)]
     reserves = [volunteer for volunteer in roster if volunteer not in seated]
     details = call("counts/one", id=count)["heading"]["details"]
-    for counter in seated[: POSTED * 2 : 2]:
-        call("by_phone/post", count_id=count, counter_id=counter, reason="x" * 500)
+    for seat in range(0, POSTED * 2, 2):
+        counter = seated[seat]
+        call("by_phone/post", count_id=count, seen=counter, seat=seat, reason="x" * 500)
         for reserve in reserves[:6]:
             call("by_phone/offer", count_id=count, seen=details, counter_id=counter, reserve_id=reserve)
 
@@ -94,8 +95,8 @@ def plan_shortage(parties, day, tables, reserves):
         call("seats/assign", id=count, seen=seats, seat=seat, volunteer_id=counter)
         seats[seat] = counter
     call("counts/publish", seen=call("counts/one", id=count)["heading"])
-    for counter in seats[0:60:2] + seats[61:120:2]:
-        call("by_phone/post", count_id=count, counter_id=counter, reason="")
+    for seat in [*range(0, 60, 2), *range(61, 120, 2)]:
+        call("by_phone/post", count_id=count, seen=seats[seat], seat=seat, reason="")
     for n, party in enumerate(reserves):
         call("by_phone/offer", count_id=count, seen=details, counter_id="any", reserve_id=enroll(f"Reserve {n}", party))
     return count

@@ -19,6 +19,8 @@ pub view SeatDialog(
   live candidates = Server.seats.candidates(id, seat)
   live decision = calls.deciding_on(plan.map(person => person?.id))
   live occupant = plan.get(seat) else none
+  live posting = calls.deciding_on(@occupant?.id)
+  live can_post = is_published and @occupant is some(counter) and not posted_ids.has(counter.id)
   live partner = plan.get(seat ^ 1) else none
   live table = seat / 2 + 1
   var search = ""
@@ -65,16 +67,16 @@ pub view SeatDialog(
         <p class="muted">"There's nobody else on the roster."</p>
       }
       <div class="row">
-        if is_published and @occupant is some(counter) and not posted_ids.has(counter.id) {
-          <button
-            on.click={
-              await Server.by_phone.post(id, counter.id, "")
-              await on.close()
-            }
-          >
-            "Post it for cover"
-          </button>
-        }
+        // It's hidden, and not left out, since a change doesn't stop a button that it has brought.
+        <button
+          hidden={not @can_post}
+          on.click={
+            await Server.by_phone.post(id, @posting.seen, seat, "")
+            await on.close()
+          }
+        >
+          "Post it for cover"
+        </button>
         if @occupant is not none { <button on.click={assign(none)}>"Empty this seat"</button> }
         <button class="end" on.click={on.close()}>"Close"</button>
       </div>
