@@ -4,9 +4,11 @@ import test_tabs { css }
 import server/scenarios { wait }
 import ./board { accepting }
 import ./clerks { deputy }
+import ./counts
 import ./letters { all_mail_to }
 import ./main { play }
 import ./night { Night, from_now }
+import ./town { Town }
 import ./undoing
 
 with scenarios, test_tabs
@@ -107,3 +109,43 @@ test "only a published seat that isn't empty or posted can be posted" {
 fn occupant(scene: Night, seat: Size) -> Text { scene.town.seating(scene.id).words().list()[seat] }
 
 fn posted_names(scene: Night) -> List<Text> { scene.places().map(it => Text(it.cut(':').0)) }
+
+// ## Adding and removing a table
+
+fn table_count(town: Town, id: Str) -> Int { town.clerk.send(Server.counts.one(id)).table_count }
+
+test "a late press that adds or removes a table is refused if the count has grown" {
+  (seats, button, grown) = each(("- -", "Add a table", 5), ("- - - -", "Remove Table 2", 6))
+  play(() => {
+    town = Town("")
+    id = town.published(seats)
+    (desk, other) = (town.clerk.open_tab("/counts/{id}"), deputy("gil").0.open_tab("/counts/{id}"))
+    desk.set_network(:offline)
+    desk.click(button)
+    for _ in 0..4 { other.click("Add a table") }
+    desk.set_network(:ok)
+    wait(10s)
+    expect table_count(town, id) == grown and desk.count(css(".counting-table")) == grown
+    expect desk.has_text(css("body"), "has changed since")
+  })
+}
+
+test "a new counter doesn't stop a late “Add a table”, and a lost reply doesn't add two" {
+  play(() => {
+    town = Town("Dan Ray")
+    id = town.published("Dan -")
+    desk = deputy("gil").0.open_tab("/counts/{id}")
+    desk.set_network(:offline)
+    desk.click("Add a table")
+    town.assign(id, 1, "Ray")
+    desk.set_network(:ok)
+    wait(10s)
+    expect town.seating(id) == "Dan Ray - -"
+
+    desk.set_network(:lost_reply(1))
+    desk.click("Add a table")
+    wait(1m)
+    expect town.seating(id) == "Dan Ray - - - -" and desk.count(css(".counting-table")) == 3
+    expect not desk.has_text(css("body"), "has changed since")
+  })
+}
