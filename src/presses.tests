@@ -149,3 +149,33 @@ test "a new counter doesn't stop a late “Add a table”, and a lost reply does
     expect not desk.has_text(css("body"), "has changed since")
   })
 }
+
+test "whatever the count has come to, a press adds or removes one table of those shown, or none" {
+  (button, step) = each(("Add a table", 1), ("Remove Table 3", -1))
+  meanwhile = each([], [1], [1, 1], [-1], [-1, -1], [1, -1])
+  play(() => {
+    town = Town("")
+    id = town.published("- - - - - -")
+    (desk, other) = (town.clerk.open_tab("/counts/{id}"), deputy("gil").0.open_tab("/counts/{id}"))
+    desk.set_network(:offline)
+    desk.click(button)
+    for change in meanwhile {
+      other.click(if change > 0 { "Add a table" } else { "Remove Table {table_count(town, id)}" })
+    }
+
+    desk.set_network(:ok)
+    wait(10s)
+    is_as_shown = meanwhile.sum() == 0
+    expected = 3 + if is_as_shown { step } else { meanwhile.sum() }
+    expect table_count(town, id) == expected
+    expect desk.has_text(css("body"), "has changed since") == not is_as_shown
+
+    // Both screens have caught up, so neither is stopped.
+    for tab in [copy desk, copy other] {
+      tab.click("Add a table")
+      wait(3s)
+    }
+
+    expect table_count(town, id) == expected + 2
+  })
+}
