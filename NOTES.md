@@ -87,6 +87,7 @@ places in one change.
 - A draft's seats may show through. Someone who is seated in one is "needed at another count" during a published one that overlaps it, and can't offer there.
 - The door list gives everyone's table, so counters who sign it can see the whole plan.
 - A count has 1 to 100 tables, and only empty ones at the end can be removed. It can be published with empty seats.
+- "Add a table" and "Remove Table" each change the number of tables by exactly one, and are refused if it's no longer what the clerk's screen showed.
 - No two volunteers or affiliations have the same name, ignoring case, extra spaces, characters that don't show, and the style of an apostrophe or a dash. Accents count, and so do look-alike letters from another alphabet.
 - A volunteer can't be retired while they have a seat at a count that isn't over. Retiring removes their sign-in and their offers.
 

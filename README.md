@@ -43,6 +43,7 @@ For the board that the clerk is sent, at a count that isn't over and whose plan 
 For the clerk's changes to such a plan (src/board.stet, src/seats.stet, src/counts.stet and src/by_phone.stet):
 - Accepting a single arrangement only takes up an offer that covers a posted place. It releases that counter, and seats the reserve and any mover at the tables and with the partners that the clerk saw. No other seat changes, at that count or another. It never moves someone who has posted, or moves anyone for a reserve who fits directly.
 - Seating by hand changes the chosen seat, and the newcomer's old one if they trade. Filling empty seats and changing the number of tables move nobody.
+- The number of tables changes by exactly one, in the direction that was asked for, and only if it was the number that the request says was shown. That the page sends that number is only tested (src/presses.tests).
 - Filling picks only free reserves.
 - A reserve who is seated at a published count, with offers standing there that are all from an earlier revision, gets a notice that's marked with the warning of a new time or venue. That their letter and the screens show it, and that nobody else is warned, is only tested.
 - No seat changes when a clerk records a posting or an offer by phone, or edits, publishes or cancels a count. Canceling a draft deletes that one count.

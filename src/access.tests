@@ -13,6 +13,7 @@ import ./offers { offer, said_yes }
 import ./parties { party_id }
 import ./retiring
 import ./roster { enroll }
+import ./seats
 import ./sign_ins
 import ./town { Town }
 import ./undoing
@@ -95,7 +96,8 @@ fn set_up_volunteers(name: Str, lead: Lead) -> Customer {
   undo = town.clerk.send(Server.undoing.offered(id)) else panic("it has just been accepted")
   town.clerk.send(Server.undoing.undo(id, Seen.of(undo.accept_id)))
   town.clerk.send(Server.board.accept(id, Seen.of(single[0])))
-  _ = town.draft("{reserve} -", details("Draft of {name}", "2027-03-09"))
+  draft_id = town.draft("{reserve} -", details("Draft of {name}", "2027-03-09"))
+  for change in [seats.TableChange.add, :remove] { town.change_tables(draft_id, change) }
   town.clerk.send(town.posting(id, counter))
   town.clerk.send(said_yes(town, id, counter, reserve))
   town.clerk.send(Server.by_phone.withdraw_offer(id, town.id(counter), town.id(reserve)))

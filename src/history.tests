@@ -13,7 +13,7 @@ test "each change of seats since publishing is recorded, with its clerk and its 
     id = dan_posts(town, "Dan Ray Dee Uma", "Rex")
     deputy("gil").0.send(accepting(town, id))
     wait(2h)
-    town.clerk.send(Server.seats.set_tables(id, 3))
+    town.change_tables(id, :add)
     town.assign(id, 4, "Dot")
 
     desk = town.clerk.open_tab("/counts/{id}")

@@ -46,8 +46,8 @@ claim never uses plans.save except [
   counts.update,
   lineups.accept,
   seats.assign,
+  seats.change_tables,
   seats.fill,
-  seats.set_tables,
   undoing.undo,
 ]
 

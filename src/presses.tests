@@ -1,5 +1,6 @@
 // A clerk's press acts on the person or table that they were shown, or changes nothing.
 import calls { Seen }
+import tasks
 import test_tabs { css }
 import server/scenarios { wait }
 import ./board { accepting }
@@ -8,6 +9,7 @@ import ./counts
 import ./letters { all_mail_to }
 import ./main { play }
 import ./night { Night, from_now }
+import ./seats
 import ./town { Town }
 import ./undoing
 
@@ -177,5 +179,17 @@ test "whatever the count has come to, a press adds or removes one table of those
     }
 
     expect table_count(town, id) == expected + 2
+  })
+}
+
+test "two clerks add a table at once, and one of them is told" {
+  play(() => {
+    town = Town("")
+    (id, clerks) = (town.published("- -"), [copy town.clerk, deputy("gil").0])
+    press = Server.seats.change_tables(id, Seen.of(1), :add)
+    replies = simulate(only: [], () => tasks.map_index(2, i => clerks[i].post_call(press)))
+    expect replies.map(reply => reply.status()).sorted() == [200, 400]
+    expect replies.any(reply => reply.contains("changed_elsewhere"))
+    expect table_count(town, id) == 2
   })
 }

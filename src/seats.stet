@@ -120,18 +120,34 @@ export mutation fill(staff: Staff, edit db: State, edit tx: Tx, id: Text) -> Int
   was_empty - planned.seats.count(it => it is none)
 }
 
-// Tables are added and removed at the end, so that nobody's table gets a new number.
-export mutation set_tables(
+pub type TableChange = add | remove
+
+// A table is added or removed at the end, so that nobody's table gets a new number. `seen` has the
+// number of tables that the clerk's screen showed.
+export mutation change_tables(
   staff: Staff,
   edit db: State,
   edit tx: Tx,
   id: Text,
-  tables: TableCount,
+  seen: Seen<Int>,
+  change: TableChange,
 ) {
   claim if succeeds { plans.keeps_everyone_in_place(old db, db) }
   claim if succeeds { plans.save(id: id) called }
 
+  // The count had the tables that were shown, and gains or loses just one.
+  spec had = plans.seats_at(old db, id).size / 2
+  claim db.counts.differs_only_at(old db.counts, id)
+  claim if succeeds {
+    had == seen.value
+      and plans.seats_at(db, id).size / 2 - had == if change is :add { 1 } else { -1 }
+  }
+
   var planned = db.open_count(id, tx.now)
+  current = planned.seats.size / 2
+  seen.check_unchanged(current)
+  tables = TableCount.of(if change is :add { current + 1 } else { current - 1 })
+    else fail calls.invalid("A count has from 1 to 100 tables.")
   if planned.seats.find_last_where(it => it is not none) is some(last) and table_of(last) > tables {
     fail calls.invalid("Someone is seated at Table {table_of(last)}, so it can't be removed.")
   }

@@ -73,10 +73,21 @@ test "only empty tables at the end can be removed" {
   play(() => {
     town = Town()
     id = town.draft("- - Dan - - -")
-    expect town.clerk.send(Server.seats.set_tables(id, 1)) fails e
+    town.change_tables(id, :remove)
+    expect town.change_tables(id, :remove) fails e
       and e.message == "Someone is seated at Table 2, so it can't be removed."
-    town.clerk.send(Server.seats.set_tables(id, 2))
     expect town.seating(id) == "- - Dan -"
+  })
+}
+
+test "a count keeps from 1 to 100 tables" {
+  (tables, change) = each((2, TableChange.remove), (99, TableChange.add))
+  play(() => {
+    town = Town("")
+    id = town.draft("- - ".repeat(tables))
+    town.change_tables(id, change)
+    expect town.change_tables(id, change) fails e
+      and e.message == "A count has from 1 to 100 tables."
   })
 }
 

@@ -7,7 +7,7 @@ import ./by_phone
 import ./count { Details, Note }
 import ./counts { details, publish_count }
 import ./roster { enroll }
-import ./seats
+import ./seats { TableChange }
 import ./sign_ins { sign_in_for }
 
 // `ids` has each volunteer's id, by name.
@@ -68,6 +68,10 @@ pub fn Town.seen_plan(self, id: Str) -> Seen<List<Text?>> {
 
 pub fn Town.assign(self, id: Str, seat: Size, name: Str) {
   @clerk.send(Server.seats.assign(id, @seen_plan(id), seat, @ids.get(name)))
+}
+
+pub fn Town.change_tables(self, id: Str, change: TableChange) {
+  @clerk.send(Server.seats.change_tables(id, Seen.of(@seen_plan(id).value.size / 2), change))
 }
 
 // Returns the call by which a clerk posts someone's place. If they have none, it's for a seat that

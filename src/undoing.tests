@@ -358,10 +358,10 @@ test "Undo outlasts a change that leaves everyone in their seat" {
   play(() => {
     scene = two_posted()
     Night { town, id, .. } = scene
-    town.clerk.send(Server.seats.set_tables(id, 5))
+    for _ in 0..2 { town.change_tables(id, :add) }
     accept_the_move(scene)
     as_shown = pressing(scene)
-    for tables in [3, 4] { town.clerk.send(Server.seats.set_tables(id, tables)) }
+    for change in [seats.TableChange.remove, :remove, :add] { town.change_tables(id, change) }
     town.assign(id, 0, "Dot")
     town.clerk.send(Server.lineups.accept(id, Seen.of([])))
     _ = town.published("Dan Ray", details("Recount", "2027-03-09"))

@@ -1,4 +1,5 @@
 // The room as the clerk sees it, with a seat on each side of each table.
+import calls { Seen }
 import icons { Icon }
 import widgets/toasts
 import ../../src/roster { Person }
@@ -97,13 +98,13 @@ view TableButtons(id: Text, tables: Int, is_full: Bool) {
     }
     <button
       class="ghost small"
-      on.click={await Server.seats.set_tables(id, tables + 1)}
+      on.click={await Server.seats.change_tables(id, Seen.of(tables), :add)}
       disabled={tables >= 100}
     >
       <Icon name={icons.plus}/>"Add a table"
     </button>
     if tables > 1 {
-      <button class="ghost small" on.click={await Server.seats.set_tables(id, tables - 1)}>
+      <button class="ghost small" on.click={await Server.seats.change_tables(id, Seen.of(tables), :remove)}>
         <Icon name={icons.minus}/>"Remove Table {tables}"
       </button>
     }
