@@ -3,7 +3,7 @@ import calls { Seen }
 import icons { Icon }
 import widgets/toasts
 import ../../src/roster { Person }
-import ../../src/seats
+import ../../src/seats { TableChange }
 import ./person_parts { PartyTag }
 import ./seat_dialog { SeatDialog }
 
@@ -90,6 +90,11 @@ view TableButtons(id: Text, tables: Int, is_full: Bool) {
     }
   }
 
+  fn change_tables(change: TableChange) {
+    // allow(unchecked-edit): a screen that has caught up shows the tables that the press acts on.
+    await Server.seats.change_tables(id, Seen.of(tables), change)
+  }
+
   <div class="row">
     if not is_full {
       <button class="small" on.click={fill()}>
@@ -98,13 +103,13 @@ view TableButtons(id: Text, tables: Int, is_full: Bool) {
     }
     <button
       class="ghost small"
-      on.click={await Server.seats.change_tables(id, Seen.of(tables), :add)}
+      on.click={await change_tables(:add)}
       disabled={tables >= 100}
     >
       <Icon name={icons.plus}/>"Add a table"
     </button>
     if tables > 1 {
-      <button class="ghost small" on.click={await Server.seats.change_tables(id, Seen.of(tables), :remove)}>
+      <button class="ghost small" on.click={await change_tables(:remove)}>
         <Icon name={icons.minus}/>"Remove Table {tables}"
       </button>
     }
