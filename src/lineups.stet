@@ -87,6 +87,10 @@ export mutation accept(
 
   planned = db.published_count(count_id, tx.now)
   seats = checked_plan(db, staff, count_id, planned, seen.value, tx.now)
+  prove if has_nobody_twice(planned.seats) {
+    every it in seen.value { not seats.has(it.counter_id) }
+  }
+
   undoing.save_accept(edit db, edit tx, staff, count_id, seats)
 }
 
