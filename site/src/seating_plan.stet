@@ -101,11 +101,7 @@ view TableButtons(id: Text, tables: Int, is_full: Bool) {
         <Icon name={icons.wand_sparkles}/>"Fill empty seats"
       </button>
     }
-    <button
-      class="ghost small"
-      on.click={await change_tables(:add)}
-      disabled={tables >= 100}
-    >
+    <button class="ghost small" on.click={await change_tables(:add)} disabled={tables >= 100}>
       <Icon name={icons.plus}/>"Add a table"
     </button>
     if tables > 1 {
