@@ -29,7 +29,7 @@ For every change that the server can save (src/rules.stet):
 - Only a clerk changes a seat or the roster, so a counter keeps their place whatever any volunteer does.
 - Nobody but a clerk posts, offers or withdraws in someone else's name. A counter's only way to end the offers for their place is to take the posting back.
 - A count that gets a new day, an earlier start or a later end is left with no offers, and none for Undo to bring back.
-- A count's revision goes up whenever its hours or venue changes, and at no other time. An offer or an Accept is only ever marked with the revision that its count had when it was made.
+- Each count has a *revision*, a number that goes up whenever its saved hours or its venue changes, and at no other time. An offer or an Accept is only ever marked with the revision that its count had when it was made.
 - Canceling a count leaves none of its postings with a reason for being away, and no reason is added at a count that's over.
 - A count that's over keeps its seating, and its history is only added to.
 - Only a clerk can be saved as the sender of an invitation to be a clerk, and only by a request of their own.

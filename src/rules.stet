@@ -186,7 +186,8 @@ fn keeps_offers_agreed(before: State, after: State) -> Bool {
 
 // ## Revisions
 
-// So an offer or an Accept has its count's revision only if the time and venue have stayed since.
+// So an offer has its count's revision only if the time and venue have stayed since it was made.
+// `is_undo_true` sees to an Accept's.
 fn keeps_revisions_true(before: State, after: State) -> Bool {
   counts_are = after.counts.all_changes(before.counts, (_, earlier, changed) => {
     (some(was), some(planned)) = (earlier, changed) else return true
@@ -203,12 +204,7 @@ fn keeps_revisions_true(before: State, after: State) -> Bool {
       and revision == after.counts.get(key.0)?.revision
   })
 
-  accepts_are = after.accepts.all_changes(before.accepts, (id, earlier, changed) => {
-    accepted = changed else return true
-    accepted.revision == before.counts.get(id)?.revision or accepted.revision == earlier?.revision
-  })
-
-  counts_are and offers_are and accepts_are
+  counts_are and offers_are
 }
 
 // ## Undo
@@ -229,6 +225,7 @@ fn is_undo_true(before: State, after: State, count_id: Str) -> Bool {
     (before.counts.get(count_id), after.counts.get(count_id)) else return false
   if not has_same_occupants(earlier.seats, changed.seats) {
     return is_record_of(accepted.displaced, earlier.seats, changed.seats)
+      and accepted.revision == earlier.revision
   }
 
   before.accepts.get(count_id) is some(kept)

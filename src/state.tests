@@ -340,9 +340,19 @@ test "a revision tells whether the time or venue has changed" {
       offer(edit db, "r1", "d2")
       db.offer_revisions.put(("tonight", "r1", "d2"), revision)
     }) == if revision == 1 { "" } else { rule }
+  }
+}
 
+test "an Accept is saved with its count's revision, and keeps it" {
+  rule = "an Undo is for just the seats that last changed"
+  var moved = after_an_accept()
+  move_to_the_gym(edit moved, 1)
+  expect broken_from(moved, "clerk", db => _ = db.accepts.update("tonight", it => it.revision = 1))
+    == rule
+  for revision in 0..=2 {
     expect broken_from(moved, "clerk", db => {
-      replace_d1(edit db)
+      reseat(edit db, "tonight", "d1 r1 - -")
+      allow_undo(edit db, [0], counter_id: "d2")
       _ = db.accepts.update("tonight", it => it.revision = revision)
     }) == if revision == 1 { "" } else { rule }
   }
