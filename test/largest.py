@@ -39,6 +39,8 @@ def plan_count(parties):
     ]
     details = {"title": "Big", "venue": "Gym", "day": "2999-01-01", "start": "20:00", "end": "23:00", "note": ""}
     count = call("counts/add", zone_name="UTC", tables=TABLES, details=details)
+    call("seats/change_tables", id=count, seen=TABLES, change="remove")
+    call("seats/change_tables", id=count, seen=TABLES - 1, change="add")
     assert call("seats/fill", id=count) == TABLES * 2
     call("counts/publish", seen=call("counts/one", id=count)["heading"])
     return count, roster
@@ -102,8 +104,22 @@ def plan_shortage(parties, day, tables, reserves):
     return count
 
 
+def move_to(count, venue):
+    """Changes a count's venue, and tells everyone who is still to hear."""
+    details = call("counts/one", id=count)["heading"]["details"]
+    call("counts/update", id=count, change={"was": details, "now": details | {"venue": venue}})
+    for entry in call("notices/untold", count_id=count):
+        call("notices/mark_told", count_id=count, volunteer_id=entry["person"]["id"], seen=entry["news"])
+
+
+def warned_newcomers(count):
+    untold = [entry["news"] for entry in call("notices/untold", count_id=count)]
+    return sum(news["is_rescheduled"] and "seated" in news["change"] for news in untold)
+
+
 def check_lineups(count, headings):
-    """Opens the board in a new browser, accepts its last lineup, and undoes that."""
+    """Opens the board in a new browser, accepts its last lineup, and undoes that. The venue changes before each."""
+    move_to(count, "Library")
     before = call("seats/plan", id=count), call("board/posted", count_id=count)
     with Chromium() as page:
         for cookie in cookies.cookiejar:
@@ -127,7 +143,9 @@ def check_lineups(count, headings):
         assert call("counts/one", id=count)["posted_places"] == 0
         assert len({person["id"] for person in plan}) == TABLES * 2
         assert all(one["affiliation"] != other["affiliation"] for one, other in zip(plan[::2], plan[1::2]))
+        assert warned_newcomers(count) == 60
 
+        move_to(count, "Town Hall")
         page.wait_for("document.querySelector('.undo button')")
         started = time.monotonic()
         page.evaluate("document.querySelector('.undo button').click()")
@@ -137,6 +155,7 @@ def check_lineups(count, headings):
         assert seconds < 10
 
     assert (call("seats/plan", id=count), call("board/posted", count_id=count)) == before
+    assert warned_newcomers(count) == 60
 
 
 settings = {"ADMIN_EMAIL": "clerk@example.com", "ADMIN_PASSWORD": "a-long-password-1"}
