@@ -4,44 +4,32 @@ A *count* is one sitting, with numbered tables of two. A volunteer who has a sea
 *counter*, and any other active volunteer is a *reserve* for it. A *lineup* covers several posted
 places in one change.
 
-## Open questions
-
-- **Should an invitation whose sender isn't known end if a clerk was disabled before senders were saved?**
-  We say no, and take "ends when any clerk is disabled" to mean the next time that one is. So rule 19
-  doesn't cover it, and it works until its week is up, unless a clerk withdraws it.
-
 ## Rules that must always hold
 
-1. Two people of the same affiliation never share a table at a count that isn't over. That covers
-   accepting cover, seating by hand, and correcting someone's affiliation.
-2. Nobody has two seats at one count, or seats at two coming counts whose hours overlap.
-3. In a place's list, every direct substitution is ahead of every move. A lineup that moves nobody
-   is ahead of one that does.
-4. A move takes exactly one other counter to another table, where they get a released seat. Only a
-   lineup has several moves, and everyone else stays where they were.
-5. Only a clerk changes who sits where. A counter who has posted their place keeps it, and stays
-   responsible for it, until a clerk accepts cover or reseats them. Accepting changes only the seats
-   that the clerk was shown.
-6. Only clerks see other people's affiliations. A volunteer sees just their own.
-7. Nobody posts a place, makes an offer or takes one back in someone else's name, except a clerk.
-8. Only a clerk changes the roster.
-9. Once a count is over, its seating stays as it was.
-10. Everyone who has a seat at a count that isn't over is on the roster, and hasn't retired.
+1. At a count that isn't over, no table has two people of one affiliation, and nobody has two seats
+   there or a seat at another such count whose hours overlap. That covers every arrangement and
+   lineup, shown or accepted, seating by hand, Undo, and correcting someone's affiliation.
+2. Everyone who has a seat at a count that isn't over is on the roster, and hasn't retired.
+3. Once a count is over, its seating stays as it was.
+4. While any count isn't over, no count is planned in a time zone that none of those has.
+5. Only a clerk changes the roster or who sits where, and that includes Undo. A counter who has posted
+   their place keeps it, and stays responsible for it, until a clerk accepts cover or reseats them.
+6. A clerk's press acts on the people and tables that they were shown, or changes nothing. So an
+   Accept changes every seat that it showed and no other, and Undo gives back just those seats, once.
+7. Whatever moves nobody is listed ahead of whatever does, in a place's list and among lineups.
+8. A move takes exactly one other counter to another table, where they get a released seat. Only a
+   lineup has several moves.
+9. Each counter whom an Accept releases is matched by a different reserve, whose standing offer covers
+   their place.
+10. Nobody posts a place, makes an offer or takes one back in someone else's name, except a clerk.
 11. No offer stands, or is accepted, for any time that its reserve didn't agree to.
-12. No mail about a count goes to a volunteer or a clerk who hasn't chosen a password.
-13. No reason for being away stays saved once its count has been over for an hour of the server's
-    running.
-14. Accepting a lineup changes every seat that it showed and no other, or changes nothing.
-15. Each counter whom a lineup releases is matched by a different reserve, whose standing offer covers
-    their place.
-16. No lineup, shown or accepted, has two people of one affiliation at a table, or seats anyone twice.
-17. Undo gives back every seat that its Accept changed and no other, or changes nothing.
-18. Only a clerk can undo, and no Accept is undone twice.
-19. Nobody becomes a clerk by an invitation whose sender has since been disabled.
-20. While any count isn't over, no count is planned in a time zone that none of those has.
-21. Nobody is seated from an offer, or put back by Undo, without a warning if the time or venue has
+12. Nobody is seated from an offer, or put back by Undo, without a warning if the time or venue has
     changed since.
-22. A clerk's press acts on the person or table that they were shown, or changes nothing.
+13. Only clerks see other people's affiliations. A volunteer sees just their own.
+14. No mail about a count goes to a volunteer or a clerk who hasn't chosen a password.
+15. No reason for being away stays saved once its count has been over for an hour of the server's
+    running.
+16. Nobody becomes a clerk by an invitation whose saved sender has since been disabled.
 
 ## Who may see and do what
 
@@ -68,9 +56,8 @@ places in one change.
 - An offer for one place ends when its posting is taken back. All offers end when the count gets a new day, an earlier start or a later end, even one that it had before. Shorter hours, or a new venue, title or note, leave them standing in their order. Where there are offers, the clerk's form says so.
 - A posting outlasts a new time. After a change of the kind that ends offers, if any place is posted, one letter goes to each reserve who is free at the new time, and to anyone whose offer has just ended. It gives the new time, names the posted places, and says to offer again. If nothing is posted, only those whose offer for any place has ended get one.
 - Nothing prompts the clerk to tell a reserve who isn't online that their offer has ended. If they're free, they're back among the "Reserves to phone".
-- An offer that was saved before new times ended offers still stands, even if its count had been given longer hours.
 - Posting a place ends that counter's own offers at counts that overlap it.
-- "Post it for cover" is stopped once if that seat has changed hands since the clerk opened it, even if its counter has only moved. A change to another seat doesn't stop it.
+- "Post it for cover" is stopped once if that seat has changed hands since the clerk opened it, even if its counter has only moved.
 - A clerk can release a counter without cover, by emptying or reassigning their seat. That closes the posting.
 - Someone who is released after posting is excused, unless the day changes. Anyone who has posted or is excused isn't asked to cover, or used to fill seats, at that count or at any that overlaps it, even if theirs is canceled. They may still offer.
 - A reason for being away is shown only to clerks, and is deleted when the posting closes, when its count is canceled, or else within an hour of the count's end. Whoever posted still counts as away during those hours.
@@ -79,7 +66,7 @@ places in one change.
 - A counter is told when they're seated, moved or released, or when their count is canceled or gets a new time or venue. They stay on the clerk's list until they confirm, or a clerk has told them. A new partner just shows on their screen.
 - A reserve who is seated in any way, with an offer standing at that count, is warned as its counters were if its day, hours or venue has changed since their latest such offer. That's in their one letter, on their screen and in the clerk's list. A change counts even if it was changed back, but not if an earlier release saved it. An offer that Undo brings back keeps its age, and so does one that's made again while it stands.
 - Someone who has been invited, and hasn't chosen a password, is "Invited" on the roster. They're mailed only their invitation and links for a password, and what they miss isn't sent later. They can be seated and count as a reserve, and on the list of people to tell they're marked and ordered as "Phone only". Once they choose a password they're "Online", and see any notice that's still unheard.
-- Disabling a clerk withdraws every unused invitation to be a clerk that they were the last to send, and any whose sender isn't known because an earlier release saved it. Enabling them brings none back. Volunteers' invitations stay, and so do clerks who have chosen a password.
+- Disabling a clerk withdraws every unused invitation to be a clerk that they were the last to send, and any whose sender isn't known because an earlier release saved it. Enabling them brings none back.
 - An affiliation can't be corrected to a partner's. The clerk reseats one of the two first.
 - A new count takes the time zone of the soonest count that isn't over, drafts included, and only if there's none that of the device which plans it. It keeps that zone, and the clerk's screen for it names it.
 - An end that's no later than the start means the next day.
@@ -97,7 +84,7 @@ places in one change.
 - A lineup's reserves are free, in that they have no seat during those hours. One may take any released seat, whoever they offered for, or the seat of a counter who hasn't posted and who changes tables to a released one. Only the final seating has to be mixed. A posted counter who isn't released stays put and counts as a partner, and empty seats stay empty.
 - The best covers the most places, and then moves the fewest counters. Ties go to the one that covers the oldest posting that the other doesn't, and then to the one that seats the earliest offerer that the other doesn't. A reserve dates from their earliest standing offer at the count. A mover comes from the nearest table that will do.
 - With up to six posted places the lineups are exactly the best. With more they may fall short, and the board says so, but none leaves a place that an unused offer could still cover directly.
-- The lineups follow changes as the rest of the board does. A screen that has caught up shows a better one in place of the old, and stops the next press once so that the clerk can look.
+- A screen that has caught up shows a better lineup in place of the old, and stops the next press once so that the clerk can look.
 - Accept is refused if a released counter's posting has ended, the reserves' offers no longer cover those places one each, a reserve is no longer free, a mover has posted, anyone would get another table or partner than was shown, or a table would no longer be mixed. It goes by what stands now, so a posting or offer that has been made again counts, and a newer one doesn't stop it.
 
 ### Undo
@@ -108,7 +95,7 @@ places in one change.
 - Everyone whom the Accept released or moved gets their old seat, and its reserves are reserves again. The released counters are no longer excused, and their places are posted again, with their old dates and no reason. A reserve who had been excused is so again, unless the day has changed, and their offer stands either way.
 - The offers that the Accept ended stand again, with their old dates, apart from any that would have ended since: by a new time, by its posting being taken back, or by its reserve withdrawing it, retiring, or posting a place during those hours.
 - Other postings and offers stay, except that a released counter's own offers end at that count and at any that overlaps it, as when they posted. Nothing counts toward anyone's five times.
-- Undo is refused, and says why, while it would break rule 1, 2 or 10: an affiliation has been corrected, or a released counter has retired or been seated elsewhere during those hours. It stays on the screen, and works if the clerk puts that right in time.
+- Undo is refused, and says why, while it would break rule 1 or 2: an affiliation has been corrected, or a released counter has retired or been seated elsewhere during those hours. It stays on the screen, and works if the clerk puts that right in time.
 - Each person whose seat changes gets one notice and one letter. Nobody else is mailed, even about the places that are posted again. A released counter's letter says that their place is posted again, and is theirs until it's covered.
 - Those whom it puts back, whether they were released or moved, get the same warning as a reserve if the day, hours or venue has changed since the Accept.
-- The history keeps the Accept, and gains a line that says it was undone.
+- The history gains a line that says the Accept was undone.
