@@ -4,19 +4,19 @@ import server/request_search
 import server/scenarios
 import ./board { Proposal }
 import ./by_phone
-import ./clerks { deputy }
-import ./counts { details }
+import ./clerks
+import ./counts
 import ./cover
 import ./lineups
-import ./main { play }
-import ./offers { offer, said_yes }
-import ./parties { party_id }
+import ./parties
 import ./retiring
-import ./roster { enroll }
 import ./seats
 import ./sign_ins
-import ./town { Town }
 import ./undoing
+import ./support/accounts { deputy }
+import ./support/planning { details }
+import ./support/play { play }
+import ./support/town { Town, enroll, party_id }
 
 // This finds each export by itself. It fails if a volunteer is sent what is another's, changes
 // another's rows or can use what's only for clerks, or if anyone who has left can use anything.
@@ -99,12 +99,12 @@ fn set_up_volunteers(name: Str, lead: Lead) -> Customer {
   draft_id = town.draft("{reserve} -", details("Draft of {name}", "2027-03-09"))
   for change in [seats.TableChange.add, :remove] { town.change_tables(draft_id, change) }
   town.clerk.send(town.posting(id, counter))
-  town.clerk.send(said_yes(town, id, counter, reserve))
+  town.clerk.send(town.offering_by_phone(id, counter, reserve))
   town.clerk.send(Server.by_phone.withdraw_offer(id, town.id(counter), town.id(reserve)))
   poster.send(Server.cover.take_back(id))
   poster.send(Server.cover.post(id, "Reason of {name}"))
-  offer(town, offerer, id, counter)
-  offer(town, offerer, id, "any")
+  offerer.send(town.offering(id, counter))
+  offerer.send(town.offering(id, "any"))
   Customer {
     people: if lead is :poster { [copy poster, copy offerer] } else { [copy offerer, copy poster] },
     staff: [copy town.clerk],
@@ -125,6 +125,6 @@ fn proposals_to_seat(edit town: Town, id: Str, seat: Size, counter: Str) -> List
   town.ids[absentee] = enroll(town.clerk, absentee, "Party of {absentee}", "")
   town.assign(id, seat, absentee)
   town.clerk.send(town.posting(id, absentee))
-  town.clerk.send(said_yes(town, id, "any", counter))
+  town.clerk.send(town.offering_by_phone(id, "any", counter))
   town.clerk.send(Server.board.proposals(id, town.id(absentee), town.id(counter)))
 }

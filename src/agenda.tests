@@ -1,8 +1,8 @@
 import test_tabs { css }
 import server/scenarios { becomes_true, wait }
-import ./counts { details, seen_heading }
-import ./main { play }
-import ./town { Town }
+import ./support/planning { cancel_count, details }
+import ./support/play { play }
+import ./support/town { Town }
 
 with scenarios, test_tabs
 
@@ -26,7 +26,7 @@ test "a volunteer sees their part in each published count, soonest first, until 
   play(() => {
     town = Town()
     canceled = town.published("Dan Ray", details("Recount", "2027-03-04"))
-    town.clerk.send(Server.counts.cancel(seen_heading(town.clerk, canceled)))
+    cancel_count(town.clerk, canceled)
     _ = town.published("Dan Ray")
     _ = town.published("Dee Rex", details("Absentee", start: "19:00"))
     _ = town.published("Dee Rex", details("Special", "2027-03-03"))

@@ -4,13 +4,12 @@ import test_tabs { css }
 import server/scenarios { becomes_true }
 import /share/places { any_place }
 import ./board { accepting }
-import ./counts { details, reschedule, seen_heading }
 import ./cover
-import ./letters { all_mail_to, mail_to }
-import ./main { play }
-import ./night { Night, from_now }
-import ./offers { said_yes }
+import ./night { Night }
 import ./retiring
+import ./support/mail { all_mail_to, from_now, mail_to }
+import ./support/planning { cancel_count, details, reschedule }
+import ./support/play { play }
 
 with scenarios
 
@@ -90,7 +89,7 @@ test "it's refused from a counter, for other hours, and at a count that isn't op
     draft = town.draft("Dan Ray", next_week)
     expect dot.send(Server.cover.offer(draft, Seen.of(next_week), any_place)) fails e
       and e.message == "There's no such count."
-    town.clerk.send(Server.counts.cancel(seen_heading(town.clerk, scene.id)))
+    cancel_count(town.clerk, scene.id)
     expect scene.offer("Dot", "any") fails e and e.message == "This count has been canceled."
   })
 }
@@ -108,7 +107,7 @@ test "it has its own limit of five times, after which a clerk can still record i
       expect scene.offer("Dot", place) fails e and e.message.ends_with("Please phone the clerk.")
     }
 
-    scene.town.clerk.send(said_yes(scene.town, scene.id, "any", "Dot"))
+    scene.town.clerk.send(scene.town.offering_by_phone(scene.id, "any", "Dot"))
     expect scene.places() == ["Dan: Dot"]
   })
 }

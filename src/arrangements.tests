@@ -1,4 +1,5 @@
-import ./seating { by_first_letter, plan }
+import ./seating
+import ./support/plain_seats { by_first_letter, plan }
 
 // Returns the plan that each arrangement leads to, in the order that they're listed.
 fn outcomes(seats: Str, posted: Str, reserve: Str) -> List<Text> {

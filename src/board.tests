@@ -1,23 +1,14 @@
 import tasks
 import test_tabs { css }
 import server/scenarios { becomes_true, kill, start, wait }
-import ./clerks { deputy }
-import ./counts { details }
 import ./cover
-import ./main { play }
-import ./offers { offer }
-import ./roster { change_party }
-import ./town { Town }
+import ./support/accounts { deputy }
+import ./support/openings { dan_posts }
+import ./support/planning { details }
+import ./support/play { play }
+import ./support/town { Town, change_party }
 
 with scenarios
-
-// Publishes a count, at which Dan posts his place and these reserves offer in turn.
-pub fn dan_posts(town: Town, seats: Str, reserves: Str) -> Text {
-  id = town.published(seats)
-  town.sign_in("Dan").send(Server.cover.post(id, "Knee surgery"))
-  for name in reserves.words() { offer(town, town.sign_in(name), id, "Dan") }
-  id
-}
 
 // Returns the call that accepts the best proposal of one offer.
 pub fn accepting(town: Town, id: Str, place: Int = 0, rank: Int = 0) -> calls.ExportCall<()> {
@@ -54,7 +45,7 @@ test "a later offer that fits directly is listed ahead of an earlier one that ne
     id = dan_posts(town, "Dan Ray Dee Uma", "")
     expect town.clerk.send(Server.board.posted(id))[0].offers.is_empty()
 
-    for name in ["Rex", "Dot"] { offer(town, town.sign_in(name), id, "Dan") }
+    for name in ["Rex", "Dot"] { town.sign_in(name).send(town.offering(id, "Dan")) }
     town.clerk.send(accepting(town, id))
     expect town.seating(id) == "Dot Ray Dee Uma"
   })
@@ -92,12 +83,12 @@ test "an arrangement isn't accepted once its offer, its posting or its count has
     town = Town()
     (id, dan, dee) = (town.published("Dan Ray"), town.sign_in("Dan"), town.sign_in("Dee"))
     dan.send(Server.cover.post(id, ""))
-    offer(town, dee, id, "Dan")
+    dee.send(town.offering(id, "Dan"))
     stale = accepting(town, id)
 
     dee.send(Server.cover.withdraw_offer(id, town.id("Dan")))
     expect town.clerk.send(stale) fails e and e.message.starts_with("That offer has been withdrawn")
-    offer(town, dee, id, "Dan")
+    dee.send(town.offering(id, "Dan"))
     _ = town.draft("Dee -", details("Absentee"))
     expect town.clerk.send(stale) fails e and e.message.ends_with("seated elsewhere.")
     dan.send(Server.cover.take_back(id))
@@ -113,7 +104,7 @@ test "two clerks race to give one reserve two places, and just one succeeds" {
     town = Town()
     (id, dot) = (dan_posts(town, "Dan Ray Dee Rex", ""), town.sign_in("Dot"))
     town.sign_in("Dee").send(Server.cover.post(id, ""))
-    for name in ["Dan", "Dee"] { offer(town, dot, id, name) }
+    for name in ["Dan", "Dee"] { dot.send(town.offering(id, name)) }
     clerks = [copy town.clerk, deputy("deputy").0]
     accepts = [accepting(town, id, place: 0), accepting(town, id, place: 1)]
 
@@ -129,7 +120,7 @@ test "a counter takes their place back just as the clerk accepts cover, and one 
     town = Town()
     (id, dan) = (town.published("Dan Ray"), town.sign_in("Dan"))
     dan.send(Server.cover.post(id, ""))
-    offer(town, town.sign_in("Dee"), id, "Dan")
+    town.sign_in("Dee").send(town.offering(id, "Dan"))
     (callers, requests) =
       ([copy town.clerk, dan], [accepting(town, id), Server.cover.take_back(id)])
 

@@ -9,19 +9,17 @@ import ./agenda { Opening, Part }
 import ./board { Offer, Pairing, PostedPlace, Proposal }
 import ./by_phone
 import ./count { Details }
-import ./counts { details, publish_count, reschedule, seen_heading }
 import ./cover
-import ./letters { all_mail_to }
 import ./lineups { Lineup }
-import ./main { play }
-import ./night { from_now }
 import ./notices
-import ./offers { said_yes }
 import ./plain_model { Model, Refusal, Request, Sitting, Slot, Swap }
 import ./retiring
-import ./roster { change_party }
-import ./town { Town }
+import ./roster
 import ./undoing
+import ./support/mail { all_mail_to, from_now }
+import ./support/planning { cancel_count, details, publish_count, reschedule }
+import ./support/play { play }
+import ./support/town { Town, change_party }
 
 with scenarios
 
@@ -152,7 +150,7 @@ fn Week.send(edit self, request: Request) {
         Seen.of(details_for(@model.sittings[at].slot, @model.sittings[at].venue)),
         town.place(counter),
       ),
-      said_yes(town, ids[at], counter, name),
+      town.offering_by_phone(ids[at], counter, name),
     )
     :withdraw(at, counter, name) => @send_as(
       name,
@@ -177,7 +175,7 @@ fn Week.send(edit self, request: Request) {
       reschedule(town.clerk, ids[at], details_for(@model.sittings[at].slot, venue))
     :tell(at, name) => notices.tell(town, ids[at], name)
     :publish(at) => publish_count(town.clerk, ids[at])
-    :cancel(at) => town.clerk.send(Server.counts.cancel(seen_heading(town.clerk, ids[at])))
+    :cancel(at) => cancel_count(town.clerk, ids[at])
     :correct(name, party) => change_party(town.clerk, town.id(name), party)
     :retire(name) => {
       town.clerk.send(Server.retiring.retire(town.id(name)))

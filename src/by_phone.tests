@@ -1,10 +1,10 @@
 import test_tabs { css }
 import server/scenarios { wait }
-import ./board { dan_posts }
-import ./clerks { deputy }
-import ./counts { details, reschedule }
-import ./main { play }
-import ./town { Town }
+import ./support/accounts { deputy }
+import ./support/openings { dan_posts }
+import ./support/planning { details, reschedule }
+import ./support/play { play }
+import ./support/town { Town }
 
 with scenarios, test_tabs
 

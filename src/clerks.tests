@@ -2,24 +2,16 @@ import tasks
 import test_tabs { css }
 import server/saved_state
 import server/scenarios { TestClient, anonymous, checkpoint, wait }
-import ./account { accept_invitation, mailed_code, signed_in, town_clerk }
-import ./letters { all_mail_to }
-import ./main { play }
+import ./account
 import ./reset
-import ./roster { enroll }
 import ./sign_ins
-
-// Returns another clerk, and their account's id.
-pub fn deputy(name: Str) -> (TestClient, Text) {
-  (clerk, since) = (town_clerk(), checkpoint())
-  clerk.send(Server.clerks.invite(name, "{name}@example.com"))
-  (accept_invitation(name, since), id_of(clerk, name))
+import ./support/accounts {
+  accept_invitation, choose_password, deputy, id_of, invited_account, send_invitation, signed_in,
+  town_clerk,
 }
-
-pub fn id_of(clerk: TestClient, name: Str) -> Text {
-  everyone = clerk.send(Server.clerks.list())
-  copy (everyone.first_where(it => it.email == "{name}@example.com") else panic("not listed")).id
-}
+import ./support/mail { all_mail_to }
+import ./support/play { play }
+import ./support/town { enroll }
 
 test "a clerk invites a deputy, and later disables them" with scenarios, test_tabs {
   play(() => {
@@ -68,17 +60,6 @@ test "a clerk changes their own name" with scenarios, test_tabs {
 
 // ## A disabled clerk's invitations
 
-// Returns the code in the link that's mailed.
-pub fn send_invitation(sender: TestClient, name: Str) -> Text {
-  since = checkpoint()
-  sender.send(Server.clerks.invite(name, "{name}@example.com"))
-  mailed_code(name, since)
-}
-
-pub fn choose_password(code: Str) {
-  anonymous().send(Server.reset.set_password(code, "a-password"))
-}
-
 test "disabling a clerk withdraws the unused invitations to be a clerk that they sent last"
     with scenarios, test_tabs {
   play(() => {
@@ -115,10 +96,6 @@ test "an unused invitation whose sender isn't known counts as every clerk's" {
   db.invited_by.put(gils, "gil")
   expect unused_invitations(db, tx.members, "first") == [unknown]
   expect unused_invitations(db, tx.members, "gil").sorted() == [unknown, gils].sorted()
-}
-
-pub fn invited_account(edit tx: Tx, name: Str) -> Text {
-  password_reset.invite(edit tx, "{name}@example.com", members.allowed_by_app(), database).id
 }
 
 test "a clerk sends an invitation just as they're disabled, and none is left" with scenarios {

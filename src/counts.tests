@@ -1,41 +1,12 @@
 import test_tabs { BrowserTab, css, open_blank_tab }
 import time
 import server/scenarios { TestClient, wait }
-import ./account { sign_in_by_form, town_clerk }
-import ./main { play }
-import ./town { Town }
+import ./support/accounts { sign_in_by_form, town_clerk }
+import ./support/planning { cancel_count, details, publish_count, reschedule, seen_heading }
+import ./support/play { play }
+import ./support/town { Town }
 
 with scenarios
-
-// A scene starts on 2027-03-01 at 09:00 UTC.
-pub fn details(
-  title: Str,
-  day: Str = "2027-03-02",
-  start: Str = "20:00",
-  end: Str = "23:00",
-) -> Details {
-  Details {
-    title,
-    venue: "Town Hall",
-    day: time.Date.parse(day) else panic("not a day"),
-    start: time.TimeOfDay.parse(start) else panic("not a time"),
-    end: time.TimeOfDay.parse(end) else panic("not a time"),
-    note: "",
-  }
-}
-
-pub fn seen_heading(clerk: TestClient, id: Str) -> Seen<Heading> {
-  Seen.of(clerk.send(Server.counts.one(id)).heading)
-}
-
-pub fn publish_count(clerk: TestClient, id: Str) {
-  clerk.send(Server.counts.publish(seen_heading(clerk, id)))
-}
-
-pub fn reschedule(clerk: TestClient, id: Str, changed: Details) {
-  was = seen_heading(clerk, id).value.details
-  _ = clerk.send(Server.counts.update(id, Edit.of(was, changed)))
-}
 
 test "a clerk plans a count, publishes it, edits it and cancels it" with test_tabs {
   play(() => {
@@ -129,7 +100,7 @@ test "a draft can be deleted, but not from a screen that hasn't seen it publishe
     as_draft = seen_heading(clerk, kept)
     publish_count(clerk, kept)
     expect clerk.send(Server.counts.cancel(as_draft)) fails e and e.code == "changed_elsewhere"
-    clerk.send(Server.counts.cancel(seen_heading(clerk, gone)))
+    cancel_count(clerk, gone)
     expect clerk.send(Server.counts.list()).map(listed => listed.heading.id) == [kept]
   })
 }
@@ -203,7 +174,7 @@ test "a count takes the device's zone if every other is over" with test_tabs {
     clerk = town_clerk()
     first = clerk.send(Server.counts.add("America/New_York", 1, details("First", may_4)))
     publish_count(clerk, first)
-    clerk.send(Server.counts.cancel(seen_heading(clerk, first)))
+    cancel_count(clerk, first)
     expect plan_from_device(device, "Second").1.texts(css(".zone")) == ["Time zone: {device}"]
   })
 }

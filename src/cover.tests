@@ -1,11 +1,10 @@
 import test_tabs { css }
 import server/scenarios { becomes_true, wait }
 import ./board
-import ./counts { details, reschedule, seen_heading }
-import ./main { play }
-import ./offers { said_yes }
-import ./town { Town }
 import ./seats
+import ./support/planning { cancel_count, details, reschedule }
+import ./support/play { play }
+import ./support/town { Town }
 
 with scenarios
 
@@ -65,11 +64,7 @@ test "someone who has said that they can't come isn't used to fill a seat at an 
     town = Town("Dan Ray Rex")
     (id, other) = (town.published("Dan Ray"), town.published("- Rex", details("Absentee")))
     town.clerk.send(town.posting(id, "Dan", reason: "Knee surgery"))
-    if each(true, false) {
-      town.assign(id, 0, "-")
-    } else {
-      town.clerk.send(Server.counts.cancel(seen_heading(town.clerk, id)))
-    }
+    if each(true, false) { town.assign(id, 0, "-") } else { cancel_count(town.clerk, id) }
 
     expect town.clerk.send(Server.seats.fill(other)) == 0
     candidates = town.clerk.send(Server.seats.candidates(other, 0))
@@ -82,7 +77,7 @@ test "an offer doesn't come back once its reserve has said that they can't come 
     town = Town("Dan Dee Ray Rex")
     other = town.published("Dee Rex", details("Absentee"))
     town.clerk.send(town.posting(other, "Dee"))
-    town.clerk.send(said_yes(town, other, "Dee", "Dan"))
+    town.clerk.send(town.offering_by_phone(other, "Dee", "Dan"))
 
     id = town.published("Dan Ray")
     town.sign_in("Dan").send(Server.cover.post(id, "Knee surgery"))
@@ -128,7 +123,7 @@ test "only a counter can post, once, and only at a published count that isn't ov
     expect dan.send(Server.cover.post(draft, "")) fails e and e.message == "There's no such count."
 
     canceled = town.published("Dan Ray", details("Canceled", "2027-03-04"))
-    town.clerk.send(Server.counts.cancel(seen_heading(town.clerk, canceled)))
+    cancel_count(town.clerk, canceled)
     expect dan.send(Server.cover.post(canceled, "")) fails e
       and e.message == "This count has been canceled."
 

@@ -1,7 +1,7 @@
 import test_tabs { css }
 import server/scenarios
-import ./main { play }
-import ./town { Town }
+import ./support/play { play }
+import ./support/town { Town }
 
 test "the door list has each counter's table, by name, and no affiliations"
     with scenarios, test_tabs {

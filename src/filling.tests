@@ -1,4 +1,5 @@
-import ./seating { by_first_letter, plan, seats_nobody_twice, unmixed_seat }
+import ./seating { seats_nobody_twice, unmixed_seat }
+import ./support/plain_seats { by_first_letter, plan }
 
 fn outcome(seats: Str, reserves: Str) -> Text {
   reserve_ids = reserves.words().list().map(id => Text(id))

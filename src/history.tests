@@ -1,10 +1,10 @@
 import test_tabs { css }
 import server/scenarios { wait }
-import ./board { accepting, dan_posts }
-import ./clerks { deputy }
-import ./main { play }
-import ./seats
-import ./town { Town }
+import ./board { accepting }
+import ./support/accounts { deputy }
+import ./support/openings { dan_posts }
+import ./support/play { play }
+import ./support/town { Town }
 
 test "each change of seats since publishing is recorded, with its clerk and its time"
     with scenarios, test_tabs {

@@ -2,9 +2,9 @@
 // clerk, and who could still become one, with a plain list.
 import random
 import server/scenarios { TestClient }
-import ./account { signed_in, town_clerk }
-import ./clerks { choose_password, send_invitation }
-import ./main { play }
+import ./clerks
+import ./support/accounts { choose_password, id_of, send_invitation, signed_in, town_clerk }
+import ./support/play { play }
 
 with scenarios
 
@@ -55,7 +55,7 @@ fn Office.switch(edit self, actor: Text, name: Text) {
   account = @accounts.get(name) else return
   if name == actor { return }
   is_disabled = not account.is_disabled
-  @client(actor).send(Server.clerks.set_disabled(clerks.id_of(@client(actor), name), is_disabled))
+  @client(actor).send(Server.clerks.set_disabled(id_of(@client(actor), name), is_disabled))
   @accounts[name] = Account { sender: account.sender, link: none, is_disabled }
   if is_disabled {
     _ = @sessions.swap_remove(name)

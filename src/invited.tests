@@ -1,15 +1,15 @@
 // Someone who has been invited, and hasn't chosen a password. Their address may be a stranger's.
 import test_tabs { css }
 import server/scenarios { anonymous, becomes_true, checkpoint, wait }
-import ./account { accept_invitation }
 import ./clerks
 import ./count { Details }
-import ./counts { reschedule }
-import ./letters { all_mail_to, mail_to }
-import ./main { play }
-import ./morning { Morning, march }
+import ./morning { Morning }
 import ./reset
 import ./roster
+import ./support/accounts { accept_invitation }
+import ./support/mail { all_mail_to, mail_to }
+import ./support/planning { march, reschedule }
+import ./support/play { play }
 
 with scenarios
 

@@ -3,22 +3,14 @@ import random
 import server/private_rows { Private }
 import server/scenarios { Checkpoint, checkpoint, wait }
 import ./board { accepting }
-import ./counts { details, seen_heading }
 import ./cover
-import ./main { play }
-import ./offers { offer }
 import ./state { Notice, Posting }
-import ./town { Town }
+import ./support/mail { mail_to }
+import ./support/planning { cancel_count, details }
+import ./support/play { play }
+import ./support/town { Town }
 
 with scenarios
-
-pub fn all_mail_to(name: Str, since: Checkpoint) -> List<Text> {
-  wait(5s)
-  since.outgoing_calls("MAIL {name.lower_ascii()}@example.com").map(it => it.body)
-}
-
-// The newest mail to someone, or "" if there has been none.
-pub fn mail_to(name: Str, since: Checkpoint) -> Text { all_mail_to(name, since).last() else "" }
 
 test "a posting is mailed to the clerk, and to every reserve whether they'd fit or not" {
   play(() => {
@@ -52,7 +44,7 @@ test "the clerk hears of an offer, and those whose seats change hear of the arra
     dan.send(Server.cover.post(id, ""))
     wait(5s)
     since = checkpoint()
-    offer(town, rex, id, "Dan")
+    rex.send(town.offering(id, "Dan"))
     expect mail_to("clerk", since).starts_with("Rex has offered to cover for Dan.")
 
     town.clerk.send(accepting(town, id))
@@ -60,7 +52,7 @@ test "the clerk hears of an offer, and those whose seats change hear of the arra
     expect mail_to("rex", since).starts_with("You're seated at Table 2.")
     expect mail_to("dee", since).contains("Table 1.") and mail_to("ray", since) == ""
 
-    town.clerk.send(Server.counts.cancel(seen_heading(town.clerk, id)))
+    cancel_count(town.clerk, id)
     expect mail_to("ray", since).starts_with("The count has been canceled.")
   })
 }

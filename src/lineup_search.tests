@@ -1,5 +1,6 @@
 import random
-import ./seating { by_first_letter, plan, seat_of, seats_nobody_twice, unmixed_seat }
+import ./seating { seat_of, seats_nobody_twice, unmixed_seat }
+import ./support/plain_seats { by_first_letter, plan }
 
 // `offers` has the earliest first, each as "reserve:counter,counter" or "reserve:any".
 fn shortage_of(seats: Str, posted: Str, offers: Str) -> Shortage {

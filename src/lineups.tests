@@ -3,14 +3,17 @@ import tasks
 import test_tabs { css }
 import server/scenarios { becomes_true, kill, start, wait }
 import ./agenda
-import ./clerks { deputy }
-import ./counts { details, reschedule, seen_heading }
+import ./board
 import ./cover
 import ./history
-import ./main { play }
-import ./night { Night, from_now }
+import ./night { Night }
 import ./notices
-import ./roster { change_party }
+import ./roster
+import ./support/accounts { deputy }
+import ./support/mail { from_now }
+import ./support/planning { cancel_count, details, reschedule }
+import ./support/play { play }
+import ./support/town { change_party }
 
 with scenarios
 
@@ -133,7 +136,7 @@ test "there's no lineup for one place, a reserve who is needed elsewhere, or a c
     if each(true, false) {
       _ = scene.town.draft("Dot -", details("Absentee"))
     } else {
-      scene.town.clerk.send(Server.counts.cancel(seen_heading(scene.town.clerk, scene.id)))
+      cancel_count(scene.town.clerk, scene.id)
     }
 
     expect shown(scene) == []
@@ -199,7 +202,7 @@ test "a lineup that has gone stale is refused, changes nothing and sends no mail
       "new partner" => town.assign(id, 1, "Uri")
       "mover reseated" => town.assign(id, 2, "Don")
       "new affiliation" => change_party(town.clerk, town.id("Dot"), "Republican")
-      else => town.clerk.send(Server.counts.cancel(seen_heading(town.clerk, id)))
+      else => cancel_count(town.clerk, id)
     }
 
     (seating, since) = (town.seating(id), from_now())

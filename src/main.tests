@@ -1,22 +1,9 @@
-// Scenes run the real main on a simulated network, disk and clock.
 import test_tabs { css }
 import server/scenarios
-import ./board { accepting, dan_posts }
-import ./offers { said_yes }
-import ./town { Town }
-
-// Starts the server and runs a scene.
-pub fn play(scene: fn()) {
-  settings: [Str] = [
-    "ADMIN_EMAIL=clerk@example.com",
-    "ADMIN_PASSWORD=a-password",
-    "SMTP={scenarios.mail_relay_address("smtp")}",
-    "MAIL_FROM=app@example.com",
-    "SITE_URL=https://app.example",
-  ]
-
-  scenarios.run(main, settings: settings, scene)
-}
+import ./board { accepting }
+import ./support/openings { dan_posts }
+import ./support/play { play }
+import ./support/town { Town }
 
 test "the clerk's and the volunteers' screens fit a phone and a tablet" with scenarios, test_tabs {
   set_time_limit(2m)
@@ -25,10 +12,10 @@ test "the clerk's and the volunteers' screens fit a phone and a tablet" with sce
     town = Town("Dan Dee Dot Ray Uma Uri {long_name} {long_name}2")
     id = dan_posts(town, "Dan Ray Dee Uma {long_name}2 -", long_name)
     town.clerk.send(town.posting(id, "{long_name}2"))
-    town.clerk.send(said_yes(town, id, "{long_name}2", "Uri"))
+    town.clerk.send(town.offering_by_phone(id, "{long_name}2", "Uri"))
     town.clerk.send(accepting(town, id, place: 1))  // So that the count's screen has an Undo.
     town.clerk.send(town.posting(id, "Uma"))
-    town.clerk.send(said_yes(town, id, "any", long_name))
+    town.clerk.send(town.offering_by_phone(id, "any", long_name))
     desk = town.clerk.open_tab("/")
     for width in [360, 700, 800] {
       desk.resize(width, 800)

@@ -2,19 +2,13 @@
 // has posted his place with the note "Surgery", and Dee and then Dot have offered to cover it.
 import server/scenarios { Checkpoint, TestClient, wait }
 import ./board
-import ./count { Details }
-import ./counts { details }
 import ./cover
-import ./letters { all_mail_to }
-import ./offers
-import ./town { Town }
+import ./support/mail { all_mail_to }
+import ./support/planning { march }
+import ./support/town { Town }
 
 // `online` has those who have chosen a password, by name.
 pub data Morning { town: Town, id: Text, online: Map<Text, TestClient> }
-
-pub fn march(day: Int, start: Str, end: Str) -> Details {
-  details("Town election", "2027-03-{day.zero_pad(2)}", start, end)
-}
 
 // Those in `invited` haven't answered their invitations.
 pub fn Morning.new(invited: [Str] = []) -> Morning {
@@ -37,7 +31,7 @@ pub fn Morning.client(self, name: Str) -> TestClient {
 }
 
 pub fn Morning.offer(self, reserve: Str, counter: Str) {
-  offers.offer(@town, @client(reserve), @id, counter)
+  @client(reserve).send(@town.offering(@id, counter))
 }
 
 // Each posted place with its offers in order, as in "Dan: Dee Dot".

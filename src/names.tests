@@ -2,10 +2,11 @@
 // party, never gets two.
 import calls { Edit }
 import server/scenarios
-import ./account { town_clerk }
-import ./main { play }
-import ./parties { party_id }
-import ./roster { Details, enroll }
+import ./parties
+import ./roster { Details }
+import ./support/accounts { town_clerk }
+import ./support/play { play }
+import ./support/town { enroll, party_id }
 
 with scenarios
 

@@ -4,13 +4,14 @@ import tasks
 import test_tabs { css }
 import server/scenarios { becomes_true, checkpoint, wait }
 import ./board { accepting }
-import ./clerks { deputy }
 import ./count { Details }
-import ./counts { reschedule }
+import ./counts
 import ./cover
-import ./letters { mail_to }
-import ./main { play }
-import ./morning { Morning, march }
+import ./morning { Morning }
+import ./support/accounts { deputy }
+import ./support/mail { mail_to }
+import ./support/planning { march, reschedule }
+import ./support/play { play }
 
 with scenarios
 

@@ -3,9 +3,8 @@ import calls { ExportCall }
 import server/scenarios { Checkpoint, TestClient, checkpoint, wait }
 import ./board
 import ./cover
-import ./letters { all_mail_to }
-import ./offers
-import ./town { Town }
+import ./support/mail { all_mail_to }
+import ./support/town { Town }
 
 pub data Night { town: Town, id: Text, online: Map<Text, TestClient> }
 
@@ -27,7 +26,7 @@ pub fn Night.take_back(self, counter: Str) { @client(counter).send(Server.cover.
 
 // `place` is a counter's name, or "any".
 pub fn Night.offer(self, reserves: Str, place: Str) {
-  for name in reserves.words() { offers.offer(@town, @client(name), @id, place) }
+  for name in reserves.words() { @client(name).send(@town.offering(@id, place)) }
 }
 
 pub fn Night.withdraw(self, reserve: Str, place: Str) {
@@ -39,12 +38,6 @@ pub fn Night.places(self) -> List<Text> {
   @town.clerk.send(Server.board.posted(@id)).map(place => {
     "{place.counter.person.name}:{place.offers.map(it => " {it.reserve.name}").join("")}"
   })
-}
-
-// Lets the mail that's waiting go out first.
-pub fn from_now() -> Checkpoint {
-  wait(5s)
-  checkpoint()
 }
 
 // The name of each volunteer who has been mailed, once for each mail.

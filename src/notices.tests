@@ -1,11 +1,11 @@
 import random
 import test_tabs { css }
 import server/scenarios { becomes_true, wait }
-import ./board { dan_posts }
 import ./count { Details }
-import ./counts { details, reschedule, seen_heading }
-import ./main { play }
-import ./town { Town }
+import ./support/openings { dan_posts }
+import ./support/planning { cancel_count, details, reschedule, seen_heading }
+import ./support/play { play }
+import ./support/town { Town }
 
 with scenarios
 
@@ -56,7 +56,7 @@ test "nobody is told of a draft, and every counter is once it's published, moved
     town.assign(id, 2, "Dan")
     expect changes(town, id) == [(:moved(1, 2), true), (:seated(1), true)]
 
-    town.clerk.send(Server.counts.cancel(seen_heading(town.clerk, id)))
+    cancel_count(town.clerk, id)
     expect changes(town, id) == [(:canceled, false), (:canceled, false)]
     wait(48h)
     expect changes(town, id).is_empty()

@@ -1,16 +1,10 @@
 import test_tabs { css }
 import server/scenarios { TestClient }
-import ./account { town_clerk }
-import ./main { play }
-import ./town { Town }
+import ./support/accounts { town_clerk }
+import ./support/play { play }
+import ./support/town { Town, party_id }
 
 with scenarios
-
-// Returns the id of the affiliation that has this name, which is added if it's new.
-pub fn party_id(clerk: TestClient, name: Str) -> Text {
-  listed = clerk.send(Server.parties.list())
-  listed.first_where(party => party.name == name)?.id else clerk.send(Server.parties.add(name))
-}
 
 test "affiliations are listed in order, and none can be added twice" with test_tabs {
   play(() => {

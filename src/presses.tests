@@ -4,14 +4,14 @@ import tasks
 import test_tabs { css }
 import server/scenarios { wait }
 import ./board { accepting }
-import ./clerks { deputy }
 import ./counts
-import ./letters { all_mail_to }
-import ./main { play }
-import ./night { Night, from_now }
+import ./night { Night }
 import ./seats
-import ./town { Town }
 import ./undoing
+import ./support/accounts { deputy }
+import ./support/mail { all_mail_to, from_now }
+import ./support/play { play }
+import ./support/town { Town }
 
 with scenarios, test_tabs
 

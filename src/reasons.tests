@@ -1,12 +1,13 @@
 import time
 import server/scenarios { checkpoint, count_files_containing, kill, start, stored_rows, wait }
 import ./board
-import ./counts { reschedule, seen_heading }
+import ./counts
 import ./history
-import ./main { play }
-import ./morning { Morning, march }
+import ./morning { Morning }
 import ./seats
-import ./town { Town }
+import ./support/planning { cancel_count, march, reschedule }
+import ./support/play { play }
+import ./support/town { Town }
 
 with scenarios
 
@@ -22,7 +23,7 @@ test "canceling a count deletes its reasons, and whoever posted is still away" {
     scene = Morning()
     Morning { town, id, .. } = scene
     expect is_saved("Surgery")
-    town.clerk.send(Server.counts.cancel(seen_heading(town.clerk, id)))
+    cancel_count(town.clerk, id)
     expect not is_saved("Surgery")
 
     other = town.published("Dee Ray Dot Rex - -", march(4, "10:00", "12:00"))

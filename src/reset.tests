@@ -1,7 +1,9 @@
 import test_tabs { open_tab }
 import server/scenarios { anonymous, checkpoint }
-import ./account { mailed_code, sign_in_by_form, town_clerk }
-import ./main { play }
+import ./account
+import ./support/accounts { sign_in_by_form, town_clerk }
+import ./support/mail { mailed_code }
+import ./support/play { play }
 
 test "a mailed link replaces a forgotten password, and works once" with scenarios, test_tabs {
   play(() => {

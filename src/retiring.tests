@@ -1,12 +1,12 @@
 import test_tabs { css }
 import server/scenarios
-import ./board { dan_posts }
-import ./main { play }
-import ./offers { offer, said_yes }
+import ./account
+import ./board
 import ./seats
 import ./sign_ins
-import ./town { Town }
-import ./account
+import ./support/openings { dan_posts }
+import ./support/play { play }
+import ./support/town { Town }
 
 with scenarios
 
@@ -35,7 +35,7 @@ test "someone who has retired is signed out, loses their offers, and can't be se
   play(() => {
     town = Town("Dan Dee Ray")
     (id, dee, dee_id) = (dan_posts(town, "Dan Ray - -", ""), town.sign_in("Dee"), town.id("Dee"))
-    offer(town, dee, id, "Dan")
+    dee.send(town.offering(id, "Dan"))
     town.clerk.send(Server.retiring.retire(dee_id))
 
     expect dee.send(Server.account.me()) fails e and e.kind is :signed_out
@@ -46,7 +46,8 @@ test "someone who has retired is signed out, loses their offers, and can't be se
 
     refusal = "Dee has retired from the roster."
     expect town.assign(id, 2, "Dee") fails e and e.message == refusal
-    expect town.clerk.send(said_yes(town, id, "Dan", "Dee")) fails e and e.message == refusal
+    expect town.clerk.send(town.offering_by_phone(id, "Dan", "Dee")) fails e
+      and e.message == refusal
     expect town.clerk.send(Server.sign_ins.invite(dee_id, "dee@example.com")) fails e
       and e.message == refusal
   })

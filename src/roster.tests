@@ -1,21 +1,10 @@
 import test_tabs { css }
 import server/scenarios { TestClient }
-import ./account { town_clerk }
-import ./main { play }
-import ./parties { party_id }
+import ./support/accounts { town_clerk }
+import ./support/play { play }
+import ./support/town { change_party, enroll, party_id }
 
 with scenarios
-
-// Puts someone on the roster, and returns their id.
-pub fn enroll(clerk: TestClient, name: Str, party: Str, phone: Str = "") -> Text {
-  clerk.send(Server.roster.add(Details { name, party_id: party_id(clerk, party), phone }))
-}
-
-pub fn change_party(clerk: TestClient, id: Str, party: Str) {
-  was = clerk.send(Server.roster.one(id)).details
-  now = Details { ..was, party_id: party_id(clerk, party) }
-  _ = clerk.send(Server.roster.update(id, Edit.of(was, now)))
-}
 
 test "a clerk adds a volunteer, and corrects their affiliation" with test_tabs {
   play(() => {

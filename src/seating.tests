@@ -1,12 +1,4 @@
-// In these tests, the first letter of an id is that person's affiliation, and "-" is an empty seat.
-
-pub fn plan(text: Str) -> List<Text?> {
-  text.words().list().map(word => if word == "-" { none } else { some(Text(word)) })
-}
-
-pub fn by_first_letter(ids: Str) -> Affiliations {
-  Map.of(ids.words().list(), id => (Text(id), Text(id.first_bytes(1))))
-}
+import ./support/plain_seats { by_first_letter, plan }
 
 fn unmixed_table(text: Str) -> Int? {
   unmixed_seat(plan(text), by_first_letter(text)).map(seat => table_of(seat))

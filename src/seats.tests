@@ -1,9 +1,8 @@
 import test_tabs { css }
 import server/scenarios { wait }
-import ./counts { details, reschedule }
-import ./main { play }
-import ./roster { change_party }
-import ./town { Town }
+import ./support/planning { details, reschedule }
+import ./support/play { play }
+import ./support/town { Town, change_party }
 
 with scenarios
 

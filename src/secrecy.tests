@@ -6,17 +6,15 @@ import server/two_worlds
 import /share/places { any_place }
 import ./board { Pairing, Proposal }
 import ./by_phone
-import ./counts { details }
 import ./cover
 import ./lineups
-import ./main { play }
-import ./offers { offer, said_yes }
-import ./parties { party_id }
 import ./roster { Details, Person }
 import ./seats
 import ./sign_ins
-import ./town { Town }
 import ./undoing
+import ./support/planning { details }
+import ./support/play { play }
+import ./support/town { Town, party_id }
 
 with scenarios
 
@@ -65,7 +63,7 @@ test "neither a partner, a poster nor a reserve can tell what someone's affiliat
     })
 
     dan.send(Server.cover.post(id, ""))
-    offer(town, rex, id, "Dan")
+    rex.send(town.offering(id, "Dan"))
     try_calls(town, id, [dan, rex, anonymous()])
   })
 }
@@ -83,7 +81,7 @@ test "no other volunteer can tell why someone can't come" {
     )
 
     try_calls(town, id, [ray, copy rex])
-    offer(town, rex, id, "Dan")
+    rex.send(town.offering(id, "Dan"))
   })
 }
 
@@ -128,7 +126,7 @@ test "neither the poster nor another reserve can tell that someone has offered" 
     town = Town("Dan Ray Rex Uma")
     (id, outsiders) = (town.published("Dan Ray"), [town.sign_in("Dan"), town.sign_in("Uma")])
     town.clerk.send(town.posting(id, "Dan"))
-    offering = said_yes(town, id, place, "Rex")
+    offering = town.offering_by_phone(id, place, "Rex")
     _ = worlds.secretly(
       owner: town.clerk,
       outsiders: outsiders,

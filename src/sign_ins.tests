@@ -1,18 +1,12 @@
 import test_tabs { css }
 import server/scenarios { TestClient, checkpoint }
-import ./account { accept_invitation, town_clerk }
-import ./main { play }
-import ./roster { enroll }
+import ./account
 import ./clerks
+import ./support/accounts { accept_invitation, sign_in_for, town_clerk }
+import ./support/play { play }
+import ./support/town { enroll }
 
 with scenarios
-
-// Invites someone who is on the roster, and signs them in.
-pub fn sign_in_for(clerk: TestClient, id: Str) -> TestClient {
-  (name, since) = (clerk.send(Server.roster.one(id)).details.name.lower_ascii(), checkpoint())
-  clerk.send(Server.sign_ins.invite(id, "{name}@example.com"))
-  accept_invitation(name, since)
-}
 
 test "a clerk invites a volunteer, and later removes their sign-in" with test_tabs {
   play(() => {

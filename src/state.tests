@@ -1,10 +1,10 @@
 // These tests break each rule on purpose. The mutations never do, so nothing else would notice if a
 // rule were weakened or removed.
 
-import ./clerks { invited_account }
 import ./count { Hours }
-import ./counts { details }
-import ./seating { plan }
+import ./support/accounts { invited_account }
+import ./support/plain_seats { plan }
+import ./support/planning { details }
 
 // The first letter of a volunteer's id is their affiliation, and their account has the same id.
 fn sample_state() -> State {

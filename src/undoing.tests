@@ -4,18 +4,18 @@ import test_tabs { css }
 import server/scenarios { becomes_true, kill, start, stored_rows, wait }
 import ./agenda
 import ./board { accepting }
-import ./clerks { deputy }
-import ./counts { details, reschedule, seen_heading }
 import ./cover
 import ./history
-import ./letters { mail_to }
 import ./lineups
-import ./main { play }
-import ./night { Night, from_now }
+import ./night { Night }
 import ./notices
 import ./retiring
-import ./roster { change_party }
 import ./seats
+import ./support/accounts { deputy }
+import ./support/mail { from_now, mail_to }
+import ./support/planning { cancel_count, details, reschedule }
+import ./support/play { play }
+import ./support/town { change_party }
 
 with scenarios
 
@@ -317,7 +317,7 @@ test "an Undo that has gone is refused, changes nothing and sends no mail" {
       }
       "emptied" => town.assign(id, 5, "-")
       "refilled" => for name in ["-", "Uma"] { town.assign(id, 5, name) }
-      "canceled" => town.clerk.send(Server.counts.cancel(seen_heading(town.clerk, id)))
+      "canceled" => cancel_count(town.clerk, id)
       else => wait(61m)
     }
 

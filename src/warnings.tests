@@ -4,13 +4,13 @@ import test_tabs { css }
 import server/scenarios { Checkpoint, kill, start }
 import ./board { accepting }
 import ./count { Details }
-import ./counts { details, reschedule }
-import ./letters { all_mail_to }
 import ./lineups
-import ./main { play }
-import ./night { Night, from_now }
+import ./night { Night }
 import ./seats
 import ./undoing
+import ./support/mail { all_mail_to, from_now }
+import ./support/planning { details, reschedule }
+import ./support/play { play }
 
 with scenarios, test_tabs
 

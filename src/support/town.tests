@@ -1,14 +1,17 @@
-// A town for scenes to play in.
-import calls { ExportCall, Seen }
+// A town for scenes to play in, with its roster and the seats at its counts.
+import calls { Edit, ExportCall, Seen }
 import server/scenarios { TestClient }
 import /share/places { any_place }
-import ./account { town_clerk }
-import ./by_phone
-import ./count { Details, Note }
-import ./counts { details, publish_count }
-import ./roster { enroll }
-import ./seats { TableChange }
-import ./sign_ins { sign_in_for }
+import ./accounts { sign_in_for, town_clerk }
+import ../by_phone
+import ../count { Details, Note }
+import ../counts
+import ../cover
+import ../parties
+import ./planning { details, publish_count, seen_heading }
+import ../roster
+import ../seats { TableChange }
+import ../sign_ins
 
 // `ids` has each volunteer's id, by name.
 pub data Town { clerk: TestClient, ids: Map<Text, Text> }
@@ -45,6 +48,8 @@ pub fn Town.invite(self, name: Str) {
 
 pub fn Town.sign_in(self, name: Str) -> TestClient { sign_in_for(@clerk, @id(name)) }
 
+// ## Seats
+
 // Plans a count with these people in its seats, where "-" is an empty one. Returns its id.
 pub fn Town.draft(self, names: Str, planned: Details = details("Town election")) -> Text {
   seats = names.words().list()
@@ -74,15 +79,50 @@ pub fn Town.change_tables(self, id: Str, change: TableChange) {
   @clerk.send(Server.seats.change_tables(id, Seen.of(@seen_plan(id).value.size / 2), change))
 }
 
-// Returns the call by which a clerk posts someone's place. If they have none, it's for a seat that
-// nobody has.
+// The names in a count's seats, written as `draft` takes them.
+pub fn Town.seating(self, id: Str) -> Text {
+  @clerk.send(Server.seats.plan(id)).map(person => Text(person?.name else "-")).join(" ")
+}
+
+// ## Postings and offers
+// Each of these returns a call, for a test to send.
+
+// A clerk posts someone's place. If they have none, it's for a seat that nobody has.
 pub fn Town.posting(self, id: Str, name: Str, reason: Note = "") -> ExportCall<()> {
   seats = @seen_plan(id).value
   seat = seats.find(@id(name)) else seats.size
   Server.by_phone.post(id, Seen.of(seats.get(seat) else none), seat, reason)
 }
 
-// The names in a count's seats, written as `draft` takes them.
-pub fn Town.seating(self, id: Str) -> Text {
-  @clerk.send(Server.seats.plan(id)).map(person => Text(person?.name else "-")).join(" ")
+// A signed-in reserve offers to cover for the counter who has this name, or for "any".
+pub fn Town.offering(self, id: Str, counter: Str) -> ExportCall<()> {
+  Server.cover.offer(id, @seen_details(id), @place(counter))
+}
+
+// A clerk records that a reserve has said yes.
+pub fn Town.offering_by_phone(self, id: Str, counter: Str, reserve: Str) -> ExportCall<()> {
+  Server.by_phone.offer(id, @seen_details(id), @place(counter), @id(reserve))
+}
+
+fn Town.seen_details(self, id: Str) -> Seen<Details> {
+  Seen.of(seen_heading(@clerk, id).value.details)
+}
+
+// ## The roster, for a test that needs other names or affiliations
+
+// Returns the id of the affiliation that has this name, which is added if it's new.
+pub fn party_id(clerk: TestClient, name: Str) -> Text {
+  listed = clerk.send(Server.parties.list())
+  listed.first_where(party => party.name == name)?.id else clerk.send(Server.parties.add(name))
+}
+
+// Puts someone on the roster, and returns their id.
+pub fn enroll(clerk: TestClient, name: Str, party: Str, phone: Str = "") -> Text {
+  clerk.send(Server.roster.add(roster.Details { name, party_id: party_id(clerk, party), phone }))
+}
+
+pub fn change_party(clerk: TestClient, id: Str, party: Str) {
+  was = clerk.send(Server.roster.one(id)).details
+  now = roster.Details { ..was, party_id: party_id(clerk, party) }
+  _ = clerk.send(Server.roster.update(id, Edit.of(was, now)))
 }

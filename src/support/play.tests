@@ -1,0 +1,16 @@
+// Scenes run the real main on a simulated network, disk and clock.
+import server/scenarios
+import ../main
+
+// Starts the server and runs a scene.
+pub fn play(scene: fn()) {
+  settings: [Str] = [
+    "ADMIN_EMAIL=clerk@example.com",
+    "ADMIN_PASSWORD=a-password",
+    "SMTP={scenarios.mail_relay_address("smtp")}",
+    "MAIL_FROM=app@example.com",
+    "SITE_URL=https://app.example",
+  ]
+
+  scenarios.run(main.main, settings: settings, scene)
+}
