@@ -5,17 +5,17 @@ import server/scenarios { becomes_true }
 import /share/places { any_place }
 import ./board { accepting }
 import ./cover
-import ./night { Night }
 import ./retiring
 import ./support/mail { all_mail_to, from_now, mail_to }
 import ./support/planning { cancel_count, details, reschedule }
 import ./support/play { play }
+import ./support/scene { Scene }
 
 with scenarios
 
 test "a reserve offers for any place before one is posted, and withdraws" with test_tabs {
   play(() => {
-    scene = Night("Dan Ray", "Dot")
+    scene = Scene("Dan Ray", "Dot")
     (tab, since) = (scene.client("Dot").open_tab("/"), from_now())
     tab.click("Offer to cover any place")
     expect tab.is_visible("You've offered to cover any place")
@@ -34,7 +34,7 @@ test "a reserve offers for any place before one is posted, and withdraws" with t
 test "someone who offers both ways is listed by the earlier, and withdrawing one leaves the other" {
   (first, second) = each(("any", "Dan"), ("Dan", "any"))
   play(() => {
-    scene = Night("Dan Ray", "Don Dot")
+    scene = Scene("Dan Ray", "Don Dot")
     scene.post("Dan")
     scene.offer("Dot", first)
     scene.offer("Don", "Dan")
@@ -49,11 +49,11 @@ test "someone who offers both ways is listed by the earlier, and withdrawing one
 
 test "an offer for any place outlasts a covered posting, and ends when its reserve is seated" {
   play(() => {
-    scene = Night("Dan Ray Dee Rita", "Dot Don")
+    scene = Scene("Dan Ray Dee Rita", "Dot Don")
     scene.offer("Dot Don", "any")
     scene.post("Dan")
     scene.town.clerk.send(accepting(scene.town, scene.id))
-    expect scene.town.seating(scene.id) == "Dot Ray Dee Rita"
+    expect scene.seating() == "Dot Ray Dee Rita"
 
     scene.town.assign(scene.id, 0, "-")
     scene.post("Dee")
@@ -63,8 +63,8 @@ test "an offer for any place outlasts a covered posting, and ends when its reser
 
 test "it's hidden while its reserve is seated elsewhere, and ends if they post there or retire" {
   play(() => {
-    scene = Night("Dan Ray", "Dot Don Dee")
-    Night { town, id, .. } = scene
+    scene = Scene("Dan Ray", "Dot Don Dee")
+    Scene { town, id, .. } = scene
     scene.offer("Dot Don Dee", "any")
     scene.post("Dan")
     other = town.published("Dot - Don -", details("Absentee"))
@@ -79,7 +79,7 @@ test "it's hidden while its reserve is seated elsewhere, and ends if they post t
 
 test "it's refused from a counter, for other hours, and at a count that isn't open" {
   play(() => {
-    scene = Night("Dan Ray", "Dot")
+    scene = Scene("Dan Ray", "Dot")
     (town, dot) = (copy scene.town, scene.client("Dot"))
     expect scene.offer("Dan", "any") fails e and e.message == "Dan already has a seat at that time."
 
@@ -96,7 +96,7 @@ test "it's refused from a counter, for other hours, and at a count that isn't op
 
 test "it has its own limit of five times, after which a clerk can still record it" {
   play(() => {
-    scene = Night("Dan Ray", "Dot")
+    scene = Scene("Dan Ray", "Dot")
     scene.post("Dan")
     for place in ["any", "Dan"] {
       for _ in 0..5 {
@@ -114,7 +114,7 @@ test "it has its own limit of five times, after which a clerk can still record i
 
 test "someone who is excused may still offer for any place" with test_tabs {
   play(() => {
-    scene = Night("Dan Ray", "")
+    scene = Scene("Dan Ray", "")
     scene.post("Dan")
     scene.town.assign(scene.id, 0, "-")
     tab = scene.client("Dan").open_tab("/")
@@ -130,7 +130,7 @@ test "someone who is excused may still offer for any place" with test_tabs {
 test "an offer for any place is seen by the clerk alone, and outlasts postings but not a later end"
     with test_tabs {
   play(() => {
-    scene = Night("Dan Ray", "Don Dot")
+    scene = Scene("Dan Ray", "Don Dot")
     (desk, first) = (scene.town.clerk.open_tab("/counts/{scene.id}"), from_now())
     expect desk.is_visible("Nobody has offered to cover any place.")
     scene.offer("Dot", "any")
@@ -163,7 +163,7 @@ test "an offer for any place is seen by the clerk alone, and outlasts postings b
 test "a clerk records an offer for any place, and withdraws it apart from one by name"
     with test_tabs {
   play(() => {
-    scene = Night("Dan Ray Dee -", "Uri Dot Rex")
+    scene = Scene("Dan Ray Dee -", "Uri Dot Rex")
     scene.post("Dee")
     scene.town.assign(scene.id, 2, "-")
     _ = scene.town.draft("Rex -", details("Absentee"))
@@ -192,7 +192,7 @@ test "a clerk records an offer for any place, and withdraws it apart from one by
 
 test "a later end ends it, and its reserve is mailed though nothing is posted" {
   play(() => {
-    scene = Night("Dan Ray", "Don Dot")
+    scene = Scene("Dan Ray", "Don Dot")
     scene.offer("Dot", "any")
     since = from_now()
     reschedule(scene.town.clerk, scene.id, details("Town election", end: "23:30"))
@@ -211,7 +211,7 @@ test "a later end ends it, and its reserve is mailed though nothing is posted" {
 
 test "it outlasts shorter hours, and someone who offered both ways gets the usual letter once" {
   play(() => {
-    scene = Night("Dan Ray", "Don Dot")
+    scene = Scene("Dan Ray", "Don Dot")
     scene.post("Dan")
     scene.offer("Dot", "any")
     reschedule(scene.town.clerk, scene.id, details("Town election", end: "22:00"))

@@ -3,11 +3,11 @@ import test_tabs { css }
 import server/scenarios { anonymous, becomes_true, checkpoint, wait }
 import ./clerks
 import ./count { Details }
-import ./morning { Morning }
 import ./reset
 import ./roster
 import ./support/accounts { accept_invitation }
 import ./support/mail { all_mail_to, mail_to }
+import ./support/openings { morning }
 import ./support/planning { march, reschedule }
 import ./support/play { play }
 
@@ -17,7 +17,7 @@ test "until they choose a password, a volunteer is Invited, and is phoned and no
     with test_tabs {
   set_time_limit(2m)
   play(() => {
-    (since, scene) = (checkpoint(), Morning(invited: ["Ray", "Rex"]))
+    (since, scene) = (checkpoint(), morning(invited: ["Ray", "Rex"]))
     for name in ["Ray", "Rex"] {
       expect all_mail_to(name, since).map(it => it.contains("To choose a password")) == [true]
     }
@@ -47,7 +47,7 @@ test "until they choose a password, a volunteer is Invited, and is phoned and no
 
 test "the roster can be filtered to those who are invited" with test_tabs {
   play(() => {
-    listing = Morning(invited: ["Ray", "Rex"]).town.clerk.open_tab("/roster")
+    listing = morning(invited: ["Ray", "Rex"]).town.clerk.open_tab("/roster")
     listing.click(css("button:not(th *)", text: "Standing"))
     listing.click(css("label", text: "Invited 2"))
     expect listing.texts(css(".row-link")) == ["Ray", "Rex"]
@@ -56,7 +56,7 @@ test "the roster can be filtered to those who are invited" with test_tabs {
 
 test "someone who has lost their invitation can still be mailed a link, and is then online" {
   play(() => {
-    town = Morning(invited: ["Ray"]).town
+    town = morning(invited: ["Ray"]).town
     wait(24h)
     since = checkpoint()
     anonymous().send(Server.reset.send_link("ray@example.com"))
@@ -68,7 +68,7 @@ test "someone who has lost their invitation can still be mailed a link, and is t
 
 test "a clerk who hasn't chosen a password isn't mailed about a count either" {
   play(() => {
-    (scene, since) = (Morning(), checkpoint())
+    (scene, since) = (morning(), checkpoint())
     scene.town.clerk.send(Server.clerks.invite("Gil", "gil@example.com"))
     scene.town.clerk.send(scene.town.posting(scene.id, "Ray"))
     scene.offer("Rex", "Ray")

@@ -6,18 +6,19 @@ import ./agenda
 import ./board
 import ./cover
 import ./history
-import ./night { Night }
 import ./notices
 import ./roster
 import ./support/accounts { deputy }
 import ./support/mail { from_now }
+import ./support/openings { needing_a_move }
 import ./support/planning { cancel_count, details, reschedule }
 import ./support/play { play }
+import ./support/scene { Scene }
 import ./support/town { change_party }
 
 with scenarios
 
-fn suggestions(scene: Night) -> Suggestions {
+fn suggestions(scene: Scene) -> Suggestions {
   scene.town.clerk.send(Server.lineups.suggested(scene.id))
 }
 
@@ -28,7 +29,7 @@ fn pairing_text(pairing: Pairing) -> Text {
 }
 
 // Each lineup, as in "Dan goes: Dot at 1 with Ray. Dee stays".
-fn shown(scene: Night) -> List<Text> {
+fn shown(scene: Scene) -> List<Text> {
   suggestions(scene).lineups.map(lineup => {
     changes = lineup.proposals.map(it => {
       "{it.mover.map(mover => "moving {pairing_text(mover)}, ") else ""}{pairing_text(it.reserve)}"
@@ -40,19 +41,11 @@ fn shown(scene: Night) -> List<Text> {
 }
 
 // Uri is the first to offer for Dan, but is Rita's only hope.
-fn only_hope() -> Night {
-  scene = Night("Dan Ray Dee Rita", "Uri Dot")
+fn only_hope() -> Scene {
+  scene = Scene("Dan Ray Dee Rita", "Uri Dot")
   scene.post("Dan Rita")
   scene.offer("Uri Dot", "Dan")
   scene.offer("Uri", "Rita")
-  scene
-}
-
-// Dot fits either place, and Rex only if someone moves from Table 3.
-fn needing_a_move() -> Night {
-  scene = Night("Dan Ray Dee Rita Don Uma", "Dot Rex Uri")
-  scene.post("Dan Dee")
-  scene.offer("Dot Rex", "any")
   scene
 }
 
@@ -66,7 +59,7 @@ test "a lineup saves a reserve for the place that has no other, and each place k
 
 test "two reserves who fit neither place can replace a whole table, and one alone can't" {
   play(() => {
-    scene = Night("Dan Ray", "Rex Dot")
+    scene = Scene("Dan Ray", "Rex Dot")
     scene.post("Dan Ray")
     scene.offer("Rex", "Dan")
     scene.offer("Dot", "Ray")
@@ -80,7 +73,7 @@ test "two reserves who fit neither place can replace a whole table, and one alon
 
 test "a reserve may take any released seat, whoever they offered for" {
   play(() => {
-    scene = Night("Dan Ray Dee Rita", "Rex Dot")
+    scene = Scene("Dan Ray Dee Rita", "Rex Dot")
     scene.post("Dan Rita")
     scene.offer("Rex", "Dan")
     scene.offer("Dot", "Rita")
@@ -103,7 +96,7 @@ test "a lineup with a move comes second, and only if it covers more" {
 
 test "ties go to the oldest posting, and then to the earliest offerer" {
   play(() => {
-    scene = Night("Dan Ray Dee Rita", "Dora Dave Dot")
+    scene = Scene("Dan Ray Dee Rita", "Dora Dave Dot")
     scene.post("Dee Dan")
     scene.offer("Dot", "any")
     expect shown(scene) == ["Dee goes: Dot at 2 with Rita. Dan stays"]
@@ -115,7 +108,7 @@ test "ties go to the oldest posting, and then to the earliest offerer" {
 
 test "a reserve dates from their earliest standing offer, even one for a place that stays uncovered" {
   play(() => {
-    scene = Night("Dan Ray Dee Rita", "Don Dot")
+    scene = Scene("Dan Ray Dee Rita", "Don Dot")
     scene.post("Dan Rita")
     scene.offer("Dot", "Rita")
     scene.offer("Don Dot", "Dan")
@@ -127,7 +120,7 @@ test "a reserve dates from their earliest standing offer, even one for a place t
 
 test "there's no lineup for one place, a reserve who is needed elsewhere, or a count that's over" {
   play(() => {
-    scene = Night("Dan Ray Dee Rita", "Dot")
+    scene = Scene("Dan Ray Dee Rita", "Dot")
     scene.offer("Dot", "any")
     scene.post("Dan")
     expect shown(scene) == []
@@ -145,18 +138,18 @@ test "there's no lineup for one place, a reserve who is needed elsewhere, or a c
 
 // ## Accepting
 
-fn accepting(scene: Night, rank: Int = 0) -> ExportCall<()> {
+fn accepting(scene: Scene, rank: Int = 0) -> ExportCall<()> {
   Server.lineups.accept(scene.id, Seen.of(suggestions(scene).lineups[rank].proposals))
 }
 
-fn untold(scene: Night) -> List<notices.Untold> {
+fn untold(scene: Scene) -> List<notices.Untold> {
   scene.town.clerk.send(Server.notices.untold(scene.id))
 }
 
 test "one Accept covers both places, excuses both counters, and tells each person once" {
   play(() => {
     scene = only_hope()
-    Night { town, id, .. } = scene
+    Scene { town, id, .. } = scene
     for entry in untold(scene) {
       town.clerk.send(Server.notices.mark_told(id, entry.person.id, Seen.of(entry.news)))
     }
@@ -191,7 +184,7 @@ test "a lineup that has gone stale is refused, changes nothing and sends no mail
 
   play(() => {
     scene = needing_a_move()
-    Night { town, id, .. } = scene
+    Scene { town, id, .. } = scene
     stale = accepting(scene, rank: 1)
     match event {
       "withdrawn" => scene.withdraw("Rex", "any")
@@ -219,14 +212,14 @@ test "a newer offer or posting doesn't stop a lineup, and an offer that it doesn
     scene.offer("Uri", "any")
     scene.post("Ray")
     scene.town.clerk.send(as_shown)
-    expect scene.town.seating(scene.id) == "Dot Ray Don Rita Rex Uma"
+    expect scene.seating() == "Dot Ray Don Rita Rex Uma"
     expect scene.places() == ["Ray: Uri"]
   })
 }
 
 test "a lineup outlasts an offer that it can do without, but not two reserves left with one place" {
   play(() => {
-    scene = Night("Dan Ray Dee Rita", "Dot Don")
+    scene = Scene("Dan Ray Dee Rita", "Dot Don")
     scene.post("Dan Dee")
     for place in ["Dan", "Dee"] { scene.offer("Dot Don", place) }
     as_shown = accepting(scene)
@@ -234,7 +227,7 @@ test "a lineup outlasts an offer that it can do without, but not two reserves le
     expect scene.town.clerk.send(as_shown) fails e and e.message.starts_with("An offer")
     scene.offer("Don", "Dan")
     scene.town.clerk.send(as_shown)
-    expect scene.town.seating(scene.id) == "Dot Ray Don Rita"
+    expect scene.seating() == "Dot Ray Don Rita"
   })
 }
 
@@ -255,7 +248,7 @@ test "a made-up lineup can't use a reserve or a mover twice, or leave out a move
         and e.kind is :invalid
     }
 
-    expect scene.town.seating(scene.id) == "Dan Ray Dee Rita Don Uma"
+    expect scene.seating() == "Dan Ray Dee Rita Don Uma"
   })
 }
 
@@ -266,7 +259,7 @@ test "two clerks race to accept different lineups, and just one is made" {
     accepts = [accepting(scene, rank: 0), accepting(scene, rank: 1)]
     replies = simulate(only: [], () => tasks.map_index(2, i => clerks[i].post_call(accepts[i])))
     expect replies.count(reply => reply.status() == 200) == 1
-    expect scene.town.seating(scene.id)
+    expect scene.seating()
       == if replies[0].status() == 200 {
         "Dot Ray Dee Rita Don Uma"
       } else {
@@ -282,7 +275,7 @@ test "a reserve withdraws just as the clerk accepts, and one of them is told" {
     requests = [accepting(scene), Server.cover.withdraw_offer(scene.id, scene.town.id("Rita"))]
     replies = simulate(only: [], () => tasks.map_index(2, i => callers[i].post_call(requests[i])))
     expect replies.count(reply => reply.status() == 200) == 1
-    expect scene.town.seating(scene.id)
+    expect scene.seating()
       == if replies[0].status() == 200 { "Dot Ray Dee Uri" } else { "Dan Ray Dee Rita" }
   })
 }
@@ -297,7 +290,7 @@ test "a lineup is saved whole and once, even if the server crashes or its disk f
     same_call.send(accept)
     kill()
     start([])
-    expect scene.town.seating(scene.id) == "Dot Ray Dee Uri"
+    expect scene.seating() == "Dot Ray Dee Uri"
     expect scene.town.clerk.send(Server.history.of_count(scene.id)).size == 1
   })
 }
@@ -346,7 +339,7 @@ test "a newer offer or posting doesn't stop the press, unless it changes the lin
     with test_tabs {
   is_changed = each(false, true)
   play(() => {
-    scene = Night("Dan Ray Dee Rita Dax Ron", "Dot Don Rex")
+    scene = Scene("Dan Ray Dee Rita Dax Ron", "Dot Don Rex")
     scene.post("Dan Dee")
     scene.offer("Dot", "any")
     desk = scene.town.clerk.open_tab("/counts/{scene.id}")
@@ -356,18 +349,17 @@ test "a newer offer or posting doesn't stop the press, unless it changes the lin
     desk.click("Accept the lineup that moves nobody")
     if is_changed {
       expect desk.has_text(css("body"), "has changed since")
-      expect scene.town.seating(scene.id) == "Dan Ray Dee Rita Dax Ron"
+      expect scene.seating() == "Dan Ray Dee Rita Dax Ron"
       desk.click("Accept the lineup that moves nobody")
     }
 
-    expect scene.town.seating(scene.id)
-      == "Dot Ray {if is_changed { "Don" } else { "Dee" }} Rita Dax Ron"
+    expect scene.seating() == "Dot Ray {if is_changed { "Don" } else { "Dee" }} Rita Dax Ron"
   })
 }
 
 test "the board warns that lineups may fall short once seven places are posted" with test_tabs {
   play(() => {
-    scene = Night("Dan Ray Dee Rita Don Rob Dax Ron", "")
+    scene = Scene("Dan Ray Dee Rita Don Rob Dax Ron", "")
     scene.post("Dan Ray Dee Rita Don Rob")
     desk = scene.town.clerk.open_tab("/counts/{scene.id}")
     expect desk.texts(css(".alert")) == []

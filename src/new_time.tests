@@ -7,31 +7,32 @@ import ./board { accepting }
 import ./count { Details }
 import ./counts
 import ./cover
-import ./morning { Morning }
 import ./support/accounts { deputy }
 import ./support/mail { mail_to }
+import ./support/openings { morning }
 import ./support/planning { march, reschedule }
 import ./support/play { play }
+import ./support/scene { Scene }
 
 with scenarios
 
 test "an offer for the morning can't be accepted for the night" {
   play(() => {
-    scene = Morning()
-    Morning { town, id, .. } = scene
+    scene = morning()
+    Scene { town, id, .. } = scene
     accept_dee = accepting(town, id)
     reschedule(deputy("gil").0, id, march(4, "20:00", "23:00"))
     expect town.clerk.send(accept_dee) fails e and e.message.contains("ended by a new time")
     expect town.seating(id) == "Dan Ray" and scene.places() == ["Dan:"]
 
-    for name in ["Dot", "Dee"] { scene.offer(name, "Dan") }
+    scene.offer("Dot Dee", "Dan")
     expect scene.places() == ["Dan: Dot Dee"]
   })
 }
 
 test "offers outlast shorter hours and a new venue, title or note, but not the old hours' return" {
   play(() => {
-    scene = Morning()
+    scene = morning()
     shorter = Details { ..march(4, "09:00", "10:30"), venue: "Gym", title: "Recount", note: "Hi" }
     reschedule(scene.town.clerk, scene.id, shorter)
     expect scene.places() == ["Dan: Dee Dot"]
@@ -44,7 +45,7 @@ test "offers outlast shorter hours and a new venue, title or note, but not the o
 
 test "an end after midnight is later than one before it" {
   play(() => {
-    scene = Morning()
+    scene = morning()
     reschedule(scene.town.clerk, scene.id, march(4, "20:00", "01:00"))
     scene.offer("Dee", "Dan")
     reschedule(scene.town.clerk, scene.id, march(4, "20:00", "23:30"))
@@ -57,7 +58,7 @@ test "an end after midnight is later than one before it" {
 test "one more minute ends offers, and so does a new day that's within the old hours" {
   changed = each(march(4, "19:59", "01:00"), march(4, "20:00", "01:01"), march(5, "00:00", "01:00"))
   play(() => {
-    scene = Morning()
+    scene = morning()
     reschedule(scene.town.clerk, scene.id, march(4, "20:00", "01:00"))
     scene.offer("Dee", "Dan")
     reschedule(scene.town.clerk, scene.id, changed)
@@ -67,7 +68,7 @@ test "one more minute ends offers, and so does a new day that's within the old h
 
 test "the clerk's form says which changes end offers, for as long as there are any" with test_tabs {
   play(() => {
-    scene = Morning()
+    scene = morning()
     desk = scene.town.clerk.open_tab("/counts/{scene.id}")
     warning = "A new day, an earlier start or a later end will end every offer to cover. "
       + "Shorter hours, or a new venue, title or note, will leave them standing."
@@ -88,7 +89,7 @@ test "the clerk's form says which changes end offers, for as long as there are a
 
 test "an offer that's made just as the hours change doesn't stand, whichever is saved first" {
   play(() => {
-    (scene, was) = (Morning(), march(4, "08:00", "11:00"))
+    (scene, was) = (morning(), march(4, "08:00", "11:00"))
     offering = Server.cover.offer(scene.id, Seen.of(was), scene.town.id("Dan"))
     moving = Server.counts.update(scene.id, Edit.of(was, march(4, "20:00", "23:00")))
     _ = simulate(only: [], () => tasks.map_index(2, i => {
@@ -107,7 +108,7 @@ test "an offer that's made just as the hours change doesn't stand, whichever is 
 
 test "when offers end, the reserves are asked again, and the counters get their usual notice" {
   play(() => {
-    (scene, since) = (Morning(), checkpoint())
+    (scene, since) = (morning(), checkpoint())
     reschedule(scene.town.clerk, scene.id, march(4, "20:00", "23:00"))
     expect scene.mailed(since) == "Dan Dee Dot Ray Rex"
     expect mail_to("Dee", since).lines() == [
@@ -134,7 +135,7 @@ test "when offers end, the reserves are asked again, and the counters get their 
 
 test "no reserve is mailed about shorter hours or a new venue, and each is about a later end" {
   play(() => {
-    (scene, first) = (Morning(), checkpoint())
+    (scene, first) = (morning(), checkpoint())
     reschedule(scene.town.clerk, scene.id, Details { ..march(4, "09:00", "10:30"), venue: "Gym" })
     expect scene.mailed(first) == "Dan Ray"
 
@@ -147,9 +148,9 @@ test "no reserve is mailed about shorter hours or a new venue, and each is about
 
 test "one letter names every posted place, and there's none if no place is posted" {
   play(() => {
-    scene = Morning()
-    scene.client("Ray").send(Server.cover.post(scene.id, ""))
-    for name in ["Rex", "Dee"] { scene.offer(name, "Ray") }
+    scene = morning()
+    scene.post("Ray")
+    scene.offer("Rex Dee", "Ray")
     wait(5s)
     first = checkpoint()
     reschedule(scene.town.clerk, scene.id, march(5, "08:00", "11:00"))
@@ -159,7 +160,7 @@ test "one letter names every posted place, and there's none if no place is poste
       expect mail_to(name, first).lines()[2..4] == ["Dan can't come.", "Ray can't come."]
     }
 
-    for name in ["Dan", "Ray"] { scene.client(name).send(Server.cover.take_back(scene.id)) }
+    for name in ["Dan", "Ray"] { scene.take_back(name) }
     second = checkpoint()
     reschedule(scene.town.clerk, scene.id, march(6, "08:00", "11:00"))
     expect scene.mailed(second) == "Dan Ray"
@@ -168,7 +169,7 @@ test "one letter names every posted place, and there's none if no place is poste
 
 test "someone who is needed elsewhere at the new time is mailed only if they had offered" {
   play(() => {
-    (scene, since) = (Morning(), checkpoint())
+    (scene, since) = (morning(), checkpoint())
     _ = scene.town.draft("Dee Rex", march(5, "10:00", "12:00"))
     reschedule(scene.town.clerk, scene.id, march(5, "08:00", "11:00"))
     expect scene.mailed(since) == "Dan Dee Dot Ray"

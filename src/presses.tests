@@ -5,12 +5,12 @@ import test_tabs { css }
 import server/scenarios { wait }
 import ./board { accepting }
 import ./counts
-import ./night { Night }
 import ./seats
 import ./undoing
 import ./support/accounts { deputy }
 import ./support/mail { all_mail_to, from_now }
 import ./support/play { play }
+import ./support/scene { Scene }
 import ./support/town { Town }
 
 with scenarios, test_tabs
@@ -18,8 +18,8 @@ with scenarios, test_tabs
 // ## Posting a place
 
 // Accepting Rex would move Don to Table 1, and seat Rex at Table 3.
-fn rex_offers() -> Night {
-  scene = Night("Dan Ray Dee Rita Don Uma", "Rex Uri")
+fn rex_offers() -> Scene {
+  scene = Scene("Dan Ray Dee Rita Don Uma", "Rex Uri")
   scene.post("Dan")
   scene.offer("Rex", "any")
   scene
@@ -28,7 +28,7 @@ fn rex_offers() -> Night {
 test "“Post it for cover” is stopped if an Accept has given the seat to someone else" {
   play(() => {
     scene = rex_offers()
-    Night { town, id, .. } = scene
+    Scene { town, id, .. } = scene
     desk = deputy("gil").0.open_tab("/counts/{id}")
     desk.click("Don at Table 3")
     town.clerk.send(accepting(town, id))
@@ -48,8 +48,8 @@ test "“Post it for cover” is stopped if an Accept has given the seat to some
 
 type Meanwhile = nothing | accept | replace | trade | empty_and_refill
 
-fn let_happen(scene: Night, event: Meanwhile) {
-  Night { town, id, .. } = scene
+fn let_happen(scene: Scene, event: Meanwhile) {
+  Scene { town, id, .. } = scene
   match event {
     :nothing => {}
     :accept => town.clerk.send(accepting(town, id))
@@ -71,7 +71,7 @@ test "whatever happens once a seat is opened, a press posts its counter only if 
   if seat == 0 and event != :accept { return }  // Until then Dan's seat has no such button.
   play(() => {
     scene = rex_offers()
-    Night { town, id, .. } = scene
+    Scene { town, id, .. } = scene
     (desk, shown) = (deputy("gil").0.open_tab("/counts/{id}"), occupant(scene, seat))
     desk.click("{shown} at Table {seat / 2 + 1}")
     if is_late {
@@ -95,7 +95,7 @@ test "whatever happens once a seat is opened, a press posts its counter only if 
 
 test "only a published seat that isn't empty or posted can be posted" {
   play(() => {
-    scene = Night("Dan Ray Dee -", "Uma")
+    scene = Scene("Dan Ray Dee -", "Uma")
     scene.post("Dan")
     desk = scene.town.clerk.open_tab("/counts/{scene.town.draft("Uma -")}")
     desk.click("Uma at Table 1")
@@ -108,9 +108,9 @@ test "only a published seat that isn't empty or posted can be posted" {
   })
 }
 
-fn occupant(scene: Night, seat: Size) -> Text { scene.town.seating(scene.id).words().list()[seat] }
+fn occupant(scene: Scene, seat: Size) -> Text { scene.seating().words().list()[seat] }
 
-fn posted_names(scene: Night) -> List<Text> { scene.places().map(it => Text(it.cut(':').0)) }
+fn posted_names(scene: Scene) -> List<Text> { scene.places().map(it => Text(it.cut(':').0)) }
 
 // ## Adding and removing a table
 

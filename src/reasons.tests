@@ -3,10 +3,11 @@ import server/scenarios { checkpoint, count_files_containing, kill, start, store
 import ./board
 import ./counts
 import ./history
-import ./morning { Morning }
 import ./seats
+import ./support/openings { morning }
 import ./support/planning { cancel_count, march, reschedule }
 import ./support/play { play }
+import ./support/scene { Scene }
 import ./support/town { Town }
 
 with scenarios
@@ -20,8 +21,8 @@ fn wait_until(when: Str) {
 
 test "canceling a count deletes its reasons, and whoever posted is still away" {
   play(() => {
-    scene = Morning()
-    Morning { town, id, .. } = scene
+    scene = morning()
+    Scene { town, id, .. } = scene
     expect is_saved("Surgery")
     cancel_count(town.clerk, id)
     expect not is_saved("Surgery")
@@ -39,7 +40,7 @@ test "canceling a count deletes its reasons, and whoever posted is still away" {
 
 test "a reason is deleted within an hour of its count's end, and leaves the files within a day" {
   play(() => {
-    Morning { town, id, .. } = Morning()
+    Scene { town, id, .. } = morning()
     town.assign(id, 1, "Rex")
     lines = town.clerk.send(Server.history.of_count(id))
     wait_until("03-04T10:59")
@@ -56,7 +57,7 @@ test "a reason is deleted within an hour of its count's end, and leaves the file
 
 test "if the server was off when the count ended, a reason is deleted within an hour of starting" {
   play(() => {
-    _ = Morning()
+    _ = morning()
     wait_until("03-04T09:00")
     kill()
     wait(24h)

@@ -7,75 +7,67 @@ import ./board { accepting }
 import ./cover
 import ./history
 import ./lineups
-import ./night { Night }
 import ./notices
 import ./retiring
 import ./seats
 import ./support/accounts { deputy }
 import ./support/mail { from_now, mail_to }
+import ./support/openings { needing_a_move }
 import ./support/planning { cancel_count, details, reschedule }
 import ./support/play { play }
+import ./support/scene { Scene }
 import ./support/town { change_party }
 
 with scenarios
 
-fn on_offer(scene: Night) -> Undo? { scene.town.clerk.send(Server.undoing.offered(scene.id)) }
+fn on_offer(scene: Scene) -> Undo? { scene.town.clerk.send(Server.undoing.offered(scene.id)) }
 
 // Returns the call that the Undo on the clerk's screen would make.
-fn pressing(scene: Night) -> ExportCall<()> {
+fn pressing(scene: Scene) -> ExportCall<()> {
   shown = on_offer(scene) else panic("Undo is offered")
   Server.undoing.undo(scene.id, Seen.of(shown.accept_id))
 }
 
-fn press_undo(scene: Night) { scene.town.clerk.send(pressing(scene)) }
+fn press_undo(scene: Scene) { scene.town.clerk.send(pressing(scene)) }
 
-fn accept(scene: Night, place: Int = 0, rank: Int = 0) {
+fn accept(scene: Scene, place: Int = 0, rank: Int = 0) {
   scene.town.clerk.send(accepting(scene.town, scene.id, place: place, rank: rank))
 }
 
-fn seating(scene: Night) -> Text { scene.town.seating(scene.id) }
-
-fn sitting_of(scene: Night, name: Str) -> agenda.Sitting {
+fn sitting_of(scene: Scene, name: Str) -> agenda.Sitting {
   mine = scene.client(name).send(Server.agenda.mine()) else panic("they're a volunteer")
   mine.sittings.first_where(it => it.id == scene.id) else panic("it's coming up")
 }
 
-fn is_excused(scene: Night, name: Str) -> Bool { sitting_of(scene, name).part is :excused(_) }
+fn is_excused(scene: Scene, name: Str) -> Bool { sitting_of(scene, name).part is :excused(_) }
 
+// The seats in `needing_a_move`, before and after its lineup with a move.
 const as_planned = "Dan Ray Dee Rita Don Uma"
 const as_accepted = "Dot Ray Don Rita Rex Uma"
 
-// Dot fits either posted place, and Rex only if Don moves.
-fn two_posted() -> Night {
-  scene = Night(as_planned, "Dot Rex Uri")
-  scene.post("Dan Dee")
-  scene.offer("Dot Rex", "any")
-  scene
-}
-
-fn suggested(scene: Night) -> List<lineups.Lineup> {
+fn suggested(scene: Scene) -> List<lineups.Lineup> {
   scene.town.clerk.send(Server.lineups.suggested(scene.id)).lineups
 }
 
-fn accept_the_move(scene: Night) {
+fn accept_the_move(scene: Scene) {
   scene.town.clerk.send(Server.lineups.accept(scene.id, Seen.of(suggested(scene)[1].proposals)))
 }
 
-fn after_a_lineup() -> Night {
-  scene = two_posted()
+fn after_a_lineup() -> Scene {
+  scene = needing_a_move()
   accept_the_move(scene)
   scene
 }
 
 // ## Seats and postings
 
-fn posting_dates(scene: Night) -> List<Moment> {
+fn posting_dates(scene: Scene) -> List<Moment> {
   scene.town.clerk.send(Server.board.posted(scene.id)).map(it => it.posted_at)
 }
 
 test "Undo says whom it would put back, and gives them their seats and their postings' dates" {
   play(() => {
-    scene = two_posted()
+    scene = needing_a_move()
     dates = posting_dates(scene)
     expect on_offer(scene) is none
     accept_the_move(scene)
@@ -88,7 +80,7 @@ test "Undo says whom it would put back, and gives them their seats and their pos
 
     wait(10m)
     press_undo(scene)
-    expect seating(scene) == as_planned and posting_dates(scene) == dates
+    expect scene.seating() == as_planned and posting_dates(scene) == dates
     expect sitting_of(scene, "Dot").part is :reserve(_)
 
     // If he were still excused, he'd be so again once his seat was emptied.
@@ -101,7 +93,7 @@ test "Undo says whom it would put back, and gives them their seats and their pos
 test "a reserve who had been excused is so again, unless the day has changed" {
   is_new_day = each(false, true)
   play(() => {
-    scene = Night("Dan Ray Dot -", "")
+    scene = Scene("Dan Ray Dot -", "")
     scene.post("Dan Dot")
     scene.town.assign(scene.id, 2, "-")
     scene.offer("Dot", "Dan")
@@ -117,15 +109,15 @@ test "a reserve who had been excused is so again, unless the day has changed" {
 
 // ## Offers
 
-fn offers_for_any(scene: Night) -> Text {
+fn offers_for_any(scene: Scene) -> Text {
   offered = scene.town.clerk.send(Server.board.for_any_place(scene.id)).offered
   offered.map(it => it.name).join(" ")
 }
 
 // Dave is accepted for Dan, which ends Dot's offer too.
-fn after_a_single() -> Night {
-  scene = Night("Dan Ray", "Dot Dave")
-  scene.client("Dan").send(Server.cover.post(scene.id, "Flu"))
+fn after_a_single() -> Scene {
+  scene = Scene("Dan Ray", "Dot Dave")
+  scene.post("Dan", reason: "Flu")
   scene.offer("Dot Dave", "Dan")
   accept(scene, rank: 1)
   scene
@@ -137,23 +129,23 @@ test "a place comes back with its offers and no reason, and another offer can be
     expect not stored_rows().any(row => row.value.contains("Flu"))
     since = from_now()
     press_undo(scene)
-    expect seating(scene) == "Dan Ray" and scene.places() == ["Dan: Dot Dave"]
+    expect scene.seating() == "Dan Ray" and scene.places() == ["Dan: Dot Dave"]
     expect scene.town.clerk.send(Server.board.posted(scene.id))[0].reason == ""
     expect sitting_of(scene, "Dot").part is :reserve([opening]) and opening.is_offered
     expect scene.mailed(since) == "Dan Dave"
     accept(scene)
-    expect seating(scene) == "Dot Ray"
+    expect scene.seating() == "Dot Ray"
   })
 }
 
 test "after a lineup is undone, the board is just as it was" {
   play(() => {
-    scene = two_posted()
+    scene = needing_a_move()
     (places, shown) = (scene.town.clerk.send(Server.board.posted(scene.id)), suggested(scene))
     accept_the_move(scene)
     since = from_now()
     press_undo(scene)
-    expect seating(scene) == as_planned and scene.places() == ["Dan: Dot Rex", "Dee: Dot Rex"]
+    expect scene.seating() == as_planned and scene.places() == ["Dan: Dot Rex", "Dee: Dot Rex"]
     expect scene.town.clerk.send(Server.board.posted(scene.id)) == places
     expect suggested(scene) == shown and shown.size == 2
     expect scene.mailed(since) == "Dan Dee Don Dot Rex"
@@ -174,12 +166,12 @@ test "later postings and offers stay, behind those that come back" {
 test "a counter who is put back loses their offers for those hours, and keeps the rest" {
   play(() => {
     scene = after_a_lineup()
-    at_count = ["2027-03-02", "2027-03-09"].map(day => Night {
+    at_count = ["2027-03-02", "2027-03-09"].map(day => Scene {
       ..copy scene,
       id: scene.town.published("- -", details("Absentee", day)),
     })
 
-    for night in [copy scene] + at_count { night.offer("Dan Uri", "any") }
+    for it in [copy scene] + at_count { it.offer("Dan Uri", "any") }
     press_undo(scene)
     scene.town.assign(scene.id, 0, "-")  // While he's seated, an offer of his wouldn't show.
     expect offers_for_any(scene) == "Dot Rex Uri"
@@ -189,7 +181,7 @@ test "a counter who is put back loses their offers for those hours, and keeps th
 
 test "an offer that comes back doesn't count toward the five times" {
   play(() => {
-    scene = Night("Dan Ray", "Dot")
+    scene = Scene("Dan Ray", "Dot")
     scene.post("Dan")
     for time in 1..=4 {
       if time > 1 { scene.withdraw("Dot", "any") }
@@ -217,7 +209,7 @@ test "an offer doesn't come back if it would have ended since" {
 
   play(() => {
     scene = after_a_single()
-    Night { town, id, .. } = scene
+    Scene { town, id, .. } = scene
     match event {
       "withdrawn" => scene.withdraw("Dot", "Dan")
       "retired" => {
@@ -236,14 +228,14 @@ test "an offer doesn't come back if it would have ended since" {
     }
 
     press_undo(scene)
-    expect seating(scene) == "Dan Ray" and scene.places() == [place]
+    expect scene.seating() == "Dan Ray" and scene.places() == [place]
   })
 }
 
 test "a reserve's offer for another place comes back, unless that posting has been taken back" {
   is_taken_back = each(false, true)
   play(() => {
-    scene = Night("Dan Ray Dee Rita", "Dot")
+    scene = Scene("Dan Ray Dee Rita", "Dot")
     scene.post("Dan Dee")
     for place in ["Dan", "Dee"] { scene.offer("Dot", place) }
     accept(scene)
@@ -259,7 +251,7 @@ test "a reserve's offer for another place comes back, unless that posting has be
 
 // ## Who is told
 
-fn untold(scene: Night) -> List<notices.Untold> {
+fn untold(scene: Scene) -> List<notices.Untold> {
   scene.town.clerk.send(Server.notices.untold(scene.id))
 }
 
@@ -306,7 +298,7 @@ test "an Undo that has gone is refused, changes nothing and sends no mail" {
   event = each("Dot posts", "Don posts", "taken back", "emptied", "refilled", "canceled", "late")
   play(() => {
     scene = after_a_lineup()
-    Night { town, id, .. } = scene
+    Scene { town, id, .. } = scene
     stale = pressing(scene)
     match event {
       "Dot posts" => scene.post("Dot")
@@ -321,10 +313,10 @@ test "an Undo that has gone is refused, changes nothing and sends no mail" {
       else => wait(61m)
     }
 
-    (seats, since) = (seating(scene), from_now())
+    (seats, since) = (scene.seating(), from_now())
     expect on_offer(scene) is none
     expect town.clerk.send(stale) fails e and e.kind is :invalid
-    expect seating(scene) == seats and not seats.contains("Dan")
+    expect scene.seating() == seats and not seats.contains("Dan")
     expect scene.mailed(since) == ""
   })
 }
@@ -338,7 +330,7 @@ test "Undo lasts an hour, across a restart" {
     start([])
     wait(29m)
     scene.town.clerk.send(as_shown)
-    expect seating(scene) == as_planned
+    expect scene.seating() == as_planned
   })
 }
 
@@ -356,8 +348,8 @@ test "Undo goes when the count ends" {
 
 test "Undo outlasts a change that leaves everyone in their seat" {
   play(() => {
-    scene = two_posted()
-    Night { town, id, .. } = scene
+    scene = needing_a_move()
+    Scene { town, id, .. } = scene
     for _ in 0..2 { town.change_tables(id, :add) }
     accept_the_move(scene)
     as_shown = pressing(scene)
@@ -366,13 +358,13 @@ test "Undo outlasts a change that leaves everyone in their seat" {
     town.clerk.send(Server.lineups.accept(id, Seen.of([])))
     _ = town.published("Dan Ray", details("Recount", "2027-03-09"))
     town.clerk.send(as_shown)
-    expect seating(scene) == "{as_planned} - -"
+    expect scene.seating() == "{as_planned} - -"
   })
 }
 
 test "only the latest Accept can be undone" {
   play(() => {
-    scene = Night("Dan Ray Dee Rita", "Dot Dave")
+    scene = Scene("Dan Ray Dee Rita", "Dot Dave")
     scene.post("Dan Dee")
     scene.offer("Dot Dave", "any")
     accept(scene)
@@ -380,7 +372,7 @@ test "only the latest Accept can be undone" {
     accept(scene)
     expect scene.town.clerk.send(first) fails e and e.message.starts_with("There has been another")
     press_undo(scene)
-    expect seating(scene) == "Dot Ray Dee Rita" and on_offer(scene) is none
+    expect scene.seating() == "Dot Ray Dee Rita" and on_offer(scene) is none
     expect offers_for_any(scene) == "Dave" and scene.places() == ["Dee: Dave"]
     expect scene.town.clerk.send(first) fails e and e.kind is :invalid
   })
@@ -395,7 +387,7 @@ test "Undo is refused for as long as it would break a rule of seating" {
 
   play(() => {
     scene = after_a_lineup()
-    Night { town, id, .. } = scene
+    Scene { town, id, .. } = scene
     (dee, other) = (town.id("Dee"), town.draft("- -", details("Absentee")))
     match event {
       "affiliation" => change_party(town.clerk, dee, "Republican")
@@ -405,13 +397,13 @@ test "Undo is refused for as long as it would break a rule of seating" {
 
     since = from_now()
     expect town.clerk.send(pressing(scene)) fails e and e.message.starts_with(refusal)
-    expect seating(scene) == as_accepted and scene.places() == [] and scene.mailed(since) == ""
+    expect scene.seating() == as_accepted and scene.places() == [] and scene.mailed(since) == ""
 
     change_party(town.clerk, dee, "Democratic")
     town.assign(other, 0, "-")
     town.clerk.send(Server.retiring.bring_back(dee))
     press_undo(scene)
-    expect seating(scene) == as_planned
+    expect scene.seating() == as_planned
   })
 }
 
@@ -424,7 +416,7 @@ test "two clerks press Undo at once, and it happens once" {
     since = from_now()
     replies = simulate(only: [], () => tasks.map_index(2, i => clerks[i].post_call(press)))
     expect replies.map(reply => reply.status()).sorted() == [200, 400]
-    expect seating(scene) == as_planned and scene.mailed(since) == "Dan Dee Don Dot Rex"
+    expect scene.seating() == as_planned and scene.mailed(since) == "Dan Dee Don Dot Rex"
   })
 }
 
@@ -435,7 +427,7 @@ test "a reserve posts their new place just as the clerk undoes, and one of them 
     requests = [pressing(scene), Server.cover.post(scene.id, "")]
     replies = simulate(only: [], () => tasks.map_index(2, i => callers[i].post_call(requests[i])))
     expect replies.map(reply => reply.status()).sorted() == [200, 400]
-    expect seating(scene) == if replies[0].status() == 200 { as_planned } else { as_accepted }
+    expect scene.seating() == if replies[0].status() == 200 { as_planned } else { as_accepted }
   })
 }
 
@@ -449,7 +441,7 @@ test "an Undo is saved whole and once, even if the server crashes or its disk fa
     same_call.send(press)
     kill()
     start([])
-    expect seating(scene) == "Dan Ray" and scene.places() == ["Dan: Dot Dave"]
+    expect scene.seating() == "Dan Ray" and scene.places() == ["Dan: Dot Dave"]
     expect scene.town.clerk.send(Server.history.of_count(scene.id)).size == 2
   })
 }
@@ -462,7 +454,7 @@ test "a volunteer can neither see an Undo nor ask for one" {
     dan = scene.client("Dan")
     expect dan.send(Server.undoing.offered(scene.id)) fails e and e.kind is :forbidden
     expect dan.send(pressing(scene)) fails e and e.kind is :forbidden
-    expect seating(scene) == as_accepted
+    expect scene.seating() == as_accepted
   })
 }
 
@@ -471,7 +463,7 @@ test "a volunteer can neither see an Undo nor ask for one" {
 test "every clerk's screen says whom Undo would put back, and one press does it, whatever the network does"
     with test_tabs {
   play(() => {
-    scene = two_posted()
+    scene = needing_a_move()
     desk = scene.town.clerk.open_tab("/counts/{scene.id}")
     expect not desk.is_visible("Undo")
     desk.click("Accept the lineup that moves 1 counter")
@@ -504,7 +496,7 @@ test "every clerk's screen says whom Undo would put back, and one press does it,
 test "another clerk's later Accept stops the next press, and a clerk's own doesn't" with test_tabs {
   is_own = each(false, true)
   play(() => {
-    scene = Night("Dan Ray Dee Rita", "Dot Dave")
+    scene = Scene("Dan Ray Dee Rita", "Dot Dave")
     scene.post("Dan Dee")
     scene.offer("Dot Dave", "any")
     desk = scene.town.clerk.open_tab("/counts/{scene.id}")
@@ -518,10 +510,10 @@ test "another clerk's later Accept stops the next press, and a clerk's own doesn
       expect desk.has_text(css("body"), "has changed since")
     }
 
-    expect seating(scene) == "Dot Ray Dave Rita"
+    expect scene.seating() == "Dot Ray Dave Rita"
     expect desk.is_visible("Would put back: Dee at Table 2")
     desk.click("Undo")
-    expect seating(scene) == "Dot Ray Dee Rita" and not desk.is_visible("Undo")
+    expect scene.seating() == "Dot Ray Dee Rita" and not desk.is_visible("Undo")
   })
 }
 
@@ -529,7 +521,7 @@ test "Undo leaves an open screen after an hour, or when the count ends" with tes
   set_time_limit(2m)
   (end, time_left) = each(("23:00", 60m), ("09:25", 23m))
   play(() => {
-    scene = two_posted()
+    scene = needing_a_move()
     wait(2m)  // So that the job which deletes reasons doesn't happen to refresh the screen.
     accept(scene)
     reschedule(scene.town.clerk, scene.id, details("Election", "2027-03-01", "08:00", end))
@@ -550,6 +542,6 @@ test "a press that arrives after Undo has gone is refused, and the clerk is told
     scene.post("Dot")
     expect becomes_true(30s, () => desk.has_text(css("body"), "can no longer be undone"))
     wait(1m)  // The page gave up on its first try, which is still on its way.
-    expect seating(scene) == as_accepted
+    expect scene.seating() == as_accepted
   })
 }

@@ -5,12 +5,12 @@ import server/scenarios { Checkpoint, kill, start }
 import ./board { accepting }
 import ./count { Details }
 import ./lineups
-import ./night { Night }
 import ./seats
 import ./undoing
 import ./support/mail { all_mail_to, from_now }
 import ./support/planning { details, reschedule }
 import ./support/play { play }
+import ./support/scene { Scene }
 
 with scenarios, test_tabs
 
@@ -18,7 +18,7 @@ const warning = "The time or the venue has changed."
 
 type Change = venue | day_and_venue | later_start | there_and_back | title_and_note
 
-fn make(scene: Night, change: Change) {
+fn make(scene: Scene, change: Change) {
   usual = details("Town election")
   at_the_gym = Details { ..copy usual, venue: "Gym" }
   plans: List<Details> = match change {
@@ -32,27 +32,27 @@ fn make(scene: Night, change: Change) {
   for plan in plans { reschedule(scene.town.clerk, scene.id, plan) }
 }
 
-fn dot_offers_for_dan() -> Night {
-  scene = Night("Dan Ray", "Dot Dave")
+fn dot_offers_for_dan() -> Scene {
+  scene = Scene("Dan Ray", "Dot Dave")
   scene.post("Dan")
   scene.offer("Dot", "Dan")
   scene
 }
 
-fn accept(scene: Night) { scene.town.clerk.send(accepting(scene.town, scene.id)) }
+fn accept(scene: Scene) { scene.town.clerk.send(accepting(scene.town, scene.id)) }
 
-fn undo(scene: Night) {
+fn undo(scene: Scene) {
   shown = scene.town.clerk.send(Server.undoing.offered(scene.id)) else panic("Undo is offered")
   scene.town.clerk.send(Server.undoing.undo(scene.id, Seen.of(shown.accept_id)))
 }
 
-fn press_got_it(scene: Night, name: Str) {
+fn press_got_it(scene: Scene, name: Str) {
   _ = from_now()
   scene.client(name).open_tab("/").click("Got it")
 }
 
 // Their one letter, their screen and the clerk's list all have to agree.
-fn is_warned(scene: Night, name: Str, since: Checkpoint) -> Bool {
+fn is_warned(scene: Scene, name: Str, since: Checkpoint) -> Bool {
   letters = all_mail_to(name, since)
   on_screen = scene.client(name).open_tab("/").has_text(css(".news"), warning)
   desk = scene.town.clerk.open_tab("/counts/{scene.id}")
@@ -87,7 +87,7 @@ test "a counter whom Undo puts back is warned if the time or venue has changed s
 test "so is one whom it moves back, and nobody is warned of a change from before the Accept" {
   is_after = each(true, false)
   play(() => {
-    scene = Night("Dan Ray Don Uma", "Rex")
+    scene = Scene("Dan Ray Don Uma", "Rex")
     scene.post("Dan")
     scene.offer("Rex", "Dan")
     if not is_after { make(scene, :venue) }
@@ -118,8 +118,8 @@ test "a reserve is warned if the time or venue has changed since they offered" {
 test "that's so however they're seated" {
   way = each("by hand", "at another table", "by filling", "in a lineup")
   play(() => {
-    scene = Night("Dan Ray Dee Rita - Uma", "Dot")
-    Night { town, id, .. } = scene
+    scene = Scene("Dan Ray Dee Rita - Uma", "Dot")
+    Scene { town, id, .. } = scene
     scene.post("Dan Dee")
     scene.offer("Dot", "Dan")
     make(scene, :venue)
