@@ -12,7 +12,6 @@ import ./parties
 import ./retiring
 import ./seats
 import ./sign_ins
-import ./undoing
 import ./support/accounts { deputy }
 import ./support/planning { details }
 import ./support/play { play }
@@ -93,8 +92,7 @@ fn set_up_volunteers(name: Str, lead: Lead) -> Customer {
   town.clerk.send(Server.lineups.accept(id, Seen.of(lineup)))
   single = proposals_to_seat(edit town, id, if is_first { 1 } else { 3 }, partner)
   town.clerk.send(Server.board.accept(id, Seen.of(single[0])))
-  undo = town.clerk.send(Server.undoing.offered(id)) else panic("it has just been accepted")
-  town.clerk.send(Server.undoing.undo(id, Seen.of(undo.accept_id)))
+  town.at(id).undo()
   town.clerk.send(Server.board.accept(id, Seen.of(single[0])))
   draft_id = town.draft("{reserve} -", details("Draft of {name}", "2027-03-09"))
   for change in [seats.TableChange.add, :remove] { town.change_tables(draft_id, change) }

@@ -3,7 +3,6 @@ import calls { Seen }
 import test_tabs { css }
 import server/scenarios { becomes_true }
 import /share/places { any_place }
-import ./board { accepting }
 import ./cover
 import ./retiring
 import ./support/mail { all_mail_to, from_now, mail_to }
@@ -52,7 +51,7 @@ test "an offer for any place outlasts a covered posting, and ends when its reser
     scene = Scene("Dan Ray Dee Rita", "Dot Don")
     scene.offer("Dot Don", "any")
     scene.post("Dan")
-    scene.town.clerk.send(accepting(scene.town, scene.id))
+    scene.accept_offer()
     expect scene.seating() == "Dot Ray Dee Rita"
 
     scene.town.assign(scene.id, 0, "-")

@@ -10,12 +10,6 @@ import ./support/town { Town, change_party }
 
 with scenarios
 
-// Returns the call that accepts the best proposal of one offer.
-pub fn accepting(town: Town, id: Str, place: Int = 0, rank: Int = 0) -> calls.ExportCall<()> {
-  places = town.clerk.send(Server.board.posted(id))
-  Server.board.accept(id, Seen.of(places[place].offers[rank].best else panic("it's usable")))
-}
-
 // Who could move so that this reserve can cover for Dan.
 fn movers_for(town: Town, id: Str, reserve: Str) -> List<Text?> {
   found = town.clerk.send(Server.board.proposals(id, town.id("Dan"), town.id(reserve)))
@@ -46,7 +40,7 @@ test "a later offer that fits directly is listed ahead of an earlier one that ne
     expect town.clerk.send(Server.board.posted(id))[0].offers.is_empty()
 
     for name in ["Rex", "Dot"] { town.sign_in(name).send(town.offering(id, "Dan")) }
-    town.clerk.send(accepting(town, id))
+    town.at(id).accept_offer()
     expect town.seating(id) == "Dot Ray Dee Uma"
   })
 }
@@ -55,7 +49,7 @@ test "accepting a move seats the reserve, moves one counter, and closes the post
   play(() => {
     town = Town()
     id = dan_posts(town, "Dan Ray Dee Uma Rita Dot", "Rex")
-    town.clerk.send(accepting(town, id))
+    town.at(id).accept_offer()
     expect town.seating(id) == "Dee Ray Rex Uma Rita Dot"
     expect town.clerk.send(Server.board.posted(id)).is_empty()
   })
@@ -65,7 +59,7 @@ test "an arrangement isn't accepted once the tables or an affiliation have chang
   play(() => {
     town = Town()
     id = dan_posts(town, "Dan Ray Dee Uma", "Rex")
-    stale = accepting(town, id)
+    stale = town.at(id).accepting_offer()
     match each("mover reseated", "partner changed", "affiliation changed", "mover posted") {
       "mover reseated" => town.assign(id, 2, "Dot")
       "partner changed" => town.assign(id, 3, "Uri")
@@ -84,7 +78,7 @@ test "an arrangement isn't accepted once its offer, its posting or its count has
     (id, dan, dee) = (town.published("Dan Ray"), town.sign_in("Dan"), town.sign_in("Dee"))
     dan.send(Server.cover.post(id, ""))
     dee.send(town.offering(id, "Dan"))
-    stale = accepting(town, id)
+    stale = town.at(id).accepting_offer()
 
     dee.send(Server.cover.withdraw_offer(id, town.id("Dan")))
     expect town.clerk.send(stale) fails e and e.message.starts_with("That offer has been withdrawn")
@@ -106,7 +100,7 @@ test "two clerks race to give one reserve two places, and just one succeeds" {
     town.sign_in("Dee").send(Server.cover.post(id, ""))
     for name in ["Dan", "Dee"] { dot.send(town.offering(id, name)) }
     clerks = [copy town.clerk, deputy("deputy").0]
-    accepts = [accepting(town, id, place: 0), accepting(town, id, place: 1)]
+    accepts = [town.at(id).accepting_offer(place: 0), town.at(id).accepting_offer(place: 1)]
 
     replies = simulate(only: [], () => tasks.map_index(2, i => clerks[i].post_call(accepts[i])))
     expect replies.count(reply => reply.status() == 200) == 1
@@ -122,7 +116,7 @@ test "a counter takes their place back just as the clerk accepts cover, and one 
     dan.send(Server.cover.post(id, ""))
     town.sign_in("Dee").send(town.offering(id, "Dan"))
     (callers, requests) =
-      ([copy town.clerk, dan], [accepting(town, id), Server.cover.take_back(id)])
+      ([copy town.clerk, dan], [town.at(id).accepting_offer(), Server.cover.take_back(id)])
 
     replies = simulate(only: [], () => tasks.map_index(2, i => callers[i].post_call(requests[i])))
     expect replies.count(reply => reply.status() == 200) == 1
@@ -134,7 +128,8 @@ test "a move is saved whole and once, even if the server crashes or its disk fai
   play(() => {
     town = Town("Dan Dee Ray Rex Uma")
     id = dan_posts(town, "Dan Ray Dee Uma", "Rex")
-    (same_call, accept) = (town.clerk.with_header("idempotency-key", "k1"), accepting(town, id))
+    (same_call, accept) =
+      (town.clerk.with_header("idempotency-key", "k1"), town.at(id).accepting_offer())
     _ = simulate(() => same_call.post_call(accept))
     same_call.send(accept)
     kill()

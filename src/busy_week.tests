@@ -11,7 +11,6 @@ import ./by_phone
 import ./count { Details }
 import ./cover
 import ./lineups { Lineup }
-import ./notices
 import ./plain_model { Model, Refusal, Request, Sitting, Slot, Swap }
 import ./retiring
 import ./roster
@@ -173,7 +172,7 @@ fn Week.send(edit self, request: Request) {
       reschedule(town.clerk, ids[at], details_for(slot, @model.sittings[at].venue))
     :relocate(at, venue) =>
       reschedule(town.clerk, ids[at], details_for(@model.sittings[at].slot, venue))
-    :tell(at, name) => notices.tell(town, ids[at], name)
+    :tell(at, name) => town.at(ids[at]).tell(name)
     :publish(at) => publish_count(town.clerk, ids[at])
     :cancel(at) => cancel_count(town.clerk, ids[at])
     :correct(name, party) => change_party(town.clerk, town.id(name), party)
@@ -290,7 +289,7 @@ fn Week.check_count(edit self, at: Size) {
     }
   }
 
-  untold = @town.clerk.send(Server.notices.untold(id))
+  untold = @town.at(id).still_to_hear()
   for entry in untold { expect entry.has_sign_in == @online.has(entry.person.name) }
   for name in @town.ids.keys() {
     is_warned = untold.first_where(it => it.person.name == name)?.news.is_rescheduled
@@ -307,7 +306,7 @@ fn Week.check_count(edit self, at: Size) {
 }
 
 fn Week.check_undo(edit self, at: Size) {
-  shown = @town.clerk.send(Server.undoing.offered(@ids[at]))
+  shown = @town.at(@ids[at]).offered_undo()
   counters =
     (shown?.counters else []).map(it => "{it.name} at {it.table}, released {it.was_released}")
   expect counters + (shown?.reserves else []) == @model.undo_lines(at)

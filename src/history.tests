@@ -1,6 +1,5 @@
 import test_tabs { css }
 import server/scenarios { wait }
-import ./board { accepting }
 import ./support/accounts { deputy }
 import ./support/openings { dan_posts }
 import ./support/play { play }
@@ -11,7 +10,7 @@ test "each change of seats since publishing is recorded, with its clerk and its 
   play(() => {
     town = Town()
     id = dan_posts(town, "Dan Ray Dee Uma", "Rex")
-    deputy("gil").0.send(accepting(town, id))
+    deputy("gil").0.send(town.at(id).accepting_offer())
     wait(2h)
     town.change_tables(id, :add)
     town.assign(id, 4, "Dot")

@@ -2,7 +2,6 @@ import calls { ExportCall, Seen }
 import random
 import server/private_rows { Private }
 import server/scenarios { Checkpoint, checkpoint, wait }
-import ./board { accepting }
 import ./cover
 import ./state { Notice, Posting }
 import ./support/mail { mail_to }
@@ -47,7 +46,7 @@ test "the clerk hears of an offer, and those whose seats change hear of the arra
     rex.send(town.offering(id, "Dan"))
     expect mail_to("clerk", since).starts_with("Rex has offered to cover for Dan.")
 
-    town.clerk.send(accepting(town, id))
+    town.at(id).accept_offer()
     expect mail_to("dan", since).starts_with("You no longer have a seat")
     expect mail_to("rex", since).starts_with("You're seated at Table 2.")
     expect mail_to("dee", since).contains("Table 1.") and mail_to("ray", since) == ""

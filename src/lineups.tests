@@ -6,7 +6,6 @@ import ./agenda
 import ./board
 import ./cover
 import ./history
-import ./notices
 import ./roster
 import ./support/accounts { deputy }
 import ./support/mail { from_now }
@@ -18,10 +17,6 @@ import ./support/town { change_party }
 
 with scenarios
 
-fn suggestions(scene: Scene) -> Suggestions {
-  scene.town.clerk.send(Server.lineups.suggested(scene.id))
-}
-
 fn names(people: [Person]) -> Text { people.map(it => it.name).join(" ") }
 
 fn pairing_text(pairing: Pairing) -> Text {
@@ -30,7 +25,7 @@ fn pairing_text(pairing: Pairing) -> Text {
 
 // Each lineup, as in "Dan goes: Dot at 1 with Ray. Dee stays".
 fn shown(scene: Scene) -> List<Text> {
-  suggestions(scene).lineups.map(lineup => {
+  scene.lineups().map(lineup => {
     changes = lineup.proposals.map(it => {
       "{it.mover.map(mover => "moving {pairing_text(mover)}, ") else ""}{pairing_text(it.reserve)}"
     })
@@ -138,30 +133,19 @@ test "there's no lineup for one place, a reserve who is needed elsewhere, or a c
 
 // ## Accepting
 
-fn accepting(scene: Scene, rank: Int = 0) -> ExportCall<()> {
-  Server.lineups.accept(scene.id, Seen.of(suggestions(scene).lineups[rank].proposals))
-}
-
-fn untold(scene: Scene) -> List<notices.Untold> {
-  scene.town.clerk.send(Server.notices.untold(scene.id))
-}
-
 test "one Accept covers both places, excuses both counters, and tells each person once" {
   play(() => {
     scene = only_hope()
     Scene { town, id, .. } = scene
-    for entry in untold(scene) {
-      town.clerk.send(Server.notices.mark_told(id, entry.person.id, Seen.of(entry.news)))
-    }
-
+    scene.tell_everyone()
     since = from_now()
-    town.clerk.send(accepting(scene))
+    scene.accept_lineup()
     expect town.seating(id) == "Dot Ray Dee Uri" and scene.places() == []
     for name in ["Dan", "Rita"] {
       expect scene.client(name).send(Server.agenda.mine())?.sittings[0].part is some(:excused(_))
     }
 
-    expect names(untold(scene).map(it => it.person)) == "Dan Dot Rita Uri"
+    expect names(scene.still_to_hear().map(it => it.person)) == "Dan Dot Rita Uri"
     expect scene.mailed(since) == "Dan Dot Rita Uri"
     expect town.clerk.send(Server.history.of_count(id)).map(it => it.text) == [
       "Dan was released from Table 1. Rita was released from Table 2. Dot was seated at Table 1. Uri was seated at Table 2.",
@@ -185,7 +169,7 @@ test "a lineup that has gone stale is refused, changes nothing and sends no mail
   play(() => {
     scene = needing_a_move()
     Scene { town, id, .. } = scene
-    stale = accepting(scene, rank: 1)
+    stale = scene.accepting_lineup(rank: 1)
     match event {
       "withdrawn" => scene.withdraw("Rex", "any")
       "new time" => reschedule(town.clerk, id, details("Town election", end: "23:30"))
@@ -208,7 +192,7 @@ test "a lineup that has gone stale is refused, changes nothing and sends no mail
 test "a newer offer or posting doesn't stop a lineup, and an offer that it doesn't use still stands" {
   play(() => {
     scene = needing_a_move()
-    as_shown = accepting(scene, rank: 1)
+    as_shown = scene.accepting_lineup(rank: 1)
     scene.offer("Uri", "any")
     scene.post("Ray")
     scene.town.clerk.send(as_shown)
@@ -222,7 +206,7 @@ test "a lineup outlasts an offer that it can do without, but not two reserves le
     scene = Scene("Dan Ray Dee Rita", "Dot Don")
     scene.post("Dan Dee")
     for place in ["Dan", "Dee"] { scene.offer("Dot Don", place) }
-    as_shown = accepting(scene)
+    as_shown = scene.accepting_lineup()
     for name in ["Dot", "Don"] { scene.withdraw(name, "Dan") }
     expect scene.town.clerk.send(as_shown) fails e and e.message.starts_with("An offer")
     scene.offer("Don", "Dan")
@@ -234,7 +218,7 @@ test "a lineup outlasts an offer that it can do without, but not two reserves le
 test "a made-up lineup can't use a reserve or a mover twice, or leave out a move" {
   play(() => {
     scene = needing_a_move()
-    [direct, move] = suggestions(scene).lineups[1].proposals else panic("it covers two places")
+    [direct, move] = scene.lineups()[1].proposals else panic("it covers two places")
     dot_again = Pairing { ..move.mover else never, person: direct.reserve.person }
     made_up: List<List<Proposal>> = [
       [direct, direct],
@@ -256,7 +240,7 @@ test "two clerks race to accept different lineups, and just one is made" {
   play(() => {
     scene = needing_a_move()
     clerks = [copy scene.town.clerk, deputy("gil").0]
-    accepts = [accepting(scene, rank: 0), accepting(scene, rank: 1)]
+    accepts = [scene.accepting_lineup(rank: 0), scene.accepting_lineup(rank: 1)]
     replies = simulate(only: [], () => tasks.map_index(2, i => clerks[i].post_call(accepts[i])))
     expect replies.count(reply => reply.status() == 200) == 1
     expect scene.seating()
@@ -272,7 +256,10 @@ test "a reserve withdraws just as the clerk accepts, and one of them is told" {
   play(() => {
     scene = only_hope()
     callers = [copy scene.town.clerk, scene.client("Uri")]
-    requests = [accepting(scene), Server.cover.withdraw_offer(scene.id, scene.town.id("Rita"))]
+    requests = [
+      scene.accepting_lineup(),
+      Server.cover.withdraw_offer(scene.id, scene.town.id("Rita")),
+    ]
     replies = simulate(only: [], () => tasks.map_index(2, i => callers[i].post_call(requests[i])))
     expect replies.count(reply => reply.status() == 200) == 1
     expect scene.seating()
@@ -284,7 +271,8 @@ test "a lineup is saved whole and once, even if the server crashes or its disk f
   set_time_limit(3m)
   play(() => {
     scene = only_hope()
-    (same_call, accept) = (scene.town.clerk.with_header("idempotency-key", "k1"), accepting(scene))
+    (same_call, accept) =
+      (scene.town.clerk.with_header("idempotency-key", "k1"), scene.accepting_lineup())
     _ = from_now()
     _ = simulate(() => same_call.post_call(accept))
     same_call.send(accept)

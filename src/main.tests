@@ -1,6 +1,5 @@
 import test_tabs { css }
 import server/scenarios
-import ./board { accepting }
 import ./support/openings { dan_posts }
 import ./support/play { play }
 import ./support/town { Town }
@@ -13,7 +12,7 @@ test "the clerk's and the volunteers' screens fit a phone and a tablet" with sce
     id = dan_posts(town, "Dan Ray Dee Uma {long_name}2 -", long_name)
     town.clerk.send(town.posting(id, "{long_name}2"))
     town.clerk.send(town.offering_by_phone(id, "{long_name}2", "Uri"))
-    town.clerk.send(accepting(town, id, place: 1))  // So that the count's screen has an Undo.
+    town.at(id).accept_offer(place: 1)  // So that the count's screen has an Undo.
     town.clerk.send(town.posting(id, "Uma"))
     town.clerk.send(town.offering_by_phone(id, "any", long_name))
     desk = town.clerk.open_tab("/")

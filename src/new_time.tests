@@ -3,7 +3,6 @@ import calls { Edit, Seen }
 import tasks
 import test_tabs { css }
 import server/scenarios { becomes_true, checkpoint, wait }
-import ./board { accepting }
 import ./count { Details }
 import ./counts
 import ./cover
@@ -20,7 +19,7 @@ test "an offer for the morning can't be accepted for the night" {
   play(() => {
     scene = morning()
     Scene { town, id, .. } = scene
-    accept_dee = accepting(town, id)
+    accept_dee = scene.accepting_offer()
     reschedule(deputy("gil").0, id, march(4, "20:00", "23:00"))
     expect town.clerk.send(accept_dee) fails e and e.message.contains("ended by a new time")
     expect town.seating(id) == "Dan Ray" and scene.places() == ["Dan:"]

@@ -9,18 +9,12 @@ import ./support/town { Town }
 
 with scenarios
 
-fn tell_everyone(town: Town, id: Str) {
-  for entry in town.clerk.send(Server.notices.untold(id)) {
-    town.clerk.send(Server.notices.mark_told(id, entry.person.id, Seen.of(entry.news)))
-  }
-}
-
 test "after a move, the three people whose seats changed are listed until they've heard"
     with test_tabs {
   play(() => {
     town = Town()
     id = dan_posts(town, "Dan Ray Dee Uma", "Rex")
-    tell_everyone(town, id)
+    town.at(id).tell_everyone()
     desk = town.clerk.open_tab("/counts/{id}")
     expect desk.is_visible("Everyone knows where they're expected.")
 
@@ -43,11 +37,11 @@ test "after a move, the three people whose seats changed are listed until they'v
 test "nobody is told of a draft, and every counter is once it's published, moved or canceled" {
   play(() => {
     town = Town()
-    expect town.clerk.send(Server.notices.untold(town.draft("Dee Rex"))).is_empty()
+    expect town.at(town.draft("Dee Rex")).still_to_hear().is_empty()
 
     id = town.published("Dan Ray - -")
     expect changes(town, id) == [(:seated(1), false), (:seated(1), false)]
-    tell_everyone(town, id)
+    town.at(id).tell_everyone()
     reschedule(town.clerk, id, details("Only a new title"))
     expect changes(town, id).is_empty()
 
@@ -64,14 +58,14 @@ test "nobody is told of a draft, and every counter is once it's published, moved
 }
 
 fn changes(town: Town, id: Str) -> List<(Change, Bool)> {
-  town.clerk.send(Server.notices.untold(id)).map(it => (it.news.change, it.news.is_rescheduled))
+  town.at(id).still_to_hear().map(it => (it.news.change, it.news.is_rescheduled))
 }
 
 test "a late “Got it” doesn't clear a newer change" {
   play(() => {
     town = Town()
     (id, dan) = (town.published("Dan - - -"), town.sign_in("Dan"))
-    first = Seen.of(town.clerk.send(Server.notices.untold(id))[0].news)
+    first = Seen.of(town.at(id).still_to_hear()[0].news)
     town.assign(id, 2, "Dan")
     expect dan.send(Server.notices.acknowledge(id, first)) fails e and e.code == "changed_elsewhere"
     expect changes(town, id) == [(:seated(2), false)]
@@ -82,7 +76,7 @@ test "a counter who is out of their seat while the day changes is still told of 
   play(() => {
     town = Town("Dan")
     id = town.published("Dan -")
-    tell_everyone(town, id)
+    town.at(id).tell_everyone()
     town.assign(id, 0, "-")
     reschedule(town.clerk, id, details("Town election", "2027-03-09"))
     town.assign(id, 0, "Dan")
@@ -129,7 +123,7 @@ test "through any run of changes, nobody is left with the wrong table, time or v
       match rng.below(4) {
         0 => reschedule(town.clerk, id, plans[rng.below(plans.size)])
         1 if name != "-" => {
-          tell(town, id, name)
+          town.at(id).tell(name)
           beliefs[name] = truth_for(town, id, name)
         }
         else => town.assign(id, rng.below(4), name)
@@ -137,17 +131,8 @@ test "through any run of changes, nobody is left with the wrong table, time or v
 
       for person in town.ids.keys() {
         believed = beliefs.get(person) else none
-        check_is_put_right(believed, truth_for(town, id, person), news_of(town, id, person))
+        check_is_put_right(believed, truth_for(town, id, person), town.at(id).news_for(person))
       }
     }
   })
-}
-
-fn news_of(town: Town, id: Str, name: Str) -> News? {
-  town.clerk.send(Server.notices.untold(id)).first_where(it => it.person.name == name)?.news
-}
-
-pub fn tell(town: Town, id: Str, name: Str) {
-  news = news_of(town, id, name) else return
-  town.clerk.send(Server.notices.mark_told(id, town.id(name), Seen.of(news)))
 }

@@ -3,10 +3,8 @@ import calls { Seen }
 import tasks
 import test_tabs { css }
 import server/scenarios { wait }
-import ./board { accepting }
 import ./counts
 import ./seats
-import ./undoing
 import ./support/accounts { deputy }
 import ./support/mail { all_mail_to, from_now }
 import ./support/play { play }
@@ -31,13 +29,13 @@ test "“Post it for cover” is stopped if an Accept has given the seat to some
     Scene { town, id, .. } = scene
     desk = deputy("gil").0.open_tab("/counts/{id}")
     desk.click("Don at Table 3")
-    town.clerk.send(accepting(town, id))
+    scene.accept_offer()
     expect town.seating(id) == "Don Ray Dee Rita Rex Uma"
     since = from_now()
     desk.click("Post it for cover")
     expect scene.places() == [] and desk.has_text(css("body"), "has changed since")
     expect scene.mailed(since) == "" and all_mail_to("clerk", since).is_empty()
-    expect town.clerk.send(Server.undoing.offered(id)) is not none
+    expect scene.offered_undo() is not none
 
     desk.click("Close")
     desk.click("Don at Table 1")
@@ -52,7 +50,7 @@ fn let_happen(scene: Scene, event: Meanwhile) {
   Scene { town, id, .. } = scene
   match event {
     :nothing => {}
-    :accept => town.clerk.send(accepting(town, id))
+    :accept => scene.accept_offer()
     :replace => town.assign(id, 3, "Uri")
     :trade => town.assign(id, 2, "Don")
     :empty_and_refill => {

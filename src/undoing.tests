@@ -3,11 +3,10 @@ import tasks
 import test_tabs { css }
 import server/scenarios { becomes_true, kill, start, stored_rows, wait }
 import ./agenda
-import ./board { accepting }
+import ./board
 import ./cover
 import ./history
 import ./lineups
-import ./notices
 import ./retiring
 import ./seats
 import ./support/accounts { deputy }
@@ -20,20 +19,6 @@ import ./support/town { change_party }
 
 with scenarios
 
-fn on_offer(scene: Scene) -> Undo? { scene.town.clerk.send(Server.undoing.offered(scene.id)) }
-
-// Returns the call that the Undo on the clerk's screen would make.
-fn pressing(scene: Scene) -> ExportCall<()> {
-  shown = on_offer(scene) else panic("Undo is offered")
-  Server.undoing.undo(scene.id, Seen.of(shown.accept_id))
-}
-
-fn press_undo(scene: Scene) { scene.town.clerk.send(pressing(scene)) }
-
-fn accept(scene: Scene, place: Int = 0, rank: Int = 0) {
-  scene.town.clerk.send(accepting(scene.town, scene.id, place: place, rank: rank))
-}
-
 fn sitting_of(scene: Scene, name: Str) -> agenda.Sitting {
   mine = scene.client(name).send(Server.agenda.mine()) else panic("they're a volunteer")
   mine.sittings.first_where(it => it.id == scene.id) else panic("it's coming up")
@@ -45,17 +30,9 @@ fn is_excused(scene: Scene, name: Str) -> Bool { sitting_of(scene, name).part is
 const as_planned = "Dan Ray Dee Rita Don Uma"
 const as_accepted = "Dot Ray Don Rita Rex Uma"
 
-fn suggested(scene: Scene) -> List<lineups.Lineup> {
-  scene.town.clerk.send(Server.lineups.suggested(scene.id)).lineups
-}
-
-fn accept_the_move(scene: Scene) {
-  scene.town.clerk.send(Server.lineups.accept(scene.id, Seen.of(suggested(scene)[1].proposals)))
-}
-
 fn after_a_lineup() -> Scene {
   scene = needing_a_move()
-  accept_the_move(scene)
+  scene.accept_lineup(rank: 1)
   scene
 }
 
@@ -69,17 +46,17 @@ test "Undo says whom it would put back, and gives them their seats and their pos
   play(() => {
     scene = needing_a_move()
     dates = posting_dates(scene)
-    expect on_offer(scene) is none
-    accept_the_move(scene)
-    expect on_offer(scene)?.reserves == ["Dot", "Rex"]
-    expect on_offer(scene)?.counters == [
+    expect scene.offered_undo() is none
+    scene.accept_lineup(rank: 1)
+    expect scene.offered_undo()?.reserves == ["Dot", "Rex"]
+    expect scene.offered_undo()?.counters == [
       Returner { name: "Dan", table: 1, was_released: true },
       Returner { name: "Dee", table: 2, was_released: true },
       Returner { name: "Don", table: 3, was_released: false },
     ]
 
     wait(10m)
-    press_undo(scene)
+    scene.undo()
     expect scene.seating() == as_planned and posting_dates(scene) == dates
     expect sitting_of(scene, "Dot").part is :reserve(_)
 
@@ -97,29 +74,24 @@ test "a reserve who had been excused is so again, unless the day has changed" {
     scene.post("Dan Dot")
     scene.town.assign(scene.id, 2, "-")
     scene.offer("Dot", "Dan")
-    accept(scene)
+    scene.accept_offer()
     if is_new_day {
       reschedule(scene.town.clerk, scene.id, details("Election", "2027-03-09"))
     }
 
-    press_undo(scene)
+    scene.undo()
     expect is_excused(scene, "Dot") == not is_new_day
   })
 }
 
 // ## Offers
 
-fn offers_for_any(scene: Scene) -> Text {
-  offered = scene.town.clerk.send(Server.board.for_any_place(scene.id)).offered
-  offered.map(it => it.name).join(" ")
-}
-
 // Dave is accepted for Dan, which ends Dot's offer too.
 fn after_a_single() -> Scene {
   scene = Scene("Dan Ray", "Dot Dave")
   scene.post("Dan", reason: "Flu")
   scene.offer("Dot Dave", "Dan")
-  accept(scene, rank: 1)
+  scene.accept_offer(rank: 1)
   scene
 }
 
@@ -128,12 +100,12 @@ test "a place comes back with its offers and no reason, and another offer can be
     scene = after_a_single()
     expect not stored_rows().any(row => row.value.contains("Flu"))
     since = from_now()
-    press_undo(scene)
+    scene.undo()
     expect scene.seating() == "Dan Ray" and scene.places() == ["Dan: Dot Dave"]
     expect scene.town.clerk.send(Server.board.posted(scene.id))[0].reason == ""
     expect sitting_of(scene, "Dot").part is :reserve([opening]) and opening.is_offered
     expect scene.mailed(since) == "Dan Dave"
-    accept(scene)
+    scene.accept_offer()
     expect scene.seating() == "Dot Ray"
   })
 }
@@ -141,13 +113,13 @@ test "a place comes back with its offers and no reason, and another offer can be
 test "after a lineup is undone, the board is just as it was" {
   play(() => {
     scene = needing_a_move()
-    (places, shown) = (scene.town.clerk.send(Server.board.posted(scene.id)), suggested(scene))
-    accept_the_move(scene)
+    (places, shown) = (scene.town.clerk.send(Server.board.posted(scene.id)), scene.lineups())
+    scene.accept_lineup(rank: 1)
     since = from_now()
-    press_undo(scene)
+    scene.undo()
     expect scene.seating() == as_planned and scene.places() == ["Dan: Dot Rex", "Dee: Dot Rex"]
     expect scene.town.clerk.send(Server.board.posted(scene.id)) == places
-    expect suggested(scene) == shown and shown.size == 2
+    expect scene.lineups() == shown and shown.size == 2
     expect scene.mailed(since) == "Dan Dee Don Dot Rex"
   })
 }
@@ -157,9 +129,9 @@ test "later postings and offers stay, behind those that come back" {
     scene = after_a_lineup()
     scene.post("Ray")
     scene.offer("Uri", "any")
-    press_undo(scene)
+    scene.undo()
     expect scene.places().map(it => it.first_bytes(3)) == ["Dan", "Dee", "Ray"]
-    expect offers_for_any(scene) == "Dot Rex Uri"
+    expect scene.offers_for_any() == "Dot Rex Uri"
   })
 }
 
@@ -172,10 +144,10 @@ test "a counter who is put back loses their offers for those hours, and keeps th
     })
 
     for it in [copy scene] + at_count { it.offer("Dan Uri", "any") }
-    press_undo(scene)
+    scene.undo()
     scene.town.assign(scene.id, 0, "-")  // While he's seated, an offer of his wouldn't show.
-    expect offers_for_any(scene) == "Dot Rex Uri"
-    expect at_count.map(offers_for_any) == ["Uri", "Dan Uri"]
+    expect scene.offers_for_any() == "Dot Rex Uri"
+    expect at_count.map(it => it.offers_for_any()) == ["Uri", "Dan Uri"]
   })
 }
 
@@ -188,9 +160,9 @@ test "an offer that comes back doesn't count toward the five times" {
       scene.offer("Dot", "any")
     }
 
-    accept(scene)
-    press_undo(scene)
-    expect offers_for_any(scene) == "Dot"
+    scene.accept_offer()
+    scene.undo()
+    expect scene.offers_for_any() == "Dot"
     scene.withdraw("Dot", "any")
     scene.offer("Dot", "any")
     scene.withdraw("Dot", "any")
@@ -227,7 +199,7 @@ test "an offer doesn't come back if it would have ended since" {
       else => reschedule(town.clerk, id, details("Town election", end: "22:00"))
     }
 
-    press_undo(scene)
+    scene.undo()
     expect scene.seating() == "Dan Ray" and scene.places() == [place]
   })
 }
@@ -238,36 +210,28 @@ test "a reserve's offer for another place comes back, unless that posting has be
     scene = Scene("Dan Ray Dee Rita", "Dot")
     scene.post("Dan Dee")
     for place in ["Dan", "Dee"] { scene.offer("Dot", place) }
-    accept(scene)
+    scene.accept_offer()
     if is_taken_back {
       scene.take_back("Dee")
       scene.post("Dee")
     }
 
-    press_undo(scene)
+    scene.undo()
     expect scene.places() == ["Dan: Dot", if is_taken_back { "Dee:" } else { "Dee: Dot" }]
   })
 }
 
 // ## Who is told
 
-fn untold(scene: Scene) -> List<notices.Untold> {
-  scene.town.clerk.send(Server.notices.untold(scene.id))
-}
-
 test "each person whose seat changes gets one notice and one letter, and no clerk gets any" {
   play(() => {
     (scene, _) = (after_a_lineup(), deputy("gil"))
     since = from_now()
-    for entry in untold(scene) {
-      scene.town.clerk.send(
-        Server.notices.mark_told(scene.id, entry.person.id, Seen.of(entry.news))
-      )
-    }
-
-    press_undo(scene)
-    expect untold(scene).map(it => Text(it.person.name)) == ["Dan", "Dee", "Don", "Dot", "Rex"]
-    expect untold(scene).map(it => it.news.change)
+    scene.tell_everyone()
+    scene.undo()
+    expect scene.still_to_hear().map(it => Text(it.person.name))
+      == ["Dan", "Dee", "Don", "Dot", "Rex"]
+    expect scene.still_to_hear().map(it => it.news.change)
       == [:seated(1), :seated(2), :moved(2, 3), :released, :released]
 
     posted = "Your place is posted again, and is yours until it's covered."
@@ -282,7 +246,7 @@ test "each person whose seat changes gets one notice and one letter, and no cler
 test "the history keeps the Accept, and says who undid it" {
   play(() => {
     scene = after_a_lineup()
-    deputy("gil").0.send(pressing(scene))
+    deputy("gil").0.send(scene.undoing())
     expect scene.town.clerk.send(Server.history.of_count(scene.id))
         .map(it => "{it.clerk}: {it.text}")
       == [
@@ -299,7 +263,7 @@ test "an Undo that has gone is refused, changes nothing and sends no mail" {
   play(() => {
     scene = after_a_lineup()
     Scene { town, id, .. } = scene
-    stale = pressing(scene)
+    stale = scene.undoing()
     match event {
       "Dot posts" => scene.post("Dot")
       "Don posts" => scene.post("Don")
@@ -314,7 +278,7 @@ test "an Undo that has gone is refused, changes nothing and sends no mail" {
     }
 
     (seats, since) = (scene.seating(), from_now())
-    expect on_offer(scene) is none
+    expect scene.offered_undo() is none
     expect town.clerk.send(stale) fails e and e.kind is :invalid
     expect scene.seating() == seats and not seats.contains("Dan")
     expect scene.mailed(since) == ""
@@ -324,7 +288,7 @@ test "an Undo that has gone is refused, changes nothing and sends no mail" {
 test "Undo lasts an hour, across a restart" {
   play(() => {
     scene = after_a_lineup()
-    as_shown = pressing(scene)
+    as_shown = scene.undoing()
     wait(30m)
     kill()
     start([])
@@ -337,11 +301,11 @@ test "Undo lasts an hour, across a restart" {
 test "Undo goes when the count ends" {
   play(() => {
     scene = after_a_lineup()
-    stale = pressing(scene)
+    stale = scene.undoing()
     reschedule(scene.town.clerk, scene.id, details("Election", "2027-03-01", "08:00", "09:30"))
-    expect on_offer(scene) is not none
+    expect scene.offered_undo() is not none
     wait(30m)
-    expect on_offer(scene) is none
+    expect scene.offered_undo() is none
     expect scene.town.clerk.send(stale) fails e and e.message.starts_with("This count is over")
   })
 }
@@ -351,8 +315,8 @@ test "Undo outlasts a change that leaves everyone in their seat" {
     scene = needing_a_move()
     Scene { town, id, .. } = scene
     for _ in 0..2 { town.change_tables(id, :add) }
-    accept_the_move(scene)
-    as_shown = pressing(scene)
+    scene.accept_lineup(rank: 1)
+    as_shown = scene.undoing()
     for change in [seats.TableChange.remove, :remove, :add] { town.change_tables(id, change) }
     town.assign(id, 0, "Dot")
     town.clerk.send(Server.lineups.accept(id, Seen.of([])))
@@ -367,13 +331,13 @@ test "only the latest Accept can be undone" {
     scene = Scene("Dan Ray Dee Rita", "Dot Dave")
     scene.post("Dan Dee")
     scene.offer("Dot Dave", "any")
-    accept(scene)
-    first = pressing(scene)
-    accept(scene)
+    scene.accept_offer()
+    first = scene.undoing()
+    scene.accept_offer()
     expect scene.town.clerk.send(first) fails e and e.message.starts_with("There has been another")
-    press_undo(scene)
-    expect scene.seating() == "Dot Ray Dee Rita" and on_offer(scene) is none
-    expect offers_for_any(scene) == "Dave" and scene.places() == ["Dee: Dave"]
+    scene.undo()
+    expect scene.seating() == "Dot Ray Dee Rita" and scene.offered_undo() is none
+    expect scene.offers_for_any() == "Dave" and scene.places() == ["Dee: Dave"]
     expect scene.town.clerk.send(first) fails e and e.kind is :invalid
   })
 }
@@ -396,13 +360,13 @@ test "Undo is refused for as long as it would break a rule of seating" {
     }
 
     since = from_now()
-    expect town.clerk.send(pressing(scene)) fails e and e.message.starts_with(refusal)
+    expect town.clerk.send(scene.undoing()) fails e and e.message.starts_with(refusal)
     expect scene.seating() == as_accepted and scene.places() == [] and scene.mailed(since) == ""
 
     change_party(town.clerk, dee, "Democratic")
     town.assign(other, 0, "-")
     town.clerk.send(Server.retiring.bring_back(dee))
-    press_undo(scene)
+    scene.undo()
     expect scene.seating() == as_planned
   })
 }
@@ -412,7 +376,7 @@ test "Undo is refused for as long as it would break a rule of seating" {
 test "two clerks press Undo at once, and it happens once" {
   play(() => {
     scene = after_a_lineup()
-    (clerks, press) = ([copy scene.town.clerk, deputy("gil").0], pressing(scene))
+    (clerks, press) = ([copy scene.town.clerk, deputy("gil").0], scene.undoing())
     since = from_now()
     replies = simulate(only: [], () => tasks.map_index(2, i => clerks[i].post_call(press)))
     expect replies.map(reply => reply.status()).sorted() == [200, 400]
@@ -424,7 +388,7 @@ test "a reserve posts their new place just as the clerk undoes, and one of them 
   play(() => {
     scene = after_a_lineup()
     callers = [copy scene.town.clerk, scene.client("Dot")]
-    requests = [pressing(scene), Server.cover.post(scene.id, "")]
+    requests = [scene.undoing(), Server.cover.post(scene.id, "")]
     replies = simulate(only: [], () => tasks.map_index(2, i => callers[i].post_call(requests[i])))
     expect replies.map(reply => reply.status()).sorted() == [200, 400]
     expect scene.seating() == if replies[0].status() == 200 { as_planned } else { as_accepted }
@@ -435,7 +399,7 @@ test "an Undo is saved whole and once, even if the server crashes or its disk fa
   set_time_limit(3m)
   play(() => {
     scene = after_a_single()
-    (same_call, press) = (scene.town.clerk.with_header("idempotency-key", "k1"), pressing(scene))
+    (same_call, press) = (scene.town.clerk.with_header("idempotency-key", "k1"), scene.undoing())
     _ = from_now()
     _ = simulate(() => same_call.post_call(press))
     same_call.send(press)
@@ -453,7 +417,7 @@ test "a volunteer can neither see an Undo nor ask for one" {
     scene = after_a_lineup()
     dan = scene.client("Dan")
     expect dan.send(Server.undoing.offered(scene.id)) fails e and e.kind is :forbidden
-    expect dan.send(pressing(scene)) fails e and e.kind is :forbidden
+    expect dan.send(scene.undoing()) fails e and e.kind is :forbidden
     expect scene.seating() == as_accepted
   })
 }
@@ -504,7 +468,7 @@ test "another clerk's later Accept stops the next press, and a clerk's own doesn
     if is_own {
       desk.click("Accept Dave for Dee")
     } else {
-      deputy("gil").0.send(accepting(scene.town, scene.id))
+      deputy("gil").0.send(scene.accepting_offer())
       wait(5s)
       desk.click("Undo")
       expect desk.has_text(css("body"), "has changed since")
@@ -523,7 +487,7 @@ test "Undo leaves an open screen after an hour, or when the count ends" with tes
   play(() => {
     scene = needing_a_move()
     wait(2m)  // So that the job which deletes reasons doesn't happen to refresh the screen.
-    accept(scene)
+    scene.accept_offer()
     reschedule(scene.town.clerk, scene.id, details("Election", "2027-03-01", "08:00", end))
     desk = scene.town.clerk.open_tab("/counts/{scene.id}")
     wait(time_left - 1m)

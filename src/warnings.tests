@@ -2,11 +2,8 @@
 import calls { Seen }
 import test_tabs { css }
 import server/scenarios { Checkpoint, kill, start }
-import ./board { accepting }
 import ./count { Details }
-import ./lineups
 import ./seats
-import ./undoing
 import ./support/mail { all_mail_to, from_now }
 import ./support/planning { details, reschedule }
 import ./support/play { play }
@@ -39,13 +36,6 @@ fn dot_offers_for_dan() -> Scene {
   scene
 }
 
-fn accept(scene: Scene) { scene.town.clerk.send(accepting(scene.town, scene.id)) }
-
-fn undo(scene: Scene) {
-  shown = scene.town.clerk.send(Server.undoing.offered(scene.id)) else panic("Undo is offered")
-  scene.town.clerk.send(Server.undoing.undo(scene.id, Seen.of(shown.accept_id)))
-}
-
 fn press_got_it(scene: Scene, name: Str) {
   _ = from_now()
   scene.client(name).open_tab("/").click("Got it")
@@ -68,13 +58,13 @@ test "a counter whom Undo puts back is warned if the time or venue has changed s
   change = each(Change.day_and_venue, :later_start, :there_and_back, :title_and_note)
   play(() => {
     scene = dot_offers_for_dan()
-    accept(scene)
+    scene.accept_offer()
     press_got_it(scene, "Dan")
     make(scene, change)
     kill()
     start([])
     since = from_now()
-    undo(scene)
+    scene.undo()
     expect is_warned(scene, "Dan", since) == (change != :title_and_note)
     expect all_mail_to("Dan", since)[0].contains("Your place is posted again")
     expect not is_warned(scene, "Dot", since)
@@ -91,12 +81,12 @@ test "so is one whom it moves back, and nobody is warned of a change from before
     scene.post("Dan")
     scene.offer("Rex", "Dan")
     if not is_after { make(scene, :venue) }
-    accept(scene)
+    scene.accept_offer()
     press_got_it(scene, "Dan")
     if is_after { make(scene, :venue) }
     press_got_it(scene, "Don")
     since = from_now()
-    undo(scene)
+    scene.undo()
     for name in ["Dan", "Don"] { expect is_warned(scene, name, since) == is_after }
   })
 }
@@ -109,7 +99,7 @@ test "a reserve is warned if the time or venue has changed since they offered" {
     scene = dot_offers_for_dan()
     make(scene, change)
     since = from_now()
-    accept(scene)
+    scene.accept_offer()
     expect is_warned(scene, "Dot", since) == (change != :title_and_note)
     expect scene.mailed(since) == "Dan Dot"
   })
@@ -128,10 +118,7 @@ test "that's so however they're seated" {
       "by hand" => town.assign(id, 0, "Dot")
       "at another table" => town.assign(id, 4, "Dot")
       "by filling" => _ = town.clerk.send(Server.seats.fill(id))
-      else => {
-        lineup = copy town.clerk.send(Server.lineups.suggested(id)).lineups[0]
-        town.clerk.send(Server.lineups.accept(id, Seen.of(lineup.proposals)))
-      }
+      else => scene.accept_lineup()
     }
 
     expect is_warned(scene, "Dot", since)
@@ -146,7 +133,7 @@ test "it goes by their latest offer that's standing" {
     scene.offer("Dot", "any")
     if is_withdrawn { scene.withdraw("Dot", "any") }
     since = from_now()
-    accept(scene)
+    scene.accept_offer()
     expect is_warned(scene, "Dot", since) == is_withdrawn
   })
 }
@@ -166,9 +153,9 @@ test "an offer that Undo brings back is as old as it was" {
   play(() => {
     scene = dot_offers_for_dan()
     scene.offer("Dave", "Dan")
-    accept(scene)
+    scene.accept_offer()
     make(scene, :venue)
-    undo(scene)
+    scene.undo()
     since = from_now()
     scene.town.assign(scene.id, 0, "Dave")
     expect is_warned(scene, "Dave", since)

@@ -10,6 +10,7 @@ import ../cover
 import ../parties
 import ./planning { details, publish_count, seen_heading }
 import ../roster
+import ./scene { Scene }
 import ../seats { TableChange }
 import ../sign_ins
 
@@ -83,6 +84,9 @@ pub fn Town.change_tables(self, id: Str, change: TableChange) {
 pub fn Town.seating(self, id: Str) -> Text {
   @clerk.send(Server.seats.plan(id)).map(person => Text(person?.name else "-")).join(" ")
 }
+
+// The scene at a count that a test has planned itself. Only the clerk can act in it.
+pub fn Town.at(self, id: Str) -> Scene { Scene { town: self, id } }
 
 // ## Postings and offers
 // Each of these returns a call, for a test to send.
