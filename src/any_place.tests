@@ -76,6 +76,18 @@ test "it's hidden while its reserve is seated elsewhere, and ends if they post t
   })
 }
 
+test "it shows again, in its old order, once the other count is canceled" {
+  play(() => {
+    scene = Scene("Dan Ray", "Dave Dot")
+    scene.post("Dan")
+    scene.offer("Dave Dot", "any")
+    other = scene.town.published("Dave -", details("Absentee"))
+    expect scene.places() == ["Dan: Dot"]
+    cancel_count(scene.town.clerk, other)
+    expect scene.places() == ["Dan: Dave Dot"]
+  })
+}
+
 test "it's refused from a counter, for other hours, and at a count that isn't open" {
   play(() => {
     scene = Scene("Dan Ray", "Dot")

@@ -3,7 +3,7 @@ import test_tabs { css }
 import server/scenarios { becomes_true, kill, start, wait }
 import ./cover
 import ./support/accounts { deputy }
-import ./support/openings { dan_posts }
+import ./support/openings { dan_posts, dee_sits_alone }
 import ./support/planning { details }
 import ./support/play { play }
 import ./support/town { Town, change_party }
@@ -164,6 +164,22 @@ test "the board shows how each offer fits, and a direct substitution reaches eve
       and desk.is_visible("Nobody has posted their place.")
     expect desk.texts(css(".seat-name")) == ["Uma", "Dee", "Ray", "Uri"]
     expect becomes_true(5s, () => ray.texts(css(".place-card dd")) == ["2", "Uri"])
+  })
+}
+
+test "a counter who is alone at their table can move, which leaves the reserve alone there"
+    with test_tabs {
+  play(() => {
+    scene = dee_sits_alone()
+    desk = scene.town.clerk.open_tab("/counts/{scene.id}")
+    expect desk.texts(css(".offer-heading > *")) == ["Rex", "Needs one move"]
+    expect desk.texts(css(".pairing span")) == [
+      "Table 1", "Dee moves from Table 2", "Democratic", "with Ray", "Republican",
+      "Table 2", "Rex joins", "Republican", "with no partner yet",
+    ]
+
+    desk.click("Accept Rex for Dan")
+    expect scene.seating() == "Dee Ray Rex -"
   })
 }
 

@@ -130,7 +130,7 @@ const may_4 = "2027-05-04"
 
 // Returns the id of a count for May 4, from 8 to 11 PM, and the screen that it was planned on.
 fn plan_from_device(zone_name: Str, title: Str) -> (Text, BrowserTab) {
-  tab = open_blank_tab()
+  tab = open_blank_tab(browser: title)
   tab.set_time_zone(zone_name)
   tab.visit("/")
   sign_in_by_form(tab, "clerk", "a-password")
@@ -176,6 +176,19 @@ test "a count takes the device's zone if every other is over" with test_tabs {
     publish_count(clerk, first)
     cancel_count(clerk, first)
     expect plan_from_device(device, "Second").1.texts(css(".zone")) == ["Time zone: {device}"]
+  })
+}
+
+test "a zone that only drafts have goes once they're all deleted" with test_tabs {
+  play(() => {
+    drafts = ["America/New_York", "UTC"].map(device => plan_from_device(device, "From {device}"))
+    for (id, tab) in drafts {
+      expect tab.texts(css(".zone")) == ["Time zone: America/New_York"]
+      tab.close()
+      cancel_count(town_clerk(), id)
+    }
+
+    expect plan_from_device("UTC", "Third").1.texts(css(".zone")) == ["Time zone: UTC"]
   })
 }
 

@@ -5,11 +5,12 @@ import ./clerks
 import ./count { Details }
 import ./reset
 import ./roster
-import ./support/accounts { accept_invitation }
-import ./support/mail { all_mail_to, mail_to }
+import ./support/accounts { accept_invitation, choose_password }
+import ./support/mail { all_mail_to, mail_to, mailed_code }
 import ./support/openings { morning }
 import ./support/planning { march, reschedule }
 import ./support/play { play }
+import ./support/town { Town }
 
 with scenarios
 
@@ -63,6 +64,21 @@ test "someone who has lost their invitation can still be mailed a link, and is t
     expect town.clerk.send(Server.roster.one(town.id("Ray"))).standing is :invited
     _ = accept_invitation("ray", since)
     expect town.clerk.send(Server.roster.one(town.id("Ray"))).standing is :online
+  })
+}
+
+test "“Send it again” replaces the first link, and the second puts them online" with test_tabs {
+  play(() => {
+    (town, first) = (Town("Dot"), checkpoint())
+    town.invite("Dot")
+    (old_link, second) = (mailed_code("Dot", first), checkpoint())
+    tab = town.clerk.open_tab("/roster/{town.id("Dot")}")
+    tab.click("Send it again")
+    new_link = mailed_code("Dot", second)
+    expect choose_password(old_link) fails e and e.code == "bad-link"
+    choose_password(new_link)
+    tab.visit("/roster")
+    expect tab.texts(css("tbody td:last-child")) == ["Online"]
   })
 }
 

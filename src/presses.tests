@@ -3,10 +3,12 @@ import calls { Seen }
 import tasks
 import test_tabs { css }
 import server/scenarios { wait }
+import ./by_phone
 import ./counts
 import ./seats
 import ./support/accounts { deputy }
 import ./support/mail { all_mail_to, from_now }
+import ./support/openings { dee_sits_alone }
 import ./support/play { play }
 import ./support/scene { Scene }
 import ./support/town { Town }
@@ -103,6 +105,19 @@ test "only a published seat that isn't empty or posted can be posted" {
       desk.click(seat)
       expect desk.is_visible("Post it for cover") == seat.starts_with("Ray")
     }
+  })
+}
+
+test "a request to post an empty seat is refused, mails nobody and leaves Undo" {
+  play(() => {
+    scene = dee_sits_alone()
+    scene.accept_offer()
+    since = from_now()
+    expect scene.town.clerk.send(Server.by_phone.post(scene.id, Seen.of(none), 3, "")) fails e
+      and e.message == "That seat is empty, so there's no place to post."
+    expect scene.mailed(since) == "" and all_mail_to("clerk", since).is_empty()
+    scene.undo()
+    expect scene.seating() == "Dan Ray Dee -"
   })
 }
 

@@ -142,6 +142,16 @@ test "a clerk adds a table and removes it, until the count is over" with test_ta
   })
 }
 
+test "“Add a table” is disabled while there are 100" with test_tabs {
+  play(() => {
+    town = Town("")
+    tab = town.clerk.open_tab("/counts/{town.draft("- - ".repeat(100))}")
+    expect tab.is_disabled("Add a table")
+    tab.click("Remove Table 100")
+    expect not tab.is_disabled("Add a table") and tab.is_visible("Remove Table 99")
+  })
+}
+
 test "a clerk fills the empty seats from those who are free" with test_tabs {
   play(() => {
     town = Town("Dan Dee Dot Ray Rex Uma")

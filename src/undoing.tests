@@ -10,7 +10,7 @@ import ./lineups
 import ./retiring
 import ./seats
 import ./support/accounts { deputy }
-import ./support/mail { from_now, mail_to }
+import ./support/mail { all_mail_to, from_now, mail_to }
 import ./support/openings { needing_a_move }
 import ./support/planning { cancel_count, details, reschedule }
 import ./support/play { play }
@@ -201,6 +201,21 @@ test "an offer doesn't come back if it would have ended since" {
 
     scene.undo()
     expect scene.seating() == "Dan Ray" and scene.places() == [place]
+  })
+}
+
+test "an offer by name comes back though its reserve has withdrawn their offer for any place" {
+  play(() => {
+    scene = Scene("Dan Ray", "Dot Dave")
+    scene.post("Dan")
+    for place in ["Dan", "any"] { scene.offer("Dot", place) }
+    scene.offer("Dave", "Dan")
+    scene.accept_offer(rank: 1)
+    scene.withdraw("Dot", "any")
+    since = from_now()
+    scene.undo()
+    expect scene.places() == ["Dan: Dot Dave"] and scene.offers_for_any() == ""
+    expect scene.mailed(since) == "Dan Dave" and all_mail_to("clerk", since).is_empty()
   })
 }
 

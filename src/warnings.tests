@@ -138,6 +138,23 @@ test "it goes by their latest offer that's standing" {
   })
 }
 
+test "an offer that's sent again while it stands keeps its age, and one that's made afresh is new" {
+  is_afresh = each(false, true)
+  play(() => {
+    scene = dot_offers_for_dan()
+    make(scene, :venue)
+    first = from_now()
+    if is_afresh { scene.withdraw("Dot", "Dan") }
+    scene.offer("Dot", "Dan")
+    expect all_mail_to("clerk", first).size == if is_afresh { 1 } else { 0 }
+    expect scene.mailed(first) == ""
+
+    second = from_now()
+    scene.accept_offer()
+    expect is_warned(scene, "Dot", second) == not is_afresh
+  })
+}
+
 test "someone who has no offer standing isn't warned" {
   (name, change) = each(("Dave", Change.venue), ("Dot", Change.day_and_venue))
   play(() => {

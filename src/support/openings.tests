@@ -30,3 +30,11 @@ pub fn needing_a_move() -> Scene {
   scene.offer("Dot Rex", "any")
   scene
 }
+
+// Rex has offered for Dan's place, and fits only if Dee moves there from Table 2.
+pub fn dee_sits_alone() -> Scene {
+  scene = Scene("Dan Ray Dee -", "Rex")
+  scene.post("Dan")
+  scene.offer("Rex", "Dan")
+  scene
+}
