@@ -5,7 +5,10 @@ import server/scenarios { TestClient, anonymous, checkpoint, wait }
 import ./account
 import ./reset
 import ./sign_ins
-import ./support/accounts { accept_invitation, choose_password, deputy, id_of, invited_account, send_invitation, signed_in, town_clerk }
+import ./support/accounts {
+  accept_invitation, choose_password, deputy, id_of, invited_account, send_invitation, signed_in,
+  town_clerk,
+}
 import ./support/mail { all_mail_to }
 import ./support/play { play }
 import ./support/town { enroll }

@@ -9,6 +9,7 @@ import ./board { Pairing, Proposal, pairing_at, person_in }
 import ./count { Count }
 import ./lineup_search { Shortage, exact_up_to }
 import ./matching { numbers }
+import ./offer_key { reserve_of }
 import ./offers
 import ./plans
 import ./postings
@@ -106,7 +107,8 @@ fn shortage_at(db: State, staff: Staff, count_id: Str, planned: Count, now: Mome
 
   busy = plans.busy_during(db, planned, now)
   in_order = db.offers.all().under(count_id).to_list().sorted_by(((_, at)) => at)
-  reserve_ids = Set.of(in_order.map(((key, _)) => key.2)).keys().filter(id => not busy.has(id))
+  reserve_ids =
+    Set.of(in_order.map(((key, _)) => Text(reserve_of(key)))).keys().filter(id => not busy.has(id))
   Shortage {
     seats: planned.seats,
     posted: counter_ids.map(

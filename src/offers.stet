@@ -6,6 +6,7 @@ import server/store
 import /share/places { any_place }
 import ./count { Count, Details }
 import ./letters { Topic }
+import ./offer_key { OfferKey, count_of, counter_of, reserve_of }
 import ./plans
 import ./seating { seat_of }
 import ./state { State }
@@ -54,33 +55,30 @@ pub fn withdraw(edit db: State, edit tx: Tx, count_id: Str, counter_id: Str, res
 
 // Ends every offer for one place. It takes just this table, so that secrecy.stet can tell that its
 // loop reads no other.
-pub fn end_all_for(
-  edit table: store.Table<(Text, Text, Text), Moment>,
-  count_id: Str,
-  counter_id: Str,
-) {
-  claim every key: (Text, Text, Text) {
+pub fn end_all_for(edit table: store.Table<OfferKey, Moment>, count_id: Str, counter_id: Str) {
+  claim every key: OfferKey {
     table.row(key) == (old table).row(key)
-      or (table.row(key) is none and key.0 == count_id and key.1 == counter_id)
+      or (table.row(key) is none and count_of(key) == count_id and counter_of(key) == counter_id)
   }
 
   for key in table.all().under((count_id, counter_id)).keys() { table.remove(key) }
 }
 
 // Ends one reserve's offers at these counts. It takes just this table for the same reason.
-pub fn end_all_by(
-  edit table: store.Table<(Text, Text, Text), Moment>,
-  reserve_id: Str,
-  count_ids: [Text],
-) {
-  claim every key: (Text, Text, Text) {
+pub fn end_all_by(edit table: store.Table<OfferKey, Moment>, reserve_id: Str, count_ids: [Text]) {
+  claim every key: OfferKey {
     table.row(key)
-      == if key.2 == reserve_id and count_ids.has(key.0) { none } else { (old table).row(key) }
+      == if reserve_of(key) == reserve_id and count_ids.has(count_of(key)) {
+        none
+      } else {
+        (old table).row(key)
+      }
   }
 
-  ended = table.all().keys().filter(key => key.2 == reserve_id and count_ids.has(key.0))
+  ended =
+    table.all().keys().filter(key => reserve_of(key) == reserve_id and count_ids.has(count_of(key)))
   for done, key in ended {
-    invariant every other: (Text, Text, Text) {
+    invariant every other: OfferKey {
       table.row(other) == if ended[..done].has(other) { none } else { (old table).row(other) }
     }
 
@@ -139,7 +137,7 @@ pub fn standing(db: State, count_id: Str, counter_id: Str, busy: Set<Text>) -> L
 pub fn ids_under(db: State, count_id: Str, counter_id: Str) -> List<Text> {
   claim every id: Text { result.has(id) == db.offers.has((count_id, counter_id, id)) }
 
-  db.offers.all().under((count_id, counter_id)).keys().map(key => key.2)
+  db.offers.all().under((count_id, counter_id)).keys().map(key => reserve_of(key))
 }
 
 // A new day, an earlier start or a later end asks for time that no reserve has agreed to.
@@ -151,13 +149,13 @@ pub fn are_all_ended_by(earlier: Count, changed: Count) -> Bool {
 
 // Ends the offers that a new time has overtaken, and those whose reserve has been seated.
 pub fn settle(edit db: State, count_id: Str, earlier: Count, changed: Count) {
-  claim every key: (Text, Text, Text) {
-    if not are_all_ended_by(earlier, changed) and not changed.seats.has(key.2) {
+  claim every key: OfferKey {
+    if not are_all_ended_by(earlier, changed) and not changed.seats.has(reserve_of(key)) {
       db.offers.row(key) == (old db).offers.row(key)
     }
   }
 
-  claim every key: (Text, Text, Text) {
+  claim every key: OfferKey {
     not db.offers.has(key) or db.offers.row(key) == (old db).offers.row(key)
   }
 
@@ -168,27 +166,28 @@ pub fn settle(edit db: State, count_id: Str, earlier: Count, changed: Count) {
   }
 
   for key in db.offers.all().under(count_id).keys() {
-    if seat_of(changed.seats, key.2) is not none { db.offers.remove(key) }
+    if seat_of(changed.seats, reserve_of(key)) is not none { db.offers.remove(key) }
   }
 }
 
 // Everyone who has an offer at this count, even if they're now needed at another.
 pub fn offerer_ids(db: State, count_id: Str) -> List<Text> {
   claim every id: Text {
-    result.has(id)
-      == any key: (Text, Text, Text) { db.offers.has(key) and key.0 == count_id and key.2 == id }
+    result.has(id) == any key: OfferKey {
+      db.offers.has(key) and count_of(key) == count_id and reserve_of(key) == id
+    }
   }
 
-  db.offers.all().under(count_id).keys().map(key => key.2)
+  db.offers.all().under(count_id).keys().map(key => reserve_of(key))
 }
 
 // Whether a reserve has offers at this count, and made none of them at this revision of it.
 pub spec fn has_only_older(db: State, count_id: Str, reserve_id: Text, revision: Int) -> Bool {
-  (any key: (Text, Text, Text) {
-    db.offers.has(key) and key.0 == count_id and key.2 == reserve_id
+  (any key: OfferKey {
+    db.offers.has(key) and count_of(key) == count_id and reserve_of(key) == reserve_id
   })
-    and every key: (Text, Text, Text) {
-      if db.offers.has(key) and key.0 == count_id and key.2 == reserve_id {
+    and every key: OfferKey {
+      if db.offers.has(key) and count_of(key) == count_id and reserve_of(key) == reserve_id {
         db.revision_of_offer(key) != revision
       }
     }
@@ -204,20 +203,20 @@ pub fn outdated_ids(db: State, count_id: Str, revision: Int) -> List<Text> {
 
 fn offerer_ids_at(db: State, count_id: Str, revision: Int) -> List<Text> {
   claim every id: Text {
-    result.has(id) == any key: (Text, Text, Text) {
+    result.has(id) == any key: OfferKey {
       db.offers.has(key)
-        and key.0 == count_id
-        and key.2 == id
+        and count_of(key) == count_id
+        and reserve_of(key) == id
         and db.revision_of_offer(key) == revision
     }
   }
 
   keys = db.offers.all().under(count_id).keys().filter(key => db.revision_of_offer(key) == revision)
   prove every key in keys {
-    db.offers.has(key) and key.0 == count_id and db.revision_of_offer(key) == revision
+    db.offers.has(key) and count_of(key) == count_id and db.revision_of_offer(key) == revision
   }
 
-  keys.map(key => key.2)
+  keys.map(key => reserve_of(key))
 }
 
 // Asks for new offers. Who is free depends on the count's new time, so save that first.

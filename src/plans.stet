@@ -8,6 +8,7 @@ import ./count { Count, double_booking }
 import ./history
 import ./letters
 import ./notices
+import ./offer_key { OfferKey, count_of, counter_of, reserve_of }
 import ./offers
 import ./postings
 import ./seating { partner_at, seats_nobody_twice, table_of, unmixed_seat }
@@ -59,7 +60,7 @@ pub fn save(
     }
   }
 
-  claim every key: (Text, Text, Text) {
+  claim every key: OfferKey {
     not db.offers.has(key) or db.offers.row(key) == (old db).offers.row(key)
   }
 
@@ -81,13 +82,15 @@ pub fn save(
   // Nobody is left thinking that they're still offering, for any place or for one that still needs
   // cover.
   claim if succeeds and db.counts.row(id)?.status == :published {
-    every key: (Text, Text, Text) {
+    every key: OfferKey {
       // The prover can't tell that no counter has `any_place` for an id.
-      is_for_any = key.1 == any_place and not (old db).postings.has((id, any_place))
-      if key.0 == id and (old db).offers.has(key) and (is_for_any or db.postings.has((id, key.1))) {
+      is_for_any = counter_of(key) == any_place and not (old db).postings.has((id, any_place))
+      if count_of(key) == id
+          and (old db).offers.has(key)
+          and (is_for_any or db.postings.has((id, counter_of(key)))) {
         db.offers.has(key)
-          or seats_at(db, id).has(key.2)
-          or letters.to_volunteer(volunteer_id: key.2) called
+          or seats_at(db, id).has(reserve_of(key))
+          or letters.to_volunteer(volunteer_id: reserve_of(key)) called
       }
     }
   }

@@ -5,6 +5,7 @@ import server/backend { Tx }
 import server/private_rows { Private }
 import ./count { Count, Note }
 import ./letters
+import ./offer_key { OfferKey, count_of, counter_of, reserve_of }
 import ./offers
 import ./plans
 import ./seating { seat_of }
@@ -30,9 +31,9 @@ pub fn post(edit db: State, edit tx: Tx, count_id: Str, counter_id: Str, reason:
 
   // No offer that the counter made for those hours is left for a clerk to accept later.
   claim if succeeds and db.counts.row(count_id) is some(saved) {
-    every key: (Text, Text, Text) {
-      if db.counts.row(key.0) is some(other) and other.hours.overlaps(saved.hours) {
-        key.2 != counter_id or not db.offers.has(key)
+    every key: OfferKey {
+      if db.counts.row(count_of(key)) is some(other) and other.hours.overlaps(saved.hours) {
+        reserve_of(key) != counter_id or not db.offers.has(key)
       }
     }
   }
@@ -82,13 +83,14 @@ pub fn posted_ids(db: State, count_id: Str) -> List<Text> {
 // Closes the postings of those who no longer have a seat in `changed`, and notes them as excused.
 pub fn settle(edit db: State, count_id: Str, earlier: Count, edit changed: Count) {
   // Only the offers for a posting that it closes are ended.
-  claim every key: (Text, Text, Text) {
-    if db.postings.has((key.0, key.1)) or not (old db).postings.has((key.0, key.1)) {
+  claim every key: OfferKey {
+    if db.postings.has((count_of(key), counter_of(key)))
+        or not (old db).postings.has((count_of(key), counter_of(key))) {
       db.offers.row(key) == (old db).offers.row(key)
     }
   }
 
-  claim every key: (Text, Text, Text) {
+  claim every key: OfferKey {
     not db.offers.has(key) or db.offers.row(key) == (old db).offers.row(key)
   }
 

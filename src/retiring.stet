@@ -2,6 +2,7 @@
 import calls
 import server/backend { Staff, Tx }
 import server/members
+import ./offer_key { reserve_of }
 import ./state { database, State, Volunteer }
 
 // This ends their offers, and removes their sign-in.
@@ -15,11 +16,11 @@ export mutation retire(staff: Staff, edit db: State, edit tx: Tx, id: Text) {
   }
 
   for key in db.offers.all().keys() {
-    if key.2 == id { db.offers.remove(key) }
+    if reserve_of(key) == id { db.offers.remove(key) }
   }
 
   for key in db.ended_offers.all().keys() {
-    if key.2 == id { db.ended_offers.remove(key) }
+    if reserve_of(key) == id { db.ended_offers.remove(key) }
   }
 
   if volunteer.account_id is some(account_id) {

@@ -201,7 +201,7 @@ fn keeps_revisions_true(before: State, after: State) -> Bool {
   offers_are = after.offer_revisions.all_changes(before.offer_revisions, (key, _, revision) => {
     after.offers.has(key)
       and not before.offers.has(key)
-      and revision == after.counts.get(key.0)?.revision
+      and revision == after.counts.get(count_of(key))?.revision
   })
 
   counts_are and offers_are
@@ -313,13 +313,13 @@ fn tallies_own_requests(before: State, after: State, account_id: Str, now: Momen
   })
 
   only_own = after.tallies.all_changes(before.tallies, (key, _, _) => {
-    before.signs_in_as(key.2, account_id) and is_tallied(before, after, key)
+    before.signs_in_as(reserve_of(key), account_id) and is_tallied(before, after, key)
   })
 
   postings_are and offers_are and only_own
 }
 
-fn is_tallied(before: State, after: State, key: (Text, Text, Text)) -> Bool {
+fn is_tallied(before: State, after: State, key: OfferKey) -> Bool {
   (after.tallies.get(key) else 0) > (before.tallies.get(key) else 0)
 }
 

@@ -9,6 +9,7 @@ import server/saved_state
 import server/store
 import /share/places { any_place }
 import ./count { Count, Note, double_booking }
+import ./offer_key { OfferKey, count_of, reserve_of }
 import ./roles { Role }
 import ./seating { Affiliations, has_same_occupants, seats_nobody_twice, unmixed_seat }
 
@@ -80,12 +81,12 @@ pub type State {
 
   pub counts: store.Table<Text, Count> = store.Table(),
 
-  // When each offer was made, by count, counter and reserve. The counter may be `any_place`.
-  pub offers: store.Table<(Text, Text, Text), Moment> = store.Table(),
+  // When each offer was made.
+  pub offers: store.Table<OfferKey, Moment> = store.Table(),
 
   // The count's revision when each of those was last made. A row outlasts its offer, which Undo may
   // bring back.
-  pub offer_revisions: store.Table<(Text, Text, Text), Int> = store.Table(),
+  pub offer_revisions: store.Table<OfferKey, Int> = store.Table(),
 
   pub notices: store.Table<(Text, Text), Notice> = store.Table(),  // by count and volunteer
   pub history: store.Table<(Text, Text), Record> = store.Table(),  // by count and id
@@ -93,16 +94,16 @@ pub type State {
   // by count and counter
   pub postings: store.Table<(Text, Text), Private<Posting>> = store.Table(),
 
-  // How often a volunteer has offered for a place, or posted it if it's their own. The key is the
-  // count, the counter or `any_place`, and that volunteer.
-  pub tallies: store.Table<(Text, Text, Text), Int> = store.Table(),
+  // How often a volunteer has offered for a place. Their postings are under the key of an offer for
+  // their own place.
+  pub tallies: store.Table<OfferKey, Int> = store.Table(),
 
   // Each count's latest Accept, until its Undo goes.
   pub accepts: store.Table<Text, Accepted, store.InMemory, AcceptedIndexes> = store.Table(),
 
   // The rows of `offers` that it ended, which Undo brings back. Whatever would have ended one of
   // them since removes it from here.
-  pub ended_offers: store.Table<(Text, Text, Text), Moment> = store.Table(),
+  pub ended_offers: store.Table<OfferKey, Moment> = store.Table(),
 }
 
 pub State is store.Tables
@@ -139,9 +140,7 @@ pub fn State.active_ids(self) -> List<Text> {
 pub fn State.name_of(self, volunteer_id: Text?) -> Text? { @volunteers.get(try volunteer_id)?.name }
 
 // An offer that an earlier release saved has no row, and every count was then at revision 0.
-pub fn State.revision_of_offer(self, key: (Text, Text, Text)) -> Int {
-  @offer_revisions.get(key) else 0
-}
+pub fn State.revision_of_offer(self, key: OfferKey) -> Int { @offer_revisions.get(key) else 0 }
 
 pub fn State.party_name(self, id: Str) -> Text {
   @parties.get(id) else panic("an affiliation that's in use can't be removed")

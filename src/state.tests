@@ -10,8 +10,8 @@ import ./support/planning { details }
 fn sample_state() -> State {
   var sample = State {}
   for id in ["d1", "d2", "r1", "r2"] { enroll(edit sample, id) }
-  sample.counts.put("tonight", count_of("d1 r1 - -", 0h))
-  sample.counts.put("yesterday", count_of("d2 r2", -24h))
+  sample.counts.put("tonight", published_count("d1 r1 - -", 0h))
+  sample.counts.put("yesterday", published_count("d2 r2", -24h))
   post(edit sample, "r1")
   give_reason(edit sample, "tonight", "r1", "Surgery")
   give_reason(edit sample, "yesterday", "d2", "Fishing")
@@ -22,7 +22,7 @@ fn sample_state() -> State {
 }
 
 // A published count that lasts three hours. The time in these tests is the epoch.
-fn count_of(seats: Str, starts_in: Duration) -> Count {
+fn published_count(seats: Str, starts_in: Duration) -> Count {
   from = Moment.epoch() + starts_in
   Count {
     details: details("A count"),
@@ -138,7 +138,7 @@ test "no table has two people of one affiliation" {
   rule = "no table has two people of one affiliation"
   expect broken_by("clerk", db => reseat(edit db, "tonight", "d1 r1 r2 d2")) == ""
   expect broken_by("clerk", db => reseat(edit db, "tonight", "d1 - r1 r2")) == rule
-  expect broken_by("clerk", db => db.counts.put("new", count_of("d1 d2", 9h))) == rule
+  expect broken_by("clerk", db => db.counts.put("new", published_count("d1 d2", 9h))) == rule
   expect broken_by("clerk", db => set_party(edit db, "r1", "d")) == rule
   expect broken_by("clerk", db => set_party(edit db, "r2", "d")) == ""  // Their count is over.
 }
@@ -146,14 +146,14 @@ test "no table has two people of one affiliation" {
 test "nobody is seated twice" {
   rule = "nobody is seated twice"
   expect broken_by("clerk", db => reseat(edit db, "tonight", "d1 r1 - d1")) == rule
-  expect broken_by("clerk", db => db.counts.put("new", count_of("- r1", 2h))) == rule
-  expect broken_by("clerk", db => db.counts.put("new", count_of("- r1", 3h))) == ""
+  expect broken_by("clerk", db => db.counts.put("new", published_count("- r1", 2h))) == rule
+  expect broken_by("clerk", db => db.counts.put("new", published_count("- r1", 3h))) == ""
 }
 
 test "the coming counts don't gain a time zone" {
   rule = "the coming counts don't gain a time zone"
-  abroad = Count { ..count_of("- -", 9h), zone_name: "Europe/Paris" }
-  expect broken_by("clerk", db => db.counts.put("new", count_of("- -", 9h))) == ""
+  abroad = Count { ..published_count("- -", 9h), zone_name: "Europe/Paris" }
+  expect broken_by("clerk", db => db.counts.put("new", published_count("- -", 9h))) == ""
   expect broken_by("clerk", db => db.counts.put("new", abroad)) == rule
   expect broken_by(
     "clerk",

@@ -7,6 +7,7 @@ import ./access
 import ./count { Count }
 import ./letters
 import ./notices
+import ./offer_key { OfferKey, count_of }
 import ./offers
 import ./plans
 import ./postings
@@ -75,7 +76,7 @@ export mutation undo(staff: Staff, edit db: State, edit tx: Tx, count_id: Text, 
   }
 
   // Nobody is left with an offer that they didn't make, or with a new date for one.
-  claim every key: (Text, Text, Text) {
+  claim every key: OfferKey {
     not db.offers.has(key)
       or db.offers.row(key) == (old db).offers.row(key)
       or db.offers.row(key) == (old db).ended_offers.row(key)
@@ -142,7 +143,7 @@ fn post_again(edit db: State, count_id: Str, planned: Count, counters: [Displace
       or (key.0 == count_id and db.postings.row(key) is some(stored) and not has_reason(stored))
   }
 
-  claim every key: (Text, Text, Text) {
+  claim every key: OfferKey {
     (not db.offers.has(key) or db.offers.row(key) == (old db).offers.row(key))
       and (not db.ended_offers.has(key)
         or db.ended_offers.row(key) == (old db).ended_offers.row(key))
@@ -163,9 +164,9 @@ spec fn is_posted_again(db: State, count_id: Str, counter: Displaced) -> Bool {
 }
 
 fn offer_again(edit db: State, count_id: Str) {
-  claim every key: (Text, Text, Text) {
+  claim every key: OfferKey {
     db.offers.row(key)
-      == if key.0 == count_id and db.ended_offers.has(key) {
+      == if count_of(key) == count_id and db.ended_offers.has(key) {
         db.ended_offers.row(key)
       } else {
         (old db).offers.row(key)
@@ -174,7 +175,7 @@ fn offer_again(edit db: State, count_id: Str) {
 
   keys = db.ended_offers.all().under(count_id).keys()
   for done, key in keys {
-    invariant every other: (Text, Text, Text) {
+    invariant every other: OfferKey {
       db.offers.row(other)
         == if keys[..done].has(other) {
           db.ended_offers.row(other)
