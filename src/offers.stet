@@ -47,44 +47,89 @@ pub fn withdraw(edit db: State, edit tx: Tx, count_id: Str, counter_id: Str, res
     fail calls.invalid("{name} has already been given a seat. To give it up, post that place.")
   }
 
-  db.offers.remove((count_id, counter_id, reserve_id))
-
-  // An Accept may have just ended it, without their knowing.
-  db.ended_offers.remove((count_id, counter_id, reserve_id))
+  end(edit db, :one((count_id, counter_id, reserve_id)))
 }
 
-// Ends every offer for one place. It takes just this table, so that secrecy.stet can tell that its
-// loop reads no other.
-pub fn end_all_for(edit table: store.Table<OfferKey, Moment>, count_id: Str, counter_id: Str) {
+// ## Ending offers
+
+pub type Selection =
+  | one(OfferKey)
+  | at_count(count_id: Text)
+  | for_place(count_id: Text, counter_id: Text)
+  | by_reserve(reserve_id: Text)
+  | by_reserve_at(reserve_id: Text, count_ids: List<Text>)
+
+fn Selection.has(self, key: OfferKey) -> Bool {
+  match self {
+    :one(only) => key == only
+    :at_count(count_id) => count_of(key) == count_id
+    :for_place(count_id, counter_id) => count_of(key) == count_id and counter_of(key) == counter_id
+    :by_reserve(reserve_id) => reserve_of(key) == reserve_id
+    :by_reserve_at(reserve_id, count_ids) =>
+      reserve_of(key) == reserve_id and count_ids.has(count_of(key))
+  }
+}
+
+// Every offer ends here. That includes any which an Accept has ended already, so that Undo doesn't
+// bring them back.
+pub fn end(edit db: State, selection: Selection) {
+  remove_from(edit db.offers, selection)
+  remove_from(edit db.ended_offers, selection)
+}
+
+// This takes just one table, so that secrecy.stet can tell that its loop reads no other.
+fn remove_from(edit table: store.Table<OfferKey, Moment>, selection: Selection) {
   claim every key: OfferKey {
-    table.row(key) == (old table).row(key)
-      or (table.row(key) is none and count_of(key) == count_id and counter_of(key) == counter_id)
+    table.row(key) == if selection.has(key) { none } else { (old table).row(key) }
   }
 
-  for key in table.all().under((count_id, counter_id)).keys() { table.remove(key) }
-}
+  match selection {
+    :one(key) => table.remove(key)
+    :at_count(count_id) => _ = table.remove_range(:under(count_id))
+    :for_place(count_id, counter_id) => _ = table.remove_range(:under((count_id, counter_id)))
+    :by_reserve(_) | :by_reserve_at(_, _) => {
+      keys = table.all().keys().filter(key => selection.has(key))
+      for done, key in keys {
+        invariant every other: OfferKey {
+          table.row(other) == if keys[..done].has(other) { none } else { (old table).row(other) }
+        }
 
-// Ends one reserve's offers at these counts. It takes just this table for the same reason.
-pub fn end_all_by(edit table: store.Table<OfferKey, Moment>, reserve_id: Str, count_ids: [Text]) {
-  claim every key: OfferKey {
-    table.row(key)
-      == if reserve_of(key) == reserve_id and count_ids.has(count_of(key)) {
-        none
-      } else {
-        (old table).row(key)
+        table.remove(key)
       }
-  }
-
-  ended =
-    table.all().keys().filter(key => reserve_of(key) == reserve_id and count_ids.has(count_of(key)))
-  for done, key in ended {
-    invariant every other: OfferKey {
-      table.row(other) == if ended[..done].has(other) { none } else { (old table).row(other) }
     }
-
-    table.remove(key)
   }
 }
+
+// A new day, an earlier start or a later end asks for time that no reserve has agreed to.
+pub fn are_all_ended_by(earlier: Count, changed: Count) -> Bool {
+  changed.details.day != earlier.details.day
+    or changed.hours.from < earlier.hours.from
+    or changed.hours.until > earlier.hours.until
+}
+
+// Ends the offers that a new time has overtaken, and those whose reserve has been seated.
+pub fn settle(edit db: State, count_id: Str, earlier: Count, changed: Count) {
+  claim every key: OfferKey {
+    if not are_all_ended_by(earlier, changed) and not changed.seats.has(reserve_of(key)) {
+      db.offers.row(key) == (old db).offers.row(key)
+    }
+  }
+
+  claim every key: OfferKey {
+    not db.offers.has(key) or db.offers.row(key) == (old db).offers.row(key)
+  }
+
+  if are_all_ended_by(earlier, changed) {
+    end(edit db, :at_count(count_id))
+    return
+  }
+
+  for key in db.offers.all().under(count_id).keys() {
+    if seat_of(changed.seats, reserve_of(key)) is not none { end(edit db, :one(key)) }
+  }
+}
+
+// ## Who has offered
 
 // Whether a reserve has offered to cover this place, either by name or as any place.
 pub spec fn has_offered(db: State, count_id: Str, counter_id: Str, reserve_id: Str) -> Bool {
@@ -138,36 +183,6 @@ pub fn ids_under(db: State, count_id: Str, counter_id: Str) -> List<Text> {
   claim every id: Text { result.has(id) == db.offers.has((count_id, counter_id, id)) }
 
   db.offers.all().under((count_id, counter_id)).keys().map(key => reserve_of(key))
-}
-
-// A new day, an earlier start or a later end asks for time that no reserve has agreed to.
-pub fn are_all_ended_by(earlier: Count, changed: Count) -> Bool {
-  changed.details.day != earlier.details.day
-    or changed.hours.from < earlier.hours.from
-    or changed.hours.until > earlier.hours.until
-}
-
-// Ends the offers that a new time has overtaken, and those whose reserve has been seated.
-pub fn settle(edit db: State, count_id: Str, earlier: Count, changed: Count) {
-  claim every key: OfferKey {
-    if not are_all_ended_by(earlier, changed) and not changed.seats.has(reserve_of(key)) {
-      db.offers.row(key) == (old db).offers.row(key)
-    }
-  }
-
-  claim every key: OfferKey {
-    not db.offers.has(key) or db.offers.row(key) == (old db).offers.row(key)
-  }
-
-  if are_all_ended_by(earlier, changed) {
-    _ = db.offers.remove_range(:under(count_id))
-    _ = db.ended_offers.remove_range(:under(count_id))
-    return
-  }
-
-  for key in db.offers.all().under(count_id).keys() {
-    if seat_of(changed.seats, reserve_of(key)) is not none { db.offers.remove(key) }
-  }
 }
 
 // Everyone who has an offer at this count, even if they're now needed at another.

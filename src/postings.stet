@@ -60,8 +60,7 @@ pub fn post(edit db: State, edit tx: Tx, count_id: Str, counter_id: Str, reason:
 pub fn add(edit db: State, count_id: Str, planned: Count, counter_id: Str, posting: Posting) {
   same_time = plans.overlapping_ids(db, planned)
   db.postings.insert((count_id, counter_id), Private(counter_id, posting))
-  offers.end_all_by(edit db.offers, counter_id, same_time)
-  offers.end_all_by(edit db.ended_offers, counter_id, same_time)
+  offers.end(edit db, :by_reserve_at(counter_id, same_time))
 }
 
 pub fn take_back(edit db: State, edit tx: Tx, count_id: Str, counter_id: Str) {
@@ -108,7 +107,6 @@ pub fn settle(edit db: State, count_id: Str, earlier: Count, edit changed: Count
 }
 
 fn remove(edit db: State, count_id: Str, counter_id: Str) {
-  offers.end_all_for(edit db.offers, count_id, counter_id)
-  offers.end_all_for(edit db.ended_offers, count_id, counter_id)
+  offers.end(edit db, :for_place(count_id, counter_id))
   db.postings.remove((count_id, counter_id))
 }

@@ -2,7 +2,7 @@
 import calls
 import server/backend { Staff, Tx }
 import server/members
-import ./offer_key { reserve_of }
+import ./offers
 import ./state { database, State, Volunteer }
 
 // This ends their offers, and removes their sign-in.
@@ -15,14 +15,7 @@ export mutation retire(staff: Staff, edit db: State, edit tx: Tx, id: Text) {
     )
   }
 
-  for key in db.offers.all().keys() {
-    if reserve_of(key) == id { db.offers.remove(key) }
-  }
-
-  for key in db.ended_offers.all().keys() {
-    if reserve_of(key) == id { db.ended_offers.remove(key) }
-  }
-
+  offers.end(edit db, :by_reserve(id))
   if volunteer.account_id is some(account_id) {
     members.remove_account(edit tx, account_id, members.as_staff(staff), database)
   }

@@ -101,8 +101,8 @@ pub type State {
   // Each count's latest Accept, until its Undo goes.
   pub accepts: store.Table<Text, Accepted, store.InMemory, AcceptedIndexes> = store.Table(),
 
-  // The rows of `offers` that it ended, which Undo brings back. Whatever would have ended one of
-  // them since removes it from here.
+  // The rows of `offers` that it ended, which Undo brings back. `offers.end` removes any that
+  // would have ended since.
   pub ended_offers: store.Table<OfferKey, Moment> = store.Table(),
 }
 
