@@ -2,9 +2,9 @@
 import server/backend { Now, User }
 import /share/places { any_place }
 import ./access { Place, Viewer }
+import ./availability
 import ./count { Count, Details }
 import ./notices { News }
-import ./plans
 import ./postings
 import ./state { State }
 
@@ -44,13 +44,13 @@ fn part_in(db: State, viewer: Viewer, id: Str, planned: Count, now: Moment) -> P
     return :counter(place, db.postings.has((id, viewer.id)))
   }
 
-  if plans.busy_during(db, planned, now).has(viewer.id) { return :elsewhere }
+  if availability.busy_during(db, planned, now).has(viewer.id) { return :elsewhere }
   openings = postings.posted_ids(db, id).map(counter_id => Opening {
     counter_id,
     name: db.volunteer(counter_id).name,
     is_offered: db.offers.has((id, counter_id, viewer.id)),
   })
 
-  is_away = plans.away_during(db, planned).has(viewer.id)
+  is_away = availability.away_during(db, planned).has(viewer.id)
   if is_away { :excused(openings) } else { :reserve(openings) }
 }

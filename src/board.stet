@@ -7,6 +7,7 @@ import server/backend { Now, Staff, Tx }
 import /share/places { any_place }
 import ./access
 import ./arrangements { Arrangement, Vacancy }
+import ./availability
 import ./count { Count }
 import ./offers
 import ./plans
@@ -76,7 +77,7 @@ export query posted(staff: Staff, now: Now, db: State, count_id: Text) -> List<P
 
   planned = db.count(count_id)
   if planned.is_over(now) { return [] }
-  reserve_ids = plans.reserve_ids(db, planned, now)
+  reserve_ids = availability.reserve_ids(db, planned, now)
   places = postings.posted_ids(db, count_id)
     .map(counter_id => posted_place(db, staff, count_id, planned, counter_id, reserve_ids, now))
   places.sorted_by(place => place.posted_at)
@@ -109,7 +110,7 @@ fn posted_place(
 export query for_any_place(staff: Staff, now: Now, db: State, count_id: Text) -> AnyPlace {
   planned = db.count(count_id)
   if planned.is_over(now) { return AnyPlace { offered: [], could_offer: [] } }
-  (busy, away) = (plans.busy_during(db, planned, now), plans.away_during(db, planned))
+  (busy, away) = (availability.busy_during(db, planned, now), availability.away_during(db, planned))
   (offered, everyone) = (offers.standing(db, count_id, any_place, busy), people(db, staff))
   var could_offer = db.active_ids()
     .filter(id => not busy.has(id) and not offered.has(id))
@@ -131,7 +132,7 @@ export query proposals(
     if saved.is_over(now)
         or not db.postings.has((count_id, counter_id))
         or not offers.has_offered(db, count_id, counter_id, reserve_id)
-        or plans.is_busy(db, saved, now, reserve_id) {
+        or availability.is_busy(db, saved, now, reserve_id) {
       result.is_empty()
     } else {
       vacancy_of(db, count_id, saved, counter_id) is some(vacancy)
@@ -229,7 +230,7 @@ fn Case.new(
     affiliations: access.affiliations(db, staff),
   }
 
-  offered = offers.standing(db, count_id, counter_id, plans.busy_during(db, planned, now))
+  offered = offers.standing(db, count_id, counter_id, availability.busy_during(db, planned, now))
   offered_by_name = offered.filter(id => db.offers.has((count_id, counter_id, id)))
   Case { counter_id, vacancy, offered, offered_by_name, everyone: people(db, staff) }
 }

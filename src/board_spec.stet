@@ -1,6 +1,8 @@
 // What the claims about the board are written in terms of. None of this is built.
 part of board
 
+import ./availability
+
 // ## What the clerk is shown
 
 // A posted place shows every offer that stands, best first, each with its best arrangement.
@@ -18,7 +20,7 @@ spec fn PostedPlace.is_true_to(
     and (every id: Text {
       @offers.any(it => it.reserve.id == id)
         == (offers.has_offered(db, count_id, counter_id, id)
-          and not plans.is_busy(db, planned, now, id))
+          and not availability.is_busy(db, planned, now, id))
     })
     and every j in 0..@offers.size {
       every i in 0..j { @offers[i].may_precede(@offers[j], db, count_id, counter_id) }

@@ -5,6 +5,7 @@ part lineups_spec
 import calls { Seen }
 import server/backend { Now, Staff, Tx }
 import ./access
+import ./availability
 import ./board { Pairing, Proposal, pairing_at, person_in }
 import ./count { Count }
 import ./lineup_search { Shortage, exact_up_to }
@@ -105,7 +106,7 @@ fn shortage_at(db: State, staff: Staff, count_id: Str, planned: Count, now: Mome
     ).at
   })
 
-  busy = plans.busy_during(db, planned, now)
+  busy = availability.busy_during(db, planned, now)
   in_order = db.offers.all().under(count_id).to_list().sorted_by(((_, at)) => at)
   reserve_ids =
     Set.of(in_order.map(((key, _)) => Text(reserve_of(key)))).keys().filter(id => not busy.has(id))
@@ -182,7 +183,7 @@ fn checked_plan(
     fail calls.invalid("A place in that lineup no longer needs cover.")
   }
 
-  busy = plans.busy_during(db, planned, now)
+  busy = availability.busy_during(db, planned, now)
   if shown.any(it => busy.has(it.reserve.person.id)) {
     fail calls.invalid("A reserve in that lineup has been seated elsewhere.")
   }

@@ -1,6 +1,8 @@
 // What the claims about lineups are written in terms of. None of this is built.
 part of lineups
 
+import ./availability
+
 // The lineup can be made as things stand, and `after` is the plan that it leads to.
 spec fn is_sound(
   shown: [Proposal],
@@ -59,7 +61,7 @@ spec fn uses_who_can_come(
 ) -> Bool {
   every it in shown {
     db.postings.has((count_id, it.counter_id))
-      and not plans.is_busy(db, planned, now, it.reserve.person.id)
+      and not availability.is_busy(db, planned, now, it.reserve.person.id)
       and if it.mover is some(mover) { not db.postings.has((count_id, mover.person.id)) }
   }
 }

@@ -4,10 +4,10 @@ import calls { Seen }
 import server/backend { Tx }
 import server/store
 import /share/places { any_place }
+import ./availability
 import ./count { Count, Details }
 import ./letters { Topic }
 import ./offer_key { OfferKey, count_of, counter_of, reserve_of }
-import ./plans
 import ./seating { seat_of }
 import ./state { State }
 
@@ -29,7 +29,7 @@ pub fn make(
     fail calls.invalid("That place no longer needs cover.")
   }
 
-  if plans.busy_during(db, planned, tx.now).has(reserve_id) {
+  if availability.busy_during(db, planned, tx.now).has(reserve_id) {
     fail calls.invalid("{db.volunteer(reserve_id).name} already has a seat at that time.")
   }
 
@@ -254,14 +254,14 @@ pub fn ask_again(
       } else {
         is_cover_wanted
           and db.counts.row(count_id) is some(saved)
-          and (plans.is_free_reserve(db, saved, (old tx).now, id) or had_offered.has(id))
+          and (availability.is_free_reserve(db, saved, (old tx).now, id) or had_offered.has(id))
           and topic == :offers_ended
       }
   }
 
   claim if succeeds and db.counts.row(count_id) is some(saved) and is_cover_wanted {
     every id: Text {
-      if plans.is_free_reserve(db, saved, (old tx).now, id) or had_offered.has(id) {
+      if availability.is_free_reserve(db, saved, (old tx).now, id) or had_offered.has(id) {
         letters.to_volunteer(volunteer_id: id) called
       }
     }
@@ -283,7 +283,7 @@ pub fn ask_again(
 
   var asked = Set.of(had_offered_any)
   if db.postings.count_under(count_id) > 0 {
-    asked.extend(plans.reserve_ids(db, db.count(count_id), tx.now) + had_offered)
+    asked.extend(availability.reserve_ids(db, db.count(count_id), tx.now) + had_offered)
   }
 
   for id in asked {

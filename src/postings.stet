@@ -3,11 +3,11 @@
 import calls
 import server/backend { Tx }
 import server/private_rows { Private }
+import ./availability
 import ./count { Count, Note }
 import ./letters
 import ./offer_key { OfferKey, count_of, counter_of, reserve_of }
 import ./offers
-import ./plans
 import ./seating { seat_of }
 import ./state { Posting, State }
 import ./undoing
@@ -16,14 +16,14 @@ pub fn post(edit db: State, edit tx: Tx, count_id: Str, counter_id: Str, reason:
   // Every free reserve is mailed, whether they'd fit or not, and no other volunteer is.
   claim before letters.to_volunteer(_, _, id, about, topic) {
     (old db).counts.row(count_id) is some(saved)
-      and plans.is_free_reserve(old db, saved, (old tx).now, id)
+      and availability.is_free_reserve(old db, saved, (old tx).now, id)
       and about == count_id
       and topic == :cover_wanted(counter_id)
   }
 
   claim if succeeds and (old db).counts.row(count_id) is some(saved) {
     every id: Text {
-      if plans.is_free_reserve(old db, saved, (old tx).now, id) {
+      if availability.is_free_reserve(old db, saved, (old tx).now, id) {
         letters.to_volunteer(volunteer_id: id) called
       }
     }
@@ -42,7 +42,7 @@ pub fn post(edit db: State, edit tx: Tx, count_id: Str, counter_id: Str, reason:
   seat = seat_of(planned.seats, counter_id)
     else fail calls.invalid("There's no place to post, since the seating has changed.")
   if db.postings.has((count_id, counter_id)) { fail calls.invalid("That place is already posted.") }
-  reserve_ids = plans.reserve_ids(db, planned, tx.now)
+  reserve_ids = availability.reserve_ids(db, planned, tx.now)
   add(edit db, count_id, planned, counter_id, Posting { reason, at: tx.now })
   undoing.settle_posting(edit db, count_id, seat)
 
@@ -58,7 +58,7 @@ pub fn post(edit db: State, edit tx: Tx, count_id: Str, counter_id: Str, reason:
 
 // Saves a posting, and ends its counter's own offers for those hours. It mails nobody.
 pub fn add(edit db: State, count_id: Str, planned: Count, counter_id: Str, posting: Posting) {
-  same_time = plans.overlapping_ids(db, planned)
+  same_time = availability.overlapping_ids(db, planned)
   db.postings.insert((count_id, counter_id), Private(counter_id, posting))
   offers.end(edit db, :by_reserve_at(counter_id, same_time))
 }

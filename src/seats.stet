@@ -3,6 +3,7 @@ import calls { Seen }
 import extra/text_order
 import server/backend { Now, Staff, Tx }
 import ./access
+import ./availability
 import ./count { TableCount }
 import ./filling
 import ./plans
@@ -32,8 +33,9 @@ export query candidates(
 ) -> List<Candidate> {
   planned = db.open_count(id, now)
   check_has_seat(planned.seats, seat)
-  (affiliations, busy) = (access.affiliations(db, staff), plans.busy_during(db, planned, now))
-  away = plans.away_during(db, planned)
+  (affiliations, busy) =
+    (access.affiliations(db, staff), availability.busy_during(db, planned, now))
+  away = availability.away_during(db, planned)
   var found = List<Candidate>()
   for _, person in people(db, staff) {
     table = seat_of(planned.seats, person.id).map(from => table_of(from))
@@ -107,14 +109,14 @@ export mutation fill(staff: Staff, edit db: State, edit tx: Tx, id: Text) -> Int
   claim if succeeds and (old db).counts.row(id) is some(saved) {
     every occupant in plans.seats_at(db, id) {
       if occupant is some(counter_id) and not saved.seats.has(counter_id) {
-        plans.is_free_reserve(old db, saved, (old tx).now, counter_id)
+        availability.is_free_reserve(old db, saved, (old tx).now, counter_id)
       }
     }
   }
 
   var planned = db.open_count(id, tx.now)
   was_empty = planned.seats.count(it => it is none)
-  reserve_ids = plans.reserve_ids(db, planned, tx.now)
+  reserve_ids = availability.reserve_ids(db, planned, tx.now)
   planned.seats = filling.filled(planned.seats, reserve_ids, access.affiliations(db, staff))
   plans.save(edit db, edit tx, staff, id, planned)
   was_empty - planned.seats.count(it => it is none)
