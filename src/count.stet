@@ -51,6 +51,11 @@ pub fn Count.has_time_and_venue_of(self, other: Count) -> Bool {
   @hours == other.hours and @details.venue == other.details.venue
 }
 
+// Whether this gives a new time or venue to a count that people have already heard of.
+pub fn Count.reschedules(self, earlier: Count) -> Bool {
+  earlier.status is :published and not @has_time_and_venue_of(earlier)
+}
+
 // A draft whose day has gone by isn't over, since it can still be given another.
 pub fn Count.is_over(self, now: Moment) -> Bool {
   claim result == (@status is :canceled or (@status is :published and now >= @hours.until))

@@ -3,7 +3,7 @@
 import server/backend { Staff, Tx }
 import ./count { Count }
 import ./seating { seat_of, table_of }
-import ./state { Record, State }
+import ./state { Accepted, Record, State }
 
 pub data Line { key id: Text, at: Moment, clerk: Text, text: Text }
 
@@ -23,12 +23,12 @@ pub fn record(
   count_id: Str,
   earlier: Count,
   changed: Count,
-  is_undo: Bool,
+  undone: Accepted?,
 ) {
   if earlier.status is :draft { return }
   ids = Set.of((earlier.seats + changed.seats).filter_map(id => id))
   var sentences = List<Text>()
-  if is_undo { sentences.push("The last Accept was undone.") }
+  if undone is not none { sentences.push("The last Accept was undone.") }
   for id in ids {
     if describe(earlier, changed, id) is some(what) {
       sentences.push("{db.volunteer(id).name} {what}.")

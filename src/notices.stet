@@ -10,7 +10,7 @@ import ./letters { Topic }
 import ./roster { Person, people }
 import ./seating { seat_of, table_of }
 import ./sign_ins
-import ./state { database, Notice, State }
+import ./state { database, Accepted, Notice, State }
 
 pub type Change = seated(Int) | moved(from: Int, to: Int) | released | canceled
 
@@ -77,9 +77,16 @@ pub fn news_for(db: State, count_id: Str, volunteer_id: Str) -> News? {
 }
 
 // Gives a notice to everyone who now has to be somewhere else. A new partner doesn't call for one.
-pub fn settle(edit db: State, edit tx: Tx, count_id: Str, earlier: Count, changed: Count) {
+pub fn settle(
+  edit db: State,
+  edit tx: Tx,
+  count_id: Str,
+  earlier: Count,
+  changed: Count,
+  undone: Accepted?,
+) {
   claim before letters.to_volunteer(_, _, id, about, topic) {
-    is_put_back = table_for(earlier, id) is none and (old db).postings.has((count_id, id))
+    is_put_back = undone is some(accepted) and accepted.has_released(id)
     is_affected(earlier, changed, id)
       and about == count_id
       and topic == if is_put_back { :posted_again(id) } else { :own_seat(id) }
@@ -98,13 +105,7 @@ pub fn settle(edit db: State, edit tx: Tx, count_id: Str, earlier: Count, change
     if is_affected(earlier, changed, id) { db.notices.has((count_id, id)) }
   }
 
-  is_new_plan = earlier.status is :published and not changed.has_time_and_venue_of(earlier)
-
-  // Someone who hasn't heard that they've lost their seat may get one again, and so needs this too.
-  if is_new_plan {
-    warn(edit db, count_id, db.notices.all().under(count_id).keys().map(key => key.1))
-  }
-
+  is_rescheduled = changed.reschedules(earlier)
   seated = Set.of((earlier.seats + changed.seats).filter_map(id => id))
   for id in seated {
     invariant every done in seated {
@@ -114,41 +115,16 @@ pub fn settle(edit db: State, edit tx: Tx, count_id: Str, earlier: Count, change
     }
 
     (was, is_now) = (table_for(earlier, id), table_for(changed, id))
-    if was == is_now and (is_now is none or not is_new_plan) { continue }
+    if was == is_now and (is_now is none or not is_rescheduled) { continue }
 
-    var notice = db.notices.get((count_id, id))
-      else Notice { known_table: was, is_rescheduled: is_new_plan, at: tx.now }
+    var notice = db.notices.get((count_id, id)) else Notice { known_table: was, at: tx.now }
     notice.at = tx.now
     db.notices.put((count_id, id), notice)
 
-    // Only Undo gives someone a seat that's posted already.
-    is_posted_again = was is none and db.postings.has((count_id, id))
+    is_posted_again = undone?.has_released(id) == true
     topic: Topic = if is_posted_again { :posted_again(id) } else { :own_seat(id) }
     letters.to_volunteer(db, edit tx, id, count_id, topic)
   }
-}
-
-// Adds to these people's notices that the time or the venue has changed. It mails nobody, but a
-// letter that's waiting will say so.
-pub fn warn(edit db: State, count_id: Str, volunteer_ids: [Text]) {
-  claim every key: (Text, Text) {
-    db.notices.row(key)
-      == if key.0 == count_id
-          and volunteer_ids.has(key.1)
-          and (old db).notices.row(key) is some(notice) {
-            some(Notice { ..notice, is_rescheduled: true })
-          } else {
-            (old db).notices.row(key)
-          }
-  }
-
-  for id in volunteer_ids {
-    _ = db.notices.update((count_id, id), notice => { notice.is_rescheduled = true })
-  }
-}
-
-pub spec fn is_warned(db: State, count_id: Str, volunteer_id: Text) -> Bool {
-  db.notices.row((count_id, volunteer_id))?.is_rescheduled == true
 }
 
 // Their table has changed, or else they're still expected, at another time or venue.

@@ -8,3 +8,5 @@ pub fn count_of(key: OfferKey) -> read Text { key.0 }
 pub fn counter_of(key: OfferKey) -> read Text { key.1 }
 
 pub fn reserve_of(key: OfferKey) -> read Text { key.2 }
+
+pub fn reserves_of(keys: [OfferKey]) -> List<Text> { keys.map(key => reserve_of(key)) }

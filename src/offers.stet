@@ -7,7 +7,7 @@ import /share/places { any_place }
 import ./availability
 import ./count { Count, Details }
 import ./letters { Topic }
-import ./offer_key { OfferKey, count_of, counter_of, reserve_of }
+import ./offer_key { OfferKey, count_of, counter_of, reserve_of, reserves_of }
 import ./seating { seat_of }
 import ./state { State }
 
@@ -124,7 +124,7 @@ pub fn settle(edit db: State, count_id: Str, earlier: Count, changed: Count) {
     return
   }
 
-  for key in db.offers.all().under(count_id).keys() {
+  for key in keys_at(db, count_id) {
     if seat_of(changed.seats, reserve_of(key)) is not none { end(edit db, :one(key)) }
   }
 }
@@ -179,70 +179,28 @@ pub fn standing(db: State, count_id: Str, counter_id: Str, busy: Set<Text>) -> L
 }
 
 // Those whose offers are saved under this counter's id, or under `any_place`.
-pub fn ids_under(db: State, count_id: Str, counter_id: Str) -> List<Text> {
+fn ids_under(db: State, count_id: Str, counter_id: Str) -> List<Text> {
   claim every id: Text { result.has(id) == db.offers.has((count_id, counter_id, id)) }
 
-  db.offers.all().under((count_id, counter_id)).keys().map(key => reserve_of(key))
+  reserves_of(db.offers.all().under((count_id, counter_id)).keys())
 }
 
-// Everyone who has an offer at this count, even if they're now needed at another.
-pub fn offerer_ids(db: State, count_id: Str) -> List<Text> {
-  claim every id: Text {
-    result.has(id) == any key: OfferKey {
-      db.offers.has(key) and count_of(key) == count_id and reserve_of(key) == id
-    }
+// Every offer at this count, even those whose reserve is now needed at another.
+pub fn keys_at(db: State, count_id: Str) -> List<OfferKey> {
+  claim every key: OfferKey {
+    result.has(key) == (db.offers.has(key) and count_of(key) == count_id)
   }
 
-  db.offers.all().under(count_id).keys().map(key => reserve_of(key))
+  db.offers.all().under(count_id).keys()
 }
 
-// Whether a reserve has offers at this count, and made none of them at this revision of it.
-pub spec fn has_only_older(db: State, count_id: Str, reserve_id: Text, revision: Int) -> Bool {
-  (any key: OfferKey {
-    db.offers.has(key) and count_of(key) == count_id and reserve_of(key) == reserve_id
-  })
-    and every key: OfferKey {
-      if db.offers.has(key) and count_of(key) == count_id and reserve_of(key) == reserve_id {
-        db.revision_of_offer(key) != revision
-      }
-    }
-}
+// ## Asking again
 
-// Those whose latest offer at this count was for another time or venue than it has at `revision`.
-pub fn outdated_ids(db: State, count_id: Str, revision: Int) -> List<Text> {
-  claim every id: Text { result.has(id) == has_only_older(db, count_id, id, revision) }
-
-  up_to_date = Set.of(offerer_ids_at(db, count_id, revision))
-  offerer_ids(db, count_id).filter(id => not up_to_date.has(id))
-}
-
-fn offerer_ids_at(db: State, count_id: Str, revision: Int) -> List<Text> {
-  claim every id: Text {
-    result.has(id) == any key: OfferKey {
-      db.offers.has(key)
-        and count_of(key) == count_id
-        and reserve_of(key) == id
-        and db.revision_of_offer(key) == revision
-    }
-  }
-
-  keys = db.offers.all().under(count_id).keys().filter(key => db.revision_of_offer(key) == revision)
-  prove every key in keys {
-    db.offers.has(key) and count_of(key) == count_id and db.revision_of_offer(key) == revision
-  }
-
-  keys.map(key => reserve_of(key))
-}
-
-// Asks for new offers. Who is free depends on the count's new time, so save that first.
-// `had_offered_any` has those whose offer was for any place.
-pub fn ask_again(
-  db: State,
-  edit tx: Tx,
-  count_id: Str,
-  had_offered: [Text],
-  had_offered_any: [Text],
-) {
+// Asks for offers in place of those that a new time has `ended`. Who is free depends on that time,
+// so save the count first.
+pub fn ask_again(db: State, edit tx: Tx, count_id: Str, ended: [OfferKey]) {
+  spec had_offered = reserves_of(ended)
+  spec had_offered_any = reserves_of(ended.filter(key => counter_of(key) == any_place))
   spec is_cover_wanted = db.postings.count_under(count_id) > 0
 
   // If a place is posted, every free reserve is mailed, whether they'd fit or not, and so is
@@ -281,13 +239,20 @@ pub fn ask_again(
     letters.to_volunteer(volunteer_id: id) never called
   }
 
-  var asked = Set.of(had_offered_any)
+  for_any_place = reserves_of(ended.filter(key => counter_of(key) == any_place))
+  var asked = Set.of(for_any_place)
   if db.postings.count_under(count_id) > 0 {
-    asked.extend(availability.reserve_ids(db, db.count(count_id), tx.now) + had_offered)
+    asked.extend(availability.reserve_ids(db, db.count(count_id), tx.now) + reserves_of(ended))
   }
 
+  prove every id in had_offered_any { asked.has(id) }
+
   for id in asked {
-    topic: Topic = if had_offered_any.has(id) { :offer_for_any_ended } else { :offers_ended }
+    invariant every done in asked {
+      if not _rest.has(done) { letters.to_volunteer(volunteer_id: done) called }
+    }
+
+    topic: Topic = if for_any_place.has(id) { :offer_for_any_ended } else { :offers_ended }
     letters.to_volunteer(db, edit tx, id, count_id, topic)
   }
 }

@@ -12,8 +12,9 @@ import ./offer_key { OfferKey, count_of, counter_of, reserve_of }
 import ./offers
 import ./postings
 import ./seating { partner_at, seats_nobody_twice, table_of, unmixed_seat }
-import ./state { State }
+import ./state { State, Accepted }
 import ./undoing
+import ./warnings
 
 // A count that doesn't exist has no seats.
 pub spec fn seats_at(db: State, id: Str) -> [Text?] {
@@ -34,13 +35,15 @@ pub spec fn keeps_everyone_in_place(before: State, after: State) -> Bool {
   }
 }
 
+// Saves a change to a count, and settles all that follows from it. If the change is an Undo,
+// `undone` is its Accept.
 pub fn save(
   edit db: State,
   edit tx: Tx,
   staff: Staff,
   id: Str,
   take proposed: Count,
-  is_undo: Bool = false,
+  undone: Accepted? = none,
 ) {
   claim db.counts.differs_only_at(old db.counts, id)
   claim if succeeds {
@@ -66,8 +69,9 @@ pub fn save(
 
   // Those who are affected are always told, going by the count as it was and as it's saved.
   claim if succeeds { notices.settle called }
-  claim before notices.settle(_, _, about, was, is_now) {
+  claim before notices.settle(_, _, about, was, is_now, cause) {
     about == id
+      and cause == undone
       and (old db).counts.row(id) is some(saved)
       and identical(was, saved)
       and identical(is_now, Count { ..proposed, excused: is_now.excused })
@@ -101,27 +105,30 @@ pub fn save(
     every volunteer_id: Text {
       if proposed.seats.has(volunteer_id)
           and not seats_at(old db, id).has(volunteer_id)
-          and offers.has_only_older(old db, id, volunteer_id, proposed.revision) {
-        notices.is_warned(db, id, volunteer_id)
+          and warnings.has_only_older(old db, id, volunteer_id, proposed.revision) {
+        warnings.is_warned(db, id, volunteer_id)
       }
     }
   }
 
-  (earlier, offerer_ids) = (db.count(id), offers.offerer_ids(db, id))
-  any_offerer_ids = offers.ids_under(db, id, any_place)
-  outdated_ids = offers.outdated_ids(db, id, proposed.revision)
+  // The steps below end offers and replace the count, so these are read first.
+  (earlier, standing) = (db.count(id), offers.keys_at(db, id))
+
+  // Closing a posting excuses its counter, so this step finishes the count that's to be saved.
   var changed = proposed
   postings.settle(edit db, id, earlier, edit changed)
   offers.settle(edit db, id, earlier, changed)
   undoing.settle(edit db, id, earlier, changed)
-  notices.settle(edit db, edit tx, id, earlier, changed)
-  notices.warn(edit db, id, outdated_ids.filter(it => changed.seats.has(it)))
-  history.record(edit db, edit tx, id, earlier, changed, is_undo)
+
+  // A warning is a mark on a notice, so the notices come first.
+  notices.settle(edit db, edit tx, id, earlier, changed, undone)
+  warnings.settle(edit db, id, earlier, changed, standing, undone)
+  history.record(edit db, edit tx, id, earlier, changed, undone)
+
+  // The check and the search for free reserves both read the saved counts, so they come last.
   db.counts.put(id, changed)
   check_all(db, staff, tx.now)
-  if offers.are_all_ended_by(earlier, changed) {
-    offers.ask_again(db, edit tx, id, offerer_ids, any_offerer_ids)
-  }
+  if offers.are_all_ended_by(earlier, changed) { offers.ask_again(db, edit tx, id, standing) }
 }
 
 // Call this after a change. If it fails, the change isn't saved.

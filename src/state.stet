@@ -60,6 +60,10 @@ pub data Accepted {
 
 pub fn Accepted.until(self) -> Moment { min(@at + 1h, @count_ends) }
 
+pub fn Accepted.has_released(self, counter_id: Str) -> Bool {
+  @displaced.any((_, it) => it.counter_id == counter_id and it.posted_at is not none)
+}
+
 pub data AcceptedIndexes { until: store.Due }
 
 pub AcceptedIndexes is store.Indexes<Text, Accepted> {

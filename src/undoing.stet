@@ -13,6 +13,7 @@ import ./plans
 import ./postings
 import ./seating { has_same_occupants, table_of }
 import ./state { database, Accepted, Displaced, Posting, State, has_reason }
+import ./warnings
 
 // A counter whom Undo would put back. One who wasn't released was moved.
 pub data Returner { name: Text, table: Int, was_released: Bool }
@@ -70,7 +71,7 @@ export mutation undo(staff: Staff, edit db: State, edit tx: Tx, count_id: Text, 
     every _, counter in it.displaced {
       if earlier.revision != it.revision
           and notices.is_affected(earlier, changed, counter.counter_id) {
-        notices.is_warned(db, count_id, counter.counter_id)
+        warnings.is_warned(db, count_id, counter.counter_id)
       }
     }
   }
@@ -86,6 +87,7 @@ export mutation undo(staff: Staff, edit db: State, edit tx: Tx, count_id: Text, 
 
   // The only letters are those for one change of seats.
   claim if succeeds { plans.save(id: count_id) called }
+  claim before plans.save(_, _, _, _, _, undone) { undone == latest }
   claim plans.save.calls.size <= 1 and notices.settle.calls.size <= 1
   claim if succeeds and (old db).counts.row(count_id) is some(saved) {
     db.counts.row(count_id) is some(it)
@@ -107,10 +109,7 @@ export mutation undo(staff: Staff, edit db: State, edit tx: Tx, count_id: Text, 
   post_again(edit db, count_id, planned, accepted.displaced.values())
   offer_again(edit db, count_id)
   forget(edit db, count_id)
-  plans.save(edit db, edit tx, staff, count_id, planned, is_undo: true)
-  if planned.revision != accepted.revision {
-    notices.warn(edit db, count_id, accepted.displaced.values().map(it => it.counter_id))
-  }
+  plans.save(edit db, edit tx, staff, count_id, planned, undone: accepted)
 }
 
 spec fn gives_back(displaced: Map<Size, Displaced>, before: [Text?], after: [Text?]) -> Bool {

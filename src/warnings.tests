@@ -42,7 +42,7 @@ fn press_got_it(scene: Scene, name: Str) {
 }
 
 // Their one letter, their screen and the clerk's list all have to agree.
-fn is_warned(scene: Scene, name: Str, since: Checkpoint) -> Bool {
+fn sees_warning(scene: Scene, name: Str, since: Checkpoint) -> Bool {
   letters = all_mail_to(name, since)
   on_screen = scene.client(name).open_tab("/").has_text(css(".news"), warning)
   desk = scene.town.clerk.open_tab("/counts/{scene.id}")
@@ -65,9 +65,9 @@ test "a counter whom Undo puts back is warned if the time or venue has changed s
     start([])
     since = from_now()
     scene.undo()
-    expect is_warned(scene, "Dan", since) == (change != :title_and_note)
+    expect sees_warning(scene, "Dan", since) == (change != :title_and_note)
     expect all_mail_to("Dan", since)[0].contains("Your place is posted again")
-    expect not is_warned(scene, "Dot", since)
+    expect not sees_warning(scene, "Dot", since)
     expect all_mail_to("Dot", since)[0]
       .starts_with("You no longer have a seat, so you needn't come. Please")
     expect scene.mailed(since) == "Dan Dot"
@@ -87,7 +87,7 @@ test "so is one whom it moves back, and nobody is warned of a change from before
     press_got_it(scene, "Don")
     since = from_now()
     scene.undo()
-    for name in ["Dan", "Don"] { expect is_warned(scene, name, since) == is_after }
+    for name in ["Dan", "Don"] { expect sees_warning(scene, name, since) == is_after }
   })
 }
 
@@ -100,7 +100,7 @@ test "a reserve is warned if the time or venue has changed since they offered" {
     make(scene, change)
     since = from_now()
     scene.accept_offer()
-    expect is_warned(scene, "Dot", since) == (change != :title_and_note)
+    expect sees_warning(scene, "Dot", since) == (change != :title_and_note)
     expect scene.mailed(since) == "Dan Dot"
   })
 }
@@ -121,7 +121,7 @@ test "that's so however they're seated" {
       else => scene.accept_lineup()
     }
 
-    expect is_warned(scene, "Dot", since)
+    expect sees_warning(scene, "Dot", since)
   })
 }
 
@@ -134,7 +134,7 @@ test "it goes by their latest offer that's standing" {
     if is_withdrawn { scene.withdraw("Dot", "any") }
     since = from_now()
     scene.accept_offer()
-    expect is_warned(scene, "Dot", since) == is_withdrawn
+    expect sees_warning(scene, "Dot", since) == is_withdrawn
   })
 }
 
@@ -151,7 +151,7 @@ test "an offer that's sent again while it stands keeps its age, and one that's m
 
     second = from_now()
     scene.accept_offer()
-    expect is_warned(scene, "Dot", second) == not is_afresh
+    expect sees_warning(scene, "Dot", second) == not is_afresh
   })
 }
 
@@ -162,7 +162,7 @@ test "someone who has no offer standing isn't warned" {
     make(scene, change)
     since = from_now()
     scene.town.assign(scene.id, 0, name)
-    expect not is_warned(scene, name, since)
+    expect not sees_warning(scene, name, since)
   })
 }
 
@@ -175,6 +175,6 @@ test "an offer that Undo brings back is as old as it was" {
     scene.undo()
     since = from_now()
     scene.town.assign(scene.id, 0, "Dave")
-    expect is_warned(scene, "Dave", since)
+    expect sees_warning(scene, "Dave", since)
   })
 }
