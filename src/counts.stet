@@ -38,18 +38,10 @@ export mutation add(
   tables: TableCount,
   details: Details,
 ) -> Text {
-  id = tx.new_id()
   zone = town_zone(db, tx.now) else zone_name
   hours = future_hours(details, zone, tx.now)
-  db.counts.insert(id, Count {
-    details,
-    zone_name: zone,
-    hours,
-    seats: List.filled(tables * 2, none),
-  })
-
-  plans.check_all(db, staff, tx.now)
-  id
+  draft = Count { details, zone_name: zone, hours, seats: List.filled(tables * 2, none) }
+  plans.add_draft(edit db, edit tx, staff, draft)
 }
 
 // The time zone of the soonest count that isn't over. A clerk's device may be set to any other.
@@ -101,7 +93,7 @@ export mutation cancel(staff: Staff, edit db: State, edit tx: Tx, seen: Seen<Hea
   saved = db.open_count(id, tx.now)
   seen.check_unchanged(heading(id, saved))
   if saved.status is :draft {
-    db.counts.remove(id)
+    plans.delete_draft(edit db, id)
   } else {
     plans.save(edit db, edit tx, staff, id, Count { ..saved, status: :canceled })
     reasons.delete_spent(edit db, tx.now)

@@ -1,5 +1,4 @@
-// Every change to a count is saved here. `State.rules` would stop a bad one anyway, but this tells
-// the clerk whom it's about.
+// Every count is added, changed and deleted here.
 import calls
 import server/backend { Staff, Tx }
 import /share/places { any_place }
@@ -33,6 +32,23 @@ pub spec fn keeps_everyone_in_place(before: State, after: State) -> Bool {
       if was[seat] is not none { seat < is_now.size and is_now[seat] == was[seat] }
     }
   }
+}
+
+// A new count is an empty draft, so nobody has to be told of it.
+pub fn add_draft(edit db: State, edit tx: Tx, staff: Staff, take draft: Count) -> Text {
+  proved require draft.status is :draft and draft.seats.all(it => it is none)
+
+  id = tx.new_id()
+  db.counts.insert(id, draft)
+  check_all(db, staff, tx.now)
+  id
+}
+
+// Nobody has heard of a draft, so it has no postings, offers or notices to settle.
+pub fn delete_draft(edit db: State, id: Str) {
+  proved require db.counts.row(id)?.status == :draft
+
+  db.counts.remove(id)
 }
 
 // Saves a change to a count, and settles all that follows from it. If the change is an Undo,
@@ -131,7 +147,8 @@ pub fn save(
   if offers.are_all_ended_by(earlier, changed) { offers.ask_again(db, edit tx, id, standing) }
 }
 
-// Call this after a change. If it fails, the change isn't saved.
+// Call this after a change. If it fails, the change isn't saved. `State.rules` would stop a bad one
+// anyway, but this tells the clerk whom it's about.
 pub fn check_all(db: State, staff: Staff, now: Moment) {
   spec counts = state.open_counts(db.counts, now)
   claim if succeeds {
