@@ -1,7 +1,7 @@
 import tasks
 import test_tabs { css }
 import server/saved_state
-import server/scenarios { TestClient, anonymous, checkpoint, wait }
+import server/scenarios { anonymous, checkpoint, wait }
 import ./account
 import ./reset
 import ./sign_ins

@@ -1,6 +1,6 @@
 import test_tabs { BrowserTab, css, open_blank_tab }
 import time
-import server/scenarios { TestClient, wait }
+import server/scenarios { wait }
 import ./support/accounts { sign_in_by_form, town_clerk }
 import ./support/planning { cancel_count, details, publish_count, reschedule, seen_heading }
 import ./support/play { play }

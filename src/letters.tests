@@ -1,7 +1,7 @@
 import calls { ExportCall, Seen }
 import random
 import server/private_rows { Private }
-import server/scenarios { Checkpoint, checkpoint, wait }
+import server/scenarios { checkpoint, wait }
 import ./cover
 import ./state { Notice, Posting }
 import ./support/mail { mail_to }

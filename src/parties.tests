@@ -1,5 +1,5 @@
 import test_tabs { css }
-import server/scenarios { TestClient }
+import server/scenarios
 import ./support/accounts { town_clerk }
 import ./support/play { play }
 import ./support/town { Town, party_id }

@@ -1,5 +1,5 @@
 import test_tabs { css }
-import server/scenarios { TestClient, checkpoint }
+import server/scenarios { checkpoint }
 import ./account
 import ./clerks
 import ./support/accounts { accept_invitation, sign_in_for, town_clerk }

@@ -1,6 +1,6 @@
 // What the server saves. Rows are held in memory, and each change is synced to a log on disk before
-// the reply is sent. rules.stet has the rules that they follow.
-part rules
+// the reply is sent. rules.stet lists the rules that they follow.
+part rules, rules/counts, rules/postings, rules/offers, rules/undo, rules/records, rules/people
 
 import calls
 import server/members

@@ -1,4 +1,4 @@
-import calls { ExportCall }
+import calls
 import tasks
 import test_tabs { css }
 import server/scenarios { becomes_true, kill, start, stored_rows, wait }

@@ -1,5 +1,5 @@
 // Who is warned, as they're seated, that the count has moved since they last had a part in it.
-import calls { Seen }
+import calls
 import test_tabs { css }
 import server/scenarios { Checkpoint, kill, start }
 import ./count { Details }
