@@ -2,13 +2,14 @@ import calls { Edit, Seen }
 import server/access_test { Customer }
 import server/request_search
 import server/scenarios
-import ./board { Proposal }
+import ./board
 import ./by_phone
 import ./clerks
 import ./counts
 import ./cover
 import ./lineups
 import ./parties
+import ./proposals { Proposal }
 import ./retiring
 import ./seats
 import ./sign_ins

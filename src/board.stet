@@ -12,16 +12,11 @@ import ./count { Count }
 import ./offers
 import ./plans
 import ./postings
-import ./roster { Person, people }
-import ./seating { has_nobody_twice, may_share, partner_at, seat_of, table_of }
+import ./proposals { Pairing, Proposal, pairing_at }
+import ./roster { Person, people, person_in }
+import ./seating { has_nobody_twice, may_share, seat_of }
 import ./state { State }
 import ./undoing
-
-// Where someone would sit, and with whom.
-pub data Pairing { person: Person, table: Int, partner: Person? }
-
-// An arrangement, with all that the clerk's decision depends on.
-pub data Proposal { counter_id: Text, reserve: Pairing, mover: Pairing? }
 
 pub type Fit = direct | with_move | unusable
 
@@ -54,7 +49,7 @@ pub data Caller { person: Person, cannot_come: Bool }
 pub data AnyPlace { offered: List<Person>, could_offer: List<Caller> }
 
 // A posted place, with what's needed to put names to its arrangements.
-type Case {
+type PlaceToCover {
   counter_id: Text,
   vacancy: Vacancy,
   offered: List<Text>,
@@ -95,15 +90,14 @@ fn posted_place(
   claim if succeeds { result.counter.person.id == counter_id }
   claim if succeeds { result.is_true_to(db, count_id, planned, now) }
 
-  case = Case(db, staff, count_id, planned, counter_id, now)
-  stored = db.postings.get((count_id, counter_id)) else panic("the place is posted")
-  posting = access.open_as_clerk(staff, stored)
+  place = PlaceToCover(db, staff, count_id, planned, counter_id, now)
+  posting = postings.get(db, staff, count_id, counter_id) else panic("the place is posted")
   PostedPlace {
-    counter: pairing_at(planned.seats, case.vacancy.seat, case.everyone),
+    counter: pairing_at(planned.seats, place.vacancy.seat, place.everyone),
     reason: posting.reason,
     posted_at: posting.at,
-    offers: case.ranked(case.offered),
-    leads: case.leads(reserve_ids),
+    offers: place.ranked(place.offered),
+    leads: place.leads(reserve_ids),
   }
 }
 
@@ -142,9 +136,9 @@ export query proposals(
 
   planned = db.count(count_id)
   if planned.is_over(now) or not db.postings.has((count_id, counter_id)) { return [] }
-  case = Case(db, staff, count_id, planned, counter_id, now)
-  if not case.offered.has(reserve_id) { return [] }
-  case.vacancy.arrangements(reserve_id).map(it => case.proposal(it))
+  place = PlaceToCover(db, staff, count_id, planned, counter_id, now)
+  if not place.offered.has(reserve_id) { return [] }
+  place.vacancy.arrangements(reserve_id).map(it => place.proposal(it))
 }
 
 // The arrangements are worked out again, so the browser can only choose among those that work now.
@@ -201,28 +195,28 @@ export mutation accept(
     fail calls.invalid("That place no longer needs cover.")
   }
 
-  case = Case(db, staff, count_id, planned, counter_id, tx.now)
-  if not case.offered.has(reserve.person.id) {
+  place = PlaceToCover(db, staff, count_id, planned, counter_id, tx.now)
+  if not place.offered.has(reserve.person.id) {
     fail calls.invalid(
       "That offer has been withdrawn or ended by a new time, or its reserve has been seated elsewhere."
     )
   }
 
-  arrangement = case.vacancy.arrangements(reserve.person.id)
-      .first_where(it => case.proposal(it) == seen.value)
+  arrangement = place.vacancy.arrangements(reserve.person.id)
+      .first_where(it => place.proposal(it) == seen.value)
     else fail calls.invalid("The tables have changed since you saw that arrangement. Look again.")
-  seats = case.vacancy.filled_by(arrangement)
+  seats = place.vacancy.filled_by(arrangement)
   undoing.save_accept(edit db, edit tx, staff, count_id, seats)
 }
 
-fn Case.new(
+fn PlaceToCover.new(
   db: State,
   staff: Staff,
   count_id: Str,
   planned: Count,
   counter_id: Str,
   now: Moment,
-) -> Case {
+) -> PlaceToCover {
   vacancy = Vacancy {
     seats: planned.seats,
     seat: seat_of(planned.seats, counter_id) else panic("a posted place is still its counter's"),
@@ -232,12 +226,12 @@ fn Case.new(
 
   offered = offers.standing(db, count_id, counter_id, availability.busy_during(db, planned, now))
   offered_by_name = offered.filter(id => db.offers.has((count_id, counter_id, id)))
-  Case { counter_id, vacancy, offered, offered_by_name, everyone: people(db, staff) }
+  PlaceToCover { counter_id, vacancy, offered, offered_by_name, everyone: people(db, staff) }
 }
 
 // Those who fit directly come first, and those who can't be used come last. Equals keep their
 // order.
-fn Case.ranked(self, reserve_ids: [Text]) -> List<Offer> {
+fn PlaceToCover.ranked(self, reserve_ids: [Text]) -> List<Offer> {
   claim every offer in result { offer.shows_best(@vacancy) }
   claim every id: Text { result.any(it => it.reserve.id == id) == reserve_ids.has(id) }
   claim every j in 0..result.size {
@@ -251,7 +245,7 @@ fn Case.ranked(self, reserve_ids: [Text]) -> List<Offer> {
   reserve_ids.map(id => @offer(id)).sorted_by(offer => Int(offer.fit))
 }
 
-fn Case.offer(self, reserve_id: Text) -> Offer {
+fn PlaceToCover.offer(self, reserve_id: Text) -> Offer {
   claim result.reserve.id == reserve_id and result.shows_best(@vacancy)
 
   found = @vacancy.arrangements(reserve_id)
@@ -265,7 +259,7 @@ fn Case.offer(self, reserve_id: Text) -> Offer {
   }
 }
 
-fn Case.leads(self, reserve_ids: [Text]) -> List<Lead> {
+fn PlaceToCover.leads(self, reserve_ids: [Text]) -> List<Lead> {
   offers_if_asked = @ranked(reserve_ids.filter(id => not @offered.has(id)))
   offers_if_asked.map(offer => Lead { reserve: offer.reserve, fit: offer.fit })
 }
@@ -276,23 +270,11 @@ fn fit_of(best: Proposal?) -> Fit {
 }
 
 // This reads the plan that accepting would save, so the two can't disagree.
-fn Case.proposal(self, arrangement: Arrangement) -> Proposal {
+fn PlaceToCover.proposal(self, arrangement: Arrangement) -> Proposal {
   seats = @vacancy.filled_by(arrangement)
   Proposal {
     counter_id: @counter_id,
     reserve: pairing_at(seats, arrangement.mover_seat else @vacancy.seat, @everyone),
     mover: arrangement.mover_seat.map(_ => pairing_at(seats, @vacancy.seat, @everyone)),
   }
-}
-
-pub fn pairing_at(seats: [Text?], seat: Size, everyone: Map<Text, Person>) -> Pairing {
-  Pairing {
-    person: person_in(everyone, seats[seat] else panic("only a filled seat is described")),
-    table: table_of(seat),
-    partner: partner_at(seats, seat).map(id => person_in(everyone, id)),
-  }
-}
-
-pub fn person_in(everyone: Map<Text, Person>, id: Str) -> Person {
-  everyone.get(id) else panic("they're on the roster")
 }

@@ -3,8 +3,6 @@ part of board
 
 import ./availability
 
-// ## What the clerk is shown
-
 // A posted place shows every offer that stands, best first, each with its best arrangement.
 spec fn PostedPlace.is_true_to(
   self,
@@ -62,42 +60,4 @@ spec fn Offer.shows_best(self, vacancy: Vacancy) -> Bool {
 spec fn show_search(shown: [Proposal], vacancy: Vacancy, reserve_id: Text) -> Bool {
   found = vacancy.arrangements(reserve_id)
   shown.size == found.size and every i in 0..found.size { shown[i].describes(vacancy, found[i]) }
-}
-
-spec fn Proposal.describes(self, vacancy: Vacancy, arrangement: Arrangement) -> Bool {
-  if (arrangement.mover_seat else vacancy.seat) >= vacancy.seats.size { return false }
-  seats = vacancy.filled_by(arrangement)
-  vacancy.seats[vacancy.seat] == @counter_id
-    and @reserve.describes(seats, arrangement.mover_seat else vacancy.seat)
-    and match @mover {
-      none => arrangement.mover_seat is none
-      some(mover) => arrangement.mover_seat is not none and mover.describes(seats, vacancy.seat)
-    }
-}
-
-pub spec fn Pairing.describes(self, seats: [Text?], seat: Int) -> Bool {
-  across = if seat % 2 == 0 { seat + 1 } else { seat - 1 }
-  0 <= seat < seats.size
-    and seats[seat] == @person.id
-    and @table == seat / 2 + 1
-    and @partner?.id == if across < seats.size { seats[across] } else { none }
-}
-
-// ## What Accept saves
-
-// The seats that accepting this leads to, going only by the people whom it names.
-spec fn Proposal.turns(self, before: [Text?], after: [Text?]) -> Bool {
-  after.size == before.size and every seat in 0..before.size {
-    if before[seat] == @counter_id {
-      after[seat] == (@mover?.person.id else @reserve.person.id)
-    } else if @mover is some(mover) and before[seat] == mover.person.id {
-      after[seat] == @reserve.person.id
-    } else {
-      after[seat] == before[seat]
-    }
-  }
-}
-
-spec fn Pairing.is_in(self, seats: [Text?]) -> Bool {
-  any seat in 0..seats.size { @describes(seats, seat) }
 }

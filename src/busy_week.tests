@@ -6,12 +6,13 @@ import calls { ExportCall, Seen }
 import random
 import server/scenarios { Checkpoint, TestClient, checkpoint, kill, start, wait }
 import ./agenda { Opening, Part }
-import ./board { Offer, Pairing, PostedPlace, Proposal }
+import ./board { Offer, PostedPlace }
 import ./by_phone
 import ./count { Details }
 import ./cover
 import ./lineups { Lineup }
 import ./plain_model { Model, Refusal, Request, Sitting, Slot, Swap }
+import ./proposals { Pairing, Proposal }
 import ./retiring
 import ./roster
 import ./undoing
@@ -290,7 +291,7 @@ fn Week.check_count(edit self, at: Size) {
   }
 
   untold = @town.at(id).still_to_hear()
-  for entry in untold { expect entry.has_sign_in == @online.has(entry.person.name) }
+  for entry in untold { expect entry.is_online == @online.has(entry.person.name) }
   for name in @town.ids.keys() {
     is_warned = untold.first_where(it => it.person.name == name)?.news.is_rescheduled
     expect (name, is_warned) == (name, @model.warning(at, name))

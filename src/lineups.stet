@@ -6,7 +6,6 @@ import calls { Seen }
 import server/backend { Now, Staff, Tx }
 import ./access
 import ./availability
-import ./board { Pairing, Proposal, pairing_at, person_in }
 import ./count { Count }
 import ./lineup_search { Shortage, exact_up_to }
 import ./matching { numbers }
@@ -14,7 +13,8 @@ import ./offer_key { reserve_of }
 import ./offers
 import ./plans
 import ./postings
-import ./roster { Person, people }
+import ./proposals { Pairing, Proposal, pairing_at }
+import ./roster { Person, people, person_in }
 import ./seating {
   has_nobody_twice, has_only_mixed_tables, partner_at, seat_of, seats_nobody_twice, table_of,
   unmixed_seat,
@@ -100,10 +100,7 @@ export mutation accept(
 
 fn shortage_at(db: State, staff: Staff, count_id: Str, planned: Count, now: Moment) -> Shortage {
   counter_ids = postings.posted_ids(db, count_id).sorted_by(id => {
-    access.open_as_clerk(
-      staff,
-      db.postings.get((count_id, id)) else panic("it has just been listed"),
-    ).at
+    postings.get(db, staff, count_id, id)?.at else panic("it has just been listed")
   })
 
   busy = availability.busy_during(db, planned, now)

@@ -1,6 +1,7 @@
 // Keeps track of who hasn't yet heard of a change to their own seat. A notice stays until its
 // volunteer says that they've seen it, or a clerk says that they've told them.
 import calls { Seen }
+import json { Json }
 import server/backend { Now, Staff, Tx, User }
 import server/http
 import server/members { Members }
@@ -17,8 +18,10 @@ pub type Change = seated(Int) | moved(from: Int, to: Int) | released | canceled
 // `is_rescheduled` says that the count's day, hours or venue has changed too.
 pub data News { change: Change, is_rescheduled: Bool, at: Moment }
 
-// `has_sign_in` is false until they've chosen a password.
-pub data Untold { person: Person, news: News, has_sign_in: Bool }
+pub data Untold { person: Person, news: News, is_online: Bool }
+
+// A page that was opened before an upgrade still reads this field by its old name.
+pub Untold is Json { is_online as "has_sign_in" }
 
 export query untold(staff: Staff, now: Now, request: http.Request, count_id: Text) -> List<Untold> {
   accounts = database.members()
@@ -37,10 +40,10 @@ fn untold_at(
   found = people(db, staff).values().filter_map(person => some(Untold {
     person,
     news: try news_for(db, count_id, person.id),
-    has_sign_in: sign_ins.is_online(accounts, db.volunteer(person.id).account_id),
+    is_online: sign_ins.is_online(accounts, db.volunteer(person.id).account_id),
   }))
 
-  found.sorted_by(it => (it.has_sign_in, it.person.name[..]))
+  found.sorted_by(it => (it.is_online, it.person.name[..]))
 }
 
 export mutation mark_told(

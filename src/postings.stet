@@ -1,8 +1,9 @@
 // Posting a place, and taking it back. Callers have checked who is asking. None of this changes a
 // seat, or looks at an affiliation.
 import calls
-import server/backend { Tx }
+import server/backend { Staff, Tx }
 import server/private_rows { Private }
+import ./access
 import ./availability
 import ./count { Count, Note }
 import ./letters
@@ -77,6 +78,11 @@ pub fn posted_ids(db: State, count_id: Str) -> List<Text> {
   claim every id: Text { result.has(id) == db.postings.has((count_id, id)) }
 
   db.postings.all().under(count_id).keys().map(((_, counter_id)) => counter_id)
+}
+
+// Only a clerk may read a posting, since it has the reason.
+pub fn get(db: State, staff: Staff, count_id: Str, counter_id: Str) -> Posting? {
+  access.open_as_clerk(staff, try db.postings.get((count_id, counter_id)))
 }
 
 // Closes the postings of those who no longer have a seat in `changed`, and notes them as excused.

@@ -39,6 +39,10 @@ pub fn people(db: State, staff: Staff) -> Map<Text, Person> {
   })
 }
 
+pub fn person_in(everyone: Map<Text, Person>, id: Str) -> Person {
+  everyone.get(id) else panic("they're on the roster")
+}
+
 export query list(staff: Staff, request: http.Request) -> List<Entry> {
   accounts = database.members()
   database.read(request, db => db.volunteers.all().keys().map(id => entry(db, staff, accounts, id)))

@@ -4,10 +4,11 @@ import calls { Edit, Seen }
 import server/scenarios { TestClient, anonymous }
 import server/two_worlds
 import /share/places { any_place }
-import ./board { Pairing, Proposal }
+import ./board
 import ./by_phone
 import ./cover
 import ./lineups
+import ./proposals { Pairing, Proposal }
 import ./roster { Details, Person }
 import ./seats
 import ./sign_ins

@@ -3,7 +3,6 @@ import calls { Seen }
 import server/backend { Now, Staff, Tx }
 import server/jobs
 import server/private_rows { Private }
-import ./access
 import ./count { Count }
 import ./letters
 import ./notices
@@ -225,8 +224,7 @@ fn displaced_by(
   for seat, occupant in before {
     if after[seat] == occupant { continue }
     counter_id = occupant else panic("an Accept leaves empty seats empty")
-    posted_at =
-      db.postings.get((count_id, counter_id)).map(it => access.open_as_clerk(staff, it).at)
+    posted_at = postings.get(db, staff, count_id, counter_id)?.at
     found[seat] = Displaced { counter_id, posted_at }
   }
 

@@ -59,7 +59,7 @@ view UntoldRow(count_id: Text, entry: Untold) {
         if entry.news.is_rescheduled { ", at a new time or venue" }
       </span>
     </div>
-    if not entry.has_sign_in { <span class="badge warning">"Phone only"</span> }
+    if not entry.is_online { <span class="badge warning">"Phone only"</span> }
     <span class="phone">{entry.person.phone}</span>
     <button
       class="small"

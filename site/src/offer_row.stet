@@ -1,8 +1,9 @@
 // One reserve's offer, with the tables as they'd be if the clerk accepted it.
 import calls
 import widgets/toasts
-import ../../src/board { Offer, Pairing, Proposal }
+import ../../src/board { Offer }
 import ../../src/by_phone
+import ../../src/proposals { Pairing, Proposal }
 import ./person_parts { FitBadge, PartyTag }
 
 // `mover_id` is none until the clerk asks for the other moves, and "" until they choose one.
