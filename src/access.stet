@@ -3,9 +3,10 @@
 import calls
 import server/backend { Staff, User }
 import server/private_rows { Private }
+import /share/tables { table_of }
 import ./count { Count }
 import ./roles { Role }
-import ./seating { Affiliations, partner_at, seat_of, table_of }
+import ./seating { Affiliations, partner_at, seat_of }
 import ./state { State }
 
 // ## Clerks

@@ -1,7 +1,8 @@
 // The ways to fill a posted place. A reserve either takes it directly, or takes the seat of one
 // other counter, who moves over to it.
+import /share/tables { table_of }
 import ./seating {
-  Affiliations, has_nobody_twice, has_only_mixed_tables, may_share, partner_at, seat_of, table_of,
+  Affiliations, has_nobody_twice, has_only_mixed_tables, may_share, partner_at, seat_of,
 }
 
 // `mover_seat` is where the counter who changes tables sits now. A direct substitution has none.

@@ -11,8 +11,6 @@ pub type Venue = Text
 
 pub type Note = Text where it.char_count() <= 500, "Keep it to 500 characters."
 
-pub type TableCount = Int where 1 <= it <= 100, "Choose from 1 to 100 tables."
-
 // The day and the times are as the town's calendars and clocks show them.
 pub data Details {
   title: Title,

@@ -1,7 +1,8 @@
 // Planning a count: its day, its venue, and whether volunteers can see it yet.
 import calls { Edit, Seen }
 import server/backend { Now, Staff, Tx }
-import ./count { Count, Details, Hours, Status, TableCount }
+import /share/tables { TableCount }
+import ./count { Count, Details, Hours, Status }
 import ./plans
 import ./reasons
 import ./state { State }

@@ -1,7 +1,7 @@
 // A list to print for the door. Anyone there may read it, so it has no affiliations.
 import fields
 import server/backend { Staff }
-import ./seating { table_of }
+import /share/tables { table_of }
 import ./state { State }
 
 pub data Arrival { name: Text, table: Int }

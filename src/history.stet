@@ -1,8 +1,9 @@
 // The record of each change to a published count's seating, which shows when a place stopped being
 // someone's responsibility, and on whose word.
 import server/backend { Staff, Tx }
+import /share/tables { table_of }
 import ./count { Count }
-import ./seating { seat_of, table_of }
+import ./seating { seat_of }
 import ./state { Accepted, Record, State }
 
 pub data Line { key id: Text, at: Moment, clerk: Text, text: Text }

@@ -4,11 +4,10 @@
 // places unless one affiliation has more of them than there are tables open to it, and only one can
 // be crowded in that way. Each move opens one more table to it. So the search chooses the places,
 // then the reserves, and seats them last.
+import /share/places { exact_up_to }
+import /share/tables { across_from }
 import ./matching { numbers }
-import ./seating { Affiliations, across_from, may_share }
-
-// Every choice among this many places is tried. Any more are weighed this many at a time.
-pub const exact_up_to = 6
+import ./seating { Affiliations, may_share }
 
 // A place goes by its position in `posted`, which has the posted seats, oldest first. A reserve
 // goes by theirs in `reserve_ids`, which has the earliest offerer first. `offered_for` has their
@@ -50,7 +49,8 @@ fn Shortage.first_guess(self) -> Choice {
   Choice { places, moves: 0 }
 }
 
-// Decides each batch of places afresh, until that gains nothing. So no place can then be added.
+// Tries every choice within each batch of places, until that gains nothing. So no place can then be
+// added.
 fn Shortage.improved(self, start: Choice, may_move: Bool) -> Choice {
   var best = copy start
   loop {

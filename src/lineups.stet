@@ -4,10 +4,12 @@ part lineups_spec
 
 import calls { Seen }
 import server/backend { Now, Staff, Tx }
+import /share/places { exact_up_to }
+import /share/tables { table_of }
 import ./access
 import ./availability
 import ./count { Count }
-import ./lineup_search { Shortage, exact_up_to }
+import ./lineup_search { Shortage }
 import ./matching { numbers }
 import ./offer_key { reserve_of }
 import ./offers
@@ -16,8 +18,7 @@ import ./postings
 import ./proposals { Pairing, Proposal, pairing_at }
 import ./roster { Person, people, person_in }
 import ./seating {
-  has_nobody_twice, has_only_mixed_tables, partner_at, seat_of, seats_nobody_twice, table_of,
-  unmixed_seat,
+  has_nobody_twice, has_only_mixed_tables, partner_at, seat_of, seats_nobody_twice, unmixed_seat,
 }
 import ./state { State }
 import ./undoing

@@ -5,11 +5,12 @@ import json { Json }
 import server/backend { Now, Staff, Tx, User }
 import server/http
 import server/members { Members }
+import /share/tables { table_of }
 import ./access
 import ./count { Count }
 import ./letters { Topic }
 import ./roster { Person, people }
-import ./seating { seat_of, table_of }
+import ./seating { seat_of }
 import ./sign_ins
 import ./state { database, Accepted, Notice, State }
 

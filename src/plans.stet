@@ -2,6 +2,7 @@
 import calls
 import server/backend { Staff, Tx }
 import /share/places { any_place }
+import /share/tables { table_of }
 import ./access
 import ./count { Count, double_booking }
 import ./history
@@ -10,7 +11,7 @@ import ./notices
 import ./offer_key { OfferKey, count_of, counter_of, reserve_of }
 import ./offers
 import ./postings
-import ./seating { partner_at, seats_nobody_twice, table_of, unmixed_seat }
+import ./seating { partner_at, seats_nobody_twice, unmixed_seat }
 import ./state { State, Accepted }
 import ./undoing
 import ./warnings

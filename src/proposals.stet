@@ -1,9 +1,10 @@
 // An arrangement as the clerk is shown it, whether in a place's list or in a lineup.
 part proposals_spec
 
+import /share/tables { table_of }
 import ./arrangements { Arrangement, Vacancy }
 import ./roster { Person, person_in }
-import ./seating { partner_at, table_of }
+import ./seating { partner_at }
 
 // Where someone would sit, and with whom.
 pub data Pairing { person: Person, table: Int, partner: Person? }

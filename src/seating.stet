@@ -1,16 +1,9 @@
 // A seating plan, and what makes one acceptable. A plan is a list of seats, each of which holds a
-// volunteer's id or is empty. Seats 0 and 1 are Table 1, seats 2 and 3 are Table 2, and so on.
+// volunteer's id or is empty.
+import /share/tables { across_from }
 
 // Each volunteer's affiliation, by their id.
 pub type Affiliations = Map<Text, Text>
-
-pub fn table_of(seat: Size) -> Int { seat / 2 + 1 }
-
-pub fn across_from(seat: Size) -> Int {
-  claim result != seat and result / 2 == seat / 2 and result >= 0
-
-  if seat % 2 == 0 { seat + 1 } else { seat - 1 }
-}
 
 pub fn partner_at(seats: [Text?], seat: Size) -> Text? { seats.get(across_from(seat)) else none }
 

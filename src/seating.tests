@@ -1,3 +1,4 @@
+import /share/tables { table_of }
 import ./support/plain_seats { by_first_letter, plan }
 
 fn unmixed_table(text: Str) -> Int? {

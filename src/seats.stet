@@ -2,13 +2,13 @@
 import calls { Seen }
 import extra/text_order
 import server/backend { Now, Staff, Tx }
+import /share/tables { max_tables, table_of, TableCount }
 import ./access
 import ./availability
-import ./count { TableCount }
 import ./filling
 import ./plans
 import ./roster { Person, people }
-import ./seating { has_nobody_twice, seat_of, table_of, unmixed_seat, with_seated }
+import ./seating { has_nobody_twice, seat_of, unmixed_seat, with_seated }
 import ./state { State }
 
 // Why someone can't be given a seat.
@@ -149,7 +149,7 @@ export mutation change_tables(
   current = planned.seats.size / 2
   seen.check_unchanged(current)
   tables = TableCount.of(if change is :add { current + 1 } else { current - 1 })
-    else fail calls.invalid("A count has from 1 to 100 tables.")
+    else fail calls.invalid("A count has from 1 to {max_tables} tables.")
   if planned.seats.find_last_where(it => it is not none) is some(last) and table_of(last) > tables {
     fail calls.invalid("Someone is seated at Table {table_of(last)}, so it can't be removed.")
   }

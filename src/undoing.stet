@@ -3,6 +3,7 @@ import calls { Seen }
 import server/backend { Now, Staff, Tx }
 import server/jobs
 import server/private_rows { Private }
+import /share/tables { table_of }
 import ./count { Count }
 import ./letters
 import ./notices
@@ -10,7 +11,7 @@ import ./offer_key { OfferKey, count_of }
 import ./offers
 import ./plans
 import ./postings
-import ./seating { has_same_occupants, table_of }
+import ./seating { has_same_occupants }
 import ./state { database, Accepted, Displaced, Posting, State, has_reason }
 import ./warnings
 

@@ -1,14 +1,19 @@
 // The lineups that the board suggests, each with the tables as they'd be if the clerk accepted it.
 import calls
 import widgets/toasts
+import ../../share/places { exact_up_to }
 import ../../src/lineups { Lineup, Suggestions }
 import ../../src/roster { Person }
 import ./offer_row { Outcomes }
 
+const number_words = [
+  "zero", "one", "two", "three", "four", "five", "six", "seven", "eight", "nine",
+]
+
 pub view LineupCards(count_id: Text, suggestions: Suggestions) {
   if suggestions.may_fall_short {
     <p class="alert warning">
-      "More than six places are posted, so there may be a better lineup than the board can find."
+      "More than {number_words[exact_up_to]} places are posted, so there may be a better lineup than the board can find."
     </p>
   }
 

@@ -3,6 +3,7 @@ import calls
 import text_search
 import widgets/combobox
 import widgets/dialog
+import ../../share/tables { across_from, table_of }
 import ../../src/by_phone
 import ../../src/roster { Person }
 import ../../src/seats { Candidate }
@@ -17,14 +18,17 @@ pub view SeatDialog(
   on.close,
 ) {
   live candidates = Server.seats.candidates(id, seat)
-  live decision = calls.deciding_on(plan.map(person => person?.id))
   live occupant = plan.get(seat) else none
-  live posting = calls.deciding_on(@occupant?.id)
   live can_post = is_published and @occupant is some(counter) and not posted_ids.has(counter.id)
-  live partner = plan.get(seat ^ 1) else none
-  live table = seat / 2 + 1
+  live partner = plan.get(across_from(seat)) else none
+  live table = table_of(seat)
   var search = ""
   live matches = (@candidates else []).filter(it => text_search.contains(it.person.name, @search))
+
+  // Someone else's change to any seat stops a press that fills or empties this one. A press that
+  // posts it is only stopped if this seat has changed hands.
+  live plan_decision = calls.deciding_on(plan.map(person => person?.id))
+  live occupant_decision = calls.deciding_on(@occupant?.id)
 
   action assign(volunteer_id: Text?) {
     skip if running
@@ -36,7 +40,7 @@ pub view SeatDialog(
       if not await dialog.confirm("Release {name}?", detail, accept: "Release") { return }
     }
 
-    await Server.seats.assign(id, @decision.seen, seat, volunteer_id)
+    await Server.seats.assign(id, @plan_decision.seen, seat, volunteer_id)
     on.close()
   }
 
@@ -67,11 +71,14 @@ pub view SeatDialog(
         <p class="muted">"There's nobody else on the roster."</p>
       }
       <div class="row">
-        // It's hidden, and not left out, since a change doesn't stop a button that it has brought.
+        // Say that the clerk opens a posted seat, and another clerk then gives it to a reserve.
+        // This button shows up, and its next press has to be stopped. But `deciding_on` lets a
+        // press through if the change is what first drew its button. So it's always drawn, and
+        // hidden.
         <button
           hidden={not @can_post}
           on.click={
-            await Server.by_phone.post(id, @posting.seen, seat, "")
+            await Server.by_phone.post(id, @occupant_decision.seen, seat, "")
             await on.close()
           }
         >

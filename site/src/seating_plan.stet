@@ -2,6 +2,7 @@
 import calls { Seen }
 import icons { Icon }
 import widgets/toasts
+import ../../share/tables { max_tables }
 import ../../src/roster { Person }
 import ../../src/seats { TableChange }
 import ./person_parts { PartyTag }
@@ -101,7 +102,11 @@ view TableButtons(id: Text, tables: Int, is_full: Bool) {
         <Icon name={icons.wand_sparkles}/>"Fill empty seats"
       </button>
     }
-    <button class="ghost small" on.click={await change_tables(:add)} disabled={tables >= 100}>
+    <button
+      class="ghost small"
+      on.click={await change_tables(:add)}
+      disabled={tables >= max_tables}
+    >
       <Icon name={icons.plus}/>"Add a table"
     </button>
     if tables > 1 {
