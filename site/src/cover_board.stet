@@ -9,7 +9,7 @@ import ../../src/roster { Person }
 import ../../src/undoing { Undo }
 import ./any_place_offers { AnyPlaceOffers }
 import ./lineup_cards { LineupCards }
-import ./offer_row { OfferRow }
+import ./offer_row { Moves, OfferRow }
 import ./person_parts { PartyTag }
 import ./phone_list { PhoneList }
 import ./undo_banner { UndoBanner }
@@ -48,7 +48,7 @@ pub view CoverBoard(
 
 view PlaceCard(count_id: Text, details: Details, place: PostedPlace, is_on_large_board: Bool) {
   // By reserve. A row can't keep its own, since it may stop being drawn.
-  var mover_ids = Map<Text, Text>()
+  var moves = Map<Text, Moves>()
   counter = place.counter
 
   <div class="card stack posted-place">
@@ -66,8 +66,8 @@ view PlaceCard(count_id: Text, details: Details, place: PostedPlace, is_on_large
             counter={counter}
             offer={offer}
             is_best={rank == 0}
-            mover_id={@mover_ids.get(offer.reserve.id)}
-            on.choose={@mover_ids[offer.reserve.id] = value}
+            moves={@moves.get(offer.reserve.id) else :best_only}
+            on.change={@moves[offer.reserve.id] = value}
           />
         }
       </OfferList>

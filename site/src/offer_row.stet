@@ -6,14 +6,16 @@ import ../../src/by_phone
 import ../../src/proposals { Pairing, Proposal }
 import ./person_parts { FitBadge, PartyTag }
 
-// `mover_id` is none until the clerk asks for the other moves, and "" until they choose one.
+// An offer shows just its best move until the clerk has the others listed, and can then pick one.
+pub type Moves = best_only | listed | picked(mover_id: Text)
+
 pub view OfferRow(
   count_id: Text,
   counter: Pairing,
   offer: Offer,
   is_best: Bool,
-  mover_id: Text?,
-  on.choose: Text,
+  moves: Moves,
+  on.change: Moves,
 ) {
   <li class="offer" tabindex="-1">
     <div class="offer-heading">
@@ -21,22 +23,25 @@ pub view OfferRow(
       <FitBadge fit={offer.fit}/>
       if not offer.is_by_name { <small class="muted">"Offered for any place"</small> }
     </div>
-    if mover_id is some(id) {
+    if moves is :best_only {
+      <Preview counter={counter} offer={offer} shown={offer.best}>
+        <OtherMovesButton counter={counter} offer={offer} on.click={on.change(:listed)}/>
+      </Preview>
+      <OfferButtons
+        count_id={count_id}
+        counter={counter}
+        offer={offer}
+        shown={offer.best}
+        is_best={is_best}
+      />
+    } else {
       <WithOtherMoves
         count_id={count_id}
         counter={counter}
         offer={offer}
         is_best={is_best}
-        mover_id={id}
-        on.choose={on.choose(value)}
-      />
-    } else {
-      <Arrangement
-        count_id={count_id}
-        counter={counter}
-        offer={offer}
-        is_best={is_best}
-        on.choose={on.choose(value)}
+        moves={moves}
+        on.change={on.change(value)}
       />
     }
   </li>
@@ -48,75 +53,54 @@ view WithOtherMoves(
   counter: Pairing,
   offer: Offer,
   is_best: Bool,
-  mover_id: Text,
-  on.choose: Text,
+  moves: Moves,
+  on.change: Moves,
 ) {
-  live moves = Server.board.proposals(count_id, counter.person.id, offer.reserve.id)
+  live fetched = Server.board.proposals(count_id, counter.person.id, offer.reserve.id)
+  live proposals = @fetched else []
+  live shown =
+    @proposals.first_where(it => moves is :picked(id) and it.mover?.person.id == id) else offer.best
 
-  <Arrangement
+  <Preview counter={counter} offer={offer} shown={@shown}>
+    if @proposals.size > 1 and @shown is some(chosen) {
+      <MoverChoice proposals={@proposals} chosen={chosen} on.change={on.change(:picked(value))}/>
+    } else {
+      <OtherMovesButton counter={counter} offer={offer} on.click={on.change(:listed)}/>
+    }
+  </Preview>
+
+  // The clerk's own pick starts the buttons afresh, so it doesn't stop their Accept.
+  <OfferButtons
+    key={moves}
     count_id={count_id}
     counter={counter}
     offer={offer}
+    shown={@shown}
     is_best={is_best}
-    moves={@moves else []}
-    mover_id={mover_id}
-    on.choose={on.choose(value)}
   />
 }
 
-view Arrangement(
-  count_id: Text,
-  counter: Pairing,
-  offer: Offer,
-  is_best: Bool,
-  moves: [Proposal] = [],
-  mover_id: Text = "",
-  on.choose: Text,
-) {
-  live chosen = moves.first_where(it => it.mover?.person.id == mover_id) else offer.best
-
-  if @chosen is some(proposal) {
-    <div class="outcome">
-      <Outcomes proposal={proposal}/>
-      if moves.size > 1 {
-        <MoverChoice moves={moves} chosen={proposal} on.change={on.choose(value)}/>
-      } else if offer.has_other_moves {
-        <button
-          class="link other-moves"
-          aria-label="Show other moves for {offer.reserve.name} to cover for {counter.person.name}"
-          on.click={on.choose("")}
-        >
-          "Show other moves"
-        </button>
-      }
-    </div>
+// `shown` is none for an offer that can't be used.
+view Preview(counter: Pairing, offer: Offer, shown: Proposal?, children: view()) {
+  if shown is some(proposal) {
+    <div class="outcome"><Outcomes proposal={proposal}/>children()</div>
   } else {
     <p class="muted">
       "{offer.reserve.affiliation}, like {counter.partner?.name else "the partner"}, and no single move keeps every table mixed."
     </p>
   }
-  <div class="offer-buttons">
-    if @chosen is some(proposal) {
-      <AcceptButton
-        key={mover_id}
-        count_id={count_id}
-        counter={counter}
-        proposal={proposal}
-        is_best={is_best}
-      />
-    }
-    if offer.is_by_name {
-      <button
-        class="ghost"
-        aria-label="Withdraw {offer.reserve.name}'s offer for {counter.person.name}"
-        on.click={
-          await Server.by_phone.withdraw_offer(count_id, counter.person.id, offer.reserve.id)
-        }
-      >
-        "Withdraw"
-      </button>
-    }
-  </div>
+}
+
+view OtherMovesButton(counter: Pairing, offer: Offer, ...button) {
+  if offer.has_other_moves {
+    <button
+      class="link other-moves"
+      aria-label="Show other moves for {offer.reserve.name} to cover for {counter.person.name}"
+      ...
+    >
+      "Show other moves"
+    </button>
+  }
 }
 
 pub view Outcomes(proposal: Proposal) {
@@ -144,7 +128,7 @@ view Outcome(pairing: Pairing, verb: Str) {
   </div>
 }
 
-view MoverChoice(moves: [Proposal], chosen: Proposal, on.change: Text) {
+view MoverChoice(proposals: [Proposal], chosen: Proposal, on.change: Text) {
   <label class="mover-choice">
     <span>"Who moves"</span>
     <select
@@ -152,7 +136,7 @@ view MoverChoice(moves: [Proposal], chosen: Proposal, on.change: Text) {
       value={chosen.mover?.person.id else ""}
       on.change={on.change(value)}
     >
-      for proposal in moves key proposal.mover?.person.id else "" {
+      for proposal in proposals key proposal.mover?.person.id else "" {
         mover = proposal.mover else continue
         <option value={mover.person.id}>
           "{mover.person.name}, Table {proposal.reserve.table}"
@@ -162,8 +146,27 @@ view MoverChoice(moves: [Proposal], chosen: Proposal, on.change: Text) {
   </label>
 }
 
+view OfferButtons(count_id: Text, counter: Pairing, offer: Offer, shown: Proposal?, is_best: Bool) {
+  <div class="offer-buttons">
+    if shown is some(proposal) {
+      <AcceptButton count_id={count_id} counter={counter} proposal={proposal} is_best={is_best}/>
+    }
+    if offer.is_by_name {
+      <button
+        class="ghost"
+        aria-label="Withdraw {offer.reserve.name}'s offer for {counter.person.name}"
+        on.click={
+          await Server.by_phone.withdraw_offer(count_id, counter.person.id, offer.reserve.id)
+        }
+      >
+        "Withdraw"
+      </button>
+    }
+  </div>
+}
+
 // If someone else's change alters the proposal, the next press is stopped so that the clerk can
-// look again. Their own choice of a mover gives this a new key, and so stops nothing.
+// look again.
 view AcceptButton(count_id: Text, counter: Pairing, proposal: Proposal, is_best: Bool) {
   live decision = calls.deciding_on(proposal)
 
