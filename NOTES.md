@@ -79,10 +79,10 @@ then the others that neither it nor SPEC.md gives.
 ### Lineups
 
 - The board suggests lineups while two or more places are posted. It shows the best that moves nobody, and then the best with moves if that covers more. One that covers nothing isn't shown. With more than six places, it says that they may fall short.
-- A lineup's reserves are free, in that they have no seat during those hours. One may take any released seat, whoever they offered for, or the seat of a counter who hasn't posted and who changes tables to a released one. Only the final seating has to be mixed. A posted counter who isn't released stays put and counts as a partner, and empty seats stay empty.
+- A lineup's reserves have no seat during those hours. One may take any released seat, whoever they offered for, or the seat of a counter who hasn't posted and who changes tables to a released one. Only the final seating has to be mixed. A posted counter who isn't released stays put and counts as a partner, and empty seats stay empty.
 - The best covers the most places, and then moves the fewest counters. Ties go to the one that covers the oldest posting that the other doesn't, and then to the one that seats the earliest offerer that the other doesn't. A reserve dates from their earliest standing offer at the count. A mover comes from the nearest table that will do.
 - A screen that has caught up shows a better lineup in place of the old, and stops the next press once so that the clerk can look.
-- Accept is refused if a released counter's posting has ended, the reserves' offers no longer cover those places one each, a reserve is no longer free, a mover has posted, anyone would get another table or partner than was shown, or a table would no longer be mixed. It goes by what stands now, so a posting or offer that has been made again counts, and a newer one doesn't stop it.
+- Accept is refused if a released counter's posting has ended, the reserves' offers no longer cover those places one each, a reserve has been seated during those hours, a mover has posted, anyone would get another table or partner than was shown, or a table would no longer be mixed. It goes by what stands now, so a posting or offer that has been made again counts, and a newer one doesn't stop it.
 
 ### Undo
 
