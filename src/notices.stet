@@ -90,7 +90,8 @@ pub fn settle(
   undone: Accepted?,
 ) {
   claim before letters.to_volunteer(_, _, id, about, topic) {
-    is_put_back = undone is some(accepted) and accepted.has_released(id)
+    is_put_back = undone is some(accepted)
+      and any _, it in accepted.displaced { it.counter_id == id and it.posted_at is not none }
     is_affected(earlier, changed, id)
       and about == count_id
       and topic == if is_put_back { :posted_again(id) } else { :own_seat(id) }
