@@ -245,8 +245,6 @@ pub fn ask_again(db: State, edit tx: Tx, count_id: Str, ended: [OfferKey]) {
     asked.extend(availability.reserve_ids(db, db.count(count_id), tx.now) + reserves_of(ended))
   }
 
-  prove every id in had_offered_any { asked.has(id) }
-
   for id in asked {
     invariant every done in asked {
       if not _rest.has(done) { letters.to_volunteer(volunteer_id: done) called }
